@@ -1,0 +1,43 @@
+// What the operator writes in pool.json.
+import json { Json }
+import time
+
+pub type Megabytes = u32 where it > 0
+pub type Timeout = time.Seconds where it > 0s, "must be above 0"
+pub type Words = List<Text> where not it.is_empty(), "must name a program"
+
+pub data Config {
+  memory_budget_mb: Megabytes,
+  languages: Map<Text, Language>,
+  start_timeout_seconds: Timeout = 60s,
+  wait_timeout_seconds: Timeout = 120s,
+  run_timeout_seconds: Timeout = 30s,
+  max_output_mb: Megabytes = 16,
+}
+
+pub data Language { version: Text, command: Words, memory_mb: Megabytes }
+
+pub Config is Json
+
+// All that a runner is made from. Two runners can stand in for each other only if their setups are
+// equal, so a change to any of these fields makes the old runners stale.
+pub data Setup { language: Text, version: Text, command: Words, memory_mb: Megabytes }
+
+pub data Invalid { message: Text }
+
+pub fn parse(source: [u8]) -> Config {
+  config = json.decode_strict<Config>(source) catch e { fail Invalid { message: "{e}" } }
+  for name, language in config.languages {
+    if language.memory_mb > config.memory_budget_mb {
+      fail Invalid { message: "one {name} runner needs more than the whole memory budget" }
+    }
+  }
+
+  config
+}
+
+// Returns the language's current setup.
+pub fn Config.setup(self, language: Str) -> Setup? {
+  Language { version, command, memory_mb, .. } = try @languages.get(language)
+  Setup { language, version, command, memory_mb }
+}

@@ -1,0 +1,29 @@
+const sample = `
+  {
+    "memory_budget_mb": 512,
+    "run_timeout_seconds": 2.5,
+    "languages": {"python": {"version": "3.12", "command": ["py", "-I"], "memory_mb": 128}}
+  }
+  `
+
+fn problem_with(original: Str, replacement: Str) -> Text {
+  _ = parse(sample.replace(original, replacement)) catch e { return e.message }
+  "none"
+}
+
+test "a config gives each language's setup, and defaults for what it leaves out" {
+  config = parse(sample)
+  expect config.run_timeout_seconds == 2500ms and config.start_timeout_seconds == 60s
+  expect config.setup("python")
+    == Setup { language: "python", version: "3.12", command: ["py", "-I"], memory_mb: 128 }
+  expect config.setup("java") is none
+}
+
+test "a mistake is refused, and named" {
+  expect problem_with("128", "512") == "none"
+  expect problem_with("128", "513") == "one python runner needs more than the whole memory budget"
+  expect problem_with("128", "0").contains("memory_mb")
+  expect problem_with("2.5", "0").contains("must be above 0")
+  expect problem_with(`"py", "-I"`, "").contains("must name a program")
+  expect problem_with("run_timeout", "run_timeot").contains("run_timeot")
+}
