@@ -1,0 +1,122 @@
+// The record of every runner that exists, and the only code that can change it. Other modules
+// decide what to start, hand out and evict, and this one refuses whatever would break a rule.
+import ./config { Megabytes, Setup }
+
+pub type RunnerId = Size
+pub type Phase = starting | ready | in_use | stopping
+
+// `launched` is the worker's uptime when it started the runner.
+pub data Runner { setup: Setup, phase: Phase, launched: Duration }
+
+// A spare runner is one that could still be given a submission.
+pub fn Runner.is_spare(self) -> Bool { @phase is :starting | :ready }
+
+pub type Fleet {
+  pub readonly budget_mb: Megabytes,
+  pub readonly used_mb: Int = 0,
+  pub readonly runners: Map<RunnerId, Runner> = Map(),
+  next_id: RunnerId = 1,
+  handed_out: ProofOnly<List<RunnerId>> = proof_only([]),
+}
+  // Every runner counts, whatever its phase.
+  claim @used_mb == @runners.values().sum(runner => Int(runner.setup.memory_mb))
+
+  // Memory only grows within the budget. It can be above a budget that was just lowered.
+  claim every method { @used_mb <= @budget_mb or @used_mb <= old @used_mb }
+
+  // An id is never reused, and a runner that was handed out is never spare again.
+  claim every id, _ in @runners { id < @next_id }
+  claim every id in @handed_out {
+    id < @next_id and if @runners.get(id) is some(runner) { runner.phase is :in_use | :stopping }
+  }
+
+  // A runner stays in use until its caller leaves or its process ends.
+  claim every method except [abandon, remove] {
+    every id, runner in old @runners {
+      if runner.phase is :in_use { @runners.get(id) == runner }
+    }
+  }
+
+  // A runner keeps its setup, and its memory, until its process ends.
+  claim every method except [remove] {
+    every id, runner in old @runners { @runners.get(id) is some(now) and now.setup == runner.setup }
+  }
+
+pub fn Fleet.new(budget_mb: Megabytes) -> Fleet { Fleet { budget_mb } }
+
+pub fn Fleet.set_budget(edit self, budget_mb: Megabytes) { @budget_mb = budget_mb }
+
+pub fn Fleet.phase(self, id: RunnerId) -> Phase? { @runners.get(id)?.phase }
+
+// Reserves the memory for a new runner, if it fits.
+pub fn Fleet.start(edit self, setup: Setup, launched: Duration) -> RunnerId? {
+  claim (result is not none) == (old @used_mb + setup.memory_mb <= @budget_mb)
+  claim if result is some(id) {
+    not (old @runners).has(id) and @runners.get(id) == Runner { setup, phase: :starting, launched }
+  }
+
+  if @used_mb + setup.memory_mb > @budget_mb { return none }
+  id = @next_id
+  @next_id += 1
+  @runners[id] = Runner { setup, phase: :starting, launched }
+  @used_mb += setup.memory_mb
+  id
+}
+
+// Returns false for a runner that isn't starting, such as one that was evicted meanwhile.
+pub fn Fleet.mark_ready(edit self, id: RunnerId) -> Bool {
+  claim result == (old @phase(id) == :starting)
+
+  if @phase(id) != :starting { return false }
+  @runners[id].phase = :ready
+  true
+}
+
+// Puts a runner in use, if it's ready and has the setup that the submission is due.
+pub fn Fleet.hand_out(edit self, id: RunnerId, due: Setup) -> Bool {
+  claim result == ((old @runners).get(id) is some(was) and was.phase is :ready and was.setup == due)
+  claim if result { @phase(id) == :in_use }
+
+  // No runner is handed out twice.
+  claim if result {
+    not (old @handed_out).has(id) and @handed_out == old @handed_out + [id]
+  }
+
+  runner = @runners.get(id) else return false
+  if runner.phase is not :ready or runner.setup != due { return false }
+  @runners[id].phase = :in_use
+  @handed_out = proof_only(@handed_out + [id])
+  true
+}
+
+// Begins to stop a spare runner.
+pub fn Fleet.evict(edit self, id: RunnerId) -> Bool {
+  claim result == (old @phase(id) is some(:starting | :ready))
+  claim if result { @phase(id) == :stopping }
+
+  runner = @runners.get(id) else return false
+  if not runner.is_spare() { return false }
+  @runners[id].phase = :stopping
+  true
+}
+
+// Begins to stop a runner whose caller no longer wants its result.
+pub fn Fleet.abandon(edit self, id: RunnerId) {
+  claim every other: RunnerId {
+    other == id or @runners.get(other) == (old @runners).get(other)
+  }
+
+  if @phase(id) == :in_use { @runners[id].phase = :stopping }
+}
+
+// Frees the memory of a runner whose process has ended.
+pub fn Fleet.remove(edit self, id: RunnerId) -> Runner? {
+  claim result == (old @runners).get(id) and not @runners.has(id)
+  claim every other: RunnerId {
+    other == id or @runners.get(other) == (old @runners).get(other)
+  }
+
+  runner = try @runners.swap_remove(id)
+  @used_mb -= runner.setup.memory_mb
+  runner
+}

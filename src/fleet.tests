@@ -1,0 +1,28 @@
+const python = Setup { language: "python", version: "3.12", command: ["py"], memory_mb: 100 }
+
+test "a runner is handed out once, and only when it's ready" {
+  var fleet = Fleet.new(100)
+  expect fleet.start(python, 0s) == 1
+  expect not fleet.hand_out(1, python)
+  expect fleet.mark_ready(1)
+  expect not fleet.hand_out(1, Setup { ..python, version: "3.13" })
+  expect fleet.hand_out(1, python)
+  expect not fleet.mark_ready(1) and not fleet.hand_out(1, python) and not fleet.evict(1)
+}
+
+test "a runner's memory is taken from its start until its process ends" {
+  var fleet = Fleet.new(199)
+  expect fleet.start(python, 0s) == 1
+  expect fleet.start(python, 0s) is none
+  expect fleet.evict(1) and not fleet.mark_ready(1)
+  expect fleet.start(python, 0s) is none
+  expect fleet.remove(1)?.phase == :stopping
+  expect fleet.start(python, 0s) == 2
+}
+
+test "a lower budget stops new runners, and leaves the others" {
+  var fleet = Fleet.new(300)
+  expect fleet.start(python, 0s) == 1 and fleet.start(python, 0s) == 2
+  fleet.set_budget(100)
+  expect fleet.start(python, 0s) is none and fleet.used_mb == 200
+}
