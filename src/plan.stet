@@ -1,0 +1,122 @@
+// Proposes which runners to start and which to evict. Students who are waiting come first, in the
+// order that they arrived, and the memory that's left keeps each setup's share of runners warm.
+import ./config { Setup }
+import ./fleet { Fleet, RunnerId }
+
+// How many spare runners each setup should have. A setup that isn't listed is stale.
+pub type Shares = Map<Setup, Size>
+
+pub data Plan {
+  starts: List<Setup> = [],
+  evictions: List<RunnerId> = [],
+  // These should have had a start, but there's no memory for it yet.
+  held_back: Set<Setup> = Set(),
+}
+
+type Planner {
+  shares: Shares,
+  // The spare runners that no waiting student is counting on, oldest first.
+  spare: Map<Setup, Deque<RunnerId>>,
+  free_mb: Int,
+  free_soon_mb: Int,  // This includes the memory of runners that are stopping.
+  plan: Plan = Plan {},
+}
+
+// `waiting` has the setup of each request in the queue. Setups in `paused` mustn't be started now.
+pub fn make(fleet: Fleet, waiting: [Setup], shares: Shares, paused: Set<Setup>) -> Plan {
+  var planner = Planner.new(fleet, shares), unserved = List<Setup>()
+  for setup in waiting {
+    if not planner.set_aside(setup) and not paused.has(setup) { unserved.push(setup) }
+  }
+
+  planner.evict_stale()
+  planner.evict_until_free(0)  // The budget may have been lowered.
+
+  // Once one student's runner doesn't fit, nothing else starts. Otherwise a stream of small runners
+  // could keep a large one out forever.
+  var is_blocked = false
+  for setup in unserved {
+    is_blocked = is_blocked or not planner.start(setup, planner.spare_mb())
+    if is_blocked { planner.plan.held_back.add(setup) }
+  }
+
+  planner.warm_up(paused, is_blocked)
+  planner.plan
+}
+
+fn Planner.new(fleet: Fleet, shares: Shares) -> Planner {
+  var spare = Map<Setup, Deque<RunnerId>>(), stopping_mb = 0
+  for id in fleet.runners.keys().sorted() {
+    runner = fleet.runners[id]
+    if runner.is_spare() { spare.get_or_insert(runner.setup, Deque()).push_back(id) }
+    if runner.phase is :stopping { stopping_mb += runner.setup.memory_mb }
+  }
+
+  free_mb = fleet.budget_mb - fleet.used_mb
+  Planner { shares, spare, free_mb, free_soon_mb: free_mb + stopping_mb }
+}
+
+fn Planner.set_aside(edit self, setup: Setup) -> Bool {
+  edit ids = @spare.get(setup) else return false
+  ids.pop_front() is not none
+}
+
+fn Planner.spare_count(self, setup: Setup) -> Int { @spare.get(setup)?.size else 0 }
+
+// How many more spare runners a setup has than its share. It's negative if some are missing.
+fn Planner.surplus(self, setup: Setup) -> Int { @spare_count(setup) - (@shares.get(setup) else 0) }
+
+fn Planner.spare_mb(self) -> Int { @spare.map((setup, ids) => ids.size * setup.memory_mb).sum() }
+
+fn Planner.surplus_mb(self) -> Int {
+  @spare.map((setup, _) => max(@surplus(setup), 0) * setup.memory_mb).sum()
+}
+
+fn Planner.evict_newest(edit self, setup: Setup) {
+  id = @spare[setup].pop_back() else panic("only a setup with a spare runner is chosen")
+  @plan.evictions.push(id)
+  @free_soon_mb += setup.memory_mb
+}
+
+fn Planner.evict_stale(edit self) {
+  for setup in @spare.keys() {
+    while not @shares.has(setup) and @spare_count(setup) > 0 { @evict_newest(setup) }
+  }
+}
+
+// Takes from the setup with the largest surplus each time.
+fn Planner.evict_until_free(edit self, needed_mb: Int) {
+  while @free_soon_mb < needed_mb {
+    candidates = @spare.keys().filter(setup => @spare_count(setup) > 0)
+    @evict_newest(candidates.max_by(setup => @surplus(setup)) else return)
+  }
+}
+
+// Starts a runner, or else holds the memory for it until the runners in its way have stopped.
+// Returns false, and evicts nothing, if evicting `evictable_mb` wouldn't be enough.
+fn Planner.start(edit self, setup: Setup, evictable_mb: Int) -> Bool {
+  if @free_soon_mb + evictable_mb < setup.memory_mb { return false }
+  @evict_until_free(setup.memory_mb)
+  @free_soon_mb -= setup.memory_mb
+  @free_mb -= setup.memory_mb
+  if @free_mb >= 0 { @plan.starts.push(setup) } else { @plan.held_back.add(setup) }
+  true
+}
+
+// Setups that are below their share take turns. They only evict surplus runners, since two of them
+// would otherwise keep evicting each other's.
+fn Planner.warm_up(edit self, paused: Set<Setup>, is_blocked: Bool) {
+  var short = @shares.keys().filter(setup => @surplus(setup) < 0 and not paused.has(setup))
+  var turn = 0
+  while not short.is_empty() {
+    for setup in replace(edit short, []) {
+      if turn >= @spare_count(setup) and (is_blocked or not @start(setup, @surplus_mb())) {
+        @plan.held_back.add(setup)
+      } else if turn + 1 < @shares[setup] {
+        short.push(setup)
+      }
+    }
+
+    turn += 1
+  }
+}

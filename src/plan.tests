@@ -1,0 +1,95 @@
+import ./fleet { Phase }
+
+const small = Setup { language: "python", version: "3", command: ["py"], memory_mb: 100 }
+const large = Setup { language: "java", version: "21", command: ["java"], memory_mb: 300 }
+
+// The runners' ids count from 1.
+fn fleet_of(budget_mb: u16, runners: [(Setup, Phase)]) -> Fleet {
+  var fleet = Fleet.new(1_000_000)
+  for (setup, phase) in runners {
+    id = fleet.start(setup, 0s) else panic("there's room")
+    if phase is :ready | :in_use { expect fleet.mark_ready(id) }
+    if phase is :in_use { expect fleet.hand_out(id, setup) }
+    if phase is :stopping { expect fleet.evict(id) }
+  }
+
+  fleet.set_budget(budget_mb)
+  fleet
+}
+
+fn shares(of_small: Size, of_large: Size) -> Shares {
+  Map.of_pairs([(small, of_small), (large, of_large)])
+}
+
+test "a waiting student gets a start, unless a runner is already on its way" {
+  fleet = fleet_of(1000, [(small, :starting)])
+  expect make(fleet, [small], shares(0, 0), Set()) == Plan {}
+  expect make(fleet, [small, large, small], shares(0, 0), Set()) == Plan { starts: [large, small] }
+}
+
+test "setups take turns to warm up, and the one with fewer runners goes first" {
+  expect make(fleet_of(1000, []), [], shares(3, 2), Set()).starts
+    == [small, large, small, large, small]
+  expect make(fleet_of(1000, [(small, :ready)]), [], shares(2, 1), Set()).starts == [large, small]
+}
+
+test "a waiting student evicts warm runners, and starts only once they have stopped" {
+  warm = fleet_of(400, [(small, :ready), (small, :ready), (small, :ready)])
+  expect make(warm, [large], shares(3, 0), Set())
+    == Plan { evictions: [3, 2], held_back: Set.of([large, small]) }
+
+  stopping = fleet_of(400, [(small, :ready), (small, :stopping)])
+  expect make(stopping, [large], shares(3, 0), Set()) == Plan { held_back: Set.of([large, small]) }
+  expect make(fleet_of(400, [(small, :ready)]), [large], shares(3, 0), Set()).starts == [large]
+}
+
+test "nothing starts past a student whose runner doesn't fit, and nothing is evicted in vain" {
+  fleet = fleet_of(400, [(small, :in_use), (small, :in_use), (small, :ready)])
+  expect make(fleet, [large, small, small], shares(1, 0), Set())
+    == Plan { held_back: Set.of([large, small]) }
+}
+
+test "warming up evicts only what's beyond a share" {
+  fleet = fleet_of(400, [(small, :in_use), (large, :ready)])
+  expect make(fleet, [], shares(1, 1), Set()) == Plan { held_back: Set.of([small]) }
+  expect make(fleet, [], shares(1, 0), Set()).evictions == [2]
+}
+
+test "a stale runner is evicted, unless it's in use or a student is waiting for it" {
+  fleet = fleet_of(1000, [(small, :in_use), (small, :starting), (small, :starting)])
+  expect make(fleet, [small], Map(), Set()) == Plan { evictions: [3] }
+}
+
+test "a lower budget evicts spare runners until the rest fit" {
+  fleet = fleet_of(200, [(small, :in_use), (small, :ready), (small, :ready)])
+  expect make(fleet, [], shares(0, 0), Set()) == Plan { evictions: [3] }
+}
+
+test "a paused setup isn't started, and holds nobody up" {
+  expect make(fleet_of(300, []), [large, small], shares(0, 1), Set.of([large]))
+    == Plan { starts: [small] }
+}
+
+type Budget = u16 where 300 <= it <= 1500
+type Few = Int where 0 <= it <= 4
+
+test "the fleet accepts every plan" (
+  budget_mb: Budget,
+  runners: List<(Bool, Phase)>,
+  waiting: List<Bool>,
+  of_small: Few,
+  of_large: Few,
+) {
+  var fleet = fleet_of(budget_mb, runners.map(((is_large, phase)) => (sized(is_large), phase)))
+  plan = make(fleet, waiting.map(sized), shares(of_small, of_large), Set())
+  for id in plan.evictions { expect fleet.evict(id) }
+  for setup in plan.starts { expect fleet.start(setup, 0s) is not none }
+
+  // A plan is complete, so a second one has nothing to add.
+  again = make(fleet, waiting.map(sized), shares(of_small, of_large), Set())
+  expect again.starts.is_empty() and again.evictions.is_empty()
+}
+
+fn sized(is_large: Bool) -> Setup {
+  if is_large { large } else { small }
+}
