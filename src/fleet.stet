@@ -11,6 +11,12 @@ pub data Runner { setup: Setup, phase: Phase, launched: Duration }
 // A spare runner is one that could still be given a submission.
 pub fn Runner.is_spare(self) -> Bool { @phase is :starting | :ready }
 
+// Permission to start a runner's process, to give it a submission, or to stop it. Only a Fleet
+// makes these, and each can be used once, so the processes can't get ahead of the record.
+pub unique type Reservation { pub readonly id: RunnerId, pub readonly setup: Setup }
+pub unique type Lease { pub readonly id: RunnerId }
+pub unique type Dismissal { pub readonly id: RunnerId }
+
 pub type Fleet {
   pub readonly budget_mb: Megabytes,
   pub readonly used_mb: Int = 0,
@@ -28,6 +34,9 @@ pub type Fleet {
   claim every id, _ in @runners { id < @next_id }
   claim every id in @handed_out {
     id < @next_id and if @runners.get(id) is some(runner) { runner.phase is :in_use | :stopping }
+  }
+  claim every method {
+    every id in old @handed_out { @handed_out.has(id) }
   }
 
   // A runner stays in use until its caller leaves or its process ends.
@@ -49,10 +58,12 @@ pub fn Fleet.set_budget(edit self, budget_mb: Megabytes) { @budget_mb = budget_m
 pub fn Fleet.phase(self, id: RunnerId) -> Phase? { @runners.get(id)?.phase }
 
 // Reserves the memory for a new runner, if it fits.
-pub fn Fleet.start(edit self, setup: Setup, launched: Duration) -> RunnerId? {
+pub fn Fleet.start(edit self, setup: Setup, launched: Duration) -> Reservation? {
   claim (result is not none) == (old @used_mb + setup.memory_mb <= @budget_mb)
-  claim if result is some(id) {
-    not (old @runners).has(id) and @runners.get(id) == Runner { setup, phase: :starting, launched }
+  claim if result is some(new) {
+    new.setup == setup
+      and not (old @runners).has(new.id)
+      and @runners.get(new.id) == Runner { setup, phase: :starting, launched }
   }
 
   if @used_mb + setup.memory_mb > @budget_mb { return none }
@@ -60,7 +71,7 @@ pub fn Fleet.start(edit self, setup: Setup, launched: Duration) -> RunnerId? {
   @next_id += 1
   @runners[id] = Runner { setup, phase: :starting, launched }
   @used_mb += setup.memory_mb
-  id
+  Reservation { id, setup }
 }
 
 // Returns false for a runner that isn't starting, such as one that was evicted meanwhile.
@@ -73,40 +84,44 @@ pub fn Fleet.mark_ready(edit self, id: RunnerId) -> Bool {
 }
 
 // Puts a runner in use, if it's ready and has the setup that the submission is due.
-pub fn Fleet.hand_out(edit self, id: RunnerId, due: Setup) -> Bool {
-  claim result == ((old @runners).get(id) is some(was) and was.phase is :ready and was.setup == due)
-  claim if result { @phase(id) == :in_use }
+pub fn Fleet.hand_out(edit self, id: RunnerId, due: Setup) -> Lease? {
+  claim (result is not none)
+    == ((old @runners).get(id) is some(was) and was.phase is :ready and was.setup == due)
+  claim if result is some(lease) { lease.id == id and @phase(id) == :in_use }
 
   // No runner is handed out twice.
-  claim if result {
+  claim if result is not none {
     not (old @handed_out).has(id) and @handed_out == old @handed_out + [id]
   }
 
-  runner = @runners.get(id) else return false
-  if runner.phase is not :ready or runner.setup != due { return false }
+  runner = try @runners.get(id)
+  if runner.phase is not :ready or runner.setup != due { return none }
   @runners[id].phase = :in_use
   @handed_out = proof_only(@handed_out + [id])
-  true
+  Lease { id }
 }
 
 // Begins to stop a spare runner.
-pub fn Fleet.evict(edit self, id: RunnerId) -> Bool {
-  claim result == (old @phase(id) is some(:starting | :ready))
-  claim if result { @phase(id) == :stopping }
+pub fn Fleet.evict(edit self, id: RunnerId) -> Dismissal? {
+  claim (result is not none) == (old @phase(id) is some(:starting | :ready))
+  claim if result is some(dismissal) { dismissal.id == id and @phase(id) == :stopping }
 
-  runner = @runners.get(id) else return false
-  if not runner.is_spare() { return false }
+  runner = try @runners.get(id)
+  if not runner.is_spare() { return none }
   @runners[id].phase = :stopping
-  true
+  Dismissal { id }
 }
 
 // Begins to stop a runner whose caller no longer wants its result.
-pub fn Fleet.abandon(edit self, id: RunnerId) {
+pub fn Fleet.abandon(edit self, id: RunnerId) -> Dismissal? {
+  claim if result is some(dismissal) { dismissal.id == id and @phase(id) == :stopping }
   claim every other: RunnerId {
     other == id or @runners.get(other) == (old @runners).get(other)
   }
 
-  if @phase(id) == :in_use { @runners[id].phase = :stopping }
+  if @phase(id) != :in_use { return none }
+  @runners[id].phase = :stopping
+  Dismissal { id }
 }
 
 // Frees the memory of a runner whose process has ended.

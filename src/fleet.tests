@@ -2,27 +2,27 @@ const python = Setup { language: "python", version: "3.12", command: ["py"], mem
 
 test "a runner is handed out once, and only when it's ready" {
   var fleet = Fleet.new(100)
-  expect fleet.start(python, 0s) == 1
-  expect not fleet.hand_out(1, python)
+  expect fleet.start(python, 0s)?.id == 1
+  expect fleet.hand_out(1, python) is none
   expect fleet.mark_ready(1)
-  expect not fleet.hand_out(1, Setup { ..python, version: "3.13" })
-  expect fleet.hand_out(1, python)
-  expect not fleet.mark_ready(1) and not fleet.hand_out(1, python) and not fleet.evict(1)
+  expect fleet.hand_out(1, Setup { ..python, version: "3.13" }) is none
+  expect fleet.hand_out(1, python)?.id == 1
+  expect not fleet.mark_ready(1) and fleet.hand_out(1, python) is none and fleet.evict(1) is none
 }
 
 test "a runner's memory is taken from its start until its process ends" {
   var fleet = Fleet.new(199)
-  expect fleet.start(python, 0s) == 1
+  expect fleet.start(python, 0s)?.id == 1
   expect fleet.start(python, 0s) is none
-  expect fleet.evict(1) and not fleet.mark_ready(1)
+  expect fleet.evict(1)?.id == 1 and not fleet.mark_ready(1)
   expect fleet.start(python, 0s) is none
   expect fleet.remove(1)?.phase == :stopping
-  expect fleet.start(python, 0s) == 2
+  expect fleet.start(python, 0s)?.id == 2
 }
 
 test "a lower budget stops new runners, and leaves the others" {
   var fleet = Fleet.new(300)
-  expect fleet.start(python, 0s) == 1 and fleet.start(python, 0s) == 2
+  expect fleet.start(python, 0s)?.id == 1 and fleet.start(python, 0s)?.id == 2
   fleet.set_budget(100)
   expect fleet.start(python, 0s) is none and fleet.used_mb == 200
 }

@@ -7,10 +7,10 @@ const large = Setup { language: "java", version: "21", command: ["java"], memory
 fn fleet_of(budget_mb: u16, runners: [(Setup, Phase)]) -> Fleet {
   var fleet = Fleet.new(1_000_000)
   for (setup, phase) in runners {
-    id = fleet.start(setup, 0s) else panic("there's room")
+    id = fleet.start(setup, 0s)?.id else panic("there's room")
     if phase is :ready | :in_use { expect fleet.mark_ready(id) }
-    if phase is :in_use { expect fleet.hand_out(id, setup) }
-    if phase is :stopping { expect fleet.evict(id) }
+    if phase is :in_use { expect fleet.hand_out(id, setup) is not none }
+    if phase is :stopping { expect fleet.evict(id) is not none }
   }
 
   fleet.set_budget(budget_mb)
@@ -82,7 +82,7 @@ test "the fleet accepts every plan" (
 ) {
   var fleet = fleet_of(budget_mb, runners.map(((is_large, phase)) => (sized(is_large), phase)))
   plan = make(fleet, waiting.map(sized), shares(of_small, of_large), Set())
-  for id in plan.evictions { expect fleet.evict(id) }
+  for id in plan.evictions { expect fleet.evict(id) is not none }
   for setup in plan.starts { expect fleet.start(setup, 0s) is not none }
 
   // A plan is complete, so a second one has nothing to add.
