@@ -41,3 +41,5 @@ pub fn Config.setup(self, language: Str) -> Setup? {
   Language { version, command, memory_mb, .. } = try @languages.get(language)
   Setup { language, version, command, memory_mb }
 }
+
+pub fn Config.setups(self) -> List<Setup> { @languages.keys().filter_map(name => @setup(name)) }

@@ -1,0 +1,150 @@
+// A Pool with imaginary runners, for tests. It keeps its own account of them from the pool's
+// orders, and checks the rules against that at every step.
+import ./config { Config, Language, Setup }
+import ./fleet { RunnerId }
+import ./pool { Need, Now, Pool, Refusal, RequestId }
+
+const step = 100ms
+pub const stop_time = 500ms
+pub const run_time = 1s
+
+// A runner's command says how it warms up: in that many milliseconds, or "crash" or "hang".
+pub fn language(version: Str, startup: Str, memory_mb: config.Megabytes) -> Language {
+  Language { version, command: [startup], memory_mb }
+}
+
+pub fn two_languages() -> Config {
+  Config {
+    memory_budget_mb: 1000,
+    languages: Map.of_pairs([
+      ("python", language("3.12", "500", 100)),
+      ("java", language("21", "3000", 300)),
+    ]),
+  }
+}
+
+pub type Answer = ran(version: Text, waited: Duration) | refused(Refusal) | withdrawn
+
+pub data Process {
+  setup: Setup,
+  ready_at: Duration? = none,
+  ends_at: Duration? = none,
+  serves: RequestId? = none,
+  is_stopping: Bool = false,
+}
+
+pub data Bench {
+  pool: Pool,
+  uptime: Duration = 0s,
+  processes: Map<RunnerId, Process> = Map(),
+  answers: List<Answer?> = [],  // by request id
+  launches: Int = 0,
+}
+
+pub fn Bench.new(config: Config) -> Bench {
+  var bench = Bench { pool: Pool.new(config) }
+  bench.carry_out()
+  bench
+}
+
+pub fn Bench.now(self) -> Now { Now { date: Moment.epoch() + @uptime, uptime: @uptime } }
+
+pub fn Bench.ask(edit self, language: Str) -> RequestId {
+  id = @answers.size
+  @answers.push(none)
+  @pool.enqueue(id, Need { language }, @now())
+  @carry_out()
+  id
+}
+
+// Asks, and lets time pass until there's an answer.
+pub fn Bench.submit(edit self, language: Str) -> Answer {
+  id = @ask(language)
+  @await_answer(id)
+}
+
+pub fn Bench.await_answer(edit self, id: RequestId) -> Answer {
+  loop {
+    if @answers[id] is some(answer) { return answer }
+    @pass(step)
+  }
+}
+
+pub fn Bench.leave(edit self, id: RequestId) {
+  if @pool.withdraw(id) is not none { @answer(id, :withdrawn) }
+  for runner in @processes.keys() {
+    if @processes[runner].serves == id and @pool.abandon(runner) is not none { @stop(runner) }
+  }
+
+  @carry_out()
+}
+
+pub fn Bench.crash(edit self, id: RunnerId) {
+  _ = @processes.swap_remove(id)
+  _ = @pool.note_ended(id, @now())
+}
+
+pub fn Bench.pass(edit self, time: Duration) {
+  for _ in 0..time / step {
+    @uptime += step
+    for id in @processes.keys() {
+      if @processes[id].ready_at == @uptime { @pool.note_ready(id) }
+      if @processes[id].ends_at == @uptime { @crash(id) }
+    }
+
+    @carry_out()
+  }
+}
+
+// Counts the runners of that version that are warm and unused.
+pub fn Bench.ready(self, version: Str) -> Int {
+  @processes.count((_, process) => process.setup.version == version and @is_ready(process))
+}
+
+fn Bench.is_ready(self, process: Process) -> Bool {
+  process.ready_at is some(at)
+    and at <= @uptime
+    and process.serves is none
+    and not process.is_stopping
+}
+
+fn Bench.answer(edit self, id: RequestId, answer: Answer) {
+  expect @answers[id] is none  // No request is answered twice.
+  @answers[id] = answer
+}
+
+fn Bench.stop(edit self, id: RunnerId) {
+  @processes[id].is_stopping = true
+  @processes[id].ends_at = @uptime + stop_time
+}
+
+pub fn Bench.carry_out(edit self) {
+  for order in @pool.decide(@now()) {
+    match order {
+      :launch(reservation) => {
+        startup = reservation.setup.command[0]
+        @launches += 1
+        @processes[reservation.id] = Process {
+          setup: reservation.setup,
+          ready_at: startup.to_int().map(ms => @uptime + ms * 1ms),
+          ends_at: if startup == "crash" { @uptime + step } else { none },
+        }
+
+        used_mb = @processes.values().sum(process => Int(process.setup.memory_mb))
+        expect used_mb <= @pool.config.memory_budget_mb
+      }
+      :run(lease, request, setup) => {
+        expect @is_ready(@processes[lease.id]) and @processes[lease.id].setup == setup
+        expect setup.language == request.need.language
+        @processes[lease.id].serves = request.id
+        @processes[lease.id].ends_at = @uptime + run_time
+        @answer(request.id, :ran(setup.version, @uptime - request.arrived))
+      }
+      :stop(dismissal) => {
+        expect @processes[dismissal.id].serves is none  // A runner in use is never evicted.
+        @stop(dismissal.id)
+      }
+      :refuse(request, refusal) => @answer(request.id, :refused(refusal))
+    }
+  }
+}

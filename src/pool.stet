@@ -1,0 +1,141 @@
+// The worker's state and decisions. It's told what has happened, and `decide` returns what to do
+// about it. It uses no ports.
+import ./config { Config, Setup }
+import ./fleet { Dismissal, Fleet, Lease, Reservation, RunnerId }
+import ./history { History }
+import ./plan { Shares }
+
+// The calendar goes by the date, and all else by the uptime, which never jumps.
+pub data Now { date: Moment, uptime: Duration }
+
+pub type RequestId = Size
+
+// What a request needs a runner for.
+pub data Need { language: Text }
+
+pub data Request { id: RequestId, need: Need, arrived: Duration }
+
+pub table Refusal  | message: Str {
+  unknown_language | "there's no such language"
+  over_budget      | "its runner needs more than the whole memory budget"
+  waited_too_long  | "no runner became ready in time"
+  shutting_down    | "the worker is shutting down"
+}
+
+pub type Order =
+  | launch(Reservation)
+  | run(Lease, Request, Setup)
+  | stop(Dismissal)
+  | refuse(Request, Refusal)
+
+pub type Pool {
+  pub readonly config: Config,
+  pub readonly fleet: Fleet,
+  pub readonly queue: List<Request> = [],
+  pub readonly is_closing: Bool = false,
+  histories: Map<Setup, History> = Map(),
+}
+
+pub fn Pool.new(config: Config) -> Pool {
+  Pool { config, fleet: Fleet.new(config.memory_budget_mb) }
+}
+
+pub fn Pool.enqueue(edit self, id: RequestId, need: Need, now: Now) {
+  @queue.push(Request { id, need, arrived: now.uptime })
+}
+
+// Takes a request out of the queue, because its caller has gone.
+pub fn Pool.withdraw(edit self, id: RequestId) -> Request? {
+  @queue.remove(try @queue.find_where(request => request.id == id))
+}
+
+pub fn Pool.abandon(edit self, id: RunnerId) -> Dismissal? { @fleet.abandon(id) }
+
+// From now on, requests are refused and spare runners are evicted. Those in use run to their end.
+pub fn Pool.close(edit self) { @is_closing = true }
+
+pub fn Pool.note_ready(edit self, id: RunnerId) {
+  if not @fleet.mark_ready(id) { return }
+  runner = @fleet.runners[id]
+  @histories.get_or_insert(runner.setup, History.new()).note_ready()
+}
+
+// Returns the runner's setup if it was spare, and so shouldn't have ended.
+pub fn Pool.note_ended(edit self, id: RunnerId, now: Now) -> Setup? {
+  runner = @fleet.remove(id) else panic("a process ends once")
+  if not runner.is_spare() { return none }
+  @histories.get_or_insert(runner.setup, History.new()).note_failure(now.uptime)
+  runner.setup
+}
+
+// Returns the setup that a submission has to run on.
+pub fn Pool.due(self, need: Need) -> Setup {
+  @config.setup(need.language) else fail Refusal.unknown_language
+}
+
+pub fn Pool.decide(edit self, now: Now) -> List<Order> {
+  var orders = List<Order>()
+  @stop_slow_starts(now, edit orders)
+  waiting = @serve_queue(now, edit orders)
+
+  paused = Set.of(@histories.keys().filter(setup => @histories[setup].is_paused(now.uptime)))
+  proposal = plan.make(@fleet, waiting, @shares(), paused)
+  for id in proposal.evictions {
+    orders.push(:stop(@fleet.evict(id) else panic("a plan only evicts spare runners")))
+  }
+
+  for setup in proposal.starts {
+    orders.push(:launch(@fleet.start(setup, now.uptime) else panic("a plan fits the budget")))
+  }
+
+  orders
+}
+
+fn Pool.shares(self) -> Shares {
+  if @is_closing { return Map() }
+  Map.of(@config.setups(), setup => (setup, 0))
+}
+
+fn Pool.stop_slow_starts(edit self, now: Now, edit orders: List<Order>) {
+  for id in @fleet.runners.keys() {
+    runner = @fleet.runners[id]
+    if runner.phase is :starting and now.uptime - runner.launched >= @config.start_timeout_seconds {
+      @histories.get_or_insert(runner.setup, History.new()).note_failure(now.uptime)
+      orders.push(:stop(@fleet.evict(id) else panic("a starting runner is spare")))
+    }
+  }
+}
+
+// Answers each request that can be answered now, and returns the setups that the rest wait for.
+fn Pool.serve_queue(edit self, now: Now, edit orders: List<Order>) -> List<Setup> {
+  var ready = Map<Setup, List<RunnerId>>(), waiting = List<Setup>()
+  for id, runner in @fleet.runners {
+    if runner.phase is :ready { ready.get_or_insert(runner.setup, []).push(id) }
+  }
+
+  for request in replace(edit @queue, []) {
+    setup = @due(request.need) catch refusal {
+      orders.push(:refuse(request, refusal))
+      continue
+    }
+
+    if not @is_closing and edit ready.get(setup) is some(ids) and ids.pop() is some(id) {
+      lease = @fleet.hand_out(id, setup) else panic("it was just found ready")
+      orders.push(:run(lease, request, setup))
+    } else if @reason_to_give_up(request, setup, now) is some(refusal) {
+      orders.push(:refuse(request, refusal))
+    } else {
+      waiting.push(setup)
+      @queue.push(request)
+    }
+  }
+
+  waiting
+}
+
+fn Pool.reason_to_give_up(self, request: Request, setup: Setup, now: Now) -> Refusal? {
+  if @is_closing { return :shutting_down }
+  if setup.memory_mb > @config.memory_budget_mb { return :over_budget }
+  if now.uptime - request.arrived >= @config.wait_timeout_seconds { return :waited_too_long }
+  none
+}
