@@ -2,4 +2,11 @@ stet 55 sha384:26ddffcae810c9e652173bd82c143449b901fbec22662ef3d37be99e9c436ea6b
 
 // All that this program may access. If its code needs more, stet check says what to add.
 limits src/main.stet
-  may read $--pool/pool.json
+  may read $--pool
+  may edit $--pool/state
+  may listen on $--pool/state/socket
+  may connect to $--pool/state/socket
+
+  // A runner's command comes from pool.json, which this program can't edit.
+  may run anything
+  only src/processes may use programs

@@ -25,6 +25,10 @@ pub data Setup { language: Text, version: Text, command: Words, memory_mb: Megab
 
 pub data Invalid { message: Text }
 
+pub Invalid is Shown {
+  fn text(self) -> Text { "pool.json: {@message}" }
+}
+
 pub fn parse(source: [u8]) -> Config {
   config = json.decode_strict<Config>(source) catch e { fail Invalid { message: "{e}" } }
   for name, language in config.languages {

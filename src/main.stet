@@ -1,9 +1,13 @@
 // warmpool --pool FOLDER COMMAND
 import cli
 import io
+import json
+import sockets
 import system
 import ./config
 import ./folder { Folder }
+import ./protocol { Run, Submission }
+import ./worker
 
 // Keeps single-use code runners warmed up for a programming judge.
 data Options {
@@ -12,19 +16,65 @@ data Options {
 }
 
 type Command =
-  | check  // look for mistakes in pool.json
+  | check                            // look for mistakes in pool.json
+  | serve                            // keep runners warm and hand them out, until Ctrl-C or SIGTERM
+  | run(language: Text, RunOptions)  // run standard input as a submission
+
+data RunOptions {
+  json: Bool,  // print the worker's reply, and not just the runner's output
+}
 
 Options is cli.Cli { pool as "--pool FOLDER", command as "COMMAND" }
+RunOptions is cli.Cli
 
-fn check(pool: Folder) -> u8 {
-  _ = config.parse(io.read(pool.config())) catch e {
-    return match e {
-      config.Invalid(invalid) => report_error(1, "pool.json: {invalid.message}")
-      io.Error(cause) => report_error(1, "{cause}")
-    }
+// `run` exits with the submission's own code, so it keeps these two for itself, as timeout(1) does.
+const exit_over_limit: u8 = 124
+const exit_not_run: u8 = 125
+
+fn check(folder: Folder) -> u8 {
+  _ = config.parse(io.read(folder.config()))
+  0
+}
+
+fn serve(folder: Folder) -> u8 {
+  first_config = config.parse(io.read(folder.config()))
+
+  // The folder is private, since whoever can reach the socket can run code.
+  io.make_private_folders(folder.state())
+  _lock = io.lock(folder.lock(), 0s) catch io.Error { reason: :busy, .. } {
+    return report_error(1, "another worker is serving this pool")
   }
 
+  sockets.receive_signals([:int, :term], signals => worker.serve(folder, first_config, signals))
   0
+}
+
+fn run(folder: Folder, language: Str, options: RunOptions) -> u8 {
+  input = io.read_stdin(protocol.max_submission_bytes)
+  reply = protocol.call(folder.socket(), :run(Submission { language, input }))
+  if options.json {
+    io.write_stdout(json.encode(reply) + "\n")
+    return if reply is :ran(_) { 0 } else { exit_not_run }
+  }
+
+  match reply {
+    :ran(ran) => show_run(ran)
+    :refused(refused) => report_error(exit_not_run, refused.reason.message)
+    :bad_call(bad) => report_error(exit_not_run, bad.message)
+  }
+}
+
+fn show_run(ran: Run) -> u8 {
+  io.write_stdout(ran.stdout)
+  if Stderr.write(ran.stderr) is :failed(cause) { fail cause }
+  exit_code: u8 = match ran.ending {
+    :exited(code) => return u8(code)
+    :killed(signal) => u8(128 + signal)
+    :timed_out | :too_much_output => exit_over_limit
+    :failed(_) => exit_not_run
+  }
+
+  report_error(exit_code, "the submission {ran.ending}")
 }
 
 fn report_error(exit_code: u8, message: Str) -> u8 {
@@ -33,8 +83,12 @@ fn report_error(exit_code: u8, message: Str) -> u8 {
 
 fn main() -> u8 {
   options = cli.read<Options>("warmpool") catch e { return cli.report(e) }
-  pool = Folder { top: options.pool.path() }
+  folder = Folder { top: options.pool.path() }
   match options.command {
-    :check => check(pool)
+    :check => check(folder)
+    :serve => serve(folder)
+    :run(language, how) => run(folder, language, how) catch e { report_error(exit_not_run, "{e}") }
+  } catch e {
+    report_error(1, "{e}")
   }
 }

@@ -1,5 +1,9 @@
 // These tests run the real main on a simulated machine.
-import server/scenarios { CommandResult, run_command, write_file }
+import exec { Script }
+import tasks
+import server/scenarios {
+  CommandResult, HostProcess, becomes_true, run_command, start_command, wait, write_file,
+}
 
 with scenarios
 
@@ -13,12 +17,27 @@ const pool_json = `
   }
   `
 
+// A runner that takes 2 s to warm up and 1 s to run, and then prints its program's name.
+fn install(program: Str, code: Int = 0, run_time: Duration = 1s) {
+  Exec.register(program, Script {
+    steps: [:sleep(2s), :stdout("ready\n"), :read_to_end, :sleep(run_time), :stdout(program)],
+    code,
+  })
+}
+
 fn with_pool(scene: fn()) {
+  for program in ["python3.12", "java21"] { install(program) }
   scenarios.run(main, autostart: false, files: [("judge/pool.json", pool_json)], scene)
 }
 
 fn warmpool(arguments: Str, input: Str = "") -> CommandResult {
   run_command("--pool judge {arguments}", input)
+}
+
+fn start_worker() -> HostProcess {
+  worker = start_command("--pool judge serve")
+  expect becomes_true(10s, () => worker.stderr().contains("ready for submissions"))
+  worker
 }
 
 test "check says what's wrong with a config" {
@@ -31,5 +50,59 @@ test "check says what's wrong with a config" {
     }
 
     expect run_command("--pool elsewhere check").exit_code == 1
+  })
+}
+
+test "run passes on the submission, and the runner's output and exit code" {
+  with_pool(() => {
+    install("java21", code: 3)
+    _ = start_worker()
+    expect warmpool("run python", "print(1)") == CommandResult { stdout: "python3.12" }
+    expect Exec.stdin_of(0) == "print(1)"
+    expect warmpool("run java") == CommandResult { exit_code: 3, stdout: "java21" }
+    expect warmpool("run java --json").stdout
+      .ends_with(`"ending":{"exited":3},"stdout":"amF2YTIx","stderr":""}` + "\n")
+  })
+}
+
+test "run says why a submission didn't run to its end" {
+  with_pool(() => {
+    install("java21", run_time: 1h)
+    expect warmpool("run java").exit_code == 125
+    _ = start_worker()
+    expect warmpool("run cobol")
+      == CommandResult { exit_code: 125, stderr: "warmpool: there's no such language\n" }
+    expect warmpool("run java")
+      == CommandResult { exit_code: 124, stderr: "warmpool: the submission ran out of time\n" }
+  })
+}
+
+test "students who submit at once each get a runner of their own" {
+  with_pool(() => {
+    _ = start_worker()
+    languages: [Str] = ["python", "java", "python", "python", "java", "python"]
+    results = simulate(
+      only: [],
+      () => tasks.map_index(6, i => warmpool("run {languages[i]}", "student {i}")),
+    )
+    inputs = List.filled_by(Exec.calls.size, n => Exec.stdin_of(n))
+    for i, result in results {
+      expect result.exit_code == 0 and result.stdout.starts_with(languages[i])
+      expect inputs.count(input => input == "student {i}") == 1
+    }
+  })
+}
+
+test "a caller is told if the worker dies" {
+  with_pool(() => {
+    worker = start_worker()
+    (result, _) = tasks.all(
+      () => warmpool("run java"),
+      () => {
+        wait(1s)
+        worker.signal(:kill)
+      },
+    )
+    expect result == CommandResult { exit_code: 125, stderr: "warmpool: the worker went away\n" }
   })
 }

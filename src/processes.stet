@@ -2,9 +2,11 @@
 // standard input, runs it, and exits.
 import children { Children }
 import exec
+import json { Json }
 import ./fleet { Dismissal, Lease, Reservation, RunnerId }
 
 pub type Ending = exited(Int) | killed(Int) | timed_out | too_much_output | failed(Text)
+pub Ending is Json
 
 // For a runner that never got a submission, `stderr` is the end of what it wrote while warming up.
 pub data Outcome { ending: Ending, stdout: List<u8> = [], stderr: List<u8> = [] }

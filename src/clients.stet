@@ -1,0 +1,92 @@
+// The worker's side of the socket. Each connection makes one call, and gets one reply.
+import conns { Conns }
+import json
+import net
+import streams { LineReader }
+import ./pool { RequestId }
+import ./protocol { BadCall, Call, Reply }
+
+// `left` comes for a caller who hangs up after their call and before its reply.
+pub type Event = called(RequestId, Call) | left(RequestId)
+
+// A reply is sent in one piece, which needs no room in the queue. A caller may wait a long time for
+// it, so there's no limit on silence.
+const limits = conns.Limits {
+  max_unsent_bytes: 0,
+  max_connections: 10_000,
+  idle_timeout: forever,
+  write_timeout: 30s,
+}
+
+pub type Clients {
+  listener: net.Conn,
+  connections: Conns<RequestId>,
+  calling: Map<RequestId, LineReader> = Map(),
+  awaiting_reply: Set<RequestId> = Set(),
+  last_id: RequestId = 0,
+  is_accepting: Bool = true,
+}
+
+pub fn Clients.listen(socket: Path) -> Clients {
+  Clients { listener: net.listen_at(socket), connections: Conns<RequestId>.new(limits) }
+}
+
+// Waits until `next` may have something, or the task is canceled.
+pub fn Clients.wait(edit self) {
+  if @is_accepting { @connections.wait_and_accept([@listener.id()]) } else { @connections.wait() }
+}
+
+pub fn Clients.next(edit self) -> Event? {
+  loop {
+    match take try @connections.next() {
+      :accepted(connection, _) => {
+        @last_id += 1
+        if @connections.add(@last_id, connection) {
+          @calling[@last_id] = LineReader.new_fail_fast(protocol.max_call_bytes)
+        }
+      }
+      :data(id, bytes) => if @read_call(id, bytes) is some(call) { return :called(id, call) }
+      :read_closed(id) | :closed(id, _) => {
+        @connections.close(id)
+        _ = @calling.swap_remove(id)
+        if @awaiting_reply.swap_remove(id) { return :left(id) }
+      }
+      :writable(_) => {}
+    }
+  }
+}
+
+// Returns the call once all of it has come, so that a cut-off submission is never run.
+fn Clients.read_call(edit self, id: RequestId, take bytes: List<u8>) -> Call? {
+  edit lines = try @calling.get(id)
+  call = {
+    if not lines.next_from_buffer(edit bytes, false) { return none }
+    json.decode_strict<Call>(lines.line())
+  } catch e {
+    @reply(id, :bad_call(BadCall { message: "{e}" }))
+    return none
+  }
+
+  _ = @calling.swap_remove(id)
+  @awaiting_reply.add(id)
+  call
+}
+
+pub fn Clients.reply(edit self, id: RequestId, reply: Reply) {
+  _ = @calling.swap_remove(id)
+  @awaiting_reply.swap_remove(id)
+  _ = @connections.send(id, json.encode(reply) + "\n")  // It's only refused if the caller has gone.
+  @connections.close(id)
+}
+
+// Turns away new callers, and those who haven't finished their call.
+pub fn Clients.stop_accepting(edit self) {
+  if not @is_accepting { return }
+  @is_accepting = false
+  Net.close(@listener)
+  for id in @calling.keys() {
+    @reply(id, :refused(protocol.Refused { reason: :shutting_down }))
+  }
+}
+
+pub fn Clients.is_empty(self) -> Bool { @connections.is_empty() }

@@ -1,0 +1,123 @@
+// The event loop. It waits for callers, runners, signals and the clock together, tells the pool
+// what happened, and carries out the pool's orders.
+import clock
+import sockets { SignalQueue }
+import tasks
+import ./clients { Clients }
+import ./config { Config, Setup }
+import ./fleet { RunnerId }
+import ./folder { Folder }
+import ./pool { Need, Now, Order, Pool, Request, RequestId }
+import ./processes { Outcome, Processes }
+import ./protocol { Call, Refused, Run }
+
+// The longest time between two rounds.
+const tick = 250ms
+
+data Job { request: Request, setup: Setup, waited: Duration }
+
+type Worker {
+  pool: Pool,
+  processes: Processes,
+  clients: Clients,
+  started: MonotonicTime,
+  submissions: Map<RequestId, List<u8>> = Map(),  // for the requests in the pool's queue
+  jobs: Map<RunnerId, Job> = Map(),
+}
+
+// Serves until a signal arrives, and then until the submissions that are running have finished.
+pub fn serve(folder: Folder, config: Config, signals: SignalQueue) {
+  var worker = Worker {
+    pool: Pool.new(config),
+    processes: Processes.new(folder.top),
+    clients: Clients.listen(folder.socket()),
+    started: Clock.monotonic(),
+  }
+
+  Log.line("ready for submissions")
+  while not worker.is_finished() and not tasks.is_canceled() {
+    worker.run_round()
+    (_, signal) = tasks.race(() => worker.wait(), () => signals.next(wait: tick))
+    if signal is not none {
+      Log.line("shutting down")
+      worker.pool.close()
+      worker.clients.stop_accepting()
+    }
+  }
+}
+
+fn Worker.is_finished(self) -> Bool {
+  @pool.is_closing and @pool.fleet.runners.is_empty() and @clients.is_empty()
+}
+
+fn Worker.wait(edit self) {
+  edit clients = @clients
+  tasks.cancel_when_with(edit @processes, () => clients.wait(), (edit all) => all.wait())
+}
+
+// All the news is taken in before anything is decided, so that a runner that's known to have died
+// isn't handed out.
+fn Worker.run_round(edit self) {
+  now = Now { date: Clock.now(), uptime: clock.since(@started) }
+  while @processes.next() is some(event) {
+    match take event {
+      :ready(id) => @pool.note_ready(id)
+      :ended(id, outcome) => @finish(id, outcome, now)
+    }
+  }
+
+  while @clients.next() is some(event) {
+    match take event {
+      :called(id, call) => @answer(id, call, now)
+      :left(id) => @cancel(id)
+    }
+  }
+
+  for order in take @pool.decide(now) { @carry_out(order, now) }
+}
+
+fn Worker.answer(edit self, id: RequestId, take call: Call, now: Now) {
+  match take call {
+    :run(submission) => {
+      @pool.enqueue(id, Need { language: submission.language }, now)
+      @submissions[id] = take submission.input
+    }
+  }
+}
+
+fn Worker.cancel(edit self, id: RequestId) {
+  if @pool.withdraw(id) is not none { _ = @submissions.swap_remove(id) }
+  runner = @jobs.keys().first_where(runner => @jobs[runner].request.id == id) else return
+  _ = @jobs.swap_remove(runner)
+  @processes.stop(@pool.abandon(runner) else panic("a job's runner is in use"))
+}
+
+fn Worker.finish(edit self, id: RunnerId, take outcome: Outcome, now: Now) {
+  Outcome { ending, stdout, stderr } = take outcome
+  if @pool.note_ended(id, now) is some(setup) {
+    Log.line(
+      "an unused {setup.language} {setup.version} runner ended: {ending} {stderr.utf8_lossy()}"
+    )
+  }
+
+  job = @jobs.swap_remove(id) else return
+  run = Run { version: job.setup.version, waited_ms: job.waited, ending, stdout, stderr }
+  @clients.reply(job.request.id, :ran(run))
+}
+
+fn Worker.carry_out(edit self, take order: Order, now: Now) {
+  match take order {
+    :launch(reservation) => @processes.launch(reservation)
+    :stop(dismissal) => @processes.stop(dismissal)
+    :run(lease, request, setup) => {
+      input = @submissions.swap_remove(request.id) else panic("a request is answered once")
+      @jobs[lease.id] = Job { request, setup, waited: now.uptime - request.arrived }
+      max_output_bytes = Int(@pool.config.max_output_mb) << 20
+      @processes.submit(lease, input, @pool.config.run_timeout_seconds, max_output_bytes)
+    }
+    :refuse(request, reason) => {
+      _ = @submissions.swap_remove(request.id)
+      @clients.reply(request.id, :refused(Refused { reason }))
+    }
+  }
+}

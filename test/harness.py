@@ -1,0 +1,77 @@
+"""What the scripts share: a real worker in the current folder, and calls on its socket."""
+import base64
+import contextlib
+import json
+import os
+import socket
+import subprocess
+import time
+
+WARMPOOL = [os.environ["PROGRAM"], "--pool", "."]
+
+
+def shell_language(version="1", memory_mb=10, warm_up=":", **more):
+    """A language whose submissions are shell scripts, which find its version in $1."""
+    script = f"{warm_up}; echo ready; exec sh -s {version}"
+    return {"version": version, "command": ["sh", "-c", script], "memory_mb": memory_mb, **more}
+
+
+def write_config(**config):
+    with open("pool.json", "w") as file:
+        json.dump(config, file)
+
+
+def wait_until(condition, seconds=30):
+    deadline = time.monotonic() + seconds
+    while not condition():
+        assert time.monotonic() < deadline, "gave up waiting"
+        time.sleep(0.02)
+
+
+@contextlib.contextmanager
+def worker():
+    with open("worker.log", "w") as log:
+        process = subprocess.Popen(WARMPOOL + ["serve"], stderr=log, env={**os.environ, "KEY": "x"})
+    try:
+        wait_until(lambda: "ready for submissions" in open("worker.log").read())
+        yield process
+    finally:
+        process.kill()
+        process.wait()
+        print(open("worker.log").read(), end="")
+
+
+def send(line):
+    connection = socket.socket(socket.AF_UNIX)
+    connection.connect("state/socket")
+    connection.settimeout(120)
+    connection.sendall(line.encode())
+    return connection
+
+
+def submit(source, language="sh", **more):
+    encoded = base64.b64encode(source.encode()).decode()
+    return send(json.dumps({"type": "run", "language": language, "input": encoded, **more}) + "\n")
+
+
+def reply(connection):
+    with connection, connection.makefile() as lines:
+        return json.loads(lines.readline())
+
+
+def output(connection):
+    ran = reply(connection)
+    assert ran.get("ending") == {"exited": 0}, ran
+    return base64.b64decode(ran["stdout"]).decode()
+
+
+def is_alive(pid):
+    try:
+        return open(f"/proc/{pid}/stat").read().split()[2] != "Z"
+    except (FileNotFoundError, ProcessLookupError):
+        return False
+
+
+def read_when_written(name):
+    wait_until(lambda: os.path.exists(name) and open(name).read().endswith("\n"))
+    return open(name).read().strip()
