@@ -38,7 +38,7 @@ pub data Bench {
   uptime: Duration = 0s,
   processes: Map<RunnerId, Process> = Map(),
   answers: List<Answer?> = [],  // by request id
-  launches: Int = 0,
+  launched: List<Text> = [],    // the version of each runner
 }
 
 pub fn Bench.new(config: Config) -> Bench {
@@ -88,7 +88,7 @@ pub fn Bench.pass(edit self, time: Duration) {
   for _ in 0..time / step {
     @uptime += step
     for id in @processes.keys() {
-      if @processes[id].ready_at == @uptime { @pool.note_ready(id) }
+      if @processes[id].ready_at == @uptime { @pool.note_ready(id, @now()) }
       if @processes[id].ends_at == @uptime { @crash(id) }
     }
 
@@ -123,7 +123,7 @@ pub fn Bench.carry_out(edit self) {
     match order {
       :launch(reservation) => {
         startup = reservation.setup.command[0]
-        @launches += 1
+        @launched.push(reservation.setup.version)
         @processes[reservation.id] = Process {
           setup: reservation.setup,
           ready_at: startup.to_int().map(ms => @uptime + ms * 1ms),

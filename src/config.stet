@@ -15,7 +15,7 @@ pub data Config {
   max_output_mb: Megabytes = 16,
 }
 
-pub data Language { version: Text, command: Words, memory_mb: Megabytes }
+pub data Language { version: Text, command: Words, memory_mb: Megabytes, min_ready: u32 = 0 }
 
 pub Config is Json
 

@@ -2,13 +2,25 @@
 
 const first_pause = 1s
 const longest_pause = 30s
+const remembered_starts = 8
 
 // Times are the worker's uptime.
-pub type History { paused_until: Duration = 0s, next_pause: Duration = first_pause }
+pub type History {
+  startups: Deque<Duration> = Deque(),
+  paused_until: Duration = 0s,
+  next_pause: Duration = first_pause,
+}
 
 pub fn History.new() -> History { History {} }
 
-pub fn History.note_ready(edit self) { @next_pause = first_pause }
+pub fn History.note_ready(edit self, startup: Duration) {
+  @startups.push_back(startup)
+  if @startups.size > remembered_starts { _ = @startups.pop_front() }
+  @next_pause = first_pause
+}
+
+// Returns the slowest recent start, since guessing too low is what makes students wait.
+pub fn History.startup(self) -> Duration? { @startups.map(time => time).max() }
 
 // Runners that fail together count as one failure.
 pub fn History.note_failure(edit self, now: Duration) {

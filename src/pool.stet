@@ -2,8 +2,12 @@
 // about it. It uses no ports.
 import ./config { Config, Setup }
 import ./fleet { Dismissal, Fleet, Lease, Reservation, RunnerId }
+import ./forecast { Demand }
 import ./history { History }
 import ./plan { Shares }
+
+// This stands for the startup time of a language until one has been measured.
+const guessed_startup = 1s
 
 // The calendar goes by the date, and all else by the uptime, which never jumps.
 pub data Now { date: Moment, uptime: Duration }
@@ -34,6 +38,7 @@ pub type Pool {
   pub readonly queue: List<Request> = [],
   pub readonly is_closing: Bool = false,
   histories: Map<Setup, History> = Map(),
+  demands: Map<Need, Demand> = Map(),
 }
 
 pub fn Pool.new(config: Config) -> Pool {
@@ -42,6 +47,9 @@ pub fn Pool.new(config: Config) -> Pool {
 
 pub fn Pool.enqueue(edit self, id: RequestId, need: Need, now: Now) {
   @queue.push(Request { id, need, arrived: now.uptime })
+  setup = @due(need) catch _ { return }  // `decide` will refuse it.
+  startup = @startup(setup)
+  @demands.get_or_insert(need, Demand.new()).note_arrival(now.uptime, startup)
 }
 
 // Takes a request out of the queue, because its caller has gone.
@@ -54,10 +62,10 @@ pub fn Pool.abandon(edit self, id: RunnerId) -> Dismissal? { @fleet.abandon(id) 
 // From now on, requests are refused and spare runners are evicted. Those in use run to their end.
 pub fn Pool.close(edit self) { @is_closing = true }
 
-pub fn Pool.note_ready(edit self, id: RunnerId) {
+pub fn Pool.note_ready(edit self, id: RunnerId, now: Now) {
   if not @fleet.mark_ready(id) { return }
   runner = @fleet.runners[id]
-  @histories.get_or_insert(runner.setup, History.new()).note_ready()
+  @histories.get_or_insert(runner.setup, History.new()).note_ready(now.uptime - runner.launched)
 }
 
 // Returns the runner's setup if it was spare, and so shouldn't have ended.
@@ -79,7 +87,7 @@ pub fn Pool.decide(edit self, now: Now) -> List<Order> {
   waiting = @serve_queue(now, edit orders)
 
   paused = Set.of(@histories.keys().filter(setup => @histories[setup].is_paused(now.uptime)))
-  proposal = plan.make(@fleet, waiting, @shares(), paused)
+  proposal = plan.make(@fleet, waiting, @shares(now), paused)
   for id in proposal.evictions {
     orders.push(:stop(@fleet.evict(id) else panic("a plan only evicts spare runners")))
   }
@@ -91,9 +99,28 @@ pub fn Pool.decide(edit self, now: Now) -> List<Order> {
   orders
 }
 
-fn Pool.shares(self) -> Shares {
+// Until a new setup has been measured, it's taken to be like the language's previous one.
+pub fn Pool.startup(self, setup: Setup) -> Duration {
+  if @histories.get(setup)?.startup() is some(measured) { return measured }
+  similar = @histories.filter_map((other, history) => {
+    if other.language == setup.language { history.startup() } else { none }
+  })
+
+  similar.last() else guessed_startup
+}
+
+fn Pool.peak(self, need: Need, now: Now) -> Size { @demands.get(need)?.peak(now.uptime) else 0 }
+
+fn Pool.wanted_for_practice(self, now: Now) -> Shares {
+  Map.of(@config.setups(), setup => {
+    min_ready = @config.languages[setup.language].min_ready
+    (setup, max(@peak(Need { language: setup.language }, now), min_ready))
+  })
+}
+
+pub fn Pool.shares(self, now: Now) -> Shares {
   if @is_closing { return Map() }
-  Map.of(@config.setups(), setup => (setup, 0))
+  forecast.divide(@config.memory_budget_mb, [@wanted_for_practice(now)])
 }
 
 fn Pool.stop_slow_starts(edit self, now: Now, edit orders: List<Order>) {

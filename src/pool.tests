@@ -8,7 +8,9 @@ test "a request waits for a runner to start, and each gets its own" {
 }
 
 test "requests take turns when there's only memory for one runner" {
-  var bench = Bench.new(Config { ..two_languages(), memory_budget_mb: 300 })
+  var config = Config { ..two_languages(), memory_budget_mb: 300 }
+  config.languages["python"].memory_mb = 200
+  var bench = Bench.new(config)
   for name in ["python", "java", "python"] { _ = bench.ask(name) }
   bench.pass(10s)
   expect bench.answers == [:ran("3.12", 500ms), :ran("21", 4500ms), :ran("3.12", 6s)]
@@ -31,7 +33,7 @@ test "a setup that crashes is tried less and less often, and holds up no other" 
   broken = bench.ask("java")
   expect bench.submit("python") == :ran("3.12", 600ms)
   expect bench.await_answer(broken) == :refused(:waited_too_long)
-  expect bench.uptime == 120s and bench.launches == 9
+  expect bench.uptime == 120s and bench.launched.count(version => version == "21") == 8
 }
 
 test "a runner that never becomes ready is replaced" {
@@ -40,7 +42,7 @@ test "a runner that never becomes ready is replaced" {
   var bench = Bench.new(config)
   _ = bench.ask("java")
   bench.pass(62s)
-  expect bench.processes.keys() == [2]
+  expect bench.processes.keys() == [3, 4]  // One is for the request, and one is a spare.
 }
 
 test "a caller who leaves gives up their place, or their runner" {
@@ -63,4 +65,48 @@ test "closing refuses the queue and evicts spare runners, but lets a submission 
   expect bench.processes.values().map(process => process.setup.language) == ["python"]
   bench.pass(100ms)
   expect bench.processes.is_empty()
+}
+
+test "min_ready runners are kept warm, and one that's taken or dies is replaced" {
+  var config = two_languages()
+  config.languages["java"].min_ready = 2
+  var bench = Bench.new(config)
+  bench.pass(3s)
+  expect bench.ready("21") == 2 and bench.ready("3.12") == 0
+  expect bench.submit("java") == :ran("21", 0s)
+  bench.crash(1)
+  bench.pass(5s)
+  expect bench.ready("21") == 2
+}
+
+test "the same demand keeps more runners of a language that's slower to start" {
+  var bench = Bench.new(Config { ..two_languages(), memory_budget_mb: 10_000 })
+  for _ in 0..60 {
+    for name in ["python", "java"] { _ = bench.ask(name) }
+    bench.pass(1s)
+  }
+
+  expect bench.answers[20..].all(answer => answer is some(:ran(_, waited)) and waited == 0s)
+  bench.pass(6m)
+  shares = bench.pool.shares(bench.now())
+  expect shares.values() == [0, 0]
+  expect bench.ready("21") == 4 and bench.ready("3.12") == 1
+}
+
+test "memory moves to the language that's now in demand" {
+  var bench = Bench.new(two_languages())
+  for _ in 0..10 { _ = bench.ask("python") }
+  bench.pass(6m)
+  expect bench.ready("3.12") == 10
+  for _ in 0..3 { _ = bench.ask("java") }
+  bench.pass(10s)
+  expect bench.ready("21") == 3 and bench.ready("3.12") == 1
+}
+
+test "languages that want more than the budget settle down" {
+  var config = two_languages()
+  for name in ["python", "java"] { config.languages[name].min_ready = 50 }
+  var bench = Bench.new(config)
+  bench.pass(1m)
+  expect bench.ready("21") == 2 and bench.ready("3.12") == 4 and bench.launched.size == 6
 }

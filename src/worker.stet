@@ -61,7 +61,7 @@ fn Worker.run_round(edit self) {
   now = Now { date: Clock.now(), uptime: clock.since(@started) }
   while @processes.next() is some(event) {
     match take event {
-      :ready(id) => @pool.note_ready(id)
+      :ready(id) => @pool.note_ready(id, now)
       :ended(id, outcome) => @finish(id, outcome, now)
     }
   }

@@ -1,0 +1,56 @@
+// Works out how many spare runners each setup should have. A runner that's taken is replaced one
+// startup time later, so the spares have to cover the requests that arrive in that time.
+import ./config { Megabytes, Setup }
+import ./plan { Shares }
+
+// How long a burst of requests is remembered.
+const memory = 5m
+
+data Burst { at: Duration, size: Size }
+
+// Times are the worker's uptime.
+pub type Demand {
+  arrivals: Deque<Duration> = Deque(),  // those within one startup time of the latest
+  bursts: Deque<Burst> = Deque(),       // each is later and smaller than the one before
+}
+
+pub fn Demand.new() -> Demand { Demand {} }
+
+pub fn Demand.note_arrival(edit self, now: Duration, startup: Duration) {
+  @arrivals.push_back(now)
+  while now - @arrivals[0] > startup { _ = @arrivals.pop_front() }
+  while @bursts.last() is some(last) and last.size <= @arrivals.size { _ = @bursts.pop_back() }
+  @bursts.push_back(Burst { at: now, size: @arrivals.size })
+}
+
+// Returns the most requests that have lately arrived within one startup time.
+pub fn Demand.peak(self, now: Duration) -> Size {
+  for burst in @bursts {
+    if now - burst.at < memory { return burst.size }
+  }
+
+  0
+}
+
+// Divides the budget among setups that may want more than it holds. They take one runner each in
+// turn, and all that an earlier tier wants comes before a later one.
+pub fn divide(budget_mb: Megabytes, tiers: [Shares]) -> Shares {
+  var shares = Map<Setup, Size>(), left_mb = Int(budget_mb)
+  for wanted in tiers {
+    var short = wanted.keys(), turn = 0
+    while not short.is_empty() {
+      for setup in replace(edit short, []) {
+        edit share = shares.get_or_insert(setup, 0)
+        if turn < wanted[setup] and setup.memory_mb <= left_mb {
+          share += 1
+          left_mb -= setup.memory_mb
+          short.push(setup)
+        }
+      }
+
+      turn += 1
+    }
+  }
+
+  shares
+}

@@ -1,0 +1,33 @@
+const small = Setup { language: "python", version: "3", command: ["py"], memory_mb: 100 }
+const large = Setup { language: "java", version: "21", command: ["java"], memory_mb: 300 }
+
+fn both(of_small: Size, of_large: Size) -> Shares {
+  Map.of_pairs([(small, of_small), (large, of_large)])
+}
+
+test "the peak agrees with counting every window" (gaps: List<u8>, startup_seconds: u8, idle: u8) {
+  startup = Int(startup_seconds) * 1s
+  var demand = Demand.new(), times = List<Duration>(), now = 0s
+  for gap in gaps {
+    now += Int(gap) * 1s
+    times.push(now)
+    demand.note_arrival(now, startup)
+  }
+
+  now += Int(idle) * 2s
+  recent = times.filter(end => now - end < 5m)
+  expect demand.peak(now)
+    == (recent.map(end => times.count(at => end - startup <= at <= end)).max() else 0)
+}
+
+test "setups get what they want if it fits, and otherwise take turns" {
+  expect divide(1000, [both(4, 2)]) == both(4, 2)
+  expect divide(1000, [both(0, 0)]) == both(0, 0)
+  expect divide(1000, [both(50, 50)]) == both(4, 2)
+  expect divide(1000, [both(50, 1)]) == both(7, 1)
+}
+
+test "an earlier tier is served first" {
+  expect divide(1000, [both(0, 3), both(5, 1)]) == both(1, 3)
+  expect divide(1000, [both(2, 1), both(1, 1)]) == both(3, 2)
+}
