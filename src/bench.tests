@@ -79,6 +79,13 @@ pub fn Bench.leave(edit self, id: RequestId) {
   @carry_out()
 }
 
+pub fn Bench.reconfigure(edit self, change: fn(edit Config)) {
+  var config = copy @pool.config
+  change(edit config)
+  @pool.reconfigure(config)
+  @carry_out()
+}
+
 pub fn Bench.crash(edit self, id: RunnerId) {
   _ = @processes.swap_remove(id)
   _ = @pool.note_ended(id, @now())

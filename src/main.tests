@@ -106,3 +106,18 @@ test "a caller is told if the worker dies" {
     expect result == CommandResult { exit_code: 125, stderr: "warmpool: the worker went away\n" }
   })
 }
+
+test "an edit to pool.json takes effect, unless it's broken" {
+  with_pool(() => {
+    install("python3.13")
+    worker = start_worker()
+    write_file("judge/pool.json", pool_json[..50])
+    wait(5s)
+    expect warmpool("run python").stdout == "python3.12"
+    expect worker.stderr().count("keeping the last good config") == 1
+
+    write_file("judge/pool.json", pool_json.replace("3.12", "3.13"))
+    wait(2s)
+    expect warmpool("run python").stdout == "python3.13"
+  })
+}

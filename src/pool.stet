@@ -45,6 +45,11 @@ pub fn Pool.new(config: Config) -> Pool {
   Pool { config, fleet: Fleet.new(config.memory_budget_mb) }
 }
 
+pub fn Pool.reconfigure(edit self, config: Config) {
+  @config = config
+  @fleet.set_budget(config.memory_budget_mb)
+}
+
 pub fn Pool.enqueue(edit self, id: RequestId, need: Need, now: Now) {
   @queue.push(Request { id, need, arrived: now.uptime })
   setup = @due(need) catch _ { return }  // `decide` will refuse it.

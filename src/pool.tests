@@ -110,3 +110,42 @@ test "languages that want more than the budget settle down" {
   bench.pass(1m)
   expect bench.ready("21") == 2 and bench.ready("3.12") == 4 and bench.launched.size == 6
 }
+
+test "a new setup replaces idle runners, and leaves the one in use" {
+  var config = two_languages()
+  config.languages["python"].min_ready = 2
+  var bench = Bench.new(config)
+  bench.pass(1s)
+  _ = bench.submit("python")
+  bench.reconfigure(c => c.languages["python"].version = "3.13")
+  expect bench.ready("3.12") == 0
+  expect bench.submit("python") == :ran("3.13", 500ms)
+  expect bench.processes.count((_, process) => process.setup.version == "3.12") == 1
+}
+
+test "a new command or size makes a runner stale too, and a new min_ready doesn't" {
+  var config = two_languages()
+  config.languages["python"].min_ready = 1
+  var bench = Bench.new(config)
+  bench.pass(1s)
+  change = each("command", "memory_mb", "min_ready")
+  bench.reconfigure(c => match change {
+    "command" => c.languages["python"].command.push("-O")
+    "memory_mb" => c.languages["python"].memory_mb = 101
+    else => c.languages["python"].min_ready = 2
+  })
+
+  expect bench.processes[1].is_stopping == (change != "min_ready")
+}
+
+test "a student who is waiting gets the mended setup, or is told that the language has gone" {
+  var config = two_languages()
+  config.languages["java"] = language("21", "crash", 300)
+  var bench = Bench.new(config)
+  java = bench.ask("java")
+  bench.pass(10s)
+  python = bench.ask("python")
+  bench.reconfigure(c => c.languages = Map.of_pairs([("java", language("22", "3000", 300))]))
+  expect bench.await_answer(java) == :ran("22", 13s)
+  expect bench.answers[python] == :refused(:unknown_language)
+}

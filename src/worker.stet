@@ -5,6 +5,7 @@ import sockets { SignalQueue }
 import tasks
 import ./clients { Clients }
 import ./config { Config, Setup }
+import ./config_watch { ConfigWatch }
 import ./fleet { RunnerId }
 import ./folder { Folder }
 import ./pool { Need, Now, Order, Pool, Request, RequestId }
@@ -20,6 +21,7 @@ type Worker {
   pool: Pool,
   processes: Processes,
   clients: Clients,
+  config_watch: ConfigWatch,
   started: MonotonicTime,
   submissions: Map<RequestId, List<u8>> = Map(),  // for the requests in the pool's queue
   jobs: Map<RunnerId, Job> = Map(),
@@ -31,6 +33,7 @@ pub fn serve(folder: Folder, config: Config, signals: SignalQueue) {
     pool: Pool.new(config),
     processes: Processes.new(folder.top),
     clients: Clients.listen(folder.socket()),
+    config_watch: ConfigWatch.new(folder.config()),
     started: Clock.monotonic(),
   }
 
@@ -59,6 +62,11 @@ fn Worker.wait(edit self) {
 // isn't handed out.
 fn Worker.run_round(edit self) {
   now = Now { date: Clock.now(), uptime: clock.since(@started) }
+  if @config_watch.poll(now.uptime) is some(config) and config != @pool.config {
+    Log.line("using the new pool.json")
+    @pool.reconfigure(config)
+  }
+
   while @processes.next() is some(event) {
     match take event {
       :ready(id) => @pool.note_ready(id, now)
