@@ -1,6 +1,6 @@
 // A Pool with imaginary runners, for tests. It keeps its own account of them from the pool's
 // orders, and checks the rules against that at every step.
-import ./config { Config, Language, Setup }
+import ./config { Config, Contest, Language, Setup }
 import ./fleet { RunnerId }
 import ./pool { Need, Now, Pool, Refusal, RequestId }
 
@@ -20,6 +20,17 @@ pub fn two_languages() -> Config {
       ("python", language("3.12", "500", 100)),
       ("java", language("21", "3000", 300)),
     ]),
+  }
+}
+
+// Returns the date at that uptime.
+pub fn at(uptime: Duration) -> Moment { Moment.epoch() + uptime }
+
+pub fn contest(starts: Duration, ends: Duration, language: Str, per_minute: u32 = 0) -> Contest {
+  Contest {
+    starts: at(starts),
+    ends: at(ends),
+    submissions_per_minute: Map.of_pairs([(language, per_minute)]),
   }
 }
 
@@ -47,7 +58,7 @@ pub fn Bench.new(config: Config) -> Bench {
   bench
 }
 
-pub fn Bench.now(self) -> Now { Now { date: Moment.epoch() + @uptime, uptime: @uptime } }
+pub fn Bench.now(self) -> Now { Now { date: at(@uptime), uptime: @uptime } }
 
 pub fn Bench.ask(edit self, language: Str) -> RequestId {
   id = @answers.size

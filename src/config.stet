@@ -9,6 +9,7 @@ pub type Words = List<Text> where not it.is_empty(), "must name a program"
 pub data Config {
   memory_budget_mb: Megabytes,
   languages: Map<Text, Language>,
+  contests: Map<Text, Contest> = Map(),
   start_timeout_seconds: Timeout = 60s,
   wait_timeout_seconds: Timeout = 120s,
   run_timeout_seconds: Timeout = 30s,
@@ -16,6 +17,12 @@ pub data Config {
 }
 
 pub data Language { version: Text, command: Words, memory_mb: Megabytes, min_ready: u32 = 0 }
+
+// `submissions_per_minute` lists the contest's languages, each with the rate to expect at its peak.
+pub data Contest { starts: Moment, ends: Moment, submissions_per_minute: Map<Text, u32> }
+  where starts < ends, "has to end after it starts"
+
+pub fn Contest.is_running(self, date: Moment) -> Bool { @starts <= date < @ends }
 
 pub Config is Json
 
@@ -34,6 +41,14 @@ pub fn parse(source: [u8]) -> Config {
   for name, language in config.languages {
     if language.memory_mb > config.memory_budget_mb {
       fail Invalid { message: "one {name} runner needs more than the whole memory budget" }
+    }
+  }
+
+  for name, contest in config.contests {
+    for language, _ in contest.submissions_per_minute {
+      if not config.languages.has(language) {
+        fail Invalid { message: "the contest {name} has the unknown language {language}" }
+      }
     }
   }
 

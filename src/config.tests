@@ -2,6 +2,11 @@ const sample = `
   {
     "memory_budget_mb": 512,
     "run_timeout_seconds": 2.5,
+    "contests": {"final": {
+      "starts": "2027-03-01T09:00:00+01:00",
+      "ends": "2027-03-01T10:00:00Z",
+      "submissions_per_minute": {"python": 60}
+    }},
     "languages": {"python": {"version": "3.12", "command": ["py", "-I"], "memory_mb": 128}}
   }
   `
@@ -26,4 +31,6 @@ test "a mistake is refused, and named" {
   expect problem_with("2.5", "0").contains("must be above 0")
   expect problem_with(`"py", "-I"`, "").contains("must name a program")
   expect problem_with("run_timeout", "run_timeot").contains("run_timeot")
+  expect problem_with("T10", "T08").contains("has to end after it starts")
+  expect problem_with(`"python": 60`, `"c": 60`) == "the contest final has the unknown language c"
 }
