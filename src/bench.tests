@@ -2,6 +2,7 @@
 // orders, and checks the rules against that at every step.
 import ./config { Config, Contest, Language, Setup }
 import ./fleet { RunnerId }
+import ./pins { Pins }
 import ./pool { Need, Now, Pool, Refusal, RequestId }
 
 const step = 100ms
@@ -53,24 +54,24 @@ pub data Bench {
 }
 
 pub fn Bench.new(config: Config) -> Bench {
-  var bench = Bench { pool: Pool.new(config) }
+  var bench = Bench { pool: Pool.new(config, Pins.new()) }
   bench.carry_out()
   bench
 }
 
 pub fn Bench.now(self) -> Now { Now { date: at(@uptime), uptime: @uptime } }
 
-pub fn Bench.ask(edit self, language: Str) -> RequestId {
+pub fn Bench.ask(edit self, language: Str, contest: Text? = none) -> RequestId {
   id = @answers.size
   @answers.push(none)
-  @pool.enqueue(id, Need { language }, @now())
+  @pool.enqueue(id, Need { language, contest }, @now())
   @carry_out()
   id
 }
 
 // Asks, and lets time pass until there's an answer.
-pub fn Bench.submit(edit self, language: Str) -> Answer {
-  id = @ask(language)
+pub fn Bench.submit(edit self, language: Str, contest: Text? = none) -> Answer {
+  id = @ask(language, contest)
   @await_answer(id)
 }
 
@@ -137,6 +138,8 @@ fn Bench.stop(edit self, id: RunnerId) {
 }
 
 pub fn Bench.carry_out(edit self) {
+  @pool.follow_calendar(@now())
+  @pool.note_pins_saved()
   for order in @pool.decide(@now()) {
     match order {
       :launch(reservation) => {

@@ -6,3 +6,4 @@ pub fn Folder.config(self) -> Path { "{@top}/pool.json" }
 pub fn Folder.state(self) -> Path { "{@top}/state" }
 pub fn Folder.lock(self) -> Path { "{@top}/state/lock" }
 pub fn Folder.socket(self) -> Path { "{@top}/state/socket" }
+pub fn Folder.pins(self) -> Path { "{@top}/state/contests.json" }

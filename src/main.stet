@@ -21,11 +21,12 @@ type Command =
   | run(language: Text, RunOptions)  // run standard input as a submission
 
 data RunOptions {
-  json: Bool,  // print the worker's reply, and not just the runner's output
+  contest: Text?,  // use the version that this contest began with
+  json: Bool,      // print the worker's reply, and not just the runner's output
 }
 
 Options is cli.Cli { pool as "--pool FOLDER", command as "COMMAND" }
-RunOptions is cli.Cli
+RunOptions is cli.Cli { contest as "--contest NAME" }
 
 // `run` exits with the submission's own code, so it keeps these two for itself, as timeout(1) does.
 const exit_over_limit: u8 = 124
@@ -51,7 +52,8 @@ fn serve(folder: Folder) -> u8 {
 
 fn run(folder: Folder, language: Str, options: RunOptions) -> u8 {
   input = io.read_stdin(protocol.max_submission_bytes)
-  reply = protocol.call(folder.socket(), :run(Submission { language, input }))
+  submission = Submission { language, contest: options.contest, input }
+  reply = protocol.call(folder.socket(), :run(submission))
   if options.json {
     io.write_stdout(json.encode(reply) + "\n")
     return if reply is :ran(_) { 0 } else { exit_not_run }

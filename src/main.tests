@@ -2,7 +2,8 @@
 import exec { Script }
 import tasks
 import server/scenarios {
-  CommandResult, HostProcess, becomes_true, run_command, start_command, wait, write_file,
+  CommandResult, HostProcess, becomes_true, move_clock, power_loss, run_command, set_disk_fault,
+  start_command, wait, write_file,
 }
 
 with scenarios
@@ -10,6 +11,11 @@ with scenarios
 const pool_json = `
   {
     "memory_budget_mb": 400,
+    "contests": {"final": {
+      "starts": "2027-03-01T09:05:00Z",
+      "ends": "2027-03-01T12:00:00Z",
+      "submissions_per_minute": {"python": 10}
+    }},
     "languages": {
       "python": {"version": "3.12", "command": ["python3.12"], "memory_mb": 100},
       "java": {"version": "21", "command": ["java21"], "memory_mb": 300}
@@ -26,7 +32,7 @@ fn install(program: Str, code: Int = 0, run_time: Duration = 1s) {
 }
 
 fn with_pool(scene: fn()) {
-  for program in ["python3.12", "java21"] { install(program) }
+  for program in ["python3.12", "python3.13", "java21"] { install(program) }
   scenarios.run(main, autostart: false, files: [("judge/pool.json", pool_json)], scene)
 }
 
@@ -38,6 +44,10 @@ fn start_worker() -> HostProcess {
   worker = start_command("--pool judge serve")
   expect becomes_true(10s, () => worker.stderr().contains("ready for submissions"))
   worker
+}
+
+fn upgrade_python() {
+  write_file("judge/pool.json", pool_json.replace("3.12", "3.13"))
 }
 
 test "check says what's wrong with a config" {
@@ -109,15 +119,69 @@ test "a caller is told if the worker dies" {
 
 test "an edit to pool.json takes effect, unless it's broken" {
   with_pool(() => {
-    install("python3.13")
     worker = start_worker()
     write_file("judge/pool.json", pool_json[..50])
     wait(5s)
     expect warmpool("run python").stdout == "python3.12"
     expect worker.stderr().count("keeping the last good config") == 1
 
-    write_file("judge/pool.json", pool_json.replace("3.12", "3.13"))
+    upgrade_python()
     wait(2s)
     expect warmpool("run python").stdout == "python3.13"
+  })
+}
+
+test "a contest keeps its version through an upgrade and a power cut" {
+  with_pool(() => {
+    _ = start_worker()
+    expect warmpool("run python --contest final").exit_code == 125
+    move_clock(10m)
+    wait(1s)
+    upgrade_python()
+    power_loss()
+    _ = start_worker()
+    expect warmpool("run python --contest final").stdout == "python3.12"
+    expect warmpool("run python").stdout == "python3.13"
+  })
+}
+
+test "whatever fails as a contest begins, all of its submissions run on one version" {
+  with_pool(() => {
+    move_clock(10m)
+    first = simulate(() => {
+      worker = start_command("--pool judge serve")
+      wait(1s)
+      result = warmpool("run python --contest final")
+      worker.signal(:kill)
+      result
+    })
+
+    power_loss()
+    upgrade_python()
+    _ = start_worker()
+    second = warmpool("run python --contest final")
+    expect second.exit_code == 0
+    if first.exit_code == 0 { expect second.stdout == "python3.12" }
+  })
+}
+
+test "a contest's submissions are refused until its version can be saved" {
+  with_pool(() => {
+    _ = start_worker()
+    set_disk_fault(:full)
+    move_clock(10m)
+    expect warmpool("run python --contest final").stderr.contains("can't save")
+    expect warmpool("run python").exit_code == 0
+    set_disk_fault(:ok)
+    wait(5s)
+    expect warmpool("run python --contest final").exit_code == 0
+  })
+}
+
+test "a worker won't start if it can't read the contests' versions" {
+  with_pool(() => {
+    write_file("judge/state/contests.json", "\{")
+    result = warmpool("serve")
+    expect result.exit_code == 1 and result.stderr.contains("damaged")
   })
 }

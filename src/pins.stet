@@ -1,7 +1,10 @@
 // The setups that each contest began with. A contest is known by its name.
+import error
+import io
 import json { Json }
 import ./config { Config, Contest, Setup }
 
+// `began` tells apart two contests that have had the same name.
 pub data Pin { began: Moment, ends: Moment, setups: Map<Text, Setup> = Map() }
 
 pub type Pins { pub readonly by_contest: Map<Text, Pin> = Map() }
@@ -68,3 +71,11 @@ fn Pin.extend(edit self, contest: Contest, config: Config) {
     }
   }
 }
+
+// A file that can't be read is an error, since starting afresh could change a contest's version.
+pub fn load(path: Path) -> Pins {
+  saved = io.read(path) catch io.Error { reason: :missing, .. } { return Pins.new() }
+  json.decode_saved<Pins>(saved) catch e { fail error.other("{path.display()} is damaged: {e}") }
+}
+
+pub fn Pins.save(self, path: Path) { io.save(path, json.encode(self) + "\n") }

@@ -4,6 +4,7 @@ import ./config { Config, Setup }
 import ./fleet { Dismissal, Fleet, Lease, Reservation, RunnerId }
 import ./forecast { Demand }
 import ./history { History }
+import ./pins { Pins }
 import ./plan { Shares }
 
 // This stands for the startup time of a language until one has been measured.
@@ -14,16 +15,18 @@ pub data Now { date: Moment, uptime: Duration }
 
 pub type RequestId = Size
 
-// What a request needs a runner for.
-pub data Need { language: Text }
+// What a request needs a runner for. With no contest, it's practice.
+pub data Need { language: Text, contest: Text? = none }
 
 pub data Request { id: RequestId, need: Need, arrived: Duration }
 
-pub table Refusal  | message: Str {
-  unknown_language | "there's no such language"
-  over_budget      | "its runner needs more than the whole memory budget"
-  waited_too_long  | "no runner became ready in time"
-  shutting_down    | "the worker is shutting down"
+pub table Refusal   | message: Str {
+  unknown_language  | "there's no such language"
+  not_in_contest    | "no contest of that name has begun with that language"
+  contest_not_saved | "the worker can't save which versions the contest uses"
+  over_budget       | "its runner needs more than the whole memory budget"
+  waited_too_long   | "no runner became ready in time"
+  shutting_down     | "the worker is shutting down"
 }
 
 pub type Order =
@@ -35,15 +38,21 @@ pub type Order =
 pub type Pool {
   pub readonly config: Config,
   pub readonly fleet: Fleet,
+  pub readonly pins: Pins,
+  pub readonly saved_pins: Pins,
   pub readonly queue: List<Request> = [],
   pub readonly is_closing: Bool = false,
   histories: Map<Setup, History> = Map(),
   demands: Map<Need, Demand> = Map(),
 }
 
-pub fn Pool.new(config: Config) -> Pool {
-  Pool { config, fleet: Fleet.new(config.memory_budget_mb) }
+pub fn Pool.new(config: Config, saved_pins: Pins) -> Pool {
+  Pool { config, fleet: Fleet.new(config.memory_budget_mb), pins: saved_pins, saved_pins }
 }
+
+pub fn Pool.follow_calendar(edit self, now: Now) { @pins.update(@config, now.date) }
+
+pub fn Pool.note_pins_saved(edit self) { @saved_pins = @pins }
 
 pub fn Pool.reconfigure(edit self, config: Config) {
   @config = config
@@ -83,7 +92,27 @@ pub fn Pool.note_ended(edit self, id: RunnerId, now: Now) -> Setup? {
 
 // Returns the setup that a submission has to run on.
 pub fn Pool.due(self, need: Need) -> Setup {
-  @config.setup(need.language) else fail Refusal.unknown_language
+  claim if succeeds {
+    match need.contest {
+      none => @config.setup(need.language) == result
+      some(name) => {
+        @pins.setup(name, need.language) == result
+          and @saved_pins.setup(name, need.language) == result
+      }
+    }
+  }
+
+  contest = need.contest else {
+    return @config.setup(need.language) else fail Refusal.unknown_language
+  }
+
+  setup = @pins.setup(contest, need.language) else fail Refusal.not_in_contest
+
+  // A setup that isn't on disk could be replaced after a restart, so nothing may run on it yet.
+  is_saved = @saved_pins.setup(contest, need.language) == setup
+    and @saved_pins.by_contest.get(contest)?.began == @pins.by_contest.get(contest)?.began
+  if not is_saved { fail Refusal.contest_not_saved }
+  setup
 }
 
 pub fn Pool.decide(edit self, now: Now) -> List<Order> {
@@ -123,9 +152,21 @@ fn Pool.wanted_for_practice(self, now: Now) -> Shares {
   })
 }
 
+fn Pool.wanted_for_contests(self, now: Now) -> Shares {
+  var wanted = Map<Setup, Size>()
+  for name, pin in @pins.by_contest {
+    for language, setup in pin.setups {
+      peak = @peak(Need { language, contest: name }, now)
+      if peak > 0 { wanted.get_or_insert(setup, 0) += peak }
+    }
+  }
+
+  wanted
+}
+
 pub fn Pool.shares(self, now: Now) -> Shares {
   if @is_closing { return Map() }
-  forecast.divide(@config.memory_budget_mb, [@wanted_for_practice(now)])
+  forecast.divide(@config.memory_budget_mb, [@wanted_for_contests(now), @wanted_for_practice(now)])
 }
 
 fn Pool.stop_slow_starts(edit self, now: Now, edit orders: List<Order>) {

@@ -1,4 +1,4 @@
-import ./bench { Bench, language, two_languages }
+import ./bench { Bench, contest, language, two_languages }
 
 test "a request waits for a runner to start, and each gets its own" {
   var bench = Bench.new(two_languages())
@@ -148,4 +148,30 @@ test "a student who is waiting gets the mended setup, or is told that the langua
   bench.reconfigure(c => c.languages = Map.of_pairs([("java", language("22", "3000", 300))]))
   expect bench.await_answer(java) == :ran("22", 13s)
   expect bench.answers[python] == :refused(:unknown_language)
+}
+
+test "a contest keeps its version while practice moves on" {
+  var config = two_languages()
+  config.contests["final"] = contest(1m, 10m, "python")
+  var bench = Bench.new(config)
+  expect bench.submit("python", "final") == :refused(:not_in_contest)
+  bench.reconfigure(c => c.languages["python"].version = "3.13")
+  bench.pass(1m)
+  bench.reconfigure(c => c.languages["python"].version = "3.14")
+  expect bench.submit("python") is :ran("3.14", _)
+  expect bench.submit("python", "final") is :ran("3.13", _)
+  expect bench.submit("java", "final") == :refused(:not_in_contest)
+}
+
+test "a contest's setup that no longer fits the budget is refused, and blocks nobody" {
+  var config = two_languages()
+  config.contests["final"] = contest(0s, 10m, "java")
+  var bench = Bench.new(config)
+  bench.reconfigure(c => {
+    c.memory_budget_mb = 200
+    c.languages["java"] = language("22", "3000", 200)
+  })
+
+  expect bench.submit("java", "final") == :refused(:over_budget)
+  expect bench.submit("java") == :ran("22", 3s)
 }

@@ -14,7 +14,7 @@ pub const max_submission_bytes = 64 << 20
 pub const max_call_bytes = 96 << 20
 
 pub type Call = run(Submission)
-pub data Submission { language: Text, input: List<u8> }
+pub data Submission { language: Text, contest: Text? = none, input: List<u8> }
 
 pub type Reply = ran(Run) | refused(Refused) | bad_call(BadCall)
 

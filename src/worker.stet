@@ -8,6 +8,7 @@ import ./config { Config, Setup }
 import ./config_watch { ConfigWatch }
 import ./fleet { RunnerId }
 import ./folder { Folder }
+import ./pins
 import ./pool { Need, Now, Order, Pool, Request, RequestId }
 import ./processes { Outcome, Processes }
 import ./protocol { Call, Refused, Run }
@@ -15,9 +16,12 @@ import ./protocol { Call, Refused, Run }
 // The longest time between two rounds.
 const tick = 250ms
 
+const retry_save_after = 5s
+
 data Job { request: Request, setup: Setup, waited: Duration }
 
 type Worker {
+  folder: Folder,
   pool: Pool,
   processes: Processes,
   clients: Clients,
@@ -25,12 +29,14 @@ type Worker {
   started: MonotonicTime,
   submissions: Map<RequestId, List<u8>> = Map(),  // for the requests in the pool's queue
   jobs: Map<RunnerId, Job> = Map(),
+  next_save: Duration = 0s,
 }
 
 // Serves until a signal arrives, and then until the submissions that are running have finished.
 pub fn serve(folder: Folder, config: Config, signals: SignalQueue) {
   var worker = Worker {
-    pool: Pool.new(config),
+    folder,
+    pool: Pool.new(config, pins.load(folder.pins())),
     processes: Processes.new(folder.top),
     clients: Clients.listen(folder.socket()),
     config_watch: ConfigWatch.new(folder.config()),
@@ -62,11 +68,7 @@ fn Worker.wait(edit self) {
 // isn't handed out.
 fn Worker.run_round(edit self) {
   now = Now { date: Clock.now(), uptime: clock.since(@started) }
-  if @config_watch.poll(now.uptime) is some(config) and config != @pool.config {
-    Log.line("using the new pool.json")
-    @pool.reconfigure(config)
-  }
-
+  @follow_config(now)
   while @processes.next() is some(event) {
     match take event {
       :ready(id) => @pool.note_ready(id, now)
@@ -84,10 +86,27 @@ fn Worker.run_round(edit self) {
   for order in take @pool.decide(now) { @carry_out(order, now) }
 }
 
+fn Worker.follow_config(edit self, now: Now) {
+  if @config_watch.poll(now.uptime) is some(config) and config != @pool.config {
+    Log.line("using the new pool.json")
+    @pool.reconfigure(config)
+  }
+
+  @pool.follow_calendar(now)
+  if @pool.pins == @pool.saved_pins or now.uptime < @next_save { return }
+  @pool.pins.save(@folder.pins()) catch e {
+    Log.line("can't save the contests' versions: {e}")
+    @next_save = now.uptime + retry_save_after
+    return
+  }
+
+  @pool.note_pins_saved()
+}
+
 fn Worker.answer(edit self, id: RequestId, take call: Call, now: Now) {
   match take call {
     :run(submission) => {
-      @pool.enqueue(id, Need { language: submission.language }, now)
+      @pool.enqueue(id, Need { language: submission.language, contest: submission.contest }, now)
       @submissions[id] = take submission.input
     }
   }
