@@ -4,6 +4,7 @@ import time
 
 pub type Megabytes = u32 where it > 0
 pub type Timeout = time.Seconds where it > 0s, "must be above 0"
+pub type Lead = time.Seconds where it >= 0s, "can't be negative"
 pub type Words = List<Text> where not it.is_empty(), "must name a program"
 
 pub data Config {
@@ -13,6 +14,7 @@ pub data Config {
   start_timeout_seconds: Timeout = 60s,
   wait_timeout_seconds: Timeout = 120s,
   run_timeout_seconds: Timeout = 30s,
+  warm_ahead_seconds: Lead = 120s,
   max_output_mb: Megabytes = 16,
 }
 

@@ -32,6 +32,13 @@ pub fn Demand.peak(self, now: Duration) -> Size {
   0
 }
 
+// Returns how many spare runners cover random arrivals at this rate, about 98 times in 100. That's
+// the average number within one startup time, and two standard deviations more.
+pub fn for_rate(per_minute: u32, startup: Duration) -> Size {
+  average = F64(per_minute) * startup.float_seconds() / 60.0
+  (average + 2.0 * average.sqrt()).ceil().to_int() else panic("a startup time is finite")
+}
+
 // Divides the budget among setups that may want more than it holds. They take one runner each in
 // turn, and all that an earlier tier wants comes before a later one.
 pub fn divide(budget_mb: Megabytes, tiers: [Shares]) -> Shares {

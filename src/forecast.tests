@@ -20,6 +20,14 @@ test "the peak agrees with counting every window" (gaps: List<u8>, startup_secon
     == (recent.map(end => times.count(at => end - startup <= at <= end)).max() else 0)
 }
 
+test for_rate {
+  0, 10s   => 0
+  1, 50ms  => 1
+  60, 1s   => 3
+  60, 4s   => 8
+  6000, 1s => 120
+}
+
 test "setups get what they want if it fits, and otherwise take turns" {
   expect divide(1000, [both(4, 2)]) == both(4, 2)
   expect divide(1000, [both(0, 0)]) == both(0, 0)

@@ -152,12 +152,19 @@ fn Pool.wanted_for_practice(self, now: Now) -> Shares {
   })
 }
 
+// The calendar's rate is a floor, and a contest that turns out busier gets more.
 fn Pool.wanted_for_contests(self, now: Now) -> Shares {
   var wanted = Map<Setup, Size>()
-  for name, pin in @pins.by_contest {
-    for language, setup in pin.setups {
-      peak = @peak(Need { language, contest: name }, now)
-      if peak > 0 { wanted.get_or_insert(setup, 0) += peak }
+  for name, contest in @config.contests {
+    for language, per_minute in contest.submissions_per_minute {
+      // The config has every contest's languages.
+      setup = @pins.setup(name, language) else @config.setup(language) else panic("it's listed")
+      startup = @startup(setup)
+      warm_from = contest.starts - @config.warm_ahead_seconds - startup
+      is_near = warm_from <= now.date < contest.ends
+      expected = if is_near { forecast.for_rate(per_minute, startup) } else { 0 }
+      count = max(expected, @peak(Need { language, contest: name }, now))
+      if is_near or count > 0 { wanted.get_or_insert(setup, 0) += count }
     }
   }
 

@@ -175,3 +175,38 @@ test "a contest's setup that no longer fits the budget is refused, and blocks no
   expect bench.submit("java", "final") == :refused(:over_budget)
   expect bench.submit("java") == :ran("22", 3s)
 }
+
+test "the mix shifts ahead of a contest, and back after it" {
+  var config = two_languages()
+  config.languages["python"].min_ready = 10
+  config.contests["final"] = contest(10m, 15m, "java", per_minute: 20)
+  var bench = Bench.new(config)
+  bench.pass(7m)
+  expect bench.ready("3.12") == 10 and bench.ready("21") == 0
+  bench.pass(3m)
+  expect bench.ready("3.12") == 1 and bench.ready("21") == 3
+  for _ in 0..3 { expect bench.submit("java", "final") == :ran("21", 0s) }
+  bench.pass(6m)
+  expect bench.ready("3.12") == 10 and bench.ready("21") == 0
+}
+
+test "a contest's old version is kept warm beside the new one, until the contest ends" {
+  var config = two_languages()
+  config.languages["python"].min_ready = 1
+  config.contests["final"] = contest(0s, 1m, "python", per_minute: 60)
+  var bench = Bench.new(config)
+  bench.pass(10s)
+  bench.reconfigure(c => c.languages["python"].version = "3.13")
+  bench.pass(10s)
+  expect bench.ready("3.12") >= 2 and bench.ready("3.13") == 1
+  bench.pass(1m)
+  expect bench.ready("3.12") == 0
+}
+
+test "a contest that's years away changes nothing" {
+  var config = two_languages()
+  config.contests["final"] = contest(1_000_000h, 1_000_001h, "java", per_minute: 4_000_000_000)
+  var bench = Bench.new(config)
+  bench.pass(1m)
+  expect bench.launched.is_empty()
+}
