@@ -3,7 +3,7 @@
 import ./config { Config, Contest, Language, Setup }
 import ./fleet { RunnerId }
 import ./pins { Pins }
-import ./pool { Need, Now, Pool, Refusal, RequestId }
+import ./pool { Need, Now, Pool, Reason, Refusal, RequestId }
 
 const step = 100ms
 pub const stop_time = 500ms
@@ -50,6 +50,7 @@ pub data Bench {
   uptime: Duration = 0s,
   processes: Map<RunnerId, Process> = Map(),
   answers: List<Answer?> = [],  // by request id
+  reasons: List<Reason> = [],   // for each request that was served after a wait
   launched: List<Text> = [],    // the version of each runner
 }
 
@@ -64,7 +65,10 @@ pub fn Bench.now(self) -> Now { Now { date: at(@uptime), uptime: @uptime } }
 pub fn Bench.ask(edit self, language: Str, contest: Text? = none) -> RequestId {
   id = @answers.size
   @answers.push(none)
-  @pool.enqueue(id, Need { language, contest }, @now())
+  @pool.enqueue(id, Need { language, contest }, @now()) catch refusal {
+    @answer(id, :refused(refusal))
+  }
+
   @carry_out()
   id
 }
@@ -159,6 +163,7 @@ pub fn Bench.carry_out(edit self) {
         expect setup.language == request.need.language
         @processes[lease.id].serves = request.id
         @processes[lease.id].ends_at = @uptime + run_time
+        if request.arrived < @uptime { @reasons.push(request.reason) }
         @answer(request.id, :ran(setup.version, @uptime - request.arrived))
       }
       :stop(dismissal) => {

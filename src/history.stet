@@ -9,6 +9,9 @@ pub type History {
   startups: Deque<Duration> = Deque(),
   paused_until: Duration = 0s,
   next_pause: Duration = first_pause,
+  // Whether these have happened to the starts that are under way or due.
+  pub readonly has_failed: Bool = false,
+  pub readonly was_held_back: Bool = false,
 }
 
 pub fn History.new() -> History { History {} }
@@ -17,13 +20,22 @@ pub fn History.note_ready(edit self, startup: Duration) {
   @startups.push_back(startup)
   if @startups.size > remembered_starts { _ = @startups.pop_front() }
   @next_pause = first_pause
+  @forget_trouble()
 }
+
+pub fn History.forget_trouble(edit self) {
+  @has_failed = false
+  @was_held_back = false
+}
+
+pub fn History.note_held_back(edit self) { @was_held_back = true }
 
 // Returns the slowest recent start, since guessing too low is what makes students wait.
 pub fn History.startup(self) -> Duration? { @startups.map(time => time).max() }
 
 // Runners that fail together count as one failure.
 pub fn History.note_failure(edit self, now: Duration) {
+  @has_failed = true
   if @is_paused(now) { return }
   @paused_until = now + @next_pause
   @next_pause = min(@next_pause * 2, longest_pause)

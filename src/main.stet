@@ -7,6 +7,7 @@ import system
 import ./config
 import ./folder { Folder }
 import ./protocol { Run, Submission }
+import ./report
 import ./worker
 
 // Keeps single-use code runners warmed up for a programming judge.
@@ -19,14 +20,21 @@ type Command =
   | check                            // look for mistakes in pool.json
   | serve                            // keep runners warm and hand them out, until Ctrl-C or SIGTERM
   | run(language: Text, RunOptions)  // run standard input as a submission
+  | report(ReportOptions)            // show how often students had to wait, and why
 
 data RunOptions {
   contest: Text?,  // use the version that this contest began with
   json: Bool,      // print the worker's reply, and not just the runner's output
 }
 
+data ReportOptions {
+  last: Duration?,  // count only this much of the past, such as 24h
+  contest: Text?,   // count only this contest
+}
+
 Options is cli.Cli { pool as "--pool FOLDER", command as "COMMAND" }
 RunOptions is cli.Cli { contest as "--contest NAME" }
+ReportOptions is cli.Cli { last as "--last DURATION", contest as "--contest NAME" }
 
 // `run` exits with the submission's own code, so it keeps these two for itself, as timeout(1) does.
 const exit_over_limit: u8 = 124
@@ -79,6 +87,15 @@ fn show_run(ran: Run) -> u8 {
   report_error(exit_code, "the submission {ran.ending}")
 }
 
+fn show_report(folder: Folder, options: ReportOptions) -> u8 {
+  // Without this, a mistyped folder would look like a pool that has had no requests.
+  if not io.exists(folder.config()) { fail io.error(folder.config(), :missing) }
+  now = Clock.now()
+  filter = report.Filter { since: options.last.map(time => now - time), contest: options.contest }
+  io.write_stdout(report.read(folder.waits(), filter).text())
+  0
+}
+
 fn report_error(exit_code: u8, message: Str) -> u8 {
   io.report(exit_code, "warmpool: {system.unquoted_line(message)}")
 }
@@ -89,6 +106,7 @@ fn main() -> u8 {
   match options.command {
     :check => check(folder)
     :serve => serve(folder)
+    :report(which) => show_report(folder, which)
     :run(language, how) => run(folder, language, how) catch e { report_error(exit_not_run, "{e}") }
   } catch e {
     report_error(1, "{e}")

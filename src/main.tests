@@ -185,3 +185,29 @@ test "a worker won't start if it can't read the contests' versions" {
     expect result.exit_code == 1 and result.stderr.contains("damaged")
   })
 }
+
+test "the report counts each request once, across restarts and a full disk" {
+  with_pool(() => {
+    expect warmpool("report").stdout == "There were no requests.\n"
+    expect run_command("--pool elsewhere report").exit_code == 1
+    worker = start_worker()
+    _ = warmpool("run cobol")
+    _ = warmpool("run python")
+    set_disk_fault(:full)
+    _ = warmpool("run python")
+    set_disk_fault(:ok)
+    worker.signal(:term)
+    expect worker.wait_for_exit(1m) == 0
+
+    move_clock(24h)
+    _ = start_worker()
+    impatient = start_command("--pool judge run java", piped_input: "")
+    wait(1s)
+    impatient.signal(:kill)
+    wait(1s)
+    all = warmpool("report").stdout
+    expect all.starts_with("2 of 3 requests had to wait (66.7%), and 1 never got a runner.")
+    expect all.contains("no recent demand, so no runner was kept warm       2")
+    expect warmpool("report --last 1h").stdout.starts_with("1 of 1 request had")
+  })
+}

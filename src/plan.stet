@@ -11,6 +11,8 @@ pub data Plan {
   evictions: List<RunnerId> = [],
   // These should have had a start, but there's no memory for it yet.
   held_back: Set<Setup> = Set(),
+  // The places in the queue of the students whose own start is held back.
+  delayed: List<Size> = [],
 }
 
 type Planner {
@@ -24,9 +26,9 @@ type Planner {
 
 // `waiting` has the setup of each request in the queue. Setups in `paused` mustn't be started now.
 pub fn make(fleet: Fleet, waiting: [Setup], shares: Shares, paused: Set<Setup>) -> Plan {
-  var planner = Planner.new(fleet, shares), unserved = List<Setup>()
-  for setup in waiting {
-    if not planner.set_aside(setup) and not paused.has(setup) { unserved.push(setup) }
+  var planner = Planner.new(fleet, shares), unserved = List<Size>()
+  for place, setup in waiting {
+    if not planner.set_aside(setup) and not paused.has(setup) { unserved.push(place) }
   }
 
   planner.evict_stale()
@@ -35,9 +37,11 @@ pub fn make(fleet: Fleet, waiting: [Setup], shares: Shares, paused: Set<Setup>) 
   // Once one student's runner doesn't fit, nothing else starts. Otherwise a stream of small runners
   // could keep a large one out forever.
   var is_blocked = false
-  for setup in unserved {
+  for place in unserved {
+    setup = waiting[place]
     is_blocked = is_blocked or not planner.start(setup, planner.spare_mb())
     if is_blocked { planner.plan.held_back.add(setup) }
+    if is_blocked or planner.free_mb < 0 { planner.plan.delayed.push(place) }
   }
 
   planner.warm_up(paused, is_blocked)

@@ -36,17 +36,18 @@ test "setups take turns to warm up, and the one with fewer runners goes first" {
 test "a waiting student evicts warm runners, and starts only once they have stopped" {
   warm = fleet_of(400, [(small, :ready), (small, :ready), (small, :ready)])
   expect make(warm, [large], shares(3, 0), Set())
-    == Plan { evictions: [3, 2], held_back: Set.of([large, small]) }
+    == Plan { evictions: [3, 2], held_back: Set.of([large, small]), delayed: [0] }
 
   stopping = fleet_of(400, [(small, :ready), (small, :stopping)])
-  expect make(stopping, [large], shares(3, 0), Set()) == Plan { held_back: Set.of([large, small]) }
+  expect make(stopping, [large], shares(3, 0), Set())
+    == Plan { held_back: Set.of([large, small]), delayed: [0] }
   expect make(fleet_of(400, [(small, :ready)]), [large], shares(3, 0), Set()).starts == [large]
 }
 
 test "nothing starts past a student whose runner doesn't fit, and nothing is evicted in vain" {
   fleet = fleet_of(400, [(small, :in_use), (small, :in_use), (small, :ready)])
   expect make(fleet, [large, small, small], shares(1, 0), Set())
-    == Plan { held_back: Set.of([large, small]) }
+    == Plan { held_back: Set.of([large, small]), delayed: [0, 2] }
 }
 
 test "warming up evicts only what's beyond a share" {

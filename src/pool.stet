@@ -5,7 +5,7 @@ import ./fleet { Dismissal, Fleet, Lease, Reservation, RunnerId }
 import ./forecast { Demand }
 import ./history { History }
 import ./pins { Pins }
-import ./plan { Shares }
+import ./plan { Plan, Shares }
 
 // This stands for the startup time of a language until one has been measured.
 const guessed_startup = 1s
@@ -18,7 +18,18 @@ pub type RequestId = Size
 // What a request needs a runner for. With no contest, it's practice.
 pub data Need { language: Text, contest: Text? = none }
 
-pub data Request { id: RequestId, need: Need, arrived: Duration }
+// Why a student had to wait.
+pub table Reason | explanation: Str {
+  not_expected   | "no recent demand, so no runner was kept warm"
+  warming_up     | "the language's first runners were still starting"
+  setup_changed  | "the language's runners were being replaced"
+  burst          | "more requests than forecast"
+  memory         | "no room in the memory budget"
+  start_failed   | "runners were failing to start, or dying unused"
+}
+
+// `reason` only matters if the request isn't served at once.
+pub data Request { id: RequestId, need: Need, arrived: Duration, reason: Reason }
 
 pub table Refusal   | message: Str {
   unknown_language  | "there's no such language"
@@ -59,11 +70,22 @@ pub fn Pool.reconfigure(edit self, config: Config) {
   @fleet.set_budget(config.memory_budget_mb)
 }
 
+// Fails if there's no setup for it to run on.
 pub fn Pool.enqueue(edit self, id: RequestId, need: Need, now: Now) {
-  @queue.push(Request { id, need, arrived: now.uptime })
-  setup = @due(need) catch _ { return }  // `decide` will refuse it.
+  setup = @due(need)
+  @queue.push(Request { id, need, arrived: now.uptime, reason: @why_none_ready(setup, now) })
   startup = @startup(setup)
   @demands.get_or_insert(need, Demand.new()).note_arrival(now.uptime, startup)
+}
+
+// This has to be asked before the request counts as demand.
+fn Pool.why_none_ready(self, setup: Setup, now: Now) -> Reason {
+  if @wanted(now).all(tier => (tier.get(setup) else 0) == 0) { return :not_expected }
+  if @histories.get(setup) is some(history) and history.startup() is not none {
+    return if history.was_held_back { :memory } else { :burst }
+  }
+
+  if @earlier_startup(setup.language) is none { :warming_up } else { :setup_changed }
 }
 
 // Takes a request out of the queue, because its caller has gone.
@@ -122,6 +144,7 @@ pub fn Pool.decide(edit self, now: Now) -> List<Order> {
 
   paused = Set.of(@histories.keys().filter(setup => @histories[setup].is_paused(now.uptime)))
   proposal = plan.make(@fleet, waiting, @shares(now), paused)
+  @note_delays(proposal, waiting)
   for id in proposal.evictions {
     orders.push(:stop(@fleet.evict(id) else panic("a plan only evicts spare runners")))
   }
@@ -130,17 +153,46 @@ pub fn Pool.decide(edit self, now: Now) -> List<Order> {
     orders.push(:launch(@fleet.start(setup, now.uptime) else panic("a plan fits the budget")))
   }
 
+  @forget_old_trouble(proposal, now)
   orders
+}
+
+// What happens during a wait explains it better than how things stood at its start.
+fn Pool.note_delays(edit self, proposal: Plan, waiting: [Setup]) {
+  for setup in proposal.held_back {
+    @histories.get_or_insert(setup, History.new()).note_held_back()
+  }
+
+  for place in proposal.delayed {
+    if @queue[place].reason != :start_failed { @queue[place].reason = :memory }
+  }
+
+  for place, setup in waiting {
+    if @histories.get(setup)?.has_failed == true { @queue[place].reason = :start_failed }
+  }
+}
+
+// Once a setup needs no more starts, its troubles mustn't be blamed for a later wait.
+fn Pool.forget_old_trouble(edit self, proposal: Plan, now: Now) {
+  for setup in @histories.keys() {
+    is_trying = proposal.held_back.has(setup)
+      or @histories[setup].is_paused(now.uptime)
+      or @fleet.runners.any((_, runner) => runner.phase is :starting and runner.setup == setup)
+    if not is_trying { @histories[setup].forget_trouble() }
+  }
 }
 
 // Until a new setup has been measured, it's taken to be like the language's previous one.
 pub fn Pool.startup(self, setup: Setup) -> Duration {
-  if @histories.get(setup)?.startup() is some(measured) { return measured }
-  similar = @histories.filter_map((other, history) => {
-    if other.language == setup.language { history.startup() } else { none }
+  @histories.get(setup)?.startup() else @earlier_startup(setup.language) else guessed_startup
+}
+
+fn Pool.earlier_startup(self, language: Str) -> Duration? {
+  startups = @histories.filter_map((setup, history) => {
+    if setup.language == language { history.startup() } else { none }
   })
 
-  similar.last() else guessed_startup
+  startups.last()
 }
 
 fn Pool.peak(self, need: Need, now: Now) -> Size { @demands.get(need)?.peak(now.uptime) else 0 }
@@ -171,9 +223,13 @@ fn Pool.wanted_for_contests(self, now: Now) -> Shares {
   wanted
 }
 
+fn Pool.wanted(self, now: Now) -> List<Shares> {
+  [@wanted_for_contests(now), @wanted_for_practice(now)]
+}
+
 pub fn Pool.shares(self, now: Now) -> Shares {
   if @is_closing { return Map() }
-  forecast.divide(@config.memory_budget_mb, [@wanted_for_contests(now), @wanted_for_practice(now)])
+  forecast.divide(@config.memory_budget_mb, @wanted(now))
 }
 
 fn Pool.stop_slow_starts(edit self, now: Now, edit orders: List<Order>) {

@@ -210,3 +210,55 @@ test "a contest that's years away changes nothing" {
   bench.pass(1m)
   expect bench.launched.is_empty()
 }
+
+// One Java runner is wanted, and it's ready after 3 s.
+fn with_java_warming(memory_budget_mb: config.Megabytes) -> Bench {
+  var config = Config { ..two_languages(), memory_budget_mb }
+  config.languages["java"].min_ready = 1
+  Bench.new(config)
+}
+
+test "a wait is put down to the runners that weren't there yet" {
+  var bench = with_java_warming(10_000)
+  _ = bench.submit("java")
+  _ = bench.submit("python")
+  bench.pass(6m)
+  for _ in 0..2 { _ = bench.submit("java") }
+  bench.pass(1m)
+  bench.reconfigure(c => c.languages["java"].version = "22")
+  _ = bench.submit("java")
+  expect bench.reasons == [:warming_up, :not_expected, :burst, :setup_changed]
+}
+
+test "a wait is put down to memory if its runner couldn't start, or started late" {
+  var bench = with_java_warming(300)
+  bench.pass(3s)
+  _ = bench.submit("java")
+  bench.pass(each(500ms, 2s))  // The first submission ends after 1 s.
+  _ = bench.submit("java")
+  expect bench.reasons == [:memory]
+}
+
+test "a wait isn't put down to memory when only a later spare has no room" {
+  var bench = Bench.new(Config { ..two_languages(), memory_budget_mb: 300 })
+  _ = bench.submit("java")
+  expect bench.reasons == [:not_expected]
+}
+
+test "a wait is put down to a start that failed during it" {
+  var bench = with_java_warming(300)
+  id = bench.ask("java")
+  bench.crash(1)
+  _ = bench.await_answer(id)
+  expect bench.reasons == [:start_failed]
+}
+
+test "a wait isn't put down to a failure that's long past" {
+  var bench = Bench.new(two_languages())
+  _ = bench.submit("java")
+  bench.pass(6m)
+  bench.crash(bench.processes.keys()[0])
+  bench.pass(1m)
+  _ = bench.submit("java")
+  expect bench.reasons == [:not_expected, :not_expected]
+}

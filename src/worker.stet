@@ -12,6 +12,7 @@ import ./pins
 import ./pool { Need, Now, Order, Pool, Request, RequestId }
 import ./processes { Outcome, Processes }
 import ./protocol { Call, Refused, Run }
+import ./waits { WaitLog }
 
 // The longest time between two rounds.
 const tick = 250ms
@@ -26,6 +27,7 @@ type Worker {
   processes: Processes,
   clients: Clients,
   config_watch: ConfigWatch,
+  waits: WaitLog,
   started: MonotonicTime,
   submissions: Map<RequestId, List<u8>> = Map(),  // for the requests in the pool's queue
   jobs: Map<RunnerId, Job> = Map(),
@@ -40,6 +42,7 @@ pub fn serve(folder: Folder, config: Config, signals: SignalQueue) {
     processes: Processes.new(folder.top),
     clients: Clients.listen(folder.socket()),
     config_watch: ConfigWatch.new(folder.config()),
+    waits: WaitLog.new(folder.waits()),
     started: Clock.monotonic(),
   }
 
@@ -53,6 +56,8 @@ pub fn serve(folder: Folder, config: Config, signals: SignalQueue) {
       worker.clients.stop_accepting()
     }
   }
+
+  worker.waits.write()
 }
 
 fn Worker.is_finished(self) -> Bool {
@@ -79,11 +84,12 @@ fn Worker.run_round(edit self) {
   while @clients.next() is some(event) {
     match take event {
       :called(id, call) => @answer(id, call, now)
-      :left(id) => @cancel(id)
+      :left(id) => @cancel(id, now)
     }
   }
 
   for order in take @pool.decide(now) { @carry_out(order, now) }
+  @waits.write_if_due(now)
 }
 
 fn Worker.follow_config(edit self, now: Now) {
@@ -106,14 +112,22 @@ fn Worker.follow_config(edit self, now: Now) {
 fn Worker.answer(edit self, id: RequestId, take call: Call, now: Now) {
   match take call {
     :run(submission) => {
-      @pool.enqueue(id, Need { language: submission.language, contest: submission.contest }, now)
+      need = Need { language: submission.language, contest: submission.contest }
+      @pool.enqueue(id, need, now) catch reason {
+        return @clients.reply(id, :refused(Refused { reason }))
+      }
+
       @submissions[id] = take submission.input
     }
   }
 }
 
-fn Worker.cancel(edit self, id: RequestId) {
-  if @pool.withdraw(id) is not none { _ = @submissions.swap_remove(id) }
+fn Worker.cancel(edit self, id: RequestId, now: Now) {
+  if @pool.withdraw(id) is some(request) {
+    _ = @leave_queue(request, now, was_served: false)
+    return
+  }
+
   runner = @jobs.keys().first_where(runner => @jobs[runner].request.id == id) else return
   _ = @jobs.swap_remove(runner)
   @processes.stop(@pool.abandon(runner) else panic("a job's runner is in use"))
@@ -137,14 +151,20 @@ fn Worker.carry_out(edit self, take order: Order, now: Now) {
     :launch(reservation) => @processes.launch(reservation)
     :stop(dismissal) => @processes.stop(dismissal)
     :run(lease, request, setup) => {
-      input = @submissions.swap_remove(request.id) else panic("a request is answered once")
+      input = @leave_queue(request, now, was_served: true)
       @jobs[lease.id] = Job { request, setup, waited: now.uptime - request.arrived }
       max_output_bytes = Int(@pool.config.max_output_mb) << 20
       @processes.submit(lease, input, @pool.config.run_timeout_seconds, max_output_bytes)
     }
     :refuse(request, reason) => {
-      _ = @submissions.swap_remove(request.id)
+      _ = @leave_queue(request, now, was_served: false)
       @clients.reply(request.id, :refused(Refused { reason }))
     }
   }
+}
+
+// Returns the request's submission.
+fn Worker.leave_queue(edit self, request: Request, now: Now, was_served: Bool) -> List<u8> {
+  @waits.add(request, was_served, now)
+  @submissions.swap_remove(request.id) else panic("a request leaves the queue once")
 }
