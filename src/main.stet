@@ -20,6 +20,7 @@ type Command =
   | check                            // look for mistakes in pool.json
   | serve                            // keep runners warm and hand them out, until Ctrl-C or SIGTERM
   | run(language: Text, RunOptions)  // run standard input as a submission
+  | status                           // show the runners that exist now
   | report(ReportOptions)            // show how often students had to wait, and why
 
 data RunOptions {
@@ -71,6 +72,7 @@ fn run(folder: Folder, language: Str, options: RunOptions) -> u8 {
     :ran(ran) => show_run(ran)
     :refused(refused) => report_error(exit_not_run, refused.reason.message)
     :bad_call(bad) => report_error(exit_not_run, bad.message)
+    :status(_) => report_error(exit_not_run, "the worker answered another question")
   }
 }
 
@@ -85,6 +87,14 @@ fn show_run(ran: Run) -> u8 {
   }
 
   report_error(exit_code, "the submission {ran.ending}")
+}
+
+fn show_status(folder: Folder) -> u8 {
+  :status(status) = protocol.call(folder.socket(), :status)
+    else return report_error(1, "the worker didn't give its status")
+
+  io.write_stdout(status.describe())
+  0
 }
 
 fn show_report(folder: Folder, options: ReportOptions) -> u8 {
@@ -106,6 +116,7 @@ fn main() -> u8 {
   match options.command {
     :check => check(folder)
     :serve => serve(folder)
+    :status => show_status(folder)
     :report(which) => show_report(folder, which)
     :run(language, how) => run(folder, language, how) catch e { report_error(exit_not_run, "{e}") }
   } catch e {

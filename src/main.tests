@@ -1,5 +1,6 @@
 // These tests run the real main on a simulated machine.
 import exec { Script }
+import sim
 import tasks
 import server/scenarios {
   CommandResult, HostProcess, becomes_true, move_clock, power_loss, run_command, set_disk_fault,
@@ -209,5 +210,29 @@ test "the report counts each request once, across restarts and a full disk" {
     expect all.starts_with("2 of 3 requests had to wait (66.7%), and 1 never got a runner.")
     expect all.contains("no recent demand, so no runner was kept warm       2")
     expect warmpool("report --last 1h").stdout.starts_with("1 of 1 request had")
+  })
+}
+
+test "status shows each version's runners, and a config that isn't in use" {
+  sim.set_max_delay(0ms)  // The measured startup time is then exact.
+  with_pool(() => {
+    _ = start_worker()
+    move_clock(10m)
+    wait(5s)
+    upgrade_python()
+    wait(2s)
+    write_file("judge/pool.json", pool_json.replace("400", "200"))
+    wait(2s)
+    expect warmpool("status").stdout == """
+      200 of 400 MB taken, 0 waiting.
+
+      language  version  target  ready  starting  in use  stopping  startup  kept for
+      java      21            0      0         0       0         0        -
+      python    3.12          2      2         0       0         0    2.00s  final
+      python    3.13          0      0         0       0         0        -
+
+      Keeping the last good config: pool.json: one java runner needs more than the whole memory budget
+
+      """
   })
 }

@@ -182,9 +182,11 @@ fn Pool.forget_old_trouble(edit self, proposal: Plan, now: Now) {
   }
 }
 
+pub fn Pool.measured_startup(self, setup: Setup) -> Duration? { @histories.get(setup)?.startup() }
+
 // Until a new setup has been measured, it's taken to be like the language's previous one.
-pub fn Pool.startup(self, setup: Setup) -> Duration {
-  @histories.get(setup)?.startup() else @earlier_startup(setup.language) else guessed_startup
+fn Pool.startup(self, setup: Setup) -> Duration {
+  @measured_startup(setup) else @earlier_startup(setup.language) else guessed_startup
 }
 
 fn Pool.earlier_startup(self, language: Str) -> Duration? {

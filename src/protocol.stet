@@ -7,16 +7,17 @@ import system
 import time
 import ./pool { Refusal }
 import ./processes { Ending }
+import ./status { Status }
 
 pub const max_submission_bytes = 64 << 20
 
 // This leaves room for the largest submission in base64.
 pub const max_call_bytes = 96 << 20
 
-pub type Call = run(Submission)
+pub type Call = run(Submission) | status
 pub data Submission { language: Text, contest: Text? = none, input: List<u8> }
 
-pub type Reply = ran(Run) | refused(Refused) | bad_call(BadCall)
+pub type Reply = ran(Run) | status(Status) | refused(Refused) | bad_call(BadCall)
 
 pub data Run {
   version: Text,

@@ -12,6 +12,7 @@ import ./pins
 import ./pool { Need, Now, Order, Pool, Request, RequestId }
 import ./processes { Outcome, Processes }
 import ./protocol { Call, Refused, Run }
+import ./status
 import ./waits { WaitLog }
 
 // The longest time between two rounds.
@@ -119,6 +120,7 @@ fn Worker.answer(edit self, id: RequestId, take call: Call, now: Now) {
 
       @submissions[id] = take submission.input
     }
+    :status => @clients.reply(id, :status(status.of(@pool, now, @config_watch.problem)))
   }
 }
 

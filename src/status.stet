@@ -1,0 +1,87 @@
+// What the worker is doing right now.
+import time
+import unicode
+import ./config { Megabytes, Setup }
+import ./fleet { Phase }
+import ./pool { Now, Pool }
+import ./report
+
+pub data Status {
+  used_mb: Int,
+  budget_mb: Megabytes,
+  queued: Int,
+  setups: List<SetupStatus>,
+  config_problem: Text?,
+}
+
+pub data SetupStatus {
+  language: Text,
+  version: Text,
+  target: Int,
+  ready: Int,
+  starting: Int,
+  in_use: Int,
+  stopping: Int,
+  startup_ms: time.Milliseconds?,  // none until a start has been measured
+  contests: List<Text>,            // the running contests that keep this setup
+}
+
+pub fn of(pool: Pool, now: Now, config_problem: Text?) -> Status {
+  shares = pool.shares(now)
+  var setups = Set.of(shares.keys())
+  for _, runner in pool.fleet.runners { setups.add(runner.setup) }
+  rows = setups.map(setup => SetupStatus {
+    language: setup.language,
+    version: setup.version,
+    target: shares.get(setup) else 0,
+    ready: count(pool, setup, :ready),
+    starting: count(pool, setup, :starting),
+    in_use: count(pool, setup, :in_use),
+    stopping: count(pool, setup, :stopping),
+    startup_ms: pool.measured_startup(setup),
+    contests: pool.pins.by_contest.filter_map((name, pin) => {
+      if now.date < pin.ends and pin.setups.get(setup.language) == setup { name } else { none }
+    }),
+  })
+
+  Status {
+    used_mb: pool.fleet.used_mb,
+    budget_mb: pool.fleet.budget_mb,
+    queued: pool.queue.size,
+    setups: rows.sorted_by(row => (row.language[..], row.version[..])),
+    config_problem,
+  }
+}
+
+fn count(pool: Pool, setup: Setup, phase: Phase) -> Int {
+  pool.fleet.runners.count((_, runner) => runner.phase == phase and runner.setup == setup)
+}
+
+pub fn Status.describe(self) -> Text {
+  var rows: List<List<Text>> = [
+    [
+      "language", "version", "target", "ready", "starting", "in use", "stopping", "startup",
+      "kept for",
+    ],
+  ]
+  for row in @setups {
+    names: List<Text> = [row.language, row.version]
+    counts = [row.target, row.ready, row.starting, row.in_use, row.stopping].map(n => "{n}")
+    startup = row.startup_ms.map(report.seconds) else "-"
+    rows.push(names + counts + [startup, row.contests.join(", ")])
+  }
+
+  var text = "{@used_mb} of {@budget_mb} MB taken, {@queued} waiting.\n\n"
+  text.add(unicode.format_table(rows, [
+    :left,
+    :left,
+    :right,
+    :right,
+    :right,
+    :right,
+    :right,
+    :right,
+  ]))
+  if @config_problem is some(problem) { text.add("\nKeeping the last good config: {problem}\n") }
+  text
+}
