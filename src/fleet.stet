@@ -30,6 +30,8 @@ pub type Fleet {
   // Memory only grows within the budget. It can be above a budget that was just lowered.
   claim every method { @used_mb <= @budget_mb or @used_mb <= old @used_mb }
 
+  claim every method except [set_budget] { @budget_mb == old @budget_mb }
+
   // An id is never reused, and a runner that was handed out is never spare again.
   claim every id, _ in @runners { id < @next_id }
   claim every id in @handed_out {

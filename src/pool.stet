@@ -56,6 +56,7 @@ pub type Pool {
   histories: Map<Setup, History> = Map(),
   demands: Map<Need, Demand> = Map(),
 }
+  claim @fleet.budget_mb == @config.memory_budget_mb
 
 pub fn Pool.new(config: Config, saved_pins: Pins) -> Pool {
   Pool { config, fleet: Fleet.new(config.memory_budget_mb), pins: saved_pins, saved_pins }
@@ -246,6 +247,8 @@ fn Pool.stop_slow_starts(edit self, now: Now, edit orders: List<Order>) {
 
 // Answers each request that can be answered now, and returns the setups that the rest wait for.
 fn Pool.serve_queue(edit self, now: Now, edit orders: List<Order>) -> List<Setup> {
+  claim before Fleet.hand_out(_, _, given) { last Pool.due returned given }
+
   var ready = Map<Setup, List<RunnerId>>(), waiting = List<Setup>()
   for id, runner in @fleet.runners {
     if runner.phase is :ready { ready.get_or_insert(runner.setup, []).push(id) }

@@ -1,0 +1,82 @@
+// Tries the rules on generated stories. The Bench itself checks, at every step, that no runner is
+// used twice or evicted while in use, that each start fits the budget, and that no request is
+// answered twice.
+import ./bench { Bench, contest, two_languages }
+
+table Language | key: Str {
+  python       | "python"
+  java         | "java"
+}
+
+type Few = Int where 0 <= it <= 7
+
+type Step =
+  | practice(Language)
+  | compete
+  | pass(Few)
+  | leave(Few)
+  | crash(Few)
+  | upgrade(Language)
+  | set_budget(Few)
+  | set_min_ready(Language, Few)
+  | clear_calendar
+
+// Even one at a time, this many requests are all served within ten minutes.
+type Story = List<Step> where it.size <= 40
+
+// Every request that hadn't been answered before, and has now, ran on the version that it was due.
+fn check_versions(bench: Bench, edit open: Map<Size, Language?>) {
+  open.retain((id, practice) => {
+    if bench.answers[id] is some(:ran(version, _)) {
+      expect version
+        == if practice is some(language) {
+          bench.pool.config.languages[language.key].version
+        } else {
+          "3.12"
+        }
+    }
+
+    bench.answers[id] is none
+  })
+}
+
+test "whatever happens, each student who stays is served on the right version" (story: Story) {
+  var config = two_languages()
+  config.wait_timeout_seconds = 10m
+  config.contests["final"] = contest(0s, 1h, "python", per_minute: 60)
+  var bench = Bench.new(config), open = Map<Size, Language?>()
+  for index, step in story {
+    match step {
+      :practice(language) => open[bench.ask(language.key)] = language
+      :compete => open[bench.ask("python", "final")] = none
+      :pass(n) => bench.pass(n * n * 100ms)
+      :leave(n) => if n < bench.answers.size { bench.leave(bench.answers.size - 1 - n) }
+      :crash(n) => if bench.processes.keys().get(n) is some(id) { bench.crash(id) }
+      :upgrade(language) => bench.reconfigure(c => c.languages[language.key].version = "v{index}")
+      :set_budget(n) => bench.reconfigure(c => c.memory_budget_mb = u32(300 + n * 100))
+      :set_min_ready(language, n) =>
+        bench.reconfigure(c => c.languages[language.key].min_ready = u32(n))
+      :clear_calendar => bench.reconfigure(c => c.contests.clear())
+    }
+
+    check_versions(bench, edit open)
+  }
+
+  while not open.is_empty() {
+    bench.pass(100ms)
+    check_versions(bench, edit open)
+  }
+
+  expect bench.answers.all(answer => answer is some(:ran(_, _) | :withdrawn))
+
+  // Left alone, the pool settles within the budget, and stops starting runners.
+  bench.pass(40s)
+  launched = bench.launched.size
+  bench.pass(5s)
+  expect bench.launched.size == launched
+  expect bench.pool.fleet.used_mb <= bench.pool.config.memory_budget_mb
+
+  bench.pool.close()
+  bench.pass(1s)
+  expect bench.processes.is_empty() and bench.pool.fleet.used_mb == 0
+}
