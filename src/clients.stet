@@ -3,6 +3,7 @@ import conns { Conns }
 import json
 import net
 import streams { LineReader }
+import tasks
 import ./pool { RequestId }
 import ./protocol { BadCall, Call, Reply }
 
@@ -23,6 +24,7 @@ pub type Clients {
   connections: Conns<RequestId>,
   calling: Map<RequestId, LineReader> = Map(),
   awaiting_reply: Set<RequestId> = Set(),
+  open_count: Size = 0,
   last_id: RequestId = 0,
   is_accepting: Bool = true,
 }
@@ -36,20 +38,43 @@ pub fn Clients.wait(edit self) {
   if @is_accepting { @connections.wait_and_accept([@listener.id()]) } else { @connections.wait() }
 }
 
+// `wait` takes about one new caller each time. In a rush, the rest would stand in the system's
+// backlog, where their waits would be missing from the report and their demand from the forecast.
+pub fn Clients.accept_backlog(edit self) {
+  while @is_accepting and @open_count < limits.max_connections {
+    :ok(connection) = tasks.limit_waits(100us, () => Net.accept(@listener)) else return
+    @add(connection)
+  }
+}
+
+fn Clients.add(edit self, take connection: net.Conn) {
+  @last_id += 1
+  if not @connections.add(@last_id, connection) {
+    panic("a caller is only accepted if there's room")
+  }
+
+  @open_count += 1
+  @calling[@last_id] = LineReader.new_fail_fast(protocol.max_call_bytes)
+}
+
+// Returns true if the caller was waiting for a reply.
+fn Clients.forget(edit self, id: RequestId) -> Bool {
+  _ = @calling.swap_remove(id)
+  @awaiting_reply.swap_remove(id)
+}
+
 pub fn Clients.next(edit self) -> Event? {
   loop {
     match take try @connections.next() {
-      :accepted(connection, _) => {
-        @last_id += 1
-        if @connections.add(@last_id, connection) {
-          @calling[@last_id] = LineReader.new_fail_fast(protocol.max_call_bytes)
-        }
-      }
+      :accepted(connection, _) => @add(connection)
       :data(id, bytes) => if @read_call(id, bytes) is some(call) { return :called(id, call) }
-      :read_closed(id) | :closed(id, _) => {
+      :read_closed(id) => {
         @connections.close(id)
-        _ = @calling.swap_remove(id)
-        if @awaiting_reply.swap_remove(id) { return :left(id) }
+        if @forget(id) { return :left(id) }
+      }
+      :closed(id, _) => {
+        @open_count -= 1
+        if @forget(id) { return :left(id) }
       }
       :writable(_) => {}
     }
@@ -73,8 +98,7 @@ fn Clients.read_call(edit self, id: RequestId, take bytes: List<u8>) -> Call? {
 }
 
 pub fn Clients.reply(edit self, id: RequestId, reply: Reply) {
-  _ = @calling.swap_remove(id)
-  @awaiting_reply.swap_remove(id)
+  _ = @forget(id)
   _ = @connections.send(id, json.encode(reply) + "\n")  // It's only refused if the caller has gone.
   @connections.close(id)
 }

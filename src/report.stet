@@ -55,8 +55,12 @@ pub fn Report.text(self) -> Text {
 
 fn Report.summary(self) -> Text {
   requests = @total.requests.with_noun("request", "requests")
-  var text = "{@total.waits.size} of {requests} had to wait ({@total.share_waiting()})"
-  if @total.unserved > 0 { text.add(", and {@total.unserved} never got a runner") }
+  waited = @total.waits.size.with_commas()
+  var text = "{waited} of {requests} had to wait ({@total.share_waiting()})"
+  if @total.unserved > 0 {
+    text.add(", and {@total.unserved.with_commas()} never got a runner")
+  }
+
   text.add(".\n\n{@language_table()}")
   if not @by_reason.is_empty() { text.add("\n{@reason_table()}") }
   text

@@ -91,6 +91,7 @@ fn Worker.run_round(edit self) {
 
   for order in take @pool.decide(now) { @carry_out(order, now) }
   @waits.write_if_due(now)
+  @clients.accept_backlog()
 }
 
 fn Worker.follow_config(edit self, now: Now) {
