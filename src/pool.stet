@@ -10,6 +10,10 @@ import ./plan { Plan, Shares }
 // This stands for the startup time of a language until one has been measured.
 const guessed_startup = 1s
 
+// Starting a process holds up the worker for a millisecond or two, so a large warm-up is spread
+// over several calls of `decide`, with students served in between.
+const max_starts_at_once = 8
+
 // The calendar goes by the date, and all else by the uptime, which never jumps.
 pub data Now { date: Moment, uptime: Duration }
 
@@ -53,6 +57,7 @@ pub type Pool {
   pub readonly saved_pins: Pins,
   pub readonly queue: List<Request> = [],
   pub readonly is_closing: Bool = false,
+  pub readonly has_more_to_start: Bool = false,
   histories: Map<Setup, History> = Map(),
   demands: Map<Need, Demand> = Map(),
 }
@@ -150,7 +155,8 @@ pub fn Pool.decide(edit self, now: Now) -> List<Order> {
     orders.push(:stop(@fleet.evict(id) else panic("a plan only evicts spare runners")))
   }
 
-  for setup in proposal.starts {
+  @has_more_to_start = proposal.starts.size > max_starts_at_once
+  for setup in proposal.starts.first_items(max_starts_at_once) {
     orders.push(:launch(@fleet.start(setup, now.uptime) else panic("a plan fits the budget")))
   }
 
@@ -176,7 +182,8 @@ fn Pool.note_delays(edit self, proposal: Plan, waiting: [Setup]) {
 // Once a setup needs no more starts, its troubles mustn't be blamed for a later wait.
 fn Pool.forget_old_trouble(edit self, proposal: Plan, now: Now) {
   for setup in @histories.keys() {
-    is_trying = proposal.held_back.has(setup)
+    is_trying = proposal.starts.has(setup)
+      or proposal.held_back.has(setup)
       or @histories[setup].is_paused(now.uptime)
       or @fleet.runners.any((_, runner) => runner.phase is :starting and runner.setup == setup)
     if not is_trying { @histories[setup].forget_trouble() }

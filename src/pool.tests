@@ -262,3 +262,12 @@ test "a wait isn't put down to a failure that's long past" {
   _ = bench.submit("java")
   expect bench.reasons == [:not_expected, :not_expected]
 }
+
+test "a large warm-up goes a few runners at a time, and a waiting student goes ahead of it" {
+  var config = Config { ..two_languages(), memory_budget_mb: 100_000 }
+  config.languages["python"].min_ready = 100
+  var bench = Bench.new(config)
+  expect bench.launched.size == 8 and bench.pool.has_more_to_start
+  expect bench.submit("java") == :ran("21", 3s)
+  expect bench.ready("3.12") == 100 and not bench.pool.has_more_to_start
+}

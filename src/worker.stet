@@ -50,7 +50,8 @@ pub fn serve(folder: Folder, config: Config, signals: SignalQueue) {
   Log.line("ready for submissions")
   while not worker.is_finished() and not tasks.is_canceled() {
     worker.run_round()
-    (_, signal) = tasks.race(() => worker.wait(), () => signals.next(wait: tick))
+    pause = if worker.pool.has_more_to_start { 1ms } else { tick }
+    (_, signal) = tasks.race(() => worker.wait(), () => signals.next(wait: pause))
     if signal is not none {
       Log.line("shutting down")
       worker.pool.close()
