@@ -166,7 +166,7 @@ pub fn Bench.carry_out(edit self) {
         if request.arrived < @uptime { @reasons.push(request.reason) }
         @answer(request.id, :ran(setup.version, @uptime - request.arrived))
       }
-      :stop(dismissal) => {
+      :stop(dismissal) | :give_up_start(dismissal, _) => {
         expect @processes[dismissal.id].serves is none  // A runner in use is never evicted.
         @stop(dismissal.id)
       }

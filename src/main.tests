@@ -236,3 +236,20 @@ test "status shows each version's runners, and a config that isn't in use" {
       """
   })
 }
+
+test "the log and the report say when runners don't start" {
+  with_pool(() => {
+    Exec.register("java21", Script { steps: [:sleep(24h)] })
+    Exec.register("python3.12", Script { steps: [:stderr("no such module")], code: 1 })
+    worker = start_worker()
+    for language in ["java", "python"] {
+      expect warmpool("run {language}")
+        == CommandResult { exit_code: 125, stderr: "warmpool: no runner became ready in time\n" }
+    }
+
+    expect worker.stderr().contains(`a java 21 runner didn't print "ready" in time`)
+    expect worker.stderr().contains("no such module")
+    expect warmpool("report").stdout
+      .contains("runners were failing to start, or dying unused       2")
+  })
+}

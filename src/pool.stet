@@ -48,6 +48,7 @@ pub type Order =
   | launch(Reservation)
   | run(Lease, Request, Setup)
   | stop(Dismissal)
+  | give_up_start(Dismissal, Setup)
   | refuse(Request, Refusal)
 
 pub type Pool {
@@ -247,7 +248,8 @@ fn Pool.stop_slow_starts(edit self, now: Now, edit orders: List<Order>) {
     runner = @fleet.runners[id]
     if runner.phase is :starting and now.uptime - runner.launched >= @config.start_timeout_seconds {
       @histories.get_or_insert(runner.setup, History.new()).note_failure(now.uptime)
-      orders.push(:stop(@fleet.evict(id) else panic("a starting runner is spare")))
+      dismissal = @fleet.evict(id) else panic("a starting runner is spare")
+      orders.push(:give_up_start(dismissal, @fleet.runners[id].setup))
     }
   }
 }

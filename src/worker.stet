@@ -154,6 +154,10 @@ fn Worker.carry_out(edit self, take order: Order, now: Now) {
   match take order {
     :launch(reservation) => @processes.launch(reservation)
     :stop(dismissal) => @processes.stop(dismissal)
+    :give_up_start(dismissal, setup) => {
+      Log.line("a {setup.language} {setup.version} runner didn't print \"ready\" in time")
+      @processes.stop(dismissal)
+    }
     :run(lease, request, setup) => {
       input = @leave_queue(request, now, was_served: true)
       @jobs[lease.id] = Job { request, setup, waited: now.uptime - request.arrived }
