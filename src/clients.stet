@@ -5,7 +5,7 @@ import net
 import streams { LineReader }
 import tasks
 import ./pool { RequestId }
-import ./protocol { BadCall, Call, Reply }
+import ./protocol { BadCall, Call, Refused, Reply }
 
 // `left` comes for a caller who hangs up after their call and before its reply.
 pub type Event = called(RequestId, Call) | left(RequestId)
@@ -55,6 +55,11 @@ fn Clients.add(edit self, take connection: net.Conn) {
 
   @open_count += 1
   @calling[@last_id] = LineReader.new_fail_fast(protocol.max_call_bytes)
+  if not @is_accepting { @turn_away(@last_id) }  // It came in the same wait as the signal.
+}
+
+fn Clients.turn_away(edit self, id: RequestId) {
+  @reply(id, :refused(Refused { reason: :shutting_down }))
 }
 
 // Returns true if the caller was waiting for a reply.
@@ -108,9 +113,7 @@ pub fn Clients.stop_accepting(edit self) {
   if not @is_accepting { return }
   @is_accepting = false
   Net.close(@listener)
-  for id in @calling.keys() {
-    @reply(id, :refused(protocol.Refused { reason: :shutting_down }))
-  }
+  for id in @calling.keys() { @turn_away(id) }
 }
 
 pub fn Clients.is_empty(self) -> Bool { @connections.is_empty() }

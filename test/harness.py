@@ -3,6 +3,7 @@ import base64
 import contextlib
 import json
 import os
+import signal
 import socket
 import subprocess
 import time
@@ -41,6 +42,15 @@ def worker():
         print(open("worker.log").read(), end="")
 
 
+@contextlib.contextmanager
+def frozen(process):
+    """Whatever happens meanwhile reaches the process all at once."""
+    process.send_signal(signal.SIGSTOP)
+    wait_until(lambda: state_of(process.pid) == "T")
+    yield
+    process.send_signal(signal.SIGCONT)
+
+
 def send(line):
     connection = socket.socket(socket.AF_UNIX)
     connection.connect("state/socket")
@@ -65,9 +75,13 @@ def output(connection):
     return base64.b64decode(ran["stdout"]).decode()
 
 
+def state_of(pid):
+    return open(f"/proc/{pid}/stat").read().split()[2]
+
+
 def is_alive(pid):
     try:
-        return open(f"/proc/{pid}/stat").read().split()[2] != "Z"
+        return state_of(pid) != "Z"
     except (FileNotFoundError, ProcessLookupError):
         return False
 

@@ -1,7 +1,6 @@
 #!/usr/bin/env python3
 """A rush of students on a tight budget, and the largest submission."""
 import resource
-import signal
 import subprocess
 import sys
 from harness import *
@@ -61,10 +60,8 @@ assert f" of {STUDENTS + 2:,} requests had to wait" in report
 # measured, and not one by one between its starts.
 write_config(memory_budget_mb=2000, languages={"sh": shell_language(warm_up="sleep 100")})
 with worker() as process:
-    process.send_signal(signal.SIGSTOP)
-    wait_until(lambda: open(f"/proc/{process.pid}/stat").read().split()[2] == "T")
-    calls = [submit("") for _ in range(100)]
-    asked = send('{"type":"status"}\n')
-    process.send_signal(signal.SIGCONT)
+    with frozen(process):
+        calls = [submit("") for _ in range(100)]
+        asked = send('{"type":"status"}\n')
     status = reply(asked)
     assert status["queued"] == 100 and status["used_mb"] <= 100, status

@@ -41,3 +41,10 @@ with worker() as process:
     pid = read_when_written("orphan")
     process.kill()
     wait_until(lambda: not is_alive(pid), 10)
+
+# A silent caller who connects just as the signal arrives doesn't keep the worker from ending.
+with worker() as process:
+    with frozen(process):
+        silent = send("")
+        process.terminate()
+    assert process.wait(30) == 0
