@@ -3,6 +3,8 @@
 ## Open questions
 - **Who holds a runner to its memory?** The spec gives a budget, but no way to measure a runner. The pool counts the `memory_mb` that each language declares. Enforcing that size, like sandboxing a student's code, is left to the runner's command.
 - **What is "handing out"?** The judge sends a whole submission and gets back the runner's output and exit status. It never holds the process itself, so it can't reuse or leak one. That leaves out interactive problems.
+- **What did a contest begin with, if the worker was down at its start?** It takes the setups that are current when the worker first sees it running. None of its submissions can have run before that.
+- **What if a contest's setup turns out to be broken?** It's kept all the same. To move the students to a mended one, give the contest a new name.
 
 ## Rules that must always hold
 1. No runner is ever handed out twice.
@@ -11,4 +13,32 @@
 4. A contest keeps the language version that it began with, even across a restart.
 5. A submission only runs on the setup that it's due: its contest's, or else its language's current one.
 6. Every request gets one answer, and a large language isn't kept waiting forever by smaller ones.
-7. The report counts each request once, and gives a reason for each wait.
+7. The report counts each request that got a runner or waited for one, once, and gives a reason for each wait.
+
+## Other rules
+Warm runners
+- A language keeps as many spare runners as the most requests that arrived within one startup time in the last five minutes, and at least `min_ready`. The startup time is the slowest of its last eight. Both are measured afresh after a restart.
+- A contest adds enough runners for its expected rate, or for its real demand if that's higher.
+- If the budget can't hold them all, contests come before practice, and languages take one runner each in turn.
+- Runners beyond those numbers stay until their memory is needed.
+- If the budget is lowered, spare runners are evicted, and nothing starts until it fits. Runners in use finish, even above the new budget.
+- After a runner fails to start or dies unused, its setup isn't started for 1 s, doubling to 30 s. One that dies just as it's handed out shows as its submission's ending, and isn't retried.
+- A runner that's stopped gets SIGTERM, and SIGKILL 2 s later, along with all that it started. Killing the worker kills its runners.
+
+Requests
+- Waiting students get memory in the order that they came, and may evict any spare runner that no other student is waiting for. While one's runner doesn't fit, no later runner starts.
+- A student who is waiting when a setup changes gets the new one, except in a contest.
+- A caller who hangs up loses their place, or has their runner stopped.
+- The worker takes 10,000 callers at once. More wait to connect, and that time isn't in the report.
+
+Contests
+- A contest is known by its name. Its submissions are refused before it starts, and for languages that it doesn't list. A language that's added partway keeps the setup that it has then.
+- Taking a running contest off the calendar doesn't end it early. After its end, submissions still run on its setups for as long as it's on the calendar, for rejudging.
+- An entry that starts at or after the end of an earlier contest of the same name is a new contest.
+- A contest's submissions are refused while its setups can't be saved, and the worker won't start if the saved ones can't be read.
+
+Config and report
+- A pool.json that's missing or wrong stops the worker from starting. A running worker logs it, shows it in `status`, and keeps the last good one.
+- A request that's refused at once isn't in the report. One that's refused later, or whose caller leaves the queue, counts as a wait that never got a runner.
+- The report's median and longest times are of the requests that waited.
+- state/waits.jsonl grows by a line for each request, and may be moved or deleted at any time. A crash loses the lines that weren't written yet, normally those of the last half second.
