@@ -78,13 +78,15 @@ a single-use permit from that record. For the record, it's proved that:
 - A runner is only handed out if it has the setup that was looked up for the request: the saved one
   for a contest, and the current one otherwise.
 
-It's also proved that a contest takes the setups that are current when the worker first sees it
-running, and that no edit to pool.json changes them before the contest's end (src/pins.stet).
+It's also proved that a contest with a new name takes the setups that are current when the worker
+first sees it running, and that no edit to pool.json changes a contest's setups before its end
+(src/pins.stet).
 
 ## What's only tested
 - That the record matches the real processes: a runner's memory is freed only once it has gone, and
   one in use is stopped only for its limits or because its caller left.
-- That a contest's setups survive a restart or a power cut.
+- That a contest's setups survive a restart or a power cut, and that a later contest of the same
+  name begins afresh.
 - The forecast, the order of the queue, the reasons for waits, the report and the socket.
 
 The tests use generated stories, a simulated machine with faults, and real processes under load.

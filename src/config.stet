@@ -59,6 +59,15 @@ pub fn parse(source: [u8]) -> Config {
 
 // Returns the language's current setup.
 pub fn Config.setup(self, language: Str) -> Setup? {
+  claim (result is not none) == @languages.has(language)
+  claim if result is some(setup) {
+    @languages.get(language) is some(listed)
+      and setup.language == language
+      and setup.version == listed.version
+      and setup.command == listed.command
+      and setup.memory_mb == listed.memory_mb
+  }
+
   Language { version, command, memory_mb, .. } = try @languages.get(language)
   Setup { language, version, command, memory_mb }
 }
