@@ -34,6 +34,7 @@ Requests
 Contests
 - A contest is known by its name. Its submissions are refused before it starts, and for languages that it doesn't list. A language that's added partway keeps the setup that it has then.
 - Taking a running contest off the calendar doesn't end it early. After its end, submissions still run on its setups for as long as it's on the calendar, for rejudging.
+- An entry that overlaps a contest which has begun, and ends later, extends it, even if it only resumes after a break. An earlier end only counts if the entry is still running when the worker sees it, so mistyped dates in the past don't end a contest.
 - An entry that starts at or after the end of an earlier contest of the same name is a new contest.
 - A contest's submissions are refused while its setups can't be saved, and the worker won't start if the saved ones can't be read.
 

@@ -67,3 +67,32 @@ test "a later contest of the same name begins afresh" {
   pins.update(config, at(2h))
   expect pins.version() == "3.13"
 }
+
+test "an extended contest keeps its version until its new end, even off the calendar" {
+  var (pins, config) = after_upgrade()
+  config.contests["final"] = contest(each(1h, 100m), 3h, "python")  // It may take a break first.
+  pins.update(config, at(90m))
+  config.contests.clear()
+  pins.update(config, at(3h - 1us))
+  expect pins.version() == "3.12"
+  pins.update(config, at(3h))
+  expect pins.version() is none
+}
+
+test "a contest that's cut short makes way for the next of its name" {
+  var (pins, config) = after_upgrade()
+  config.contests["final"] = contest(1h, 100m, "python")
+  pins.update(config, at(90m))
+  config.contests["final"] = contest(100m, 3h, "python")
+  pins.update(config, at(100m))
+  expect pins.version() == "3.13"
+}
+
+test "dates that are mistyped into the past don't end a running contest" {
+  var (pins, config) = after_upgrade()
+  config.contests["final"] = contest(1m, 2m, "python")
+  pins.update(config, at(90m))
+  config.contests = with_final().contests
+  pins.update(config, at(91m))
+  expect pins.version() == "3.12"
+}
