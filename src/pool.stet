@@ -64,15 +64,35 @@ pub type Pool {
 }
   claim @fleet.budget_mb == @config.memory_budget_mb
 
+  // Each of these changes in just one way.
+  claim every method except [reconfigure] { identical(@config, old @config) }
+  claim every method except [follow_calendar] { identical(@pins, old @pins) }
+  claim every method except [note_pins_saved] { identical(@saved_pins, old @saved_pins) }
+
 pub fn Pool.new(config: Config, saved_pins: Pins) -> Pool {
+  claim identical(result.pins, saved_pins) and identical(result.saved_pins, saved_pins)
+
   Pool { config, fleet: Fleet.new(config.memory_budget_mb), pins: saved_pins, saved_pins }
 }
 
-pub fn Pool.follow_calendar(edit self, now: Now) { @pins.update(@config, now.date) }
+pub fn Pool.follow_calendar(edit self, now: Now) {
+  claim pins.keeps_contests(old @pins, @pins, @config, now.date)
+  claim any Pins.update(updated, config, date) returned _ {
+    identical(updated, @pins) and identical(config, @config) and date == now.date
+  }
 
-pub fn Pool.note_pins_saved(edit self) { @saved_pins = @pins }
+  @pins.update(@config, now.date)
+}
+
+pub fn Pool.note_pins_saved(edit self) {
+  claim identical(@saved_pins, @pins)
+
+  @saved_pins = @pins
+}
 
 pub fn Pool.reconfigure(edit self, config: Config) {
+  claim identical(@config, config)
+
   @config = config
   @fleet.set_budget(config.memory_budget_mb)
 }
@@ -127,6 +147,8 @@ pub fn Pool.due(self, need: Need) -> Setup {
       some(name) => {
         @pins.setup(name, need.language) == result
           and @saved_pins.setup(name, need.language) == result
+          // What an earlier contest of the same name saved won't do.
+          and @saved_pins.by_contest[name].began == @pins.by_contest[name].began
       }
     }
   }

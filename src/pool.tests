@@ -1,4 +1,4 @@
-import ./bench { Bench, contest, language, two_languages }
+import ./bench { Bench, at, contest, language, two_languages }
 
 test "a request waits for a runner to start, and each gets its own" {
   var bench = Bench.new(two_languages())
@@ -270,4 +270,41 @@ test "a large warm-up goes a few runners at a time, and a waiting student goes a
   expect bench.launched.size == 8 and bench.pool.has_more_to_start
   expect bench.submit("java") == :ran("21", 3s)
   expect bench.ready("3.12") == 100 and not bench.pool.has_more_to_start
+}
+
+fn after(uptime: Duration) -> Now { Now { date: at(uptime), uptime } }
+
+const in_final = Need { language: "python", contest: "final" }
+
+// The final has just begun on 3.12, and that isn't saved yet.
+fn with_final_unsaved() -> Pool {
+  var config = two_languages()
+  config.contests["final"] = contest(0s, 1h, "python")
+  var pool = Pool.new(config, Pins.new())
+  pool.follow_calendar(after(0s))
+  pool
+}
+
+fn edit_config(edit pool: Pool, uptime: Duration, change: fn(edit Config)) {
+  var config = copy pool.config
+  change(edit config)
+  pool.reconfigure(config)
+  pool.follow_calendar(after(uptime))
+}
+
+test "an upgrade doesn't move a contest whose save has failed" {
+  var pool = with_final_unsaved()
+  edit_config(edit pool, 1m, c => c.languages["python"].version = "3.13")
+  expect pool.due(in_final) fails :contest_not_saved
+  pool.note_pins_saved()
+  expect pool.due(in_final).version == "3.12"
+}
+
+test "a later contest of the same name waits for its own save, even on the same setups" {
+  var pool = with_final_unsaved()
+  pool.note_pins_saved()
+  edit_config(edit pool, 2h, c => c.contests["final"] = contest(2h, 3h, "python"))
+  expect pool.due(in_final) fails :contest_not_saved
+  pool.note_pins_saved()
+  expect pool.due(in_final).version == "3.12"
 }

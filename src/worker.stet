@@ -8,7 +8,7 @@ import ./config { Config, Setup }
 import ./config_watch { ConfigWatch }
 import ./fleet { RunnerId }
 import ./folder { Folder }
-import ./pins
+import ./pins { Pins }
 import ./pool { Need, Now, Order, Pool, Request, RequestId }
 import ./processes { Outcome, Processes }
 import ./protocol { Call, Refused, Run }
@@ -37,6 +37,15 @@ type Worker {
 
 // Serves until a signal arrives, and then until the submissions that are running have finished.
 pub fn serve(folder: Folder, config: Config, signals: SignalQueue) {
+  // There's one pool, which starts from the pins on disk, and takes no others to be saved.
+  claim before Pool.new(_, saved) {
+    not Pool.new called and last pins.load returned loaded and identical(loaded, saved)
+  }
+
+  claim before Pool.note_pins_saved(pool) {
+    last Pins.save(saved, _) returned _ and identical(saved, pool.pins)
+  }
+
   var worker = Worker {
     folder,
     pool: Pool.new(config, pins.load(folder.pins())),
