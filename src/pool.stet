@@ -32,8 +32,14 @@ pub table Reason | explanation: Str {
   start_failed   | "runners were failing to start, or dying unused"
 }
 
-// `reason` only matters if the request isn't served at once.
-pub data Request { id: RequestId, need: Need, arrived: Duration, reason: Reason }
+pub data Request {
+  id: RequestId,
+  need: Need,
+  arrived: Duration,
+  reason: Reason,  // This only matters if the request isn't served at once.
+  // It keeps this while it waits, since its contest may end, and another take the name.
+  contest_setup: Setup?,
+}
 
 pub table Refusal   | message: Str {
   unknown_language  | "there's no such language"
@@ -99,8 +105,27 @@ pub fn Pool.reconfigure(edit self, config: Config) {
 
 // Fails if there's no setup for it to run on.
 pub fn Pool.enqueue(edit self, id: RequestId, need: Need, now: Now) {
+  claim succeeds == ((old self).due(need) succeeds)
+  claim if succeeds {
+    @queue.last() is some(request)
+      and @queue == old @queue + [request]
+      and request.id == id
+      and request.need == need
+      and request.arrived == now.uptime
+      and request.contest_setup == if need.contest is none { none } else { (old self).due(need) }
+  } else {
+    @queue == old @queue
+  }
+
   setup = @due(need)
-  @queue.push(Request { id, need, arrived: now.uptime, reason: @why_none_ready(setup, now) })
+  @queue.push(Request {
+    id,
+    need,
+    arrived: now.uptime,
+    reason: @why_none_ready(setup, now),
+    contest_setup: if need.contest is none { none } else { setup },
+  })
+
   startup = @startup(setup)
   @demands.get_or_insert(need, Demand.new()).note_arrival(now.uptime, startup)
 }
@@ -139,7 +164,7 @@ pub fn Pool.note_ended(edit self, id: RunnerId, now: Now) -> Setup? {
   runner.setup
 }
 
-// Returns the setup that a submission has to run on.
+// Returns the setup for a submission that arrives now.
 pub fn Pool.due(self, need: Need) -> Setup {
   claim if succeeds {
     match need.contest {
@@ -164,6 +189,17 @@ pub fn Pool.due(self, need: Need) -> Setup {
     and @saved_pins.by_contest.get(contest)?.began == @pins.by_contest.get(contest)?.began
   if not is_saved { fail Refusal.contest_not_saved }
   setup
+}
+
+// Returns the setup that a request in the queue has to run on, or none if its language has gone.
+fn Request.due(self, config: Config) -> Setup? {
+  claim if @contest_setup is none {
+    result == config.setup(@need.language)
+  } else {
+    result == @contest_setup
+  }
+
+  @contest_setup else config.setup(@need.language)
 }
 
 pub fn Pool.decide(edit self, now: Now) -> List<Order> {
@@ -278,7 +314,9 @@ fn Pool.stop_slow_starts(edit self, now: Now, edit orders: List<Order>) {
 
 // Answers each request that can be answered now, and returns the setups that the rest wait for.
 fn Pool.serve_queue(edit self, now: Now, edit orders: List<Order>) -> List<Setup> {
-  claim before Fleet.hand_out(_, _, given) { last Pool.due returned given }
+  claim before Fleet.hand_out(_, _, given) {
+    last Request.due returned some(setup) and setup == given
+  }
 
   var ready = Map<Setup, List<RunnerId>>(), waiting = List<Setup>()
   for id, runner in @fleet.runners {
@@ -286,8 +324,8 @@ fn Pool.serve_queue(edit self, now: Now, edit orders: List<Order>) -> List<Setup
   }
 
   for request in replace(edit @queue, []) {
-    setup = @due(request.need) catch refusal {
-      orders.push(:refuse(request, refusal))
+    setup = request.due(@config) else {
+      orders.push(:refuse(request, :unknown_language))
       continue
     }
 

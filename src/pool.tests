@@ -308,3 +308,20 @@ test "a later contest of the same name waits for its own save, even on the same 
   pool.note_pins_saved()
   expect pool.due(in_final).version == "3.12"
 }
+
+test "a student who is waiting as their contest ends still gets its version" {
+  var config = two_languages()
+  config.contests["round"] = contest(0s, 10s, "java")
+  var bench = Bench.new(config)
+  is_followed = each(true, false)
+  bench.reconfigure(c => {
+    c.languages["java"].version = "22"
+    c.contests.clear()
+    if is_followed { c.contests["round"] = contest(10s, 20s, "java") }
+  })
+
+  bench.pass(9s)
+  expect bench.submit("java", "round") == :ran("21", 3s)
+  expect bench.submit("java", "round")
+    == if is_followed { :ran("22", 1s) } else { :refused(:not_in_contest) }
+}
