@@ -53,6 +53,15 @@ pub type Fleet {
     every id, runner in old @runners { @runners.get(id) is some(now) and now.setup == runner.setup }
   }
 
+// Every runner is still there with its setup, and those that were in use still are.
+pub spec fn keeps_runners(was: Fleet, now: Fleet) -> Bool {
+  every id, runner in was.runners {
+    now.runners.get(id) is some(kept)
+      and kept.setup == runner.setup
+      and if runner.phase is :in_use { kept.phase is :in_use }
+  }
+}
+
 pub fn Fleet.new(budget_mb: Megabytes) -> Fleet { Fleet { budget_mb } }
 
 pub fn Fleet.set_budget(edit self, budget_mb: Megabytes) { @budget_mb = budget_mb }

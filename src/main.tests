@@ -3,8 +3,8 @@ import exec { Script }
 import sim
 import tasks
 import server/scenarios {
-  CommandResult, HostProcess, becomes_true, move_clock, power_loss, run_command, set_disk_fault,
-  start_command, wait, write_file,
+  CommandResult, HostProcess, becomes_true, consistently, move_clock, power_loss, run_command,
+  set_disk_fault, start_command, wait, write_file,
 }
 
 with scenarios
@@ -251,5 +251,25 @@ test "the log and the report say when runners don't start" {
     expect worker.stderr().contains("no such module")
     expect warmpool("report").stdout
       .contains("runners were failing to start, or dying unused       2")
+  })
+}
+
+test "a runner that ignores SIGTERM keeps its memory until it's killed" {
+  with_pool(() => {
+    Exec.register("java21", Script {
+      steps: [:stdout("ready\n"), :sleep(24h)],
+      ignores_signals: true,
+    })
+
+    write_file("judge/pool.json", pool_json.replace("400", "300"))
+    _ = start_worker()
+    impatient = start_command("--pool judge run java", piped_input: "")
+    wait(1s)
+    next = start_command("--pool judge run python", piped_input: "")
+    wait(1s)
+    impatient.signal(:kill)
+    expect consistently(1800ms, () => Exec.calls == [["java21"]])
+    expect becomes_true(400ms, () => Exec.calls.has(["python3.12"]))
+    expect next.wait_for_exit(5s) == 0
   })
 }

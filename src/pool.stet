@@ -75,6 +75,9 @@ pub type Pool {
   claim every method except [follow_calendar] { identical(@pins, old @pins) }
   claim every method except [note_pins_saved] { identical(@saved_pins, old @saved_pins) }
 
+  // Whatever the pool decides, a runner stays in use, and keeps its memory.
+  claim every method except [abandon, note_ended] { fleet.keeps_runners(old @fleet, @fleet) }
+
 pub fn Pool.new(config: Config, saved_pins: Pins) -> Pool {
   claim identical(result.pins, saved_pins) and identical(result.saved_pins, saved_pins)
 

@@ -58,6 +58,9 @@ pub fn Processes.submit(
   timeout: Duration,
   max_output_bytes: Int,
 ) {
+  claim before Children<RunnerId>.send(_, id, sent) { id == lease.id and sent == submission }
+  claim before Children<RunnerId>.set_time_limit(_, id, time) { id == lease.id and time == timeout }
+
   @by_id[lease.id] = Process { stage: :running(max_output_bytes) }
 
   // If the runner has closed its input, its exit or its timeout will tell the caller.
@@ -66,12 +69,20 @@ pub fn Processes.submit(
   @children.set_time_limit(lease.id, timeout)
 }
 
-pub fn Processes.stop(edit self, take dismissal: Dismissal) { @children.stop(dismissal.id) }
+pub fn Processes.stop(edit self, take dismissal: Dismissal) {
+  claim before Children<RunnerId>.stop(_, id) { id == dismissal.id }
+
+  @children.stop(dismissal.id)
+}
 
 // Waits until `next` may have something, or the task is canceled.
 pub fn Processes.wait(edit self) { @children.wait() }
 
 pub fn Processes.next(edit self) -> Event? {
+  claim if result is some(:ended(id, _)) {
+    last Children<RunnerId>.next returned some(:exited(child, _)) and child == id
+  }
+
   loop {
     match try @children.next() {
       :output(id, bytes) => if @receive(id, :output, bytes) { return :ready(id) }
@@ -87,6 +98,13 @@ pub fn Processes.next(edit self) -> Event? {
 
 // Returns true if these bytes made the runner ready.
 fn Processes.receive(edit self, id: RunnerId, stream: children.Stream, bytes: [u8]) -> Bool {
+  claim before Children<RunnerId>.stop(_, stopped) {
+    stopped == id
+      and (old @by_id).get(id) is some(was)
+      and was.stage is :running(limit)
+      and was.stdout.size + was.stderr.size + bytes.size > limit
+  }
+
   edit process = @by_id[id]
   used = process.stdout.size + process.stderr.size
   edit kept = if stream is :output { process.stdout } else { process.stderr }

@@ -1,4 +1,6 @@
+import clock
 import exec { FakeExec, FakeStreams, Script, ScriptStep, Scripts }
+import sim
 import ./config { Setup }
 import ./fleet { Fleet }
 
@@ -51,4 +53,17 @@ test "a runner that dies while warming up leaves the end of its errors" {
   outcome = run([:stdout("already\n"), :stderr("x".repeat(9000) + "no such module")], code: 1)
   expect outcome.ending == :exited(1) and Exec.stdin_of(0) == ""
   expect outcome.stderr.size == 500 and outcome.stderr.ends_with("no such module")
+}
+
+test "a runner that ignores SIGTERM is killed 2 s later, and only then has ended" {
+  sim.set_max_delay(0ms)  // The time is then exact.
+  Exec.register("py", Script { steps: [:sleep(24h)], ignores_signals: true })
+  var fleet = Fleet.new(1), processes = Processes.new(".")
+  processes.launch(fleet.start(python, 0s) else panic("there's room"))
+  stopped = Clock.monotonic()
+  processes.stop(fleet.evict(1) else panic("it's spare"))
+  expect Exec.signals == [:term, :cont]  // SIGCONT lets a suspended runner act on it.
+  while processes.next() is not some(:ended(1, _)) { processes.wait() }
+  expect Exec.signals == [:term, :cont, :kill]
+  expect 2s <= clock.since(stopped) <= 2001ms  // The wait ends just past its deadline.
 }

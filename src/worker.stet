@@ -1,12 +1,13 @@
 // The event loop. It waits for callers, runners, signals and the clock together, tells the pool
 // what happened, and carries out the pool's orders.
+import children { Children }
 import clock
 import sockets { SignalQueue }
 import tasks
 import ./clients { Clients }
 import ./config { Config, Setup }
 import ./config_watch { ConfigWatch }
-import ./fleet { RunnerId }
+import ./fleet { Fleet, RunnerId }
 import ./folder { Folder }
 import ./pins { Pins }
 import ./pool { Need, Now, Order, Pool, Request, RequestId }
@@ -45,6 +46,22 @@ pub fn serve(folder: Folder, config: Config, signals: SignalQueue) {
   claim before Pool.note_pins_saved(pool) {
     last Pins.save(saved, _) returned _ and identical(saved, pool.pins)
   }
+
+  // There's one record of the runners. It frees a runner's memory only when its process has ended,
+  // and stops one that's in use only when its caller has hung up.
+  claim never uses Fleet.new except [Pool.new]
+  claim before Fleet.remove(_, id) {
+    last Processes.next returned some(:ended(ended, _)) and ended == id
+  }
+
+  claim never uses Fleet.abandon except [Worker.cancel]
+  claim before Worker.cancel(_, id, _) {
+    last Clients.next returned some(:left(caller)) and caller == id
+  }
+
+  // A process is only stopped by a Dismissal from that record, or for its limits.
+  claim never uses Children.stop except [Processes.stop, Processes.receive]
+  claim never uses Children.set_time_limit except [Processes.submit]
 
   var worker = Worker {
     folder,
@@ -136,6 +153,8 @@ fn Worker.answer(edit self, id: RequestId, take call: Call, now: Now) {
 }
 
 fn Worker.cancel(edit self, id: RequestId, now: Now) {
+  claim before Fleet.abandon(_, runner) { (old @jobs).get(runner)?.request.id == id }
+
   if @pool.withdraw(id) is some(request) {
     _ = @leave_queue(request, now, was_served: false)
     return

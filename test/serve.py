@@ -48,3 +48,14 @@ with worker() as process:
         silent = send("")
         process.terminate()
     assert process.wait(30) == 0
+
+# A runner that ignores SIGTERM is killed 2 s later, with what it started, and the next one waits.
+write_config(memory_budget_mb=10, languages={"sh": shell_language()})
+with worker():
+    call = submit("trap '' TERM; setsid sleep 100 & echo $$ $! > stubborn; sleep 100")
+    pids = read_when_written("stubborn")
+    waiting = submit(f"for pid in {pids}; do kill -0 $pid && echo alive; done; true")
+    hung_up = time.monotonic()
+    call.close()
+    assert output(waiting) == ""
+    assert 2 <= time.monotonic() - hung_up < 20
