@@ -22,10 +22,40 @@ type Planner {
   free_mb: Int,
   free_soon_mb: Int,  // This includes the memory of runners that are stopping.
   plan: Plan = Plan {},
+  fleet: ProofOnly<Fleet>,
+}
+  // A spare runner is on offer or evicted, at most once, and no other runner is either.
+  claim every id: RunnerId {
+    @plan.evictions.count_of(id) + times_listed(@spare, id) <= max_evictions(@fleet, id)
+  }
+
+  claim fits(@plan.starts, @fleet)
+  claim @free_mb <= @fleet.budget_mb - @fleet.used_mb - total_mb(@plan.starts)
+  claim every method { identical(@fleet, old @fleet) }
+
+pub spec fn total_mb(setups: [Setup]) -> Int { setups.sum(setup => Int(setup.memory_mb)) }
+
+// The memory of the runners that the plan evicts isn't free yet.
+pub spec fn fits(starts: [Setup], fleet: Fleet) -> Bool {
+  starts.is_empty() or fleet.used_mb + total_mb(starts) <= fleet.budget_mb
+}
+
+pub spec fn max_evictions(fleet: Fleet, id: RunnerId) -> Int {
+  if fleet.phase(id) is some(:starting | :ready) { 1 } else { 0 }
+}
+
+spec fn times_listed(spare: Map<Setup, Deque<RunnerId>>, id: RunnerId) -> Int {
+  claim result >= 0
+
+  spare.values().sum(ids => ids.items().count_of(id))
 }
 
 // `waiting` has the setup of each request in the queue. Setups in `paused` mustn't be started now.
 pub fn make(fleet: Fleet, waiting: [Setup], shares: Shares, paused: Set<Setup>) -> Plan {
+  // A plan fits the budget, and only evicts spare runners, each once.
+  claim fits(result.starts, fleet)
+  claim every id: RunnerId { result.evictions.count_of(id) <= max_evictions(fleet, id) }
+
   var planner = Planner.new(fleet, shares), unserved = List<Size>()
   for place, setup in waiting {
     if not planner.set_aside(setup) and not paused.has(setup) { unserved.push(place) }
@@ -49,15 +79,23 @@ pub fn make(fleet: Fleet, waiting: [Setup], shares: Shares, paused: Set<Setup>) 
 }
 
 fn Planner.new(fleet: Fleet, shares: Shares) -> Planner {
+  claim identical(result.fleet, fleet)
+
   var spare = Map<Setup, Deque<RunnerId>>(), stopping_mb = 0
-  for id in fleet.runners.keys().sorted() {
+  ids = fleet.runners.keys().sorted()
+  prove every id: RunnerId { ids.count_of(id) <= 1 }
+  for at, id in ids {
+    invariant every other: RunnerId {
+      times_listed(spare, other) <= min(ids[..at].count_of(other), max_evictions(fleet, other))
+    }
+
     runner = fleet.runners[id]
     if runner.is_spare() { spare.get_or_insert(runner.setup, Deque()).push_back(id) }
     if runner.phase is :stopping { stopping_mb += runner.setup.memory_mb }
   }
 
   free_mb = fleet.budget_mb - fleet.used_mb
-  Planner { shares, spare, free_mb, free_soon_mb: free_mb + stopping_mb }
+  Planner { shares, spare, free_mb, free_soon_mb: free_mb + stopping_mb, fleet: proof_only(fleet) }
 }
 
 fn Planner.set_aside(edit self, setup: Setup) -> Bool {

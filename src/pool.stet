@@ -206,6 +206,9 @@ fn Request.due(self, config: Config) -> Setup? {
 }
 
 pub fn Pool.decide(edit self, now: Now) -> List<Order> {
+  // The fleet accepts all of every plan.
+  claim Fleet.evict never returned none and Fleet.start never returned none
+
   var orders = List<Order>()
   @stop_slow_starts(now, edit orders)
   waiting = @serve_queue(now, edit orders)
@@ -213,17 +216,36 @@ pub fn Pool.decide(edit self, now: Now) -> List<Order> {
   paused = Set.of(@histories.keys().filter(setup => @histories[setup].is_paused(now.uptime)))
   proposal = plan.make(@fleet, waiting, @shares(now), paused)
   @note_delays(proposal, waiting)
-  for id in proposal.evictions {
-    orders.push(:stop(@fleet.evict(id) else panic("a plan only evicts spare runners")))
-  }
-
+  @evict_all(proposal.evictions, edit orders)
   @has_more_to_start = proposal.starts.size > max_starts_at_once
-  for setup in proposal.starts.first_items(max_starts_at_once) {
-    orders.push(:launch(@fleet.start(setup, now.uptime) else panic("a plan fits the budget")))
-  }
-
+  @start_all(proposal.starts.first_items(max_starts_at_once), now, edit orders)
   @forget_old_trouble(proposal, now)
   orders
+}
+
+fn Pool.evict_all(edit self, ids: [RunnerId], edit orders: List<Order>) {
+  proved require every id: RunnerId { ids.count_of(id) <= plan.max_evictions(@fleet, id) }
+  claim Fleet.evict never returned none
+  claim @fleet.used_mb == old @fleet.used_mb
+
+  for at, id in ids {
+    invariant every other: RunnerId {
+      ids[at..].count_of(other) <= plan.max_evictions(@fleet, other)
+    }
+
+    orders.push(:stop(@fleet.evict(id) else panic("a plan only evicts spare runners")))
+  }
+}
+
+fn Pool.start_all(edit self, setups: [Setup], now: Now, edit orders: List<Order>) {
+  proved require plan.fits(setups, @fleet)
+  claim Fleet.start never returned none
+
+  for at, setup in setups {
+    invariant plan.fits(setups[at..], @fleet)
+
+    orders.push(:launch(@fleet.start(setup, now.uptime) else panic("a plan fits the budget")))
+  }
 }
 
 // What happens during a wait explains it better than how things stood at its start.
