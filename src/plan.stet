@@ -31,6 +31,8 @@ type Planner {
 
   claim fits(@plan.starts, @fleet)
   claim @free_mb <= @fleet.budget_mb - @fleet.used_mb - total_mb(@plan.starts)
+  claim @free_mb <= @free_soon_mb
+  claim every setup, _ in @spare { has_spare(@fleet, setup) }
   claim every method { identical(@fleet, old @fleet) }
 
 pub spec fn total_mb(setups: [Setup]) -> Int { setups.sum(setup => Int(setup.memory_mb)) }
@@ -42,6 +44,18 @@ pub spec fn fits(starts: [Setup], fleet: Fleet) -> Bool {
 
 pub spec fn max_evictions(fleet: Fleet, id: RunnerId) -> Int {
   if fleet.phase(id) is some(:starting | :ready) { 1 } else { 0 }
+}
+
+spec fn has_spare(fleet: Fleet, setup: Setup) -> Bool {
+  any _, runner in fleet.runners { runner.setup == setup and runner.phase is :starting | :ready }
+}
+
+spec fn needs_start(setup: Setup, fleet: Fleet, paused: Set<Setup>) -> Bool {
+  not has_spare(fleet, setup) and not paused.has(setup)
+}
+
+spec fn is_in_turn(setup: Setup, place: Int, starts: [Setup]) -> Bool {
+  starts.size <= place or any at, started in starts { at <= place and started == setup }
 }
 
 spec fn times_listed(spare: Map<Setup, Deque<RunnerId>>, id: RunnerId) -> Int {
@@ -56,8 +70,25 @@ pub fn make(fleet: Fleet, waiting: [Setup], shares: Shares, paused: Set<Setup>) 
   claim fits(result.starts, fleet)
   claim every id: RunnerId { result.evictions.count_of(id) <= max_evictions(fleet, id) }
 
+  // If there's no spare runner of a student's setup, only as many runners start before one that has
+  // it as there are students ahead, however small the others are.
+  claim every place, setup in waiting {
+    if needs_start(setup, fleet, paused) { is_in_turn(setup, place, result.starts) }
+  }
+
+  // The first student's starts as soon as there's room for it.
+  claim if waiting.first() is some(setup) and needs_start(setup, fleet, paused) {
+    if fleet.used_mb + setup.memory_mb <= fleet.budget_mb { result.starts.first() == setup }
+  }
+
   var planner = Planner.new(fleet, shares), unserved = List<Size>()
   for place, setup in waiting {
+    invariant every i, later in unserved { i <= later < place }
+    invariant unserved.size <= place
+    invariant every earlier in 0..place {
+      if needs_start(waiting[earlier], fleet, paused) { unserved.has(earlier) }
+    }
+
     if not planner.set_aside(setup) and not paused.has(setup) { unserved.push(place) }
   }
 
@@ -67,7 +98,18 @@ pub fn make(fleet: Fleet, waiting: [Setup], shares: Shares, paused: Set<Setup>) 
   // Once one student's runner doesn't fit, nothing else starts. Otherwise a stream of small runners
   // could keep a large one out forever.
   var is_blocked = false
-  for place in unserved {
+  for at, place in unserved {
+    invariant planner.plan.starts.size <= at
+    invariant planner.plan.starts.size == at or is_blocked or planner.free_mb < 0
+    invariant every i, started in planner.plan.starts { started == waiting[unserved[i]] }
+    invariant if at == 0 {
+      not is_blocked and planner.free_mb == fleet.budget_mb - fleet.used_mb
+    }
+
+    invariant if at > 0 and fleet.used_mb + waiting[unserved[0]].memory_mb <= fleet.budget_mb {
+      planner.plan.starts.size > 0
+    }
+
     setup = waiting[place]
     is_blocked = is_blocked or not planner.start(setup, planner.spare_mb())
     if is_blocked { planner.plan.held_back.add(setup) }
@@ -108,13 +150,19 @@ fn Planner.spare_count(self, setup: Setup) -> Int { @spare.get(setup)?.size else
 // How many more spare runners a setup has than its share. It's negative if some are missing.
 fn Planner.surplus(self, setup: Setup) -> Int { @spare_count(setup) - (@shares.get(setup) else 0) }
 
-fn Planner.spare_mb(self) -> Int { @spare.map((setup, ids) => ids.size * setup.memory_mb).sum() }
+fn Planner.spare_mb(self) -> Int {
+  claim result >= 0
+
+  @spare.map((setup, ids) => ids.size * setup.memory_mb).sum()
+}
 
 fn Planner.surplus_mb(self) -> Int {
   @spare.map((setup, _) => max(@surplus(setup), 0) * setup.memory_mb).sum()
 }
 
 fn Planner.evict_newest(edit self, setup: Setup) {
+  proved require @spare_count(setup) > 0
+
   id = @spare[setup].pop_back() else panic("only a setup with a spare runner is chosen")
   @plan.evictions.push(id)
   @free_soon_mb += setup.memory_mb
@@ -137,6 +185,11 @@ fn Planner.evict_until_free(edit self, needed_mb: Int) {
 // Starts a runner, or else holds the memory for it until the runners in its way have stopped.
 // Returns false, and evicts nothing, if evicting `evictable_mb` wouldn't be enough.
 fn Planner.start(edit self, setup: Setup, evictable_mb: Int) -> Bool {
+  claim @free_mb == old @free_mb - if result { Int(setup.memory_mb) } else { 0 }
+  claim @plan.starts
+    == if result and @free_mb >= 0 { old @plan.starts + [setup] } else { old @plan.starts }
+  claim if evictable_mb >= 0 and old @free_mb >= setup.memory_mb { result }
+
   if @free_soon_mb + evictable_mb < setup.memory_mb { return false }
   @evict_until_free(setup.memory_mb)
   @free_soon_mb -= setup.memory_mb
@@ -148,6 +201,9 @@ fn Planner.start(edit self, setup: Setup, evictable_mb: Int) -> Bool {
 // Setups that are below their share take turns. They only evict surplus runners, since two of them
 // would otherwise keep evicting each other's.
 fn Planner.warm_up(edit self, paused: Set<Setup>, is_blocked: Bool) {
+  claim (old @plan.starts).is_prefix_of(@plan.starts)
+  claim if is_blocked or old @free_mb < 0 { @plan.starts == old @plan.starts }
+
   var short = @shares.keys().filter(setup => @surplus(setup) < 0 and not paused.has(setup))
   var turn = 0
   while not short.is_empty() {
