@@ -1,5 +1,7 @@
 // The worker's state and decisions. It's told what has happened, and `decide` returns what to do
 // about it. It uses no ports.
+part pool_specs
+
 import ./config { Config, Setup }
 import ./fleet { Dismissal, Fleet, Lease, Reservation, RunnerId }
 import ./forecast { Demand }
@@ -72,8 +74,12 @@ pub type Pool {
 
   // Each of these changes in just one way.
   claim every method except [reconfigure] { identical(@config, old @config) }
+  claim every method except [close] { @is_closing == old @is_closing }
   claim every method except [follow_calendar] { identical(@pins, old @pins) }
   claim every method except [note_pins_saved] { identical(@saved_pins, old @saved_pins) }
+  claim every method except [enqueue, withdraw, decide, serve_queue, note_delays] {
+    @queue == old @queue
+  }
 
   // Whatever the pool decides, a runner stays in use, and keeps its memory.
   claim every method except [abandon, note_ended] { fleet.keeps_runners(old @fleet, @fleet) }
@@ -145,6 +151,11 @@ fn Pool.why_none_ready(self, setup: Setup, now: Now) -> Reason {
 
 // Takes a request out of the queue, because its caller has gone.
 pub fn Pool.withdraw(edit self, id: RequestId) -> Request? {
+  claim if result is some(request) { request.id == id } else { times_queued(@queue, id) == 0 }
+  claim every other: RequestId {
+    times_queued(@queue, other) == times_queued(old @queue, other) - Int(result?.id == other)
+  }
+
   @queue.remove(try @queue.find_where(request => request.id == id))
 }
 
@@ -209,6 +220,18 @@ pub fn Pool.decide(edit self, now: Now) -> List<Order> {
   // The fleet accepts all of every plan.
   claim Fleet.evict never returned none and Fleet.start never returned none
 
+  // Each request either stays in the queue or gets one answer, and each runner goes to one request.
+  claim is_each_once(old self, self, answers(result))
+  claim every answer in answers(result) {
+    (old @queue).has(answer.request) and is_right(answer, @fleet, @config, @is_closing, now)
+  }
+
+  // A request stays as it came, and not past its time.
+  claim every request in @queue {
+    not must_give_up(request, @config, @is_closing, now)
+      and any was in old @queue { request == Request { ..was, reason: request.reason } }
+  }
+
   var orders = List<Order>()
   @stop_slow_starts(now, edit orders)
   waiting = @serve_queue(now, edit orders)
@@ -227,6 +250,7 @@ fn Pool.evict_all(edit self, ids: [RunnerId], edit orders: List<Order>) {
   proved require every id: RunnerId { ids.count_of(id) <= plan.max_evictions(@fleet, id) }
   claim Fleet.evict never returned none
   claim @fleet.used_mb == old @fleet.used_mb
+  claim answers(orders) == answers(old orders)
 
   for at, id in ids {
     invariant every other: RunnerId {
@@ -240,6 +264,7 @@ fn Pool.evict_all(edit self, ids: [RunnerId], edit orders: List<Order>) {
 fn Pool.start_all(edit self, setups: [Setup], now: Now, edit orders: List<Order>) {
   proved require plan.fits(setups, @fleet)
   claim Fleet.start never returned none
+  claim answers(orders) == answers(old orders)
 
   for at, setup in setups {
     invariant plan.fits(setups[at..], @fleet)
@@ -250,6 +275,13 @@ fn Pool.start_all(edit self, setups: [Setup], now: Now, edit orders: List<Order>
 
 // What happens during a wait explains it better than how things stood at its start.
 fn Pool.note_delays(edit self, proposal: Plan, waiting: [Setup]) {
+  claim identical(@fleet, old @fleet) and @queue.size == old @queue.size
+  claim every at, request in @queue {
+    request == Request { ..(old @queue)[at], reason: request.reason }
+  }
+
+  claim every id: RequestId { times_queued(@queue, id) == times_queued(old @queue, id) }
+
   for setup in proposal.held_back {
     @histories.get_or_insert(setup, History.new()).note_held_back()
   }
@@ -327,6 +359,8 @@ pub fn Pool.shares(self, now: Now) -> Shares {
 }
 
 fn Pool.stop_slow_starts(edit self, now: Now, edit orders: List<Order>) {
+  claim answers(orders) == answers(old orders)
+
   for id in @fleet.runners.keys() {
     runner = @fleet.runners[id]
     if runner.phase is :starting and now.uptime - runner.launched >= @config.start_timeout_seconds {
@@ -339,8 +373,18 @@ fn Pool.stop_slow_starts(edit self, now: Now, edit orders: List<Order>) {
 
 // Answers each request that can be answered now, and returns the setups that the rest wait for.
 fn Pool.serve_queue(edit self, now: Now, edit orders: List<Order>) -> List<Setup> {
+  proved require answers(orders).is_empty()
   claim before Fleet.hand_out(_, _, given) {
     last Request.due returned some(setup) and setup == given
+  }
+
+  claim is_each_once(old self, self, answers(orders))
+  claim every answer in answers(orders) {
+    (old @queue).has(answer.request) and is_right(answer, @fleet, @config, @is_closing, now)
+  }
+
+  claim every request in @queue {
+    (old @queue).has(request) and not must_give_up(request, @config, @is_closing, now)
   }
 
   var ready = Map<Setup, List<RunnerId>>(), waiting = List<Setup>()
@@ -348,7 +392,26 @@ fn Pool.serve_queue(edit self, now: Now, edit orders: List<Order>) -> List<Setup
     if runner.phase is :ready { ready.get_or_insert(runner.setup, []).push(id) }
   }
 
-  for request in replace(edit @queue, []) {
+  requests = replace(edit @queue, [])
+  for at, request in requests {
+    invariant every id: RequestId {
+      times_queued(@queue, id) + times_answered(answers(orders), id)
+        == times_queued(requests[..at], id)
+    }
+
+    invariant every id: RunnerId {
+      times_leased(answers(orders), id) + Int((old @fleet).phase(id) == :in_use)
+        <= Int(@fleet.phase(id) == :in_use)
+    }
+
+    invariant every answer in answers(orders) {
+      requests.has(answer.request) and is_right(answer, @fleet, @config, @is_closing, now)
+    }
+
+    invariant every kept in @queue {
+      requests.has(kept) and not must_give_up(kept, @config, @is_closing, now)
+    }
+
     setup = request.due(@config) else {
       orders.push(:refuse(request, :unknown_language))
       continue

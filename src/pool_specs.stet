@@ -1,0 +1,52 @@
+// The terms that the pool's claims use.
+part of pool
+
+// What an order does with a request. One that's refused has no runner.
+pub spec data Answer { request: Request, runner: RunnerId? }
+
+pub spec fn answers(orders: [Order]) -> [Answer] { orders.flat_map(order => answers_in(order)) }
+
+pub spec fn answers_in(order: Order) -> [Answer] {
+  match order {
+    :run(lease, request, _) => [Answer { request, runner: lease.id }]
+    :refuse(request, _) => [Answer { request, runner: none }]
+    :launch(_) | :stop(_) | :give_up_start(_, _) => []
+  }
+}
+
+pub spec fn times_queued(queue: [Request], id: RequestId) -> Int {
+  queue.count(request => request.id == id)
+}
+
+pub spec fn times_answered(given: [Answer], id: RequestId) -> Int {
+  given.count(answer => answer.request.id == id)
+}
+
+pub spec fn times_leased(given: [Answer], id: RunnerId) -> Int {
+  given.count(answer => answer.runner == id)
+}
+
+// No request is lost or answered twice. A runner goes to one of them at most, wasn't in use before,
+// and is now.
+pub spec fn is_each_once(was: Pool, now: Pool, given: [Answer]) -> Bool {
+  (every id: RequestId {
+    times_queued(now.queue, id) + times_answered(given, id) == times_queued(was.queue, id)
+  })
+    and every id: RunnerId {
+      times_leased(given, id) + Int(was.fleet.phase(id) == :in_use)
+        <= Int(now.fleet.phase(id) == :in_use)
+    }
+}
+
+// A request gets a runner with the setup that it's due, and is only refused if it has to be.
+spec fn is_right(answer: Answer, fleet: Fleet, config: Config, is_closing: Bool, now: Now) -> Bool {
+  id = answer.runner else return must_give_up(answer.request, config, is_closing, now)
+  fleet.runners.get(id) is some(runner) and answer.request.due(config) == runner.setup
+}
+
+spec fn must_give_up(request: Request, config: Config, is_closing: Bool, now: Now) -> Bool {
+  setup = request.due(config) else return true
+  is_closing
+    or setup.memory_mb > config.memory_budget_mb
+    or now.uptime - request.arrived >= config.wait_timeout_seconds
+}
