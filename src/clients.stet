@@ -23,13 +23,24 @@ pub type Clients {
   listener: net.Conn,
   connections: Conns<RequestId>,
   calling: Map<RequestId, LineReader> = Map(),
-  awaiting_reply: Set<RequestId> = Set(),
+  pub readonly awaiting_reply: Set<RequestId> = Set(),
   open_count: Size = 0,
   last_id: RequestId = 0,
   is_accepting: Bool = true,
 }
+  // An id is never reused, and a connection that has made its call can't make another.
+  claim every id, _ in @calling { id <= @last_id and not @awaiting_reply.has(id) }
+  claim every id in @awaiting_reply { id <= @last_id }
+
+  claim every pub method except [next, reply] { @awaiting_reply == old @awaiting_reply }
+
+spec fn are_others_same(was: Set<RequestId>, now: Set<RequestId>, id: RequestId) -> Bool {
+  every other: RequestId { other == id or now.has(other) == was.has(other) }
+}
 
 pub fn Clients.listen(socket: Path) -> Clients {
+  claim if succeeds { result.awaiting_reply.is_empty() }
+
   Clients { listener: net.listen_at(socket), connections: Conns<RequestId>.new(limits) }
 }
 
@@ -59,6 +70,8 @@ fn Clients.add(edit self, take connection: net.Conn) {
 }
 
 fn Clients.turn_away(edit self, id: RequestId) {
+  proved require @calling.has(id)
+
   @reply(id, :refused(Refused { reason: :shutting_down }))
 }
 
@@ -69,7 +82,19 @@ fn Clients.forget(edit self, id: RequestId) -> Bool {
 }
 
 pub fn Clients.next(edit self) -> Event? {
+  claim match result {
+    some(:called(id, _)) => not (old @awaiting_reply).has(id)
+      and @awaiting_reply.has(id)
+      and are_others_same(old @awaiting_reply, @awaiting_reply, id)
+    some(:left(id)) => (old @awaiting_reply).has(id)
+      and not @awaiting_reply.has(id)
+      and are_others_same(old @awaiting_reply, @awaiting_reply, id)
+    none => @awaiting_reply == old @awaiting_reply
+  }
+
   loop {
+    invariant @awaiting_reply == old @awaiting_reply
+
     match take try @connections.next() {
       :accepted(connection, _) => @add(connection)
       :data(id, bytes) => if @read_call(id, bytes) is some(call) { return :called(id, call) }
@@ -103,6 +128,15 @@ fn Clients.read_call(edit self, id: RequestId, take bytes: List<u8>) -> Call? {
 }
 
 pub fn Clients.reply(edit self, id: RequestId, reply: Reply) {
+  proved require @calling.has(id) or @awaiting_reply.has(id)
+  claim not @awaiting_reply.has(id) and are_others_same(old @awaiting_reply, @awaiting_reply, id)
+  claim every other: RequestId {
+    @calling.has(other) == ((old @calling).has(other) and other != id)
+  }
+
+  claim before Conns<RequestId>.send(_, to, _) { to == id }
+  claim Conns.send.calls.size == 1
+
   _ = @forget(id)
   _ = @connections.send(id, json.encode(reply) + "\n")  // It's only refused if the caller has gone.
   @connections.close(id)
@@ -113,7 +147,13 @@ pub fn Clients.stop_accepting(edit self) {
   if not @is_accepting { return }
   @is_accepting = false
   Net.close(@listener)
-  for id in @calling.keys() { @turn_away(id) }
+  callers = @calling.keys()
+  for at, id in callers {
+    invariant every later in at..callers.size { @calling.has(callers[later]) }
+    invariant @awaiting_reply == old @awaiting_reply
+
+    @turn_away(id)
+  }
 }
 
 pub fn Clients.is_empty(self) -> Bool { @connections.is_empty() }

@@ -2,6 +2,7 @@
 // what happened, and carries out the pool's orders.
 import children { Children }
 import clock
+import conns { Conns }
 import sockets { SignalQueue }
 import tasks
 import ./clients { Clients }
@@ -10,7 +11,9 @@ import ./config_watch { ConfigWatch }
 import ./fleet { Fleet, RunnerId }
 import ./folder { Folder }
 import ./pins { Pins }
-import ./pool { Need, Now, Order, Pool, Request, RequestId }
+import ./pool {
+  Answer, Need, Now, Order, Pool, Request, RequestId, times_answered, times_leased, times_queued,
+}
 import ./processes { Outcome, Processes }
 import ./protocol { Call, Refused, Run }
 import ./status
@@ -36,6 +39,30 @@ type Worker {
   next_save: Duration = 0s,
 }
 
+// Each caller who awaits a reply has exactly one answer to come, and nobody else has any. `pending`
+// has those that the pool has given, and the worker has yet to carry out.
+spec fn Worker.is_in_step(self, pending: [Answer]) -> Bool {
+  @has_records_in_step(pending) and every id: RequestId {
+    @answers_to_come(id, pending) == Int(@clients.awaiting_reply.has(id))
+  }
+}
+
+spec fn Worker.answers_to_come(self, id: RequestId, pending: [Answer]) -> Int {
+  times_queued(@pool.queue, id)
+    + times_answered(pending, id)
+    + @jobs.values().count(job => job.request.id == id)
+}
+
+// A submission is held until it leaves the queue, and each job has its own runner, which is in use.
+spec fn Worker.has_records_in_step(self, pending: [Answer]) -> Bool {
+  (every id: RequestId {
+    times_queued(@pool.queue, id) + times_answered(pending, id) == Int(@submissions.has(id))
+  })
+    and every id: RunnerId {
+      Int(@jobs.has(id)) + times_leased(pending, id) <= Int(@pool.fleet.phase(id) == :in_use)
+    }
+}
+
 // Serves until a signal arrives, and then until the submissions that are running have finished.
 pub fn serve(folder: Folder, config: Config, signals: SignalQueue) {
   // There's one pool, which starts from the pins on disk, and takes no others to be saved.
@@ -59,6 +86,9 @@ pub fn serve(folder: Folder, config: Config, signals: SignalQueue) {
     last Clients.next returned some(:left(caller)) and caller == id
   }
 
+  // `reply` is only for a caller who hasn't had one.
+  claim never uses Conns.send except [Clients.reply]
+
   // A process is only stopped by a Dismissal from that record, or for its limits.
   claim never uses Children.stop except [Processes.stop, Processes.receive]
   claim never uses Children.set_time_limit except [Processes.submit]
@@ -75,6 +105,8 @@ pub fn serve(folder: Folder, config: Config, signals: SignalQueue) {
 
   Log.line("ready for submissions")
   while not worker.is_finished() and not tasks.is_canceled() {
+    invariant worker.is_in_step([])
+
     worker.run_round()
     pause = if worker.pool.has_more_to_start { 1ms } else { tick }
     (_, signal) = tasks.race(() => worker.wait(), () => signals.next(wait: pause))
@@ -93,6 +125,9 @@ fn Worker.is_finished(self) -> Bool {
 }
 
 fn Worker.wait(edit self) {
+  proved require @is_in_step([])
+  claim @is_in_step([])
+
   edit clients = @clients
   tasks.cancel_when_with(edit @processes, () => clients.wait(), (edit all) => all.wait())
 }
@@ -100,9 +135,14 @@ fn Worker.wait(edit self) {
 // All the news is taken in before anything is decided, so that a runner that's known to have died
 // isn't handed out.
 fn Worker.run_round(edit self) {
+  proved require @is_in_step([])
+  claim @is_in_step([])
+
   now = Now { date: Clock.now(), uptime: clock.since(@started) }
   @follow_config(now)
   while @processes.next() is some(event) {
+    invariant @is_in_step([])
+
     match take event {
       :ready(id) => @pool.note_ready(id, now)
       :ended(id, outcome) => @finish(id, outcome, now)
@@ -110,18 +150,30 @@ fn Worker.run_round(edit self) {
   }
 
   while @clients.next() is some(event) {
+    invariant @is_in_step([])
+
     match take event {
       :called(id, call) => @answer(id, call, now)
       :left(id) => @cancel(id, now)
     }
   }
 
-  for order in take @pool.decide(now) { @carry_out(order, now) }
+  orders = @pool.decide(now)
+  spec decided = orders
+  for at, order in take orders {
+    invariant @is_in_step(pool.answers(decided[at..]))
+
+    @carry_out(order, now, proof_only(pool.answers(decided[at + 1..])))
+  }
+
   @waits.write_if_due(now)
   @clients.accept_backlog()
 }
 
 fn Worker.follow_config(edit self, now: Now) {
+  proved require @is_in_step([])
+  claim @is_in_step([])
+
   if @config_watch.poll(now.uptime) is some(config) and config != @pool.config {
     Log.line("using the new pool.json")
     @pool.reconfigure(config)
@@ -139,6 +191,14 @@ fn Worker.follow_config(edit self, now: Now) {
 }
 
 fn Worker.answer(edit self, id: RequestId, take call: Call, now: Now) {
+  proved require @has_records_in_step([]) and @clients.awaiting_reply.has(id)
+  proved require every other: RequestId {
+    @answers_to_come(other, []) == Int(@clients.awaiting_reply.has(other) and other != id)
+  }
+
+  claim @is_in_step([])
+  claim if @submissions.get(id) is some(kept) { call is :run(sent) and kept == sent.input }
+
   match take call {
     :run(submission) => {
       need = Need { language: submission.language, contest: submission.contest }
@@ -153,6 +213,13 @@ fn Worker.answer(edit self, id: RequestId, take call: Call, now: Now) {
 }
 
 fn Worker.cancel(edit self, id: RequestId, now: Now) {
+  proved require @has_records_in_step([]) and not @clients.awaiting_reply.has(id)
+  proved require every other: RequestId {
+    @answers_to_come(other, []) == Int(@clients.awaiting_reply.has(other) or other == id)
+  }
+
+  claim @is_in_step([])
+  claim Fleet.abandon never returned none
   claim before Fleet.abandon(_, runner) { (old @jobs).get(runner)?.request.id == id }
 
   if @pool.withdraw(id) is some(request) {
@@ -166,6 +233,10 @@ fn Worker.cancel(edit self, id: RequestId, now: Now) {
 }
 
 fn Worker.finish(edit self, id: RunnerId, take outcome: Outcome, now: Now) {
+  proved require @is_in_step([])
+  claim @is_in_step([])
+  claim before Clients.reply(_, caller, _) { (old @jobs).get(id)?.request.id == caller }
+
   Outcome { ending, stdout, stderr } = take outcome
   if @pool.note_ended(id, now) is some(setup) {
     Log.line(
@@ -178,7 +249,19 @@ fn Worker.finish(edit self, id: RunnerId, take outcome: Outcome, now: Now) {
   @clients.reply(job.request.id, :ran(run))
 }
 
-fn Worker.carry_out(edit self, take order: Order, now: Now) {
+fn Worker.carry_out(edit self, take order: Order, now: Now, later: ProofOnly<List<Answer>>) {
+  proved require @is_in_step(pool.answers_in(order) + later)
+  claim @is_in_step(later)
+
+  // A runner gets the submission of the caller who will get its result.
+  claim if order is :run(lease, request, _) { @jobs.get(lease.id)?.request == request }
+  claim Processes.submit.calls.size == Int(order is :run(_, _, _))
+  claim before Processes.submit(_, _, input, _, _) {
+    order is :run(_, request, _)
+      and (old @submissions).get(request.id) is some(sent)
+      and sent == input
+  }
+
   match take order {
     :launch(reservation) => @processes.launch(reservation)
     :stop(dismissal) => @processes.stop(dismissal)
@@ -201,6 +284,8 @@ fn Worker.carry_out(edit self, take order: Order, now: Now) {
 
 // Returns the request's submission.
 fn Worker.leave_queue(edit self, request: Request, now: Now, was_served: Bool) -> List<u8> {
+  proved require @submissions.has(request.id)
+
   @waits.add(request, was_served, now)
   @submissions.swap_remove(request.id) else panic("a request leaves the queue once")
 }
