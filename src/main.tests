@@ -273,3 +273,51 @@ test "a runner that ignores SIGTERM keeps its memory until it's killed" {
     expect next.wait_for_exit(5s) == 0
   })
 }
+
+test "whatever the disk does, the report counts each request once when it has recovered" {
+  with_pool(() => {
+    worker = start_worker()
+    expect warmpool("run python").exit_code == 0
+    simulate(only: [:error], () => {
+      // The faults hit a caller's own output too, so what they print isn't checked.
+      _ = tasks.map_index(3, _ => warmpool("run python", "print(1)"))
+      _ = warmpool("run python", "print(1)")
+    })
+
+    worker.signal(:term)
+    expect worker.wait_for_exit(1m) == 0
+
+    // A caller who couldn't read their own input made no request.
+    made = 5 - Stdin.read.calls.count(call => call.result is some(:failed(_)))
+    report = warmpool("report").stdout
+    expect report.contains(" of {made} request") and not report.contains("Left out")
+  })
+}
+
+test "however their requests end, callers who overlap get one answer and one place in the report" {
+  sim.set_max_delay(20ms)  // Longer pauses would change who is in the queue at each step.
+  with_pool(() => {
+    install("java21", run_time: 20s)
+    worker = start_worker()
+    simulate(only: [], () => {
+      // There's only room for one Java runner.
+      callers = List.filled_by(4, _ => {
+        caller = start_command("--pool judge run java", piped_input: "")
+        wait(1s)
+        caller
+      })
+
+      [abandoning, staying, impatient, too_late] = callers else panic("there are four")
+      abandoning.signal(:kill)
+      impatient.signal(:kill)
+      wait(5s)
+      worker.signal(:term)
+      expect too_late.wait_for_exit(1s) == 125 and too_late.stderr().contains("shutting down")
+      expect staying.wait_for_exit(1m) == 0 and staying.stdout() == "java21"
+    })
+
+    expect worker.wait_for_exit(1m) == 0
+    expect warmpool("report").stdout
+      .starts_with("4 of 4 requests had to wait (100.0%), and 2 never got a runner.")
+  })
+}

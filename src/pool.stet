@@ -165,6 +165,10 @@ pub fn Pool.abandon(edit self, id: RunnerId) -> Dismissal? { @fleet.abandon(id) 
 pub fn Pool.close(edit self) { @is_closing = true }
 
 pub fn Pool.note_ready(edit self, id: RunnerId, now: Now) {
+  claim every other: RunnerId {
+    (@fleet.phase(other) == :in_use) == ((old @fleet).phase(other) == :in_use)
+  }
+
   if not @fleet.mark_ready(id) { return }
   runner = @fleet.runners[id]
   @histories.get_or_insert(runner.setup, History.new()).note_ready(now.uptime - runner.launched)

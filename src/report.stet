@@ -16,6 +16,10 @@ pub type Report {
   by_reason: Map<Reason, Tally> = Map(),
   unreadable_lines: Int = 0,
 }
+  // Each request is under one language, and each wait is under one reason too.
+  claim @total.requests == @by_language.values().sum(tally => tally.requests)
+  claim @total.waits.size == @by_language.values().sum(tally => tally.waits.size)
+  claim @total.waits.size == @by_reason.values().sum(tally => tally.requests)
 
 pub fn read(path: Path, filter: Filter) -> Report {
   var report = Report { filter }
@@ -30,6 +34,15 @@ fn Report.add_line(edit self, line: [u8]) {
     @unreadable_lines += 1
     return
   }
+
+  @add(entry)
+}
+
+fn Report.add(edit self, entry: Entry) {
+  spec is_wanted = entry.at >= ((old @filter).since else entry.at)
+    and ((old @filter).contest is none or entry.contest == (old @filter).contest)
+  claim @total.requests == old @total.requests + Int(is_wanted)
+  claim @total.waits.size == old @total.waits.size + Int(is_wanted and entry.wait is not none)
 
   if @filter.since is some(since) and entry.at < since { return }
   if @filter.contest is not none and entry.contest != @filter.contest { return }

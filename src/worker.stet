@@ -89,6 +89,13 @@ pub fn serve(folder: Folder, config: Config, signals: SignalQueue) {
   // `reply` is only for a caller who hasn't had one.
   claim never uses Conns.send except [Clients.reply]
 
+  // A request is logged as it leaves the queue, and at no other time.
+  claim never uses Pool.withdraw except [Worker.cancel]
+  claim never uses WaitLog.add except [Worker.cancel, Worker.carry_out]
+  claim if succeeds {
+    after WaitLog.add returned _ { WaitLog.write returned _ }
+  }
+
   // A process is only stopped by a Dismissal from that record, or for its limits.
   claim never uses Children.stop except [Processes.stop, Processes.receive]
   claim never uses Children.set_time_limit except [Processes.submit]
@@ -219,6 +226,8 @@ fn Worker.cancel(edit self, id: RequestId, now: Now) {
   }
 
   claim @is_in_step([])
+  claim WaitLog.add.calls.size == times_queued(old @pool.queue, id)
+  claim before WaitLog.add(_, request, was_served, _) { request.id == id and not was_served }
   claim Fleet.abandon never returned none
   claim before Fleet.abandon(_, runner) { (old @jobs).get(runner)?.request.id == id }
 
@@ -252,6 +261,12 @@ fn Worker.finish(edit self, id: RunnerId, take outcome: Outcome, now: Now) {
 fn Worker.carry_out(edit self, take order: Order, now: Now, later: ProofOnly<List<Answer>>) {
   proved require @is_in_step(pool.answers_in(order) + later)
   claim @is_in_step(later)
+  claim WaitLog.add.calls.size == pool.answers_in(order).size
+  claim before WaitLog.add(_, request, was_served, _) {
+    every answer in pool.answers_in(order) {
+      request == answer.request and was_served == (answer.runner is not none)
+    }
+  }
 
   // A runner gets the submission of the caller who will get its result.
   claim if order is :run(lease, request, _) { @jobs.get(lease.id)?.request == request }
