@@ -35,7 +35,7 @@ pub fn contest(starts: Duration, ends: Duration, language: Str, per_minute: u32 
   }
 }
 
-pub type Answer = ran(version: Text, waited: Duration) | refused(Refusal) | withdrawn
+pub type Answer = ran(version: Text, waited: Duration) | refused(Refusal) | withdrawn | cut_off
 
 pub data Process {
   setup: Setup,
@@ -52,6 +52,7 @@ pub data Bench {
   answers: List<Answer?> = [],  // by request id
   reasons: List<Reason> = [],   // for each request that was served after a wait
   launched: List<Text> = [],    // the version of each runner
+  can_save: Bool = true,
 }
 
 pub fn Bench.new(config: Config) -> Bench {
@@ -102,6 +103,18 @@ pub fn Bench.reconfigure(edit self, change: fn(edit Config)) {
   @carry_out()
 }
 
+// Kills the worker and its runners. The next one has only the config and the pins that were saved.
+pub fn Bench.restart(edit self, downtime: Duration) {
+  @processes.clear()
+  for edit answer in @answers {
+    if answer is none { answer = :cut_off }
+  }
+
+  @uptime += downtime
+  @pool = Pool.new(@pool.config, @pool.saved_pins)
+  @carry_out()
+}
+
 pub fn Bench.crash(edit self, id: RunnerId) {
   _ = @processes.swap_remove(id)
   _ = @pool.note_ended(id, @now())
@@ -143,7 +156,7 @@ fn Bench.stop(edit self, id: RunnerId) {
 
 pub fn Bench.carry_out(edit self) {
   @pool.follow_calendar(@now())
-  @pool.note_pins_saved()
+  if @can_save { @pool.note_pins_saved() }
   for order in @pool.decide(@now()) {
     match order {
       :launch(reservation) => {

@@ -321,3 +321,20 @@ test "however their requests end, callers who overlap get one answer and one pla
       .starts_with("4 of 4 requests had to wait (100.0%), and 2 never got a runner.")
   })
 }
+
+test "an extended contest keeps its version off the calendar, and through a power cut" {
+  with_pool(() => {
+    _ = start_worker()
+    move_clock(10m)
+    wait(1s)
+    write_file("judge/pool.json", pool_json.replace("T12", "T15"))
+    wait(2s)
+    power_loss()
+    write_file("judge/pool.json", pool_json.replace("final", "other").replace("3.12", "3.13"))
+    move_clock(5h)
+    _ = start_worker()
+    expect warmpool("run python --contest final").stdout == "python3.12"
+    move_clock(1h)
+    expect warmpool("run python --contest final").stderr.contains("no contest of that name")
+  })
+}
