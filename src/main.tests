@@ -338,3 +338,19 @@ test "an extended contest keeps its version off the calendar, and through a powe
     expect warmpool("run python --contest final").stderr.contains("no contest of that name")
   })
 }
+
+test "a caller who hangs up stops nobody else's runner" {
+  with_pool(() => {
+    install("python3.12", run_time: 20s)
+    _ = start_worker()
+    callers = List.filled_by(3, _ => start_command("--pool judge run python", piped_input: ""))
+    wait(5s)
+    leaving = each(0..3)
+    callers[leaving].signal(:kill)
+    for at, caller in callers {
+      if at != leaving {
+        expect caller.wait_for_exit(1m) == 0 and caller.stdout() == "python3.12"
+      }
+    }
+  })
+}

@@ -14,6 +14,9 @@ pub Pins is Json { is_saved = true }
 pub fn Pins.new() -> Pins { Pins {} }
 
 pub fn Pins.setup(self, contest: Str, language: Str) -> Setup? {
+  claim result
+    == if @by_contest.get(contest) is some(pin) { pin.setups.get(language) } else { none }
+
   @by_contest.get(contest)?.setups.get(language)
 }
 

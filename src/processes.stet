@@ -31,6 +31,11 @@ pub fn Processes.new(folder: Path) -> Processes {
 
 // A start that fails is reported by `next`, like any other end.
 pub fn Processes.launch(edit self, take reservation: Reservation) {
+  // A runner that's slow to die, as in a stuck disk call, is waited for. No test can stage that.
+  claim before Children<RunnerId>.add(_, id, _, timeout, stop) {
+    id == reservation.id and timeout == forever and stop.grace == 2s and stop.after_kill == forever
+  }
+
   options = exec.Start {
     input: :pipe,
     output: :pipe,

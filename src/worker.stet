@@ -3,6 +3,7 @@
 import children { Children }
 import clock
 import conns { Conns }
+import exec
 import sockets { SignalQueue }
 import tasks
 import ./clients { Clients }
@@ -96,7 +97,9 @@ pub fn serve(folder: Folder, config: Config, signals: SignalQueue) {
     after WaitLog.add returned _ { WaitLog.write returned _ }
   }
 
-  // A process is only stopped by a Dismissal from that record, or for its limits.
+  // A process is only started, used or stopped with the record's permit, or stopped for its limits.
+  claim never uses exec.start except [Processes.launch]
+  claim never uses Children.send except [Processes.submit]
   claim never uses Children.stop except [Processes.stop, Processes.receive]
   claim never uses Children.set_time_limit except [Processes.submit]
 
