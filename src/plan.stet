@@ -84,7 +84,6 @@ pub fn make(fleet: Fleet, waiting: [Setup], shares: Shares, paused: Set<Setup>) 
   var planner = Planner.new(fleet, shares), unserved = List<Size>()
   for place, setup in waiting {
     invariant every i, later in unserved { i <= later < place }
-    invariant unserved.size <= place
     invariant every earlier in 0..place {
       if needs_start(waiting[earlier], fleet, paused) { unserved.has(earlier) }
     }
@@ -99,7 +98,6 @@ pub fn make(fleet: Fleet, waiting: [Setup], shares: Shares, paused: Set<Setup>) 
   // could keep a large one out forever.
   var is_blocked = false
   for at, place in unserved {
-    invariant planner.plan.starts.size <= at
     invariant planner.plan.starts.size == at or is_blocked or planner.free_mb < 0
     invariant every i, started in planner.plan.starts { started == waiting[unserved[i]] }
     invariant if at == 0 {
