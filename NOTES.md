@@ -5,12 +5,13 @@
 - **What is "handing out"?** The judge sends a whole submission and gets back the runner's output and exit status. It never holds the process itself, so it can't reuse or leak one. That leaves out interactive problems.
 - **What did a contest begin with, if the worker was down at its start?** It takes the setups that are current when the worker first sees it running. None of its submissions can have run before that.
 - **What if a contest's setup turns out to be broken?** It's kept all the same. To move the students to a mended one, give the contest a new name.
+- **What if an extension can't be saved?** The contest's submissions still run, since its setups are on disk. If the worker restarts before the save, and the contest is off the calendar by then, it only knows the old end.
 
 ## Rules that must always hold
 1. No runner is ever handed out twice.
 2. A runner is never started unless it fits in the memory budget, counting all those that are starting, ready, in use or stopping.
 3. A runner in use is never evicted.
-4. A contest keeps the language version that it began with, even across a restart.
+4. A contest keeps the language version that it began with, even across a restart. If it's extended, that holds until its new end.
 5. A submission only runs on the setup that it's due: its contest's, or else its language's current one.
 6. Every request gets one answer, and a large language isn't kept waiting forever by smaller ones.
 7. The report counts each request that got a runner or waited for one, once, and gives a reason for each wait.
@@ -42,4 +43,4 @@ Config and report
 - A pool.json that's missing or wrong stops the worker from starting. A running worker logs it, shows it in `status`, and keeps the last good one.
 - A request that's refused at once isn't in the report. One that's refused later, or whose caller leaves the queue, counts as a wait that never got a runner.
 - The report's median and longest times are of the requests that waited.
-- state/waits.jsonl grows by a line for each request, and may be moved or deleted at any time. A crash loses the lines that weren't written yet, normally those of the last half second.
+- state/waits.jsonl grows by a line for each request, and may be moved or deleted at any time. A crash loses the lines that weren't written yet, normally those of the last half second. So does a shutdown while the disk is failing, and the worker then exits with 1.

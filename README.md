@@ -68,25 +68,60 @@ The other endings are `{"killed":SIGNAL}`, `"timed_out"`, `"too_much_output"` an
 A request that gets no runner has a reply such as `{"type":"refused","reason":"waited_too_long"}`.
 
 ## What's proved
-The worker keeps a record of its runners (src/fleet.stet), and starting, using or stopping one takes
-a single-use permit from that record. For the record, it's proved that:
+The proofs are about one run of the worker. They say what each of its steps does, and not that the
+next step comes.
+
+**Runners** (src/fleet.stet, src/plan.stet, and `serve` in src/worker.stet). The worker keeps one
+record of its runners, and starting, using or evicting one takes a single-use permit from it.
 
 - No runner is handed out twice.
 - A runner only starts if it fits in the budget, counting the declared memory of all that are
-  starting, ready, in use or stopping.
-- A runner in use is never evicted.
-- A runner is only handed out if it has the setup that was looked up for the request: the saved one
-  for a contest, and the current one otherwise.
+  starting, ready, in use or stopping. It counts until its process is reported to have ended, and the
+  worker waits for that however long it takes.
+- A runner in use is never evicted. The record only lets one be stopped if its own caller hung up.
+- Every plan fits the budget and evicts only spare runners, so the record never refuses one.
 
-It's also proved that a contest with a new name takes the setups that are current when the worker
-first sees it running, and that no edit to pool.json changes a contest's setups before its end
-(src/pins.stet).
+**Versions** (src/pins.stet, src/pool.stet).
+
+- A contest takes the setups that are current when the worker first sees it running, even if an
+  earlier contest had its name.
+- No edit to pool.json, and nothing else that the pool does, changes them before the contest's end.
+  If it was extended, that's the new end, even if it then leaves the calendar.
+- A contest's submission is only queued after a save of that very contest's setups has succeeded.
+- A submission's runner has the setup that its contest had when it arrived, or for practice, the
+  language's current one.
+
+**Answers** (src/pool.stet, src/worker.stet, src/clients.stet).
+
+- No caller is sent two replies. After each round, every caller who awaits one is either in the queue
+  once or has one runner, which got their submission and whose result goes to them.
+- A request in the queue is refused only if its language has gone, its runner is larger than the
+  budget, its time is up or the worker is shutting down. In those cases it never stays there.
+- If no runner of a student's setup is ready or starting, a plan starts no more runners ahead of one
+  than there are students ahead. The first student's comes first as soon as it fits. This leaves out
+  a setup that's paused after failures.
+
+**The report** (src/waits.stet, src/report.stet).
+
+- A request that got a runner or waited for one gets one line for the log as it leaves the queue,
+  with a reason if it waited. A write drops those lines only if it succeeds.
+- Each entry that the report reads, and that its options select, counts once in the total, and the
+  counts by language and by reason add up to it.
 
 ## What's only tested
-- That the record matches the real processes: a runner's memory is freed only once it has gone, and
-  one in use is stopped only for its limits or because its caller left.
-- That a contest's setups survive a restart or a power cut, and that a later contest of the same
-  name begins afresh.
-- The forecast, the order of the queue, the reasons for waits, the report and the socket.
+- That a runner has really gone when it's reported to have ended, with all that it started, that one
+  which ignores SIGTERM is killed 2 s later, and that the time and output limits work.
+- That the worker follows pool.json and the calendar as they change, and that saved setups and ends
+  survive a restart or a power cut.
+- That a reply comes in the end and reaches its caller: the order of the queue, that ready runners
+  are handed out, that evictions make room for a large one, and the socket.
+- That the log's lines reach the file once when the disk fails, and read back.
+- The forecast, which reason a wait is given, and the report's text and times.
 
-The tests use generated stories, a simulated machine with faults, and real processes under load.
+The tests use generated stories, a simulated machine with faults, and real processes under load. The
+stories have restarts, failed saves, and two contests that begin, end and come round again.
+
+## What's checked as it runs
+The worker panics, and so ends with its runners, if a process is reported to end twice, a caller is
+accepted with no room, a contest lists a language that the config lacks, or a number overflows. No
+input is known to cause those.
