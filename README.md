@@ -122,6 +122,6 @@ The tests use generated stories, a simulated machine with faults, and real proce
 stories have restarts, failed saves, and two contests that begin, end and come round again.
 
 ## What's checked as it runs
-The worker panics, and so ends with its runners, if a process is reported to end twice, a caller is
-accepted with no room, a contest lists a language that the config lacks, or a number overflows. No
-input is known to cause those.
+The worker panics, and so ends with its runners, if one of its remaining checks fails: for instance,
+that a process ends once, that a runner which was just found ready still is, that a contest's
+languages are in the config, or that a number doesn't overflow. No input is known to fail one.
