@@ -354,3 +354,12 @@ test "a caller who hangs up stops nobody else's runner" {
     }
   })
 }
+
+test "a slow disk doesn't use up a submission's time" {
+  with_pool(() => {
+    write_file("judge/pool.json", pool_json.replace("400,", `400, "run_timeout_seconds": 2,`))
+    _ = start_worker()
+    set_disk_fault(:slow(3s))
+    expect warmpool("run python") == CommandResult { stdout: "python3.12" }
+  })
+}
