@@ -1,4 +1,5 @@
 // These tests run the real main on a simulated machine.
+import clock
 import exec { Script }
 import sim
 import tasks
@@ -361,5 +362,64 @@ test "a slow disk doesn't use up a submission's time" {
     _ = start_worker()
     set_disk_fault(:slow(3s))
     expect warmpool("run python") == CommandResult { stdout: "python3.12" }
+  })
+}
+
+type Seconds = Int where 0 <= it <= 4
+
+// Each submission needs 1 s of its 2 s, and is too large for a pipe, as is its output.
+fn start_busy_worker() -> HostProcess {
+  Exec.register("python3.12", Script {
+    steps: [:stdout("ready\n"), :read_to_end, :sleep(1s), :stdout("x".repeat(200_000))],
+  })
+
+  config = pool_json.replace("400,", `400, "run_timeout_seconds": 2,`)
+  write_file("judge/pool.json", config.replace("100}", `100, "min_ready": 3}`))
+  worker = start_worker()
+  wait(1s)
+  worker
+}
+
+// Returns how long the student waited for the result, which has to be the right one.
+fn submit_after(delay: Duration) -> Duration {
+  wait(delay)
+  sent = Clock.monotonic()
+  result = warmpool("run python", "x".repeat(200_000))
+  expect (result.exit_code, result.stdout.size) == (0, 200_000)
+  clock.since(sent)
+}
+
+test "however slowly the log is written, students who find a warm runner aren't held up" (
+  sync: Seconds,
+  delays: [Seconds; 3],
+) {
+  sim.set_max_delay(0ms)  // Only the disk is slow.
+  with_pool(() => {
+    worker = start_busy_worker()
+    set_disk_fault(:slow(sync * 1s))
+    for time in tasks.map(delays, delay => submit_after(delay * 700ms)) { expect time < 1500ms }
+    worker.signal(:term)
+    expect worker.wait_for_exit(1m) == 0
+    expect warmpool("report").stdout.starts_with("0 of 3 requests")
+  })
+}
+
+test "however slowly a contest is saved, no submission's result changes" (
+  sync: Seconds,
+  begins: Seconds,
+  delays: [Seconds; 3],
+) {
+  sim.set_max_delay(0ms)  // Only the disk is slow.
+  with_pool(() => {
+    _ = start_busy_worker()
+    set_disk_fault(:slow(sync * 1s))
+    _ = tasks.all(
+      () => tasks.map(delays, delay => submit_after(delay * 700ms)),
+      () => {
+        wait(begins * 500ms)
+        move_clock(10m)
+        expect warmpool("run python --contest final").exit_code == 0
+      },
+    )
   })
 }
