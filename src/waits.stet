@@ -2,6 +2,7 @@
 // waited for one.
 import io
 import json { Json }
+import tasks
 import time
 import ./pool { Now, Reason, Request }
 
@@ -17,37 +18,33 @@ pub data Wait { ms: time.Milliseconds, reason: Reason }
 
 pub Entry is Json { is_saved = true }
 
-// Each write is synced, which holds up the event loop, so a busy worker writes in batches.
-const write_every = 250ms
-const retry_after = 5s
+// The event loop adds lines here, and another task writes them, so nobody waits for the disk.
+pub shared port Waits = WaitLog { add, has_lines, take_lines }
 
-pub type WaitLog {
-  path: Path,
-  unwritten: Text = "",
-  tried_at: Size? = none,  // where in the file a write of those lines began, and then failed
-  next_write: Duration = 0s,
-}
+const added = tasks.Notify.new()
 
-// Lines are kept until they have been written, and no longer.
-spec fn keeps_until_written(was: WaitLog, now: WaitLog) -> Bool {
-  if io.Appender.sync returned _ {
-    now.unwritten.is_empty()
-  } else {
-    now.unwritten == was.unwritten
-  }
-}
+pub type WaitLog { lines: Text = "" }
 
-pub fn WaitLog.new(path: Path) -> WaitLog { WaitLog { path } }
+pub fn WaitLog.new() -> WaitLog { WaitLog {} }
 
 // Call this as a request leaves the queue.
 pub fn WaitLog.add(edit self, request: Request, was_served: Bool, now: Now) {
   claim match entry_for(request, was_served, now) {
-    some(entry) => @unwritten == old @unwritten + json.encode(entry) + "\n"
-    none => @unwritten == old @unwritten
+    some(entry) => @lines == old @lines + json.encode(entry) + "\n"
+    none => @lines == old @lines
   }
 
   entry = entry_for(request, was_served, now) else return
-  @unwritten.add(json.encode(entry) + "\n")
+  @lines.add(json.encode(entry) + "\n")
+  added.wake_all()
+}
+
+fn WaitLog.has_lines(self) -> Bool { not @lines.is_empty() }
+
+fn WaitLog.take_lines(edit self) -> Text {
+  claim result == old @lines and @lines.is_empty()
+
+  replace(edit @lines, "")
 }
 
 fn entry_for(request: Request, was_served: Bool, now: Now) -> Entry? {
@@ -70,19 +67,50 @@ fn entry_for(request: Request, was_served: Bool, now: Now) -> Entry? {
   }
 }
 
-pub fn WaitLog.write_if_due(edit self, now: Now) {
-  claim keeps_until_written(old self, self)
+// Each write is synced, so a busy worker writes in batches.
+const write_every = 250ms
+const retry_after = 5s
 
-  if @unwritten.is_empty() or now.uptime < @next_write { return }
-  @next_write = now.uptime + write_every
-  @write() catch e {
-    Log.line("can't write the log of waits yet: {e}")
-    @next_write = now.uptime + retry_after
+pub type LogFile {
+  path: Path,
+  unwritten: Text = "",
+  tried_at: Size? = none,  // where in the file a write of those lines began, and then failed
+}
+
+pub fn LogFile.new(path: Path) -> LogFile { LogFile { path } }
+
+// Runs until the task is canceled.
+pub fn LogFile.keep_writing(edit self) {
+  while not @unwritten.is_empty() or added.wait_until(forever, () => Waits.has_lines()) {
+    var pause = write_every
+    @catch_up() catch e {
+      Log.line("can't write the log of waits yet: {e}")
+      pause = retry_after
+    }
+
+    if tasks.sleep(pause) is not :woke { return }
   }
 }
 
-pub fn WaitLog.write(edit self) {
-  claim keeps_until_written(old self, self)
+pub fn LogFile.catch_up(edit self) {
+  claim before LogFile.write(file) {
+    last Waits.take_lines returned lines and file.unwritten == old @unwritten + lines
+  }
+
+  claim if succeeds { LogFile.write returned _ }
+
+  @unwritten.add(Waits.take_lines())
+  @write()
+}
+
+fn LogFile.write(edit self) {
+  // Lines are kept until they have been written, and no longer.
+  claim if io.Appender.sync returned _ {
+    @unwritten.is_empty()
+  } else {
+    @unwritten == old @unwritten
+  }
+
   claim if succeeds { @unwritten.is_empty() }
   claim before io.Appender.sync(_) {
     last io.Appender.add(_, lines) returned _ and lines == old @unwritten
@@ -104,7 +132,7 @@ pub fn WaitLog.write(edit self) {
 
 // A disk that fails a write may fail to take it back too, and the retry would then count those
 // requests twice. The bytes are compared, since the operator may have put another file there.
-fn WaitLog.is_left_over(self, log: io.Appender, at: Size) -> Bool {
+fn LogFile.is_left_over(self, log: io.Appender, at: Size) -> Bool {
   size = log.size - at
   0 < size <= @unwritten.size
     and log.file.read_exact(at, size) is some(found)

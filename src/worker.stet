@@ -18,7 +18,7 @@ import ./pool {
 import ./processes { Outcome, Processes }
 import ./protocol { Call, Refused, Run }
 import ./status
-import ./waits { WaitLog }
+import ./waits { LogFile, WaitLog, Waits }
 
 // The longest time between two rounds.
 const tick = 250ms
@@ -33,7 +33,6 @@ type Worker {
   processes: Processes,
   clients: Clients,
   config_watch: ConfigWatch,
-  waits: WaitLog,
   started: MonotonicTime,
   submissions: Map<RequestId, List<u8>> = Map(),  // for the requests in the pool's queue
   jobs: Map<RunnerId, Job> = Map(),
@@ -92,9 +91,9 @@ pub fn serve(folder: Folder, config: Config, signals: SignalQueue) {
 
   // A request is logged as it leaves the queue, and at no other time.
   claim never uses Pool.withdraw except [Worker.cancel]
-  claim never uses WaitLog.add except [Worker.cancel, Worker.carry_out]
+  claim never uses Waits.add except [Worker.cancel, Worker.carry_out]
   claim if succeeds {
-    after WaitLog.add returned _ { WaitLog.write returned _ }
+    after Waits.add returned _ { LogFile.catch_up returned _ }
   }
 
   // A process is only started, used or stopped with the record's permit, or stopped for its limits.
@@ -109,25 +108,32 @@ pub fn serve(folder: Folder, config: Config, signals: SignalQueue) {
     processes: Processes.new(folder.top),
     clients: Clients.listen(folder.socket()),
     config_watch: ConfigWatch.new(folder.config()),
-    waits: WaitLog.new(folder.waits()),
     started: Clock.monotonic(),
   }
 
   Log.line("ready for submissions")
-  while not worker.is_finished() and not tasks.is_canceled() {
-    invariant worker.is_in_step([])
+  with Waits = WaitLog.new() {
+    var log = LogFile.new(folder.waits())
+    tasks.cancel_when_with(edit log, () => worker.run(signals), (edit file) => file.keep_writing())
+    log.catch_up()
+  }
+}
 
-    worker.run_round()
-    pause = if worker.pool.has_more_to_start { 1ms } else { tick }
-    (_, signal) = tasks.race(() => worker.wait(), () => signals.next(wait: pause))
+fn Worker.run(edit self, signals: SignalQueue) {
+  proved require @is_in_step([])
+
+  while not @is_finished() and not tasks.is_canceled() {
+    invariant @is_in_step([])
+
+    @run_round()
+    pause = if @pool.has_more_to_start { 1ms } else { tick }
+    (_, signal) = tasks.race(() => @wait(), () => signals.next(wait: pause))
     if signal is not none {
       Log.line("shutting down")
-      worker.pool.close()
-      worker.clients.stop_accepting()
+      @pool.close()
+      @clients.stop_accepting()
     }
   }
-
-  worker.waits.write()
 }
 
 fn Worker.is_finished(self) -> Bool {
@@ -176,7 +182,6 @@ fn Worker.run_round(edit self) {
     @carry_out(order, now, proof_only(pool.answers(decided[at + 1..])))
   }
 
-  @waits.write_if_due(now)
   @clients.accept_backlog()
 }
 
@@ -229,8 +234,8 @@ fn Worker.cancel(edit self, id: RequestId, now: Now) {
   }
 
   claim @is_in_step([])
-  claim WaitLog.add.calls.size == times_queued(old @pool.queue, id)
-  claim before WaitLog.add(_, request, was_served, _) { request.id == id and not was_served }
+  claim Waits.add.calls.size == times_queued(old @pool.queue, id)
+  claim before Waits.add(request, was_served, _) { request.id == id and not was_served }
   claim Fleet.abandon never returned none
   claim before Fleet.abandon(_, runner) { (old @jobs).get(runner)?.request.id == id }
 
@@ -264,8 +269,8 @@ fn Worker.finish(edit self, id: RunnerId, take outcome: Outcome, now: Now) {
 fn Worker.carry_out(edit self, take order: Order, now: Now, later: ProofOnly<List<Answer>>) {
   proved require @is_in_step(pool.answers_in(order) + later)
   claim @is_in_step(later)
-  claim WaitLog.add.calls.size == pool.answers_in(order).size
-  claim before WaitLog.add(_, request, was_served, _) {
+  claim Waits.add.calls.size == pool.answers_in(order).size
+  claim before Waits.add(request, was_served, _) {
     every answer in pool.answers_in(order) {
       request == answer.request and was_served == (answer.runner is not none)
     }
@@ -304,6 +309,6 @@ fn Worker.carry_out(edit self, take order: Order, now: Now, later: ProofOnly<Lis
 fn Worker.leave_queue(edit self, request: Request, now: Now, was_served: Bool) -> List<u8> {
   proved require @submissions.has(request.id)
 
-  @waits.add(request, was_served, now)
+  Waits.add(request, was_served, now)
   @submissions.swap_remove(request.id) else panic("a request leaves the queue once")
 }
