@@ -423,3 +423,20 @@ test "however slowly a contest is saved, no submission's result changes" (
     )
   })
 }
+
+test "however slowly a contest is saved, a submission that's over its time is stopped" (
+  sync: Seconds,
+  begins: Seconds,
+) {
+  sim.set_max_delay(0ms)  // Only the disk is slow.
+  with_pool(() => {
+    install("java21", run_time: 3s)
+    write_file("judge/pool.json", pool_json.replace("400,", `400, "run_timeout_seconds": 2,`))
+    _ = start_worker()
+    student = start_command("--pool judge run java", piped_input: "")
+    wait(2s + begins * 300ms)
+    set_disk_fault(:slow(sync * 1s))
+    move_clock(10m)
+    expect student.wait_for_exit(1m) == 124
+  })
+}
