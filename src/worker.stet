@@ -70,21 +70,14 @@ pub fn serve(folder: Folder, config: Config, signals: SignalQueue) {
     not Pool.new called and last pins.load returned loaded and identical(loaded, saved)
   }
 
-  claim before Pool.note_pins_saved(pool) {
-    last Pins.save(saved, _) returned _ and identical(saved, pool.pins)
-  }
+  claim never uses Pool.note_pins_saved except [Worker.save_pins]
 
   // There's one record of the runners. It frees a runner's memory only when its process has ended,
   // and stops one that's in use only when its caller has hung up.
   claim never uses Fleet.new except [Pool.new]
-  claim before Fleet.remove(_, id) {
-    last Processes.next returned some(:ended(ended, _)) and ended == id
-  }
-
+  claim never uses Fleet.remove except [Worker.hear_runners]
   claim never uses Fleet.abandon except [Worker.cancel]
-  claim before Worker.cancel(_, id, _) {
-    last Clients.next returned some(:left(caller)) and caller == id
-  }
+  claim never uses Worker.cancel except [Worker.run_round]
 
   // `reply` is only for a caller who hasn't had one.
   claim never uses Conns.send except [Clients.reply]
@@ -93,7 +86,7 @@ pub fn serve(folder: Folder, config: Config, signals: SignalQueue) {
   claim never uses Pool.withdraw except [Worker.cancel]
   claim never uses Waits.add except [Worker.cancel, Worker.carry_out]
   claim if succeeds {
-    after Waits.add returned _ { LogFile.catch_up returned _ }
+    after Worker.run_beside returned _ { LogFile.catch_up returned _ }
   }
 
   // A process is only started, used or stopped with the record's permit, or stopped for its limits.
@@ -114,13 +107,22 @@ pub fn serve(folder: Folder, config: Config, signals: SignalQueue) {
   Log.line("ready for submissions")
   with Waits = WaitLog.new() {
     var log = LogFile.new(folder.waits())
-    tasks.cancel_when_with(edit log, () => worker.run(signals), (edit file) => file.keep_writing())
+    worker.run_beside(edit log, signals)
     log.catch_up()
   }
 }
 
+fn Worker.run_beside(edit self, edit log: LogFile, signals: SignalQueue) {
+  proved require @is_in_step([])
+
+  tasks.cancel_when_with(edit log, () => @run(signals), (edit file) => file.keep_writing())
+}
+
 fn Worker.run(edit self, signals: SignalQueue) {
   proved require @is_in_step([])
+
+  // Whatever else waited for the disk here would hold up the runners.
+  claim never uses files except [files.read, exec.start, Worker.save_pins]
 
   while not @is_finished() and not tasks.is_canceled() {
     invariant @is_in_step([])
@@ -153,18 +155,13 @@ fn Worker.wait(edit self) {
 fn Worker.run_round(edit self) {
   proved require @is_in_step([])
   claim @is_in_step([])
-
-  now = Now { date: Clock.now(), uptime: clock.since(@started) }
-  @follow_config(now)
-  while @processes.next() is some(event) {
-    invariant @is_in_step([])
-
-    match take event {
-      :ready(id) => @pool.note_ready(id, now)
-      :ended(id, outcome) => @finish(id, outcome, now)
-    }
+  claim before Worker.cancel(_, id, _) {
+    last Clients.next returned some(:left(caller)) and caller == id
   }
 
+  @follow_config(@now())
+  now = @now()  // A save may have taken a while.
+  @hear_runners(now)
   while @clients.next() is some(event) {
     invariant @is_in_step([])
 
@@ -185,6 +182,25 @@ fn Worker.run_round(edit self) {
   @clients.accept_backlog()
 }
 
+fn Worker.now(self) -> Now { Now { date: Clock.now(), uptime: clock.since(@started) } }
+
+fn Worker.hear_runners(edit self, now: Now) {
+  proved require @is_in_step([])
+  claim @is_in_step([]) and identical(@pool.pins, old @pool.pins)
+  claim before Fleet.remove(_, id) {
+    last Processes.next returned some(:ended(ended, _)) and ended == id
+  }
+
+  while @processes.next() is some(event) {
+    invariant @is_in_step([])
+
+    match take event {
+      :ready(id) => @pool.note_ready(id, now)
+      :ended(id, outcome) => @finish(id, outcome, now)
+    }
+  }
+}
+
 fn Worker.follow_config(edit self, now: Now) {
   proved require @is_in_step([])
   claim @is_in_step([])
@@ -196,13 +212,46 @@ fn Worker.follow_config(edit self, now: Now) {
 
   @pool.follow_calendar(now)
   if @pool.pins == @pool.saved_pins or now.uptime < @next_save { return }
-  @pool.pins.save(@folder.pins()) catch e {
+  @save_pins() catch e {
     Log.line("can't save the contests' versions: {e}")
     @next_save = now.uptime + retry_save_after
-    return
+  }
+}
+
+// Callers wait for the save, since theirs may be a contest that needs it. Runners can't: their time
+// limits are running, so their input and output have to keep moving.
+fn Worker.save_pins(edit self) {
+  proved require @is_in_step([])
+  claim @is_in_step([])
+  claim before Pool.note_pins_saved(pool) {
+    last Pins.save(saved, _) returned _ and identical(saved, pool.pins)
   }
 
+  current = copy @pool.pins
+  path = copy @folder.pins()
+  (_, failure) = tasks.race(
+    () => @attend_runners(),
+    () => {
+      current.save(path) catch e { return some(e) }
+      none
+    },
+  )
+
+  if failure is some(e) { fail e }
   @pool.note_pins_saved()
+}
+
+// Runs until the task is canceled.
+fn Worker.attend_runners(edit self) {
+  proved require @is_in_step([])
+  claim @is_in_step([]) and identical(@pool.pins, old @pool.pins)
+
+  while not tasks.is_canceled() {
+    invariant @is_in_step([])
+
+    @processes.wait()
+    @hear_runners(@now())
+  }
 }
 
 fn Worker.answer(edit self, id: RequestId, take call: Call, now: Now) {
