@@ -3,6 +3,7 @@ import base64
 import contextlib
 import json
 import os
+import resource
 import signal
 import socket
 import subprocess
@@ -30,9 +31,15 @@ def wait_until(condition, seconds=30):
 
 
 @contextlib.contextmanager
-def worker():
+def worker(open_files=None):
+    def limit_files():
+        if open_files:
+            resource.setrlimit(resource.RLIMIT_NOFILE, (open_files, open_files))
+
     with open("worker.log", "w") as log:
-        process = subprocess.Popen(WARMPOOL + ["serve"], stderr=log, env={**os.environ, "KEY": "x"})
+        process = subprocess.Popen(
+            WARMPOOL + ["serve"], stderr=log, env={**os.environ, "KEY": "x"}, preexec_fn=limit_files
+        )
     try:
         wait_until(lambda: "ready for submissions" in open("worker.log").read())
         yield process
