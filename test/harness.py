@@ -23,6 +23,12 @@ def write_config(**config):
         json.dump(config, file)
 
 
+def raise_own_limit():
+    """Lets this script open as many connections as the machine allows."""
+    hard_limit = resource.getrlimit(resource.RLIMIT_NOFILE)[1]
+    resource.setrlimit(resource.RLIMIT_NOFILE, (hard_limit, hard_limit))
+
+
 def wait_until(condition, seconds=30):
     deadline = time.monotonic() + seconds
     while not condition():

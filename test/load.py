@@ -1,6 +1,5 @@
 #!/usr/bin/env python3
 """A rush of students on a tight budget, and the largest submission."""
-import resource
 import subprocess
 import sys
 from harness import *
@@ -9,8 +8,7 @@ STUDENTS = int(sys.argv[1]) if len(sys.argv) > 1 else 600
 BUDGET_MB = 200
 SIZES = {"small": 10, "large": 70}
 
-hard_limit = resource.getrlimit(resource.RLIMIT_NOFILE)[1]
-resource.setrlimit(resource.RLIMIT_NOFILE, (hard_limit, hard_limit))
+raise_own_limit()
 
 
 def noting_language(name):
