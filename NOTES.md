@@ -30,7 +30,7 @@ Requests
 - Waiting students get memory in the order that they came, and may evict any spare runner that no other student is waiting for. While one's runner doesn't fit, no later runner starts.
 - A student who is waiting when a setup changes gets the new one, except in a contest. There they keep its setup even if it ends while they wait.
 - A caller who hangs up loses their place, or has their runner stopped.
-- The worker takes 10,000 callers at once. More wait to connect, and that time isn't in the report.
+- The worker takes 10,000 callers at once, or half of its limit on open files if that's fewer. More wait to connect, and that time isn't in the report.
 
 Contests
 - A contest is known by its name. Its submissions are refused before it starts, and for languages that it doesn't list. A language that's added partway keeps the setup that it has then.

@@ -4,24 +4,19 @@ import json
 import net
 import streams { LineReader }
 import tasks
+import unix { Process }
 import ./pool { RequestId }
 import ./protocol { BadCall, Call, Refused, Reply }
 
 // `left` comes for a caller who hangs up after their call and before its reply.
 pub type Event = called(RequestId, Call) | left(RequestId)
 
-// A reply is sent in one piece, which needs no room in the queue. A caller may wait a long time for
-// it, so there's no limit on silence.
-const limits = conns.Limits {
-  max_unsent_bytes: 0,
-  max_connections: 10_000,
-  idle_timeout: forever,
-  write_timeout: 30s,
-}
+const most_callers = 10_000
 
 pub type Clients {
   listener: net.Conn,
   connections: Conns<RequestId>,
+  max_connections: Size,
   calling: Map<RequestId, LineReader> = Map(),
   pub readonly awaiting_reply: Set<RequestId> = Set(),
   open_count: Size = 0,
@@ -41,7 +36,29 @@ spec fn are_others_same(was: Set<RequestId>, now: Set<RequestId>, id: RequestId)
 pub fn Clients.listen(socket: Path) -> Clients {
   claim if succeeds { result.awaiting_reply.is_empty() }
 
-  Clients { listener: net.listen_at(socket), connections: Conns<RequestId>.new(limits) }
+  // A reply is sent in one piece, which needs no room in the queue. A caller may wait a long time
+  // for it, so there's no limit on silence.
+  max_connections = room_for_callers()
+  limits = conns.Limits {
+    max_unsent_bytes: 0,
+    max_connections,
+    idle_timeout: forever,
+    write_timeout: 30s,
+  }
+
+  Clients {
+    listener: net.listen_at(socket),
+    connections: Conns<RequestId>.new(limits),
+    max_connections,
+  }
+}
+
+// Callers get half of the open files at most. If they took them all, no runner could start.
+fn room_for_callers() -> Size {
+  match Process.resource_limit(:files) {
+    :ok(open_files, _) => min(open_files / 2, most_callers)
+    :failed(cause) => fail cause
+  }
 }
 
 // Waits until `next` may have something, or the task is canceled.
@@ -52,7 +69,7 @@ pub fn Clients.wait(edit self) {
 // `wait` takes about one new caller each time. In a rush, the rest would stand in the system's
 // backlog, where their waits would be missing from the report and their demand from the forecast.
 pub fn Clients.accept_backlog(edit self) {
-  while @is_accepting and @open_count < limits.max_connections {
+  while @is_accepting and @open_count < @max_connections {
     :ok(connection) = tasks.limit_waits(100us, () => Net.accept(@listener)) else return
     @add(connection)
   }
