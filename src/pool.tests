@@ -203,6 +203,34 @@ test "a contest's old version is kept warm beside the new one, until the contest
   expect bench.ready("3.12") == 0
 }
 
+test "a running contest stays warm when the calendar no longer lists it" {
+  var config = two_languages()
+  config.contests["final"] = contest(0s, 1h, "java", per_minute: 20)
+  var bench = Bench.new(config)
+  bench.pass(10s)
+  expect bench.submit("java", "final") == :ran("21", 0s)
+  bench.reconfigure(c => {
+    c.languages["java"].version = "22"
+    c.contests.clear()
+  })
+
+  bench.pass(10s)
+  expect bench.submit("java", "final") == :ran("21", 0s)
+}
+
+test "a round that follows another at once is warmed on the version that it will begin with" {
+  var config = two_languages()
+  config.contests["round"] = contest(0s, 1m, "java", per_minute: 20)
+  var bench = Bench.new(config)
+  bench.reconfigure(c => {
+    c.languages["java"].version = "22"
+    c.contests["round"] = contest(1m, 2m, "java", per_minute: 20)
+  })
+
+  bench.pass(1m)
+  expect bench.submit("java", "round") == :ran("22", 0s)
+}
+
 test "a contest that's years away changes nothing" {
   var config = two_languages()
   config.contests["final"] = contest(1_000_000h, 1_000_001h, "java", per_minute: 4_000_000_000)
