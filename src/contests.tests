@@ -1,6 +1,7 @@
 // Tries generated stories in which two contests begin, end and come round again, among upgrades,
 // restarts and failed saves. A model says which version each submission has to run on.
 import ./bench { Answer, Bench, at, contest, two_languages }
+import ./config { Config }
 import ./pool { RequestId }
 
 type Name = weekly | cup
@@ -90,11 +91,9 @@ fn Season.take_step(edit self, index: Int, step: Step) {
   @follow_calendar()
 }
 
-// A student submits to each contest after every step. There's only room for two runners, so some
-// are still waiting several steps later. Returns their answers.
-fn play(story: [Step]) -> List<Answer?> {
-  var config = two_languages()
-  config.memory_budget_mb = 200
+// A student submits to each contest after every step.
+fn Season.after(story: [Step], memory_budget_mb: config.Megabytes) -> Season {
+  var config = Config { ..two_languages(), memory_budget_mb }
   _ = config.languages.swap_remove("java")
   config.contests["weekly"] = contest(1s, 4s, "python", per_minute: 60)
   config.contests["cup"] = contest(3s, 12s, "python", per_minute: 60)
@@ -104,6 +103,13 @@ fn play(story: [Step]) -> List<Answer?> {
     for name in Name.all { season.compete(name) }
   }
 
+  season
+}
+
+// There's only room for two runners, so some students are still waiting several steps later.
+// Returns their answers.
+fn play(story: [Step]) -> List<Answer?> {
+  var season = Season.after(story, 200)
   for id, version in season.promised {
     answer = season.bench.await_answer(id)
     expect answer is :cut_off or (answer is :ran(ran_on, _) and ran_on == version)
@@ -116,6 +122,20 @@ test "whatever happens, all of a round's submissions run on the version that it 
   story: Story,
 ) {
   _ = play(story)
+}
+
+test "whatever happened to the calendar, a student who could be foreseen finds a warm runner" (
+  story: Story,
+) {
+  var season = Season.after(story + [:set_disk(true)], 100_000)
+  for index in 0..8 {
+    // This is longer than a start takes, and each contest has just had a student if it could.
+    season.take_step(index, :pass(1))
+    for name in Name.all {
+      round = season.rounds.get(name) else continue
+      expect season.bench.submit("python", name.name) == :ran(round.version, 0s)
+    }
+  }
 }
 
 test "two contests keep their own versions through a restart, and the next round moves on" {
