@@ -334,19 +334,36 @@ fn Pool.wanted_for_practice(self, now: Now) -> Shares {
   })
 }
 
-// The calendar's rate is a floor, and a contest that turns out busier gets more.
 fn Pool.wanted_for_contests(self, now: Now) -> Shares {
   var wanted = Map<Setup, Size>()
-  for name, contest in @config.contests {
-    for language, per_minute in contest.submissions_per_minute {
-      // The config has every contest's languages.
-      setup = @pins.setup(name, language) else @config.setup(language) else panic("it's listed")
-      startup = @startup(setup)
-      warm_from = contest.starts - @config.warm_ahead_seconds - startup
-      is_near = warm_from <= now.date < contest.ends
-      expected = if is_near { forecast.for_rate(per_minute, startup) } else { 0 }
-      count = max(expected, @peak(Need { language, contest: name }, now))
-      if is_near or count > 0 { wanted.get_or_insert(setup, 0) += count }
+  for name in Set.of(@config.contests.keys() + @pins.by_contest.keys()) {
+    for setup, count in @wanted_for_contest(name, now) { wanted.get_or_insert(setup, 0) += count }
+  }
+
+  wanted
+}
+
+// A contest that has begun has students whatever the calendar says. The calendar's rate is a floor,
+// and a contest that turns out busier gets more.
+fn Pool.wanted_for_contest(self, name: Str, now: Now) -> Shares {
+  var wanted = Map<Setup, Size>()
+  pin = @pins.by_contest.get(name)
+  if pin is some(begun) {
+    for language, setup in begun.setups {
+      peak = @peak(Need { language, contest: name }, now)
+      if now.date < begun.ends or peak > 0 { wanted[setup] = peak }
+    }
+  }
+
+  contest = @config.contests.get(name) else return wanted
+  is_pinned = pin is some(begun) and contest.starts < begun.ends  // Else it's the next of its name.
+  for language, per_minute in contest.submissions_per_minute {
+    pinned = if is_pinned { @pins.setup(name, language) } else { none }
+    setup = pinned else @config.setup(language) else panic("the config has a contest's languages")
+    startup = @startup(setup)
+    if contest.starts - @config.warm_ahead_seconds - startup <= now.date < contest.ends {
+      peak = @peak(Need { language, contest: name }, now)
+      wanted[setup] = max(forecast.for_rate(per_minute, startup), peak)
     }
   }
 

@@ -351,5 +351,5 @@ test "a student who is waiting as their contest ends still gets its version" {
   bench.pass(9s)
   expect bench.submit("java", "round") == :ran("21", 3s)
   expect bench.submit("java", "round")
-    == if is_followed { :ran("22", 1s) } else { :refused(:not_in_contest) }
+    == if is_followed { :ran("22", 0s) } else { :refused(:not_in_contest) }
 }
