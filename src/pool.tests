@@ -190,6 +190,18 @@ test "the mix shifts ahead of a contest, and back after it" {
   expect bench.ready("3.12") == 10 and bench.ready("21") == 0
 }
 
+test "a contest's runners that are taken are replaced at the cost of practice" {
+  var config = Config { ..two_languages(), memory_budget_mb: 800 }
+  config.languages["java"].min_ready = 10
+  config.contests["final"] = contest(0s, 1h, "python", per_minute: 60)
+  var bench = Bench.new(config)
+  bench.pass(10s)
+  expect bench.ready("3.12") == 2 and bench.ready("21") == 2
+  for _ in 0..2 { expect bench.submit("python", "final") == :ran("3.12", 0s) }
+  bench.pass(1s)  // That's long enough to stop one runner and start another.
+  expect bench.submit("python", "final") == :ran("3.12", 0s)
+}
+
 test "a contest's old version is kept warm beside the new one, until the contest ends" {
   var config = two_languages()
   config.languages["python"].min_ready = 1
