@@ -1,7 +1,7 @@
 // Tries the rules on generated stories. The Bench itself checks, at every step, that no runner is
 // used twice or evicted while in use, that each start fits the budget, and that no request is
 // answered twice.
-import ./bench { Bench, contest, two_languages }
+import ./bench { Bench, contest, stop_time, two_languages }
 
 table Language | key: Str {
   python       | "python"
@@ -79,4 +79,37 @@ test "whatever happens, each student who stays is served on the right version" (
   bench.pool.close()
   bench.pass(1s)
   expect bench.processes.is_empty() and bench.pool.fleet.used_mb == 0
+}
+
+// Returns how many spare runners a contest has, soon after `students` of its own took one each.
+fn contest_spares(size: Few, per_minute: u8, students: Few, practice: [Few; 2]) -> Int {
+  var config = two_languages()
+  config.memory_budget_mb = u32(300 + size * 100)
+  config.contests["final"] = contest(0s, 1h, "python", per_minute)
+  var bench = Bench.new(config)
+  bench.reconfigure(c => {
+    c.languages["python"].version = "3.13"
+    for at, language in Language.all { c.languages[language.key].min_ready = u32(practice[at]) }
+  })
+
+  bench.pass(10s)
+  for _ in 0..min(students, bench.ready("3.12")) { _ = bench.ask("python", "final") }
+  bench.pass(stop_time + 100ms)
+  shares = bench.pool.shares(bench.now())
+  wanted = shares.filter_map((setup, count) => if setup.version == "3.12" { count } else { none })
+  spare = bench.processes.count((_, process) => {
+    process.setup.version == "3.12" and process.serves is none and not process.is_stopping
+  })
+
+  min(spare, wanted.sum())
+}
+
+test "whatever practice wants, a contest gets as many runners as it would alone" (
+  size: Few,
+  per_minute: u8,
+  students: Few,
+  practice: [Few; 2],
+) {
+  expect contest_spares(size, per_minute, students, practice)
+    == contest_spares(size, per_minute, students, [0, 0])
 }
