@@ -20,7 +20,7 @@
 Warm runners
 - A language keeps as many spare runners as the most requests that arrived within one startup time in the last five minutes, and at least `min_ready`. The startup time is the slowest of its last eight. Both are measured afresh after a restart.
 - A contest adds enough runners for its expected rate, or for its real demand if that's higher. Once the calendar no longer lists it or one of its languages, only the real demand counts.
-- If the budget can't hold them all, contests come before practice, and languages take one runner each in turn.
+- If the budget can't hold them all, contests come before practice, and languages take one runner each in turn. So a contest's runner that's taken is replaced even if an idle practice runner has to go.
 - Runners beyond those numbers stay until their memory is needed.
 - If the budget is lowered, spare runners are evicted, and nothing starts until it fits. Runners in use finish, even above the new budget.
 - After a runner fails to start or dies unused, its setup isn't started for 1 s, doubling to 30 s. One that dies just as it's handed out shows as its submission's ending, and isn't retried.

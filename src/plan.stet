@@ -17,6 +17,7 @@ pub data Plan {
 
 type Planner {
   shares: Shares,
+  for_contests: Shares,
   // The spare runners that no waiting student is counting on, oldest first.
   spare: Map<Setup, Deque<RunnerId>>,
   free_mb: Int,
@@ -65,7 +66,14 @@ spec fn times_listed(spare: Map<Setup, Deque<RunnerId>>, id: RunnerId) -> Int {
 }
 
 // `waiting` has the setup of each request in the queue. Setups in `paused` mustn't be started now.
-pub fn make(fleet: Fleet, waiting: [Setup], shares: Shares, paused: Set<Setup>) -> Plan {
+// `for_contests` is the part of `shares` that comes before the rest.
+pub fn make(
+  fleet: Fleet,
+  waiting: [Setup],
+  shares: Shares,
+  paused: Set<Setup>,
+  for_contests: Shares = Map(),
+) -> Plan {
   // A plan fits the budget, and only evicts spare runners, each once.
   claim fits(result.starts, fleet)
   claim every id: RunnerId { result.evictions.count_of(id) <= max_evictions(fleet, id) }
@@ -81,7 +89,7 @@ pub fn make(fleet: Fleet, waiting: [Setup], shares: Shares, paused: Set<Setup>) 
     if fleet.used_mb + setup.memory_mb <= fleet.budget_mb { result.starts.first() == setup }
   }
 
-  var planner = Planner.new(fleet, shares), unserved = List<Size>()
+  var planner = Planner.new(fleet, shares, for_contests), unserved = List<Size>()
   for place, setup in waiting {
     invariant every i, later in unserved { i <= later < place }
     invariant every earlier in 0..place {
@@ -114,11 +122,12 @@ pub fn make(fleet: Fleet, waiting: [Setup], shares: Shares, paused: Set<Setup>) 
     if is_blocked or planner.free_mb < 0 { planner.plan.delayed.push(place) }
   }
 
-  planner.warm_up(paused, is_blocked)
+  planner.warm_up(Map(), for_contests, paused, is_blocked)
+  planner.warm_up(for_contests, shares, paused, is_blocked)
   planner.plan
 }
 
-fn Planner.new(fleet: Fleet, shares: Shares) -> Planner {
+fn Planner.new(fleet: Fleet, shares: Shares, for_contests: Shares) -> Planner {
   claim identical(result.fleet, fleet)
 
   var spare = Map<Setup, Deque<RunnerId>>(), stopping_mb = 0
@@ -135,7 +144,14 @@ fn Planner.new(fleet: Fleet, shares: Shares) -> Planner {
   }
 
   free_mb = fleet.budget_mb - fleet.used_mb
-  Planner { shares, spare, free_mb, free_soon_mb: free_mb + stopping_mb, fleet: proof_only(fleet) }
+  Planner {
+    shares,
+    for_contests,
+    spare,
+    free_mb,
+    free_soon_mb: free_mb + stopping_mb,
+    fleet: proof_only(fleet),
+  }
 }
 
 fn Planner.set_aside(edit self, setup: Setup) -> Bool {
@@ -146,7 +162,9 @@ fn Planner.set_aside(edit self, setup: Setup) -> Bool {
 fn Planner.spare_count(self, setup: Setup) -> Int { @spare.get(setup)?.size else 0 }
 
 // How many more spare runners a setup has than its share. It's negative if some are missing.
-fn Planner.surplus(self, setup: Setup) -> Int { @spare_count(setup) - (@shares.get(setup) else 0) }
+fn Planner.surplus(self, setup: Setup, shares: Shares) -> Int {
+  @spare_count(setup) - (shares.get(setup) else 0)
+}
 
 fn Planner.spare_mb(self) -> Int {
   claim result >= 0
@@ -154,8 +172,8 @@ fn Planner.spare_mb(self) -> Int {
   @spare.map((setup, ids) => ids.size * setup.memory_mb).sum()
 }
 
-fn Planner.surplus_mb(self) -> Int {
-  @spare.map((setup, _) => max(@surplus(setup), 0) * setup.memory_mb).sum()
+fn Planner.surplus_mb(self, shares: Shares) -> Int {
+  @spare.map((setup, _) => max(@surplus(setup, shares), 0) * setup.memory_mb).sum()
 }
 
 fn Planner.evict_newest(edit self, setup: Setup) {
@@ -172,11 +190,13 @@ fn Planner.evict_stale(edit self) {
   }
 }
 
-// Takes from the setup with the largest surplus each time.
+// Takes from the setup with the largest surplus each time, and a contest's runners last.
 fn Planner.evict_until_free(edit self, needed_mb: Int) {
   while @free_soon_mb < needed_mb {
     candidates = @spare.keys().filter(setup => @spare_count(setup) > 0)
-    @evict_newest(candidates.max_by(setup => @surplus(setup)) else return)
+    chosen =
+      candidates.max_by(setup => (@surplus(setup, @for_contests) > 0, @surplus(setup, @shares)))
+    @evict_newest(chosen else return)
   }
 }
 
@@ -196,19 +216,26 @@ fn Planner.start(edit self, setup: Setup, evictable_mb: Int) -> Bool {
   true
 }
 
-// Setups that are below their share take turns. They only evict surplus runners, since two of them
-// would otherwise keep evicting each other's.
-fn Planner.warm_up(edit self, paused: Set<Setup>, is_blocked: Bool) {
+// Setups that are below their share take turns, apart from the runners in `planned`. They only
+// evict those beyond `shares`, since two of them would otherwise keep evicting each other's.
+fn Planner.warm_up(
+  edit self,
+  planned: Shares,
+  shares: Shares,
+  paused: Set<Setup>,
+  is_blocked: Bool,
+) {
   claim (old @plan.starts).is_prefix_of(@plan.starts)
   claim if is_blocked or old @free_mb < 0 { @plan.starts == old @plan.starts }
 
-  var short = @shares.keys().filter(setup => @surplus(setup) < 0 and not paused.has(setup))
+  var short = shares.keys().filter(setup => @surplus(setup, shares) < 0 and not paused.has(setup))
   var turn = 0
   while not short.is_empty() {
     for setup in replace(edit short, []) {
-      if turn >= @spare_count(setup) and (is_blocked or not @start(setup, @surplus_mb())) {
+      is_missing = turn >= max(@spare_count(setup), planned.get(setup) else 0)
+      if is_missing and (is_blocked or not @start(setup, @surplus_mb(shares))) {
         @plan.held_back.add(setup)
-      } else if turn + 1 < @shares[setup] {
+      } else if turn + 1 < shares[setup] {
         short.push(setup)
       }
     }

@@ -56,6 +56,14 @@ test "warming up evicts only what's beyond a share" {
   expect make(fleet, [], shares(1, 0), Set()).evictions == [2]
 }
 
+test "a student, or a contest that's warming up, evicts practice runners before a contest's" {
+  fleet = fleet_of(400, [(small, :ready), (large, :ready)])
+  expect make(fleet, [], shares(2, 1), Set(), shares(2, 0)).evictions == [2]
+  expect make(fleet, [], shares(2, 1), Set(), shares(1, 0)).evictions == []
+  other = Setup { ..small, version: "4" }
+  expect make(fleet, [other], shares(1, 4), Set(), shares(1, 0)).evictions == [2]
+}
+
 test "a stale runner is evicted, unless it's in use or a student is waiting for it" {
   fleet = fleet_of(1000, [(small, :in_use), (small, :starting), (small, :starting)])
   expect make(fleet, [small], Map(), Set()) == Plan { evictions: [3] }
@@ -80,14 +88,16 @@ test "the fleet accepts every plan" (
   waiting: List<Bool>,
   of_small: Few,
   of_large: Few,
+  reserved: [Few; 2],
 ) {
+  for_contests = shares(min(reserved[0], of_small), min(reserved[1], of_large))
   var fleet = fleet_of(budget_mb, runners.map(((is_large, phase)) => (sized(is_large), phase)))
-  plan = make(fleet, waiting.map(sized), shares(of_small, of_large), Set())
+  plan = make(fleet, waiting.map(sized), shares(of_small, of_large), Set(), for_contests)
   for id in plan.evictions { expect fleet.evict(id) is not none }
   for setup in plan.starts { expect fleet.start(setup, 0s) is not none }
 
   // A plan is complete, so a second one has nothing to add.
-  again = make(fleet, waiting.map(sized), shares(of_small, of_large), Set())
+  again = make(fleet, waiting.map(sized), shares(of_small, of_large), Set(), for_contests)
   expect again.starts.is_empty() and again.evictions.is_empty()
 }
 

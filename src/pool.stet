@@ -241,7 +241,7 @@ pub fn Pool.decide(edit self, now: Now) -> List<Order> {
   waiting = @serve_queue(now, edit orders)
 
   paused = Set.of(@histories.keys().filter(setup => @histories[setup].is_paused(now.uptime)))
-  proposal = plan.make(@fleet, waiting, @shares(now), paused)
+  proposal = plan.make(@fleet, waiting, @shares(now), paused, @contest_shares(now))
   @note_delays(proposal, waiting)
   @evict_all(proposal.evictions, edit orders)
   @has_more_to_start = proposal.starts.size > max_starts_at_once
@@ -377,6 +377,11 @@ fn Pool.wanted(self, now: Now) -> List<Shares> {
 pub fn Pool.shares(self, now: Now) -> Shares {
   if @is_closing { return Map() }
   forecast.divide(@config.memory_budget_mb, @wanted(now))
+}
+
+fn Pool.contest_shares(self, now: Now) -> Shares {
+  if @is_closing { return Map() }
+  forecast.divide(@config.memory_budget_mb, [@wanted_for_contests(now)])
 }
 
 fn Pool.stop_slow_starts(edit self, now: Now, edit orders: List<Order>) {

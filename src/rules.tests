@@ -93,15 +93,21 @@ fn contest_spares(size: Few, per_minute: u8, students: Few, practice: [Few; 2]) 
   })
 
   bench.pass(10s)
-  for _ in 0..min(students, bench.ready("3.12")) { _ = bench.ask("python", "final") }
+  for _ in 0..min(students, contest_target(bench)) {
+    expect bench.submit("python", "final") == :ran("3.12", 0s)
+  }
+
   bench.pass(stop_time + 100ms)
-  shares = bench.pool.shares(bench.now())
-  wanted = shares.filter_map((setup, count) => if setup.version == "3.12" { count } else { none })
   spare = bench.processes.count((_, process) => {
     process.setup.version == "3.12" and process.serves is none and not process.is_stopping
   })
 
-  min(spare, wanted.sum())
+  min(spare, contest_target(bench))
+}
+
+fn contest_target(bench: Bench) -> Int {
+  shares = bench.pool.shares(bench.now())
+  shares.map((setup, count) => if setup.version == "3.12" { count } else { 0 }).sum()
 }
 
 test "whatever practice wants, a contest gets as many runners as it would alone" (
