@@ -270,6 +270,17 @@ test "a wait is put down to the runners that weren't there yet" {
   expect bench.reasons == [:warming_up, :not_expected, :burst, :setup_changed]
 }
 
+test "a wait after an upgrade is rolled back is put down to that" {
+  var bench = with_java_warming(10_000)
+  for version in ["22", "21"] {
+    bench.pass(1m)
+    bench.reconfigure(c => c.languages["java"].version = version)
+  }
+
+  _ = bench.submit("java")
+  expect bench.reasons == [:setup_changed]
+}
+
 test "a wait is put down to memory if its runner couldn't start, or started late" {
   var bench = with_java_warming(300)
   bench.pass(3s)
