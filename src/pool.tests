@@ -281,6 +281,30 @@ test "a wait after an upgrade is rolled back is put down to that" {
   expect bench.reasons == [:setup_changed]
 }
 
+type Version = Int where 21 <= it <= 23
+type Tenths = Int where 0 <= it <= 50
+type Changes = List<(Version, Tenths)> where it.size <= 8
+
+test "with one student at a time and room to spare, only a change of setup is blamed for a wait" (
+  changes: Changes,
+) {
+  var bench = with_java_warming(10_000)
+  for (version, later) in changes {
+    bench.pass(10s)
+    bench.reconfigure(c => c.languages["java"].version = "{version}")
+    bench.pass(later * 100ms)
+    _ = bench.submit("java")
+  }
+
+  expect bench.reasons.all(reason => reason == :setup_changed)
+
+  // Once the runners are back, a crowd is to blame for its own wait.
+  bench.pass(10s)
+  for _ in 0..bench.ready(bench.pool.config.languages["java"].version) { _ = bench.ask("java") }
+  _ = bench.submit("java")
+  expect bench.reasons.last() == :burst
+}
+
 test "a wait is put down to memory if its runner couldn't start, or started late" {
   var bench = with_java_warming(300)
   bench.pass(3s)
