@@ -9,6 +9,8 @@ pub type History {
   startups: Deque<Duration> = Deque(),
   paused_until: Duration = 0s,
   next_pause: Duration = first_pause,
+  // Whether a runner has become ready since the config last changed to this setup.
+  pub readonly has_warmed_up: Bool = false,
   // Whether these have happened to the starts that are under way or due.
   pub readonly has_failed: Bool = false,
   pub readonly was_held_back: Bool = false,
@@ -20,8 +22,11 @@ pub fn History.note_ready(edit self, startup: Duration) {
   @startups.push_back(startup)
   if @startups.size > remembered_starts { _ = @startups.pop_front() }
   @next_pause = first_pause
+  @has_warmed_up = true
   @forget_trouble()
 }
+
+pub fn History.note_brought_back(edit self) { @has_warmed_up = false }
 
 pub fn History.forget_trouble(edit self) {
   @has_failed = false

@@ -108,6 +108,12 @@ pub fn Pool.note_pins_saved(edit self) {
 pub fn Pool.reconfigure(edit self, config: Config) {
   claim identical(@config, config)
 
+  for setup in config.setups() {
+    if @config.setup(setup.language) != setup and edit @histories.get(setup) is some(history) {
+      history.note_brought_back()
+    }
+  }
+
   @config = config
   @fleet.set_budget(config.memory_budget_mb)
 }
@@ -142,7 +148,7 @@ pub fn Pool.enqueue(edit self, id: RequestId, need: Need, now: Now) {
 // This has to be asked before the request counts as demand.
 fn Pool.why_none_ready(self, setup: Setup, now: Now) -> Reason {
   if @wanted(now).all(tier => (tier.get(setup) else 0) == 0) { return :not_expected }
-  if @histories.get(setup) is some(history) and history.startup() is not none {
+  if @histories.get(setup) is some(history) and history.has_warmed_up {
     return if history.was_held_back { :memory } else { :burst }
   }
 
