@@ -225,7 +225,7 @@ fn Planner.warm_up(
   paused: Set<Setup>,
   is_blocked: Bool,
 ) {
-  claim (old @plan.starts).is_prefix_of(@plan.starts)
+  claim (old @plan.starts).is_prefix_of(@plan.starts) and @free_mb <= old @free_mb
   claim if is_blocked or old @free_mb < 0 { @plan.starts == old @plan.starts }
 
   var short = shares.keys().filter(setup => @surplus(setup, shares) < 0 and not paused.has(setup))
