@@ -36,6 +36,13 @@ pub fn Processes.launch(edit self, take reservation: Reservation) {
     id == reservation.id and timeout == forever and stop.grace == 2s and stop.after_kill == forever
   }
 
+  claim before exec.start(command, _) {
+    identical(
+      command,
+      exec.any_program(reservation.setup.command[0], reservation.setup.command[1..]),
+    )
+  }
+
   options = exec.Start {
     input: :pipe,
     output: :pipe,

@@ -79,6 +79,8 @@ pub fn serve(folder: Folder, config: Config, signals: SignalQueue) {
   claim never uses Fleet.abandon except [Worker.cancel]
   claim never uses Worker.cancel except [Worker.run_round]
 
+  claim never uses Pool.enqueue except [Worker.answer]
+
   // `reply` is only for a caller who hasn't had one.
   claim never uses Conns.send except [Clients.reply]
 
@@ -191,6 +193,11 @@ fn Worker.hear_runners(edit self, now: Now) {
     last Processes.next returned some(:ended(ended, _)) and ended == id
   }
 
+  claim before Worker.finish(_, id, outcome, _) {
+    last Processes.next returned some(:ended(ended, reported))
+      and (ended, reported) == (id, outcome)
+  }
+
   while @processes.next() is some(event) {
     invariant @is_in_step([])
 
@@ -263,6 +270,13 @@ fn Worker.answer(edit self, id: RequestId, take call: Call, now: Now) {
   claim @is_in_step([])
   claim if @submissions.get(id) is some(kept) { call is :run(sent) and kept == sent.input }
 
+  // It's queued for the language and the contest that the caller named.
+  claim before Pool.enqueue(_, queued, need, _) {
+    queued == id
+      and call is :run(sent)
+      and (need.language, need.contest) == (sent.language, sent.contest)
+  }
+
   match take call {
     :run(submission) => {
       need = Need { language: submission.language, contest: submission.contest }
@@ -301,7 +315,13 @@ fn Worker.cancel(edit self, id: RequestId, now: Now) {
 fn Worker.finish(edit self, id: RunnerId, take outcome: Outcome, now: Now) {
   proved require @is_in_step([])
   claim @is_in_step([])
-  claim before Clients.reply(_, caller, _) { (old @jobs).get(id)?.request.id == caller }
+  claim before Clients.reply(_, caller, reply) {
+    (old @jobs).get(id) is some(job)
+      and job.request.id == caller
+      and reply is :ran(run)
+      and run.version == job.setup.version
+      and Outcome { ending: run.ending, stdout: run.stdout, stderr: run.stderr } == outcome
+  }
 
   Outcome { ending, stdout, stderr } = take outcome
   if @pool.note_ended(id, now) is some(setup) {
@@ -326,7 +346,10 @@ fn Worker.carry_out(edit self, take order: Order, now: Now, later: ProofOnly<Lis
   }
 
   // A runner gets the submission of the caller who will get its result.
-  claim if order is :run(lease, request, _) { @jobs.get(lease.id)?.request == request }
+  claim if order is :run(lease, request, setup) {
+    @jobs.get(lease.id) is some(job) and job.request == request and job.setup == setup
+  }
+
   claim Processes.submit.calls.size == Int(order is :run(_, _, _))
   claim before Processes.submit(_, _, input, _, _) {
     order is :run(_, request, _)
