@@ -5,7 +5,10 @@
 - **What is "handing out"?** The judge sends a whole submission and gets back the runner's output and exit status. It never holds the process itself, so it can't reuse or leak one. That leaves out interactive problems.
 - **What did a contest begin with, if the worker was down at its start?** It takes the setups that are current when the worker first sees it running. None of its submissions can have run before that.
 - **What if a contest's setup turns out to be broken?** It's kept all the same. To move the students to a mended one, give the contest a new name.
-- **What if an extension can't be saved?** The contest's submissions still run, since its setups are on disk. If the worker restarts before the save, and the contest is off the calendar by then, it only knows the old end.
+- **What if an extension can't be saved?** The contest's submissions still run, since its setups are on disk. If the worker restarts before the save, and the contest is off the calendar by then, it only knows the old end. It then refuses the students, and if the contest is listed again, it's a new one, on the current setups. That breaks rule 4. The alternative is to refuse submissions from the saved end until the save works, so that a failing disk stops the contest.
+- **Is an entry with a later end always an extension?** It is, if it overlaps the contest. So if a weekly entry is moved in two saves, `ends` first, the next round is the old one after a break: it keeps the old version, and takes submissions before its start. The alternative is to give each round its own name, and refuse a name that comes again.
+- **What does the time limit measure?** The time on the clock, from handing a runner out until the worker sees it end. So an overloaded machine can time out a correct submission: 40 that each wrote 16 MB at once all missed a limit of 1 s. The alternative is CPU time, which the runner's command would have to enforce.
+- **Should a submission be retried if its runner dies just as it's handed out?** It isn't, since it may have begun to run. The student sees the runner's exit as their own.
 
 ## Rules that must always hold
 1. No runner is ever handed out twice.
@@ -23,7 +26,7 @@ Warm runners
 - If the budget can't hold them all, contests come before practice, and languages take one runner each in turn. So a contest's runner that's taken is replaced even if an idle practice runner has to go.
 - Runners beyond those numbers stay until their memory is needed.
 - If the budget is lowered, spare runners are evicted, and nothing starts until it fits. Runners in use finish, even above the new budget.
-- After a runner fails to start or dies unused, its setup isn't started for 1 s, doubling to 30 s. One that dies just as it's handed out shows as its submission's ending, and isn't retried.
+- After a runner fails to start or dies unused, its setup isn't started for 1 s, doubling to 30 s. The pause is back to 1 s as soon as one becomes ready, even if that one dies too.
 - A runner that's stopped gets SIGTERM, and SIGKILL 2 s later, along with all that it started. Killing the worker kills its runners.
 
 Requests
@@ -31,9 +34,10 @@ Requests
 - A student who is waiting when a setup changes gets the new one, except in a contest. There they keep its setup even if it ends while they wait.
 - A caller who hangs up loses their place, or has their runner stopped.
 - The worker takes 10,000 callers at once, or half of its limit on open files if that's fewer. More wait to connect, and that time isn't in the report.
+- While a contest's setups are being saved, no request is taken or served. For a caller who arrives meanwhile, that time isn't in the report either. Submissions that are running go on.
 
 Contests
-- A contest is known by its name. Its submissions are refused before it starts, and for languages that it doesn't list. A language that's added partway keeps the setup that it has then.
+- A contest is known by its name. Its submissions are refused before it starts, and for languages that it has never listed. A language that's added partway keeps the setup that it has then, and one that's dropped partway is still accepted.
 - Taking a running contest off the calendar doesn't end it early. After its end, submissions still run on its setups for as long as it's on the calendar, for rejudging.
 - An entry that overlaps a contest which has begun, and ends later, extends it, even if it only resumes after a break. An earlier end only counts if the entry is still running when the worker sees it, so mistyped dates in the past don't end a contest.
 - An entry that starts at or after the end of an earlier contest of the same name is a new contest.

@@ -90,13 +90,13 @@ record of its runners, and starting, using or evicting one takes a single-use pe
 - No edit to pool.json, and nothing else that the pool does, changes them before the contest's end.
   If it was extended, that's the new end, even if it then leaves the calendar.
 - A contest's submission is only queued after a save of that very contest's setups has succeeded.
-- A submission's runner has the setup that its contest had when it arrived, or for practice, the
-  language's current one.
+- A submission's runner has the setup that the contest it names had when it arrived, or for practice,
+  the language's current one. The runner was started with that setup's command.
 
 **Answers** (src/pool.stet, src/worker.stet, src/clients.stet).
 
 - No caller is sent two replies. After each round, every caller who awaits one is either in the queue
-  once or has one runner, which got their submission and whose result goes to them.
+  once or has one runner, which got their submission. Its ending and output go to them as reported.
 - A request in the queue is refused only if its language has gone, its runner is larger than the
   budget, its time is up or the worker is shutting down. In those cases it never stays there.
 - If no runner of a student's setup is ready or starting, a plan starts no more runners ahead of one
@@ -112,13 +112,16 @@ record of its runners, and starting, using or evicting one takes a single-use pe
 
 ## What's only tested
 - That a runner has really gone when it's reported to have ended, with all that it started, that one
-  which ignores SIGTERM is killed 2 s later, and that the time and output limits work.
+  which ignores SIGTERM is killed 2 s later, that its ending and output are reported faithfully, and
+  that the time and output limits work, even while the disk is slow.
 - That the worker follows pool.json and the calendar as they change, and that saved setups and ends
   survive a restart or a power cut.
 - That a reply comes in the end and reaches its caller: the order of the queue, that ready runners
-  are handed out, that evictions make room for a large one, and the socket.
+  are handed out, that evictions make room for a large one, that callers leave open files for the
+  runners, the version that a reply names, and the socket.
 - That the log's lines reach the file once when the disk fails, and read back.
-- The forecast, which reason a wait is given, and the report's text and times.
+- The forecast, that contests are warmed before practice, which reason a wait is given, and the
+  report's text and times.
 
 The tests use generated stories, a simulated machine with faults, and real processes under load. The
 stories have restarts, failed saves, and two contests that begin, end and come round again.
