@@ -58,7 +58,8 @@ input, runs it and exits. It starts in the pool's folder, with no variable but P
 - **Install a new version beside the old one,** and change `command`. A contest keeps the command
   that it began with, which can't help if the files behind that command are replaced.
 - **Allow enough open files** (`ulimit -Hn`). Callers may take half, and each runner takes about six
-  of the rest. The pool doesn't count those, so starts fail if the budget holds more runners than that.
+  of the rest. The pool doesn't count those, so starts fail if the budget holds more runners than
+  that.
 
 A judge can also call the Unix socket state/socket itself. It sends one line, and keeps the
 connection open both ways until the one-line reply. Input and output are in base64.

@@ -79,6 +79,7 @@ pub fn serve(folder: Folder, config: Config, signals: SignalQueue) {
   claim never uses Fleet.abandon except [Worker.cancel]
   claim never uses Worker.cancel except [Worker.run_round]
 
+  // A request only comes from a call.
   claim never uses Pool.enqueue except [Worker.answer]
 
   // `reply` is only for a caller who hasn't had one.
@@ -114,6 +115,7 @@ pub fn serve(folder: Folder, config: Config, signals: SignalQueue) {
   }
 }
 
+// Runs the event loop, while another task writes the log.
 fn Worker.run_beside(edit self, edit log: LogFile, signals: SignalQueue) {
   proved require @is_in_step([])
 
