@@ -1,26 +1,20 @@
 # Notes
 
 ## Open questions
-- **Who holds a runner to its memory?** The spec gives a budget, but no way to measure a runner. The pool counts the `memory_mb` that each language declares. Enforcing that size, like sandboxing a student's code, is left to the runner's command.
-- **What is "handing out"?** The judge sends a whole submission and gets back the runner's output and exit status. It never holds the process itself, so it can't reuse or leak one. That leaves out interactive problems.
-- **What did a contest begin with, if the worker was down at its start?** It takes the setups that are current when the worker first sees it running. None of its submissions can have run before that.
-- **What if a contest's setup turns out to be broken?** It's kept all the same. To move the students to a mended one, give the contest a new name.
-- **What if an extension can't be saved?** The contest's submissions still run, since its setups are on disk. If the worker restarts before the save, and the contest is off the calendar by then, it only knows the old end. It then refuses the students, and if the contest is listed again, it's a new one, on the current setups. That breaks rule 4. The alternative is to refuse submissions from the saved end until the save works, so that a failing disk stops the contest.
-- **Is an entry with a later end always an extension?** It is, if it overlaps the contest. So if a weekly entry is moved in two saves, `ends` first, the next round is the old one after a break: it keeps the old version, and takes submissions before its start. The alternative is to give each round its own name, and refuse a name that comes again.
 - **What does the time limit measure?** The time on the clock, from handing a runner out until the worker sees it end. So an overloaded machine can time out a correct submission: 40 that each wrote 16 MB at once all missed a limit of 1 s. The alternative is CPU time, which the runner's command would have to enforce.
-- **Should a submission be retried if its runner dies just as it's handed out?** It isn't, since it may have begun to run. The student sees the runner's exit as their own.
 
 ## Rules that must always hold
 1. No runner is ever handed out twice.
 2. A runner is never started unless it fits in the memory budget, counting all those that are starting, ready, in use or stopping.
 3. A runner in use is never evicted.
-4. A contest keeps the language version that it began with, even across a restart. If it's extended, that holds until its new end.
+4. A contest keeps the language version that it began with, even across a restart. If it's extended, that holds until its new end. An extension only survives a restart if it was saved or is still on the calendar.
 5. A submission only runs on the setup that it's due: its contest's, or else its language's current one.
 6. Every request gets one answer, and a large language isn't kept waiting forever by smaller ones.
 7. The report counts each request that got a runner or waited for one, once, and gives a reason for each wait.
 
 ## Other rules
 Warm runners
+- Memory is declared: the pool counts each language's `memory_mb`, and measures nothing. It's no sandbox.
 - A language keeps as many spare runners as the most requests that arrived within one startup time in the last five minutes, and at least `min_ready`. The startup time is the slowest of its last eight. Both are measured afresh after a restart.
 - A contest adds enough runners for its expected rate, or for its real demand if that's higher. Once the calendar no longer lists it or one of its languages, only the real demand counts.
 - If the budget can't hold them all, contests come before practice, and languages take one runner each in turn. So a contest's runner that's taken is replaced even if an idle practice runner has to go.
@@ -30,6 +24,8 @@ Warm runners
 - A runner that's stopped gets SIGTERM, and SIGKILL 2 s later, along with all that it started. Killing the worker kills its runners.
 
 Requests
+- The judge sends a whole submission, and never holds the runner itself.
+- A submission is never retried, since it may have begun to run.
 - Waiting students get memory in the order that they came, and may evict any spare runner that no other student is waiting for. While one's runner doesn't fit, no later runner starts.
 - A student who is waiting when a setup changes gets the new one, except in a contest. There they keep its setup even if it ends while they wait.
 - A caller who hangs up loses their place, or has their runner stopped.
@@ -37,14 +33,16 @@ Requests
 - While a contest's setups are being saved, no request is taken or served. For a caller who arrives meanwhile, that time isn't in the report either. Submissions that are running go on.
 
 Contests
+- A contest takes the setups that are current when the worker first sees it running, and keeps even a broken one.
 - A contest is known by its name. Its submissions are refused before it starts, and for languages that it has never listed. A language that's added partway keeps the setup that it has then, and one that's dropped partway is still accepted.
 - Taking a running contest off the calendar doesn't end it early. After its end, submissions still run on its setups for as long as it's on the calendar, for rejudging.
-- An entry that overlaps a contest which has begun, and ends later, extends it, even if it only resumes after a break. An earlier end only counts if the entry is still running when the worker sees it, so mistyped dates in the past don't end a contest.
+- An entry that overlaps a contest which has begun, and ends later, extends it, even if it only resumes after a break. Submissions run during that break. An earlier end only counts if the entry is still running when the worker sees it, so mistyped dates in the past don't end a contest.
 - An entry that starts at or after the end of an earlier contest of the same name is a new contest.
-- A contest's submissions are refused while its setups can't be saved, and the worker won't start if the saved ones can't be read.
+- A contest's submissions are refused while its setups can't be saved, and the worker won't start if the saved ones can't be read. An extension that can't be saved doesn't stop the contest.
 
 Config and report
 - A pool.json that's missing or wrong stops the worker from starting. A running worker logs it, shows it in `status`, and keeps the last good one.
+- Loose permissions on an existing state/ only get a warning.
 - A request that's refused at once isn't in the report. One that's refused later, or whose caller leaves the queue, counts as a wait that never got a runner.
 - The report's median and longest times are of the requests that waited.
 - state/waits.jsonl grows by a line for each request, and may be moved or deleted at any time. A crash loses the lines that weren't written yet, normally those of the last half second. So does a shutdown while the disk is failing, and the worker then exits with 1.

@@ -54,9 +54,20 @@ A runner is any program that warms up, prints the line `ready`, reads a submissi
 input, runs it and exits. It starts in the pool's folder, with no variable but PATH.
 
 - **The pool is not a sandbox.** A runner has the worker's rights, so its command has to confine the
-  student's code, keep it out of the pool's folder, and hold it to `memory_mb`.
+  student's code, keep it out of the pool's folder, and hold it to `memory_mb`. The pool only counts
+  the memory that's declared.
 - **Install a new version beside the old one,** and change `command`. A contest keeps the command
   that it began with, which can't help if the files behind that command are replaced.
+- **Try a setup before its contest.** A contest takes the setups that are current when the worker
+  first sees it running, and keeps even a broken one. To move the students to a mended one, give the
+  contest a new name.
+- **Give each round its own name, or move both dates in one save.** An entry that overlaps a contest
+  and ends later extends it. So if `ends` is moved first, the next round keeps the old versions, and
+  takes submissions during the break.
+- **Keep an extended contest on the calendar** while the worker logs that it can't save. The contest
+  goes on, but its extension only survives a restart if it was saved or is still listed.
+- **Keep state/ private,** since whoever can reach its socket can run code. The worker makes it so.
+  If it already exists with loose permissions, that only gets a warning.
 - **Allow enough open files** (`ulimit -Hn`). Callers may take half, and each runner takes about six
   of the rest. The pool doesn't count those, so starts fail if the budget holds more runners than
   that.
@@ -69,6 +80,9 @@ connection open both ways until the one-line reply. Input and output are in base
 
 The other endings are `{"killed":SIGNAL}`, `"timed_out"`, `"too_much_output"` and `{"failed":WHY}`.
 A request that gets no runner has a reply such as `{"type":"refused","reason":"waited_too_long"}`.
+
+A submission is sent whole, so a problem can't be interactive. It's never retried: if its runner dies
+just as it's handed out, the reply has that runner's ending.
 
 ## What's proved
 The proofs are about one run of the worker. They say what each of its steps does, and not that the
