@@ -88,6 +88,16 @@ def output(connection):
     return base64.b64decode(ran["stdout"]).decode()
 
 
+def status():
+    connection = send('{"type":"status"}\n')
+    connection.settimeout(30)
+    return reply(connection)
+
+
+def runners(phase, language=None):
+    return sum(row[phase] for row in status()["setups"] if language in (None, row["language"]))
+
+
 def state_of(pid):
     return open(f"/proc/{pid}/stat").read().split()[2]
 

@@ -1,0 +1,36 @@
+#!/usr/bin/env python3
+"""The budget holds more runners than a limit of 1,024 open files does."""
+import shutil
+from harness import *
+
+
+def configure(min_ready=0, java_version="1", **more):
+    languages = {
+        "py": shell_language(memory_mb=32, warm_up="sleep 0.3", min_ready=min_ready),
+        "java": shell_language(java_version, memory_mb=256, warm_up="sleep 0.3"),
+    }
+    write_config(memory_budget_mb=16384, languages=languages, **more)
+
+
+def final_report(process):
+    """Stops the worker, in which no start may have failed, and clears its state."""
+    process.terminate()
+    assert process.wait(30) == 0
+    assert "runner ended" not in open("worker.log").read()
+    report = subprocess.check_output(WARMPOOL + ["report"], text=True)
+    assert "failing to start" not in report, report
+    shutil.rmtree("state")
+    return report
+
+
+# After a rush, the worker still answers, runs other languages and follows pool.json.
+configure()
+with worker(1024) as process:
+    calls = [submit("sleep 1", "py") for _ in range(300)]
+    assert [output(call) for call in calls] == [""] * 300
+    time.sleep(10)
+    assert status()["queued"] == 0
+    assert output(submit("echo $1", "java")) == "1\n"
+    configure(java_version="2")
+    wait_until(lambda: any(row["version"] == "2" for row in status()["setups"]))
+    assert " of 301 requests" in final_report(process)
