@@ -18,6 +18,11 @@ def shell_language(version="1", memory_mb=10, warm_up=":", **more):
     return {"version": version, "command": ["sh", "-c", script], "memory_mb": memory_mb, **more}
 
 
+def running_contest(name, **submissions_per_minute):
+    dates = {"starts": "2000-01-01T00:00:00Z", "ends": "3000-01-01T00:00:00Z"}
+    return {name: {**dates, "submissions_per_minute": submissions_per_minute}}
+
+
 def write_config(**config):
     with open("pool.json", "w") as file:
         json.dump(config, file)
@@ -29,6 +34,11 @@ def raise_own_limit():
     resource.setrlimit(resource.RLIMIT_NOFILE, (hard_limit, hard_limit))
 
 
+def limit_files(open_files):
+    if open_files:
+        resource.setrlimit(resource.RLIMIT_NOFILE, (open_files, open_files))
+
+
 def wait_until(condition, seconds=30):
     deadline = time.monotonic() + seconds
     while not condition():
@@ -38,13 +48,12 @@ def wait_until(condition, seconds=30):
 
 @contextlib.contextmanager
 def worker(open_files=None):
-    def limit_files():
-        if open_files:
-            resource.setrlimit(resource.RLIMIT_NOFILE, (open_files, open_files))
-
     with open("worker.log", "w") as log:
         process = subprocess.Popen(
-            WARMPOOL + ["serve"], stderr=log, env={**os.environ, "KEY": "x"}, preexec_fn=limit_files
+            WARMPOOL + ["serve"],
+            stderr=log,
+            env={**os.environ, "KEY": "x"},
+            preexec_fn=lambda: limit_files(open_files),
         )
     try:
         wait_until(lambda: "ready for submissions" in open("worker.log").read())
