@@ -5,20 +5,21 @@
 
 ## Rules that must always hold
 1. No runner is ever handed out twice.
-2. A runner is never started unless it fits in the memory budget, counting all those that are starting, ready, in use or stopping.
-3. A runner in use is never evicted.
+2. A runner is never started unless it fits in the memory budget and the limit on open files, counting all those that are starting, ready, in use or stopping.
+3. A runner in use is never evicted, for open files any more than for memory.
 4. A contest keeps the language version that it began with, even across a restart. If it's extended, that holds until its new end. An extension only survives a restart if it was saved or is still on the calendar.
 5. A submission only runs on the setup that it's due: its contest's, or else its language's current one.
 6. Every request gets one answer, and a large language isn't kept waiting forever by smaller ones.
 7. The report counts each request that got a runner or waited for one, once, and gives a reason for each wait.
+8. No rush leaves the worker unable to take the next request. It always has files left to take callers, read pool.json, save contests and write its log.
 
 ## Other rules
 Warm runners
 - Memory is declared: the pool counts each language's `memory_mb`, and measures nothing. It's no sandbox.
 - A language keeps as many spare runners as the most requests that arrived within one startup time in the last five minutes, and at least `min_ready`. The startup time is the slowest of its last eight. Both are measured afresh after a restart.
 - A contest adds enough runners for its expected rate, or for its real demand if that's higher. Once the calendar no longer lists it or one of its languages, only the real demand counts.
-- If the budget can't hold them all, contests come before practice, and languages take one runner each in turn. So a contest's runner that's taken is replaced even if an idle practice runner has to go.
-- Runners beyond those numbers stay until their memory is needed.
+- If the budget or the open files can't hold them all, contests come before practice, and languages take one runner each in turn. So a contest's runner that's taken is replaced even if an idle practice runner has to go.
+- Runners beyond those numbers stay until their memory or their open files are needed.
 - If the budget is lowered, spare runners are evicted, and nothing starts until it fits. Runners in use finish, even above the new budget.
 - After a runner fails to start or dies unused, its setup isn't started for 1 s, doubling to 30 s. The pause is back to 1 s as soon as one becomes ready, even if that one dies too.
 - A runner that's stopped gets SIGTERM, and SIGKILL 2 s later, along with all that it started. Killing the worker kills its runners.
@@ -26,10 +27,10 @@ Warm runners
 Requests
 - The judge sends a whole submission, and never holds the runner itself.
 - A submission is never retried, since it may have begun to run.
-- Waiting students get memory in the order that they came, and may evict any spare runner that no other student is waiting for. While one's runner doesn't fit, no later runner starts.
+- Waiting students get memory and open files in the order that they came, and may evict any spare runner that no other student is waiting for. While one's runner doesn't fit, no later runner starts.
 - A student who is waiting when a setup changes gets the new one, except in a contest. There they keep its setup even if it ends while they wait.
 - A caller who hangs up loses their place, or has their runner stopped.
-- The worker takes 10,000 callers at once, or half of its limit on open files if that's fewer. More wait to connect, and that time isn't in the report.
+- Callers beyond their part of the open files wait to connect, and that time isn't in the report.
 - While a contest's setups are being saved, no request is taken or served. For a caller who arrives meanwhile, that time isn't in the report either. Submissions that are running go on.
 
 Contests
@@ -44,5 +45,6 @@ Config and report
 - A pool.json that's missing or wrong stops the worker from starting. A running worker logs it, shows it in `status`, and keeps the last good one.
 - Loose permissions on an existing state/ only get a warning.
 - A request that's refused at once isn't in the report. One that's refused later, or whose caller leaves the queue, counts as a wait that never got a runner.
+- A wait for room is put down to memory if, at any time during it, the free memory couldn't hold the student's runner after those of the students ahead. Otherwise it's put down to the open files.
 - The report's median and longest times are of the requests that waited.
 - state/waits.jsonl grows by a line for each request, and may be moved or deleted at any time. A crash loses the lines that weren't written yet, normally those of the last half second. So does a shutdown while the disk is failing, and the worker then exits with 1.

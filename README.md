@@ -31,7 +31,7 @@ Python is already warm. Nobody has asked for the shell lately, so the report sho
 |-|-|
 | `serve` | Runs the worker. At Ctrl-C or SIGTERM it refuses the queue, lets running submissions finish, and exits |
 | `run LANGUAGE [--contest NAME] [--json]` | Runs standard input, up to 64 MiB, and passes on the runner's output and exit code. It exits with 124 if the time or output limit was reached, and with 125 if it got no result. `--json` prints the worker's reply instead, which tells those from the submission's own codes |
-| `status` | Shows the memory that's taken, and each version's runners |
+| `status` | Shows the memory that's taken, how many runners the limit on open files allows, and each version's runners |
 | `report [--last 24h] [--contest NAME]` | Shows how often students waited, for how long, and why. It needs no worker |
 | `check` | Looks for mistakes in pool.json |
 
@@ -68,9 +68,10 @@ input, runs it and exits. It starts in the pool's folder, with no variable but P
   goes on, but its extension only survives a restart if it was saved or is still listed.
 - **Keep state/ private,** since whoever can reach its socket can run code. The worker makes it so.
   If it already exists with loose permissions, that only gets a warning.
-- **Allow enough open files** (`ulimit -Hn`). Callers may take half, and each runner takes about six
-  of the rest. The pool doesn't count those, so starts fail if the budget holds more runners than
-  that.
+- **Allow enough open files** (`ulimit -Hn`). The worker divides the limit as it starts. It keeps 32
+  for itself, callers get half of the limit, up to 10,000, and each runner takes six of the rest. So
+  1,024 allows 512 callers and 80 runners, whatever the budget. Under 75, callers get fewer, to leave
+  room for one runner. Under 39, `serve` exits with 1.
 
 A judge can also call the Unix socket state/socket itself. It sends one line, and keeps the
 connection open both ways until the one-line reply. Input and output are in base64.
@@ -95,8 +96,11 @@ record of its runners, and starting, using or evicting one takes a single-use pe
 - A runner only starts if it fits in the budget, counting the declared memory of all that are
   starting, ready, in use or stopping. It counts until its process is reported to have ended, and the
   worker waits for that however long it takes.
+- There are never more runners, in all of those phases, than their part of the limit on open files
+  holds at six each. The three parts fit in the limit.
 - A runner in use is never evicted. The record only lets one be stopped if its own caller hung up.
-- Every plan fits the budget and evicts only spare runners, so the record never refuses one.
+- Every plan fits the budget and the open files, and evicts only spare runners, so the record never
+  refuses one.
 
 **Versions** (src/pins.stet, src/pool.stet).
 
@@ -132,8 +136,9 @@ record of its runners, and starting, using or evicting one takes a single-use pe
 - That the worker follows pool.json and the calendar as they change, and that saved setups and ends
   survive a restart or a power cut.
 - That a reply comes in the end and reaches its caller: the order of the queue, that ready runners
-  are handed out, that evictions make room for a large one, that callers leave open files for the
-  runners, the version that a reply names, and the socket.
+  are handed out, that evictions make room for a large one, the version that a reply names, and the
+  socket.
+- That six files are enough for a runner and 32 for the worker, and that callers keep to their part.
 - That the log's lines reach the file once when the disk fails, and read back.
 - The forecast, that contests are warmed before practice, which reason a wait is given, and the
   report's text and times.

@@ -9,6 +9,9 @@ const step = 100ms
 pub const stop_time = 500ms
 pub const run_time = 1s
 
+// No test's budget holds more runners than this.
+pub const plenty = 100_000
+
 // A runner's command says how it warms up: in that many milliseconds, or "crash" or "hang".
 pub fn language(version: Str, startup: Str, memory_mb: config.Megabytes) -> Language {
   Language { version, command: [startup], memory_mb }
@@ -47,6 +50,7 @@ pub data Process {
 
 pub data Bench {
   pool: Pool,
+  max_runners: Size,
   uptime: Duration = 0s,
   processes: Map<RunnerId, Process> = Map(),
   answers: List<Answer?> = [],  // by request id
@@ -55,8 +59,8 @@ pub data Bench {
   can_save: Bool = true,
 }
 
-pub fn Bench.new(config: Config) -> Bench {
-  var bench = Bench { pool: Pool.new(config, Pins.new()) }
+pub fn Bench.new(config: Config, max_runners: Size = plenty) -> Bench {
+  var bench = Bench { pool: Pool.new(config, Pins.new(), max_runners), max_runners }
   bench.carry_out()
   bench
 }
@@ -111,7 +115,7 @@ pub fn Bench.restart(edit self, downtime: Duration) {
   }
 
   @uptime += downtime
-  @pool = Pool.new(@pool.config, @pool.saved_pins)
+  @pool = Pool.new(@pool.config, @pool.saved_pins, @max_runners)
   @carry_out()
 }
 
@@ -169,7 +173,7 @@ pub fn Bench.carry_out(edit self) {
         }
 
         used_mb = @processes.values().sum(process => Int(process.setup.memory_mb))
-        expect used_mb <= @pool.config.memory_budget_mb
+        expect used_mb <= @pool.config.memory_budget_mb and @processes.size <= @max_runners
       }
       :run(lease, request, setup) => {
         expect @is_ready(@processes[lease.id]) and @processes[lease.id].setup == setup

@@ -4,14 +4,11 @@ import json
 import net
 import streams { LineReader }
 import tasks
-import unix { Process }
 import ./pool { RequestId }
 import ./protocol { BadCall, Call, Refused, Reply }
 
 // `left` comes for a caller who hangs up after their call and before its reply.
 pub type Event = called(RequestId, Call) | left(RequestId)
-
-const most_callers = 10_000
 
 pub type Clients {
   listener: net.Conn,
@@ -33,12 +30,11 @@ spec fn are_others_same(was: Set<RequestId>, now: Set<RequestId>, id: RequestId)
   every other: RequestId { other == id or now.has(other) == was.has(other) }
 }
 
-pub fn Clients.listen(socket: Path) -> Clients {
+pub fn Clients.listen(socket: Path, max_connections: Size) -> Clients {
   claim if succeeds { result.awaiting_reply.is_empty() }
 
   // A reply is sent in one piece, which needs no room in the queue. A caller may wait a long time
   // for it, so there's no limit on silence.
-  max_connections = room_for_callers()
   limits = conns.Limits {
     max_unsent_bytes: 0,
     max_connections,
@@ -50,14 +46,6 @@ pub fn Clients.listen(socket: Path) -> Clients {
     listener: net.listen_at(socket),
     connections: Conns<RequestId>.new(limits),
     max_connections,
-  }
-}
-
-// Callers get half of the open files at most. If they took them all, no runner could start.
-fn room_for_callers() -> Size {
-  match Process.resource_limit(:files) {
-    :ok(open_files, _) => min(open_files / 2, most_callers)
-    :failed(cause) => fail cause
   }
 }
 

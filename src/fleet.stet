@@ -19,6 +19,7 @@ pub unique type Dismissal { pub readonly id: RunnerId }
 
 pub type Fleet {
   pub readonly budget_mb: Megabytes,
+  pub readonly max_runners: Size,  // as many as the limit on open files allows
   pub readonly used_mb: Int = 0,
   pub readonly runners: Map<RunnerId, Runner> = Map(),
   next_id: RunnerId = 1,
@@ -31,6 +32,10 @@ pub type Fleet {
   claim every method { @used_mb <= @budget_mb or @used_mb <= old @used_mb }
 
   claim every method except [set_budget] { @budget_mb == old @budget_mb }
+
+  // The open files hold every runner, whatever its phase.
+  claim @runners.size <= @max_runners
+  claim every method { @max_runners == old @max_runners }
 
   // An id is never reused, and a runner that was handed out is never spare again.
   claim every id, _ in @runners { id < @next_id }
@@ -62,22 +67,25 @@ pub spec fn keeps_runners(was: Fleet, now: Fleet) -> Bool {
   }
 }
 
-pub fn Fleet.new(budget_mb: Megabytes) -> Fleet { Fleet { budget_mb } }
+pub fn Fleet.new(budget_mb: Megabytes, max_runners: Size) -> Fleet {
+  Fleet { budget_mb, max_runners }
+}
 
 pub fn Fleet.set_budget(edit self, budget_mb: Megabytes) { @budget_mb = budget_mb }
 
 pub fn Fleet.phase(self, id: RunnerId) -> Phase? { @runners.get(id)?.phase }
 
-// Reserves the memory for a new runner, if it fits.
+// Reserves the memory and the open files for a new runner, if it fits.
 pub fn Fleet.start(edit self, setup: Setup, launched: Duration) -> Reservation? {
-  claim (result is not none) == (old @used_mb + setup.memory_mb <= @budget_mb)
+  claim (result is not none)
+    == (old @used_mb + setup.memory_mb <= @budget_mb and old @runners.size < @max_runners)
   claim if result is some(new) {
     new.setup == setup
       and not (old @runners).has(new.id)
       and @runners.get(new.id) == Runner { setup, phase: :starting, launched }
   }
 
-  if @used_mb + setup.memory_mb > @budget_mb { return none }
+  if @used_mb + setup.memory_mb > @budget_mb or @runners.size >= @max_runners { return none }
   id = @next_id
   @next_id += 1
   @runners[id] = Runner { setup, phase: :starting, launched }
@@ -135,7 +143,7 @@ pub fn Fleet.abandon(edit self, id: RunnerId) -> Dismissal? {
   Dismissal { id }
 }
 
-// Frees the memory of a runner whose process has ended.
+// Frees the memory and the open files of a runner whose process has ended.
 pub fn Fleet.remove(edit self, id: RunnerId) -> Runner? {
   claim result == (old @runners).get(id) and not @runners.has(id)
   claim every other: RunnerId {

@@ -1,7 +1,7 @@
 const python = Setup { language: "python", version: "3.12", command: ["py"], memory_mb: 100 }
 
 test "a runner is handed out once, and only when it's ready" {
-  var fleet = Fleet.new(100)
+  var fleet = Fleet.new(100, max_runners: 9)
   expect fleet.start(python, 0s)?.id == 1
   expect fleet.hand_out(1, python) is none
   expect fleet.mark_ready(1)
@@ -11,7 +11,7 @@ test "a runner is handed out once, and only when it's ready" {
 }
 
 test "a runner's memory is taken from its start until its process ends" {
-  var fleet = Fleet.new(199)
+  var fleet = Fleet.new(199, max_runners: 9)
   expect fleet.start(python, 0s)?.id == 1
   expect fleet.start(python, 0s) is none
   expect fleet.evict(1)?.id == 1 and not fleet.mark_ready(1)
@@ -21,8 +21,15 @@ test "a runner's memory is taken from its start until its process ends" {
 }
 
 test "a lower budget stops new runners, and leaves the others" {
-  var fleet = Fleet.new(300)
+  var fleet = Fleet.new(300, max_runners: 9)
   expect fleet.start(python, 0s)?.id == 1 and fleet.start(python, 0s)?.id == 2
   fleet.set_budget(100)
   expect fleet.start(python, 0s) is none and fleet.used_mb == 200
+}
+
+test "a runner's open files are taken from its start until its process ends" {
+  var fleet = Fleet.new(1000, max_runners: 1)
+  expect fleet.start(python, 0s)?.id == 1 and fleet.start(python, 0s) is none
+  expect fleet.evict(1)?.id == 1 and fleet.start(python, 0s) is none
+  expect fleet.remove(1) is not none and fleet.start(python, 0s)?.id == 2
 }

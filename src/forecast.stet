@@ -39,18 +39,19 @@ pub fn for_rate(per_minute: u32, startup: Duration) -> Size {
   (average + 2.0 * average.sqrt()).ceil().to_int() else panic("a startup time is finite")
 }
 
-// Divides the budget among setups that may want more than it holds. They take one runner each in
-// turn, and all that an earlier tier wants comes before a later one.
-pub fn divide(budget_mb: Megabytes, tiers: [Shares]) -> Shares {
-  var shares = Map<Setup, Size>(), left_mb = Int(budget_mb)
+// Divides the budget and the room for runners among setups that may want more than those hold. They
+// take one runner each in turn, and all that an earlier tier wants comes before a later one.
+pub fn divide(budget_mb: Megabytes, max_runners: Size, tiers: [Shares]) -> Shares {
+  var shares = Map<Setup, Size>(), left_mb = Int(budget_mb), left_runners = max_runners
   for wanted in tiers {
     var short = wanted.keys(), turn = 0
     while not short.is_empty() {
       for setup in replace(edit short, []) {
         edit share = shares.get_or_insert(setup, 0)
-        if turn < wanted[setup] and setup.memory_mb <= left_mb {
+        if turn < wanted[setup] and setup.memory_mb <= left_mb and left_runners > 0 {
           share += 1
           left_mb -= setup.memory_mb
+          left_runners -= 1
           short.push(setup)
         }
       }

@@ -29,13 +29,18 @@ test for_rate {
 }
 
 test "setups get what they want if it fits, and otherwise take turns" {
-  expect divide(1000, [both(4, 2)]) == both(4, 2)
-  expect divide(1000, [both(0, 0)]) == both(0, 0)
-  expect divide(1000, [both(50, 50)]) == both(4, 2)
-  expect divide(1000, [both(50, 1)]) == both(7, 1)
+  expect divide(1000, 99, [both(4, 2)]) == both(4, 2)
+  expect divide(1000, 99, [both(0, 0)]) == both(0, 0)
+  expect divide(1000, 99, [both(50, 50)]) == both(4, 2)
+  expect divide(1000, 99, [both(50, 1)]) == both(7, 1)
 }
 
 test "an earlier tier is served first" {
-  expect divide(1000, [both(0, 3), both(5, 1)]) == both(1, 3)
-  expect divide(1000, [both(2, 1), both(1, 1)]) == both(3, 2)
+  expect divide(1000, 99, [both(0, 3), both(5, 1)]) == both(1, 3)
+  expect divide(1000, 99, [both(2, 1), both(1, 1)]) == both(3, 2)
+}
+
+test "the room for runners is divided as the budget is" {
+  expect divide(1000, 3, [both(50, 50)]) == both(2, 1)
+  expect divide(1000, 3, [both(0, 2), both(50, 0)]) == both(1, 2)
 }

@@ -1,4 +1,5 @@
 // How the starts of one setup's runners have gone lately.
+import ./plan { Shortage }
 
 const first_pause = 1s
 const longest_pause = 30s
@@ -13,7 +14,7 @@ pub type History {
   pub readonly has_warmed_up: Bool = false,
   // Whether these have happened to the starts that are under way or due.
   pub readonly has_failed: Bool = false,
-  pub readonly was_held_back: Bool = false,
+  pub readonly held_back_by: Shortage? = none,
 }
 
 pub fn History.new() -> History { History {} }
@@ -30,10 +31,10 @@ pub fn History.note_brought_back(edit self) { @has_warmed_up = false }
 
 pub fn History.forget_trouble(edit self) {
   @has_failed = false
-  @was_held_back = false
+  @held_back_by = none
 }
 
-pub fn History.note_held_back(edit self) { @was_held_back = true }
+pub fn History.note_held_back(edit self, shortage: Shortage) { @held_back_by = shortage }
 
 // Returns the slowest recent start, since guessing too low is what makes students wait.
 pub fn History.startup(self) -> Duration? { @startups.map(time => time).max() }

@@ -6,6 +6,7 @@ import sockets
 import system
 import ./config
 import ./folder { Folder }
+import ./open_files
 import ./protocol { Run, Submission }
 import ./report
 import ./worker
@@ -47,6 +48,7 @@ fn check(folder: Folder) -> u8 {
 }
 
 fn serve(folder: Folder) -> u8 {
+  capacity = open_files.capacity()
   first_config = config.parse(io.read(folder.config()))
 
   // The folder is private, since whoever can reach the socket can run code.
@@ -55,7 +57,10 @@ fn serve(folder: Folder) -> u8 {
     return report_error(1, "another worker is serving this pool")
   }
 
-  sockets.receive_signals([:int, :term], signals => worker.serve(folder, first_config, signals))
+  sockets.receive_signals(
+    [:int, :term],
+    signals => worker.serve(folder, first_config, capacity, signals),
+  )
   0
 }
 

@@ -226,6 +226,7 @@ test "status shows each version's runners, and a config that isn't in use" {
     wait(2s)
     expect warmpool("status").stdout == """
       200 of 400 MB taken, 0 waiting.
+      The limit on open files allows 677 runners.
 
       language  version  target  ready  starting  in use  stopping  startup  kept for
       java      21            0      0         0       0         0        -

@@ -1,18 +1,22 @@
 // Proposes which runners to start and which to evict. Students who are waiting come first, in the
-// order that they arrived, and the memory that's left keeps each setup's share of runners warm.
+// order that they arrived, and the room that's left keeps each setup's share of runners warm.
+// A runner needs both its memory and a slot, which is its part of the limit on open files.
 import ./config { Setup }
 import ./fleet { Fleet, RunnerId }
 
 // How many spare runners each setup should have. A setup that isn't listed is stale.
 pub type Shares = Map<Setup, Size>
 
+// What a start has no room in. If both are short, it's memory.
+pub type Shortage = memory | open_files
+
 pub data Plan {
   starts: List<Setup> = [],
   evictions: List<RunnerId> = [],
-  // These should have had a start, but there's no memory for it yet.
-  held_back: Set<Setup> = Set(),
+  // These should have had a start, but there's no room for it yet.
+  held_back: Map<Setup, Shortage> = Map(),
   // The places in the queue of the students whose own start is held back.
-  delayed: List<Size> = [],
+  delayed: List<(Size, Shortage)> = [],
 }
 
 type Planner {
@@ -20,8 +24,12 @@ type Planner {
   for_contests: Shares,
   // The spare runners that no waiting student is counting on, oldest first.
   spare: Map<Setup, Deque<RunnerId>>,
+  // These are negative once more has been asked for than is free.
   free_mb: Int,
-  free_soon_mb: Int,  // This includes the memory of runners that are stopping.
+  free_slots: Int,
+  // These include what the runners that are stopping hold.
+  free_soon_mb: Int,
+  free_soon_slots: Int,
   plan: Plan = Plan {},
   fleet: ProofOnly<Fleet>,
 }
@@ -32,15 +40,21 @@ type Planner {
 
   claim fits(@plan.starts, @fleet)
   claim @free_mb <= @fleet.budget_mb - @fleet.used_mb - total_mb(@plan.starts)
-  claim @free_mb <= @free_soon_mb
+  claim @free_slots <= @fleet.max_runners - @fleet.runners.size - @plan.starts.size
+  claim @free_mb <= @free_soon_mb and @free_slots <= @free_soon_slots
   claim every setup, _ in @spare { has_spare(@fleet, setup) }
   claim every method { identical(@fleet, old @fleet) }
 
 pub spec fn total_mb(setups: [Setup]) -> Int { setups.sum(setup => Int(setup.memory_mb)) }
 
-// The memory of the runners that the plan evicts isn't free yet.
+// The room of the runners that the plan evicts isn't free yet.
 pub spec fn fits(starts: [Setup], fleet: Fleet) -> Bool {
-  starts.is_empty() or fleet.used_mb + total_mb(starts) <= fleet.budget_mb
+  fleet.runners.size + starts.size <= fleet.max_runners
+    and (starts.is_empty() or fleet.used_mb + total_mb(starts) <= fleet.budget_mb)
+}
+
+spec fn has_room(fleet: Fleet, setup: Setup) -> Bool {
+  fleet.used_mb + setup.memory_mb <= fleet.budget_mb and fleet.runners.size < fleet.max_runners
 }
 
 pub spec fn max_evictions(fleet: Fleet, id: RunnerId) -> Int {
@@ -74,7 +88,7 @@ pub fn make(
   paused: Set<Setup>,
   for_contests: Shares = Map(),
 ) -> Plan {
-  // A plan fits the budget, and only evicts spare runners, each once.
+  // A plan fits the budget and the open files, and only evicts spare runners, each once.
   claim fits(result.starts, fleet)
   claim every id: RunnerId { result.evictions.count_of(id) <= max_evictions(fleet, id) }
 
@@ -86,7 +100,7 @@ pub fn make(
 
   // The first student's starts as soon as there's room for it.
   claim if waiting.first() is some(setup) and needs_start(setup, fleet, paused) {
-    if fleet.used_mb + setup.memory_mb <= fleet.budget_mb { result.starts.first() == setup }
+    if has_room(fleet, setup) { result.starts.first() == setup }
   }
 
   var planner = Planner.new(fleet, shares, for_contests), unserved = List<Size>()
@@ -100,26 +114,32 @@ pub fn make(
   }
 
   planner.evict_stale()
-  planner.evict_until_free(0)  // The budget may have been lowered.
+  planner.evict_until_free(0, 0)  // The budget may have been lowered.
 
   // Once one student's runner doesn't fit, nothing else starts. Otherwise a stream of small runners
   // could keep a large one out forever.
   var is_blocked = false
   for at, place in unserved {
-    invariant planner.plan.starts.size == at or is_blocked or planner.free_mb < 0
+    invariant planner.plan.starts.size == at or is_blocked or planner.is_short()
     invariant every i, started in planner.plan.starts { started == waiting[unserved[i]] }
     invariant if at == 0 {
-      not is_blocked and planner.free_mb == fleet.budget_mb - fleet.used_mb
+      not is_blocked
+        and planner.free_mb == fleet.budget_mb - fleet.used_mb
+        and planner.free_slots == fleet.max_runners - fleet.runners.size
     }
 
-    invariant if at > 0 and fleet.used_mb + waiting[unserved[0]].memory_mb <= fleet.budget_mb {
-      planner.plan.starts.size > 0
-    }
+    invariant if at > 0 and has_room(fleet, waiting[unserved[0]]) { planner.plan.starts.size > 0 }
 
     setup = waiting[place]
-    is_blocked = is_blocked or not planner.start(setup, planner.spare_mb())
-    if is_blocked { planner.plan.held_back.add(setup) }
-    if is_blocked or planner.free_mb < 0 { planner.plan.delayed.push(place) }
+    is_blocked = is_blocked or not planner.start(setup, kept: Map())
+    if is_blocked {
+      planner.hold_back(setup)
+      planner.free_mb -= setup.memory_mb  // The students behind can't have this.
+    }
+
+    if is_blocked or planner.is_short() {
+      planner.plan.delayed.push((place, shortage(planner.free_mb)))
+    }
   }
 
   planner.warm_up(Map(), for_contests, paused, is_blocked)
@@ -130,7 +150,7 @@ pub fn make(
 fn Planner.new(fleet: Fleet, shares: Shares, for_contests: Shares) -> Planner {
   claim identical(result.fleet, fleet)
 
-  var spare = Map<Setup, Deque<RunnerId>>(), stopping_mb = 0
+  var spare = Map<Setup, Deque<RunnerId>>(), stopping_mb = 0, stopping = 0
   ids = fleet.runners.keys().sorted()
   prove every id: RunnerId { ids.count_of(id) <= 1 }
   for at, id in ids {
@@ -140,16 +160,22 @@ fn Planner.new(fleet: Fleet, shares: Shares, for_contests: Shares) -> Planner {
 
     runner = fleet.runners[id]
     if runner.is_spare() { spare.get_or_insert(runner.setup, Deque()).push_back(id) }
-    if runner.phase is :stopping { stopping_mb += runner.setup.memory_mb }
+    if runner.phase is :stopping {
+      stopping_mb += runner.setup.memory_mb
+      stopping += 1
+    }
   }
 
   free_mb = fleet.budget_mb - fleet.used_mb
+  free_slots = fleet.max_runners - fleet.runners.size
   Planner {
     shares,
     for_contests,
     spare,
     free_mb,
+    free_slots,
     free_soon_mb: free_mb + stopping_mb,
+    free_soon_slots: free_slots + stopping,
     fleet: proof_only(fleet),
   }
 }
@@ -166,13 +192,15 @@ fn Planner.surplus(self, setup: Setup, shares: Shares) -> Int {
   @spare_count(setup) - (shares.get(setup) else 0)
 }
 
-fn Planner.spare_mb(self) -> Int {
+fn Planner.surplus_slots(self, shares: Shares) -> Int {
   claim result >= 0
 
-  @spare.map((setup, ids) => ids.size * setup.memory_mb).sum()
+  @spare.map((setup, _) => max(@surplus(setup, shares), 0)).sum()
 }
 
 fn Planner.surplus_mb(self, shares: Shares) -> Int {
+  claim result >= 0
+
   @spare.map((setup, _) => max(@surplus(setup, shares), 0) * setup.memory_mb).sum()
 }
 
@@ -182,6 +210,7 @@ fn Planner.evict_newest(edit self, setup: Setup) {
   id = @spare[setup].pop_back() else panic("only a setup with a spare runner is chosen")
   @plan.evictions.push(id)
   @free_soon_mb += setup.memory_mb
+  @free_soon_slots += 1
 }
 
 fn Planner.evict_stale(edit self) {
@@ -191,8 +220,8 @@ fn Planner.evict_stale(edit self) {
 }
 
 // Takes from the setup with the largest surplus each time, and a contest's runners last.
-fn Planner.evict_until_free(edit self, needed_mb: Int) {
-  while @free_soon_mb < needed_mb {
+fn Planner.evict_until_free(edit self, needed_mb: Int, needed_slots: Int) {
+  while @free_soon_mb < needed_mb or @free_soon_slots < needed_slots {
     candidates = @spare.keys().filter(setup => @spare_count(setup) > 0)
     chosen =
       candidates.max_by(setup => (@surplus(setup, @for_contests) > 0, @surplus(setup, @shares)))
@@ -200,19 +229,34 @@ fn Planner.evict_until_free(edit self, needed_mb: Int) {
   }
 }
 
-// Starts a runner, or else holds the memory for it until the runners in its way have stopped.
-// Returns false, and evicts nothing, if evicting `evictable_mb` wouldn't be enough.
-fn Planner.start(edit self, setup: Setup, evictable_mb: Int) -> Bool {
-  claim @free_mb == old @free_mb - if result { Int(setup.memory_mb) } else { 0 }
-  claim @plan.starts
-    == if result and @free_mb >= 0 { old @plan.starts + [setup] } else { old @plan.starts }
-  claim if evictable_mb >= 0 and old @free_mb >= setup.memory_mb { result }
+fn Planner.is_short(self) -> Bool { @free_mb < 0 or @free_slots < 0 }
 
-  if @free_soon_mb + evictable_mb < setup.memory_mb { return false }
-  @evict_until_free(setup.memory_mb)
+// Says why a start is held back, given the memory that it would leave.
+fn shortage(left_mb: Int) -> Shortage {
+  if left_mb < 0 { :memory } else { :open_files }
+}
+
+fn Planner.hold_back(edit self, setup: Setup) {
+  @plan.held_back[setup] = shortage(@free_mb - setup.memory_mb)
+}
+
+// Starts a runner, or else holds the room for it until the runners in its way have stopped.
+// Returns false, and evicts nothing, if evicting the spare ones beyond `kept` wouldn't be enough.
+fn Planner.start(edit self, setup: Setup, kept: Shares) -> Bool {
+  claim @free_mb == old @free_mb - if result { Int(setup.memory_mb) } else { 0 }
+  claim @free_slots == old @free_slots - Int(result)
+  claim @plan.starts
+    == if result and not @is_short() { old @plan.starts + [setup] } else { old @plan.starts }
+  claim if old @free_mb >= setup.memory_mb and old @free_slots >= 1 { result }
+
+  if @free_soon_mb + @surplus_mb(kept) < setup.memory_mb { return false }
+  if @free_soon_slots + @surplus_slots(kept) < 1 { return false }
+  @evict_until_free(setup.memory_mb, 1)
   @free_soon_mb -= setup.memory_mb
+  @free_soon_slots -= 1
   @free_mb -= setup.memory_mb
-  if @free_mb >= 0 { @plan.starts.push(setup) } else { @plan.held_back.add(setup) }
+  @free_slots -= 1
+  if @is_short() { @plan.held_back[setup] = shortage(@free_mb) } else { @plan.starts.push(setup) }
   true
 }
 
@@ -226,15 +270,16 @@ fn Planner.warm_up(
   is_blocked: Bool,
 ) {
   claim (old @plan.starts).is_prefix_of(@plan.starts) and @free_mb <= old @free_mb
-  claim if is_blocked or old @free_mb < 0 { @plan.starts == old @plan.starts }
+  claim @free_slots <= old @free_slots
+  claim if is_blocked or old @is_short() { @plan.starts == old @plan.starts }
 
   var short = shares.keys().filter(setup => @surplus(setup, shares) < 0 and not paused.has(setup))
   var turn = 0
   while not short.is_empty() {
     for setup in replace(edit short, []) {
       is_missing = turn >= max(@spare_count(setup), planned.get(setup) else 0)
-      if is_missing and (is_blocked or not @start(setup, @surplus_mb(shares))) {
-        @plan.held_back.add(setup)
+      if is_missing and (is_blocked or not @start(setup, kept: shares)) {
+        @hold_back(setup)
       } else if turn + 1 < shares[setup] {
         short.push(setup)
       }

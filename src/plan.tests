@@ -4,8 +4,8 @@ const small = Setup { language: "python", version: "3", command: ["py"], memory_
 const large = Setup { language: "java", version: "21", command: ["java"], memory_mb: 300 }
 
 // The runners' ids count from 1.
-fn fleet_of(budget_mb: u16, runners: [(Setup, Phase)]) -> Fleet {
-  var fleet = Fleet.new(1_000_000)
+fn fleet_of(budget_mb: u16, runners: [(Setup, Phase)], free_slots: Size = 1000) -> Fleet {
+  var fleet = Fleet.new(1_000_000, runners.size + free_slots)
   for (setup, phase) in runners {
     id = fleet.start(setup, 0s)?.id else panic("there's room")
     if phase is :ready | :in_use { expect fleet.mark_ready(id) }
@@ -19,6 +19,10 @@ fn fleet_of(budget_mb: u16, runners: [(Setup, Phase)]) -> Fleet {
 
 fn shares(of_small: Size, of_large: Size) -> Shares {
   Map.of_pairs([(small, of_small), (large, of_large)])
+}
+
+fn for_memory(setups: [Setup]) -> Map<Setup, Shortage> {
+  Map.of(setups, setup => (setup, Shortage.memory))
 }
 
 test "a waiting student gets a start, unless a runner is already on its way" {
@@ -36,23 +40,23 @@ test "setups take turns to warm up, and the one with fewer runners goes first" {
 test "a waiting student evicts warm runners, and starts only once they have stopped" {
   warm = fleet_of(400, [(small, :ready), (small, :ready), (small, :ready)])
   expect make(warm, [large], shares(3, 0), Set())
-    == Plan { evictions: [3, 2], held_back: Set.of([large, small]), delayed: [0] }
+    == Plan { evictions: [3, 2], held_back: for_memory([large, small]), delayed: [(0, :memory)] }
 
   stopping = fleet_of(400, [(small, :ready), (small, :stopping)])
   expect make(stopping, [large], shares(3, 0), Set())
-    == Plan { held_back: Set.of([large, small]), delayed: [0] }
+    == Plan { held_back: for_memory([large, small]), delayed: [(0, :memory)] }
   expect make(fleet_of(400, [(small, :ready)]), [large], shares(3, 0), Set()).starts == [large]
 }
 
 test "nothing starts past a student whose runner doesn't fit, and nothing is evicted in vain" {
   fleet = fleet_of(400, [(small, :in_use), (small, :in_use), (small, :ready)])
   expect make(fleet, [large, small, small], shares(1, 0), Set())
-    == Plan { held_back: Set.of([large, small]), delayed: [0, 2] }
+    == Plan { held_back: for_memory([large, small]), delayed: [(0, :memory), (2, :memory)] }
 }
 
 test "warming up evicts only what's beyond a share" {
   fleet = fleet_of(400, [(small, :in_use), (large, :ready)])
-  expect make(fleet, [], shares(1, 1), Set()) == Plan { held_back: Set.of([small]) }
+  expect make(fleet, [], shares(1, 1), Set()) == Plan { held_back: for_memory([small]) }
   expect make(fleet, [], shares(1, 0), Set()).evictions == [2]
 }
 
@@ -89,9 +93,11 @@ test "the fleet accepts every plan" (
   of_small: Few,
   of_large: Few,
   reserved: [Few; 2],
+  free_slots: Few?,
 ) {
   for_contests = shares(min(reserved[0], of_small), min(reserved[1], of_large))
-  var fleet = fleet_of(budget_mb, runners.map(((is_large, phase)) => (sized(is_large), phase)))
+  existing = runners.map(((is_large, phase)) => (sized(is_large), phase))
+  var fleet = fleet_of(budget_mb, existing, free_slots else 1000)
   plan = make(fleet, waiting.map(sized), shares(of_small, of_large), Set(), for_contests)
   for id in plan.evictions { expect fleet.evict(id) is not none }
   for setup in plan.starts { expect fleet.start(setup, 0s) is not none }

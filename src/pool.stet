@@ -7,7 +7,7 @@ import ./fleet { Dismissal, Fleet, Lease, Reservation, RunnerId }
 import ./forecast { Demand }
 import ./history { History }
 import ./pins { Pins }
-import ./plan { Plan, Shares }
+import ./plan { Plan, Shares, Shortage }
 
 // This stands for the startup time of a language until one has been measured.
 const guessed_startup = 1s
@@ -32,6 +32,12 @@ pub table Reason | explanation: Str {
   burst          | "more requests than forecast"
   memory         | "no room in the memory budget"
   start_failed   | "runners were failing to start, or dying unused"
+  open_files     | "no room in the limit on open files"
+}
+
+table reason_for(shortage: Shortage) -> Reason {
+  :memory     => :memory
+  :open_files => :open_files
 }
 
 pub data Request {
@@ -71,6 +77,7 @@ pub type Pool {
   demands: Map<Need, Demand> = Map(),
 }
   claim @fleet.budget_mb == @config.memory_budget_mb
+  claim every method { @fleet.max_runners == old @fleet.max_runners }
 
   // Each of these changes in just one way.
   claim every method except [reconfigure] { identical(@config, old @config) }
@@ -84,10 +91,16 @@ pub type Pool {
   // Whatever the pool decides, a runner stays in use, and keeps its memory.
   claim every method except [abandon, note_ended] { fleet.keeps_runners(old @fleet, @fleet) }
 
-pub fn Pool.new(config: Config, saved_pins: Pins) -> Pool {
+pub fn Pool.new(config: Config, saved_pins: Pins, max_runners: Size) -> Pool {
   claim identical(result.pins, saved_pins) and identical(result.saved_pins, saved_pins)
+  claim result.fleet.max_runners == max_runners
 
-  Pool { config, fleet: Fleet.new(config.memory_budget_mb), pins: saved_pins, saved_pins }
+  Pool {
+    config,
+    fleet: Fleet.new(config.memory_budget_mb, max_runners),
+    pins: saved_pins,
+    saved_pins,
+  }
 }
 
 pub fn Pool.follow_calendar(edit self, now: Now) {
@@ -149,7 +162,7 @@ pub fn Pool.enqueue(edit self, id: RequestId, need: Need, now: Now) {
 fn Pool.why_none_ready(self, setup: Setup, now: Now) -> Reason {
   if @wanted(now).all(tier => (tier.get(setup) else 0) == 0) { return :not_expected }
   if @histories.get(setup) is some(history) and history.has_warmed_up {
-    return if history.was_held_back { :memory } else { :burst }
+    return history.held_back_by.map(reason_for) else :burst
   }
 
   if @earlier_startup(setup.language) is none { :warming_up } else { :setup_changed }
@@ -248,7 +261,7 @@ pub fn Pool.decide(edit self, now: Now) -> List<Order> {
 
   paused = Set.of(@histories.keys().filter(setup => @histories[setup].is_paused(now.uptime)))
   proposal = plan.make(@fleet, waiting, @shares(now), paused, @contest_shares(now))
-  @note_delays(proposal, waiting)
+  @note_delays(proposal, waiting, now)
   @evict_all(proposal.evictions, edit orders)
   @has_more_to_start = proposal.starts.size > max_starts_at_once
   @start_all(proposal.starts.first_items(max_starts_at_once), now, edit orders)
@@ -259,7 +272,7 @@ pub fn Pool.decide(edit self, now: Now) -> List<Order> {
 fn Pool.evict_all(edit self, ids: [RunnerId], edit orders: List<Order>) {
   proved require every id: RunnerId { ids.count_of(id) <= plan.max_evictions(@fleet, id) }
   claim Fleet.evict never returned none
-  claim @fleet.used_mb == old @fleet.used_mb
+  claim @fleet.used_mb == old @fleet.used_mb and @fleet.runners.size == old @fleet.runners.size
   claim answers(orders) == answers(old orders)
 
   for at, id in ids {
@@ -279,12 +292,12 @@ fn Pool.start_all(edit self, setups: [Setup], now: Now, edit orders: List<Order>
   for at, setup in setups {
     invariant plan.fits(setups[at..], @fleet)
 
-    orders.push(:launch(@fleet.start(setup, now.uptime) else panic("a plan fits the budget")))
+    orders.push(:launch(@fleet.start(setup, now.uptime) else panic("a plan's starts fit")))
   }
 }
 
 // What happens during a wait explains it better than how things stood at its start.
-fn Pool.note_delays(edit self, proposal: Plan, waiting: [Setup]) {
+fn Pool.note_delays(edit self, proposal: Plan, waiting: [Setup], now: Now) {
   claim identical(@fleet, old @fleet) and @queue.size == old @queue.size
   claim every at, request in @queue {
     request == Request { ..(old @queue)[at], reason: request.reason }
@@ -292,12 +305,17 @@ fn Pool.note_delays(edit self, proposal: Plan, waiting: [Setup]) {
 
   claim every id: RequestId { times_queued(@queue, id) == times_queued(old @queue, id) }
 
-  for setup in proposal.held_back {
-    @histories.get_or_insert(setup, History.new()).note_held_back()
+  for setup, shortage in proposal.held_back {
+    @histories.get_or_insert(setup, History.new()).note_held_back(shortage)
   }
 
-  for place in proposal.delayed {
-    if @queue[place].reason != :start_failed { @queue[place].reason = :memory }
+  // Once a failed start or memory has held a student up, the open files aren't the reason.
+  for (place, shortage) in proposal.delayed {
+    edit request = @queue[place]
+    has_waited_for_memory = request.reason is :memory and request.arrived < now.uptime
+    if request.reason is not :start_failed and not has_waited_for_memory {
+      request.reason = reason_for(shortage)
+    }
   }
 
   for place, setup in waiting {
@@ -382,12 +400,12 @@ fn Pool.wanted(self, now: Now) -> List<Shares> {
 
 pub fn Pool.shares(self, now: Now) -> Shares {
   if @is_closing { return Map() }
-  forecast.divide(@config.memory_budget_mb, @wanted(now))
+  forecast.divide(@config.memory_budget_mb, @fleet.max_runners, @wanted(now))
 }
 
 fn Pool.contest_shares(self, now: Now) -> Shares {
   if @is_closing { return Map() }
-  forecast.divide(@config.memory_budget_mb, [@wanted_for_contests(now)])
+  forecast.divide(@config.memory_budget_mb, @fleet.max_runners, [@wanted_for_contests(now)])
 }
 
 fn Pool.stop_slow_starts(edit self, now: Now, edit orders: List<Order>) {

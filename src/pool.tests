@@ -1,4 +1,4 @@
-import ./bench { Bench, at, contest, language, two_languages }
+import ./bench { Bench, at, contest, language, plenty, two_languages }
 
 test "a request waits for a runner to start, and each gets its own" {
   var bench = Bench.new(two_languages())
@@ -252,10 +252,10 @@ test "a contest that's years away changes nothing" {
 }
 
 // One Java runner is wanted, and it's ready after 3 s.
-fn with_java_warming(memory_budget_mb: config.Megabytes) -> Bench {
+fn with_java_warming(memory_budget_mb: config.Megabytes, max_runners: Size = plenty) -> Bench {
   var config = Config { ..two_languages(), memory_budget_mb }
   config.languages["java"].min_ready = 1
-  Bench.new(config)
+  Bench.new(config, max_runners)
 }
 
 test "a wait is put down to the runners that weren't there yet" {
@@ -314,6 +314,30 @@ test "a wait is put down to memory if its runner couldn't start, or started late
   expect bench.reasons == [:memory]
 }
 
+test "a wait is put down to the open files, unless memory is short too" {
+  is_memory_short = each(false, true)
+  var bench = with_java_warming(if is_memory_short { 599 } else { 600 }, max_runners: 1)
+  bench.pass(3s)
+  _ = bench.submit("java")
+  bench.pass(each(500ms, 2s))  // The first submission ends after 1 s.
+  _ = bench.submit("java")
+  expect bench.reasons == [if is_memory_short { :memory } else { :open_files }]
+}
+
+test "memory is the reason for a student who lacks it once those ahead have theirs" {
+  var bench = with_java_warming(900, max_runners: 1)
+  bench.pass(3s)
+  for _ in 0..5 { _ = bench.ask("java") }
+  bench.pass(1m)
+  expect bench.reasons == [:open_files, :open_files, :memory, :memory]
+}
+
+test "a student evicts a spare runner for its open files, and waits for it to stop" {
+  var bench = with_java_warming(10_000, max_runners: 1)
+  bench.pass(3s)
+  expect bench.submit("python") == :ran("3.12", 1s) and bench.reasons == [:open_files]
+}
+
 test "a wait isn't put down to memory when only a later spare has no room" {
   var bench = Bench.new(Config { ..two_languages(), memory_budget_mb: 300 })
   _ = bench.submit("java")
@@ -355,7 +379,7 @@ const in_final = Need { language: "python", contest: "final" }
 fn with_final_unsaved() -> Pool {
   var config = two_languages()
   config.contests["final"] = contest(0s, 1h, "python")
-  var pool = Pool.new(config, Pins.new())
+  var pool = Pool.new(config, Pins.new(), plenty)
   pool.follow_calendar(after(0s))
   pool
 }

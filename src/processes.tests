@@ -11,7 +11,7 @@ const python = Setup { language: "python", version: "3", command: ["py", "-I"], 
 // Gives a runner a submission once it's ready, with 10 s to write up to 8 bytes.
 fn run(steps: List<ScriptStep>, code: Int = 0) -> Outcome {
   Exec.register("py", Script { steps, code })
-  var fleet = Fleet.new(1), processes = Processes.new(".")
+  var fleet = Fleet.new(1, max_runners: 1), processes = Processes.new(".")
   processes.launch(fleet.start(python, 0s) else panic("there's room"))
   loop {
     match processes.next() {
@@ -58,7 +58,7 @@ test "a runner that dies while warming up leaves the end of its errors" {
 test "a runner that ignores SIGTERM is killed 2 s later, and only then has ended" {
   sim.set_max_delay(0ms)  // The time is then exact.
   Exec.register("py", Script { steps: [:sleep(24h)], ignores_signals: true })
-  var fleet = Fleet.new(1), processes = Processes.new(".")
+  var fleet = Fleet.new(1, max_runners: 1), processes = Processes.new(".")
   processes.launch(fleet.start(python, 0s) else panic("there's room"))
   stopped = Clock.monotonic()
   processes.stop(fleet.evict(1) else panic("it's spare"))

@@ -1,7 +1,7 @@
 // Tries the rules on generated stories. The Bench itself checks, at every step, that no runner is
-// used twice or evicted while in use, that each start fits the budget, and that no request is
-// answered twice.
-import ./bench { Bench, contest, stop_time, two_languages }
+// used twice or evicted while in use, that each start fits the budget and the open files, and that
+// no request is answered twice.
+import ./bench { Bench, contest, plenty, stop_time, two_languages }
 
 table Language | key: Str {
   python       | "python"
@@ -9,6 +9,7 @@ table Language | key: Str {
 }
 
 type Few = Int where 0 <= it <= 7
+type FewRunners = Int where 1 <= it <= 7
 
 type Step =
   | practice(Language)
@@ -40,11 +41,14 @@ fn check_versions(bench: Bench, edit open: Map<Size, Language?>) {
   })
 }
 
-test "whatever happens, each student who stays is served on the right version" (story: Story) {
+test "whatever happens, each student who stays is served on the right version" (
+  story: Story,
+  max_runners: FewRunners?,
+) {
   var config = two_languages()
   config.wait_timeout_seconds = 10m
   config.contests["final"] = contest(0s, 1h, "python", per_minute: 60)
-  var bench = Bench.new(config), open = Map<Size, Language?>()
+  var bench = Bench.new(config, max_runners else plenty), open = Map<Size, Language?>()
   for index, step in story {
     match step {
       :practice(language) => open[bench.ask(language.key)] = language
@@ -82,11 +86,17 @@ test "whatever happens, each student who stays is served on the right version" (
 }
 
 // Returns how many spare runners a contest has, soon after `students` of its own took one each.
-fn contest_spares(size: Few, per_minute: u8, students: Few, practice: [Few; 2]) -> Int {
+fn contest_spares(
+  size: Few,
+  per_minute: u8,
+  students: Few,
+  practice: [Few; 2],
+  max_runners: Size,
+) -> Int {
   var config = two_languages()
   config.memory_budget_mb = u32(300 + size * 100)
   config.contests["final"] = contest(0s, 1h, "python", per_minute)
-  var bench = Bench.new(config)
+  var bench = Bench.new(config, max_runners)
   bench.reconfigure(c => {
     c.languages["python"].version = "3.13"
     for at, language in Language.all { c.languages[language.key].min_ready = u32(practice[at]) }
@@ -115,7 +125,8 @@ test "whatever practice wants, a contest gets as many runners as it would alone"
   per_minute: u8,
   students: Few,
   practice: [Few; 2],
+  max_runners: FewRunners?,
 ) {
-  expect contest_spares(size, per_minute, students, practice)
-    == contest_spares(size, per_minute, students, [0, 0])
+  expect contest_spares(size, per_minute, students, practice, max_runners else plenty)
+    == contest_spares(size, per_minute, students, [0, 0], max_runners else plenty)
 }

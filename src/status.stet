@@ -9,6 +9,7 @@ import ./report
 pub data Status {
   used_mb: Int,
   budget_mb: Megabytes,
+  max_runners: Int,  // as many as the limit on open files allows
   queued: Int,
   setups: List<SetupStatus>,
   config_problem: Text?,
@@ -47,6 +48,7 @@ pub fn of(pool: Pool, now: Now, config_problem: Text?) -> Status {
   Status {
     used_mb: pool.fleet.used_mb,
     budget_mb: pool.fleet.budget_mb,
+    max_runners: pool.fleet.max_runners,
     queued: pool.queue.size,
     setups: rows.sorted_by(row => (row.language[..], row.version[..])),
     config_problem,
@@ -71,7 +73,9 @@ pub fn Status.describe(self) -> Text {
     rows.push(names + counts + [startup, row.contests.join(", ")])
   }
 
-  var text = "{@used_mb} of {@budget_mb} MB taken, {@queued} waiting.\n\n"
+  var text = "{@used_mb} of {@budget_mb} MB taken, {@queued} waiting.\n"
+  allowed = @max_runners.with_noun("runner", "runners")
+  text.add("The limit on open files allows {allowed}.\n\n")
   text.add(unicode.format_table(rows, [
     :left,
     :left,

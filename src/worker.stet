@@ -11,6 +11,7 @@ import ./config { Config, Setup }
 import ./config_watch { ConfigWatch }
 import ./fleet { Fleet, RunnerId }
 import ./folder { Folder }
+import ./open_files { Capacity }
 import ./pins { Pins }
 import ./pool {
   Answer, Need, Now, Order, Pool, Request, RequestId, times_answered, times_leased, times_queued,
@@ -64,13 +65,17 @@ spec fn Worker.has_records_in_step(self, pending: [Answer]) -> Bool {
 }
 
 // Serves until a signal arrives, and then until the submissions that are running have finished.
-pub fn serve(folder: Folder, config: Config, signals: SignalQueue) {
+pub fn serve(folder: Folder, config: Config, capacity: Capacity, signals: SignalQueue) {
   // There's one pool, which starts from the pins on disk, and takes no others to be saved.
-  claim before Pool.new(_, saved) {
+  claim before Pool.new(_, saved, _) {
     not Pool.new called and last pins.load returned loaded and identical(loaded, saved)
   }
 
   claim never uses Pool.note_pins_saved except [Worker.save_pins]
+
+  // Runners and callers each get their own part of the open files.
+  claim before Pool.new(_, _, max_runners) { max_runners == capacity.runners }
+  claim before Clients.listen(_, max_connections) { max_connections == capacity.callers }
 
   // There's one record of the runners. It frees a runner's memory only when its process has ended,
   // and stops one that's in use only when its caller has hung up.
@@ -100,9 +105,9 @@ pub fn serve(folder: Folder, config: Config, signals: SignalQueue) {
 
   var worker = Worker {
     folder,
-    pool: Pool.new(config, pins.load(folder.pins())),
+    pool: Pool.new(config, pins.load(folder.pins()), capacity.runners),
     processes: Processes.new(folder.top),
-    clients: Clients.listen(folder.socket()),
+    clients: Clients.listen(folder.socket(), capacity.callers),
     config_watch: ConfigWatch.new(folder.config()),
     started: Clock.monotonic(),
   }

@@ -103,8 +103,8 @@ def status():
     return reply(connection)
 
 
-def runners(phase, language=None):
-    return sum(row[phase] for row in status()["setups"] if language in (None, row["language"]))
+def runners(phase):
+    return sum(row[phase] for row in status()["setups"])
 
 
 def state_of(pid):

@@ -34,3 +34,28 @@ with worker(1024) as process:
     configure(java_version="2")
     wait_until(lambda: any(row["version"] == "2" for row in status()["setups"]))
     assert " of 301 requests" in final_report(process)
+
+# A contest is saved and warmed although practice wants all the room.
+configure(min_ready=400)
+with worker(1024) as process:
+    allowed = status()["max_runners"]
+    assert allowed >= 64
+    wait_until(lambda: runners("ready") == allowed)
+    configure(min_ready=400, contests=running_contest("final", java=60))
+    wait_until(lambda: os.path.exists("state/contests.json"))
+    time.sleep(5)
+    ran = reply(submit("", "java", contest="final"))
+    assert (ran["ending"], ran["waited_ms"]) == ({"exited": 0}, 0), ran
+    final_report(process)
+
+# With every runner in use, one more student waits, and the report says why.
+configure(min_ready=400)
+with worker(1024) as process:
+    wait_until(lambda: runners("ready") == allowed)
+    calls = [submit("sleep 5", "py") for _ in range(allowed)]
+    wait_until(lambda: runners("in_use") == allowed)
+    calls.append(submit("", "py"))
+    assert [output(call) for call in calls] == [""] * (allowed + 1)
+    report = final_report(process)
+    assert report.startswith(f"1 of {allowed + 1} requests"), report
+    assert "no room in the limit on open files" in report, report
