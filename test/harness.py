@@ -1,6 +1,7 @@
 """What the scripts share: a real worker in the current folder, and calls on its socket."""
 import base64
 import contextlib
+import fcntl
 import json
 import os
 import resource
@@ -10,6 +11,16 @@ import subprocess
 import time
 
 WARMPOOL = [os.environ["PROGRAM"], "--pool", "."]
+
+# The scripts run side by side, apart from those that call `run_alone`.
+turn = open(os.environ["PROGRAM"])
+fcntl.flock(turn, fcntl.LOCK_SH)
+
+
+def run_alone():
+    """Keeps the other scripts off the CPUs, for one that measures time."""
+    fcntl.flock(turn, fcntl.LOCK_UN)
+    fcntl.flock(turn, fcntl.LOCK_EX)
 
 
 def shell_language(version="1", memory_mb=10, warm_up=":", **more):
@@ -81,9 +92,13 @@ def send(line):
     return connection
 
 
-def submit(source, language="sh", **more):
+def call_for(source, language="sh", **more):
     encoded = base64.b64encode(source.encode()).decode()
-    return send(json.dumps({"type": "run", "language": language, "input": encoded, **more}) + "\n")
+    return json.dumps({"type": "run", "language": language, "input": encoded, **more}) + "\n"
+
+
+def submit(source, language="sh", **more):
+    return send(call_for(source, language, **more))
 
 
 def reply(connection):
