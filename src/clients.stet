@@ -26,7 +26,7 @@ pub type Clients {
 
   claim every pub method except [next, reply] { @awaiting_reply == old @awaiting_reply }
 
-spec fn are_others_same(was: Set<RequestId>, now: Set<RequestId>, id: RequestId) -> Bool {
+pub spec fn are_others_same(was: Set<RequestId>, now: Set<RequestId>, id: RequestId) -> Bool {
   every other: RequestId { other == id or now.has(other) == was.has(other) }
 }
 
@@ -161,4 +161,4 @@ pub fn Clients.stop_accepting(edit self) {
   }
 }
 
-pub fn Clients.is_empty(self) -> Bool { @connections.is_empty() }
+pub fn Clients.is_finished(self) -> Bool { not @is_accepting and @connections.is_empty() }

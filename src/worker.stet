@@ -6,6 +6,7 @@ import conns { Conns }
 import exec
 import sockets { SignalQueue }
 import tasks
+import ./callers { Callers, Commands, Events }
 import ./clients { Clients }
 import ./config { Config, Setup }
 import ./config_watch { ConfigWatch }
@@ -32,7 +33,7 @@ type Worker {
   folder: Folder,
   pool: Pool,
   processes: Processes,
-  clients: Clients,
+  callers: Callers,
   config_watch: ConfigWatch,
   started: MonotonicTime,
   submissions: Map<RequestId, List<u8>> = Map(),  // for the requests in the pool's queue
@@ -44,7 +45,7 @@ type Worker {
 // has those that the pool has given, and the worker has yet to carry out.
 spec fn Worker.is_in_step(self, pending: [Answer]) -> Bool {
   @has_records_in_step(pending) and every id: RequestId {
-    @answers_to_come(id, pending) == Int(@clients.awaiting_reply.has(id))
+    @answers_to_come(id, pending) == Int(@callers.awaiting_reply.has(id))
   }
 }
 
@@ -107,24 +108,32 @@ pub fn serve(folder: Folder, config: Config, capacity: Capacity, signals: Signal
     folder,
     pool: Pool.new(config, pins.load(folder.pins()), capacity.runners),
     processes: Processes.new(folder.top),
-    clients: Clients.listen(folder.socket(), capacity.callers),
+    callers: Callers.new(),
     config_watch: ConfigWatch.new(folder.config()),
     started: Clock.monotonic(),
   }
 
-  Log.line("ready for submissions")
-  with Waits = WaitLog.new() {
+  with Waits = WaitLog.new(), Commands = callers.new_commands(), Events = callers.new_events() {
     var log = LogFile.new(folder.waits())
-    worker.run_beside(edit log, signals)
+    worker.run_beside(edit log, capacity.callers, signals)
     log.catch_up()
   }
 }
 
-// Runs the event loop, while another task writes the log.
-fn Worker.run_beside(edit self, edit log: LogFile, signals: SignalQueue) {
+// Runs the event loop, while another task writes the log, and another thread has the socket.
+fn Worker.run_beside(edit self, edit log: LogFile, max_callers: Size, signals: SignalQueue) {
   proved require @is_in_step([])
 
-  tasks.cancel_when_with(edit log, () => @run(signals), (edit file) => file.keep_writing())
+  socket = copy @folder.socket()
+  tasks.cancel_when_with(
+    edit log,
+    () => tasks.cancel_when_with(
+      edit self,
+      () => callers.listen(socket, max_callers),
+      (edit worker) => worker.run(signals),
+    ),
+    (edit file) => file.keep_writing(),
+  )
 }
 
 fn Worker.run(edit self, signals: SignalQueue) {
@@ -133,6 +142,13 @@ fn Worker.run(edit self, signals: SignalQueue) {
   // Whatever else waited for the disk here would hold up the runners.
   claim never uses files except [files.read, exec.start, Worker.save_pins]
 
+  // So would reading a call, or writing a reply.
+  claim never uses Clients.wait
+  claim never uses Clients.next
+  claim never uses Clients.reply
+
+  if not callers.wait_until_listening() { return }
+  Log.line("ready for submissions")
   while not @is_finished() and not tasks.is_canceled() {
     invariant @is_in_step([])
 
@@ -142,21 +158,21 @@ fn Worker.run(edit self, signals: SignalQueue) {
     if signal is not none {
       Log.line("shutting down")
       @pool.close()
-      @clients.stop_accepting()
+      @callers.stop_accepting()
     }
   }
 }
 
 fn Worker.is_finished(self) -> Bool {
-  @pool.is_closing and @pool.fleet.runners.is_empty() and @clients.is_empty()
+  @pool.is_closing and @pool.fleet.runners.is_empty() and @callers.is_finished
 }
 
 fn Worker.wait(edit self) {
   proved require @is_in_step([])
   claim @is_in_step([])
 
-  edit clients = @clients
-  tasks.cancel_when_with(edit @processes, () => clients.wait(), (edit all) => all.wait())
+  edit socket = @callers
+  tasks.cancel_when_with(edit @processes, () => socket.wait(), (edit all) => all.wait())
 }
 
 // All the news is taken in before anything is decided, so that a runner that's known to have died
@@ -165,13 +181,13 @@ fn Worker.run_round(edit self) {
   proved require @is_in_step([])
   claim @is_in_step([])
   claim before Worker.cancel(_, id, _) {
-    last Clients.next returned some(:left(caller)) and caller == id
+    last Callers.next returned some(:left(caller)) and caller == id
   }
 
   @follow_config(@now())
   now = @now()  // A save may have taken a while.
   @hear_runners(now)
-  while @clients.next() is some(event) {
+  while @callers.next() is some(event) {
     invariant @is_in_step([])
 
     match take event {
@@ -187,8 +203,6 @@ fn Worker.run_round(edit self) {
 
     @carry_out(order, now, proof_only(pool.answers(decided[at + 1..])))
   }
-
-  @clients.accept_backlog()
 }
 
 fn Worker.now(self) -> Now { Now { date: Clock.now(), uptime: clock.since(@started) } }
@@ -269,9 +283,9 @@ fn Worker.attend_runners(edit self) {
 }
 
 fn Worker.answer(edit self, id: RequestId, take call: Call, now: Now) {
-  proved require @has_records_in_step([]) and @clients.awaiting_reply.has(id)
+  proved require @has_records_in_step([]) and @callers.awaiting_reply.has(id)
   proved require every other: RequestId {
-    @answers_to_come(other, []) == Int(@clients.awaiting_reply.has(other) and other != id)
+    @answers_to_come(other, []) == Int(@callers.awaiting_reply.has(other) and other != id)
   }
 
   claim @is_in_step([])
@@ -288,19 +302,19 @@ fn Worker.answer(edit self, id: RequestId, take call: Call, now: Now) {
     :run(submission) => {
       need = Need { language: submission.language, contest: submission.contest }
       @pool.enqueue(id, need, now) catch reason {
-        return @clients.reply(id, :refused(Refused { reason }))
+        return @callers.reply(id, :refused(Refused { reason }))
       }
 
       @submissions[id] = take submission.input
     }
-    :status => @clients.reply(id, :status(status.of(@pool, now, @config_watch.problem)))
+    :status => @callers.reply(id, :status(status.of(@pool, now, @config_watch.problem)))
   }
 }
 
 fn Worker.cancel(edit self, id: RequestId, now: Now) {
-  proved require @has_records_in_step([]) and not @clients.awaiting_reply.has(id)
+  proved require @has_records_in_step([]) and not @callers.awaiting_reply.has(id)
   proved require every other: RequestId {
-    @answers_to_come(other, []) == Int(@clients.awaiting_reply.has(other) or other == id)
+    @answers_to_come(other, []) == Int(@callers.awaiting_reply.has(other) or other == id)
   }
 
   claim @is_in_step([])
@@ -322,7 +336,7 @@ fn Worker.cancel(edit self, id: RequestId, now: Now) {
 fn Worker.finish(edit self, id: RunnerId, take outcome: Outcome, now: Now) {
   proved require @is_in_step([])
   claim @is_in_step([])
-  claim before Clients.reply(_, caller, reply) {
+  claim before Callers.reply(_, caller, reply) {
     (old @jobs).get(id) is some(job)
       and job.request.id == caller
       and reply is :ran(run)
@@ -339,7 +353,7 @@ fn Worker.finish(edit self, id: RunnerId, take outcome: Outcome, now: Now) {
 
   job = @jobs.swap_remove(id) else return
   run = Run { version: job.setup.version, waited_ms: job.waited, ending, stdout, stderr }
-  @clients.reply(job.request.id, :ran(run))
+  @callers.reply(job.request.id, :ran(run))
 }
 
 fn Worker.carry_out(edit self, take order: Order, now: Now, later: ProofOnly<List<Answer>>) {
@@ -379,7 +393,7 @@ fn Worker.carry_out(edit self, take order: Order, now: Now, later: ProofOnly<Lis
     }
     :refuse(request, reason) => {
       _ = @leave_queue(request, now, was_served: false)
-      @clients.reply(request.id, :refused(Refused { reason }))
+      @callers.reply(request.id, :refused(Refused { reason }))
     }
   }
 }
