@@ -1,7 +1,7 @@
 # Notes
 
 ## Open questions
-- **What does the time limit measure?** The time on the clock, from handing a runner out until the worker sees it end. So an overloaded machine can time out a correct submission: 40 that each wrote 16 MB at once all missed a limit of 1 s. The alternative is CPU time, which the runner's command would have to enforce.
+- **Should files that the worker inherits count against its limit?** They don't: the 32 that it keeps for itself leave room for only a few beyond its standard streams. Counting them would mean letting it read /proc.
 
 ## Rules that must always hold
 1. No runner is ever handed out twice.
@@ -12,6 +12,7 @@
 6. Every request gets one answer, and a large language isn't kept waiting forever by smaller ones.
 7. The report counts each request that got a runner or waited for one, once, and gives a reason for each wait.
 8. No rush leaves the worker unable to take the next request. It always has files left to take callers, read pool.json, save contests and write its log.
+9. The worker's handling of other students' input and output doesn't use up a submission's time.
 
 ## Other rules
 Warm runners
@@ -26,6 +27,8 @@ Warm runners
 
 Requests
 - The judge sends a whole submission, and never holds the runner itself.
+- The time limit is clock time, from handing a runner out until the worker sees it end. Running submissions take equal turns to have their pipes read and written.
+- While submissions are reading or writing a lot, requests are taken and answered up to 25 ms later, and runners start more slowly.
 - A submission is never retried, since it may have begun to run.
 - Waiting students get memory and open files in the order that they came, and may evict any spare runner that no other student is waiting for. While one's runner doesn't fit, no later runner starts.
 - A student who is waiting when a setup changes gets the new one, except in a contest. There they keep its setup even if it ends while they wait.

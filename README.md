@@ -72,6 +72,9 @@ input, runs it and exits. It starts in the pool's folder, with no variable but P
   for itself, callers get half of the limit, up to 10,000, and each runner takes six of the rest. So
   1,024 allows 512 callers and 80 runners, whatever the budget. Under 75, callers get fewer, to leave
   room for one runner. Under 39, `serve` exits with 1.
+- **Allow enough CPUs.** `run_timeout_seconds` is clock time, so submissions that compete for the
+  CPUs slow each other down. Their input and output share one of the worker's threads. Calls and
+  replies have another, so large ones don't hold up a submission that's running.
 
 A judge can also call the Unix socket state/socket itself. It sends one line, and keeps the
 connection open both ways until the one-line reply. Input and output are in base64.
@@ -112,10 +115,13 @@ record of its runners, and starting, using or evicting one takes a single-use pe
 - A submission's runner has the setup that the contest it names had when it arrived, or for practice,
   the language's current one. The runner was started with that setup's command.
 
-**Answers** (src/pool.stet, src/worker.stet, src/clients.stet).
+**Answers** (src/pool.stet, src/worker.stet, src/callers.stet, src/clients.stet, src/processes.stet).
 
 - No caller is sent two replies. After each round, every caller who awaits one is either in the queue
-  once or has one runner, which got their submission. Its ending and output go to them as reported.
+  once or has one runner, which has their submission. Its ending and output go to them as reported.
+  The queues that carry calls and replies between the worker's two threads are only tested.
+- A runner is sent its submission in order, and its input is only closed after the last byte. That
+  the last byte is reached is only tested.
 - A request in the queue is refused only if its language has gone, its runner is larger than the
   budget, its time is up or the worker is shutting down. In those cases it never stays there.
 - If no runner of a student's setup is ready or starting, a plan starts no more runners ahead of one
@@ -132,7 +138,8 @@ record of its runners, and starting, using or evicting one takes a single-use pe
 ## What's only tested
 - That a runner has really gone when it's reported to have ended, with all that it started, that one
   which ignores SIGTERM is killed 2 s later, that its ending and output are reported faithfully, and
-  that the time and output limits work, even while the disk is slow.
+  that the time and output limits work, even while the disk is slow, in a rush, or beside large calls
+  and replies.
 - That the worker follows pool.json and the calendar as they change, and that saved setups and ends
   survive a restart or a power cut.
 - That a reply comes in the end and reaches its caller: the order of the queue, that ready runners
@@ -148,5 +155,6 @@ stories have restarts, failed saves, and two contests that begin, end and come r
 
 ## What's checked as it runs
 The worker panics, and so ends with its runners, if one of its remaining checks fails: for instance,
-that a process ends once, that a runner which was just found ready still is, that a contest's
-languages are in the config, or that a number doesn't overflow. No input is known to fail one.
+that a process ends once, that a call is heard once, that a runner which was just found ready still
+is, that a contest's languages are in the config, or that a number doesn't overflow. No input is
+known to fail one.

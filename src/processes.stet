@@ -1,6 +1,7 @@
 // The runners' processes. A runner warms up, prints the line "ready", reads one submission from its
 // standard input, runs it, and exits.
 import children { Children }
+import clock
 import exec
 import json { Json }
 import ./fleet { Dismissal, Lease, Reservation, RunnerId }
@@ -17,15 +18,34 @@ pub type Event = ready(RunnerId) | ended(RunnerId, Outcome)
 const grace = 2s
 const kept_startup_bytes = 500
 
+// A submission is sent a pipeful at a time, since copying it all would hold up the other runners.
+const piece_bytes = 64 << 10
+
+// A runner that has just moved this many bytes is expected to move more, until there's a lull.
+const bulk_bytes = 4096
+pub const lull = 2ms
+
 type Stage = warming | idle | running(max_output_bytes: Int) | over_limit
 
 type Process { stage: Stage, stdout: List<u8> = [], stderr: List<u8> = [] }
 
-pub type Processes { folder: Path, children: Children<RunnerId>, by_id: Map<RunnerId, Process> }
+data Input { bytes: List<u8>, sent: Size }
+
+pub type Processes {
+  folder: Path,
+  children: Children<RunnerId>,
+  by_id: Map<RunnerId, Process>,
+  inputs: Map<RunnerId, Input> = Map(),  // those that aren't all sent yet
+  last_bulk: MonotonicTime? = none,
+}
+  // What's being sent to a runner stays its own submission.
+  claim every method except [submit] {
+    every id, input in @inputs { (old @inputs).get(id)?.bytes == input.bytes }
+  }
 
 // Runners start in `folder`.
 pub fn Processes.new(folder: Path) -> Processes {
-  // A submission is sent in one piece, which needs no room in the queue.
+  // One piece of a submission needs no room in the queue.
   Processes { folder, children: Children<RunnerId>.new(0), by_id: Map() }
 }
 
@@ -66,19 +86,55 @@ pub fn Processes.launch(edit self, take reservation: Reservation) {
 pub fn Processes.submit(
   edit self,
   take lease: Lease,
-  submission: [u8],
+  take submission: List<u8>,
   timeout: Duration,
   max_output_bytes: Int,
 ) {
-  claim before Children<RunnerId>.send(_, id, sent) { id == lease.id and sent == submission }
+  claim before Processes.feed(fed, id) {
+    id == lease.id and fed.inputs.get(id) == Input { bytes: submission, sent: 0 }
+  }
+
   claim before Children<RunnerId>.set_time_limit(_, id, time) { id == lease.id and time == timeout }
 
   @by_id[lease.id] = Process { stage: :running(max_output_bytes) }
+  @inputs[lease.id] = Input { bytes: submission, sent: 0 }
+  @feed(lease.id)
+  @children.set_time_limit(lease.id, timeout)
+}
+
+// Sends pieces until one has to wait. A :writable event then says when to go on.
+fn Processes.feed(edit self, id: RunnerId) {
+  claim before Input.send_piece(input, _, to) {
+    to == id and input.bytes == (old @inputs).get(id)?.bytes
+  }
+
+  claim never uses Children.send except [Input.send_piece]
+
+  edit input = @inputs[id]
+  while input.send_piece(edit @children, id) {}
+  if input.is_all_sent() { _ = @inputs.swap_remove(id) }
+}
+
+fn Input.is_all_sent(self) -> Bool { @sent == @bytes.size }
+
+// Returns true if there's more to send now.
+fn Input.send_piece(edit self, edit all: Children<RunnerId>, id: RunnerId) -> Bool {
+  // Each piece begins where the last one that was taken ended, and the end only follows them all.
+  claim @bytes == old @bytes and Children.send.calls.size == 1
+  claim any Children<RunnerId>.send(_, to, piece) returned outcome {
+    to == id
+      and piece.is_prefix_of(@bytes[old @sent..])
+      and @sent == old @sent + if outcome is :queued { piece.size } else { 0 }
+  }
+
+  claim if Children.close called { @sent == @bytes.size }
 
   // If the runner has closed its input, its exit or its timeout will tell the caller.
-  _ = @children.send(lease.id, submission)
-  @children.close(lease.id)
-  @children.set_time_limit(lease.id, timeout)
+  piece = @bytes[@sent..].first_items(piece_bytes)
+  if all.send(id, piece) is not :queued { return false }
+  @sent += piece.size
+  if @is_all_sent() { all.close(id) }
+  not @is_all_sent()
 }
 
 pub fn Processes.stop(edit self, take dismissal: Dismissal) {
@@ -90,6 +146,9 @@ pub fn Processes.stop(edit self, take dismissal: Dismissal) {
 // Waits until `next` may have something, or the task is canceled.
 pub fn Processes.wait(edit self) { @children.wait() }
 
+// Whether a submission seems to be in the middle of a large read or write.
+pub fn Processes.is_busy(self) -> Bool { @last_bulk is some(time) and clock.since(time) < lull }
+
 pub fn Processes.next(edit self) -> Event? {
   claim if result is some(:ended(id, _)) {
     last Children<RunnerId>.next returned some(:exited(child, _)) and child == id
@@ -99,8 +158,12 @@ pub fn Processes.next(edit self) -> Event? {
     match try @children.next() {
       :output(id, bytes) => if @receive(id, :output, bytes) { return :ready(id) }
       :error(id, bytes) => _ = @receive(id, :error, bytes)
-      :writable(_) => {}
+      :writable(id) => {
+        @last_bulk = Clock.monotonic()
+        @feed(id)
+      }
       :exited(id, result) => {
+        _ = @inputs.swap_remove(id)
         process = @by_id.swap_remove(id) else panic("each child was launched here")
         return :ended(id, process.into_outcome(result.status))
       }
@@ -129,6 +192,7 @@ fn Processes.receive(edit self, id: RunnerId, stream: children.Stream, bytes: [u
       return is_ready
     }
     :running(max_output_bytes) => {
+      if bytes.size >= bulk_bytes { @last_bulk = Clock.monotonic() }
       kept.extend(bytes.first_items(max_output_bytes - used))
       if used + bytes.size > max_output_bytes {
         process.stage = :over_limit

@@ -9,7 +9,7 @@ with Exec, Scripts = FakeExec.new(), Net = FakeStreams.new()
 const python = Setup { language: "python", version: "3", command: ["py", "-I"], memory_mb: 1 }
 
 // Gives a runner a submission once it's ready, with 10 s to write up to 8 bytes.
-fn run(steps: List<ScriptStep>, code: Int = 0) -> Outcome {
+fn run(steps: List<ScriptStep>, code: Int = 0, submission: [u8] = "print(1)") -> Outcome {
   Exec.register("py", Script { steps, code })
   var fleet = Fleet.new(1, max_runners: 1), processes = Processes.new(".")
   processes.launch(fleet.start(python, 0s) else panic("there's room"))
@@ -17,7 +17,7 @@ fn run(steps: List<ScriptStep>, code: Int = 0) -> Outcome {
     match processes.next() {
       some(:ready(id)) => {
         expect fleet.mark_ready(id)
-        processes.submit(fleet.hand_out(id, python) else panic("it's ready"), "print(1)", 10s, 8)
+        processes.submit(fleet.hand_out(id, python) else panic("it's ready"), submission, 10s, 8)
       }
       some(:ended(_, outcome)) => return outcome
       none => processes.wait()
@@ -40,6 +40,20 @@ test "a runner gets its submission once it's ready, and only later output is kep
   )
   expect outcome == Outcome { ending: :exited(3), stdout: "ready\n".bytes, stderr: "oh".bytes }
   expect Exec.calls == [["py", "-I"]] and Exec.stdin_of(0) == "print(1)"
+}
+
+test "a submission arrives whole, wherever it ends in a piece" {
+  size = max(each(0..4) * piece_bytes + each(-1, 0, 1), 0)
+  submission = "abcdefg".repeat(size / 7 + 1)
+  expect run([:stdout("ready\n"), :read_to_end], submission: submission[..size]).ending
+    == :exited(0)
+  expect Exec.stdin_of(0) == submission[..size]
+}
+
+test "a runner that doesn't read a large submission still ends or times out" {
+  large = "x".repeat(1_000_000)
+  expect run([:stdout("ready\n"), :sleep(1s)], 3, large).ending == :exited(3)
+  expect run([:stdout("ready\n"), :sleep(11s)], 3, large).ending == :timed_out
 }
 
 test "a submission that takes too long or writes too much is stopped" {

@@ -25,6 +25,9 @@ import ./waits { LogFile, WaitLog, Waits }
 // The longest time between two rounds.
 const tick = 250ms
 
+// The longest that busy pipes put off a round.
+const pipes_turn = 25ms
+
 const retry_save_after = 5s
 
 data Job { request: Request, setup: Setup, waited: Duration }
@@ -100,7 +103,7 @@ pub fn serve(folder: Folder, config: Config, capacity: Capacity, signals: Signal
 
   // A process is only started, used or stopped with the record's permit, or stopped for its limits.
   claim never uses exec.start except [Processes.launch]
-  claim never uses Children.send except [Processes.submit]
+  claim never uses Children.send except [Processes.feed]
   claim never uses Children.stop except [Processes.stop, Processes.receive]
   claim never uses Children.set_time_limit except [Processes.submit]
 
@@ -184,9 +187,9 @@ fn Worker.run_round(edit self) {
     last Callers.next returned some(:left(caller)) and caller == id
   }
 
+  @attend_busy_runners()
   @follow_config(@now())
   now = @now()  // A save may have taken a while.
-  @hear_runners(now)
   while @callers.next() is some(event) {
     invariant @is_in_step([])
 
@@ -278,6 +281,22 @@ fn Worker.attend_runners(edit self) {
     invariant @is_in_step([])
 
     @processes.wait()
+    @hear_runners(@now())
+  }
+}
+
+// A round that starts runners takes many milliseconds. If a submission could only move a pipeful in
+// each round, a rush of other students would use up its time.
+fn Worker.attend_busy_runners(edit self) {
+  proved require @is_in_step([])
+  claim @is_in_step([])
+
+  began = Clock.monotonic()
+  @hear_runners(@now())
+  while @processes.is_busy() and clock.since(began) < pipes_turn and not tasks.is_canceled() {
+    invariant @is_in_step([])
+
+    tasks.limit_waits(processes.lull, () => @processes.wait())
     @hear_runners(@now())
   }
 }

@@ -25,6 +25,12 @@ with worker() as process:
     call.close()
     wait_until(lambda: not is_alive(pid), 10)
 
+    # A hang-up may cross with its reply.
+    for n in range(300):
+        with send('{"type":"status"}\n') if n % 2 else submit("echo gone"):
+            time.sleep(n / 50_000)
+    assert output(submit("echo here")) == "here\n"
+
     # SIGTERM lets a running submission finish, and turns away a caller who hasn't said anything.
     silent = send("")
     call = submit("echo > running; until [ -e go ]; do sleep 0.05; done; echo finished")
