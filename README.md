@@ -120,8 +120,8 @@ record of its runners, and starting, using or evicting one takes a single-use pe
 - No caller is sent two replies. After each round, every caller who awaits one is either in the queue
   once or has one runner, which has their submission. Its ending and output go to them as reported.
   The queues that carry calls and replies between the worker's two threads are only tested.
-- A runner is sent its submission in order, and its input is only closed after the last byte. That
-  the last byte is reached is only tested.
+- A runner is only sent pieces of its own submission. That it gets all of them, in order, is only
+  tested.
 - A request in the queue is refused only if its language has gone, its runner is larger than the
   budget, its time is up or the worker is shutting down. In those cases it never stays there.
 - If no runner of a student's setup is ready or starting, a plan starts no more runners ahead of one
