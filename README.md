@@ -70,8 +70,8 @@ input, runs it and exits. It starts in the pool's folder, with no variable but P
   If it already exists with loose permissions, that only gets a warning.
 - **Allow enough open files** (`ulimit -Hn`). The worker divides the limit as it starts. It keeps 32
   for itself, callers get half of the limit, up to 10,000, and each runner takes six of the rest. So
-  1,024 allows 512 callers and 80 runners, whatever the budget. Under 75, callers get fewer, to leave
-  room for one runner. Under 39, `serve` exits with 1.
+  1,024 allows 512 callers and 80 runners, whatever the budget. Under 75, callers get fewer, to
+  leave room for one runner. Under 39, `serve` exits with 1.
 - **Allow enough CPUs.** `run_timeout_seconds` is clock time, so submissions that compete for the
   CPUs slow each other down. Their input and output share one of the worker's threads. Calls and
   replies have another, so large ones don't hold up a submission that's running.
@@ -85,8 +85,8 @@ connection open both ways until the one-line reply. Input and output are in base
 The other endings are `{"killed":SIGNAL}`, `"timed_out"`, `"too_much_output"` and `{"failed":WHY}`.
 A request that gets no runner has a reply such as `{"type":"refused","reason":"waited_too_long"}`.
 
-A submission is sent whole, so a problem can't be interactive. It's never retried: if its runner dies
-just as it's handed out, the reply has that runner's ending.
+A submission is sent whole, so a problem can't be interactive. It's never retried: if its runner
+dies just as it's handed out, the reply has that runner's ending.
 
 ## What's proved
 The proofs are about one run of the worker. They say what each of its steps does, and not that the
@@ -97,8 +97,8 @@ record of its runners, and starting, using or evicting one takes a single-use pe
 
 - No runner is handed out twice.
 - A runner only starts if it fits in the budget, counting the declared memory of all that are
-  starting, ready, in use or stopping. It counts until its process is reported to have ended, and the
-  worker waits for that however long it takes.
+  starting, ready, in use or stopping. It counts until its process is reported to have ended, and
+  the worker waits for that however long it takes.
 - There are never more runners, in all of those phases, than their part of the limit on open files
   holds at six each. The three parts fit in the limit.
 - A runner in use is never evicted. The record only lets one be stopped if its own caller hung up.
@@ -112,14 +112,16 @@ record of its runners, and starting, using or evicting one takes a single-use pe
 - No edit to pool.json, and nothing else that the pool does, changes them before the contest's end.
   If it was extended, that's the new end, even if it then leaves the calendar.
 - A contest's submission is only queued after a save of that very contest's setups has succeeded.
-- A submission's runner has the setup that the contest it names had when it arrived, or for practice,
-  the language's current one. The runner was started with that setup's command.
+- A submission's runner has the setup that the contest it names had when it arrived, or for
+  practice, the language's current one. The runner was started with that setup's command.
 
-**Answers** (src/pool.stet, src/worker.stet, src/callers.stet, src/clients.stet, src/processes.stet).
+**Answers** (src/pool.stet, src/worker.stet, src/callers.stet, src/clients.stet,
+src/processes.stet).
 
-- No caller is sent two replies. After each round, every caller who awaits one is either in the queue
-  once or has one runner, which has their submission. Its ending and output go to them as reported.
-  The queues that carry calls and replies between the worker's two threads are only tested.
+- No caller is sent two replies. After each round, every caller who awaits one is either in the
+  queue once or has one runner, which has their submission. Its ending and output go to them as
+  reported. The queues that carry calls and replies between the worker's two threads are only
+  tested.
 - A runner is only sent pieces of its own submission. That it gets all of them, in order, is only
   tested.
 - A request in the queue is refused only if its language has gone, its runner is larger than the
@@ -138,8 +140,8 @@ record of its runners, and starting, using or evicting one takes a single-use pe
 ## What's only tested
 - That a runner has really gone when it's reported to have ended, with all that it started, that one
   which ignores SIGTERM is killed 2 s later, that its ending and output are reported faithfully, and
-  that the time and output limits work, even while the disk is slow, in a rush, or beside large calls
-  and replies.
+  that the time and output limits work, even while the disk is slow, in a rush, or beside large
+  calls and replies.
 - That the worker follows pool.json and the calendar as they change, and that saved setups and ends
   survive a restart or a power cut.
 - That a reply comes in the end and reaches its caller: the order of the queue, that ready runners

@@ -20,6 +20,6 @@ for size_mb, has_slow_one in itertools.product([16, 32], [False, True]):
             time.sleep(0.05)
 
         results = [(ran["ending"], base64.b64decode(ran["stdout"])) for ran in map(reply, calls)]
-        assert results == [({"exited": 0}, bytes(1_000_000))] * 20, [ending for ending, _ in results]
+        assert results == [({"exited": 0}, bytes(1_000_000))] * 20, [end for end, _ in results]
         if has_slow_one:
             assert reply(slow)["ending"] == "timed_out"
