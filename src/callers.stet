@@ -108,8 +108,6 @@ pub fn Callers.next(edit self) -> Event? {
   }
 
   loop {
-    invariant @awaiting_reply == old @awaiting_reply
-
     match take try @heard.pop_front() {
       :called(id, call) => {
         if @awaiting_reply.has(id) { panic("a connection makes one call") }

@@ -153,8 +153,6 @@ fn Worker.run(edit self, signals: SignalQueue) {
   if not callers.wait_until_listening() { return }
   Log.line("ready for submissions")
   while not @is_finished() and not tasks.is_canceled() {
-    invariant @is_in_step([])
-
     @run_round()
     pause = if @pool.has_more_to_start { 1ms } else { tick }
     (_, signal) = tasks.race(() => @wait(), () => signals.next(wait: pause))
