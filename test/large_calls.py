@@ -34,16 +34,18 @@ def closed_gate(name):
 
 def longest_stall(callers, sent, written):
     """The crowd's calls all end at once. So do their runners' starts, and then their runs."""
+    # Each crowd has its own, since the last one's idle runners may still write as they're killed.
+    tally = f"written-{callers}-{sent}"
     script = (
         f"flock -s start true; echo ready; wc -c >&2; head -c {written} /dev/zero; "
-        "echo >> written; flock -s end true"
+        f"echo >> {tally}; flock -s end true"
     )
     languages = {
         "crowd": shell_language(command=["sh", "-c", script], min_ready=callers),
         "probe": shell_language(command=[sys.executable, "-c", PROBE]),
     }
     write_config(memory_budget_mb=16384, languages=languages, max_output_mb=64)
-    open("written", "w").close()
+    open(tally, "w").close()
     with closed_gate("start") as let_start, closed_gate("end") as let_end, worker():
         wait_until(lambda: runners("starting") == callers)
         unfinished = call_for("x" * sent, "crowd").rstrip()
@@ -56,7 +58,7 @@ def longest_stall(callers, sent, written):
                 call.sendall(b"\n")
             wait_until(lambda: status()["queued"] == callers)
             let_start()
-            wait_until(lambda: os.path.getsize("written") == callers)
+            wait_until(lambda: os.path.getsize(tally) == callers)
             let_end()
             lines = list(threads.map(lambda call: call.makefile("rb", 1 << 20).readline(), calls))
 
