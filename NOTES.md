@@ -1,7 +1,7 @@
 # Notes
 
 ## Open questions
-- **Should files that the worker inherits count against its limit?** They don't: the 32 that it keeps for itself leave room for only a few beyond its standard streams. Counting them would mean letting it read /proc.
+- **Should the warm runners of a contest that has ended still come before background work?** They do, as they come before practice's. They last for five minutes after the last unmarked request that names the contest, so a rejudge may wait that long if they fill the pool.
 
 ## Rules that must always hold
 1. No runner is ever handed out twice.
@@ -10,9 +10,14 @@
 4. A contest keeps the language version that it began with, even across a restart. If it's extended, that holds until its new end. An extension only survives a restart if it was saved or is still on the calendar.
 5. A submission only runs on the setup that it's due: its contest's, or else its language's current one.
 6. Every request gets one answer, and a large language isn't kept waiting forever by smaller ones.
-7. The report counts each request that got a runner or waited for one, once, and gives a reason for each wait.
+7. Each request that got a runner or waited for one counts once, in exactly one of the two reports, and each wait has a reason.
 8. No rush leaves the worker unable to take the next request. It always has files left to take callers, read pool.json, save contests and write its log.
 9. The worker's handling of other students' input and output doesn't use up a submission's time.
+10. Background work is never handed a runner that takes it beyond its share, unless that's its only one.
+11. Background work never takes or evicts a runner that a contest's target needs.
+12. No request is handed a runner that a waiting request of a higher class could use.
+13. A runner is sent its submission in order, and its input is only ended after the last byte.
+14. Each call and reply passes between the worker's threads once, unchanged, and under its own caller.
 
 ## Other rules
 Warm runners
@@ -30,11 +35,19 @@ Requests
 - The time limit is clock time, from handing a runner out until the worker sees it end. Running submissions take equal turns to have their pipes read and written.
 - While submissions are reading or writing a lot, requests are taken and answered up to 25 ms later, and runners start more slowly.
 - A submission is never retried, since it may have begun to run.
-- Waiting students get memory and open files in the order that they came, and may evict any spare runner that no other student is waiting for. While one's runner doesn't fit, no later runner starts.
+- Within a class, waiting students get memory and open files in the order that they came. They may evict any spare runner that no other student is waiting for. While one's runner doesn't fit, no later runner starts.
+- If that isn't enough for a contestant, they also evict runners that are starting for practice students, the latest first. Practice may still take a ready runner of a setup that no contestant is waiting for.
 - A student who is waiting when a setup changes gets the new one, except in a contest. There they keep its setup even if it ends while they wait.
 - A caller who hangs up loses their place, or has their runner stopped.
 - Callers beyond their part of the open files wait to connect, and that time isn't in the report.
 - While a contest's setups are being saved, no request is taken or served. For a caller who arrives meanwhile, that time isn't in the report either. Submissions that are running go on.
+
+Background work
+- Requests get their turn in the order that they came. It comes when the runner fits in the share, and in the room that's left by the runners in use, the waiting students and the contests' targets. While one doesn't fit, no later one gets a runner, even a ready one.
+- A request whose setup is paused after failures holds up no other.
+- A runner is only started for a request whose turn has come, and a student may take it.
+- Practice's targets leave out the room that background work holds. While a request whose turn has come waits for its runner, they also leave out its room and that of the students' submissions.
+- A request gives up its caller's place when its runner ends or the caller hangs up. One that names a wrong language or contest is told that, and not `background_full`.
 
 Contests
 - A contest takes the setups that are current when the worker first sees it running, and keeps even a broken one.
@@ -46,6 +59,7 @@ Contests
 
 Config and report
 - A pool.json that's missing or wrong stops the worker from starting. A running worker logs it, shows it in `status`, and keeps the last good one.
+- The number waiting in the first line of `status`, which is `queued` in its reply, is of all three classes.
 - Loose permissions on an existing state/ only get a warning.
 - A request that's refused at once isn't in the report. One that's refused later, or whose caller leaves the queue, counts as a wait that never got a runner.
 - A wait for room is put down to memory if, at any time during it, the free memory couldn't hold the student's runner after those of the students ahead. Otherwise it's put down to the open files.
