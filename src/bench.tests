@@ -53,9 +53,10 @@ pub data Bench {
   max_runners: Size,
   uptime: Duration = 0s,
   processes: Map<RunnerId, Process> = Map(),
-  answers: List<Answer?> = [],  // by request id
-  reasons: List<Reason> = [],   // for each request that was served after a wait
-  launched: List<Text> = [],    // the version of each runner
+  answers: List<Answer?> = [],   // by request id
+  reasons: List<Reason> = [],    // for each request that was served after a wait
+  served: List<RequestId> = [],  // in the order that they got their runners
+  launched: List<Text> = [],     // the version of each runner
   can_save: Bool = true,
 }
 
@@ -180,6 +181,7 @@ pub fn Bench.carry_out(edit self) {
         expect setup.language == request.need.language
         @processes[lease.id].serves = request.id
         @processes[lease.id].ends_at = @uptime + run_time
+        @served.push(request.id)
         if request.arrived < @uptime { @reasons.push(request.reason) }
         @answer(request.id, :ran(setup.version, @uptime - request.arrived))
       }

@@ -1,7 +1,7 @@
 // Proposes which runners to start and which to evict. Students who are waiting come first, in the
-// order that they arrived, and the room that's left keeps each setup's share of runners warm.
+// order of the queue, and the room that's left keeps each setup's share of runners warm.
 // A runner needs both its memory and a slot, which is its part of the limit on open files.
-import ./config { Setup }
+import ./config { Megabytes, Setup }
 import ./fleet { Fleet, RunnerId }
 
 // How many spare runners each setup should have. A setup that isn't listed is stale.
@@ -19,11 +19,15 @@ pub data Plan {
   delayed: List<(Size, Shortage)> = [],
 }
 
+data Promised { id: RunnerId, memory_mb: Megabytes }
+
 type Planner {
   shares: Shares,
   for_contests: Shares,
   // The spare runners that no waiting student is counting on, oldest first.
   spare: Map<Setup, Deque<RunnerId>>,
+  // Those that practice students are counting on, in the order of the queue.
+  promised: List<Promised> = [],
   // These are negative once more has been asked for than is free.
   free_mb: Int,
   free_slots: Int,
@@ -33,9 +37,12 @@ type Planner {
   plan: Plan = Plan {},
   fleet: ProofOnly<Fleet>,
 }
-  // A spare runner is on offer or evicted, at most once, and no other runner is either.
+  // A spare runner is on offer, promised or evicted, at most once, and no other runner is.
   claim every id: RunnerId {
-    @plan.evictions.count_of(id) + times_listed(@spare, id) <= max_evictions(@fleet, id)
+    @plan.evictions.count_of(id)
+        + times_listed(@spare, id)
+        + @promised.count(runner => runner.id == id)
+      <= max_evictions(@fleet, id)
   }
 
   claim fits(@plan.starts, @fleet)
@@ -80,13 +87,15 @@ spec fn times_listed(spare: Map<Setup, Deque<RunnerId>>, id: RunnerId) -> Int {
 }
 
 // `waiting` has the setup of each request in the queue. Setups in `paused` mustn't be started now.
-// `for_contests` is the part of `shares` that comes before the rest.
+// `for_contests` is the part of `shares` that comes before the rest. The first `contestants` of
+// those waiting are in a contest.
 pub fn make(
   fleet: Fleet,
   waiting: [Setup],
   shares: Shares,
   paused: Set<Setup>,
   for_contests: Shares = Map(),
+  contestants: Size = 0,
 ) -> Plan {
   // A plan fits the budget and the open files, and only evicts spare runners, each once.
   claim fits(result.starts, fleet)
@@ -110,7 +119,8 @@ pub fn make(
       if needs_start(waiting[earlier], fleet, paused) { unserved.has(earlier) }
     }
 
-    if not planner.set_aside(setup) and not paused.has(setup) { unserved.push(place) }
+    has_runner = planner.set_aside(setup, is_practice: place >= contestants)
+    if not has_runner and not paused.has(setup) { unserved.push(place) }
   }
 
   planner.evict_stale()
@@ -131,6 +141,7 @@ pub fn make(
     invariant if at > 0 and has_room(fleet, waiting[unserved[0]]) { planner.plan.starts.size > 0 }
 
     setup = waiting[place]
+    if place < contestants and not is_blocked { planner.take_from_practice(setup) }
     is_blocked = is_blocked or not planner.start(setup, kept: Map())
     if is_blocked {
       planner.hold_back(setup)
@@ -180,9 +191,11 @@ fn Planner.new(fleet: Fleet, shares: Shares, for_contests: Shares) -> Planner {
   }
 }
 
-fn Planner.set_aside(edit self, setup: Setup) -> Bool {
+fn Planner.set_aside(edit self, setup: Setup, is_practice: Bool) -> Bool {
   edit ids = @spare.get(setup) else return false
-  ids.pop_front() is not none
+  id = ids.pop_front() else return false
+  if is_practice { @promised.push(Promised { id, memory_mb: setup.memory_mb }) }
+  true
 }
 
 fn Planner.spare_count(self, setup: Setup) -> Int { @spare.get(setup)?.size else 0 }
@@ -213,6 +226,19 @@ fn Planner.evict_newest(edit self, setup: Setup) {
   @free_soon_slots += 1
 }
 
+// Evicts runners that are starting for practice students, the latest first, if a contestant's
+// runner can't fit otherwise and then would.
+fn Planner.take_from_practice(edit self, setup: Setup) {
+  while not @promised.is_empty() and not @can_make_room(setup, kept: Map()) {
+    promised_mb = @promised.sum(runner => Int(runner.memory_mb))
+    if @free_soon_mb + @surplus_mb(Map()) + promised_mb < setup.memory_mb { return }
+    latest = @promised.pop() else panic("the list isn't empty")
+    @plan.evictions.push(latest.id)
+    @free_soon_mb += latest.memory_mb
+    @free_soon_slots += 1
+  }
+}
+
 fn Planner.evict_stale(edit self) {
   for setup in @spare.keys() {
     while not @shares.has(setup) and @spare_count(setup) > 0 { @evict_newest(setup) }
@@ -240,6 +266,12 @@ fn Planner.hold_back(edit self, setup: Setup) {
   @plan.held_back[setup] = shortage(@free_mb - setup.memory_mb)
 }
 
+// Whether a runner would fit once the spare ones beyond `kept` had gone.
+fn Planner.can_make_room(self, setup: Setup, kept: Shares) -> Bool {
+  @free_soon_mb + @surplus_mb(kept) >= setup.memory_mb
+    and @free_soon_slots + @surplus_slots(kept) >= 1
+}
+
 // Starts a runner, or else holds the room for it until the runners in its way have stopped.
 // Returns false, and evicts nothing, if evicting the spare ones beyond `kept` wouldn't be enough.
 fn Planner.start(edit self, setup: Setup, kept: Shares) -> Bool {
@@ -249,8 +281,7 @@ fn Planner.start(edit self, setup: Setup, kept: Shares) -> Bool {
     == if result and not @is_short() { old @plan.starts + [setup] } else { old @plan.starts }
   claim if old @free_mb >= setup.memory_mb and old @free_slots >= 1 { result }
 
-  if @free_soon_mb + @surplus_mb(kept) < setup.memory_mb { return false }
-  if @free_soon_slots + @surplus_slots(kept) < 1 { return false }
+  if not @can_make_room(setup, kept) { return false }
   @evict_until_free(setup.memory_mb, 1)
   @free_soon_mb -= setup.memory_mb
   @free_soon_slots -= 1

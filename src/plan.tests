@@ -68,6 +68,19 @@ test "a student, or a contest that's warming up, evicts practice runners before 
   expect make(fleet, [other], shares(1, 4), Set(), shares(1, 0)).evictions == [2]
 }
 
+test "a contestant evicts runners that are starting for practice, but only if that's what it takes" {
+  fleet = fleet_of(400, [(small, :starting), (small, :starting), (small, :starting)])
+  expect make(fleet, [large, small], shares(3, 0), Set(), contestants: 1).evictions == [3, 2]
+  queue = [large, small, small]
+  expect make(fleet, queue, shares(3, 0), Set(), contestants: 1).evictions == [2, 3]
+  expect make(fleet, queue, shares(3, 0), Set(), contestants: each(0, 3)).evictions == []
+
+  busy = fleet_of(300, [(small, :in_use), (small, :starting)])
+  expect make(busy, queue, shares(0, 0), Set(), contestants: 1).evictions == []
+  few_files = fleet_of(1000, [(small, :starting), (small, :starting)], free_slots: 0)
+  expect make(few_files, queue, shares(0, 0), Set(), contestants: 1).evictions == [2]
+}
+
 test "a stale runner is evicted, unless it's in use or a student is waiting for it" {
   fleet = fleet_of(1000, [(small, :in_use), (small, :starting), (small, :starting)])
   expect make(fleet, [small], Map(), Set()) == Plan { evictions: [3] }

@@ -21,8 +21,14 @@ pub data Now { date: Moment, uptime: Duration }
 
 pub type RequestId = Size
 
-// What a request needs a runner for. With no contest, it's practice.
+// What a request needs a runner for.
 pub data Need { language: Text, contest: Text? = none }
+
+// A lower rank is served first.
+pub table Class | rank: Int {
+  contest       | 0
+  practice      | 1
+}
 
 // Why a student had to wait.
 pub table Reason | explanation: Str {
@@ -43,6 +49,7 @@ table reason_for(shortage: Shortage) -> Reason {
 pub data Request {
   id: RequestId,
   need: Need,
+  class: Class,
   arrived: Duration,
   reason: Reason,  // This only matters if the request isn't served at once.
   // It keeps this while it waits, since its contest may end, and another take the name.
@@ -78,6 +85,7 @@ pub type Pool {
 }
   claim @fleet.budget_mb == @config.memory_budget_mb
   claim every method { @fleet.max_runners == old @fleet.max_runners }
+  claim is_by_class(@queue)
 
   // Each of these changes in just one way.
   claim every method except [reconfigure] { identical(@config, old @config) }
@@ -134,11 +142,13 @@ pub fn Pool.reconfigure(edit self, config: Config) {
 // Fails if there's no setup for it to run on.
 pub fn Pool.enqueue(edit self, id: RequestId, need: Need, now: Now) {
   claim succeeds == ((old self).due(need) succeeds)
+  spec place = (old self).place_for((old self).class_of(need, now))
   claim if succeeds {
-    @queue.last() is some(request)
-      and @queue == old @queue + [request]
+    @queue.get(place) is some(request)
+      and @queue == (old @queue)[..place] + [request] + (old @queue)[place..]
       and request.id == id
       and request.need == need
+      and request.class == (old self).class_of(need, now)
       and request.arrived == now.uptime
       and request.contest_setup == if need.contest is none { none } else { (old self).due(need) }
   } else {
@@ -146,9 +156,11 @@ pub fn Pool.enqueue(edit self, id: RequestId, need: Need, now: Now) {
   }
 
   setup = @due(need)
-  @queue.push(Request {
+  class = @class_of(need, now)
+  @queue.insert(@place_for(class), Request {
     id,
     need,
+    class,
     arrived: now.uptime,
     reason: @why_none_ready(setup, now),
     contest_setup: if need.contest is none { none } else { setup },
@@ -156,6 +168,20 @@ pub fn Pool.enqueue(edit self, id: RequestId, need: Need, now: Now) {
 
   startup = @startup(setup)
   @demands.get_or_insert(need, Demand.new()).note_arrival(now.uptime, startup)
+}
+
+fn Pool.class_of(self, need: Need, now: Now) -> Class {
+  is_contest =
+    need.contest is some(name) and @pins.by_contest.get(name) is some(pin) and now.date < pin.ends
+  if is_contest { :contest } else { :practice }
+}
+
+// A request joins the queue behind its own class, and ahead of the lower ones.
+fn Pool.place_for(self, class: Class) -> Size {
+  claim result <= @queue.size
+  claim every at, request in @queue { (at < result) == (request.class.rank <= class.rank) }
+
+  @queue.partition_point(request => request.class.rank <= class.rank)
 }
 
 // This has to be asked before the request counts as demand.
@@ -260,7 +286,8 @@ pub fn Pool.decide(edit self, now: Now) -> List<Order> {
   waiting = @serve_queue(now, edit orders)
 
   paused = Set.of(@histories.keys().filter(setup => @histories[setup].is_paused(now.uptime)))
-  proposal = plan.make(@fleet, waiting, @shares(now), paused, @contest_shares(now))
+  contestants = @place_for(:contest)
+  proposal = plan.make(@fleet, waiting, @shares(now), paused, @contest_shares(now), contestants)
   @note_delays(proposal, waiting, now)
   @evict_all(proposal.evictions, edit orders)
   @has_more_to_start = proposal.starts.size > max_starts_at_once

@@ -18,6 +18,12 @@ pub spec fn times_queued(queue: [Request], id: RequestId) -> Int {
   queue.count(request => request.id == id)
 }
 
+spec fn is_by_class(queue: [Request]) -> Bool {
+  every later in 0..queue.size {
+    every earlier in 0..later { queue[earlier].class.rank <= queue[later].class.rank }
+  }
+}
+
 pub spec fn times_answered(given: [Answer], id: RequestId) -> Int {
   given.count(answer => answer.request.id == id)
 }

@@ -11,6 +11,7 @@ const earlier = `{"at":"2027-03-01T09:00:00Z","language":"c"}`
 const request = Request {
   id: 1,
   need: Need { language: "java", contest: "final" },
+  class: :contest,
   arrived: 1s,
   reason: :burst,
   contest_setup: none,
