@@ -5,6 +5,7 @@ import time
 pub type Megabytes = u32 where it > 0
 pub type Timeout = time.Seconds where it > 0s, "must be above 0"
 pub type Lead = time.Seconds where it >= 0s, "can't be negative"
+pub type Percent = Int where 1 <= it <= 100, "must be from 1 to 100"
 pub type Words = List<Text> where not it.is_empty(), "must name a program"
 
 pub data Config {
@@ -16,6 +17,8 @@ pub data Config {
   run_timeout_seconds: Timeout = 30s,
   warm_ahead_seconds: Lead = 120s,
   max_output_mb: Megabytes = 16,
+  background_percent: Percent = 50,
+  background_wait_timeout_seconds: Timeout = 1h,
 }
 
 pub data Language { version: Text, command: Words, memory_mb: Megabytes, min_ready: u32 = 0 }

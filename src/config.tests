@@ -34,3 +34,22 @@ test "a mistake is refused, and named" {
   expect problem_with("T10", "T08").contains("has to end after it starts")
   expect problem_with(`"python": 60`, `"c": 60`) == "the contest final has the unknown language c"
 }
+
+fn problem_with_setting(name: Str, value: Str) -> Text {
+  problem_with("512,", "512, \"{name}\": {value},")
+}
+
+test "the background's share is a whole percentage, and its time to wait is above 0" {
+  config = parse(sample)
+  expect config.background_percent == 50 and config.background_wait_timeout_seconds == 3600s
+  for value in ["1", "100"] {
+    expect problem_with_setting("background_percent", value) == "none"
+  }
+
+  for value in ["0", "101", "12.5"] {
+    expect problem_with_setting("background_percent", value).contains("background_percent")
+  }
+
+  timeout = "background_wait_timeout_seconds"
+  expect problem_with_setting(timeout, "0").contains(timeout)
+}

@@ -1,12 +1,17 @@
 // The record of every runner that exists, and the only code that can change it. Other modules
 // decide what to start, hand out and evict, and this one refuses whatever would break a rule.
-import ./config { Megabytes, Setup }
+import ./config { Megabytes, Percent, Setup }
+import ./room { Room }
 
 pub type RunnerId = Size
 pub type Phase = starting | ready | in_use | stopping
 
-// `launched` is the worker's uptime when it started the runner.
-pub data Runner { setup: Setup, phase: Phase, launched: Duration }
+pub data Runner {
+  setup: Setup,
+  phase: Phase,
+  launched: Duration,           // the worker's uptime when it started the runner
+  is_background: Bool = false,  // whether it has been handed to background work
+}
 
 // A spare runner is one that could still be given a submission.
 pub fn Runner.is_spare(self) -> Bool { @phase is :starting | :ready }
@@ -20,7 +25,9 @@ pub unique type Dismissal { pub readonly id: RunnerId }
 pub type Fleet {
   pub readonly budget_mb: Megabytes,
   pub readonly max_runners: Size,  // as many as the limit on open files allows
+  pub readonly background_percent: Percent,
   pub readonly used_mb: Int = 0,
+  pub readonly background: Room = Room {},  // what background work holds
   pub readonly runners: Map<RunnerId, Runner> = Map(),
   next_id: RunnerId = 1,
   handed_out: ProofOnly<List<RunnerId>> = proof_only([]),
@@ -36,6 +43,31 @@ pub type Fleet {
   // The open files hold every runner, whatever its phase.
   claim @runners.size <= @max_runners
   claim every method { @max_runners == old @max_runners }
+
+  // A background runner counts from being handed out until its process ends.
+  claim @background.mb == @runners.values()
+    .sum(runner => if runner.is_background { Int(runner.setup.memory_mb) } else { 0 })
+  claim @background.slots == @runners.values().count(runner => runner.is_background)
+  claim every _, runner in @runners {
+    if runner.is_background { runner.phase is :in_use | :stopping }
+  }
+  claim every method except [remove] {
+    every id, runner in old @runners {
+      if runner.is_background { @runners.get(id) is some(now) and now.is_background }
+    }
+  }
+
+  // Background work only grows within its share, or to one runner.
+  claim every method {
+    (old @background).holds(@background)
+      or @background.slots == 1
+      or (@background.mb * 100 <= @budget_mb * @background_percent
+        and @background.slots * 100 <= @max_runners * @background_percent)
+  }
+
+  claim every method except [set_background_percent] {
+    @background_percent == old @background_percent
+  }
 
   // An id is never reused, and a runner that was handed out is never spare again.
   claim every id, _ in @runners { id < @next_id }
@@ -67,11 +99,26 @@ pub spec fn keeps_runners(was: Fleet, now: Fleet) -> Bool {
   }
 }
 
-pub fn Fleet.new(budget_mb: Megabytes, max_runners: Size) -> Fleet {
-  Fleet { budget_mb, max_runners }
+pub fn Fleet.new(
+  budget_mb: Megabytes,
+  max_runners: Size,
+  background_percent: Percent = 100,
+) -> Fleet {
+  Fleet { budget_mb, max_runners, background_percent }
 }
 
 pub fn Fleet.set_budget(edit self, budget_mb: Megabytes) { @budget_mb = budget_mb }
+
+pub fn Fleet.set_background_percent(edit self, percent: Percent) { @background_percent = percent }
+
+pub fn Fleet.total_room(self) -> Room { Room { mb: @budget_mb, slots: @max_runners } }
+
+pub fn Fleet.background_share(self) -> Room { @total_room().part(@background_percent) }
+
+// Whether background work that has `held` may have a runner of this setup too.
+pub fn Fleet.share_allows(self, held: Room, setup: Setup) -> Bool {
+  held.slots == 0 or @background_share().holds(held.plus(Room.of(setup)))
+}
 
 pub fn Fleet.phase(self, id: RunnerId) -> Phase? { @runners.get(id)?.phase }
 
@@ -102,11 +149,17 @@ pub fn Fleet.mark_ready(edit self, id: RunnerId) -> Bool {
   true
 }
 
-// Puts a runner in use, if it's ready and has the setup that the submission is due.
-pub fn Fleet.hand_out(edit self, id: RunnerId, due: Setup) -> Lease? {
+// Puts a runner in use, if it's ready and has the setup that the submission is due. For
+// background work, the share has to allow it too.
+pub fn Fleet.hand_out(edit self, id: RunnerId, due: Setup, is_background: Bool = false) -> Lease? {
   claim (result is not none)
-    == ((old @runners).get(id) is some(was) and was.phase is :ready and was.setup == due)
-  claim if result is some(lease) { lease.id == id and @phase(id) == :in_use }
+    == ((old @runners).get(id) is some(was)
+      and was.phase is :ready
+      and was.setup == due
+      and (not is_background or (old self).share_allows(old @background, due)))
+  claim if result is some(lease) {
+    lease.id == id and @phase(id) == :in_use and @runners[id].is_background == is_background
+  }
 
   // No runner is handed out twice.
   claim if result is not none {
@@ -115,6 +168,12 @@ pub fn Fleet.hand_out(edit self, id: RunnerId, due: Setup) -> Lease? {
 
   runner = try @runners.get(id)
   if runner.phase is not :ready or runner.setup != due { return none }
+  if is_background {
+    if not @share_allows(@background, due) { return none }
+    @runners[id].is_background = true
+    @background = @background.plus(Room.of(due))
+  }
+
   @runners[id].phase = :in_use
   @handed_out = proof_only(@handed_out + [id])
   Lease { id }
@@ -152,5 +211,6 @@ pub fn Fleet.remove(edit self, id: RunnerId) -> Runner? {
 
   runner = try @runners.swap_remove(id)
   @used_mb -= runner.setup.memory_mb
+  if runner.is_background { @background = @background.minus(Room.of(runner.setup)) }
   runner
 }

@@ -33,3 +33,29 @@ test "a runner's open files are taken from its start until its process ends" {
   expect fleet.evict(1)?.id == 1 and fleet.start(python, 0s) is none
   expect fleet.remove(1) is not none and fleet.start(python, 0s)?.id == 2
 }
+
+// Offers background work ten ready runners, whose ids count from 1.
+fn offer_ten(budget_mb: Megabytes, max_runners: Size, percent: Percent) -> Fleet {
+  var fleet = Fleet.new(budget_mb, max_runners, percent)
+  for id in 1..=10 {
+    expect fleet.start(python, 0s)?.id == id and fleet.mark_ready(id)
+    _ = fleet.hand_out(id, python, is_background: true)
+  }
+
+  fleet
+}
+
+test "background work gets its share of the budget and of the open files, or else one runner" {
+  expect offer_ten(1000, 99, 100).background == Room { mb: 1000, slots: 10 }
+  expect offer_ten(1000, 99, 50).background.slots == 5
+  expect offer_ten(1000, 99, 49).background.slots == 4
+  expect offer_ten(9000, 11, 50).background.slots == 5
+  expect offer_ten(1000, 10, 1).background.slots == 1
+}
+
+test "a background runner counts against the share until its process ends" {
+  var fleet = offer_ten(1000, 99, 10)
+  expect fleet.abandon(1)?.id == 1 and fleet.hand_out(2, python, is_background: true) is none
+  expect fleet.hand_out(3, python)?.id == 3
+  expect fleet.remove(1) is not none and fleet.hand_out(2, python, is_background: true)?.id == 2
+}

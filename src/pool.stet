@@ -84,6 +84,7 @@ pub type Pool {
   demands: Map<Need, Demand> = Map(),
 }
   claim @fleet.budget_mb == @config.memory_budget_mb
+  claim @fleet.background_percent == @config.background_percent
   claim every method { @fleet.max_runners == old @fleet.max_runners }
   claim is_by_class(@queue)
 
@@ -105,7 +106,7 @@ pub fn Pool.new(config: Config, saved_pins: Pins, max_runners: Size) -> Pool {
 
   Pool {
     config,
-    fleet: Fleet.new(config.memory_budget_mb, max_runners),
+    fleet: Fleet.new(config.memory_budget_mb, max_runners, config.background_percent),
     pins: saved_pins,
     saved_pins,
   }
@@ -137,6 +138,7 @@ pub fn Pool.reconfigure(edit self, config: Config) {
 
   @config = config
   @fleet.set_budget(config.memory_budget_mb)
+  @fleet.set_background_percent(config.background_percent)
 }
 
 // Fails if there's no setup for it to run on.
