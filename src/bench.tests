@@ -45,6 +45,7 @@ pub data Process {
   ready_at: Duration? = none,
   ends_at: Duration? = none,
   serves: RequestId? = none,
+  is_background: Bool = false,
   is_stopping: Bool = false,
 }
 
@@ -58,6 +59,7 @@ pub data Bench {
   served: List<RequestId> = [],  // in the order that they got their runners
   launched: List<Text> = [],     // the version of each runner
   can_save: Bool = true,
+  most_background: Int = 0,  // the most runners that it has held at once
 }
 
 pub fn Bench.new(config: Config, max_runners: Size = plenty) -> Bench {
@@ -68,15 +70,24 @@ pub fn Bench.new(config: Config, max_runners: Size = plenty) -> Bench {
 
 pub fn Bench.now(self) -> Now { Now { date: at(@uptime), uptime: @uptime } }
 
-pub fn Bench.ask(edit self, language: Str, contest: Text? = none) -> RequestId {
+pub fn Bench.ask(
+  edit self,
+  language: Str,
+  contest: Text? = none,
+  is_background: Bool = false,
+) -> RequestId {
   id = @answers.size
   @answers.push(none)
-  @pool.enqueue(id, Need { language, contest }, @now()) catch refusal {
+  @pool.enqueue(id, Need { language, contest }, is_background, @now()) catch refusal {
     @answer(id, :refused(refusal))
   }
 
   @carry_out()
   id
+}
+
+pub fn Bench.rejudge(edit self, language: Str, contest: Text? = none) -> RequestId {
+  @ask(language, contest, is_background: true)
 }
 
 // Asks, and lets time pass until there's an answer.
@@ -159,6 +170,17 @@ fn Bench.stop(edit self, id: RunnerId) {
   @processes[id].ends_at = @uptime + stop_time
 }
 
+fn Bench.note_background(edit self, id: RunnerId) {
+  @processes[id].is_background = true
+  held = @processes.values().filter(process => process.is_background)
+  @most_background = max(@most_background, held.size)
+  if held.size == 1 { return }
+  percent = @pool.config.background_percent
+  held_mb = held.sum(process => Int(process.setup.memory_mb))
+  expect held_mb * 100 <= percent * @pool.config.memory_budget_mb
+  expect held.size * 100 <= percent * @max_runners
+}
+
 pub fn Bench.carry_out(edit self) {
   @pool.follow_calendar(@now())
   if @can_save { @pool.note_pins_saved() }
@@ -181,6 +203,7 @@ pub fn Bench.carry_out(edit self) {
         expect setup.language == request.need.language
         @processes[lease.id].serves = request.id
         @processes[lease.id].ends_at = @uptime + run_time
+        if request.class is :background { @note_background(lease.id) }
         @served.push(request.id)
         if request.arrived < @uptime { @reasons.push(request.reason) }
         @answer(request.id, :ran(setup.version, @uptime - request.arrived))

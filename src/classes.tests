@@ -48,3 +48,130 @@ test "a contestant gets the memory of a runner that was starting for practice" {
   expect bench.submit("py", "final") == :ran("py1", 800ms)
   expect bench.await_answer(practice) is :ran(_, _) and bench.served == [1, 0]
 }
+
+fn target(bench: Bench, version: Str) -> Int {
+  shares = bench.pool.shares(bench.now())
+  shares.map((setup, count) => if setup.version == version { count } else { 0 }).sum()
+}
+
+fn all_ran(bench: Bench) -> Bool { bench.answers.all(answer => answer is some(:ran(_, _))) }
+
+test "a rejudge fills its share, keeps no contestant waiting, and leaves the target alone" {
+  var bench = warmed(with_final(2000, 60))
+  before = target(bench, "py1")
+  named: Text? = if each(false, true) { "final" } else { none }
+  for _ in 0..40 { _ = bench.rejudge("py", named) }
+  for _ in 0..5 {
+    expect bench.submit("py", "final") == :ran("py1", 0s)
+    bench.pass(1s)
+  }
+
+  bench.pass(1s)
+  expect all_ran(bench) and bench.most_background == 10 and target(bench, "py1") == before
+
+  // One found a runner beyond the target, left from when the startup time was only a guess.
+  expect bench.reasons.size == 39 and bench.reasons.all(reason => reason == :background)
+}
+
+// Practice wants the whole budget of 1,000 MB for py.
+fn full_of_practice(background_percent: config.Percent) -> Bench {
+  var config = Config { ..py_and_java(1000), background_percent }
+  config.languages["py"].min_ready = 10
+  warmed(config)
+}
+
+test "one runner alone may exceed the share, and practice makes room only while that's needed" {
+  var bench = full_of_practice(10)
+  for _ in 0..2 { _ = bench.rejudge("java") }
+  bench.pass(3s)
+  expect bench.answers == [:ran("java1", 800ms), :ran("java1", 2100ms)]
+  expect target(bench, "py1") == 8 and bench.ready("py1") == 8
+  bench.pass(400ms)
+  expect bench.most_background == 1 and bench.ready("py1") == 10
+}
+
+test "background work comes before practice's warm runners while students are running too" {
+  var bench = full_of_practice(50)
+  for _ in 0..3 { _ = bench.submit("py") }
+  for _ in 0..6 { _ = bench.rejudge("py") }
+  expect bench.most_background == 5 and bench.ready("py1") == 2
+}
+
+test "background work leaves practice's target ready if there's room for both" {
+  var config = py_and_java(1000)
+  config.languages["py"].min_ready = 2
+  var bench = warmed(config)
+  id = bench.rejudge("py")
+  expect bench.ready("py1") == 2 and bench.await_answer(id) == :ran("py1", 300ms)
+  expect bench.ready("py1") == 2
+}
+
+test "background work waits, for its own time, while a contest's warm runners fill the pool" {
+  var bench = warmed(Config {
+    ..with_final(200, 600),
+    wait_timeout_seconds: 1s,
+    background_wait_timeout_seconds: 2s,
+  })
+
+  id = bench.rejudge("py", "final")
+  expect bench.await_answer(id) == :refused(:waited_too_long) and bench.uptime == 12s
+  expect bench.ready("py1") == 2 and bench.launched.size == 2
+}
+
+test "if the share is lowered, those running finish, and the rest keep to the new one" {
+  var bench = warmed(py_and_java(1000))
+  for _ in 0..7 { _ = bench.rejudge("py") }
+  bench.pass(300ms)
+  bench.reconfigure(c => c.background_percent = 10)
+  bench.pass(3s)
+  expect bench.most_background == 5 and all_ran(bench)
+  expect bench.answers[5..] == [:ran("py1", 1600ms), :ran("py1", 2900ms)]
+}
+
+test "background work gets the setup that it would without the mark" {
+  var bench = warmed(with_final(1000, 60, ends: 5s))
+  bench.reconfigure(c => c.languages["py"].version = "py2")
+  _ = bench.rejudge("py", "final")
+  _ = bench.rejudge("py")
+  _ = bench.rejudge("java", "final")
+  bench.pass(1s)
+  expect bench.answers == [:ran("py1", 300ms), :ran("py2", 300ms), :refused(:not_in_contest)]
+}
+
+test "small background work doesn't keep out a large runner, whoever it's for" {
+  var bench = warmed(Config { ..py_and_java(200), background_percent: 100 })
+  for _ in 0..2 {
+    _ = bench.rejudge("py")
+    bench.pass(600ms)
+  }
+
+  needed_by = each("background", "student", "contest")
+  match needed_by {
+    "background" => _ = bench.rejudge("java")
+    "student" => _ = bench.ask("java")
+    else => bench.reconfigure(c => c.contests["cup"] = contest(0s, 1h, "java", per_minute: 1))
+  }
+
+  for _ in 0..20 { _ = bench.rejudge("py") }
+  bench.pass(1s)
+  expect bench.launched == ["py1", "py1", "java1"]
+}
+
+test "background work whose setup crashes holds up no other, and its wait is put down to that" {
+  var config = py_and_java(400)
+  config.languages["java"].command = ["crash"]
+  var bench = warmed(config)
+  _ = bench.rejudge("java")
+  id = bench.rejudge("py")
+  expect bench.await_answer(id) == :ran("py1", 400ms) and bench.reasons == [:background]
+  expect bench.pool.queue[0].reason == :start_failed
+}
+
+test "one failed start doesn't cost a rejudge of an old version its other runners" {
+  var bench = warmed(with_final(1000, 0, ends: 5s))
+  bench.reconfigure(c => c.languages["py"].version = "py2")
+  for _ in 0..3 { _ = bench.rejudge("py", "final") }
+  bench.crash(1)
+  bench.pass(300ms)
+  expect bench.served == [0, 1]
+}

@@ -1,7 +1,8 @@
 // Works out how many spare runners each setup should have. A runner that's taken is replaced one
 // startup time later, so the spares have to cover the requests that arrive in that time.
-import ./config { Megabytes, Setup }
+import ./config { Setup }
 import ./plan { Shares }
+import ./room { Room }
 
 // How long a burst of requests is remembered.
 const memory = 5m
@@ -39,26 +40,31 @@ pub fn for_rate(per_minute: u32, startup: Duration) -> Size {
   (average + 2.0 * average.sqrt()).ceil().to_int() else panic("a startup time is finite")
 }
 
-// Divides the budget and the room for runners among setups that may want more than those hold. They
-// take one runner each in turn, and all that an earlier tier wants comes before a later one.
-pub fn divide(budget_mb: Megabytes, max_runners: Size, tiers: [Shares]) -> Shares {
-  var shares = Map<Setup, Size>(), left_mb = Int(budget_mb), left_runners = max_runners
-  for wanted in tiers {
-    var short = wanted.keys(), turn = 0
-    while not short.is_empty() {
-      for setup in replace(edit short, []) {
-        edit share = shares.get_or_insert(setup, 0)
-        if turn < wanted[setup] and setup.memory_mb <= left_mb and left_runners > 0 {
-          share += 1
-          left_mb -= setup.memory_mb
-          left_runners -= 1
-          short.push(setup)
-        }
+// Divides some room among setups that may want more than it holds. They take one runner each in
+// turn.
+pub fn divide(room: Room, wanted: Shares) -> Shares {
+  var shares = Map<Setup, Size>(), left = room, short = wanted.keys()
+  while not short.is_empty() {
+    for setup in replace(edit short, []) {
+      edit share = shares.get_or_insert(setup, 0)
+      if share < wanted[setup] and left.holds(Room.of(setup)) {
+        share += 1
+        left = left.minus(Room.of(setup))
+        short.push(setup)
       }
-
-      turn += 1
     }
   }
 
   shares
+}
+
+// Adds to `first`, which keeps all that it has, from the room that it leaves.
+pub fn divide_rest(room: Room, first: Shares, wanted: Shares) -> Shares {
+  plan.combine(first, divide(room.minus(room_for(first)), wanted))
+}
+
+pub fn room_for(shares: Shares) -> Room {
+  var room = Room {}
+  for setup, count in shares { room = room.plus(Room.of(setup, count)) }
+  room
 }

@@ -28,19 +28,26 @@ test for_rate {
   6000, 1s => 120
 }
 
+const many_slots = Room { mb: 1000, slots: 99 }
+const three_slots = Room { mb: 1000, slots: 3 }
+
+fn divide_both(room: Room, first: Shares, second: Shares) -> Shares {
+  divide_rest(room, divide(room, first), second)
+}
+
 test "setups get what they want if it fits, and otherwise take turns" {
-  expect divide(1000, 99, [both(4, 2)]) == both(4, 2)
-  expect divide(1000, 99, [both(0, 0)]) == both(0, 0)
-  expect divide(1000, 99, [both(50, 50)]) == both(4, 2)
-  expect divide(1000, 99, [both(50, 1)]) == both(7, 1)
+  expect divide(many_slots, both(4, 2)) == both(4, 2)
+  expect divide(many_slots, both(0, 0)) == both(0, 0)
+  expect divide(many_slots, both(50, 50)) == both(4, 2)
+  expect divide(many_slots, both(50, 1)) == both(7, 1)
 }
 
 test "an earlier tier is served first" {
-  expect divide(1000, 99, [both(0, 3), both(5, 1)]) == both(1, 3)
-  expect divide(1000, 99, [both(2, 1), both(1, 1)]) == both(3, 2)
+  expect divide_both(many_slots, both(0, 3), both(5, 1)) == both(1, 3)
+  expect divide_both(many_slots, both(2, 1), both(1, 1)) == both(3, 2)
 }
 
 test "the room for runners is divided as the budget is" {
-  expect divide(1000, 3, [both(50, 50)]) == both(2, 1)
-  expect divide(1000, 3, [both(0, 2), both(50, 0)]) == both(1, 2)
+  expect divide(three_slots, both(50, 50)) == both(2, 1)
+  expect divide_both(three_slots, both(0, 2), both(50, 0)) == both(1, 2)
 }

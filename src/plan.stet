@@ -7,6 +7,12 @@ import ./fleet { Fleet, RunnerId }
 // How many spare runners each setup should have. A setup that isn't listed is stale.
 pub type Shares = Map<Setup, Size>
 
+pub fn combine(first: Shares, second: Shares) -> Shares {
+  var both = copy first
+  for setup, count in second { both.get_or_insert(setup, 0) += count }
+  both
+}
+
 // What a start has no room in. If both are short, it's memory.
 pub type Shortage = memory | open_files
 
@@ -22,8 +28,10 @@ pub data Plan {
 data Promised { id: RunnerId, memory_mb: Megabytes }
 
 type Planner {
-  shares: Shares,
+  // Each of these three includes the one before.
   for_contests: Shares,
+  with_background: Shares,
+  shares: Shares,
   // The spare runners that no waiting student is counting on, oldest first.
   spare: Map<Setup, Deque<RunnerId>>,
   // Those that practice students are counting on, in the order of the queue.
@@ -86,15 +94,16 @@ spec fn times_listed(spare: Map<Setup, Deque<RunnerId>>, id: RunnerId) -> Int {
   spare.values().sum(ids => ids.items().count_of(id))
 }
 
-// `waiting` has the setup of each request in the queue. Setups in `paused` mustn't be started now.
-// `for_contests` is the part of `shares` that comes before the rest. The first `contestants` of
-// those waiting are in a contest.
+// `waiting` has the setup of each student in the queue, of whom the first `contestants` are in a
+// contest. Setups in `paused` mustn't be started now. `for_contests` is the part of `shares` that
+// comes first. `for_background` is on top of `shares`, and comes before the rest of it.
 pub fn make(
   fleet: Fleet,
   waiting: [Setup],
   shares: Shares,
   paused: Set<Setup>,
   for_contests: Shares = Map(),
+  for_background: Shares = Map(),
   contestants: Size = 0,
 ) -> Plan {
   // A plan fits the budget and the open files, and only evicts spare runners, each once.
@@ -112,7 +121,9 @@ pub fn make(
     if has_room(fleet, setup) { result.starts.first() == setup }
   }
 
-  var planner = Planner.new(fleet, shares, for_contests), unserved = List<Size>()
+  with_background = combine(for_contests, for_background)
+  all = combine(shares, for_background)
+  var planner = Planner.new(fleet, for_contests, with_background, all), unserved = List<Size>()
   for place, setup in waiting {
     invariant every i, later in unserved { i <= later < place }
     invariant every earlier in 0..place {
@@ -154,11 +165,17 @@ pub fn make(
   }
 
   planner.warm_up(Map(), for_contests, paused, is_blocked)
-  planner.warm_up(for_contests, shares, paused, is_blocked)
+  planner.warm_up(for_contests, with_background, paused, is_blocked)
+  planner.warm_up(with_background, all, paused, is_blocked)
   planner.plan
 }
 
-fn Planner.new(fleet: Fleet, shares: Shares, for_contests: Shares) -> Planner {
+fn Planner.new(
+  fleet: Fleet,
+  for_contests: Shares,
+  with_background: Shares,
+  shares: Shares,
+) -> Planner {
   claim identical(result.fleet, fleet)
 
   var spare = Map<Setup, Deque<RunnerId>>(), stopping_mb = 0, stopping = 0
@@ -180,8 +197,9 @@ fn Planner.new(fleet: Fleet, shares: Shares, for_contests: Shares) -> Planner {
   free_mb = fleet.budget_mb - fleet.used_mb
   free_slots = fleet.max_runners - fleet.runners.size
   Planner {
-    shares,
     for_contests,
+    with_background,
+    shares,
     spare,
     free_mb,
     free_slots,
@@ -245,12 +263,18 @@ fn Planner.evict_stale(edit self) {
   }
 }
 
-// Takes from the setup with the largest surplus each time, and a contest's runners last.
+// Takes from the setup with the largest surplus each time. Background work's runners go after
+// practice's, and a contest's last.
 fn Planner.evict_until_free(edit self, needed_mb: Int, needed_slots: Int) {
   while @free_soon_mb < needed_mb or @free_soon_slots < needed_slots {
     candidates = @spare.keys().filter(setup => @spare_count(setup) > 0)
-    chosen =
-      candidates.max_by(setup => (@surplus(setup, @for_contests) > 0, @surplus(setup, @shares)))
+    chosen = candidates.max_by(
+      setup => (
+        @surplus(setup, @for_contests) > 0,
+        @surplus(setup, @with_background) > 0,
+        @surplus(setup, @shares),
+      )
+    )
     @evict_newest(chosen else return)
   }
 }

@@ -1,6 +1,6 @@
 // The worker's state and decisions. It's told what has happened, and `decide` returns what to do
 // about it. It uses no ports.
-part pool_specs
+part pool_allotment, pool_specs
 
 import ./config { Config, Setup }
 import ./fleet { Dismissal, Fleet, Lease, Reservation, RunnerId }
@@ -8,6 +8,7 @@ import ./forecast { Demand }
 import ./history { History }
 import ./pins { Pins }
 import ./plan { Plan, Shares, Shortage }
+import ./room { Room }
 
 // This stands for the startup time of a language until one has been measured.
 const guessed_startup = 1s
@@ -28,6 +29,7 @@ pub data Need { language: Text, contest: Text? = none }
 pub table Class | rank: Int {
   contest       | 0
   practice      | 1
+  background    | 2
 }
 
 // Why a student had to wait.
@@ -39,6 +41,7 @@ pub table Reason | explanation: Str {
   memory         | "no room in the memory budget"
   start_failed   | "runners were failing to start, or dying unused"
   open_files     | "no room in the limit on open files"
+  background     | "background work waits its turn"
 }
 
 table reason_for(shortage: Shortage) -> Reason {
@@ -142,37 +145,43 @@ pub fn Pool.reconfigure(edit self, config: Config) {
 }
 
 // Fails if there's no setup for it to run on.
-pub fn Pool.enqueue(edit self, id: RequestId, need: Need, now: Now) {
+pub fn Pool.enqueue(edit self, id: RequestId, need: Need, is_background: Bool, now: Now) {
   claim succeeds == ((old self).due(need) succeeds)
-  spec place = (old self).place_for((old self).class_of(need, now))
+  spec due_class = (old self).class_of(need, is_background, now)
+  spec place = (old self).place_for(due_class)
   claim if succeeds {
     @queue.get(place) is some(request)
       and @queue == (old @queue)[..place] + [request] + (old @queue)[place..]
       and request.id == id
       and request.need == need
-      and request.class == (old self).class_of(need, now)
+      and request.class == due_class
       and request.arrived == now.uptime
       and request.contest_setup == if need.contest is none { none } else { (old self).due(need) }
   } else {
     @queue == old @queue
   }
 
+  // Background work never counts as demand.
+  claim if is_background { identical(@demands, old @demands) }
+
   setup = @due(need)
-  class = @class_of(need, now)
+  class = @class_of(need, is_background, now)
   @queue.insert(@place_for(class), Request {
     id,
     need,
     class,
     arrived: now.uptime,
-    reason: @why_none_ready(setup, now),
+    reason: if is_background { :background } else { @why_none_ready(setup, now) },
     contest_setup: if need.contest is none { none } else { setup },
   })
 
+  if is_background { return }
   startup = @startup(setup)
   @demands.get_or_insert(need, Demand.new()).note_arrival(now.uptime, startup)
 }
 
-fn Pool.class_of(self, need: Need, now: Now) -> Class {
+fn Pool.class_of(self, need: Need, is_background: Bool, now: Now) -> Class {
+  if is_background { return :background }
   is_contest =
     need.contest is some(name) and @pins.by_contest.get(name) is some(pin) and now.date < pin.ends
   if is_contest { :contest } else { :practice }
@@ -267,6 +276,14 @@ fn Request.due(self, config: Config) -> Setup? {
   @contest_setup else config.setup(@need.language)
 }
 
+fn Request.wait_timeout(self, config: Config) -> Duration {
+  if @class is :background {
+    config.background_wait_timeout_seconds
+  } else {
+    config.wait_timeout_seconds
+  }
+}
+
 pub fn Pool.decide(edit self, now: Now) -> List<Order> {
   // The fleet accepts all of every plan.
   claim Fleet.evict never returned none and Fleet.start never returned none
@@ -285,17 +302,23 @@ pub fn Pool.decide(edit self, now: Now) -> List<Order> {
 
   var orders = List<Order>()
   @stop_slow_starts(now, edit orders)
-  waiting = @serve_queue(now, edit orders)
+  Allotment { targets, for_contests, for_background } = @allot(now)
+  var turns = copy for_background
+  waiting = @serve_queue(targets, edit turns, now, edit orders)
 
-  paused = Set.of(@histories.keys().filter(setup => @histories[setup].is_paused(now.uptime)))
+  students = waiting[..@place_for(:practice)]
   contestants = @place_for(:contest)
-  proposal = plan.make(@fleet, waiting, @shares(now), paused, @contest_shares(now), contestants)
+  proposal = plan.make(@fleet, students, targets, @paused(now), for_contests, turns, contestants)
   @note_delays(proposal, waiting, now)
   @evict_all(proposal.evictions, edit orders)
   @has_more_to_start = proposal.starts.size > max_starts_at_once
   @start_all(proposal.starts.first_items(max_starts_at_once), now, edit orders)
   @forget_old_trouble(proposal, now)
   orders
+}
+
+fn Pool.paused(self, now: Now) -> Set<Setup> {
+  Set.of(@histories.keys().filter(setup => @histories[setup].is_paused(now.uptime)))
 }
 
 fn Pool.evict_all(edit self, ids: [RunnerId], edit orders: List<Order>) {
@@ -427,16 +450,6 @@ fn Pool.wanted(self, now: Now) -> List<Shares> {
   [@wanted_for_contests(now), @wanted_for_practice(now)]
 }
 
-pub fn Pool.shares(self, now: Now) -> Shares {
-  if @is_closing { return Map() }
-  forecast.divide(@config.memory_budget_mb, @fleet.max_runners, @wanted(now))
-}
-
-fn Pool.contest_shares(self, now: Now) -> Shares {
-  if @is_closing { return Map() }
-  forecast.divide(@config.memory_budget_mb, @fleet.max_runners, [@wanted_for_contests(now)])
-}
-
 fn Pool.stop_slow_starts(edit self, now: Now, edit orders: List<Order>) {
   claim answers(orders) == answers(old orders)
 
@@ -451,9 +464,16 @@ fn Pool.stop_slow_starts(edit self, now: Now, edit orders: List<Order>) {
 }
 
 // Answers each request that can be answered now, and returns the setups that the rest wait for.
-fn Pool.serve_queue(edit self, now: Now, edit orders: List<Order>) -> List<Setup> {
+// A background request that gets a runner uses up one of its setup's `turns`.
+fn Pool.serve_queue(
+  edit self,
+  targets: Shares,
+  edit turns: Shares,
+  now: Now,
+  edit orders: List<Order>,
+) -> List<Setup> {
   proved require answers(orders).is_empty()
-  claim before Fleet.hand_out(_, _, given) {
+  claim before Fleet.hand_out(_, _, given, _) {
     last Request.due returned some(setup) and setup == given
   }
 
@@ -496,8 +516,17 @@ fn Pool.serve_queue(edit self, now: Now, edit orders: List<Order>) -> List<Setup
       continue
     }
 
-    if not @is_closing and edit ready.get(setup) is some(ids) and ids.pop() is some(id) {
-      lease = @fleet.hand_out(id, setup) else panic("it was just found ready")
+    is_background = request.class is :background
+    may_take = not is_background
+      or ((turns.get(setup) else 0) > 0
+        and (ready.get(setup)?.size else 0) > (targets.get(setup) else 0)
+        and @fleet.share_allows(@fleet.background, setup))
+    if may_take
+        and not @is_closing
+        and edit ready.get(setup) is some(ids)
+        and ids.pop() is some(id) {
+      lease = @fleet.hand_out(id, setup, is_background) else panic("it was just found ready")
+      if is_background { turns[setup] -= 1 }
       orders.push(:run(lease, request, setup))
     } else if @reason_to_give_up(request, setup, now) is some(refusal) {
       orders.push(:refuse(request, refusal))
@@ -513,6 +542,6 @@ fn Pool.serve_queue(edit self, now: Now, edit orders: List<Order>) -> List<Setup
 fn Pool.reason_to_give_up(self, request: Request, setup: Setup, now: Now) -> Refusal? {
   if @is_closing { return :shutting_down }
   if setup.memory_mb > @config.memory_budget_mb { return :over_budget }
-  if now.uptime - request.arrived >= @config.wait_timeout_seconds { return :waited_too_long }
+  if now.uptime - request.arrived >= request.wait_timeout(@config) { return :waited_too_long }
   none
 }

@@ -52,7 +52,9 @@ spec fn is_right(answer: Answer, fleet: Fleet, config: Config, is_closing: Bool,
 
 spec fn must_give_up(request: Request, config: Config, is_closing: Bool, now: Now) -> Bool {
   setup = request.due(config) else return true
+  waited = now.uptime - request.arrived
   is_closing
     or setup.memory_mb > config.memory_budget_mb
-    or now.uptime - request.arrived >= config.wait_timeout_seconds
+    or (request.class is not :background and waited >= config.wait_timeout_seconds)
+    or (request.class is :background and waited >= config.background_wait_timeout_seconds)
 }

@@ -309,7 +309,7 @@ fn Worker.answer(edit self, id: RequestId, take call: Call, now: Now) {
   claim if @submissions.get(id) is some(kept) { call is :run(sent) and kept == sent.input }
 
   // It's queued for the language and the contest that the caller named.
-  claim before Pool.enqueue(_, queued, need, _) {
+  claim before Pool.enqueue(_, queued, need, _, _) {
     queued == id
       and call is :run(sent)
       and (need.language, need.contest) == (sent.language, sent.contest)
@@ -318,7 +318,7 @@ fn Worker.answer(edit self, id: RequestId, take call: Call, now: Now) {
   match take call {
     :run(submission) => {
       need = Need { language: submission.language, contest: submission.contest }
-      @pool.enqueue(id, need, now) catch reason {
+      @pool.enqueue(id, need, is_background: false, now) catch reason {
         return @callers.reply(id, :refused(Refused { reason }))
       }
 

@@ -1,0 +1,81 @@
+// Shares out the room between contests' warm runners, background work and practice's warm runners.
+part of pool
+
+data Allotment {
+  // How many spare runners each setup should have, and how many of those are for contests.
+  targets: Shares = Map(),
+  for_contests: Shares = Map(),
+  // How many of the background requests for each setup have their turn, counting from the first.
+  for_background: Shares = Map(),
+}
+
+pub fn Pool.shares(self, now: Now) -> Shares { @allot(now).targets }
+
+fn Pool.allot(self, now: Now) -> Allotment {
+  if @is_closing { return Allotment {} }
+  room = @fleet.total_room()
+  for_contests = forecast.divide(room, @wanted_for_contests(now))
+  for_practice = @wanted_for_practice(now)
+  var targets = forecast.divide_rest(room.minus(@fleet.background), for_contests, for_practice)
+  for_background = @background_turns(for_contests, targets, now)
+
+  // A background request only gets a runner beyond its setup's target. So until it has, the targets
+  // have to fit beside the students' submissions too.
+  if not for_background.is_empty() {
+    left = @room_after_students(now).minus(forecast.room_for(for_background))
+    targets = forecast.divide_rest(left, for_contests, for_practice)
+  }
+
+  Allotment { targets, for_contests, for_background }
+}
+
+// Returns what's left by the runners in use, and by the students who are about to get one.
+fn Pool.room_after_students(self, now: Now) -> Room {
+  var left = @fleet.total_room(), stock = @paused_stock(Map(), now)
+  for _, runner in @fleet.runners {
+    if runner.phase is :in_use { left = left.minus(Room.of(runner.setup)) }
+  }
+
+  for request in @queue[..@place_for(:practice)] {
+    if @find_supply(request, edit stock, now) is some(setup) { left = left.minus(Room.of(setup)) }
+  }
+
+  left
+}
+
+// Turns stop at the first request that doesn't fit, so that small ones can't keep a large one out.
+fn Pool.background_turns(self, for_contests: Shares, targets: Shares, now: Now) -> Shares {
+  requests = @queue[@place_for(:practice)..]
+  if requests.is_empty() { return Map() }
+  var left = @room_after_students(now).minus(forecast.room_for(for_contests))
+  var turns = Map<Setup, Size>(), held = @fleet.background, stock = @paused_stock(targets, now)
+  for request in requests {
+    setup = @find_supply(request, edit stock, now) else continue
+    if not @fleet.share_allows(held, setup) or not left.holds(Room.of(setup)) { break }
+    held = held.plus(Room.of(setup))
+    left = left.minus(Room.of(setup))
+    turns.get_or_insert(setup, 0) += 1
+  }
+
+  turns
+}
+
+// Returns how many spare runners each paused setup has beyond `kept`. No more can be had for now.
+fn Pool.paused_stock(self, kept: Shares, now: Now) -> Map<Setup, Int> {
+  Map.of(@paused(now).keys(), setup => {
+    spare = @fleet.runners.count((_, runner) => runner.is_spare() and runner.setup == setup)
+    (setup, spare - (kept.get(setup) else 0))
+  })
+}
+
+// Returns the request's setup, unless it can't get a runner. It then takes no room from the others.
+fn Pool.find_supply(self, request: Request, edit stock: Map<Setup, Int>, now: Now) -> Setup? {
+  setup = try request.due(@config)
+  if @reason_to_give_up(request, setup, now) is not none { return none }
+  if edit stock.get(setup) is some(spare) {
+    if spare <= 0 { return none }
+    spare -= 1
+  }
+
+  setup
+}
