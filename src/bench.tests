@@ -153,6 +153,8 @@ pub fn Bench.ready(self, version: Str) -> Int {
   @processes.count((_, process) => process.setup.version == version and @is_ready(process))
 }
 
+pub fn Bench.is_idle(self) -> Bool { @processes.all((_, process) => @is_ready(process)) }
+
 fn Bench.is_ready(self, process: Process) -> Bool {
   process.ready_at is some(at)
     and at <= @uptime
@@ -201,6 +203,11 @@ pub fn Bench.carry_out(edit self) {
       :run(lease, request, setup) => {
         expect @is_ready(@processes[lease.id]) and @processes[lease.id].setup == setup
         expect setup.language == request.need.language
+        expect not @pool.queue.any(other => {
+          other.class.rank < request.class.rank
+            and (other.contest_setup else @pool.config.setup(other.need.language)) == setup
+        })
+
         @processes[lease.id].serves = request.id
         @processes[lease.id].ends_at = @uptime + run_time
         if request.class is :background { @note_background(lease.id) }

@@ -81,6 +81,13 @@ test "a contestant evicts runners that are starting for practice, but only if th
   expect make(few_files, queue, shares(0, 0), Set(), contestants: 1).evictions == [2]
 }
 
+test "runners start for students, then contests, then background work, and then practice" {
+  other = Setup { ..small, version: "4" }
+  plan =
+    make(fleet_of(2000, []), [large], shares(2, 1), Set(), shares(1, 0), Map.of_pairs([(other, 1)]))
+  expect plan.starts == [large, small, other, large, small]
+}
+
 test "a stale runner is evicted, unless it's in use or a student is waiting for it" {
   fleet = fleet_of(1000, [(small, :in_use), (small, :starting), (small, :starting)])
   expect make(fleet, [small], Map(), Set()) == Plan { evictions: [3] }
@@ -106,17 +113,19 @@ test "the fleet accepts every plan" (
   of_small: Few,
   of_large: Few,
   reserved: [Few; 2],
+  rejudges: [Few; 2],
   free_slots: Few?,
 ) {
   for_contests = shares(min(reserved[0], of_small), min(reserved[1], of_large))
   existing = runners.map(((is_large, phase)) => (sized(is_large), phase))
   var fleet = fleet_of(budget_mb, existing, free_slots else 1000)
-  plan = make(fleet, waiting.map(sized), shares(of_small, of_large), Set(), for_contests)
+  turns = shares(rejudges[0], rejudges[1])
+  plan = make(fleet, waiting.map(sized), shares(of_small, of_large), Set(), for_contests, turns)
   for id in plan.evictions { expect fleet.evict(id) is not none }
   for setup in plan.starts { expect fleet.start(setup, 0s) is not none }
 
   // A plan is complete, so a second one has nothing to add.
-  again = make(fleet, waiting.map(sized), shares(of_small, of_large), Set(), for_contests)
+  again = make(fleet, waiting.map(sized), shares(of_small, of_large), Set(), for_contests, turns)
   expect again.starts.is_empty() and again.evictions.is_empty()
 }
 

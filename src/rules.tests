@@ -1,7 +1,9 @@
 // Tries the rules on generated stories. The Bench itself checks, at every step, that no runner is
-// used twice or evicted while in use, that each start fits the budget and the open files, and that
-// no request is answered twice.
+// used twice or evicted while in use, that each start fits the budget and the open files, that
+// no request is answered twice or served ahead of a higher class, and that background work keeps to
+// its share.
 import ./bench { Bench, contest, plenty, stop_time, two_languages }
+import ./config { Config, Percent }
 
 table Language | key: Str {
   python       | "python"
@@ -14,11 +16,14 @@ type FewRunners = Int where 1 <= it <= 7
 type Step =
   | practice(Language)
   | compete
+  | rejudge(Language)
+  | rejudge_contest
   | pass(Few)
   | leave(Few)
   | crash(Few)
   | upgrade(Language)
   | set_budget(Few)
+  | set_share(Percent)
   | set_min_ready(Language, Few)
   | clear_calendar
 
@@ -41,23 +46,27 @@ fn check_versions(bench: Bench, edit open: Map<Size, Language?>) {
   })
 }
 
-test "whatever happens, each student who stays is served on the right version" (
+test "whatever happens, each caller who stays is served on the right version" (
   story: Story,
   max_runners: FewRunners?,
 ) {
   var config = two_languages()
   config.wait_timeout_seconds = 10m
+  config.background_wait_timeout_seconds = 20m
   config.contests["final"] = contest(0s, 1h, "python", per_minute: 60)
   var bench = Bench.new(config, max_runners else plenty), open = Map<Size, Language?>()
   for index, step in story {
     match step {
       :practice(language) => open[bench.ask(language.key)] = language
       :compete => open[bench.ask("python", "final")] = none
+      :rejudge(language) => open[bench.rejudge(language.key)] = language
+      :rejudge_contest => open[bench.rejudge("python", "final")] = none
       :pass(n) => bench.pass(n * n * 100ms)
       :leave(n) => if n < bench.answers.size { bench.leave(bench.answers.size - 1 - n) }
       :crash(n) => if bench.processes.keys().get(n) is some(id) { bench.crash(id) }
       :upgrade(language) => bench.reconfigure(c => c.languages[language.key].version = "v{index}")
       :set_budget(n) => bench.reconfigure(c => c.memory_budget_mb = u32(300 + n * 100))
+      :set_share(percent) => bench.reconfigure(c => c.background_percent = percent)
       :set_min_ready(language, n) =>
         bench.reconfigure(c => c.languages[language.key].min_ready = u32(n))
       :clear_calendar => bench.reconfigure(c => c.contests.clear())
@@ -66,7 +75,17 @@ test "whatever happens, each student who stays is served on the right version" (
     check_versions(bench, edit open)
   }
 
+  var has_ended = false
   while not open.is_empty() {
+    // The contest's warm runners may leave background work no room. So once nothing else is going
+    // on, its demand is forgotten, and it ends.
+    if not has_ended and bench.pool.queue[0].class is :background and bench.is_idle() {
+      bench.uptime += 6m
+      ends = bench.uptime + 1s
+      bench.reconfigure(c => c.contests["final"] = contest(0s, ends, "python"))
+      has_ended = true
+    }
+
     bench.pass(100ms)
     check_versions(bench, edit open)
   }
@@ -129,4 +148,52 @@ test "whatever practice wants, a contest gets as many runners as it would alone"
 ) {
   expect contest_spares(size, per_minute, students, practice, max_runners else plenty)
     == contest_spares(size, per_minute, students, [0, 0], max_runners else plenty)
+}
+
+type Rejudges = List<(Language?, Few)> where it.size <= 8
+
+test "whatever is rejudged, a contest's warm runners stay ready, and the targets come back" (
+  size: Few,
+  per_minute: u8,
+  percent: Percent,
+  practice: [Few; 2],
+  max_runners: FewRunners?,
+  rejudges: Rejudges,
+) {
+  var config = Config {
+    ..two_languages(),
+    memory_budget_mb: u32(300 + size * 100),
+    background_percent: percent,
+    background_wait_timeout_seconds: 40s,
+  }
+
+  config.contests["final"] = contest(0s, 1h, "python", per_minute)
+  var bench = Bench.new(config, max_runners else plenty)
+  bench.reconfigure(c => {
+    c.languages["python"].version = "3.13"
+    for at, language in Language.all { c.languages[language.key].min_ready = u32(practice[at]) }
+  })
+
+  bench.pass(10s)
+  targets = bench.pool.shares(bench.now())
+  needed = contest_target(bench)
+  for (language, tenths) in rejudges {
+    _ = if language is some(it) { bench.rejudge(it.key) } else { bench.rejudge("python", "final") }
+    pass_with_ready(edit bench, tenths, needed)
+  }
+
+  while bench.answers.has(none) or not bench.is_idle() { pass_with_ready(edit bench, 1, needed) }
+  expect bench.pool.shares(bench.now()) == targets
+
+  // Practice's warm runners never keep it out.
+  if needed * 100 + 300 <= config.memory_budget_mb and needed < bench.max_runners {
+    expect bench.served.size == rejudges.size
+  }
+}
+
+fn pass_with_ready(edit bench: Bench, tenths: Int, needed: Int) {
+  for _ in 0..tenths {
+    expect bench.ready("3.12") >= needed
+    bench.pass(100ms)
+  }
 }
