@@ -25,13 +25,15 @@ type Command =
   | report(ReportOptions)            // show how often students had to wait, and why
 
 data RunOptions {
-  contest: Text?,  // use the version that this contest began with
-  json: Bool,      // print the worker's reply, and not just the runner's output
+  contest: Text?,    // use the version that this contest began with
+  background: Bool,  // no student is waiting for it, as in a rejudge
+  json: Bool,        // print the worker's reply, and not just the runner's output
 }
 
 data ReportOptions {
-  last: Duration?,  // count only this much of the past, such as 24h
-  contest: Text?,   // count only this contest
+  last: Duration?,   // count only this much of the past, such as 24h
+  contest: Text?,    // count only this contest
+  background: Bool,  // count background work, in place of the students' requests
 }
 
 Options is cli.Cli { pool as "--pool FOLDER", command as "COMMAND" }
@@ -66,7 +68,13 @@ fn serve(folder: Folder) -> u8 {
 
 fn run(folder: Folder, language: Str, options: RunOptions) -> u8 {
   input = io.read_stdin(protocol.max_submission_bytes)
-  submission = Submission { language, contest: options.contest, input }
+  submission = Submission {
+    language,
+    contest: options.contest,
+    background: options.background,
+    input,
+  }
+
   reply = protocol.call(folder.socket(), :run(submission))
   if options.json {
     io.write_stdout(json.encode(reply) + "\n")
@@ -106,7 +114,12 @@ fn show_report(folder: Folder, options: ReportOptions) -> u8 {
   // Without this, a mistyped folder would look like a pool that has had no requests.
   if not io.exists(folder.config()) { fail io.error(folder.config(), :missing) }
   now = Clock.now()
-  filter = report.Filter { since: options.last.map(time => now - time), contest: options.contest }
+  filter = report.Filter {
+    since: options.last.map(time => now - time),
+    contest: options.contest,
+    background: options.background,
+  }
+
   io.write_stdout(report.read(folder.waits(), filter).text())
   0
 }

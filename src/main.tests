@@ -227,6 +227,8 @@ test "status shows each version's runners, and a config that isn't in use" {
     expect warmpool("status").stdout == """
       200 of 400 MB taken, 0 waiting.
       The limit on open files allows 677 runners.
+      Waiting: 0 contest, 0 practice, 0 background.
+      Background holds 0 of 200 MB.
 
       language  version  target  ready  starting  in use  stopping  startup  kept for
       java      21            0      0         0       0         0        -
@@ -354,6 +356,51 @@ test "a caller who hangs up stops nobody else's runner" {
         expect caller.wait_for_exit(1m) == 0 and caller.stdout() == "python3.12"
       }
     }
+  })
+}
+
+test "background work that a contest leaves no room for is in the status, and in its own report" {
+  sim.set_max_delay(0ms)  // The time that it waits is then exact.
+  with_pool(() => {
+    timeouts = `400, "wait_timeout_seconds": 1, "background_wait_timeout_seconds": 2,`
+    write_file("judge/pool.json", pool_json.replace("400,", timeouts).replace(": 10}", ": 600}"))
+    move_clock(10m)
+    _ = start_worker()
+    wait(5s)
+    rejudge =
+      start_command("--pool judge run python --contest final --background --json", piped_input: "")
+    wait(1900ms)
+    status = warmpool("status").stdout
+    expect status.contains("Waiting: 0 contest, 0 practice, 1 background.\n")
+    expect status.contains("Background holds 0 of 200 MB.\n")
+    expect rejudge.wait_for_exit(400ms) == 125 and rejudge.stdout().contains("waited_too_long")
+    expect Exec.calls.size == 4 and Exec.signals.is_empty()
+    wait(1s)
+    expect warmpool("report").stdout == "There were no requests.\n"
+    expect warmpool("report --background").stdout.contains("background work waits its turn       1")
+  })
+}
+
+test "callers of all classes who submit at once each get their version, and are in one report" {
+  with_pool(() => {
+    move_clock(10m)
+    worker = start_worker()
+    wait(1s)
+    upgrade_python()
+    wait(2s)
+    options: [Str] = ["", "--contest final", "--background", "--contest final --background"]
+    results =
+      simulate(only: [], () => tasks.map_index(7, i => warmpool("run python {options[i % 4]}")))
+    for i, result in results {
+      expect result
+        == CommandResult { stdout: if i % 2 == 1 { "python3.12" } else { "python3.13" } }
+    }
+
+    worker.signal(:term)
+    expect worker.wait_for_exit(1m) == 0
+    expect warmpool("report").stdout.contains(" of 4 requests")
+    expect warmpool("report --background").stdout.contains(" of 3 requests")
+    expect warmpool("report --background --contest final").stdout.contains(" of 1 request ")
   })
 }
 

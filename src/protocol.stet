@@ -15,7 +15,13 @@ pub const max_submission_bytes = 64 << 20
 pub const max_call_bytes = 96 << 20
 
 pub type Call = run(Submission) | status
-pub data Submission { language: Text, contest: Text? = none, input: List<u8> }
+
+pub data Submission {
+  language: Text,
+  contest: Text? = none,
+  background: Bool = false,
+  input: List<u8>,
+}
 
 pub type Reply = ran(Run) | status(Status) | refused(Refused) | bad_call(BadCall)
 
@@ -29,6 +35,9 @@ pub data Run {
 
 pub data Refused { reason: Refusal }
 pub data BadCall { message: Text }
+
+// Without the mark, a call is still one that an older worker accepts.
+pub Submission is Json { omits_defaults = true }
 
 pub Call is Json { tag = :member("type") }
 pub Reply is Json { tag = :member("type") }

@@ -5,7 +5,7 @@ import unicode
 import ./pool { Reason }
 import ./waits { Entry }
 
-pub data Filter { since: Moment? = none, contest: Text? = none }
+pub data Filter { since: Moment? = none, contest: Text? = none, background: Bool = false }
 
 type Tally { requests: Int = 0, unserved: Int = 0, waits: List<Duration> = [] }
 
@@ -41,9 +41,11 @@ fn Report.add_line(edit self, line: [u8]) {
 fn Report.add(edit self, entry: Entry) {
   spec is_wanted = entry.at >= ((old @filter).since else entry.at)
     and ((old @filter).contest is none or entry.contest == (old @filter).contest)
+    and entry.background == (old @filter).background
   claim @total.requests == old @total.requests + Int(is_wanted)
   claim @total.waits.size == old @total.waits.size + Int(is_wanted and entry.wait is not none)
 
+  if entry.background != @filter.background { return }
   if @filter.since is some(since) and entry.at < since { return }
   if @filter.contest is not none and entry.contest != @filter.contest { return }
   @total.add(entry)

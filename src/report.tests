@@ -27,11 +27,30 @@ test "the report says how often students waited, and why" {
     """
 }
 
+const ten = Moment.from_seconds(1_803_895_200)
+
 test "the report can be limited to a time or a contest" {
-  ten = Moment.from_seconds(1_803_895_200)
   expect report_of(log, Filter { since: ten }).starts_with("2 of 3 requests")
   expect report_of(log, Filter { contest: "final" }).starts_with("1 of 2 requests")
   expect report_of(log, Filter { contest: "other" }) == "There were no requests.\n"
+}
+
+const rejudges = `
+  {"at":"2027-03-01T09:00:00Z","language":"java","contest":"final","background":true}
+  {"at":"2027-03-01T10:03:00Z","language":"java","contest":"final","background":true}
+  {"at":"2027-03-01T10:04:00Z","language":"c","background":true,"wait":{"ms":1,"reason":"background"}}
+  `
+
+test "background work has a report of its own, which takes the same options" {
+  both = "{log}\n{rejudges}"
+  expect report_of(both) == report_of(log)
+  var filter = Filter { background: true }
+  expect report_of(log, filter) == "There were no requests.\n"
+  expect report_of(both, filter).starts_with("1 of 3 requests")
+  filter.contest = "final"
+  expect report_of(both, filter).starts_with("0 of 2 requests")
+  filter.since = ten
+  expect report_of(both, filter).starts_with("0 of 1 request ")
 }
 
 test "a torn line is left out, and the report says so" {

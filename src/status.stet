@@ -11,6 +11,11 @@ pub data Status {
   budget_mb: Megabytes,
   max_runners: Int,  // as many as the limit on open files allows
   queued: Int,
+  waiting_contest: Int,
+  waiting_practice: Int,
+  waiting_background: Int,
+  background_mb: Int,
+  background_share_mb: Int,
   setups: List<SetupStatus>,
   config_problem: Text?,
 }
@@ -50,6 +55,11 @@ pub fn of(pool: Pool, now: Now, config_problem: Text?) -> Status {
     budget_mb: pool.fleet.budget_mb,
     max_runners: pool.fleet.max_runners,
     queued: pool.queue.size,
+    waiting_contest: pool.queue.count(request => request.class is :contest),
+    waiting_practice: pool.queue.count(request => request.class is :practice),
+    waiting_background: pool.queue.count(request => request.class is :background),
+    background_mb: pool.fleet.background.mb,
+    background_share_mb: pool.fleet.background_share().mb,
     setups: rows.sorted_by(row => (row.language[..], row.version[..])),
     config_problem,
   }
@@ -75,7 +85,10 @@ pub fn Status.describe(self) -> Text {
 
   var text = "{@used_mb} of {@budget_mb} MB taken, {@queued} waiting.\n"
   allowed = @max_runners.with_noun("runner", "runners")
-  text.add("The limit on open files allows {allowed}.\n\n")
+  text.add("The limit on open files allows {allowed}.\n")
+  text.add("Waiting: {@waiting_contest} contest, {@waiting_practice} practice, ")
+  text.add("{@waiting_background} background.\n")
+  text.add("Background holds {@background_mb} of {@background_share_mb} MB.\n\n")
   text.add(unicode.format_table(rows, [
     :left,
     :left,

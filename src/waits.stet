@@ -10,6 +10,7 @@ pub data Entry {
   at: Moment,  // when the wait ended
   language: Text,
   contest: Text? = none,
+  background: Bool = false,
   wait: Wait? = none,
   was_served: Bool = true,
 }
@@ -52,6 +53,7 @@ fn entry_for(request: Request, was_served: Bool, now: Now) -> Entry? {
   claim if result is some(entry) {
     entry.language == request.need.language
       and entry.contest == request.need.contest
+      and entry.background == (request.class is :background)
       and entry.was_served == was_served
       and entry.wait?.reason == if now.uptime > request.arrived { request.reason } else { none }
   }
@@ -62,6 +64,7 @@ fn entry_for(request: Request, was_served: Bool, now: Now) -> Entry? {
     at: now.date,
     language: request.need.language,
     contest: request.need.contest,
+    background: request.class is :background,
     wait: if waited > 0s { Wait { ms: waited, reason: request.reason } } else { none },
     was_served,
   }

@@ -308,17 +308,18 @@ fn Worker.answer(edit self, id: RequestId, take call: Call, now: Now) {
   claim @is_in_step([])
   claim if @submissions.get(id) is some(kept) { call is :run(sent) and kept == sent.input }
 
-  // It's queued for the language and the contest that the caller named.
-  claim before Pool.enqueue(_, queued, need, _, _) {
+  // It's queued for the language and the contest that the caller named, with their mark.
+  claim before Pool.enqueue(_, queued, need, is_background, _) {
     queued == id
       and call is :run(sent)
       and (need.language, need.contest) == (sent.language, sent.contest)
+      and is_background == sent.background
   }
 
   match take call {
     :run(submission) => {
       need = Need { language: submission.language, contest: submission.contest }
-      @pool.enqueue(id, need, is_background: false, now) catch reason {
+      @pool.enqueue(id, need, submission.background, now) catch reason {
         return @callers.reply(id, :refused(Refused { reason }))
       }
 
