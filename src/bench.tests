@@ -2,6 +2,7 @@
 // orders, and checks the rules against that at every step.
 import ./config { Config, Contest, Language, Setup }
 import ./fleet { RunnerId }
+import ./open_files { Capacity }
 import ./pins { Pins }
 import ./pool { Need, Now, Pool, Reason, Refusal, RequestId }
 
@@ -51,7 +52,7 @@ pub data Process {
 
 pub data Bench {
   pool: Pool,
-  max_runners: Size,
+  capacity: Capacity,
   uptime: Duration = 0s,
   processes: Map<RunnerId, Process> = Map(),
   answers: List<Answer?> = [],   // by request id
@@ -62,8 +63,9 @@ pub data Bench {
   most_background: Int = 0,  // the most runners that it has held at once
 }
 
-pub fn Bench.new(config: Config, max_runners: Size = plenty) -> Bench {
-  var bench = Bench { pool: Pool.new(config, Pins.new(), max_runners), max_runners }
+pub fn Bench.new(config: Config, max_runners: Size = plenty, max_callers: Size = plenty) -> Bench {
+  capacity = Capacity { callers: max_callers, runners: max_runners }
+  var bench = Bench { pool: Pool.new(config, Pins.new(), capacity), capacity }
   bench.carry_out()
   bench
 }
@@ -127,7 +129,7 @@ pub fn Bench.restart(edit self, downtime: Duration) {
   }
 
   @uptime += downtime
-  @pool = Pool.new(@pool.config, @pool.saved_pins, @max_runners)
+  @pool = Pool.new(@pool.config, @pool.saved_pins, @capacity)
   @carry_out()
 }
 
@@ -180,7 +182,7 @@ fn Bench.note_background(edit self, id: RunnerId) {
   percent = @pool.config.background_percent
   held_mb = held.sum(process => Int(process.setup.memory_mb))
   expect held_mb * 100 <= percent * @pool.config.memory_budget_mb
-  expect held.size * 100 <= percent * @max_runners
+  expect held.size * 100 <= percent * @capacity.runners
 }
 
 pub fn Bench.carry_out(edit self) {
@@ -198,7 +200,7 @@ pub fn Bench.carry_out(edit self) {
         }
 
         used_mb = @processes.values().sum(process => Int(process.setup.memory_mb))
-        expect used_mb <= @pool.config.memory_budget_mb and @processes.size <= @max_runners
+        expect used_mb <= @pool.config.memory_budget_mb and @processes.size <= @capacity.runners
       }
       :run(lease, request, setup) => {
         expect @is_ready(@processes[lease.id]) and @processes[lease.id].setup == setup

@@ -175,3 +175,21 @@ test "one failed start doesn't cost a rejudge of an old version its other runner
   bench.pass(300ms)
   expect bench.served == [0, 1]
 }
+
+test "waiting or running, background work holds at most half of the callers' places" {
+  var bench = Bench.new(py_and_java(200), max_callers: each(5, 6))
+  for _ in 0..3 { _ = bench.rejudge("py") }
+  bench.pass(300ms)
+  _ = bench.rejudge("py")
+  expect bench.answers == [:ran("py1", 300ms), none, none, :refused(:background_full)]
+  expect bench.submit("py") == :ran("py1", 300ms)
+
+  match each("running", "waiting", "neither") {
+    "running" => bench.leave(0)
+    "waiting" => bench.leave(1)
+    else => bench.pass(700ms)  // The first one ends.
+  }
+
+  for _ in 0..2 { _ = bench.rejudge("py") }
+  expect bench.answers[5..] == [none, :refused(:background_full)]
+}

@@ -6,6 +6,7 @@ import ./config { Config, Setup }
 import ./fleet { Dismissal, Fleet, Lease, Reservation, RunnerId }
 import ./forecast { Demand }
 import ./history { History }
+import ./open_files { Capacity }
 import ./pins { Pins }
 import ./plan { Plan, Shares, Shortage }
 import ./room { Room }
@@ -66,6 +67,7 @@ pub table Refusal   | message: Str {
   over_budget       | "its runner needs more than the whole memory budget"
   waited_too_long   | "no runner became ready in time"
   shutting_down     | "the worker is shutting down"
+  background_full   | "background work already has half of the callers' places"
 }
 
 pub type Order =
@@ -80,6 +82,7 @@ pub type Pool {
   pub readonly fleet: Fleet,
   pub readonly pins: Pins,
   pub readonly saved_pins: Pins,
+  max_callers: Size,
   pub readonly queue: List<Request> = [],
   pub readonly is_closing: Bool = false,
   pub readonly has_more_to_start: Bool = false,
@@ -89,6 +92,7 @@ pub type Pool {
   claim @fleet.budget_mb == @config.memory_budget_mb
   claim @fleet.background_percent == @config.background_percent
   claim every method { @fleet.max_runners == old @fleet.max_runners }
+  claim every method { @max_callers == old @max_callers }
   claim is_by_class(@queue)
 
   // Each of these changes in just one way.
@@ -103,15 +107,16 @@ pub type Pool {
   // Whatever the pool decides, a runner stays in use, and keeps its memory.
   claim every method except [abandon, note_ended] { fleet.keeps_runners(old @fleet, @fleet) }
 
-pub fn Pool.new(config: Config, saved_pins: Pins, max_runners: Size) -> Pool {
+pub fn Pool.new(config: Config, saved_pins: Pins, capacity: Capacity) -> Pool {
   claim identical(result.pins, saved_pins) and identical(result.saved_pins, saved_pins)
-  claim result.fleet.max_runners == max_runners
+  claim result.fleet.max_runners == capacity.runners and result.max_callers == capacity.callers
 
   Pool {
     config,
-    fleet: Fleet.new(config.memory_budget_mb, max_runners, config.background_percent),
+    fleet: Fleet.new(config.memory_budget_mb, capacity.runners, config.background_percent),
     pins: saved_pins,
     saved_pins,
+    max_callers: capacity.callers,
   }
 }
 
@@ -144,9 +149,10 @@ pub fn Pool.reconfigure(edit self, config: Config) {
   @fleet.set_background_percent(config.background_percent)
 }
 
-// Fails if there's no setup for it to run on.
+// Fails if there's no setup for it to run on, or it's background work and there's no place for it.
 pub fn Pool.enqueue(edit self, id: RequestId, need: Need, is_background: Bool, now: Now) {
-  claim succeeds == ((old self).due(need) succeeds)
+  spec is_full = is_background and (old self).background_callers() * 2 >= old @max_callers
+  claim succeeds == (((old self).due(need) succeeds) and not is_full)
   spec due_class = (old self).class_of(need, is_background, now)
   spec place = (old self).place_for(due_class)
   claim if succeeds {
@@ -165,6 +171,10 @@ pub fn Pool.enqueue(edit self, id: RequestId, need: Need, is_background: Bool, n
   claim if is_background { identical(@demands, old @demands) }
 
   setup = @due(need)
+  if is_background and @background_callers() >= @max_callers.ceil_div(2) {
+    fail Refusal.background_full
+  }
+
   class = @class_of(need, is_background, now)
   @queue.insert(@place_for(class), Request {
     id,
@@ -178,6 +188,11 @@ pub fn Pool.enqueue(edit self, id: RequestId, need: Need, is_background: Bool, n
   if is_background { return }
   startup = @startup(setup)
   @demands.get_or_insert(need, Demand.new()).note_arrival(now.uptime, startup)
+}
+
+fn Pool.background_callers(self) -> Int {
+  @queue.count(request => request.class is :background)
+    + @fleet.runners.count((_, runner) => runner.is_background and runner.phase is :in_use)
 }
 
 fn Pool.class_of(self, need: Need, is_background: Bool, now: Now) -> Class {

@@ -379,7 +379,7 @@ const in_final = Need { language: "python", contest: "final" }
 fn with_final_unsaved() -> Pool {
   var config = two_languages()
   config.contests["final"] = contest(0s, 1h, "python")
-  var pool = Pool.new(config, Pins.new(), plenty)
+  var pool = Pool.new(config, Pins.new(), Capacity { callers: plenty, runners: plenty })
   pool.follow_calendar(after(0s))
   pool
 }

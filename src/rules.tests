@@ -186,7 +186,7 @@ test "whatever is rejudged, a contest's warm runners stay ready, and the targets
   expect bench.pool.shares(bench.now()) == targets
 
   // Practice's warm runners never keep it out.
-  if needed * 100 + 300 <= config.memory_budget_mb and needed < bench.max_runners {
+  if needed * 100 + 300 <= config.memory_budget_mb and needed < bench.capacity.runners {
     expect bench.served.size == rejudges.size
   }
 }

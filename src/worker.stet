@@ -78,7 +78,7 @@ pub fn serve(folder: Folder, config: Config, capacity: Capacity, signals: Signal
   claim never uses Pool.note_pins_saved except [Worker.save_pins]
 
   // Runners and callers each get their own part of the open files.
-  claim before Pool.new(_, _, max_runners) { max_runners == capacity.runners }
+  claim before Pool.new(_, _, given) { given == capacity }
   claim before Clients.listen(_, max_connections) { max_connections == capacity.callers }
 
   // There's one record of the runners. It frees a runner's memory only when its process has ended,
@@ -109,7 +109,7 @@ pub fn serve(folder: Folder, config: Config, capacity: Capacity, signals: Signal
 
   var worker = Worker {
     folder,
-    pool: Pool.new(config, pins.load(folder.pins()), capacity.runners),
+    pool: Pool.new(config, pins.load(folder.pins()), capacity),
     processes: Processes.new(folder.top),
     callers: Callers.new(),
     config_watch: ConfigWatch.new(folder.config()),
