@@ -99,6 +99,10 @@ pub spec fn keeps_runners(was: Fleet, now: Fleet) -> Bool {
   }
 }
 
+pub spec fn Fleet.ready_count(self, setup: Setup) -> Int {
+  @runners.values().count(runner => runner.phase is :ready and runner.setup == setup)
+}
+
 pub fn Fleet.new(
   budget_mb: Megabytes,
   max_runners: Size,
@@ -159,6 +163,10 @@ pub fn Fleet.hand_out(edit self, id: RunnerId, due: Setup, is_background: Bool =
       and (not is_background or (old self).share_allows(old @background, due)))
   claim if result is some(lease) {
     lease.id == id and @phase(id) == :in_use and @runners[id].is_background == is_background
+  }
+
+  claim every setup: Setup {
+    @ready_count(setup) == (old self).ready_count(setup) - Int(result is not none and setup == due)
   }
 
   // No runner is handed out twice.

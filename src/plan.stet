@@ -7,7 +7,15 @@ import ./fleet { Fleet, RunnerId }
 // How many spare runners each setup should have. A setup that isn't listed is stale.
 pub type Shares = Map<Setup, Size>
 
+pub spec fn share_of(shares: Shares, setup: Setup) -> Int { shares.get(setup) else 0 }
+
+pub spec fn includes(whole: Shares, part: Shares) -> Bool {
+  every setup: Setup { share_of(whole, setup) >= share_of(part, setup) }
+}
+
 pub fn combine(first: Shares, second: Shares) -> Shares {
+  claim includes(result, first)
+
   var both = copy first
   for setup, count in second { both.get_or_insert(setup, 0) += count }
   both
@@ -58,6 +66,9 @@ type Planner {
   claim @free_slots <= @fleet.max_runners - @fleet.runners.size - @plan.starts.size
   claim @free_mb <= @free_soon_mb and @free_slots <= @free_soon_slots
   claim every setup, _ in @spare { has_spare(@fleet, setup) }
+  claim every setup, ids in @spare {
+    every id in ids { @fleet.runners.get(id)?.setup == setup }
+  }
   claim every method { identical(@fleet, old @fleet) }
 
 pub spec fn total_mb(setups: [Setup]) -> Int { setups.sum(setup => Int(setup.memory_mb)) }
@@ -106,6 +117,8 @@ pub fn make(
   for_background: Shares = Map(),
   contestants: Size = 0,
 ) -> Plan {
+  proved require includes(shares, for_contests)
+
   // A plan fits the budget and the open files, and only evicts spare runners, each once.
   claim fits(result.starts, fleet)
   claim every id: RunnerId { result.evictions.count_of(id) <= max_evictions(fleet, id) }
@@ -121,6 +134,13 @@ pub fn make(
     if has_room(fleet, setup) { result.starts.first() == setup }
   }
 
+  // Once the students have their room, nothing evicts a runner that a contest's target needs.
+  claim before Planner.evict_newest(evicting, setup) {
+    if Planner.warm_up called { evicting.spare_count(setup) > share_of(for_contests, setup) }
+  }
+
+  claim before Planner.take_from_practice(_, _) { not Planner.warm_up called }
+
   with_background = combine(for_contests, for_background)
   all = combine(shares, for_background)
   var planner = Planner.new(fleet, for_contests, with_background, all), unserved = List<Size>()
@@ -135,7 +155,7 @@ pub fn make(
   }
 
   planner.evict_stale()
-  planner.evict_until_free(0, 0)  // The budget may have been lowered.
+  planner.evict_until_free(0, 0, kept: Map())  // The budget may have been lowered.
 
   // Once one student's runner doesn't fit, nothing else starts. Otherwise a stream of small runners
   // could keep a large one out forever.
@@ -265,9 +285,9 @@ fn Planner.evict_stale(edit self) {
 
 // Takes from the setup with the largest surplus each time. Background work's runners go after
 // practice's, and a contest's last.
-fn Planner.evict_until_free(edit self, needed_mb: Int, needed_slots: Int) {
+fn Planner.evict_until_free(edit self, needed_mb: Int, needed_slots: Int, kept: Shares) {
   while @free_soon_mb < needed_mb or @free_soon_slots < needed_slots {
-    candidates = @spare.keys().filter(setup => @spare_count(setup) > 0)
+    candidates = @spare.keys().filter(setup => @surplus(setup, kept) > 0)
     chosen = candidates.max_by(
       setup => (
         @surplus(setup, @for_contests) > 0,
@@ -306,7 +326,7 @@ fn Planner.start(edit self, setup: Setup, kept: Shares) -> Bool {
   claim if old @free_mb >= setup.memory_mb and old @free_slots >= 1 { result }
 
   if not @can_make_room(setup, kept) { return false }
-  @evict_until_free(setup.memory_mb, 1)
+  @evict_until_free(setup.memory_mb, 1, kept)
   @free_soon_mb -= setup.memory_mb
   @free_soon_slots -= 1
   @free_mb -= setup.memory_mb
@@ -324,6 +344,10 @@ fn Planner.warm_up(
   paused: Set<Setup>,
   is_blocked: Bool,
 ) {
+  claim before Planner.evict_newest(planner, setup) {
+    planner.spare_count(setup) > share_of(shares, setup)
+  }
+
   claim (old @plan.starts).is_prefix_of(@plan.starts) and @free_mb <= old @free_mb
   claim @free_slots <= old @free_slots
   claim if is_blocked or old @is_short() { @plan.starts == old @plan.starts }

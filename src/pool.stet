@@ -309,6 +309,17 @@ pub fn Pool.decide(edit self, now: Now) -> List<Order> {
     (old @queue).has(answer.request) and is_right(answer, @fleet, @config, @is_closing, now)
   }
 
+  claim every answer in answers(result) { is_in_turn(answer, @queue, @config) }
+
+  // Background work leaves its setup's target ready, and the plan is told what contests need.
+  claim before Pool.serve_queue(_, kept, _, _, _) {
+    last Pool.allot returned allotment and identical(kept, allotment.targets)
+  }
+
+  claim before plan.make(_, _, _, _, kept, _, _) {
+    last Pool.allot returned allotment and identical(kept, allotment.for_contests)
+  }
+
   // A request stays as it came, and not past its time.
   claim every request in @queue {
     not must_give_up(request, @config, @is_closing, now)
@@ -492,6 +503,14 @@ fn Pool.serve_queue(
     last Request.due returned some(setup) and setup == given
   }
 
+  claim before Fleet.hand_out(fleet, _, setup, is_background) {
+    if is_background { fleet.ready_count(setup) > plan.share_of(targets, setup) }
+  }
+
+  claim every answer in answers(orders) {
+    is_in_turn(answer, @queue, @config) and is_counted(answer, @fleet)
+  }
+
   claim is_each_once(old self, self, answers(orders))
   claim every answer in answers(orders) {
     (old @queue).has(answer.request) and is_right(answer, @fleet, @config, @is_closing, now)
@@ -501,11 +520,7 @@ fn Pool.serve_queue(
     (old @queue).has(request) and not must_give_up(request, @config, @is_closing, now)
   }
 
-  var ready = Map<Setup, List<RunnerId>>(), waiting = List<Setup>()
-  for id, runner in @fleet.runners {
-    if runner.phase is :ready { ready.get_or_insert(runner.setup, []).push(id) }
-  }
-
+  var ready = @ready_runners(), waiting = List<Setup>()
   requests = replace(edit @queue, [])
   for at, request in requests {
     invariant every id: RequestId {
@@ -525,6 +540,17 @@ fn Pool.serve_queue(
     invariant every kept in @queue {
       requests.has(kept) and not must_give_up(kept, @config, @is_closing, now)
     }
+
+    invariant every setup: Setup { (ready.get(setup)?.size else 0) == @fleet.ready_count(setup) }
+    invariant every kept in @queue {
+      if kept.class is not :background and kept.due(@config) is some(setup) {
+        (ready.get(setup)?.size else 0) == 0
+      }
+    }
+
+    invariant every answer in answers(orders) { requests[..at].has(answer.request) }
+    invariant every answer in answers(orders) { is_in_turn(answer, @queue, @config) }
+    invariant every answer in answers(orders) { is_counted(answer, @fleet) }
 
     setup = request.due(@config) else {
       orders.push(:refuse(request, :unknown_language))
@@ -552,6 +578,19 @@ fn Pool.serve_queue(
   }
 
   waiting
+}
+
+fn Pool.ready_runners(self) -> Map<Setup, List<RunnerId>> {
+  claim every setup: Setup {
+    (result.get(setup)?.size else 0) == @fleet.ready_count(setup)
+  }
+
+  var ready = Map<Setup, List<RunnerId>>()
+  for id, runner in @fleet.runners {
+    if runner.phase is :ready { ready.get_or_insert(runner.setup, []).push(id) }
+  }
+
+  ready
 }
 
 fn Pool.reason_to_give_up(self, request: Request, setup: Setup, now: Now) -> Refusal? {

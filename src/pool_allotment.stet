@@ -12,6 +12,14 @@ data Allotment {
 pub fn Pool.shares(self, now: Now) -> Shares { @allot(now).targets }
 
 fn Pool.allot(self, now: Now) -> Allotment {
+  // Contests get their part of the whole pool, whatever background work there is.
+  claim plan.includes(result.targets, result.for_contests)
+  claim @is_closing
+    or identical(
+      result.for_contests,
+      forecast.divide(@fleet.total_room(), @wanted_for_contests(now)),
+    )
+
   if @is_closing { return Allotment {} }
   room = @fleet.total_room()
   for_contests = forecast.divide(room, @wanted_for_contests(now))

@@ -50,6 +50,19 @@ spec fn is_right(answer: Answer, fleet: Fleet, config: Config, is_closing: Bool,
   fleet.runners.get(id) is some(runner) and answer.request.due(config) == runner.setup
 }
 
+// No request of a higher class is left waiting for the setup that this one got.
+spec fn is_in_turn(answer: Answer, queue: [Request], config: Config) -> Bool {
+  answer.runner is none or every other in queue {
+    other.class.rank >= answer.request.class.rank or other.due(config) != answer.request.due(config)
+  }
+}
+
+// A runner that goes to background work counts against its share.
+spec fn is_counted(answer: Answer, fleet: Fleet) -> Bool {
+  id = answer.runner else return true
+  answer.request.class is not :background or fleet.runners.get(id)?.is_background == true
+}
+
 spec fn must_give_up(request: Request, config: Config, is_closing: Bool, now: Now) -> Bool {
   setup = request.due(config) else return true
   waited = now.uptime - request.arrived

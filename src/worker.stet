@@ -88,7 +88,8 @@ pub fn serve(folder: Folder, config: Config, capacity: Capacity, signals: Signal
   claim never uses Fleet.abandon except [Worker.cancel]
   claim never uses Worker.cancel except [Worker.run_round]
 
-  // A request only comes from a call.
+  // A request only comes from a call, and only gets a runner from its place in the queue.
+  claim never uses Fleet.hand_out except [Pool.serve_queue]
   claim never uses Pool.enqueue except [Worker.answer]
 
   // `reply` is only for a caller who hasn't had one.
