@@ -5,6 +5,7 @@ import clock
 import exec
 import json { Json }
 import ./fleet { Dismissal, Lease, Reservation, RunnerId }
+import ./input { Input }
 
 pub type Ending = exited(Int) | killed(Int) | timed_out | too_much_output | failed(Text)
 pub Ending is Json
@@ -18,9 +19,6 @@ pub type Event = ready(RunnerId) | ended(RunnerId, Outcome)
 const grace = 2s
 const kept_startup_bytes = 500
 
-// A submission is sent a pipeful at a time, since copying it all would hold up the other runners.
-const piece_bytes = 64 << 10
-
 // A runner that has just moved this many bytes is expected to move more, until there's a lull.
 const bulk_bytes = 4096
 pub const lull = 2ms
@@ -28,8 +26,6 @@ pub const lull = 2ms
 type Stage = warming | idle | running(max_output_bytes: Int) | over_limit
 
 type Process { stage: Stage, stdout: List<u8> = [], stderr: List<u8> = [] }
-
-data Input { bytes: List<u8>, sent: Size }
 
 pub type Processes {
   folder: Path,
@@ -39,6 +35,7 @@ pub type Processes {
   last_bulk: MonotonicTime? = none,
 }
   // What's being sent to a runner stays its own submission.
+  claim every id, input in @inputs { input.runner == id }
   claim every method except [submit] {
     every id, input in @inputs { (old @inputs).get(id)?.bytes == input.bytes }
   }
@@ -91,50 +88,38 @@ pub fn Processes.submit(
   max_output_bytes: Int,
 ) {
   claim before Processes.feed(fed, id) {
-    id == lease.id and fed.inputs.get(id) == Input { bytes: submission, sent: 0 }
+    id == lease.id
+      and fed.inputs.get(id) is some(input)
+      and input.bytes == submission
+      and input.sent == 0
   }
 
+  claim Processes.feed called
   claim before Children<RunnerId>.set_time_limit(_, id, time) { id == lease.id and time == timeout }
 
-  @by_id[lease.id] = Process { stage: :running(max_output_bytes) }
-  @inputs[lease.id] = Input { bytes: submission, sent: 0 }
-  @feed(lease.id)
-  @children.set_time_limit(lease.id, timeout)
+  runner = lease.id
+  @by_id[runner] = Process { stage: :running(max_output_bytes) }
+  @inputs[runner] = Input.new(lease, submission)
+  @feed(runner)
+  @children.set_time_limit(runner, timeout)
 }
 
 // Sends pieces until one has to wait. A :writable event then says when to go on.
 fn Processes.feed(edit self, id: RunnerId) {
-  claim before Input.send_piece(input, _, to) {
-    to == id and input.bytes == (old @inputs).get(id)?.bytes
+  claim before Input.send_piece(input, _) {
+    input.runner == id and input.bytes == (old @inputs).get(id)?.bytes
   }
 
   claim never uses Children.send except [Input.send_piece]
+  claim last Input.send_piece returned false
+
+  // What's left is kept for the next time.
+  claim @inputs.has(id)
+    or any Input.send_piece(input, _) returned _ { input.sent == input.bytes.size }
 
   edit input = @inputs[id]
-  while input.send_piece(edit @children, id) {}
+  while input.send_piece(edit @children) {}
   if input.is_all_sent() { _ = @inputs.swap_remove(id) }
-}
-
-fn Input.is_all_sent(self) -> Bool { @sent == @bytes.size }
-
-// Returns true if there's more to send now.
-fn Input.send_piece(edit self, edit all: Children<RunnerId>, id: RunnerId) -> Bool {
-  // Each piece begins where the last one that was taken ended, and the end only follows them all.
-  claim @bytes == old @bytes and Children.send.calls.size == 1
-  claim any Children<RunnerId>.send(_, to, piece) returned outcome {
-    to == id
-      and piece.is_prefix_of(@bytes[old @sent..])
-      and @sent == old @sent + if outcome is :queued { piece.size } else { 0 }
-  }
-
-  claim if Children.close called { @sent == @bytes.size }
-
-  // If the runner has closed its input, its exit or its timeout will tell the caller.
-  piece = @bytes[@sent..].first_items(piece_bytes)
-  if all.send(id, piece) is not :queued { return false }
-  @sent += piece.size
-  if @is_all_sent() { all.close(id) }
-  not @is_all_sent()
 }
 
 pub fn Processes.stop(edit self, take dismissal: Dismissal) {
@@ -153,6 +138,9 @@ pub fn Processes.next(edit self) -> Event? {
   claim if result is some(:ended(id, _)) {
     last Children<RunnerId>.next returned some(:exited(child, _)) and child == id
   }
+
+  // Sending goes on whenever a runner has room again.
+  claim after Children<RunnerId>.next returned some(:writable(id)) { Processes.feed(id: id) called }
 
   loop {
     match try @children.next() {

@@ -43,7 +43,7 @@ test "a runner gets its submission once it's ready, and only later output is kep
 }
 
 test "a submission arrives whole, wherever it ends in a piece" {
-  size = max(each(0..4) * piece_bytes + each(-1, 0, 1), 0)
+  size = max(each(0..4) * input.piece_bytes + each(-1, 0, 1), 0)
   submission = "abcdefg".repeat(size / 7 + 1)
   expect run([:stdout("ready\n"), :read_to_end], submission: submission[..size]).ending
     == :exited(0)

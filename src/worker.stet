@@ -12,6 +12,7 @@ import ./config { Config, Setup }
 import ./config_watch { ConfigWatch }
 import ./fleet { Fleet, RunnerId }
 import ./folder { Folder }
+import ./input { Input }
 import ./open_files { Capacity }
 import ./pins { Pins }
 import ./pool {
@@ -105,6 +106,8 @@ pub fn serve(folder: Folder, config: Config, capacity: Capacity, signals: Signal
   // A process is only started, used or stopped with the record's permit, or stopped for its limits.
   claim never uses exec.start except [Processes.launch]
   claim never uses Children.send except [Processes.feed]
+  claim never uses Children.close except [Input.send_piece]
+  claim never uses Input.new except [Processes.submit]
   claim never uses Children.stop except [Processes.stop, Processes.receive]
   claim never uses Children.set_time_limit except [Processes.submit]
 
@@ -391,8 +394,9 @@ fn Worker.carry_out(edit self, take order: Order, now: Now, later: ProofOnly<Lis
   }
 
   claim Processes.submit.calls.size == Int(order is :run(_, _, _))
-  claim before Processes.submit(_, _, input, _, _) {
-    order is :run(_, request, _)
+  claim before Processes.submit(_, given, input, _, _) {
+    order is :run(lease, request, _)
+      and given.id == lease.id
       and (old @submissions).get(request.id) is some(sent)
       and sent == input
   }
