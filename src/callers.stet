@@ -24,7 +24,24 @@ fn commands(take request: queue.Request<Command>) -> queue.Response<Command> {
 }
 
 fn events(take request: queue.Request<List<Event>>) -> queue.Response<List<Event>> {
+  claim Events.handle.calls.size == 1
+  claim any Events.handle(passed) returned response {
+    identical(passed, request) and identical(response, result)
+  }
+
   Events.handle(request)
+}
+
+fn wait_for_commands() -> Bool {
+  claim before Commands.handle(request) { request is :peek | :done_waiting(_) }
+
+  queue.wait_for_item(commands)
+}
+
+fn wait_for_events() -> Bool {
+  claim before Events.handle(request) { request is :peek | :done_waiting(_) }
+
+  queue.wait_for_item(events)
 }
 
 // Runs until the task is canceled. Only main's own task can start a thread, and so call this.
@@ -34,28 +51,77 @@ pub fn listen(socket: Path, max_connections: Size) {
 }
 
 // Returns false if the task is canceled first.
-pub fn wait_until_listening() -> Bool { queue.wait_for_item(events) }
+pub fn wait_until_listening() -> Bool { wait_for_events() }
 
 // Runs until the last caller has gone, after `stop_accepting`.
 fn attend(socket: Path, max_connections: Size) {
   var clients = Clients.listen(socket, max_connections)
-  if not queue.put(events, []) { return }  // This ends `wait_until_listening`.
+  if not announce_listening() { return }
   while not clients.is_finished() and not tasks.is_canceled() {
-    _ = tasks.race(() => clients.wait(), () => queue.wait_for_item(commands))
-    var heard = List<Event>()
-    while clients.next() is some(event) { heard.push(event) }
-    if not heard.is_empty() and not queue.put(events, heard) { return }
-    for command in take queue.drain(commands) { obey(edit clients, command) }
+    _ = tasks.race(() => clients.wait(), () => wait_for_commands())
+    if not pass_on_events(edit clients) { return }
+    obey_commands(edit clients)
     clients.accept_backlog()
   }
 
+  announce_finished()
+}
+
+// Ends `wait_until_listening`. Returns false if the task is canceled.
+fn announce_listening() -> Bool {
+  claim before queue.put<List<Event>>(_, heard) { heard.is_empty() }
+
+  queue.put(events, [])
+}
+
+fn announce_finished() {
+  claim before Events.handle(request) { request is :close }
+
   queue.close(events)
+}
+
+// Returns false if the task is canceled.
+fn pass_on_events(edit clients: Clients) -> Bool {
+  // Each event goes into the queue once, in order and as it is.
+  claim queue.put.calls.size <= 1
+  claim if queue.put called {
+    any queue.put<List<Event>>(_, passed) returned was_put {
+      clients.told == old clients.told + passed and result == was_put
+    }
+  } else {
+    clients.told == old clients.told
+  }
+
+  var heard = List<Event>()
+  while clients.next() is some(event) { heard.push(event) }
+  heard.is_empty() or queue.put(events, heard)
+}
+
+fn obey_commands(edit clients: Clients) {
+  // Each command that's taken from the queue is obeyed once, in order and as it is.
+  claim Commands.handle.calls.size == 1
+  claim any Commands.handle(request) returned response {
+    request is :pop_many(_)
+      and obey.calls.size == if response is :got_many(taken) { taken.size } else { 0 }
+  }
+
+  claim before obey(_, command) {
+    last Commands.handle returned :got_many(taken) and taken.get(obey.calls.size) == command
+  }
+
+  for at, command in take queue.drain(commands) {
+    invariant obey.calls.size == at
+
+    obey(edit clients, command)
+  }
 }
 
 fn obey(edit clients: Clients, command: Command) {
   // A reply goes to its own caller as it is, unless they hung up while it was on its way.
   claim if command is :reply(id, _) {
     Clients.reply.calls.size == Int((old clients).awaiting_reply.has(id))
+  } else {
+    clients.awaiting_reply == old clients.awaiting_reply
   }
 
   claim before Clients.reply(_, to, sent) {
@@ -76,21 +142,44 @@ pub type Callers {
   heard: Deque<Event> = Deque(),
 }
   claim every pub method except [next, reply] { @awaiting_reply == old @awaiting_reply }
+  claim every method except [wait, take_events, next] { identical(@heard, old @heard) }
 
 pub fn Callers.new() -> Callers { Callers {} }
 
 // Waits until `next` may have something, or the task is canceled.
 pub fn Callers.wait(edit self) {
+  // Only `take_events` changes what has been heard.
+  claim before Callers.take_events(callers) { identical(callers.heard, old @heard) }
+  claim Callers.take_events called or identical(@heard, old @heard)
+  claim every Callers.take_events(callers) returned _ { identical(callers.heard, @heard) }
+
   if @is_finished {
     _ = tasks.sleep(forever)
     return
   }
 
-  _ = queue.wait_for_item(events)
+  _ = wait_for_events()
+  @take_events()
+}
+
+fn Callers.take_events(edit self) {
+  // All that's taken from the queue is kept, behind what was heard before.
+  claim Events.handle.calls.size == 1
+  claim any Events.handle(request) returned response {
+    request is :pop
+      and @heard.items() == (old @heard).items() + if response is :ok(taken) { taken } else { [] }
+  }
 
   // Unlike `pop`, this takes the events even if a busy runner has already ended the wait.
   match take queue.try_pop(events) {
-    :ok(heard) => for event in take heard { @heard.push_back(event) }
+    :ok(heard) => {
+      spec all = heard
+      for at, event in take heard {
+        invariant @heard.items() == (old @heard).items() + all[..at]
+
+        @heard.push_back(event)
+      }
+    }
     :not_yet => {}
     :done => @is_finished = true
   }
@@ -107,7 +196,17 @@ pub fn Callers.next(edit self) -> Event? {
     none => @awaiting_reply == old @awaiting_reply
   }
 
+  // It returns the oldest event as it is, and only passes over hang-ups that no longer matter.
+  spec was = (old @heard).items()
+  claim if result is some(event) {
+    is_rest([event] + @heard.items(), was, old @awaiting_reply)
+  } else {
+    @heard.is_empty() and is_rest([], was, old @awaiting_reply)
+  }
+
   loop {
+    invariant is_rest(@heard.items(), was, old @awaiting_reply)
+
     match take try @heard.pop_front() {
       :called(id, call) => {
         if @awaiting_reply.has(id) { panic("a connection makes one call") }
@@ -118,6 +217,14 @@ pub fn Callers.next(edit self) -> Event? {
       :left(id) => if @awaiting_reply.swap_remove(id) { return :left(id) }
     }
   }
+}
+
+// `rest` is the end of `all`, and before it are only hang-ups of callers who await no reply.
+spec fn is_rest(rest: [Event], all: [Event], awaiting_reply: Set<RequestId>) -> Bool {
+  skipped = all.size - rest.size
+  skipped >= 0
+    and all[skipped..] == rest
+    and every event in all[..skipped] { event is :left(id) and not awaiting_reply.has(id) }
 }
 
 pub fn Callers.reply(edit self, id: RequestId, take reply: Reply) {
@@ -131,8 +238,17 @@ pub fn Callers.reply(edit self, id: RequestId, take reply: Reply) {
 }
 
 // Turns away new callers, and those who haven't finished their call.
-pub fn Callers.stop_accepting(self) { send(:stop_accepting) }
+pub fn Callers.stop_accepting(self) {
+  claim before send(command) { command is :stop_accepting }
+
+  send(:stop_accepting)
+}
 
 fn send(take command: Command) {
+  claim Commands.handle.calls.size == 1
+  claim any Commands.handle(request) returned response {
+    request is :put(passed) and passed == command and response is :done
+  }
+
   if not queue.try_put(commands, command) { panic("the queue of commands has no limit") }
 }

@@ -16,6 +16,7 @@ pub type Clients {
   max_connections: Size,
   calling: Map<RequestId, LineReader> = Map(),
   pub readonly awaiting_reply: Set<RequestId> = Set(),
+  pub readonly told: ProofOnly<List<Event>> = proof_only([]),  // all that `next` has returned
   open_count: Size = 0,
   last_id: RequestId = 0,
   is_accepting: Bool = true,
@@ -97,6 +98,22 @@ pub fn Clients.next(edit self) -> Event? {
     none => @awaiting_reply == old @awaiting_reply
   }
 
+  claim @told == if result is some(event) { old @told + [event] } else { old @told }
+  claim Clients.find_event.calls.size == 1
+    and last Clients.find_event returned found
+    and found == result
+
+  event = try @find_event()
+  @told = proof_only(@told + [event])
+  event
+}
+
+fn Clients.find_event(edit self) -> Event? {
+  // A call is under the id of the connection that it was read from.
+  claim if result is some(:called(id, call)) {
+    last Clients.read_call(_, from, _) returned some(read) and from == id and read == call
+  }
+
   loop {
     invariant @awaiting_reply == old @awaiting_reply
 
@@ -139,7 +156,7 @@ pub fn Clients.reply(edit self, id: RequestId, reply: Reply) {
     @calling.has(other) == ((old @calling).has(other) and other != id)
   }
 
-  claim before Conns<RequestId>.send(_, to, _) { to == id }
+  claim before Conns<RequestId>.send(_, to, line) { to == id and line == json.encode(reply) + "\n" }
   claim Conns.send.calls.size == 1
 
   _ = @forget(id)

@@ -87,14 +87,31 @@ pub fn serve(folder: Folder, config: Config, capacity: Capacity, signals: Signal
   claim never uses Fleet.new except [Pool.new]
   claim never uses Fleet.remove except [Worker.hear_runners]
   claim never uses Fleet.abandon except [Worker.cancel]
-  claim never uses Worker.cancel except [Worker.run_round]
+  claim never uses Worker.cancel except [Worker.hear_callers]
 
   // A request only comes from a call, and only gets a runner from its place in the queue.
   claim never uses Fleet.hand_out except [Pool.serve_queue]
   claim never uses Pool.enqueue except [Worker.answer]
+  claim never uses Worker.answer except [Worker.hear_callers]
 
   // `reply` is only for a caller who hasn't had one.
   claim never uses Conns.send except [Clients.reply]
+
+  // Calls and replies only pass between the threads by the steps whose claims say how.
+  claim never uses Clients.find_event except [Clients.next]
+  claim never uses Clients.next except [callers.pass_on_events]
+  claim never uses Events except [
+    callers.announce_listening,
+    callers.pass_on_events,
+    Callers.take_events,
+    callers.wait_for_events,
+    callers.announce_finished,
+  ]
+  claim never uses Callers.next except [Worker.hear_callers]
+  claim never uses callers.send except [Callers.reply, Callers.stop_accepting]
+  claim never uses Commands except [callers.send, callers.obey_commands, callers.wait_for_commands]
+  claim never uses callers.obey except [callers.obey_commands]
+  claim never uses Clients.reply except [callers.obey, Clients.turn_away, Clients.read_call]
 
   // A request is logged as it leaves the queue, and at no other time.
   claim never uses Pool.withdraw except [Worker.cancel]
@@ -185,21 +202,11 @@ fn Worker.wait(edit self) {
 fn Worker.run_round(edit self) {
   proved require @is_in_step([])
   claim @is_in_step([])
-  claim before Worker.cancel(_, id, _) {
-    last Callers.next returned some(:left(caller)) and caller == id
-  }
 
   @attend_busy_runners()
   @follow_config(@now())
   now = @now()  // A save may have taken a while.
-  while @callers.next() is some(event) {
-    invariant @is_in_step([])
-
-    match take event {
-      :called(id, call) => @answer(id, call, now)
-      :left(id) => @cancel(id, now)
-    }
-  }
+  @hear_callers(now)
 
   orders = @pool.decide(now)
   spec decided = orders
@@ -211,6 +218,29 @@ fn Worker.run_round(edit self) {
 }
 
 fn Worker.now(self) -> Now { Now { date: Clock.now(), uptime: clock.since(@started) } }
+
+fn Worker.hear_callers(edit self, now: Now) {
+  proved require @is_in_step([])
+  claim @is_in_step([])
+  claim before Worker.cancel(_, id, _) {
+    last Callers.next returned some(:left(caller)) and caller == id
+  }
+
+  // Each call is answered once, as it is and for its own caller. The last `next` finds nothing.
+  claim Worker.answer.calls.size + Worker.cancel.calls.size == Callers.next.calls.size - 1
+  claim before Worker.answer(_, id, call, _) {
+    last Callers.next returned some(:called(caller, heard)) and caller == id and heard == call
+  }
+
+  while @callers.next() is some(event) {
+    invariant @is_in_step([])
+
+    match take event {
+      :called(id, call) => @answer(id, call, now)
+      :left(id) => @cancel(id, now)
+    }
+  }
+}
 
 fn Worker.hear_runners(edit self, now: Now) {
   proved require @is_in_step([])
