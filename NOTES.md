@@ -44,9 +44,10 @@ Requests
 
 Background work
 - Requests get their turn in the order that they came. It comes when the runner fits in the share, and in the room that's left by the runners in use, the waiting students and the contests' targets. While one doesn't fit, no later one gets a runner, even a ready one.
-- A request whose setup is paused after failures holds up no other.
+- A request whose setup is paused after failures is passed over, unless there's already a runner for it.
 - A runner is only started for a request whose turn has come, and a student may take it.
 - Practice's targets leave out the room that background work holds. While a request whose turn has come waits for its runner, they also leave out its room and that of the students' submissions.
+- A student who waits because a target shrank for background work waits for memory or open files, as far as the report says.
 - A request gives up its caller's place when its runner ends or the caller hangs up. One that names a wrong language or contest is told that, and not `background_full`.
 
 Contests

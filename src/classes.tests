@@ -97,6 +97,18 @@ test "background work comes before practice's warm runners while students are ru
   expect bench.most_background == 5 and bench.ready("py1") == 2
 }
 
+test "a wait for a warm runner that gave way to background work isn't blamed on the forecast" {
+  is_memory_short = each(true, false)
+  var config = py_and_java(if is_memory_short { 1000 } else { 9000 })
+  config.languages["py"].min_ready = 10
+  var bench = warmed(config, max_runners: 10)
+  for _ in 0..each(5, 20) { _ = bench.rejudge("py") }
+  bench.pass(1100ms)  // The first five have ended, and their replacements are starting.
+  for _ in 0..5 { _ = bench.submit("py") }
+  expect bench.submit("py") == :ran("py1", 200ms)
+  expect bench.reasons[0] == if is_memory_short { :memory } else { :open_files }
+}
+
 test "background work leaves practice's target ready if there's room for both" {
   var config = py_and_java(1000)
   config.languages["py"].min_ready = 2

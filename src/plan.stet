@@ -302,7 +302,7 @@ fn Planner.evict_until_free(edit self, needed_mb: Int, needed_slots: Int, kept: 
 fn Planner.is_short(self) -> Bool { @free_mb < 0 or @free_slots < 0 }
 
 // Says why a start is held back, given the memory that it would leave.
-fn shortage(left_mb: Int) -> Shortage {
+pub fn shortage(left_mb: Int) -> Shortage {
   if left_mb < 0 { :memory } else { :open_files }
 }
 

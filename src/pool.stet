@@ -328,13 +328,15 @@ pub fn Pool.decide(edit self, now: Now) -> List<Order> {
 
   var orders = List<Order>()
   @stop_slow_starts(now, edit orders)
-  Allotment { targets, for_contests, for_background } = @allot(now)
+  Allotment { targets, for_contests, for_background, shrunk } = @allot(now)
   var turns = copy for_background
   waiting = @serve_queue(targets, edit turns, now, edit orders)
 
   students = waiting[..@place_for(:practice)]
   contestants = @place_for(:contest)
-  proposal = plan.make(@fleet, students, targets, @paused(now), for_contests, turns, contestants)
+  var proposal =
+    plan.make(@fleet, students, targets, @paused(now), for_contests, turns, contestants)
+  for setup, shortage in shrunk { proposal.held_back[setup] = shortage }
   @note_delays(proposal, waiting, now)
   @evict_all(proposal.evictions, edit orders)
   @has_more_to_start = proposal.starts.size > max_starts_at_once

@@ -7,6 +7,8 @@ data Allotment {
   for_contests: Shares = Map(),
   // How many of the background requests for each setup have their turn, counting from the first.
   for_background: Shares = Map(),
+  // The setups whose targets have shrunk for background work, and what they lack.
+  shrunk: Map<Setup, Shortage> = Map(),
 }
 
 pub fn Pool.shares(self, now: Now) -> Shares { @allot(now).targets }
@@ -24,7 +26,8 @@ fn Pool.allot(self, now: Now) -> Allotment {
   room = @fleet.total_room()
   for_contests = forecast.divide(room, @wanted_for_contests(now))
   for_practice = @wanted_for_practice(now)
-  var targets = forecast.divide_rest(room.minus(@fleet.background), for_contests, for_practice)
+  var left = room.minus(@fleet.background)
+  var targets = forecast.divide_rest(left, for_contests, for_practice)
   for_background = @background_turns(for_contests, targets, now)
 
   // A background request only gets a runner beyond its setup's target. So until it has, the targets
@@ -34,7 +37,15 @@ fn Pool.allot(self, now: Now) -> Allotment {
     targets = forecast.divide_rest(left, for_contests, for_practice)
   }
 
-  Allotment { targets, for_contests, for_background }
+  var shrunk = Map<Setup, Shortage>()
+  if left != room {
+    unused = left.minus(forecast.room_for(targets))
+    for setup, usual in forecast.divide_rest(room, for_contests, for_practice) {
+      if targets[setup] < usual { shrunk[setup] = plan.shortage(unused.mb - setup.memory_mb) }
+    }
+  }
+
+  Allotment { targets, for_contests, for_background, shrunk }
 }
 
 // Returns what's left by the runners in use, and by the students who are about to get one.
