@@ -30,9 +30,9 @@ Python is already warm. Nobody has asked for the shell lately, so the report sho
 | Command | What it does |
 |-|-|
 | `serve` | Runs the worker. At Ctrl-C or SIGTERM it refuses the queue, lets running submissions finish, and exits |
-| `run LANGUAGE [--contest NAME] [--json]` | Runs standard input, up to 64 MiB, and passes on the runner's output and exit code. It exits with 124 if the time or output limit was reached, and with 125 if it got no result. `--json` prints the worker's reply instead, which tells those from the submission's own codes |
-| `status` | Shows the memory that's taken, how many runners the limit on open files allows, and each version's runners |
-| `report [--last 24h] [--contest NAME]` | Shows how often students waited, for how long, and why. It needs no worker |
+| `run LANGUAGE [--contest NAME] [--background] [--json]` | Runs standard input, up to 64 MiB, and passes on the runner's output and exit code. It exits with 124 if the time or output limit was reached, and with 125 if it got no result. `--json` prints the worker's reply instead, which tells those from the submission's own codes. `--background` marks work that no student is waiting for |
+| `status` | Shows the memory that's taken, how many runners the limit on open files allows, who is waiting, what background work holds, and each version's runners |
+| `report [--last 24h] [--contest NAME] [--background]` | Shows how often students waited, for how long, and why. `--background` shows background requests instead. It needs no worker |
 | `check` | Looks for mistakes in pool.json |
 
 ## Setting up a pool
@@ -47,6 +47,8 @@ within about a second, and keeps its own files in state/.
 | `warm_ahead_seconds` | 120 | How long before a contest its runners should be ready |
 | `start_timeout_seconds` | 60 | How long a runner has to become ready |
 | `wait_timeout_seconds` | 120 | How long a request may wait for a runner |
+| `background_wait_timeout_seconds` | 3,600 | The same, for background work |
+| `background_percent` | 50 | Background work's share of the budget, and of the runners that the open files allow, rounded down. It's a whole number from 1 to 100 |
 | `run_timeout_seconds` | 30 | How long a submission may run |
 | `max_output_mb` | 16 | How much a submission may write |
 
@@ -72,6 +74,9 @@ input, runs it and exits. It starts in the pool's folder, with no variable but P
   for itself, callers get half of the limit, up to 10,000, and each runner takes six of the rest. So
   1,024 allows 512 callers and 80 runners, whatever the budget. Under 75, callers get fewer, to
   leave room for one runner. Under 39, `serve` exits with 1.
+- **Start the worker with no open files but its standard streams.** Those that it inherits aren't
+  counted. They come out of its own 32, of which it needs up to about 22, so with more than a few it
+  can run out.
 - **Allow enough CPUs.** `run_timeout_seconds` is clock time, so submissions that compete for the
   CPUs slow each other down. Their input and output share one of the worker's threads. Calls and
   replies have another, so large ones don't hold up a submission that's running.
@@ -82,11 +87,43 @@ connection open both ways until the one-line reply. Input and output are in base
     {"type":"run","language":"python","contest":"final","input":"cHJpbnQoNDIp"}
     {"type":"ran","version":"3","waited_ms":0,"ending":{"exited":0},"stdout":"NDIK","stderr":""}
 
+Add `"background":true` to mark background work.
+
 The other endings are `{"killed":SIGNAL}`, `"timed_out"`, `"too_much_output"` and `{"failed":WHY}`.
 A request that gets no runner has a reply such as `{"type":"refused","reason":"waited_too_long"}`.
 
 A submission is sent whole, so a problem can't be interactive. It's never retried: if its runner
 dies just as it's handed out, the reply has that runner's ending.
+
+## Who goes first
+A request's class is fixed when it arrives. It's background if it's marked, else contest if it names
+a contest that hasn't ended, and else practice.
+
+Ready runners go to contestants, then practice, then background work. Memory and open files go to
+waiting contestants, waiting practice, contests' warm runners, background work within its share, and
+last practice's warm runners. Nothing that's running is stopped to make room.
+
+## A large rejudge
+This runs each file in submissions/ on the version that the contest began with, 100 at a time:
+
+    mkdir -p results
+    ls submissions | xargs -P 100 -I {} sh -c '
+      out/warmpool --pool demo run python --contest final --background --json \
+        < "submissions/$1" > "results/$1" || echo "send again: $1"' sh {}
+
+- **Limit how many you send at once.** Waiting or running, background work holds at most half of the
+  callers' places, rounded up, which is 256 at a limit of 1,024 open files. One more is refused at
+  once with `background_full`, and is in neither report. The worker keeps each waiting submission in
+  its own memory, outside the budget.
+- **It runs within its share,** `background_percent`. A runner counts from being handed out until it
+  has ended. One alone may exceed the share. If you lower the share, those running finish.
+- **It may have to wait for a contest.** It never counts as demand, and only takes a ready runner if
+  that leaves the setup's target ready. Practice's targets shrink while it needs their room, but
+  contests' don't. If those fill the pool, it waits, and after `background_wait_timeout_seconds`
+  it's refused with `waited_too_long`.
+- **Leave room for students.** A crowd that needs more than the rest of the pool waits for
+  background runners to end. They all share the same CPUs too.
+- **Keep a contest that has ended on the calendar** until its rejudge is done.
 
 ## What's proved
 The proofs are about one run of the worker. They say what each of its steps does, and not that the
@@ -115,17 +152,31 @@ record of its runners, and starting, using or evicting one takes a single-use pe
 - A submission's runner has the setup that the contest it names had when it arrived, or for
   practice, the language's current one. The runner was started with that setup's command.
 
+**Classes** (src/pool.stet, src/pool_allotment.stet, src/fleet.stet, src/plan.stet).
+
+- A request joins the queue behind its own class and ahead of the lower ones, and keeps its class.
+  None is handed a runner while one of a higher class is left waiting for that setup.
+- Background work is never handed a runner that takes it beyond its share, unless that's its only
+  one.
+- It only takes a ready runner if that leaves the setup's target ready, and a target includes all of
+  the contests' part, which background work doesn't change. No start for background work or for a
+  warm runner evicts a setup's spare runners to below that part.
+- It adds nothing to the demand, and isn't queued once it has half of the callers' places.
+
 **Answers** (src/pool.stet, src/worker.stet, src/callers.stet, src/clients.stet,
-src/processes.stet).
+src/processes.stet, src/input.stet).
 
 - No caller is sent two replies. After each round, every caller who awaits one is either in the
   queue once or has one runner, which has their submission. Its ending and output go to them as
-  reported. The queues that carry calls and replies between the worker's two threads are only
-  tested.
-- A runner is only sent pieces of its own submission. That it gets all of them, in order, is only
-  tested.
+  reported.
+- Each step between the worker's two threads passes on every call and reply once, unchanged and
+  under its own caller. A reply is only dropped if its caller no longer awaits one. The two queues
+  themselves come with Stet, and are trusted.
+- A runner is sent its own submission, in order, with no byte skipped or repeated. Its input is only
+  ended after the last byte.
 - A request in the queue is refused only if its language has gone, its runner is larger than the
-  budget, its time is up or the worker is shutting down. In those cases it never stays there.
+  budget, its class's time is up or the worker is shutting down. In those cases it never stays
+  there.
 - If no runner of a student's setup is ready or starting, a plan starts no more runners ahead of one
   than there are students ahead. The first student's comes first as soon as it fits. This leaves out
   a setup that's paused after failures.
@@ -136,6 +187,7 @@ src/processes.stet).
   with a reason if it waited. A write drops those lines only if it succeeds.
 - Each entry that the report reads, and that its options select, counts once in the total, and the
   counts by language and by reason add up to it.
+- A line says whether its request was background work, and so counts in just one of the two reports.
 
 ## What's only tested
 - That a runner has really gone when it's reported to have ended, with all that it started, that one
@@ -144,16 +196,19 @@ src/processes.stet).
   calls and replies.
 - That the worker follows pool.json and the calendar as they change, and that saved setups and ends
   survive a restart or a power cut.
-- That a reply comes in the end and reaches its caller: the order of the queue, that ready runners
+- That a reply comes in the end and reaches its caller: the order within a class, that ready runners
   are handed out, that evictions make room for a large one, the version that a reply names, and the
   socket.
 - That six files are enough for a runner and 32 for the worker, and that callers keep to their part.
 - That the log's lines reach the file once when the disk fails, and read back.
+- Which class a request is given, who gets memory and open files first, that background work gets
+  its turn, and how far practice's targets shrink for it.
 - The forecast, that contests are warmed before practice, which reason a wait is given, and the
   report's text and times.
 
 The tests use generated stories, a simulated machine with faults, and real processes under load. The
-stories have restarts, failed saves, and two contests that begin, end and come round again.
+stories have rejudges, restarts, failed saves, and two contests that begin, end and come round
+again.
 
 ## What's checked as it runs
 The worker panics, and so ends with its runners, if one of its remaining checks fails: for instance,
