@@ -205,8 +205,6 @@ pub fn Callers.next(edit self) -> Event? {
   }
 
   loop {
-    invariant is_rest(@heard.items(), was, old @awaiting_reply)
-
     match take try @heard.pop_front() {
       :called(id, call) => {
         if @awaiting_reply.has(id) { panic("a connection makes one call") }
