@@ -199,6 +199,7 @@ src/processes.stet, src/input.stet).
 - That a reply comes in the end and reaches its caller: the order within a class, that ready runners
   are handed out, that evictions make room for a large one, the version that a reply names, and the
   socket.
+- That the last piece of a submission reaches its runner in the end.
 - That six files are enough for a runner and 32 for the worker, and that callers keep to their part.
 - That the log's lines reach the file once when the disk fails, and read back.
 - Which class a request is given, who gets memory and open files first, that background work gets
