@@ -1,7 +1,7 @@
 # Notes
 
 ## Open questions
-- **Should the warm runners of a contest that has ended still come before background work?** They do, as they come before practice's. They last for five minutes after the last unmarked request that names the contest, so a rejudge may wait that long if they fill the pool.
+- **May a trial take room from students when the pool is full?** An upgrade that works has to take over, so in the end it does. It gives way for `start_timeout_seconds`, and then goes ahead of practice and may evict a contest's warm runner. A broken upgrade does that again for each try, until it's mended or taken back.
 
 ## Rules that must always hold
 1. No runner is ever handed out twice.
@@ -18,6 +18,8 @@
 12. No request is handed a runner that a waiting request of a higher class could use.
 13. A runner is sent its submission in order, and its input is only ended after the last byte.
 14. Each call and reply passes between the worker's threads once, unchanged, and under its own caller.
+15. An edit never switches a language to a setup that hasn't had a runner ready.
+16. An upgrade that works takes over with no further step from the operator.
 
 ## Other rules
 Warm runners
@@ -30,6 +32,13 @@ Warm runners
 - After a runner fails to start or dies unused, its setup isn't started for 1 s, doubling to 30 s. The pause is back to 1 s as soon as one becomes ready, even if that one dies too.
 - A runner that's stopped gets SIGTERM, and SIGKILL 2 s later, along with all that it started. Killing the worker kills its runners.
 
+Trials
+- Only `version`, `command` and `memory_mb` wait for a trial. The rest of an edit, including `min_ready` and the budget, takes effect at once. An edit that leaves a trial's setup alone doesn't disturb it.
+- Any ready runner of the new setup ends its trial. So going back to a setup that a contest has ready switches at once.
+- A trial's runner gets its room after waiting students and contests' targets, which may evict it, and before background work and practice's warm runners. An eviction isn't a failure. A trial holds no room during a pause.
+- A trial is overdue if it has had no outcome for `start_timeout_seconds`, since the edit or the end of its last pause. It then gets its room as the first practice student would. But while a contest has a target, it only does so if it fits beside the runners in use.
+- A wait for the runners that replace the old ones after a switch is put down to the change of setup.
+
 Requests
 - The judge sends a whole submission, and never holds the runner itself.
 - The time limit is clock time, from handing a runner out until the worker sees it end. Running submissions take equal turns to have their pipes read and written.
@@ -37,13 +46,14 @@ Requests
 - A submission is never retried, since it may have begun to run.
 - Within a class, waiting students get memory and open files in the order that they came. They may evict any spare runner that no other student is waiting for. While one's runner doesn't fit, no later runner starts.
 - If that isn't enough for a contestant, they also evict runners that are starting for practice students, the latest first. Practice may still take a ready runner of a setup that no contestant is waiting for.
-- A student who is waiting when a setup changes gets the new one, except in a contest. There they keep its setup even if it ends while they wait.
+- A student who is waiting when their language switches gets the new setup, except in a contest. There they keep its setup even if it ends while they wait.
 - A caller who hangs up loses their place, or has their runner stopped.
 - Callers beyond their part of the open files wait to connect, and that time isn't in the report.
 - While a contest's setups are being saved, no request is taken or served. For a caller who arrives meanwhile, that time isn't in the report either. Submissions that are running go on.
 
 Background work
 - Requests get their turn in the order that they came. It comes when the runner fits in the share, and in the room that's left by the runners in use, the waiting students and the contests' targets. While one doesn't fit, no later one gets a runner, even a ready one.
+- The warm runners of a contest that has ended keep their place ahead of it. They last for five minutes after the last unmarked request that names the contest.
 - A request whose setup is paused after failures is passed over, unless there's already a runner for it.
 - A runner is only started for a request whose turn has come, and a student may take it.
 - Practice's targets leave out the room that background work holds. While a request whose turn has come waits for its runner, they also leave out its room and that of the students' submissions.
@@ -51,7 +61,7 @@ Background work
 - A request gives up its caller's place when its runner ends or the caller hangs up. One that names a wrong language or contest is told that, and not `background_full`.
 
 Contests
-- A contest takes the setups that are current when the worker first sees it running, and keeps even a broken one.
+- A contest takes the setups that are current when the worker first sees it running, and keeps even a broken one. One that's still on trial isn't current.
 - A contest is known by its name. Its submissions are refused before it starts, and for languages that it has never listed. A language that's added partway keeps the setup that it has then, and one that's dropped partway is still accepted.
 - Taking a running contest off the calendar doesn't end it early. After its end, submissions still run on its setups for as long as it's on the calendar, for rejudging.
 - An entry that overlaps a contest which has begun, and ends later, extends it, even if it only resumes after a break. Submissions run during that break. An earlier end only counts if the entry is still running when the worker sees it, so mistyped dates in the past don't end a contest.
