@@ -53,6 +53,7 @@ pub data Process {
 pub data Bench {
   pool: Pool,
   capacity: Capacity,
+  current: Map<Text, Setup>,  // the setup that each language should be on
   uptime: Duration = 0s,
   processes: Map<RunnerId, Process> = Map(),
   answers: List<Answer?> = [],   // by request id
@@ -65,9 +66,18 @@ pub data Bench {
 
 pub fn Bench.new(config: Config, max_runners: Size = plenty, max_callers: Size = plenty) -> Bench {
   capacity = Capacity { callers: max_callers, runners: max_runners }
-  var bench = Bench { pool: Pool.new(config, Pins.new(), capacity), capacity }
+  var bench = Bench {
+    pool: Pool.new(config, Pins.new(), capacity),
+    capacity,
+    current: setups_of(config),
+  }
+
   bench.carry_out()
   bench
+}
+
+fn setups_of(config: Config) -> Map<Text, Setup> {
+  Map.of(config.setups(), setup => (setup.language, setup))
 }
 
 pub fn Bench.now(self) -> Now { Now { date: at(@uptime), uptime: @uptime } }
@@ -115,10 +125,35 @@ pub fn Bench.leave(edit self, id: RequestId) {
 }
 
 pub fn Bench.reconfigure(edit self, change: fn(edit Config)) {
-  var config = copy @pool.config
+  var config = copy @pool.written
   change(edit config)
-  @pool.reconfigure(config)
+  @take_up(config)
   @carry_out()
+}
+
+// Changes a version with no trial, by removing the language and adding it again.
+pub fn Bench.reinstall(edit self, language: Str, version: Str) {
+  var without = copy @pool.written, config = copy @pool.written
+  _ = without.languages.swap_remove(language)
+  @take_up(without)
+  config.languages[language].version = version
+  @take_up(config)
+  @carry_out()
+}
+
+fn Bench.take_up(edit self, config: Config) {
+  @pool.reconfigure(config)
+  @current.retain((name, _) => config.languages.has(name))
+  for setup in config.setups() { _ = @current.get_or_insert(setup.language, setup) }
+  @switch_to_ready()
+}
+
+fn Bench.switch_to_ready(edit self) {
+  for _, process in @processes {
+    if @is_ready(process) and @pool.written.setup(process.setup.language) == process.setup {
+      @current[process.setup.language] = process.setup
+    }
+  }
 }
 
 // Kills the worker and its runners. The next one has only the config and the pins that were saved.
@@ -129,7 +164,8 @@ pub fn Bench.restart(edit self, downtime: Duration) {
   }
 
   @uptime += downtime
-  @pool = Pool.new(@pool.config, @pool.saved_pins, @capacity)
+  @pool = Pool.new(@pool.written, @pool.saved_pins, @capacity)
+  @current = setups_of(@pool.written)
   @carry_out()
 }
 
@@ -142,7 +178,11 @@ pub fn Bench.pass(edit self, time: Duration) {
   for _ in 0..time / step {
     @uptime += step
     for id in @processes.keys() {
-      if @processes[id].ready_at == @uptime { @pool.note_ready(id, @now()) }
+      if @processes[id].ready_at == @uptime {
+        @pool.note_ready(id, @now())
+        @switch_to_ready()
+      }
+
       if @processes[id].ends_at == @uptime { @crash(id) }
     }
 
@@ -186,6 +226,7 @@ fn Bench.note_background(edit self, id: RunnerId) {
 }
 
 pub fn Bench.carry_out(edit self) {
+  expect setups_of(@pool.config) == @current
   @pool.follow_calendar(@now())
   if @can_save { @pool.note_pins_saved() }
   for order in @pool.decide(@now()) {

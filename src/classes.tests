@@ -142,7 +142,7 @@ test "if the share is lowered, those running finish, and the rest keep to the ne
 
 test "background work gets the setup that it would without the mark" {
   var bench = warmed(with_final(1000, 60, ends: 5s))
-  bench.reconfigure(c => c.languages["py"].version = "py2")
+  bench.reinstall("py", "py2")
   _ = bench.rejudge("py", "final")
   _ = bench.rejudge("py")
   _ = bench.rejudge("java", "final")
@@ -181,7 +181,7 @@ test "background work whose setup crashes holds up no other, and its wait is put
 
 test "one failed start doesn't cost a rejudge of an old version its other runners" {
   var bench = warmed(with_final(1000, 0, ends: 5s))
-  bench.reconfigure(c => c.languages["py"].version = "py2")
+  bench.reinstall("py", "py2")
   for _ in 0..3 { _ = bench.rejudge("py", "final") }
   bench.crash(1)
   bench.pass(300ms)

@@ -60,7 +60,6 @@ pub fn parse(source: [u8]) -> Config {
   config
 }
 
-// Returns the language's current setup.
 pub fn Config.setup(self, language: Str) -> Setup? {
   claim (result is not none) == @languages.has(language)
   claim if result is some(setup) {
@@ -73,6 +72,15 @@ pub fn Config.setup(self, language: Str) -> Setup? {
 
   Language { version, command, memory_mb, .. } = try @languages.get(language)
   Setup { language, version, command, memory_mb }
+}
+
+pub fn Config.set_setup(edit self, setup: Setup) {
+  require @languages.has(setup.language)
+
+  edit language = @languages[setup.language]
+  language.version = setup.version
+  language.command = setup.command
+  language.memory_mb = setup.memory_mb
 }
 
 pub fn Config.setups(self) -> List<Setup> { @languages.keys().filter_map(name => @setup(name)) }

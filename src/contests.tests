@@ -10,6 +10,7 @@ type Seconds = Int where 0 <= it <= 4
 type Step =
   | pass(Seconds)
   | upgrade
+  | reinstall
   | schedule(Name, starts_in: Seconds)
   | extend(Name, Seconds)
   | unlist(Name)
@@ -70,6 +71,7 @@ fn Season.take_step(edit self, index: Int, step: Step) {
       @follow_calendar()
     }
     :upgrade => @bench.reconfigure(c => c.languages["python"].version = "v{index}")
+    :reinstall => @bench.reinstall("python", "v{index}")
     :schedule(name, starts_in) => {
       starts = @bench.uptime + starts_in * 1s
       @bench.reconfigure(c => c.contests[name.name] = contest(starts, starts + 3s, "python", 60))
@@ -140,7 +142,7 @@ test "whatever happened to the calendar, a student who could be foreseen finds a
 
 test "two contests keep their own versions through a restart, and the next round moves on" {
   answers =
-    play([:pass(1), :upgrade, :pass(2), :upgrade, :restart(0), :schedule(:weekly, 1), :pass(1)])
+    play([:pass(1), :reinstall, :pass(2), :upgrade, :restart(0), :schedule(:weekly, 1), :pass(1)])
 
   versions = answers[8..].map(answer => if answer is some(:ran(version, _)) { version } else { "" })
   expect versions == ["3.12", "v1", "3.12", "v1", "v3", "v1"]

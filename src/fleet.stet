@@ -126,6 +126,10 @@ pub fn Fleet.share_allows(self, held: Room, setup: Setup) -> Bool {
 
 pub fn Fleet.phase(self, id: RunnerId) -> Phase? { @runners.get(id)?.phase }
 
+pub fn Fleet.has_ready(self, setup: Setup) -> Bool {
+  @runners.any((_, runner) => runner.phase is :ready and runner.setup == setup)
+}
+
 // Reserves the memory and the open files for a new runner, if it fits.
 pub fn Fleet.start(edit self, setup: Setup, launched: Duration) -> Reservation? {
   claim (result is not none)

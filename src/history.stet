@@ -27,7 +27,7 @@ pub fn History.note_ready(edit self, startup: Duration) {
   @forget_trouble()
 }
 
-pub fn History.note_brought_back(edit self) { @has_warmed_up = false }
+pub fn History.note_made_current(edit self) { @has_warmed_up = false }
 
 pub fn History.forget_trouble(edit self) {
   @has_failed = false

@@ -128,7 +128,7 @@ test "an edit to pool.json takes effect, unless it's broken" {
     expect worker.stderr().count("keeping the last good config") == 1
 
     upgrade_python()
-    wait(2s)
+    wait(4s)
     expect warmpool("run python").stdout == "python3.13"
   })
 }
@@ -221,11 +221,11 @@ test "status shows each version's runners, and a config that isn't in use" {
     move_clock(10m)
     wait(5s)
     upgrade_python()
-    wait(2s)
+    wait(4s)
     write_file("judge/pool.json", pool_json.replace("400", "200"))
     wait(2s)
     expect warmpool("status").stdout == """
-      200 of 400 MB taken, 0 waiting.
+      300 of 400 MB taken, 0 waiting.
       The limit on open files allows 677 runners.
       Waiting: 0 contest, 0 practice, 0 background.
       Background holds 0 of 200 MB.
@@ -233,7 +233,7 @@ test "status shows each version's runners, and a config that isn't in use" {
       language  version  target  ready  starting  in use  stopping  startup  kept for
       java      21            0      0         0       0         0        -
       python    3.12          2      2         0       0         0    2.00s  final
-      python    3.13          0      0         0       0         0        -
+      python    3.13          0      1         0       0         0    2.00s
 
       Keeping the last good config: pool.json: one java runner needs more than the whole memory budget
 
@@ -387,7 +387,7 @@ test "callers of all classes who submit at once each get their version, and are 
     worker = start_worker()
     wait(1s)
     upgrade_python()
-    wait(2s)
+    wait(4s)
     options: [Str] = ["", "--contest final", "--background", "--contest final --background"]
     results =
       simulate(only: [], () => tasks.map_index(7, i => warmpool("run python {options[i % 4]}")))

@@ -38,7 +38,7 @@ data Promised { id: RunnerId, memory_mb: Megabytes }
 type Planner {
   // Each of these three includes the one before.
   for_contests: Shares,
-  with_background: Shares,
+  with_extra: Shares,
   shares: Shares,
   // The spare runners that no waiting student is counting on, oldest first.
   spare: Map<Setup, Deque<RunnerId>>,
@@ -107,14 +107,15 @@ spec fn times_listed(spare: Map<Setup, Deque<RunnerId>>, id: RunnerId) -> Int {
 
 // `waiting` has the setup of each student in the queue, of whom the first `contestants` are in a
 // contest. Setups in `paused` mustn't be started now. `for_contests` is the part of `shares` that
-// comes first. `for_background` is on top of `shares`, and comes before the rest of it.
+// comes first. `extra`, for trials and background work, is on top of `shares`, and comes before the
+// rest of it.
 pub fn make(
   fleet: Fleet,
   waiting: [Setup],
   shares: Shares,
   paused: Set<Setup>,
   for_contests: Shares = Map(),
-  for_background: Shares = Map(),
+  extra: Shares = Map(),
   contestants: Size = 0,
 ) -> Plan {
   proved require includes(shares, for_contests)
@@ -141,9 +142,9 @@ pub fn make(
 
   claim before Planner.take_from_practice(_, _) { not Planner.warm_up called }
 
-  with_background = combine(for_contests, for_background)
-  all = combine(shares, for_background)
-  var planner = Planner.new(fleet, for_contests, with_background, all), unserved = List<Size>()
+  with_extra = combine(for_contests, extra)
+  all = combine(shares, extra)
+  var planner = Planner.new(fleet, for_contests, with_extra, all), unserved = List<Size>()
   for place, setup in waiting {
     invariant every i, later in unserved { i <= later < place }
     invariant every earlier in 0..place {
@@ -185,17 +186,12 @@ pub fn make(
   }
 
   planner.warm_up(Map(), for_contests, paused, is_blocked)
-  planner.warm_up(for_contests, with_background, paused, is_blocked)
-  planner.warm_up(with_background, all, paused, is_blocked)
+  planner.warm_up(for_contests, with_extra, paused, is_blocked)
+  planner.warm_up(with_extra, all, paused, is_blocked)
   planner.plan
 }
 
-fn Planner.new(
-  fleet: Fleet,
-  for_contests: Shares,
-  with_background: Shares,
-  shares: Shares,
-) -> Planner {
+fn Planner.new(fleet: Fleet, for_contests: Shares, with_extra: Shares, shares: Shares) -> Planner {
   claim identical(result.fleet, fleet)
 
   var spare = Map<Setup, Deque<RunnerId>>(), stopping_mb = 0, stopping = 0
@@ -218,7 +214,7 @@ fn Planner.new(
   free_slots = fleet.max_runners - fleet.runners.size
   Planner {
     for_contests,
-    with_background,
+    with_extra,
     shares,
     spare,
     free_mb,
@@ -283,15 +279,15 @@ fn Planner.evict_stale(edit self) {
   }
 }
 
-// Takes from the setup with the largest surplus each time. Background work's runners go after
-// practice's, and a contest's last.
+// Takes from the setup with the largest surplus each time. The extra runners go after practice's,
+// and a contest's last.
 fn Planner.evict_until_free(edit self, needed_mb: Int, needed_slots: Int, kept: Shares) {
   while @free_soon_mb < needed_mb or @free_soon_slots < needed_slots {
     candidates = @spare.keys().filter(setup => @surplus(setup, kept) > 0)
     chosen = candidates.max_by(
       setup => (
         @surplus(setup, @for_contests) > 0,
-        @surplus(setup, @with_background) > 0,
+        @surplus(setup, @with_extra) > 0,
         @surplus(setup, @shares),
       )
     )

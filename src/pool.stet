@@ -1,6 +1,6 @@
 // The worker's state and decisions. It's told what has happened, and `decide` returns what to do
 // about it. It uses no ports.
-part pool_allotment, pool_specs
+part pool_allotment, pool_specs, pool_trials
 
 import ./config { Config, Setup }
 import ./fleet { Dismissal, Fleet, Lease, Reservation, RunnerId }
@@ -78,7 +78,8 @@ pub type Order =
   | refuse(Request, Refusal)
 
 pub type Pool {
-  pub readonly config: Config,
+  pub readonly written: Config,  // as pool.json has it
+  pub readonly config: Config,   // the same, but with each language's current setup
   pub readonly fleet: Fleet,
   pub readonly pins: Pins,
   pub readonly saved_pins: Pins,
@@ -96,12 +97,16 @@ pub type Pool {
   claim is_by_class(@queue)
 
   // Each of these changes in just one way.
-  claim every method except [reconfigure] { identical(@config, old @config) }
+  claim every method except [reconfigure] { identical(@written, old @written) }
   claim every method except [close] { @is_closing == old @is_closing }
   claim every method except [follow_calendar] { identical(@pins, old @pins) }
   claim every method except [note_pins_saved] { identical(@saved_pins, old @saved_pins) }
   claim every method except [enqueue, withdraw, decide, serve_queue, note_delays] {
     @queue == old @queue
+  }
+
+  claim every method except [reconfigure, note_ready, switch_if_on_trial] {
+    identical(@config, old @config)
   }
 
   // Whatever the pool decides, a runner stays in use, and keeps its memory.
@@ -112,6 +117,7 @@ pub fn Pool.new(config: Config, saved_pins: Pins, capacity: Capacity) -> Pool {
   claim result.fleet.max_runners == capacity.runners and result.max_callers == capacity.callers
 
   Pool {
+    written: config,
     config,
     fleet: Fleet.new(config.memory_budget_mb, capacity.runners, config.background_percent),
     pins: saved_pins,
@@ -135,15 +141,17 @@ pub fn Pool.note_pins_saved(edit self) {
   @saved_pins = @pins
 }
 
-pub fn Pool.reconfigure(edit self, config: Config) {
-  claim identical(@config, config)
+pub fn Pool.reconfigure(edit self, written: Config) {
+  claim identical(@written, written)
 
+  config = @without_untried(written)
   for setup in config.setups() {
     if @config.setup(setup.language) != setup and edit @histories.get(setup) is some(history) {
-      history.note_brought_back()
+      history.note_made_current()
     }
   }
 
+  @written = written
   @config = config
   @fleet.set_budget(config.memory_budget_mb)
   @fleet.set_background_percent(config.background_percent)
@@ -243,6 +251,7 @@ pub fn Pool.note_ready(edit self, id: RunnerId, now: Now) {
   if not @fleet.mark_ready(id) { return }
   runner = @fleet.runners[id]
   @histories.get_or_insert(runner.setup, History.new()).note_ready(now.uptime - runner.launched)
+  @switch_if_on_trial(runner.setup, now)
 }
 
 // Returns the runner's setup if it was spare, and so shouldn't have ended.
@@ -328,14 +337,15 @@ pub fn Pool.decide(edit self, now: Now) -> List<Order> {
 
   var orders = List<Order>()
   @stop_slow_starts(now, edit orders)
-  Allotment { targets, for_contests, for_background, shrunk } = @allot(now)
+  Allotment { targets, for_contests, for_trials, for_background, shrunk } = @allot(now)
   var turns = copy for_background
   waiting = @serve_queue(targets, edit turns, now, edit orders)
 
   students = waiting[..@place_for(:practice)]
   contestants = @place_for(:contest)
+  extra = plan.combine(for_trials, turns)
   var proposal =
-    plan.make(@fleet, students, targets, @paused(now), for_contests, turns, contestants)
+    plan.make(@fleet, students, targets, @paused(now), for_contests, extra, contestants)
   for setup, shortage in shrunk { proposal.held_back[setup] = shortage }
   @note_delays(proposal, waiting, now)
   @evict_all(proposal.evictions, edit orders)

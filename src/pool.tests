@@ -118,9 +118,12 @@ test "a new setup replaces idle runners, and leaves the one in use" {
   bench.pass(1s)
   _ = bench.submit("python")
   bench.reconfigure(c => c.languages["python"].version = "3.13")
+  bench.pass(500ms)
   expect bench.ready("3.12") == 0
-  expect bench.submit("python") == :ran("3.13", 500ms)
-  expect bench.processes.count((_, process) => process.setup.version == "3.12") == 1
+  expect bench.submit("python") == :ran("3.13", 0s)
+  kept = bench.processes.values().filter(process => not process.is_stopping)
+  expect kept.filter(process => process.setup.version == "3.12").map(process => process.serves)
+    == [0]
 }
 
 test "a new command or size makes a runner stale too, and a new min_ready doesn't" {
@@ -135,6 +138,7 @@ test "a new command or size makes a runner stale too, and a new min_ready doesn'
     else => c.languages["python"].min_ready = 2
   })
 
+  bench.pass(500ms)
   expect bench.processes[1].is_stopping == (change != "min_ready")
 }
 
@@ -158,6 +162,7 @@ test "a contest keeps its version while practice moves on" {
   bench.reconfigure(c => c.languages["python"].version = "3.13")
   bench.pass(1m)
   bench.reconfigure(c => c.languages["python"].version = "3.14")
+  bench.pass(500ms)
   expect bench.submit("python") is :ran("3.14", _)
   expect bench.submit("python", "final") is :ran("3.13", _)
   expect bench.submit("java", "final") == :refused(:not_in_contest)
@@ -173,7 +178,8 @@ test "a contest's setup that no longer fits the budget is refused, and blocks no
   })
 
   expect bench.submit("java", "final") == :refused(:over_budget)
-  expect bench.submit("java") == :ran("22", 3s)
+  bench.pass(3s)
+  expect bench.submit("java") == :ran("22", 0s)
 }
 
 test "the mix shifts ahead of a contest, and back after it" {
@@ -266,18 +272,21 @@ test "a wait is put down to the runners that weren't there yet" {
   for _ in 0..2 { _ = bench.submit("java") }
   bench.pass(1m)
   bench.reconfigure(c => c.languages["java"].version = "22")
-  _ = bench.submit("java")
+  bench.pass(3s)
+  for _ in 0..2 { _ = bench.submit("java") }  // The first gets the trial's runner.
   expect bench.reasons == [:warming_up, :not_expected, :burst, :setup_changed]
 }
 
 test "a wait after an upgrade is rolled back is put down to that" {
   var bench = with_java_warming(10_000)
+  bench.reconfigure(c => c.languages["java"].min_ready = 2)
   for version in ["22", "21"] {
     bench.pass(1m)
     bench.reconfigure(c => c.languages["java"].version = version)
   }
 
-  _ = bench.submit("java")
+  bench.pass(3s)
+  for _ in 0..2 { _ = bench.submit("java") }  // The first gets the trial's runner.
   expect bench.reasons == [:setup_changed]
 }
 
@@ -385,7 +394,7 @@ fn with_final_unsaved() -> Pool {
 }
 
 fn edit_config(edit pool: Pool, uptime: Duration, change: fn(edit Config)) {
-  var config = copy pool.config
+  var config = copy pool.written
   change(edit config)
   pool.reconfigure(config)
   pool.follow_calendar(after(uptime))

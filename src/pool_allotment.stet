@@ -1,10 +1,13 @@
-// Shares out the room between contests' warm runners, background work and practice's warm runners.
+// Shares out the room between contests' warm runners, trials, background work and practice's warm
+// runners.
 part of pool
 
 data Allotment {
   // How many spare runners each setup should have, and how many of those are for contests.
   targets: Shares = Map(),
   for_contests: Shares = Map(),
+  // One runner for each trial, on top of the targets.
+  for_trials: Shares = Map(),
   // How many of the background requests for each setup have their turn, counting from the first.
   for_background: Shares = Map(),
   // The setups whose targets have shrunk for background work, and what they lack.
@@ -31,9 +34,9 @@ fn Pool.allot(self, now: Now) -> Allotment {
   for_background = @background_turns(for_contests, targets, now)
 
   // A background request only gets a runner beyond its setup's target. So until it has, the targets
-  // have to fit beside the students' submissions too.
+  // have to fit beside the students' submissions and the trials too.
   if not for_background.is_empty() {
-    left = @room_after_students(now).minus(forecast.room_for(for_background))
+    left = @unclaimed_room(now).minus(forecast.room_for(for_background))
     targets = forecast.divide_rest(left, for_contests, for_practice)
   }
 
@@ -45,11 +48,12 @@ fn Pool.allot(self, now: Now) -> Allotment {
     }
   }
 
-  Allotment { targets, for_contests, for_background, shrunk }
+  for_trials = Map.of(@trials(), setup => (setup, Size(1)))
+  Allotment { targets, for_contests, for_trials, for_background, shrunk }
 }
 
-// Returns what's left by the runners in use, and by the students who are about to get one.
-fn Pool.room_after_students(self, now: Now) -> Room {
+// Returns what's left by the runners in use, and by the students and trials that are due one.
+fn Pool.unclaimed_room(self, now: Now) -> Room {
   var left = @fleet.total_room(), stock = @paused_stock(Map(), now)
   for _, runner in @fleet.runners {
     if runner.phase is :in_use { left = left.minus(Room.of(runner.setup)) }
@@ -59,6 +63,11 @@ fn Pool.room_after_students(self, now: Now) -> Room {
     if @find_supply(request, edit stock, now) is some(setup) { left = left.minus(Room.of(setup)) }
   }
 
+  for setup in @trials() {
+    is_out_of_stock = stock.get(setup) is some(spare) and spare <= 0
+    if not is_out_of_stock { left = left.minus(Room.of(setup)) }
+  }
+
   left
 }
 
@@ -66,7 +75,7 @@ fn Pool.room_after_students(self, now: Now) -> Room {
 fn Pool.background_turns(self, for_contests: Shares, targets: Shares, now: Now) -> Shares {
   requests = @queue[@place_for(:practice)..]
   if requests.is_empty() { return Map() }
-  var left = @room_after_students(now).minus(forecast.room_for(for_contests))
+  var left = @unclaimed_room(now).minus(forecast.room_for(for_contests))
   var turns = Map<Setup, Size>(), held = @fleet.background, stock = @paused_stock(targets, now)
   for request in requests {
     setup = @find_supply(request, edit stock, now) else continue

@@ -1,7 +1,7 @@
 // Tries the rules on generated stories. The Bench itself checks, at every step, that no runner is
 // used twice or evicted while in use, that each start fits the budget and the open files, that
-// no request is answered twice or served ahead of a higher class, and that background work keeps to
-// its share.
+// no request is answered twice or served ahead of a higher class, that background work keeps to its
+// share, and that a language switches just when its new setup has a runner ready.
 import ./bench { Bench, contest, plenty, stop_time, two_languages }
 import ./config { Config, Percent }
 
@@ -61,7 +61,10 @@ test "whatever happens, each caller who stays is served on the right version" (
       :compete => open[bench.ask("python", "final")] = none
       :rejudge(language) => open[bench.rejudge(language.key)] = language
       :rejudge_contest => open[bench.rejudge("python", "final")] = none
-      :pass(n) => bench.pass(n * n * 100ms)
+      :pass(n) => for _ in 0..n * n {
+        bench.pass(100ms)
+        check_versions(bench, edit open)
+      }
       :leave(n) => if n < bench.answers.size { bench.leave(bench.answers.size - 1 - n) }
       :crash(n) => if bench.processes.keys().get(n) is some(id) { bench.crash(id) }
       :upgrade(language) => bench.reconfigure(c => c.languages[language.key].version = "v{index}")
@@ -116,8 +119,8 @@ fn contest_spares(
   config.memory_budget_mb = u32(300 + size * 100)
   config.contests["final"] = contest(0s, 1h, "python", per_minute)
   var bench = Bench.new(config, max_runners)
+  bench.reinstall("python", "3.13")
   bench.reconfigure(c => {
-    c.languages["python"].version = "3.13"
     for at, language in Language.all { c.languages[language.key].min_ready = u32(practice[at]) }
   })
 
@@ -169,8 +172,8 @@ test "whatever is rejudged, a contest's warm runners stay ready, and the targets
 
   config.contests["final"] = contest(0s, 1h, "python", per_minute)
   var bench = Bench.new(config, max_runners else plenty)
+  bench.reinstall("python", "3.13")
   bench.reconfigure(c => {
-    c.languages["python"].version = "3.13"
     for at, language in Language.all { c.languages[language.key].min_ready = u32(practice[at]) }
   })
 

@@ -268,7 +268,7 @@ fn Worker.follow_config(edit self, now: Now) {
   proved require @is_in_step([])
   claim @is_in_step([])
 
-  if @config_watch.poll(now.uptime) is some(config) and config != @pool.config {
+  if @config_watch.poll(now.uptime) is some(config) and config != @pool.written {
     Log.line("using the new pool.json")
     @pool.reconfigure(config)
   }

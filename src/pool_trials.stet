@@ -1,0 +1,29 @@
+// A language's new setup is on trial until one of its runners is ready. Meanwhile the earlier setup
+// stays the current one.
+part of pool
+
+// Returns the setups that pool.json asks for, and that aren't current yet.
+pub fn Pool.trials(self) -> List<Setup> {
+  @written.setups().filter(setup => @config.setup(setup.language) != setup)
+}
+
+// Returns the settings, but with the current setup in place of each that has no runner ready.
+fn Pool.without_untried(self, written: Config) -> Config {
+  var config = copy written
+  for setup in written.setups() {
+    if @config.setup(setup.language) is some(current) and not @fleet.has_ready(setup) {
+      config.set_setup(current)
+    }
+  }
+
+  config
+}
+
+// Call this when a runner of the setup has become ready.
+fn Pool.switch_if_on_trial(edit self, setup: Setup, now: Now) {
+  if @config.setup(setup.language) == setup or @written.setup(setup.language) != setup { return }
+  @config.set_setup(setup)
+
+  // Unless the trial's runner is all that it needs, the old ones have yet to be replaced.
+  if (@shares(now).get(setup) else 0) > 1 { @histories[setup].note_made_current() }
+}

@@ -1,0 +1,125 @@
+// How a trial meets the rest of the pool. The Bench itself checks, at every step, that a language
+// switches just when its new setup has a runner ready.
+import ./bench { Bench, contest, language, plenty }
+import ./config { Config, Megabytes }
+
+// Returns a pool in which version 1 of py has warmed up.
+fn warmed(memory_budget_mb: Megabytes, min_ready: u32, max_runners: Size = plenty) -> Bench {
+  var config = Config { memory_budget_mb, languages: Map() }
+  config.languages["py"] = language("1", "300", 100)
+  config.languages["py"].min_ready = min_ready
+  var bench = Bench.new(config, max_runners)
+  bench.pass(10s)
+  bench
+}
+
+fn upgrade(edit bench: Bench, startup: Str, memory_mb: Megabytes = 100) {
+  bench.reconfigure(c => {
+    c.languages["py"] = config.Language {
+      ..c.languages["py"],
+      version: "2",
+      command: [startup],
+      memory_mb,
+    }
+  })
+}
+
+fn tries(bench: Bench) -> Int { bench.launched.count(version => version == "2") }
+
+test "a broken upgrade is tried after the usual pauses, and the good runners stay" {
+  var bench = warmed(1000, min_ready: 2)
+  startup = each("crash", "hang")
+  upgrade(edit bench, startup)
+  bench.pass(2m)
+  expect tries(bench) == if startup == "crash" { 8 } else { 2 }
+  expect bench.ready("1") == 2 and bench.launched.size == 2 + tries(bench)
+  for _ in 0..3 { expect bench.submit("py") is :ran("1", _) }
+  expect bench.reasons == [:burst]
+}
+
+test "other settings take effect during a trial, and don't disturb it" {
+  var bench = warmed(1000, min_ready: 2)
+  upgrade(edit bench, "3000")
+  bench.pass(1s)
+  bench.reconfigure(c => c.languages["py"].min_ready = 4)
+  bench.pass(1900ms)
+  expect bench.ready("1") == 4 and tries(bench) == 1
+  bench.pass(100ms)
+  expect bench.submit("py") == :ran("2", 0s)
+}
+
+test "a trial evicts one warm runner if they fill the memory or the open files" {
+  runners: u16 = each(1, 10)
+  var bench = if each(true, false) { warmed(runners * 100, 10) } else { warmed(9000, 10, runners) }
+  upgrade(edit bench, "300")
+  bench.pass(700ms)
+  expect bench.ready("1") == runners - 1
+  bench.pass(100ms)
+  expect bench.submit("py") == :ran("2", 0s)
+}
+
+test "a student evicts a trial's runner, but only if no other will do" {
+  has_other = each(false, true)
+  var bench = warmed(if has_other { 200 } else { 100 }, min_ready: 1)
+  bench.reconfigure(c => c.languages["java"] = language("21", "300", 100))
+  upgrade(edit bench, "hang")
+  bench.pass(1s)
+  expect bench.submit("java") == :ran("21", 800ms)
+  bench.pass(2s)
+  expect tries(bench) == if has_other { 1 } else { 2 }
+}
+
+test "a rejudge that fills the pool doesn't keep a trial out, and goes on beside it" {
+  var bench = warmed(300, min_ready: 3)
+  bench.reconfigure(c => c.background_percent = 100)
+  for _ in 0..20 { _ = bench.rejudge("py") }
+  upgrade(edit bench, "3000")
+  bench.pass(4s)
+  expect bench.answers[8..10] == [:ran("1", 3900ms), :ran("2", 4s)]
+}
+
+test "a broken upgrade leaves its room to background work between tries" {
+  var bench = warmed(100, min_ready: 1)
+  upgrade(edit bench, "crash")
+  bench.pass(10s)
+  id = bench.rejudge("py")
+  expect bench.answers[id] == :ran("1", 0s)
+}
+
+test "if the edit leaves the earlier setup too large for the budget, only the trial can run" {
+  var bench = warmed(100, min_ready: 1)
+  bench.reconfigure(c => {
+    c.memory_budget_mb = 50
+    c.languages["py"] = language("2", "300", 50)
+  })
+
+  expect bench.submit("py") == :refused(:over_budget)
+  bench.pass(800ms)
+  expect bench.submit("py") == :ran("2", 0s)
+}
+
+test "a contest that begins during a trial keeps the earlier setup, which is ready to go back to" {
+  var bench = warmed(1000, min_ready: 0)
+  upgrade(edit bench, "3000")
+  bench.reconfigure(c => c.contests["final"] = contest(11s, 1h, "py", per_minute: 60))
+  bench.pass(10s)
+  expect bench.submit("py") == :ran("2", 0s) and bench.submit("py", "final") == :ran("1", 0s)
+  bench.reconfigure(c => c.languages["py"] = language("1", "300", 100))
+  expect bench.submit("py") == :ran("1", 0s)
+}
+
+test "failures after the switch don't switch it back" {
+  var bench = warmed(1000, min_ready: 0)
+  upgrade(edit bench, "300")
+  bench.pass(300ms)
+  bench.crash(1)
+  expect bench.submit("py") == :ran("2", 1300ms)
+}
+
+test "closing stops a trial's runner, and starts no other" {
+  var bench = warmed(1000, min_ready: 2)
+  upgrade(edit bench, "hang")
+  bench.pool.close()
+  bench.pass(2m)
+  expect bench.processes.is_empty() and tries(bench) == 1
+}
