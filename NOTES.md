@@ -35,7 +35,7 @@ Warm runners
 Trials
 - Only `version`, `command` and `memory_mb` wait for a trial. The rest of an edit, including `min_ready` and the budget, takes effect at once. An edit that leaves a trial's setup alone doesn't disturb it.
 - Any ready runner of the new setup ends its trial. So going back to a setup that a contest has ready switches at once.
-- A trial's runner gets its room after waiting students and contests' targets, which may evict it, and before background work and practice's warm runners. An eviction isn't a failure. A trial holds no room during a pause.
+- A trial's runner gets its room after waiting students and contests' targets, which may evict it, and before background work and practice's warm runners. Once it has failed, background work comes before it too. An eviction isn't a failure. A trial holds no room during a pause.
 - A trial is overdue if it has had no outcome for `start_timeout_seconds`, since the edit or the end of its last pause. It then gets its room as the first practice student would. But while a contest has a target, it only does so if it fits beside the runners in use.
 - A wait for the runners that replace the old ones after a switch is put down to the change of setup.
 

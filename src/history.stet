@@ -48,3 +48,5 @@ pub fn History.note_failure(edit self, now: Duration) {
 }
 
 pub fn History.is_paused(self, now: Duration) -> Bool { now < @paused_until }
+
+pub fn History.has_failed_since_ready(self) -> Bool { @next_pause > first_pause }

@@ -6,7 +6,7 @@ data Allotment {
   // How many spare runners each setup should have, and how many of those are for contests.
   targets: Shares = Map(),
   for_contests: Shares = Map(),
-  // One runner for each trial, on top of the targets.
+  // One runner for each trial that has its turn, on top of the targets.
   for_trials: Shares = Map(),
   // How many of the background requests for each setup have their turn, counting from the first.
   for_background: Shares = Map(),
@@ -31,12 +31,17 @@ fn Pool.allot(self, now: Now) -> Allotment {
   for_practice = @wanted_for_practice(now)
   var left = room.minus(@fleet.background)
   var targets = forecast.divide_rest(left, for_contests, for_practice)
-  for_background = @background_turns(for_contests, targets, now)
+  TrialTurns { before_background, after_background } = @trial_turns(now)
+  var for_trials = plan.combine(before_background, after_background)
+  for_background = @background_turns(plan.combine(for_contests, before_background), targets, now)
 
   // A background request only gets a runner beyond its setup's target. So until it has, the targets
   // have to fit beside the students' submissions and the trials too.
   if not for_background.is_empty() {
-    left = @unclaimed_room(now).minus(forecast.room_for(for_background))
+    left = @room_after_students(now).minus(forecast.room_for(for_background))
+    beside_contests = left.minus(forecast.room_for(for_contests))
+    for_trials = forecast.divide_rest(beside_contests, before_background, after_background)
+    left = left.minus(forecast.room_for(for_trials))
     targets = forecast.divide_rest(left, for_contests, for_practice)
   }
 
@@ -48,12 +53,11 @@ fn Pool.allot(self, now: Now) -> Allotment {
     }
   }
 
-  for_trials = Map.of(@trials(), setup => (setup, Size(1)))
   Allotment { targets, for_contests, for_trials, for_background, shrunk }
 }
 
-// Returns what's left by the runners in use, and by the students and trials that are due one.
-fn Pool.unclaimed_room(self, now: Now) -> Room {
+// Returns what's left by the runners in use, and by the students who are about to get one.
+fn Pool.room_after_students(self, now: Now) -> Room {
   var left = @fleet.total_room(), stock = @paused_stock(Map(), now)
   for _, runner in @fleet.runners {
     if runner.phase is :in_use { left = left.minus(Room.of(runner.setup)) }
@@ -63,19 +67,14 @@ fn Pool.unclaimed_room(self, now: Now) -> Room {
     if @find_supply(request, edit stock, now) is some(setup) { left = left.minus(Room.of(setup)) }
   }
 
-  for setup in @trials() {
-    is_out_of_stock = stock.get(setup) is some(spare) and spare <= 0
-    if not is_out_of_stock { left = left.minus(Room.of(setup)) }
-  }
-
   left
 }
 
 // Turns stop at the first request that doesn't fit, so that small ones can't keep a large one out.
-fn Pool.background_turns(self, for_contests: Shares, targets: Shares, now: Now) -> Shares {
+fn Pool.background_turns(self, ahead: Shares, targets: Shares, now: Now) -> Shares {
   requests = @queue[@place_for(:practice)..]
   if requests.is_empty() { return Map() }
-  var left = @unclaimed_room(now).minus(forecast.room_for(for_contests))
+  var left = @room_after_students(now).minus(forecast.room_for(ahead))
   var turns = Map<Setup, Size>(), held = @fleet.background, stock = @paused_stock(targets, now)
   for request in requests {
     setup = @find_supply(request, edit stock, now) else continue

@@ -27,3 +27,22 @@ fn Pool.switch_if_on_trial(edit self, setup: Setup, now: Now) {
   // Unless the trial's runner is all that it needs, the old ones have yet to be replaced.
   if (@shares(now).get(setup) else 0) > 1 { @histories[setup].note_made_current() }
 }
+
+// The trials that aren't paused, by when they get their room.
+data TrialTurns { before_background: Shares = Map(), after_background: Shares = Map() }
+
+// One that has failed comes after background work, or a runner that hangs could keep that out.
+fn Pool.trial_turns(self, now: Now) -> TrialTurns {
+  var turns = TrialTurns {}
+  for setup in @trials() {
+    history = @histories.get(setup) else History.new()
+    if history.is_paused(now.uptime) { continue }
+    if history.has_failed_since_ready() {
+      turns.after_background[setup] = 1
+    } else {
+      turns.before_background[setup] = 1
+    }
+  }
+
+  turns
+}

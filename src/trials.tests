@@ -86,6 +86,16 @@ test "a broken upgrade leaves its room to background work between tries" {
   expect bench.answers[id] == :ran("1", 0s)
 }
 
+test "an upgrade that hangs only keeps background work out for its first try" {
+  var bench = warmed(100, min_ready: 1)
+  upgrade(edit bench, "hang")
+  for _ in 0..10 { _ = bench.rejudge("py") }
+  bench.pass(80s)
+  expect bench.served.size == 10 and tries(bench) == 2
+  id = bench.rejudge("py")
+  expect bench.await_answer(id) == :ran("1", 800ms)
+}
+
 test "if the edit leaves the earlier setup too large for the budget, only the trial can run" {
   var bench = warmed(100, min_ready: 1)
   bench.reconfigure(c => {
