@@ -241,6 +241,26 @@ test "status shows each version's runners, and a config that isn't in use" {
   })
 }
 
+test "status lists the trials by language, while callers who submit at once get the earlier setups" {
+  with_pool(() => {
+    Exec.register("slow", Script { steps: [:sleep(24h)] })
+    _ = start_worker()
+    edited = pool_json.replace("python3.12", "slow").replace("java21", "slow")
+    write_file("judge/pool.json", edited.replace("3.12", "3.13"))
+    wait(2s)
+    expect warmpool("status").stdout.lines()[3..7] == [
+      "Background holds 0 of 200 MB.",
+      "java 21 is on trial, and java 21 still serves.",
+      "python 3.13 is on trial, and python 3.12 still serves.",
+      "",
+    ]
+
+    callers: [Str] = ["python", "java", "python --background"]
+    printed = simulate(only: [], () => tasks.map(callers, words => warmpool("run {words}").stdout))
+    expect printed == ["python3.12", "java21", "python3.12"]
+  })
+}
+
 test "the log and the report say when runners don't start" {
   with_pool(() => {
     Exec.register("java21", Script { steps: [:sleep(24h)] })

@@ -16,9 +16,12 @@ pub data Status {
   waiting_background: Int,
   background_mb: Int,
   background_share_mb: Int,
+  trials: List<Trial> = [],  // An older worker has none, and leaves this out.
   setups: List<SetupStatus>,
   config_problem: Text?,
 }
+
+pub data Trial { language: Text, version: Text, current_version: Text }
 
 pub data SetupStatus {
   language: Text,
@@ -50,6 +53,12 @@ pub fn of(pool: Pool, now: Now, config_problem: Text?) -> Status {
     }),
   })
 
+  trials = pool.trials().map(setup => Trial {
+    language: setup.language,
+    version: setup.version,
+    current_version: pool.config.languages[setup.language].version,
+  })
+
   Status {
     used_mb: pool.fleet.used_mb,
     budget_mb: pool.fleet.budget_mb,
@@ -60,6 +69,7 @@ pub fn of(pool: Pool, now: Now, config_problem: Text?) -> Status {
     waiting_background: pool.queue.count(request => request.class is :background),
     background_mb: pool.fleet.background.mb,
     background_share_mb: pool.fleet.background_share().mb,
+    trials: trials.sorted_by(trial => trial.language[..]),
     setups: rows.sorted_by(row => (row.language[..], row.version[..])),
     config_problem,
   }
@@ -88,7 +98,12 @@ pub fn Status.describe(self) -> Text {
   text.add("The limit on open files allows {allowed}.\n")
   text.add("Waiting: {@waiting_contest} contest, {@waiting_practice} practice, ")
   text.add("{@waiting_background} background.\n")
-  text.add("Background holds {@background_mb} of {@background_share_mb} MB.\n\n")
+  text.add("Background holds {@background_mb} of {@background_share_mb} MB.\n")
+  for Trial { language, version, current_version } in @trials {
+    text.add("{language} {version} is on trial, and {language} {current_version} still serves.\n")
+  }
+
+  text.add("\n")
   text.add(unicode.format_table(rows, [
     :left,
     :left,
