@@ -142,7 +142,7 @@ pub fn Bench.reinstall(edit self, language: Str, version: Str) {
 }
 
 fn Bench.take_up(edit self, config: Config) {
-  @pool.reconfigure(config)
+  @pool.reconfigure(config, @now())
   @current.retain((name, _) => config.languages.has(name))
   for setup in config.setups() { _ = @current.get_or_insert(setup.language, setup) }
   @switch_to_ready()

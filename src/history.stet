@@ -10,6 +10,7 @@ pub type History {
   startups: Deque<Duration> = Deque(),
   paused_until: Duration = 0s,
   next_pause: Duration = first_pause,
+  trial_began: Duration = 0s,
   // Whether a runner has become ready since the config last changed to this setup.
   pub readonly has_warmed_up: Bool = false,
   // Whether these have happened to the starts that are under way or due.
@@ -50,3 +51,8 @@ pub fn History.note_failure(edit self, now: Duration) {
 pub fn History.is_paused(self, now: Duration) -> Bool { now < @paused_until }
 
 pub fn History.has_failed_since_ready(self) -> Bool { @next_pause > first_pause }
+
+pub fn History.note_on_trial(edit self, now: Duration) { @trial_began = now }
+
+// Returns when its trial's latest try could have begun, if there had been room.
+pub fn History.try_due(self) -> Duration { max(@trial_began, @paused_until) }

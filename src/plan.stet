@@ -33,6 +33,14 @@ pub data Plan {
   delayed: List<(Size, Shortage)> = [],
 }
 
+// Leaves out the delays of `count` who were waiting, and moves up those behind them.
+pub fn Plan.remove_places(edit self, first: Size, count: Size) {
+  @delayed.retain(((place, _)) => place < first or place >= first + count)
+  for edit delay in @delayed {
+    if delay.0 >= first { delay.0 -= count }
+  }
+}
+
 data Promised { id: RunnerId, memory_mb: Megabytes }
 
 type Planner {

@@ -141,8 +141,14 @@ pub fn Pool.note_pins_saved(edit self) {
   @saved_pins = @pins
 }
 
-pub fn Pool.reconfigure(edit self, written: Config) {
+pub fn Pool.reconfigure(edit self, written: Config, now: Now) {
   claim identical(@written, written)
+
+  for setup in written.setups() {
+    if @written.setup(setup.language) is some(earlier) and earlier != setup {
+      @histories.get_or_insert(setup, History.new()).note_on_trial(now.uptime)
+    }
+  }
 
   config = @without_untried(written)
   for setup in config.setups() {
@@ -337,15 +343,15 @@ pub fn Pool.decide(edit self, now: Now) -> List<Order> {
 
   var orders = List<Order>()
   @stop_slow_starts(now, edit orders)
-  Allotment { targets, for_contests, for_trials, for_background, shrunk } = @allot(now)
+  Allotment { targets, for_contests, overdue, for_trials, for_background, shrunk } = @allot(now)
   var turns = copy for_background
   waiting = @serve_queue(targets, edit turns, now, edit orders)
 
-  students = waiting[..@place_for(:practice)]
   contestants = @place_for(:contest)
+  in_line = waiting[..contestants] + overdue.keys() + waiting[contestants..@place_for(:practice)]
   extra = plan.combine(for_trials, turns)
-  var proposal =
-    plan.make(@fleet, students, targets, @paused(now), for_contests, extra, contestants)
+  var proposal = plan.make(@fleet, in_line, targets, @paused(now), for_contests, extra, contestants)
+  proposal.remove_places(contestants, overdue.size)
   for setup, shortage in shrunk { proposal.held_back[setup] = shortage }
   @note_delays(proposal, waiting, now)
   @evict_all(proposal.evictions, edit orders)

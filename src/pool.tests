@@ -396,7 +396,7 @@ fn with_final_unsaved() -> Pool {
 fn edit_config(edit pool: Pool, uptime: Duration, change: fn(edit Config)) {
   var config = copy pool.written
   change(edit config)
-  pool.reconfigure(config)
+  pool.reconfigure(config, after(uptime))
   pool.follow_calendar(after(uptime))
 }
 

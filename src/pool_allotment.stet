@@ -6,7 +6,9 @@ data Allotment {
   // How many spare runners each setup should have, and how many of those are for contests.
   targets: Shares = Map(),
   for_contests: Shares = Map(),
-  // One runner for each trial that has its turn, on top of the targets.
+  // The trials that get their room as students do.
+  overdue: Shares = Map(),
+  // One runner for each other trial that has its turn, on top of the targets.
   for_trials: Shares = Map(),
   // How many of the background requests for each setup have their turn, counting from the first.
   for_background: Shares = Map(),
@@ -31,14 +33,15 @@ fn Pool.allot(self, now: Now) -> Allotment {
   for_practice = @wanted_for_practice(now)
   var left = room.minus(@fleet.background)
   var targets = forecast.divide_rest(left, for_contests, for_practice)
-  TrialTurns { before_background, after_background } = @trial_turns(now)
+  TrialTurns { overdue, before_background, after_background } = @trial_turns(for_contests, now)
   var for_trials = plan.combine(before_background, after_background)
-  for_background = @background_turns(plan.combine(for_contests, before_background), targets, now)
+  ahead = plan.combine(for_contests, plan.combine(overdue, before_background))
+  for_background = @background_turns(ahead, targets, now)
 
   // A background request only gets a runner beyond its setup's target. So until it has, the targets
   // have to fit beside the students' submissions and the trials too.
   if not for_background.is_empty() {
-    left = @room_after_students(now).minus(forecast.room_for(for_background))
+    left = @room_after_students(now).minus(forecast.room_for(plan.combine(overdue, for_background)))
     beside_contests = left.minus(forecast.room_for(for_contests))
     for_trials = forecast.divide_rest(beside_contests, before_background, after_background)
     left = left.minus(forecast.room_for(for_trials))
@@ -53,16 +56,21 @@ fn Pool.allot(self, now: Now) -> Allotment {
     }
   }
 
-  Allotment { targets, for_contests, for_trials, for_background, shrunk }
+  Allotment { targets, for_contests, overdue, for_trials, for_background, shrunk }
 }
 
-// Returns what's left by the runners in use, and by the students who are about to get one.
-fn Pool.room_after_students(self, now: Now) -> Room {
-  var left = @fleet.total_room(), stock = @paused_stock(Map(), now)
+fn Pool.room_not_in_use(self) -> Room {
+  var left = @fleet.total_room()
   for _, runner in @fleet.runners {
     if runner.phase is :in_use { left = left.minus(Room.of(runner.setup)) }
   }
 
+  left
+}
+
+// Returns what's left by the runners in use, and by the students who are about to get one.
+fn Pool.room_after_students(self, now: Now) -> Room {
+  var left = @room_not_in_use(), stock = @paused_stock(Map(), now)
   for request in @queue[..@place_for(:practice)] {
     if @find_supply(request, edit stock, now) is some(setup) { left = left.minus(Room.of(setup)) }
   }

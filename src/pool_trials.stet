@@ -29,15 +29,23 @@ fn Pool.switch_if_on_trial(edit self, setup: Setup, now: Now) {
 }
 
 // The trials that aren't paused, by when they get their room.
-data TrialTurns { before_background: Shares = Map(), after_background: Shares = Map() }
+data TrialTurns {
+  overdue: Shares = Map(),
+  before_background: Shares = Map(),
+  after_background: Shares = Map(),
+}
 
-// One that has failed comes after background work, or a runner that hangs could keep that out.
-fn Pool.trial_turns(self, now: Now) -> TrialTurns {
+// One that's overdue comes before practice, or a busy pool could keep it out for good. One that has
+// failed comes after background work, or a runner that hangs could keep that out.
+fn Pool.trial_turns(self, for_contests: Shares, now: Now) -> TrialTurns {
   var turns = TrialTurns {}
   for setup in @trials() {
-    history = @histories.get(setup) else History.new()
+    history = @histories[setup]
     if history.is_paused(now.uptime) { continue }
-    if history.has_failed_since_ready() {
+    is_overdue = now.uptime - history.try_due() >= @config.start_timeout_seconds
+    if is_overdue and not @would_hold_up_contests(setup, for_contests) {
+      turns.overdue[setup] = 1
+    } else if history.has_failed_since_ready() {
       turns.after_background[setup] = 1
     } else {
       turns.before_background[setup] = 1
@@ -45,4 +53,9 @@ fn Pool.trial_turns(self, now: Now) -> TrialTurns {
   }
 
   turns
+}
+
+// No runner is warmed up while an overdue trial waits for submissions to end.
+fn Pool.would_hold_up_contests(self, trial: Setup, for_contests: Shares) -> Bool {
+  for_contests.any((_, target) => target > 0) and not @room_not_in_use().holds(Room.of(trial))
 }

@@ -96,6 +96,51 @@ test "an upgrade that hangs only keeps background work out for its first try" {
   expect bench.await_answer(id) == :ran("1", 800ms)
 }
 
+test "students who keep the pool full only put off a trial until it's overdue" {
+  budget_mb: u16 = each(100, 300)
+  var bench = warmed(budget_mb, min_ready: 1)
+  upgrade(edit bench, "5000", memory_mb: budget_mb)
+  while bench.uptime < 77s {
+    expect bench.uptime >= 75s or bench.pool.trials().size == 1
+    while bench.pool.queue.size < 5 { _ = bench.ask("py") }
+    bench.pass(100ms)
+  }
+
+  expect bench.pool.trials().is_empty() and bench.submit("py") is :ran("2", _)
+  expect bench.served.size == bench.answers.size and bench.reasons.all(reason => reason == :memory)
+}
+
+// The final's three warm runners fill the pool.
+fn full_of_contest() -> Bench {
+  var bench = warmed(300, min_ready: 3)
+  bench.reconfigure(c => c.contests["final"] = contest(0s, 1h, "py", per_minute: 600))
+  bench
+}
+
+test "a trial only evicts a contest's warm runner once it's overdue" {
+  var bench = full_of_contest()
+  works = each(true, false)
+  upgrade(edit bench, if works { "300" } else { "crash" })
+  bench.pass(59s)
+  expect bench.ready("1") == 3 and bench.launched.size == 3
+  bench.pass(30s)
+  expect bench.pool.trials().is_empty() == works
+  expect bench.ready("1") == 3 and bench.launched[3..] == ["2", "1"]
+}
+
+test "contestants go before a trial that's overdue" {
+  var bench = full_of_contest()
+  upgrade(edit bench, "hang", memory_mb: 300)
+  bench.pass(70s)
+  expect tries(bench) == 1 and bench.submit("py", "final") == :ran("1", 800ms)
+
+  // It doesn't fit beside their submissions, so their runners are kept warm.
+  for _ in 0..20 {
+    bench.pass(500ms)
+    expect bench.submit("py", "final") == :ran("1", 0s)
+  }
+}
+
 test "if the edit leaves the earlier setup too large for the budget, only the trial can run" {
   var bench = warmed(100, min_ready: 1)
   bench.reconfigure(c => {

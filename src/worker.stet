@@ -270,7 +270,7 @@ fn Worker.follow_config(edit self, now: Now) {
 
   if @config_watch.poll(now.uptime) is some(config) and config != @pool.written {
     Log.line("using the new pool.json")
-    @pool.reconfigure(config)
+    @pool.reconfigure(config, now)
   }
 
   @pool.follow_calendar(now)
