@@ -95,7 +95,13 @@ test "whatever happens, each caller who stays is served on the right version" (
 
   expect bench.answers.all(answer => answer is some(:ran(_, _) | :withdrawn))
 
-  // Left alone, the pool settles within the budget, and stops starting runners.
+  // Left alone, the pool ends its trials, settles within the budget, and stops starting runners.
+  deadline = bench.uptime + 70s
+  while not bench.pool.trials().is_empty() {
+    expect bench.uptime < deadline
+    bench.pass(1s)
+  }
+
   bench.pass(40s)
   launched = bench.launched.size
   bench.pass(5s)
@@ -199,4 +205,57 @@ fn pass_with_ready(edit bench: Bench, tenths: Int, needed: Int) {
     expect bench.ready("3.12") >= needed
     bench.pass(100ms)
   }
+}
+
+table Startup | word: Str {
+  quick       | "300"
+  slow        | "3500"
+  crash       | "crash"
+  hang        | "hang"
+}
+
+type Hundreds = Int where 1 <= it <= 3
+data Upgrade { language: Language, startup: Startup, hundreds_mb: Hundreds }
+type Upgrades = List<Upgrade> where it.size <= 4
+
+test "whatever is upgraded under steady demand, what works takes over, and nobody is refused" (
+  upgrades: Upgrades,
+  size: Few,
+  max_runners: FewRunners?,
+  per_minute: u8?,
+  asked_for: Language,
+  is_background: Bool,
+) {
+  var config = Config {
+    ..two_languages(),
+    memory_budget_mb: u32(300 + size * 100),
+    start_timeout_seconds: 4s,
+    background_percent: 100,
+  }
+
+  for language in Language.all { config.languages[language.key].min_ready = 2 }
+  if per_minute is some(rate) { config.contests["final"] = contest(0s, 10s, "python", rate) }
+  var bench = Bench.new(config, max_runners else plenty)
+  for second in 0..40 {
+    if upgrades.get(second) is some(upgrade) {
+      bench.reconfigure(c => {
+        edit language = c.languages[upgrade.language.key]
+        language.command = [upgrade.startup.word]
+        language.memory_mb = u32(upgrade.hundreds_mb * 100)
+      })
+    }
+
+    if bench.pool.queue.size < 3 {
+      for _ in 0..3 { _ = bench.ask(asked_for.key, none, is_background) }
+    }
+
+    bench.pass(1s)
+  }
+
+  for setup in bench.pool.written.setups() {
+    works = setup.command[0].to_int() is not none
+    expect (bench.current[setup.language] == setup) == works
+  }
+
+  for id in 0..bench.answers.size { expect bench.await_answer(id) is :ran(_, _) }
 }
