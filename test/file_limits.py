@@ -26,15 +26,18 @@ def serves_everyone(open_files, budget_mb, min_ready, students, is_slow_to_stop)
         with frozen(process):
             held = "until [ -e state/contests.json ]; do sleep 0.1; done"
             calls = [submit(f"{held}; echo {n}") for n in range(students)]
-        configure("2", contests=running_contest("final", other=60))
+        # If the contest's runners fill the pool, the trial has to be overdue first.
+        configure("2", contests=running_contest("final", other=60), start_timeout_seconds=10)
         assert [int(output(call)) for call in calls] == list(range(students))
-        assert output(submit("echo $1", "other", contest="final")) == "2\n"
+        assert output(submit("echo $1", "other", contest="final")) == "1\n"
+        wait_until(lambda: status()["trials"] == [], 60)
+        assert output(submit("echo $1", "other")) == "2\n"
         process.terminate()
         assert process.wait(30) == 0
 
     assert "files" not in open("worker.log").read()
     report = subprocess.check_output(WARMPOOL + ["report"], text=True)
-    assert f" of {students + 1:,} requests" in report and "failing to start" not in report, report
+    assert f" of {students + 2:,} requests" in report and "failing to start" not in report, report
     shutil.rmtree("state")
 
 
