@@ -76,6 +76,9 @@ pub fn Config.setup(self, language: Str) -> Setup? {
 
 pub fn Config.set_setup(edit self, setup: Setup) {
   require @languages.has(setup.language)
+  claim every name: Text {
+    @setup(name) == if name == setup.language { setup } else { (old self).setup(name) }
+  }
 
   edit language = @languages[setup.language]
   language.version = setup.version

@@ -127,6 +127,8 @@ pub fn Fleet.share_allows(self, held: Room, setup: Setup) -> Bool {
 pub fn Fleet.phase(self, id: RunnerId) -> Phase? { @runners.get(id)?.phase }
 
 pub fn Fleet.has_ready(self, setup: Setup) -> Bool {
+  claim result == (@ready_count(setup) > 0)
+
   @runners.any((_, runner) => runner.phase is :ready and runner.setup == setup)
 }
 

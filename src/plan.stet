@@ -116,7 +116,7 @@ spec fn times_listed(spare: Map<Setup, Deque<RunnerId>>, id: RunnerId) -> Int {
 // `waiting` has the setup of each student in the queue, of whom the first `contestants` are in a
 // contest. Setups in `paused` mustn't be started now. `for_contests` is the part of `shares` that
 // comes first. `extra`, for trials and background work, is on top of `shares`, and comes before the
-// rest of it.
+// rest of it. A trial that's overdue is in `waiting` instead, and counts as a student here.
 pub fn make(
   fleet: Fleet,
   waiting: [Setup],

@@ -109,10 +109,21 @@ pub type Pool {
     identical(@config, old @config)
   }
 
+  // A language only switches to the setup that pool.json asks for, and only if it has a ready
+  // runner.
+  claim every method {
+    every language: Text {
+      if (old @config).setup(language) is some(was) and @config.setup(language) is some(now) {
+        now == was or (@written.setup(language) == now and @fleet.has_ready(now))
+      }
+    }
+  }
+
   // Whatever the pool decides, a runner stays in use, and keeps its memory.
   claim every method except [abandon, note_ended] { fleet.keeps_runners(old @fleet, @fleet) }
 
 pub fn Pool.new(config: Config, saved_pins: Pins, capacity: Capacity) -> Pool {
+  claim identical(result.config, config) and identical(result.written, config)
   claim identical(result.pins, saved_pins) and identical(result.saved_pins, saved_pins)
   claim result.fleet.max_runners == capacity.runners and result.max_callers == capacity.callers
 
@@ -143,6 +154,10 @@ pub fn Pool.note_pins_saved(edit self) {
 
 pub fn Pool.reconfigure(edit self, written: Config, now: Now) {
   claim identical(@written, written)
+  claim identical(@config, Config { ..written, languages: @config.languages })
+  claim every language: Text {
+    @config.setup(language) == setup_after_edit(old self, written, language)
+  }
 
   for setup in written.setups() {
     if @written.setup(setup.language) is some(earlier) and earlier != setup {
@@ -252,6 +267,13 @@ pub fn Pool.close(edit self) { @is_closing = true }
 pub fn Pool.note_ready(edit self, id: RunnerId, now: Now) {
   claim every other: RunnerId {
     (@fleet.phase(other) == :in_use) == ((old @fleet).phase(other) == :in_use)
+  }
+
+  // A runner of the setup that pool.json asks for makes it current, with no further step.
+  claim if (old @fleet).runners.get(id) is some(started) and started.phase is :starting {
+    if @written.setup(started.setup.language) == started.setup {
+      @config.setup(started.setup.language) == started.setup
+    }
   }
 
   if not @fleet.mark_ready(id) { return }

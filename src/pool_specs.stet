@@ -71,3 +71,10 @@ spec fn must_give_up(request: Request, config: Config, is_closing: Bool, now: No
     or (request.class is not :background and waited >= config.wait_timeout_seconds)
     or (request.class is :background and waited >= config.background_wait_timeout_seconds)
 }
+
+// A language that's removed or new has no trial.
+spec fn setup_after_edit(was: Pool, written: Config, language: Text) -> Setup? {
+  asked = try written.setup(language)
+  current = was.config.setup(language) else return asked
+  if was.fleet.has_ready(asked) { asked } else { current }
+}

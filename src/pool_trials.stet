@@ -9,9 +9,19 @@ pub fn Pool.trials(self) -> List<Setup> {
 
 // Returns the settings, but with the current setup in place of each that has no runner ready.
 fn Pool.without_untried(self, written: Config) -> Config {
+  claim identical(result, Config { ..written, languages: result.languages })
+  claim every name: Text { result.setup(name) == setup_after_edit(self, written, name) }
+
   var config = copy written
-  for setup in written.setups() {
-    if @config.setup(setup.language) is some(current) and not @fleet.has_ready(setup) {
+  for language, _ in written.languages {
+    invariant every name: Text {
+      config.setup(name)
+        == if _rest.has(name) { written.setup(name) } else { setup_after_edit(self, written, name) }
+    }
+
+    if @config.setup(language) is some(current)
+        and written.setup(language) is some(asked)
+        and not @fleet.has_ready(asked) {
       config.set_setup(current)
     }
   }
@@ -19,8 +29,9 @@ fn Pool.without_untried(self, written: Config) -> Config {
   config
 }
 
-// Call this when a runner of the setup has become ready.
 fn Pool.switch_if_on_trial(edit self, setup: Setup, now: Now) {
+  proved require @fleet.has_ready(setup)
+
   if @config.setup(setup.language) == setup or @written.setup(setup.language) != setup { return }
   @config.set_setup(setup)
 

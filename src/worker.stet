@@ -89,6 +89,9 @@ pub fn serve(folder: Folder, config: Config, capacity: Capacity, signals: Signal
   claim never uses Fleet.abandon except [Worker.cancel]
   claim never uses Worker.cancel except [Worker.hear_callers]
 
+  // A runner only counts as ready, and so ends a trial, when its process says so.
+  claim never uses Fleet.mark_ready except [Worker.hear_runners]
+
   // A request only comes from a call, and only gets a runner from its place in the queue.
   claim never uses Fleet.hand_out except [Pool.serve_queue]
   claim never uses Pool.enqueue except [Worker.answer]
@@ -247,6 +250,10 @@ fn Worker.hear_runners(edit self, now: Now) {
   claim @is_in_step([]) and identical(@pool.pins, old @pool.pins)
   claim before Fleet.remove(_, id) {
     last Processes.next returned some(:ended(ended, _)) and ended == id
+  }
+
+  claim before Fleet.mark_ready(_, id) {
+    last Processes.next returned some(:ready(ready)) and ready == id
   }
 
   claim before Worker.finish(_, id, outcome, _) {
