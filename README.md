@@ -31,7 +31,7 @@ Python is already warm. Nobody has asked for the shell lately, so the report sho
 |-|-|
 | `serve` | Runs the worker. At Ctrl-C or SIGTERM it refuses the queue, lets running submissions finish, and exits |
 | `run LANGUAGE [--contest NAME] [--background] [--json]` | Runs standard input, up to 64 MiB, and passes on the runner's output and exit code. It exits with 124 if the time or output limit was reached, and with 125 if it got no result. `--json` prints the worker's reply instead, which tells those from the submission's own codes. `--background` marks work that no student is waiting for |
-| `status` | Shows the memory that's taken, how many runners the limit on open files allows, who is waiting, what background work holds, and each version's runners |
+| `status` | Shows the memory that's taken, how many runners the limit on open files allows, who is waiting, what background work holds, the upgrades on trial, and each version's runners |
 | `report [--last 24h] [--contest NAME] [--background]` | Shows how often students waited, for how long, and why. `--background` shows background requests instead. It needs no worker |
 | `check` | Looks for mistakes in pool.json |
 
@@ -42,7 +42,7 @@ within about a second, and keeps its own files in state/.
 | Setting | Default | Meaning |
 |-|-|-|
 | `memory_budget_mb` | | The most that all runners may take together |
-| `languages` | | For each name, a `version`, a `command` as a list of words, the `memory_mb` of one runner, and optionally `min_ready` runners to keep without demand. Changing any of the first three replaces the idle runners |
+| `languages` | | For each name, a `version`, a `command` as a list of words, the `memory_mb` of one runner, and optionally `min_ready` runners to keep without demand. Changing any of the first three starts a [trial](#upgrading-a-language) |
 | `contests` | none | For each name, `starts`, `ends`, and the peak `submissions_per_minute` to expect for each of its languages |
 | `warm_ahead_seconds` | 120 | How long before a contest its runners should be ready |
 | `start_timeout_seconds` | 60 | How long a runner has to become ready |
@@ -61,8 +61,8 @@ input, runs it and exits. It starts in the pool's folder, with no variable but P
 - **Install a new version beside the old one,** and change `command`. A contest keeps the command
   that it began with, which can't help if the files behind that command are replaced.
 - **Try a setup before its contest.** A contest takes the setups that are current when the worker
-  first sees it running, and keeps even a broken one. To move the students to a mended one, give the
-  contest a new name.
+  first sees it running, and keeps even a broken one. An upgrade that's still on trial then is too
+  late. To move the students to a mended one, give the contest a new name.
 - **Give each round its own name, or move both dates in one save.** An entry that overlaps a contest
   and ends later extends it. So if `ends` is moved first, the next round keeps the old versions, and
   takes submissions during the break.
@@ -95,13 +95,34 @@ A request that gets no runner has a reply such as `{"type":"refused","reason":"w
 A submission is sent whole, so a problem can't be interactive. It's never retried: if its runner
 dies just as it's handed out, the reply has that runner's ending.
 
+## Upgrading a language
+A change to a language's `version`, `command` or `memory_mb` goes on trial. The worker starts one
+runner of the new setup, and switches to it once that's ready. Until then the earlier setup serves
+and is kept warm, failed starts are logged and tried again, and `status` says:
+
+    py 2 is on trial, and py 1 still serves.
+
+Its reply has `"trials":[{"language":"py","version":"2","current_version":"1"}]`. A further change
+replaces the trial. Going back, or removing the language, ends it.
+
+- **A restart takes pool.json as it stands,** with no trial, so mend or undo a failing upgrade
+  first. A new language has no trial either.
+- **A trial only shows that a runner starts.** Later failures don't switch the language back.
+- **In a full pool, a trial takes longer.** It evicts practice's warm runners if it has to, but
+  gives way to waiting students and contests' warm runners. After `start_timeout_seconds` with no
+  outcome, it's overdue, and gets its room as the first practice student would. Students may then
+  wait for it. While a contest is kept warm, it only does that if it fits beside the runners in use.
+- **Shrink a language before you lower the budget below its old size.** If one edit does both, its
+  submissions are refused with `over_budget` until the trial ends.
+
 ## Who goes first
 A request's class is fixed when it arrives. It's background if it's marked, else contest if it names
 a contest that hasn't ended, and else practice.
 
 Ready runners go to contestants, then practice, then background work. Memory and open files go to
-waiting contestants, waiting practice, contests' warm runners, background work within its share, and
-last practice's warm runners. Nothing that's running is stopped to make room.
+waiting contestants, overdue trials, waiting practice, contests' warm runners, new trials,
+background work within its share, trials that have failed, and last practice's warm runners. Nothing
+that's running is stopped to make room.
 
 ## A large rejudge
 This runs each file in submissions/ on the version that the contest began with, 100 at a time:
@@ -142,8 +163,11 @@ record of its runners, and starting, using or evicting one takes a single-use pe
 - Every plan fits the budget and the open files, and evicts only spare runners, so the record never
   refuses one.
 
-**Versions** (src/pins.stet, src/pool.stet).
+**Versions** (src/pins.stet, src/pool.stet, src/pool_trials.stet).
 
+- An edit never switches a language to a setup that has no runner ready. A language that's new or
+  removed takes effect at once.
+- When a runner that's starting for a trial is noted as ready, its language switches in that step.
 - A contest takes the setups that are current when the worker first sees it running, even if an
   earlier contest had its name.
 - No edit to pool.json, and nothing else that the pool does, changes them before the contest's end.
@@ -160,7 +184,7 @@ record of its runners, and starting, using or evicting one takes a single-use pe
   one.
 - It only takes a ready runner if that leaves the setup's target ready, and a target includes all of
   the contests' part, which background work doesn't change. No start for background work or for a
-  warm runner evicts a setup's spare runners to below that part.
+  warm runner evicts a setup's spare runners to below that part. One for an overdue trial may.
 - It adds nothing to the demand, and isn't queued once it has half of the callers' places.
 
 **Answers** (src/pool.stet, src/worker.stet, src/callers.stet, src/clients.stet,
@@ -179,7 +203,7 @@ src/processes.stet, src/input.stet).
   there.
 - If no runner of a student's setup is ready or starting, a plan starts no more runners ahead of one
   than there are students ahead. The first student's comes first as soon as it fits. This leaves out
-  a setup that's paused after failures.
+  a setup that's paused after failures, and counts an overdue trial as a student.
 
 **The report** (src/waits.stet, src/report.stet).
 
@@ -196,6 +220,8 @@ src/processes.stet, src/input.stet).
   calls and replies.
 - That the worker follows pool.json and the calendar as they change, and that saved setups and ends
   survive a restart or a power cut.
+- That a trial gets its one runner, even in a full pool or after failures, so that an upgrade which
+  works takes over in the end. That a runner is reported ready when it prints `ready`.
 - That a reply comes in the end and reaches its caller: the order within a class, that ready runners
   are handed out, that evictions make room for a large one, the version that a reply names, and the
   socket.
@@ -208,8 +234,8 @@ src/processes.stet, src/input.stet).
   report's text and times.
 
 The tests use generated stories, a simulated machine with faults, and real processes under load. The
-stories have rejudges, restarts, failed saves, and two contests that begin, end and come round
-again.
+stories have rejudges, good and broken upgrades, restarts, failed saves, and two contests that
+begin, end and come round again.
 
 ## What's checked as it runs
 The worker panics, and so ends with its runners, if one of its remaining checks fails: for instance,
