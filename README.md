@@ -148,7 +148,11 @@ This runs each file in submissions/ on the version that the contest began with, 
 
 ## What's proved
 The proofs are about one run of the worker. They say what each of its steps does, and not that the
-next step comes.
+next step comes. So they don't say that a student gets a runner, or that an upgrade takes over.
+
+In each round, the worker plans which runners to start, and which spare ones (starting or ready) to
+evict. A setup is a language's version, command and memory, and its target is how many spare runners
+it should have.
 
 **Runners** (src/fleet.stet, src/plan.stet, and `serve` in src/worker.stet). The worker keeps one
 record of its runners, and starting, using or evicting one takes a single-use permit from it.
@@ -159,7 +163,8 @@ record of its runners, and starting, using or evicting one takes a single-use pe
   the worker waits for that however long it takes.
 - There are never more runners, in all of those phases, than their part of the limit on open files
   holds at six each. The three parts fit in the limit.
-- A runner in use is never evicted. The record only lets one be stopped if its own caller hung up.
+- A runner in use is never evicted. It's only stopped if its own caller hangs up, or for its time or
+  output limit.
 - Every plan fits the budget and the open files, and evicts only spare runners, so the record never
   refuses one.
 
@@ -173,8 +178,9 @@ record of its runners, and starting, using or evicting one takes a single-use pe
 - No edit to pool.json, and nothing else that the pool does, changes them before the contest's end.
   If it was extended, that's the new end, even if it then leaves the calendar.
 - A contest's submission is only queued after a save of that very contest's setups has succeeded.
-- A submission's runner has the setup that the contest it names had when it arrived, or for
-  practice, the language's current one. The runner was started with that setup's command.
+- A submission that names a contest runs on the setup that the contest had when the submission
+  arrived. Any other runs on its language's current one. The runner was started with that setup's
+  command.
 
 **Classes** (src/pool.stet, src/pool_allotment.stet, src/fleet.stet, src/plan.stet).
 
@@ -182,10 +188,19 @@ record of its runners, and starting, using or evicting one takes a single-use pe
   None is handed a runner while one of a higher class is left waiting for that setup.
 - Background work is never handed a runner that takes it beyond its share, unless that's its only
   one.
-- It only takes a ready runner if that leaves the setup's target ready, and a target includes all of
-  the contests' part, which background work doesn't change. No start for background work or for a
-  warm runner evicts a setup's spare runners to below that part. One for an overdue trial may.
-- It adds nothing to the demand, and isn't queued once it has half of the callers' places.
+- It only takes a ready runner if that leaves the setup's target ready. It never shrinks the part of
+  a target that's for contests.
+- It adds nothing to the demand. It isn't queued once it holds half of the callers' places, though
+  counting those is only tested.
+
+**Room** (src/plan.stet). Each plan is made from a waiting list. It's only tested that the list has
+every waiting student and overdue trial, in order, and no background work.
+
+- Warming up a runner, or starting one for background work, never evicts one that a contest's target
+  needs. A start for anyone on the list may.
+- The first on the list has a runner started as soon as it fits, and no more runners start before
+  anyone else's than there are places ahead of them. This leaves out a setup that already has a
+  spare runner, or is paused after failures.
 
 **Answers** (src/pool.stet, src/worker.stet, src/callers.stet, src/clients.stet,
 src/processes.stet, src/input.stet).
@@ -200,17 +215,14 @@ src/processes.stet, src/input.stet).
   ended after the last byte.
 - A request in the queue is refused only if its language has gone, its runner is larger than the
   budget, its class's time is up or the worker is shutting down. In those cases it never stays
-  there.
-- If no runner of a student's setup is ready or starting, a plan starts no more runners ahead of one
-  than there are students ahead. The first student's comes first as soon as it fits. This leaves out
-  a setup that's paused after failures, and counts an overdue trial as a student.
+  there. That a valid request gets into the queue is only tested.
 
 **The report** (src/waits.stet, src/report.stet).
 
 - A request that got a runner or waited for one gets one line for the log as it leaves the queue,
   with a reason if it waited. A write drops those lines only if it succeeds.
-- Each entry that the report reads, and that its options select, counts once in the total, and the
-  counts by language and by reason add up to it.
+- Each entry that the report reads, and that its options select, counts once in the total. The
+  counts by language add up to that, and those by reason to the number that waited.
 - A line says whether its request was background work, and so counts in just one of the two reports.
 
 ## What's only tested
@@ -221,10 +233,12 @@ src/processes.stet, src/input.stet).
 - That the worker follows pool.json and the calendar as they change, and that saved setups and ends
   survive a restart or a power cut.
 - That a trial gets its one runner, even in a full pool or after failures, so that an upgrade which
-  works takes over in the end. That a runner is reported ready when it prints `ready`.
+  works takes over in the end. [REVIEWS.md](REVIEWS.md) has two cases where a contest prevents that,
+  and one where upgrades that hang keep all practice students out.
+- That a runner is reported ready when it prints `ready`.
 - That a reply comes in the end and reaches its caller: the order within a class, that ready runners
-  are handed out, that evictions make room for a large one, the version that a reply names, and the
-  socket.
+  are handed out, that evictions make room for a large one, the version or the reason that a reply
+  names, and the socket.
 - That the last piece of a submission reaches its runner in the end.
 - That six files are enough for a runner and 32 for the worker, and that callers keep to their part.
 - That the log's lines reach the file once when the disk fails, and read back.
