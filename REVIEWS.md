@@ -78,3 +78,74 @@ The machine
 - **Callers who connect and send nothing keep their places.** At 100 open files, 50 of them kept a
   student unanswered for the 40 s that I watched.
 - **pool.json can't be a link to a file outside the pool.** `check` says that access is denied.
+
+## 2027-01-08, at a15e427
+I left trials to the review above. I ran the released worker with real processes, and tried:
+- background work beside steady students, for up to an hour;
+- runners whose warm-up uses the CPU, and current setups that begin to fail or hang;
+- calendars of up to 2,000 contests, and warming up for two that overlap;
+- 9,900 callers at once, who wait or all hang up, slow readers, and a `run` that waits 700 s;
+- a log that fills up, is replaced, is damaged or has five million lines, and deleted state files;
+- odd commands, what a runner inherits, `kill 0` in a submission, Ctrl-C and SIGHUP.
+
+I found four more bugs, none of which needs an edit. I saw no panic, and no reply went astray.
+
+### Bugs
+Settings and runners are as above, unless they're given. Students send `echo hi`.
+
+**4. Background work never finishes while students are steady, even in a pool that's 96% empty.**
+- Input: the budget is 10,000. py takes 100 MB and 2 s to start, and has a `min_ready` of 2. There's
+  no contest. A student comes every second. At 10 s, one background `echo hi` is sent.
+- Right: it runs after about one start, as it does with a student every 3 s. It fits in its share,
+  and README.md puts it ahead of practice's warm runners. There's room to leave the target ready.
+- Seen: it was refused with `waited_too_long` after 3,600 s. Meanwhile `status` said "400 of 10000
+  MB taken" and "Background holds 0 of 5000 MB."
+- With a 3 s start and students for 120 s, either two a second or four a second at random, a rejudge
+  of 100 stopped at 95 until they had gone. With two a second and a 10% share of 4,000, none of 20
+  ran until then. Nor did one behind them, in a language that no student used.
+
+**5. A rush in a large pool starts so many runners that they time out, and most students are
+refused.**
+- Input: the worker has two CPUs and a budget of 16,000. py takes 100 MB and has a `min_ready` of 2.
+  Its warm-up uses 1 s of CPU time, in place of the sleep. 150 students come at once.
+- Right: all run, since that's 75 s of work and they may wait 120 s. With a budget of 1,000, all did,
+  within 78 s. README.md leaves submissions that compete for the CPUs to the operator, but these are
+  the pool's own starts.
+- Seen: 120 were refused with `waited_too_long`. A student every 10 s after that waited up to 22 s.
+  In five minutes, 536 good runners "didn't print "ready" in time", and 117 were still starting,
+  for a target of 7. With 200 students and 24,000 MB, 165 were refused, against none with 1,000 MB.
+
+**6. With a long calendar, a rush makes other students' correct submissions time out.**
+- Input: the budget is 10,000, and `run_timeout_seconds` is 1. There are 20 languages, and py takes
+  10 MB and has a `min_ready` of 550. The calendar has 1,000 daily contests that have all ended,
+  each listing the 20. Five `sleep 0.5; head -c 1000000 /dev/zero` are sent to py, and 0.3 s later
+  500 students come at once.
+- Right: all five exit with 0 (rule 9 of NOTES.md). They did in five tries of five with no calendar,
+  and in three of three with 500 contests.
+- Seen: all five were `timed_out` in three tries of five, and in four of five with 2,000 contests.
+  There the rush took up to 2.4 s to answer, against 0.3 s, and `report` said that nobody waited.
+
+**7. A language that hangs as it starts makes other languages' students wait for up to a minute.**
+- Input: py takes 100 MB and has a `min_ready` of 2. java takes 200 MB, and its starts begin to hang,
+  as they might on a stuck mount. For 300 s, a java student comes every second, and a py one every 5 s.
+- Right: py stays warm, at least once java is known to be failing. If java exits with 1 instead of
+  hanging, 0 of 60 py students wait. NOTES.md gives room in order of arrival, but no owner would
+  want each retry of a broken language to take the whole pool.
+- Seen: 48 of 60 waited, for 30 s at the median and 59 s at most. At 300 s, five hanging runners held
+  the whole budget again. With both languages in a running contest, 47 of 60 py contestants waited.
+
+### For the owner to decide
+I saw each of these, and neither README.md nor NOTES.md gives them.
+
+- **A reply that isn't read for 30 s is cut off, and nothing is logged.** A caller sent several
+  submissions, and read the replies in order. The first ran out of time, so the second, with 1 MB of
+  output, ended after 219,264 bytes, and its result was lost.
+- **One failed start takes the blame for a whole queue.** Of 100 `sleep 5` sent at once to a pool
+  that holds ten, 90 waited for memory. With one start that failed, which cost under a second, the
+  report put all 90 down to failing runners, and didn't mention memory.
+- **The worker doesn't notice that its state has been deleted.** Without state/contests.json, an
+  upgrade and a clean restart moved a running contest to version 2. Without state/, it ran on
+  unreachable and logged nothing, and a second worker filled the budget again beside it.
+- **What a runner prints just after `ready` can go to the student.** With a banner 10 ms later,
+  2,985 of 3,000 replies under load had it in their output, and the rest didn't.
+- **SIGHUP ends the worker at once,** and a submission that's running gets no reply.
