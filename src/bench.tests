@@ -13,7 +13,8 @@ pub const run_time = 1s
 // No test's budget holds more runners than this.
 pub const plenty = 100_000
 
-// A runner's command says how it warms up: in that many milliseconds, or "crash" or "hang".
+// A runner's command says how it warms up: in that many milliseconds, or "crash" or "hang". One
+// that's "busy" needs a second on one of the machine's two CPUs.
 pub fn language(version: Str, startup: Str, memory_mb: config.Megabytes) -> Language {
   Language { version, command: [startup], memory_mb }
 }
@@ -45,6 +46,7 @@ pub data Process {
   setup: Setup,
   ready_at: Duration? = none,
   ends_at: Duration? = none,
+  cpu_needed: Duration = 0s,
   serves: RequestId? = none,
   is_background: Bool = false,
   is_stopping: Bool = false,
@@ -60,6 +62,7 @@ pub data Bench {
   reasons: List<Reason> = [],    // for each request that was served after a wait
   served: List<RequestId> = [],  // in the order that they got their runners
   launched: List<Text> = [],     // the version of each runner
+  timed_out_starts: Int = 0,
   can_save: Bool = true,
   most_background: Int = 0,  // the most runners that it has held at once
 }
@@ -177,6 +180,7 @@ pub fn Bench.crash(edit self, id: RunnerId) {
 pub fn Bench.pass(edit self, time: Duration) {
   for _ in 0..time / step {
     @uptime += step
+    @share_cpus()
     for id in @processes.keys() {
       if @processes[id].ready_at == @uptime {
         @pool.note_ready(id, @now())
@@ -187,6 +191,18 @@ pub fn Bench.pass(edit self, time: Duration) {
     }
 
     @carry_out()
+  }
+}
+
+fn Bench.share_cpus(edit self) {
+  busy = @processes.filter_map((id, process) => {
+    if process.cpu_needed > 0s and not process.is_stopping { id } else { none }
+  })
+
+  for id in busy {
+    edit process = @processes[id]
+    process.cpu_needed -= step * 2 / max(busy.size, 2)
+    if process.cpu_needed <= 0s { process.ready_at = @uptime }
   }
 }
 
@@ -238,6 +254,7 @@ pub fn Bench.carry_out(edit self) {
           setup: reservation.setup,
           ready_at: startup.to_int().map(ms => @uptime + ms * 1ms),
           ends_at: if startup == "crash" { @uptime + step } else { none },
+          cpu_needed: if startup == "busy" { 1s } else { 0s },
         }
 
         used_mb = @processes.values().sum(process => Int(process.setup.memory_mb))
@@ -260,6 +277,7 @@ pub fn Bench.carry_out(edit self) {
       }
       :stop(dismissal) | :give_up_start(dismissal, _) => {
         expect @processes[dismissal.id].serves is none  // A runner in use is never evicted.
+        if order is :give_up_start(_, _) { @timed_out_starts += 1 }
         @stop(dismissal.id)
       }
       :refuse(request, refusal) => @answer(request.id, :refused(refusal))
