@@ -211,6 +211,13 @@ pub fn Bench.ready(self, version: Str) -> Int {
   @processes.count((_, process) => process.setup.version == version and @is_ready(process))
 }
 
+fn Bench.starting(self, setup: Setup) -> Int {
+  @processes.count((_, process) => {
+    is_warm = process.ready_at is some(at) and at <= @uptime
+    process.setup == setup and not is_warm and not process.is_stopping
+  })
+}
+
 pub fn Bench.is_idle(self) -> Bool { @processes.all((_, process) => @is_ready(process)) }
 
 fn Bench.is_ready(self, process: Process) -> Bool {
@@ -248,6 +255,7 @@ pub fn Bench.carry_out(edit self) {
   for order in @pool.decide(@now()) {
     match order {
       :launch(reservation) => {
+        expect @starting(reservation.setup) < @pool.written.max_starting
         startup = reservation.setup.command[0]
         @launched.push(reservation.setup.version)
         @processes[reservation.id] = Process {

@@ -6,6 +6,7 @@ pub type Megabytes = u32 where it > 0
 pub type Timeout = time.Seconds where it > 0s, "must be above 0"
 pub type Lead = time.Seconds where it >= 0s, "can't be negative"
 pub type Percent = Int where 1 <= it <= 100, "must be from 1 to 100"
+pub type Limit = Int where it >= 1, "must be at least 1"
 pub type Words = List<Text> where not it.is_empty(), "must name a program"
 
 pub data Config {
@@ -13,6 +14,7 @@ pub data Config {
   languages: Map<Text, Language>,
   contests: Map<Text, Contest> = Map(),
   start_timeout_seconds: Timeout = 60s,
+  max_starting: Limit = 32,
   wait_timeout_seconds: Timeout = 120s,
   run_timeout_seconds: Timeout = 30s,
   warm_ahead_seconds: Lead = 120s,

@@ -53,3 +53,11 @@ test "the background's share is a whole percentage, and its time to wait is abov
   timeout = "background_wait_timeout_seconds"
   expect problem_with_setting(timeout, "0").contains(timeout)
 }
+
+test "the limit on starting runners is a whole number from 1 up" {
+  expect parse(sample).max_starting == 32
+  for value in ["1", "10000000000"] { expect problem_with_setting("max_starting", value) == "none" }
+  for value in ["0", "-1", "2.5"] {
+    expect problem_with_setting("max_starting", value).contains("max_starting")
+  }
+}

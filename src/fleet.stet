@@ -1,6 +1,6 @@
 // The record of every runner that exists, and the only code that can change it. Other modules
 // decide what to start, hand out and evict, and this one refuses whatever would break a rule.
-import ./config { Megabytes, Percent, Setup }
+import ./config { Limit, Megabytes, Percent, Setup }
 import ./room { Room }
 
 pub type RunnerId = Size
@@ -26,6 +26,7 @@ pub type Fleet {
   pub readonly budget_mb: Megabytes,
   pub readonly max_runners: Size,  // as many as the limit on open files allows
   pub readonly background_percent: Percent,
+  pub readonly max_starting: Limit,
   pub readonly used_mb: Int = 0,
   pub readonly background: Room = Room {},  // what background work holds
   pub readonly runners: Map<RunnerId, Runner> = Map(),
@@ -43,6 +44,15 @@ pub type Fleet {
   // The open files hold every runner, whatever its phase.
   claim @runners.size <= @max_runners
   claim every method { @max_runners == old @max_runners }
+
+  // No runner is started while its setup is at its limit. It can be above one that was lowered.
+  claim every method {
+    every setup: Setup {
+      @starting_count(setup) <= max((old self).starting_count(setup), @max_starting)
+    }
+  }
+
+  claim every method except [set_max_starting] { @max_starting == old @max_starting }
 
   // A background runner counts from being handed out until its process ends.
   claim @background.mb == @runners.values()
@@ -103,17 +113,24 @@ pub spec fn Fleet.ready_count(self, setup: Setup) -> Int {
   @runners.values().count(runner => runner.phase is :ready and runner.setup == setup)
 }
 
+pub fn Fleet.starting_count(self, setup: Setup) -> Int {
+  @runners.count((_, runner) => runner.phase is :starting and runner.setup == setup)
+}
+
 pub fn Fleet.new(
   budget_mb: Megabytes,
   max_runners: Size,
   background_percent: Percent = 100,
+  max_starting: Limit = Int.max_value(),
 ) -> Fleet {
-  Fleet { budget_mb, max_runners, background_percent }
+  Fleet { budget_mb, max_runners, background_percent, max_starting }
 }
 
 pub fn Fleet.set_budget(edit self, budget_mb: Megabytes) { @budget_mb = budget_mb }
 
 pub fn Fleet.set_background_percent(edit self, percent: Percent) { @background_percent = percent }
+
+pub fn Fleet.set_max_starting(edit self, limit: Limit) { @max_starting = limit }
 
 pub fn Fleet.total_room(self) -> Room { Room { mb: @budget_mb, slots: @max_runners } }
 

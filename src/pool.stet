@@ -92,6 +92,7 @@ pub type Pool {
 }
   claim @fleet.budget_mb == @config.memory_budget_mb
   claim @fleet.background_percent == @config.background_percent
+  claim @fleet.max_starting == @config.max_starting
   claim every method { @fleet.max_runners == old @fleet.max_runners }
   claim every method { @max_callers == old @max_callers }
   claim is_by_class(@queue)
@@ -130,7 +131,9 @@ pub fn Pool.new(config: Config, saved_pins: Pins, capacity: Capacity) -> Pool {
   Pool {
     written: config,
     config,
-    fleet: Fleet.new(config.memory_budget_mb, capacity.runners, config.background_percent),
+    fleet: Fleet.new(
+      config.memory_budget_mb, capacity.runners, config.background_percent, config.max_starting,
+    ),
     pins: saved_pins,
     saved_pins,
     max_callers: capacity.callers,
@@ -176,6 +179,7 @@ pub fn Pool.reconfigure(edit self, written: Config, now: Now) {
   @config = config
   @fleet.set_budget(config.memory_budget_mb)
   @fleet.set_background_percent(config.background_percent)
+  @fleet.set_max_starting(config.max_starting)
 }
 
 // Fails if there's no setup for it to run on, or it's background work and there's no place for it.

@@ -1,7 +1,8 @@
 // Tries the rules on generated stories. The Bench itself checks, at every step, that no runner is
-// used twice or evicted while in use, that each start fits the budget and the open files, that
-// no request is answered twice or served ahead of a higher class, that background work keeps to its
-// share, and that a language switches just when its new setup has a runner ready.
+// used twice or evicted while in use, that each start fits the budget, the open files and its
+// setup's limit, that no request is answered twice or served ahead of a higher class, that
+// background work keeps to its share, and that a language switches just when its new setup has a
+// runner ready.
 import ./bench { Bench, contest, plenty, stop_time, two_languages }
 import ./config { Config, Percent }
 
@@ -24,6 +25,7 @@ type Step =
   | upgrade(Language)
   | set_budget(Few)
   | set_share(Percent)
+  | set_max_starting(FewRunners)
   | set_min_ready(Language, Few)
   | clear_calendar
 
@@ -70,6 +72,7 @@ test "whatever happens, each caller who stays is served on the right version" (
       :upgrade(language) => bench.reconfigure(c => c.languages[language.key].version = "v{index}")
       :set_budget(n) => bench.reconfigure(c => c.memory_budget_mb = u32(300 + n * 100))
       :set_share(percent) => bench.reconfigure(c => c.background_percent = percent)
+      :set_max_starting(limit) => bench.reconfigure(c => c.max_starting = limit)
       :set_min_ready(language, n) =>
         bench.reconfigure(c => c.languages[language.key].min_ready = u32(n))
       :clear_calendar => bench.reconfigure(c => c.contests.clear())
