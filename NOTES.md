@@ -20,6 +20,7 @@
 14. Each call and reply passes between the worker's threads once, unchanged, and under its own caller.
 15. An edit never switches a language to a setup that hasn't had a runner ready.
 16. An upgrade that works takes over with no further step from the operator.
+17. No runner is started while its setup is at its limit of starting runners.
 
 ## Other rules
 Warm runners
@@ -29,6 +30,7 @@ Warm runners
 - If the budget or the open files can't hold them all, contests come before practice, and languages take one runner each in turn. So a contest's runner that's taken is replaced even if an idle practice runner has to go.
 - Runners beyond those numbers stay until their memory or their open files are needed.
 - If the budget is lowered, spare runners are evicted, and nothing starts until it fits. Runners in use finish, even above the new budget.
+- A request that waits for `max_starting` holds no room and no part of background work's share, so other setups pass it. Its wait keeps the reason that it had, such as more requests than forecast.
 - After a runner fails to start or dies unused, its setup isn't started for 1 s, doubling to 30 s. The pause is back to 1 s as soon as one becomes ready, even if that one dies too.
 - A runner that's stopped gets SIGTERM, and SIGKILL 2 s later, along with all that it started. Killing the worker kills its runners.
 
@@ -54,7 +56,7 @@ Requests
 Background work
 - Requests get their turn in the order that they came. It comes when the runner fits in the share, and in the room that's left by the runners in use, the waiting students and the contests' targets. While one doesn't fit, no later one gets a runner, even a ready one.
 - The warm runners of a contest that has ended keep their place ahead of it. They last for five minutes after the last unmarked request that names the contest.
-- A request whose setup is paused after failures is passed over, unless there's already a runner for it.
+- A request whose setup is paused after failures, or at its limit of starting runners, is passed over, unless there's already a runner for it.
 - A runner is only started for a request whose turn has come, and a student may take it.
 - Practice's targets leave out the room that background work holds. While a request whose turn has come waits for its runner, they also leave out its room and that of the students' submissions.
 - A student who waits because a target shrank for background work waits for memory or open files, as far as the report says.

@@ -46,6 +46,7 @@ within about a second, and keeps its own files in state/.
 | `contests` | none | For each name, `starts`, `ends`, and the peak `submissions_per_minute` to expect for each of its languages |
 | `warm_ahead_seconds` | 120 | How long before a contest its runners should be ready |
 | `start_timeout_seconds` | 60 | How long a runner has to become ready |
+| `max_starting` | 32 | How many runners of one setup may be starting at once. It's a whole number from 1 up. Lowering it stops none |
 | `wait_timeout_seconds` | 120 | How long a request may wait for a runner |
 | `background_wait_timeout_seconds` | 3,600 | The same, for background work |
 | `background_percent` | 50 | Background work's share of the budget, and of the runners that the open files allow, rounded down. It's a whole number from 1 to 100 |
@@ -80,6 +81,11 @@ input, runs it and exits. It starts in the pool's folder, with no variable but P
 - **Allow enough CPUs.** `run_timeout_seconds` is clock time, so submissions that compete for the
   CPUs slow each other down. Their input and output share one of the worker's threads. Calls and
   replies have another, so large ones don't hold up a submission that's running.
+- **Choose `max_starting` for the machine.** Runners that warm up together share the CPUs. Keep it
+  well under `start_timeout_seconds` × the CPUs ÷ the CPU seconds of one warm-up, or a rush times out
+  its own starts. With two CPUs and 1 s each that's 120, and 32 take 16 s. The limit is for each
+  setup, so divide it by the number that may be rushed together. Keep it above a setup's requests a
+  second × its startup time, or students queue for starts, and background work gets none.
 
 A judge can also call the Unix socket state/socket itself. It sends one line, and keeps the
 connection open both ways until the one-line reply. Input and output are in base64.

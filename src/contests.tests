@@ -1,6 +1,6 @@
 // Tries generated stories in which two contests begin, end and come round again, among upgrades,
 // restarts and failed saves. A model says which version each submission has to run on.
-import ./bench { Answer, Bench, at, contest, two_languages }
+import ./bench { Answer, Bench, at, contest, plenty, two_languages }
 import ./config { Config }
 import ./pool { RequestId }
 
@@ -95,7 +95,7 @@ fn Season.take_step(edit self, index: Int, step: Step) {
 
 // A student submits to each contest after every step.
 fn Season.after(story: [Step], memory_budget_mb: config.Megabytes) -> Season {
-  var config = Config { ..two_languages(), memory_budget_mb }
+  var config = Config { ..two_languages(), memory_budget_mb, max_starting: plenty }
   _ = config.languages.swap_remove("java")
   config.contests["weekly"] = contest(1s, 4s, "python", per_minute: 60)
   config.contests["cup"] = contest(3s, 12s, "python", per_minute: 60)

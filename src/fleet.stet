@@ -113,8 +113,17 @@ pub spec fn Fleet.ready_count(self, setup: Setup) -> Int {
   @runners.values().count(runner => runner.phase is :ready and runner.setup == setup)
 }
 
-pub fn Fleet.starting_count(self, setup: Setup) -> Int {
+pub fn Fleet.spare_count(self, setup: Setup) -> Int {
+  @runners.count((_, runner) => runner.is_spare() and runner.setup == setup)
+}
+
+fn Fleet.starting_count(self, setup: Setup) -> Int {
   @runners.count((_, runner) => runner.phase is :starting and runner.setup == setup)
+}
+
+// Returns how many more runners of this setup may be started for now.
+pub fn Fleet.starts_left(self, setup: Setup) -> Int {
+  max(@max_starting - @starting_count(setup), 0)
 }
 
 pub fn Fleet.new(
@@ -149,10 +158,13 @@ pub fn Fleet.has_ready(self, setup: Setup) -> Bool {
   @runners.any((_, runner) => runner.phase is :ready and runner.setup == setup)
 }
 
-// Reserves the memory and the open files for a new runner, if it fits.
+// Reserves the memory and the open files for a new runner, if it fits and its setup is below its
+// limit.
 pub fn Fleet.start(edit self, setup: Setup, launched: Duration) -> Reservation? {
   claim (result is not none)
-    == (old @used_mb + setup.memory_mb <= @budget_mb and old @runners.size < @max_runners)
+    == (old @used_mb + setup.memory_mb <= @budget_mb
+      and old @runners.size < @max_runners
+      and (old self).starts_left(setup) > 0)
   claim if result is some(new) {
     new.setup == setup
       and not (old @runners).has(new.id)
@@ -160,6 +172,7 @@ pub fn Fleet.start(edit self, setup: Setup, launched: Duration) -> Reservation? 
   }
 
   if @used_mb + setup.memory_mb > @budget_mb or @runners.size >= @max_runners { return none }
+  if @starts_left(setup) == 0 { return none }
   id = @next_id
   @next_id += 1
   @runners[id] = Runner { setup, phase: :starting, launched }

@@ -1,6 +1,7 @@
 // Proposes which runners to start and which to evict. Students who are waiting come first, in the
 // order of the queue, and the room that's left keeps each setup's share of runners warm.
 // A runner needs both its memory and a slot, which is its part of the limit on open files.
+// A setup that may have no more starts for now is passed over, and takes no room from the others.
 import ./config { Megabytes, Setup }
 import ./fleet { Fleet, RunnerId }
 
@@ -52,6 +53,8 @@ type Planner {
   spare: Map<Setup, Deque<RunnerId>>,
   // Those that practice students are counting on, in the order of the queue.
   promised: List<Promised> = [],
+  // How many more runners each setup may start. One that room is held for counts as started.
+  starts_left: Map<Setup, Int>,
   // These are negative once more has been asked for than is free.
   free_mb: Int,
   free_slots: Int,
@@ -70,6 +73,9 @@ type Planner {
   }
 
   claim fits(@plan.starts, @fleet)
+  claim every setup: Setup {
+    @plan.starts.count_of(setup) + (@starts_left.get(setup) else 0) <= @fleet.starts_left(setup)
+  }
   claim @free_mb <= @fleet.budget_mb - @fleet.used_mb - total_mb(@plan.starts)
   claim @free_slots <= @fleet.max_runners - @fleet.runners.size - @plan.starts.size
   claim @free_mb <= @free_soon_mb and @free_slots <= @free_soon_slots
@@ -85,6 +91,7 @@ pub spec fn total_mb(setups: [Setup]) -> Int { setups.sum(setup => Int(setup.mem
 pub spec fn fits(starts: [Setup], fleet: Fleet) -> Bool {
   fleet.runners.size + starts.size <= fleet.max_runners
     and (starts.is_empty() or fleet.used_mb + total_mb(starts) <= fleet.budget_mb)
+    and every setup: Setup { starts.count_of(setup) <= fleet.starts_left(setup) }
 }
 
 spec fn has_room(fleet: Fleet, setup: Setup) -> Bool {
@@ -128,7 +135,8 @@ pub fn make(
 ) -> Plan {
   proved require includes(shares, for_contests)
 
-  // A plan fits the budget and the open files, and only evicts spare runners, each once.
+  // A plan fits the budget, the open files and the limits on starts, and only evicts spare runners,
+  // each once.
   claim fits(result.starts, fleet)
   claim every id: RunnerId { result.evictions.count_of(id) <= max_evictions(fleet, id) }
 
@@ -153,6 +161,10 @@ pub fn make(
   with_extra = combine(for_contests, extra)
   all = combine(shares, extra)
   var planner = Planner.new(fleet, for_contests, with_extra, all), unserved = List<Size>()
+  for setup in Set.of(waiting).union(Set.of(all.keys())) {
+    if not paused.has(setup) { planner.starts_left[setup] = fleet.starts_left(setup) }
+  }
+
   for place, setup in waiting {
     invariant every i, later in unserved { i <= later < place }
     invariant every earlier in 0..place {
@@ -160,7 +172,7 @@ pub fn make(
     }
 
     has_runner = planner.set_aside(setup, is_practice: place >= contestants)
-    if not has_runner and not paused.has(setup) { unserved.push(place) }
+    if not has_runner { unserved.push(place) }
   }
 
   planner.evict_stale()
@@ -181,6 +193,7 @@ pub fn make(
     invariant if at > 0 and has_room(fleet, waiting[unserved[0]]) { planner.plan.starts.size > 0 }
 
     setup = waiting[place]
+    if not planner.may_start(setup) { continue }
     if place < contestants and not is_blocked { planner.take_from_practice(setup) }
     is_blocked = is_blocked or not planner.start(setup, kept: Map())
     if is_blocked {
@@ -193,9 +206,9 @@ pub fn make(
     }
   }
 
-  planner.warm_up(Map(), for_contests, paused, is_blocked)
-  planner.warm_up(for_contests, with_extra, paused, is_blocked)
-  planner.warm_up(with_extra, all, paused, is_blocked)
+  planner.warm_up(Map(), for_contests, is_blocked)
+  planner.warm_up(for_contests, with_extra, is_blocked)
+  planner.warm_up(with_extra, all, is_blocked)
   planner.plan
 }
 
@@ -225,6 +238,7 @@ fn Planner.new(fleet: Fleet, for_contests: Shares, with_extra: Shares, shares: S
     with_extra,
     shares,
     spare,
+    starts_left: Map(),
     free_mb,
     free_slots,
     free_soon_mb: free_mb + stopping_mb,
@@ -303,6 +317,8 @@ fn Planner.evict_until_free(edit self, needed_mb: Int, needed_slots: Int, kept: 
   }
 }
 
+fn Planner.may_start(self, setup: Setup) -> Bool { (@starts_left.get(setup) else 0) > 0 }
+
 fn Planner.is_short(self) -> Bool { @free_mb < 0 or @free_slots < 0 }
 
 // Says why a start is held back, given the memory that it would leave.
@@ -323,6 +339,7 @@ fn Planner.can_make_room(self, setup: Setup, kept: Shares) -> Bool {
 // Starts a runner, or else holds the room for it until the runners in its way have stopped.
 // Returns false, and evicts nothing, if evicting the spare ones beyond `kept` wouldn't be enough.
 fn Planner.start(edit self, setup: Setup, kept: Shares) -> Bool {
+  proved require @may_start(setup)
   claim @free_mb == old @free_mb - if result { Int(setup.memory_mb) } else { 0 }
   claim @free_slots == old @free_slots - Int(result)
   claim @plan.starts
@@ -335,19 +352,14 @@ fn Planner.start(edit self, setup: Setup, kept: Shares) -> Bool {
   @free_soon_slots -= 1
   @free_mb -= setup.memory_mb
   @free_slots -= 1
+  @starts_left[setup] -= 1
   if @is_short() { @plan.held_back[setup] = shortage(@free_mb) } else { @plan.starts.push(setup) }
   true
 }
 
 // Setups that are below their share take turns, apart from the runners in `planned`. They only
 // evict those beyond `shares`, since two of them would otherwise keep evicting each other's.
-fn Planner.warm_up(
-  edit self,
-  planned: Shares,
-  shares: Shares,
-  paused: Set<Setup>,
-  is_blocked: Bool,
-) {
+fn Planner.warm_up(edit self, planned: Shares, shares: Shares, is_blocked: Bool) {
   claim before Planner.evict_newest(planner, setup) {
     planner.spare_count(setup) > share_of(shares, setup)
   }
@@ -356,10 +368,11 @@ fn Planner.warm_up(
   claim @free_slots <= old @free_slots
   claim if is_blocked or old @is_short() { @plan.starts == old @plan.starts }
 
-  var short = shares.keys().filter(setup => @surplus(setup, shares) < 0 and not paused.has(setup))
+  var short = shares.keys().filter(setup => @surplus(setup, shares) < 0)
   var turn = 0
   while not short.is_empty() {
     for setup in replace(edit short, []) {
+      if not @may_start(setup) { continue }
       is_missing = turn >= max(@spare_count(setup), planned.get(setup) else 0)
       if is_missing and (is_blocked or not @start(setup, kept: shares)) {
         @hold_back(setup)

@@ -115,10 +115,12 @@ test "the fleet accepts every plan" (
   reserved: [Few; 2],
   rejudges: [Few; 2],
   free_slots: Few?,
+  max_starting: Few?,
 ) {
   for_contests = shares(min(reserved[0], of_small), min(reserved[1], of_large))
   existing = runners.map(((is_large, phase)) => (sized(is_large), phase))
   var fleet = fleet_of(budget_mb, existing, free_slots else 1000)
+  if max_starting is some(limit) { fleet.set_max_starting(limit + 1) }
   turns = shares(rejudges[0], rejudges[1])
   plan = make(fleet, waiting.map(sized), shares(of_small, of_large), Set(), for_contests, turns)
   for id in plan.evictions { expect fleet.evict(id) is not none }
@@ -131,4 +133,17 @@ test "the fleet accepts every plan" (
 
 fn sized(is_large: Bool) -> Setup {
   if is_large { large } else { small }
+}
+
+test "a student who waits for their setup's limit evicts nothing, and isn't delayed for room" {
+  var fleet = fleet_of(500, [(large, :ready), (small, :starting)])
+  fleet.set_max_starting(2)
+  expect make(fleet, [small, small, small], shares(3, 1), Set()) == Plan { starts: [small] }
+
+  // Those below the limit still wait for room, and so do all behind them.
+  fleet.set_budget(400)
+  expect make(fleet, [small, small, small], shares(0, 0), Set()).delayed == [(1, :memory)]
+  var busy = fleet_of(300, [(large, :in_use)])
+  busy.set_max_starting(1)
+  expect make(busy, [small, small], shares(0, 0), Set()).delayed == [(0, :memory), (1, :memory)]
 }

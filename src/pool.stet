@@ -387,8 +387,12 @@ pub fn Pool.decide(edit self, now: Now) -> List<Order> {
   orders
 }
 
+fn Pool.is_paused(self, setup: Setup, now: Now) -> Bool {
+  @histories.get(setup)?.is_paused(now.uptime) else false
+}
+
 fn Pool.paused(self, now: Now) -> Set<Setup> {
-  Set.of(@histories.keys().filter(setup => @histories[setup].is_paused(now.uptime)))
+  Set.of(@histories.keys().filter(setup => @is_paused(setup, now)))
 }
 
 fn Pool.evict_all(edit self, ids: [RunnerId], edit orders: List<Order>) {

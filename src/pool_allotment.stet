@@ -70,9 +70,11 @@ fn Pool.room_not_in_use(self) -> Room {
 
 // Returns what's left by the runners in use, and by the students who are about to get one.
 fn Pool.room_after_students(self, now: Now) -> Room {
-  var left = @room_not_in_use(), stock = @paused_stock(Map(), now)
+  var left = @room_not_in_use(), stock = Map<Setup, Int>()
   for request in @queue[..@place_for(:practice)] {
-    if @find_supply(request, edit stock, now) is some(setup) { left = left.minus(Room.of(setup)) }
+    if @find_supply(request, Map(), edit stock, now) is some(setup) {
+      left = left.minus(Room.of(setup))
+    }
   }
 
   left
@@ -83,9 +85,9 @@ fn Pool.background_turns(self, ahead: Shares, targets: Shares, now: Now) -> Shar
   requests = @queue[@place_for(:practice)..]
   if requests.is_empty() { return Map() }
   var left = @room_after_students(now).minus(forecast.room_for(ahead))
-  var turns = Map<Setup, Size>(), held = @fleet.background, stock = @paused_stock(targets, now)
+  var turns = Map<Setup, Size>(), held = @fleet.background, stock = Map<Setup, Int>()
   for request in requests {
-    setup = @find_supply(request, edit stock, now) else continue
+    setup = @find_supply(request, targets, edit stock, now) else continue
     if not @fleet.share_allows(held, setup) or not left.holds(Room.of(setup)) { break }
     held = held.plus(Room.of(setup))
     left = left.minus(Room.of(setup))
@@ -95,22 +97,24 @@ fn Pool.background_turns(self, ahead: Shares, targets: Shares, now: Now) -> Shar
   turns
 }
 
-// Returns how many spare runners each paused setup has beyond `kept`. No more can be had for now.
-fn Pool.paused_stock(self, kept: Shares, now: Now) -> Map<Setup, Int> {
-  Map.of(@paused(now).keys(), setup => {
-    spare = @fleet.runners.count((_, runner) => runner.is_spare() and runner.setup == setup)
-    (setup, spare - (kept.get(setup) else 0))
-  })
-}
-
-// Returns the request's setup, unless it can't get a runner. It then takes no room from the others.
-fn Pool.find_supply(self, request: Request, edit stock: Map<Setup, Int>, now: Now) -> Setup? {
+// Returns the request's setup, unless it can't get a runner for now, from the spare ones beyond
+// `kept` or from those that may be started. It then takes no room from the others. `stock` has what
+// the requests ahead have left of those.
+fn Pool.find_supply(
+  self,
+  request: Request,
+  kept: Shares,
+  edit stock: Map<Setup, Int>,
+  now: Now,
+) -> Setup? {
   setup = try request.due(@config)
   if @reason_to_give_up(request, setup, now) is not none { return none }
-  if edit stock.get(setup) is some(spare) {
-    if spare <= 0 { return none }
-    spare -= 1
-  }
+  edit left = stock.get_or_insert_by(setup, () => {
+    spare = max(@fleet.spare_count(setup) - (kept.get(setup) else 0), 0)
+    if @is_paused(setup, now) { spare } else { spare + @fleet.starts_left(setup) }
+  })
 
+  if left == 0 { return none }
+  left -= 1
   setup
 }

@@ -1,5 +1,5 @@
 // How many runners of one setup start at once.
-import ./bench { Bench, language }
+import ./bench { Bench, contest, language, plenty }
 import ./config { Config, Megabytes }
 
 // Each takes 100 MB. The version of py is "py1", and that of java is "java1".
@@ -18,4 +18,40 @@ test "a rush whose runners compete for the CPUs is served, however large the poo
   for _ in 0..150 { _ = bench.ask("py") }
   bench.pass(2m)
   expect bench.served.size == 150 and bench.timed_out_starts == 0
+}
+
+test "students wait for the limit in turn, hold up no other setup, and lack no room" {
+  // The smaller pools hold the eight that are running or starting at once, and java's runner.
+  budget_mb: u16 = each(10_000, 900)
+  var config = Config { ..py_and_java(budget_mb, "2000"), max_starting: 4 }
+  config.contests["final"] = contest(0s, 1h, "py")
+  var bench = Bench.new(config, each(plenty, 9))
+  java_is = each("practice", "behind contestants", "background")
+  for _ in 0..10 {
+    _ = bench.ask("py", if java_is == "behind contestants" { "final" } else { none })
+  }
+
+  id = bench.ask("java", none, is_background: java_is == "background")
+  expect bench.await_answer(id) == :ran("java1", 300ms)
+  bench.pass(6s)
+  for at in 0..10 { expect bench.answers[at] == :ran("py1", 2s + at / 4 * 2s) }
+  expect not bench.reasons.any(reason => reason is :memory | :open_files)
+}
+
+test "background work that waits for the limit leaves the rest of the share to another setup" {
+  var bench = Bench.new(Config { ..py_and_java(1000, "2000"), max_starting: 4 })
+  for _ in 0..10 { _ = bench.rejudge("py") }
+  id = bench.rejudge("java")
+  expect bench.await_answer(id) == :ran("java1", 300ms)
+}
+
+test "lowering the limit stops no runner, and raising it starts more at once" {
+  var config = Config { ..py_and_java(10_000, "2000"), max_starting: 4 }
+  config.languages["py"].min_ready = 10
+  var bench = Bench.new(config)
+  bench.reconfigure(c => c.max_starting = 1)
+  bench.pass(2s)
+  expect bench.ready("py1") == 4 and bench.launched.size == 5
+  bench.reconfigure(c => c.max_starting = 5)
+  expect bench.launched.size == 9
 }
