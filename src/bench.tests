@@ -118,6 +118,25 @@ pub fn Bench.await_answer(edit self, id: RequestId) -> Answer {
   }
 }
 
+// A student comes at the start of each period.
+pub fn Bench.ask_every(
+  edit self,
+  period: Duration,
+  times: Int,
+  language: Str,
+  contest: Text? = none,
+) {
+  for _ in 0..times {
+    _ = @ask(language, contest)
+    @pass(period)
+  }
+}
+
+// Whether every request from `first` on has run, after no longer a wait than that.
+pub fn Bench.ran_within(self, wait: Duration, first: RequestId = 0) -> Bool {
+  @answers[first..].all(answer => answer is some(:ran(_, waited)) and waited <= wait)
+}
+
 pub fn Bench.leave(edit self, id: RequestId) {
   if @pool.withdraw(id) is not none { @answer(id, :withdrawn) }
   for runner in @processes.keys() {

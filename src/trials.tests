@@ -178,3 +178,36 @@ test "closing stops a trial's runner, and starts no other" {
   bench.pass(2m)
   expect bench.processes.is_empty() and tries(bench) == 1
 }
+
+// Each is on version 1, and py has one runner warm.
+fn with_languages(names: [Str], memory_mb: Megabytes) -> Bench {
+  var config = Config { memory_budget_mb: 1000, languages: Map() }
+  for name in names { config.languages[name] = language("1", "300", memory_mb) }
+  config.languages["py"].min_ready = 1
+  var bench = Bench.new(config)
+  bench.pass(10s)
+  bench
+}
+
+test "five upgrades that hang leave room for another language's students" {
+  names: [Str] = ["py", "java", "go", "rust", "c", "cs"]
+  var bench = with_languages(names, 400)
+  bench.reconfigure(c => {
+    for name in names[1..] { c.languages[name] = language("2", "hang", 400) }
+  })
+
+  bench.ask_every(10s, 30, "py")
+  expect bench.ran_within(5s)
+}
+
+test "an upgrade that hangs only goes ahead of students until it has failed, and its mend takes over" {
+  var bench = with_languages(["py"], 600)
+  upgrade(edit bench, "hang", memory_mb: 600)
+  bench.ask_every(10s, 30, "py")
+  expect bench.answers.all(answer => answer is some(:ran("1", _)))
+  expect bench.ran_within(5s, first: 13) and tries(bench) > 20
+
+  bench.reconfigure(c => c.languages["py"] = language("3", "300", 600))
+  bench.pass(800ms)
+  expect bench.submit("py") == :ran("3", 0s)
+}
