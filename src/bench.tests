@@ -63,6 +63,7 @@ pub data Bench {
   served: List<RequestId> = [],  // in the order that they got their runners
   launched: List<Text> = [],     // the version of each runner
   timed_out_starts: Int = 0,
+  failing: Set<Setup> = Set(),  // those that have had a start fail since one was last ready
   can_save: Bool = true,
   most_background: Int = 0,  // the most runners that it has held at once
 }
@@ -181,6 +182,7 @@ fn Bench.switch_to_ready(edit self) {
 // Kills the worker and its runners. The next one has only the config and the pins that were saved.
 pub fn Bench.restart(edit self, downtime: Duration) {
   @processes.clear()
+  @failing.clear()
   for edit answer in @answers {
     if answer is none { answer = :cut_off }
   }
@@ -192,7 +194,8 @@ pub fn Bench.restart(edit self, downtime: Duration) {
 }
 
 pub fn Bench.crash(edit self, id: RunnerId) {
-  _ = @processes.swap_remove(id)
+  process = @processes.swap_remove(id) else panic("it's running")
+  if @is_starting(process) { @failing.add(process.setup) }
   _ = @pool.note_ended(id, @now())
 }
 
@@ -202,6 +205,7 @@ pub fn Bench.pass(edit self, time: Duration) {
     @share_cpus()
     for id in @processes.keys() {
       if @processes[id].ready_at == @uptime {
+        if not @processes[id].is_stopping { _ = @failing.swap_remove(@processes[id].setup) }
         @pool.note_ready(id, @now())
         @switch_to_ready()
       }
@@ -231,10 +235,11 @@ pub fn Bench.ready(self, version: Str) -> Int {
 }
 
 fn Bench.starting(self, setup: Setup) -> Int {
-  @processes.count((_, process) => {
-    is_warm = process.ready_at is some(at) and at <= @uptime
-    process.setup == setup and not is_warm and not process.is_stopping
-  })
+  @processes.count((_, process) => process.setup == setup and @is_starting(process))
+}
+
+fn Bench.is_starting(self, process: Process) -> Bool {
+  not (process.ready_at is some(at) and at <= @uptime) and not process.is_stopping
 }
 
 pub fn Bench.is_idle(self) -> Bool { @processes.all((_, process) => @is_ready(process)) }
@@ -304,7 +309,11 @@ pub fn Bench.carry_out(edit self) {
       }
       :stop(dismissal) | :give_up_start(dismissal, _) => {
         expect @processes[dismissal.id].serves is none  // A runner in use is never evicted.
-        if order is :give_up_start(_, _) { @timed_out_starts += 1 }
+        if order is :give_up_start(_, _) {
+          @timed_out_starts += 1
+          @failing.add(@processes[dismissal.id].setup)
+        }
+
         @stop(dismissal.id)
       }
       :refuse(request, refusal) => @answer(request.id, :refused(refusal))

@@ -3,7 +3,7 @@
 // setup's limit, that no request is answered twice or served ahead of a higher class, that
 // background work keeps to its share, and that a language switches just when its new setup has a
 // runner ready.
-import ./bench { Bench, contest, plenty, stop_time, two_languages }
+import ./bench { Bench, contest, language, plenty, stop_time, two_languages }
 import ./config { Config, Percent }
 
 table Language | key: Str {
@@ -261,4 +261,40 @@ test "whatever is upgraded under steady demand, what works takes over, and nobod
   }
 
   for id in 0..bench.answers.size { expect bench.await_answer(id) is :ran(_, _) }
+}
+
+// Each is of a language of its own. The first is of the students' language.
+type Edits = List<(Startup, Hundreds)> where it.size <= 6
+
+test "however many upgrades are broken, a student waits for one try at most, and for no retry" (
+  edits: Edits,
+  size: Few,
+  students_mb: Hundreds,
+  max_runners: FewRunners?,
+) {
+  var config = Config {
+    memory_budget_mb: u32(300 + size * 50),
+    languages: Map(),
+    start_timeout_seconds: 8s,
+  }
+
+  for n in 0..6 {
+    config.languages["{n}"] = language("1", "300", u32(students_mb * 100))
+  }
+
+  var bench = Bench.new(config, max_runners else plenty)
+  bench.reconfigure(c => {
+    for n, (startup, hundreds_mb) in edits {
+      c.languages["{n}"] = language("2", startup.word, u32(hundreds_mb * 100))
+    }
+  })
+
+  // It takes a stop to evict a trial's runner, and then the student's own has to start.
+  for _ in 0..16 {
+    have_all_failed = bench.pool.trials().all(setup => bench.failing.has(setup))
+    own_turn = stop_time + 3500ms
+    limit = if have_all_failed { own_turn } else { stop_time + 8s + own_turn }
+    expect bench.submit("0") is :ran(_, waited) and waited <= limit
+    bench.pass(2s)
+  }
 }
