@@ -1,7 +1,7 @@
 # Notes
 
 ## Open questions
-- **May a trial take room from students when the pool is full?** An upgrade that works has to take over, so in the end it does. It gives way for `start_timeout_seconds`, and then goes ahead of practice and may evict a contest's warm runner. A broken upgrade does that again for each try, until it's mended or taken back.
+None.
 
 ## Rules that must always hold
 1. No runner is ever handed out twice.
@@ -19,7 +19,7 @@
 13. A runner is sent its submission in order, and its input is only ended after the last byte.
 14. Each call and reply passes between the worker's threads once, unchanged, and under its own caller.
 15. An edit never switches a language to a setup that hasn't had a runner ready.
-16. An upgrade that works takes over with no further step from the operator.
+16. An upgrade that works takes over with no further step from the operator. Students can put it off once it has failed.
 17. No runner is started while its setup is at its limit of starting runners.
 
 ## Other rules
@@ -38,7 +38,9 @@ Trials
 - Only `version`, `command` and `memory_mb` wait for a trial. The rest of an edit, including `min_ready` and the budget, takes effect at once. An edit that leaves a trial's setup alone doesn't disturb it.
 - Any ready runner of the new setup ends its trial. So going back to a setup that a contest has ready switches at once.
 - A trial's runner gets its room after waiting students and contests' targets, which may evict it, and before background work and practice's warm runners. Once it has failed, background work comes before it too. An eviction isn't a failure. A trial holds no room during a pause.
-- A trial is overdue if it has had no outcome for `start_timeout_seconds`, since the edit or the end of its last pause. It then gets its room as the first practice student would. But while a contest has a target, it only does so if it fits beside the runners in use.
+- A trial is overdue if it has had no outcome for `start_timeout_seconds`, since the edit or the end of a pause that it began in. It then gets its room as the first practice student would. But while a contest has a target, it only does so if it fits beside the runners in use.
+- Only one overdue trial goes ahead of practice at a time, the first in pool.json. The next only does once the practice students who were waiting behind it have left the queue. Until then it keeps the place of a new trial.
+- A trial that has failed is never overdue. Taking the edit back and making it again begins a new trial, which can be.
 - A wait for the runners that replace the old ones after a switch is put down to the change of setup.
 
 Requests

@@ -118,6 +118,9 @@ replaces the trial. Going back, or removing the language, ends it.
   gives way to waiting students and contests' warm runners. After `start_timeout_seconds` with no
   outcome, it's overdue, and gets its room as the first practice student would. Students may then
   wait for it. While a contest is kept warm, it only does that if it fits beside the runners in use.
+  Only one trial goes ahead at a time, and students who waited for it go before the next.
+- **Students can put off a trial that has failed.** It's still retried, but never goes ahead of them
+  again. To give it another chance in a busy pool, take the edit back, and then make it again.
 - **Shrink a language before you lower the budget below its old size.** If one edit does both, its
   submissions are refused with `over_budget` until the trial ends.
 
@@ -126,7 +129,7 @@ A request's class is fixed when it arrives. It's background if it's marked, else
 a contest that hasn't ended, and else practice.
 
 Ready runners go to contestants, then practice, then background work. Memory and open files go to
-waiting contestants, overdue trials, waiting practice, contests' warm runners, new trials,
+waiting contestants, one overdue trial, waiting practice, contests' warm runners, new trials,
 background work within its share, trials that have failed, and last practice's warm runners. Nothing
 that's running is stopped to make room.
 
@@ -239,8 +242,7 @@ src/processes.stet, src/input.stet).
 - That the worker follows pool.json and the calendar as they change, and that saved setups and ends
   survive a restart or a power cut.
 - That a trial gets its one runner, even in a full pool or after failures, so that an upgrade which
-  works takes over in the end. [REVIEWS.md](REVIEWS.md) has two cases where a contest prevents that,
-  and one where upgrades that hang keep all practice students out.
+  works takes over in the end. [REVIEWS.md](REVIEWS.md) has two cases where a contest prevents that.
 - That a runner is reported ready when it prints `ready`.
 - That a reply comes in the end and reaches its caller: the order within a class, that ready runners
   are handed out, that evictions make room for a large one, the version or the reason that a reply

@@ -11,6 +11,8 @@ pub type History {
   paused_until: Duration = 0s,
   next_pause: Duration = first_pause,
   trial_began: Duration = 0s,
+  // Whether a runner has failed since the setup last went on trial.
+  pub readonly has_failed_trial: Bool = false,
   // Whether a runner has become ready since the config last changed to this setup.
   pub readonly has_warmed_up: Bool = false,
   // Whether these have happened to the starts that are under way or due.
@@ -43,6 +45,7 @@ pub fn History.startup(self) -> Duration? { @startups.map(time => time).max() }
 // Runners that fail together count as one failure.
 pub fn History.note_failure(edit self, now: Duration) {
   @has_failed = true
+  @has_failed_trial = true
   if @is_paused(now) { return }
   @paused_until = now + @next_pause
   @next_pause = min(@next_pause * 2, longest_pause)
@@ -52,7 +55,10 @@ pub fn History.is_paused(self, now: Duration) -> Bool { now < @paused_until }
 
 pub fn History.has_failed_since_ready(self) -> Bool { @next_pause > first_pause }
 
-pub fn History.note_on_trial(edit self, now: Duration) { @trial_began = now }
+pub fn History.note_on_trial(edit self, now: Duration) {
+  @trial_began = now
+  @has_failed_trial = false
+}
 
-// Returns when its trial's latest try could have begun, if there had been room.
+// Returns when its trial's first try could have begun, if there had been room.
 pub fn History.try_due(self) -> Duration { max(@trial_began, @paused_until) }

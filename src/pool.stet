@@ -89,6 +89,9 @@ pub type Pool {
   pub readonly has_more_to_start: Bool = false,
   histories: Map<Setup, History> = Map(),
   demands: Map<Need, Demand> = Map(),
+  // The trial that's ahead of practice, and the uptime when one last was.
+  trial_ahead: Setup? = none,
+  last_trial_ahead: Duration? = none,
 }
   claim @fleet.budget_mb == @config.memory_budget_mb
   claim @fleet.background_percent == @config.background_percent
@@ -370,6 +373,8 @@ pub fn Pool.decide(edit self, now: Now) -> List<Order> {
   var orders = List<Order>()
   @stop_slow_starts(now, edit orders)
   Allotment { targets, for_contests, overdue, for_trials, for_background, shrunk } = @allot(now)
+  @trial_ahead = overdue.keys().first()
+  if @trial_ahead is not none { @last_trial_ahead = now.uptime }
   var turns = copy for_background
   waiting = @serve_queue(targets, edit turns, now, edit orders)
 

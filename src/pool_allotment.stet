@@ -6,7 +6,7 @@ data Allotment {
   // How many spare runners each setup should have, and how many of those are for contests.
   targets: Shares = Map(),
   for_contests: Shares = Map(),
-  // The trials that get their room as students do.
+  // The trial that gets its room as a student does, if there is one.
   overdue: Shares = Map(),
   // One runner for each other trial that has its turn, on top of the targets.
   for_trials: Shares = Map(),

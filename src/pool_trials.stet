@@ -50,11 +50,11 @@ data TrialTurns {
 // failed comes after background work, or a runner that hangs could keep that out.
 fn Pool.trial_turns(self, for_contests: Shares, now: Now) -> TrialTurns {
   var turns = TrialTurns {}
+  ahead = @next_trial_ahead(for_contests, now)
   for setup in @trials() {
     history = @histories[setup]
     if history.is_paused(now.uptime) { continue }
-    is_overdue = now.uptime - history.try_due() >= @config.start_timeout_seconds
-    if is_overdue and not @would_hold_up_contests(setup, for_contests) {
+    if setup == ahead {
       turns.overdue[setup] = 1
     } else if history.has_failed_since_ready() {
       turns.after_background[setup] = 1
@@ -64,6 +64,23 @@ fn Pool.trial_turns(self, for_contests: Shares, now: Now) -> TrialTurns {
   }
 
   turns
+}
+
+// Only one trial is ahead of practice at a time, and only until it has failed. The students who
+// waited for it are answered before the next, so none waits for two that hang.
+fn Pool.next_trial_ahead(self, for_contests: Shares, now: Now) -> Setup? {
+  overdue = @trials().filter(setup => {
+    history = @histories[setup]
+    not history.has_failed_trial
+      and now.uptime - history.try_due() >= @config.start_timeout_seconds
+      and not @would_hold_up_contests(setup, for_contests)
+  })
+
+  if @trial_ahead is some(trial) and overdue.has(trial) { return trial }
+  first = try overdue.first()
+  have_students_waited = @last_trial_ahead is some(then)
+    and @queue.any(request => request.class is :practice and request.arrived <= then)
+  if have_students_waited { none } else { first }
 }
 
 // No runner is warmed up while an overdue trial waits for submissions to end.

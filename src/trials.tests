@@ -211,3 +211,29 @@ test "an upgrade that hangs only goes ahead of students until it has failed, and
   bench.pass(800ms)
   expect bench.submit("py") == :ran("3", 0s)
 }
+
+test "students who waited for an overdue trial go before the next, which still gets its turn" {
+  var bench = with_languages(["py", "java", "go"], 600)
+  bench.reconfigure(c => {
+    c.languages["java"] = language("2", "hang", 600)
+    c.languages["go"] = language("3", "20000", 600)
+  })
+
+  bench.ask_every(10s, 20, "py")
+  expect bench.ran_within(62s) and bench.ran_within(5s, first: 16)
+  expect bench.current["go"].version == "3"
+}
+
+test "students put off a trial that has failed, but not if it's taken back and made again" {
+  var bench = with_languages(["py"], 600)
+  upgrade(edit bench, "20000", memory_mb: 600)
+  bench.pass(1s)
+  bench.crash(2)
+  bench.ask_every(10s, 20, "py")
+  expect bench.ran_within(5s) and bench.pool.trials().size == 1
+
+  bench.reconfigure(c => c.languages["py"] = language("1", "300", 600))
+  upgrade(edit bench, "20000", memory_mb: 600)
+  bench.ask_every(10s, 9, "py")
+  expect bench.pool.trials().is_empty()
+}
