@@ -237,3 +237,23 @@ test "students put off a trial that has failed, but not if it's taken back and m
   bench.ask_every(10s, 9, "py")
   expect bench.pool.trials().is_empty()
 }
+
+test "an upgrade that doesn't fit beside a contest's warm runner waits, and holds up nobody" {
+  var config = Config { memory_budget_mb: 1000, languages: Map() }
+  config.languages["java"] = language("1", "2000", 600)
+  config.languages["c"] = language("c1", "300", 10)
+  config.contests["final"] = contest(0s, 200s, "java", per_minute: 20)
+  var bench = Bench.new(config)
+  bench.pass(10s)
+  startup = each("2000", "hang")
+  bench.reconfigure(c => c.languages["java"] = language("2", startup, 600))
+  bench.pass(1s)
+  bench.ask_every(3s, 23, "java", "final")
+  id = bench.rejudge("c")
+  bench.ask_every(3s, 37, "java", "final")
+  expect bench.answers.count(answer => answer == :ran("1", 0s)) == 60
+  expect bench.answers[id] == :ran("c1", 300ms) and tries(bench) == 0
+
+  bench.pass(560s - bench.uptime)
+  expect tries(bench) > 0 and bench.pool.trials().is_empty() == (startup == "2000")
+}
