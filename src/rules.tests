@@ -3,7 +3,7 @@
 // setup's limit, that no request is answered twice or served ahead of a higher class, that
 // background work keeps to its share, and that a language switches just when its new setup has a
 // runner ready.
-import ./bench { Bench, contest, language, plenty, stop_time, two_languages }
+import ./bench { Bench, contest, language, plenty, run_time, stop_time, two_languages }
 import ./config { Config, Percent }
 
 table Language | key: Str {
@@ -296,5 +296,51 @@ test "however many upgrades are broken, a student waits for one try at most, and
     limit = if have_all_failed { own_turn } else { stop_time + 8s + own_turn }
     expect bench.submit("0") is :ran(_, waited) and waited <= limit
     bench.pass(2s)
+  }
+}
+
+type Visitor = contestant | student | rejudge
+
+test "whatever is upgraded, a contest's warm runners stay ready, and only its students take them" (
+  upgrades: Upgrades,
+  size: Few,
+  max_runners: FewRunners?,
+  per_minute: u8,
+  visitors: [Visitor; 6],
+) {
+  var config = Config {
+    ..two_languages(),
+    memory_budget_mb: u32(300 + size * 100),
+    start_timeout_seconds: 4s,
+  }
+
+  config.languages["c"] = language("c1", "300", 100)
+  config.contests["final"] = contest(0s, 1h, "python", max(per_minute, 1))
+  var bench = Bench.new(config, max_runners else plenty)
+  bench.reinstall("python", "3.13")
+  bench.pass(2s)
+  needed = contest_target(bench)
+  spare_mb = config.memory_budget_mb - needed * 100
+  has_room = spare_mb > 0 and needed < bench.capacity.runners
+  bench.reconfigure(c => {
+    for upgrade in upgrades {
+      c.languages[upgrade.language.key] =
+        language("2", upgrade.startup.word, u32(upgrade.hundreds_mb * 100))
+    }
+  })
+
+  for visitor in visitors {
+    pass_with_ready(edit bench, 25, needed)
+    if visitor is :contestant {
+      expect bench.submit("python", "final") == :ran("3.12", 0s)
+      bench.pass(run_time + stop_time + 500ms)
+    } else if has_room {
+      // A trial that doesn't fit beside the contest's runners holds up nobody.
+      is_free = bench.pool.trials().all(setup => setup.memory_mb > spare_mb)
+      id = bench.ask("c", none, is_background: visitor is :rejudge)
+      pass_with_ready(edit bench, 8, needed)
+      if is_free { expect bench.answers[id] is some(:ran(_, _)) }
+      while bench.answers[id] is none { pass_with_ready(edit bench, 1, needed) }
+    }
   }
 }
