@@ -19,8 +19,9 @@ None.
 13. A runner is sent its submission in order, and its input is only ended after the last byte.
 14. Each call and reply passes between the worker's threads once, unchanged, and under its own caller.
 15. An edit never switches a language to a setup that hasn't had a runner ready.
-16. An upgrade that works takes over with no further step from the operator. Students can put it off once it has failed.
+16. An upgrade that works takes over with no further step from the operator. Contests can put it off, and so can students once it has failed.
 17. No runner is started while its setup is at its limit of starting runners.
+18. A trial never evicts a runner that a contest's target needs.
 
 ## Other rules
 Warm runners
@@ -38,7 +39,9 @@ Trials
 - Only `version`, `command` and `memory_mb` wait for a trial. The rest of an edit, including `min_ready` and the budget, takes effect at once. An edit that leaves a trial's setup alone doesn't disturb it.
 - Any ready runner of the new setup ends its trial. So going back to a setup that a contest has ready switches at once.
 - A trial's runner gets its room after waiting students and contests' targets, which may evict it, and before background work and practice's warm runners. Once it has failed, background work comes before it too. An eviction isn't a failure. A trial holds no room during a pause.
-- A trial is overdue if it has had no outcome for `start_timeout_seconds`, since the edit or the end of a pause that it began in. It then gets its room as the first practice student would. But while a contest has a target, it only does so if it fits beside the runners in use.
+- A trial is overdue if it has had no outcome for `start_timeout_seconds`, since the edit or the end of a pause that it began in. It then gets its room as the first practice student would.
+- While a contest has a target, even one that has ended, a trial only gets room if it fits beside that target and the students' runners. Otherwise it holds up nobody.
+- An overdue one then only goes ahead of practice while the targets and the waiting contestants have their runners, and it fits beside those, the runners in use and those that practice students are counting on. The students behind it don't evict a contest's runner either.
 - Only one overdue trial goes ahead of practice at a time, the first in pool.json. The next only does once the practice students who were waiting behind it have left the queue. Until then it keeps the place of a new trial.
 - A trial that has failed is never overdue. Taking the edit back and making it again begins a new trial, which can be.
 - A wait for the runners that replace the old ones after a switch is put down to the change of setup.
@@ -48,7 +51,7 @@ Requests
 - The time limit is clock time, from handing a runner out until the worker sees it end. Running submissions take equal turns to have their pipes read and written.
 - While submissions are reading or writing a lot, requests are taken and answered up to 25 ms later, and runners start more slowly.
 - A submission is never retried, since it may have begun to run.
-- Within a class, waiting students get memory and open files in the order that they came. They may evict any spare runner that no other student is waiting for. While one's runner doesn't fit, no later runner starts.
+- Within a class, waiting students get memory and open files in the order that they came. Unless an overdue trial is ahead of them, they may evict any spare runner that no other student is waiting for. While one's runner doesn't fit, no later runner starts.
 - If that isn't enough for a contestant, they also evict runners that are starting for practice students, the latest first. Practice may still take a ready runner of a setup that no contestant is waiting for.
 - A student who is waiting when their language switches gets the new setup, except in a contest. There they keep its setup even if it ends while they wait.
 - A caller who hangs up loses their place, or has their runner stopped.

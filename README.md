@@ -117,8 +117,11 @@ replaces the trial. Going back, or removing the language, ends it.
 - **In a full pool, a trial takes longer.** It evicts practice's warm runners if it has to, but
   gives way to waiting students and contests' warm runners. After `start_timeout_seconds` with no
   outcome, it's overdue, and gets its room as the first practice student would. Students may then
-  wait for it. While a contest is kept warm, it only does that if it fits beside the runners in use.
-  Only one trial goes ahead at a time, and students who waited for it go before the next.
+  wait for it. Only one trial goes ahead at a time, and students who waited for it go before the
+  next.
+- **Contests can put off a trial,** even an overdue one. It never evicts the warm runners that a
+  contest needs, or goes ahead of them. If it doesn't fit beside those and the students' submissions,
+  it waits, and holds up nobody. That can last until five minutes after a contest's last request.
 - **Students can put off a trial that has failed.** It's still retried, but never goes ahead of them
   again. To give it another chance in a busy pool, take the edit back, and then make it again.
 - **Shrink a language before you lower the budget below its old size.** If one edit does both, its
@@ -130,8 +133,9 @@ a contest that hasn't ended, and else practice.
 
 Ready runners go to contestants, then practice, then background work. Memory and open files go to
 waiting contestants, one overdue trial, waiting practice, contests' warm runners, new trials,
-background work within its share, trials that have failed, and last practice's warm runners. Nothing
-that's running is stopped to make room.
+background work within its share, trials that have failed, and last practice's warm runners. But a
+trial is only overdue while contests have their warm runners. Nothing that's running is stopped to
+make room.
 
 ## A large rejudge
 This runs each file in submissions/ on the version that the contest began with, 100 at a time:
@@ -242,7 +246,8 @@ src/processes.stet, src/input.stet).
 - That the worker follows pool.json and the calendar as they change, and that saved setups and ends
   survive a restart or a power cut.
 - That a trial gets its one runner, even in a full pool or after failures, so that an upgrade which
-  works takes over in the end. [REVIEWS.md](REVIEWS.md) has two cases where a contest prevents that.
+  works takes over in the end. [REVIEWS.md](REVIEWS.md) has a case, bug 3, where even an idle contest
+  puts that off.
 - That a runner is reported ready when it prints `ready`.
 - That a reply comes in the end and reaches its caller: the order within a class, that ready runners
   are handed out, that evictions make room for a large one, the version or the reason that a reply

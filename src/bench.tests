@@ -63,7 +63,8 @@ pub data Bench {
   served: List<RequestId> = [],  // in the order that they got their runners
   launched: List<Text> = [],     // the version of each runner
   timed_out_starts: Int = 0,
-  failing: Set<Setup> = Set(),  // those that have had a start fail since one was last ready
+  failing: Set<Setup> = Set(),    // those that have had a start fail since one was last ready
+  run_time: Duration = run_time,  // of the submissions that begin from now on
   can_save: Bool = true,
   most_background: Int = 0,  // the most runners that it has held at once
 }
@@ -301,7 +302,7 @@ pub fn Bench.carry_out(edit self) {
         })
 
         @processes[lease.id].serves = request.id
-        @processes[lease.id].ends_at = @uptime + run_time
+        @processes[lease.id].ends_at = @uptime + @run_time
         if request.class is :background { @note_background(lease.id) }
         @served.push(request.id)
         if request.arrived < @uptime { @reasons.push(request.reason) }

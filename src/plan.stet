@@ -123,7 +123,7 @@ spec fn times_listed(spare: Map<Setup, Deque<RunnerId>>, id: RunnerId) -> Int {
 // `waiting` has the setup of each student in the queue, of whom the first `contestants` are in a
 // contest. Setups in `paused` mustn't be started now. `for_contests` is the part of `shares` that
 // comes first. `extra`, for trials and background work, is on top of `shares`, and comes before the
-// rest of it. A trial that's overdue is in `waiting` instead, and counts as a student here.
+// rest of it. If `has_trial`, an overdue trial is in `waiting` instead, just after the contestants.
 pub fn make(
   fleet: Fleet,
   waiting: [Setup],
@@ -132,8 +132,9 @@ pub fn make(
   for_contests: Shares = Map(),
   extra: Shares = Map(),
   contestants: Size = 0,
+  has_trial: Bool = false,
 ) -> Plan {
-  proved require includes(shares, for_contests)
+  proved require includes(shares, for_contests) and contestants <= waiting.size
 
   // A plan fits the budget, the open files and the limits on starts, and only evicts spare runners,
   // each once.
@@ -154,6 +155,11 @@ pub fn make(
   // Once the students have their room, nothing evicts a runner that a contest's target needs.
   claim before Planner.evict_newest(evicting, setup) {
     if Planner.warm_up called { evicting.spare_count(setup) > share_of(for_contests, setup) }
+  }
+
+  // Nor does an overdue trial, or a student whose room it may have taken.
+  claim before Planner.start(_, setup, kept) {
+    if has_trial and not waiting[..contestants].has(setup) { includes(kept, for_contests) }
   }
 
   claim before Planner.take_from_practice(_, _) { not Planner.warm_up called }
@@ -195,7 +201,8 @@ pub fn make(
     setup = waiting[place]
     if not planner.may_start(setup) { continue }
     if place < contestants and not is_blocked { planner.take_from_practice(setup) }
-    is_blocked = is_blocked or not planner.start(setup, kept: Map())
+    kept = if has_trial and place >= contestants { for_contests } else { Map() }
+    is_blocked = is_blocked or not planner.start(setup, kept)
     if is_blocked {
       planner.hold_back(setup)
       planner.free_mb -= setup.memory_mb  // The students behind can't have this.
@@ -340,6 +347,10 @@ fn Planner.can_make_room(self, setup: Setup, kept: Shares) -> Bool {
 // Returns false, and evicts nothing, if evicting the spare ones beyond `kept` wouldn't be enough.
 fn Planner.start(edit self, setup: Setup, kept: Shares) -> Bool {
   proved require @may_start(setup)
+  claim before Planner.evict_newest(planner, evicted) {
+    planner.spare_count(evicted) > share_of(kept, evicted)
+  }
+
   claim @free_mb == old @free_mb - if result { Int(setup.memory_mb) } else { 0 }
   claim @free_slots == old @free_slots - Int(result)
   claim @plan.starts

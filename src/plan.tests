@@ -147,3 +147,14 @@ test "a student who waits for their setup's limit evicts nothing, and isn't dela
   busy.set_max_starting(1)
   expect make(busy, [small, small], shares(0, 0), Set()).delayed == [(0, :memory), (1, :memory)]
 }
+
+test "neither an overdue trial nor a student behind it evicts a contest's runner" {
+  trial = Setup { ..large, version: "22" }
+  fleet = fleet_of(400, [(small, :ready), (small, :ready)])
+  expect make(fleet, [trial], shares(2, 0), Set(), shares(1, 0), has_trial: true).evictions == [2]
+  expect make(fleet, [trial], shares(2, 0), Set(), shares(2, 0), has_trial: true).evictions == []
+
+  begun = fleet_of(600, [(small, :ready), (trial, :starting)])
+  expect make(begun, [trial, large], shares(1, 0), Set(), shares(1, 0), has_trial: true).evictions
+    == []
+}

@@ -360,8 +360,10 @@ pub fn Pool.decide(edit self, now: Now) -> List<Order> {
     last Pool.allot returned allotment and identical(kept, allotment.targets)
   }
 
-  claim before plan.make(_, _, _, _, kept, _, _) {
-    last Pool.allot returned allotment and identical(kept, allotment.for_contests)
+  claim before plan.make(_, _, _, _, kept, _, _, has_trial) {
+    last Pool.allot returned allotment
+      and identical(kept, allotment.for_contests)
+      and has_trial == not allotment.overdue.is_empty()
   }
 
   // A request stays as it came, and not past its time.
@@ -381,7 +383,16 @@ pub fn Pool.decide(edit self, now: Now) -> List<Order> {
   contestants = @place_for(:contest)
   in_line = waiting[..contestants] + overdue.keys() + waiting[contestants..@place_for(:practice)]
   extra = plan.combine(for_trials, turns)
-  var proposal = plan.make(@fleet, in_line, targets, @paused(now), for_contests, extra, contestants)
+  var proposal = plan.make(
+    @fleet,
+    in_line,
+    targets,
+    @paused(now),
+    for_contests,
+    extra,
+    contestants,
+    has_trial: not overdue.is_empty(),
+  )
   proposal.remove_places(contestants, overdue.size)
   for setup, shortage in shrunk { proposal.held_back[setup] = shortage }
   @note_delays(proposal, waiting, now)

@@ -39,7 +39,8 @@ fn Pool.switch_if_on_trial(edit self, setup: Setup, now: Now) {
   if (@shares(now).get(setup) else 0) > 1 { @histories[setup].note_made_current() }
 }
 
-// The trials that aren't paused, by when they get their room.
+// The trials that aren't paused, by when they get their room. Each has a share of one runner, or of
+// none if the contests leave it no room.
 data TrialTurns {
   overdue: Shares = Map(),
   before_background: Shares = Map(),
@@ -49,21 +50,37 @@ data TrialTurns {
 // One that's overdue comes before practice, or a busy pool could keep it out for good. One that has
 // failed comes after background work, or a runner that hangs could keep that out.
 fn Pool.trial_turns(self, for_contests: Shares, now: Now) -> TrialTurns {
+  trials = @trials().filter(setup => not @is_paused(setup, now))
   var turns = TrialTurns {}
   ahead = @next_trial_ahead(for_contests, now)
-  for setup in @trials() {
-    history = @histories[setup]
-    if history.is_paused(now.uptime) { continue }
+  for setup in trials {
     if setup == ahead {
       turns.overdue[setup] = 1
-    } else if history.has_failed_since_ready() {
+    } else if @histories[setup].has_failed_since_ready() {
       turns.after_background[setup] = 1
     } else {
       turns.before_background[setup] = 1
     }
   }
 
+  if not trials.is_empty() and has_target(for_contests) {
+    var left = @room_beside_contests(for_contests, now).minus(forecast.room_for(turns.overdue))
+    turns.before_background = forecast.divide(left, turns.before_background)
+    left = left.minus(forecast.room_for(turns.before_background))
+    turns.after_background = forecast.divide(left, turns.after_background)
+  }
+
   turns
+}
+
+fn has_target(for_contests: Shares) -> Bool { for_contests.any((_, target) => target > 0) }
+
+// Returns what trials may count on. That's no part of the contests' targets, nor of what the
+// students hold or those targets can use beside them. Background work will give its room up.
+fn Pool.room_beside_contests(self, for_contests: Shares, now: Now) -> Room {
+  left = @room_after_students(now).plus(@fleet.background)
+  at_most = @fleet.total_room().minus(forecast.room_for(for_contests))
+  left.minus(forecast.room_for(forecast.divide(left, for_contests))).capped_at(at_most)
 }
 
 // Only one trial is ahead of practice at a time, and only until it has failed. The students who
@@ -83,7 +100,23 @@ fn Pool.next_trial_ahead(self, for_contests: Shares, now: Now) -> Setup? {
   if have_students_waited { none } else { first }
 }
 
-// No runner is warmed up while an overdue trial waits for submissions to end.
+// An overdue trial goes before all warming up, and holds it up while it waits. So beside a contest,
+// the targets and the contestants must have their runners already, and it must fit without waiting
+// for a submission to end.
 fn Pool.would_hold_up_contests(self, trial: Setup, for_contests: Shares) -> Bool {
-  for_contests.any((_, target) => target > 0) and not @room_not_in_use().holds(Room.of(trial))
+  if not has_target(for_contests) { return false }
+  var left = @room_not_in_use().minus(forecast.room_for(for_contests))
+  var spare = Map.of(for_contests.keys(), setup => (setup, @fleet.spare_count(setup)))
+  for request in @queue[..@place_for(:practice)] {
+    setup = request.due(@config) else continue
+    edit count = spare.get_or_insert_by(setup, () => @fleet.spare_count(setup))
+    if count > 0 {
+      count -= 1
+      left = left.minus(Room.of(setup))
+    } else if request.class is :contest {
+      return true
+    }
+  }
+
+  not left.holds(Room.of(trial)) or for_contests.any((setup, target) => spare[setup] < target)
 }

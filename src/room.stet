@@ -18,6 +18,10 @@ pub fn Room.minus(self, other: Room) -> Room {
 
 pub fn Room.holds(self, other: Room) -> Bool { other.mb <= @mb and other.slots <= @slots }
 
+pub fn Room.capped_at(self, most: Room) -> Room {
+  Room { mb: min(@mb, most.mb), slots: min(@slots, most.slots) }
+}
+
 pub fn Room.part(self, percent: Percent) -> Room {
   Room { mb: @mb * percent / 100, slots: @slots * percent / 100 }
 }

@@ -48,6 +48,13 @@ fn check_versions(bench: Bench, edit open: Map<Size, Language?>) {
   })
 }
 
+// Its demand is forgotten too.
+fn end_final(edit bench: Bench) {
+  bench.uptime += 6m
+  ends = bench.uptime + 1s
+  bench.reconfigure(c => c.contests["final"] = contest(0s, ends, "python"))
+}
+
 test "whatever happens, each caller who stays is served on the right version" (
   story: Story,
   max_runners: FewRunners?,
@@ -84,11 +91,9 @@ test "whatever happens, each caller who stays is served on the right version" (
   var has_ended = false
   while not open.is_empty() {
     // The contest's warm runners may leave background work no room. So once nothing else is going
-    // on, its demand is forgotten, and it ends.
+    // on, it ends.
     if not has_ended and bench.pool.queue[0].class is :background and bench.is_idle() {
-      bench.uptime += 6m
-      ends = bench.uptime + 1s
-      bench.reconfigure(c => c.contests["final"] = contest(0s, ends, "python"))
+      end_final(edit bench)
       has_ended = true
     }
 
@@ -98,8 +103,17 @@ test "whatever happens, each caller who stays is served on the right version" (
 
   expect bench.answers.all(answer => answer is some(:ran(_, _) | :withdrawn))
 
+  // The contest puts off a trial that doesn't fit beside its warm runners.
+  bench.pass(5s)
+  kept = contest_target(bench)
+  spare_mb = bench.pool.config.memory_budget_mb - kept * 100
+  if bench.pool.trials()
+      .any(trial => trial.memory_mb > spare_mb or kept >= bench.capacity.runners) {
+    end_final(edit bench)
+  }
+
   // Left alone, the pool ends its trials, settles within the budget, and stops starting runners.
-  deadline = bench.uptime + 70s
+  deadline = bench.uptime + 65s
   while not bench.pool.trials().is_empty() {
     expect bench.uptime < deadline
     bench.pass(1s)

@@ -117,28 +117,81 @@ fn full_of_contest() -> Bench {
   bench
 }
 
-test "a trial only evicts a contest's warm runner once it's overdue" {
+test "a trial waits for as long as a contest's warm runners fill the pool" {
   var bench = full_of_contest()
   works = each(true, false)
   upgrade(edit bench, if works { "300" } else { "crash" })
-  bench.pass(59s)
+  bench.pass(3m)
   expect bench.ready("1") == 3 and bench.launched.size == 3
-  bench.pass(30s)
-  expect bench.pool.trials().is_empty() == works
-  expect bench.ready("1") == 3 and bench.launched[3..] == ["2", "1"]
+  bench.reconfigure(c => c.contests.clear())
+  bench.pass(1s)
+  expect bench.pool.trials().is_empty() == works and tries(bench) > 0
 }
 
 test "contestants go before a trial that's overdue" {
-  var bench = full_of_contest()
+  var bench = warmed(300, min_ready: 3)
+  bench.reconfigure(c => c.contests["final"] = contest(0s, 1h, "py"))
   upgrade(edit bench, "hang", memory_mb: 300)
-  bench.pass(70s)
-  expect tries(bench) == 1 and bench.submit("py", "final") == :ran("1", 800ms)
+  bench.pass(30s)
+  _ = bench.submit("py")  // This evicts the first try, so the second is running when it's overdue.
+  bench.pass(40s)
+  expect tries(bench) == 2 and bench.submit("py", "final") == :ran("1", 800ms)
 
   // It doesn't fit beside their submissions, so their runners are kept warm.
   for _ in 0..20 {
     bench.pass(500ms)
     expect bench.submit("py", "final") == :ran("1", 0s)
   }
+}
+
+// A contest keeps one runner of c warm, and py's students have room for one runner beside it.
+fn beside_contest(c_mb: Megabytes) -> Bench {
+  var bench = with_languages(["py"], 600)
+  bench.reconfigure(c => {
+    c.languages["c"] = language("c1", "300", c_mb)
+    c.contests["final"] = contest(0s, 1h, "c", per_minute: 1)
+  })
+
+  bench.pass(1s)
+  bench
+}
+
+test "an overdue trial that fits beside a contest goes ahead of practice, at no cost to the contest" {
+  var bench = beside_contest(400)
+  bench.reconfigure(c => c.languages["sh"] = language("sh1", "300", 400))
+  upgrade(edit bench, "5000", memory_mb: 600)
+  asked_for = each("py", "sh")
+  var tenths = 0
+  while not bench.pool.trials().is_empty() {
+    expect bench.ready("c1") == 1 and tenths < 700
+    if tenths % 30 == 0 { _ = bench.ask(asked_for) }
+    bench.pass(100ms)
+    tenths += 1
+  }
+
+  expect tenths > 600
+}
+
+test "a trial that doesn't fit beside a contest and the students holds up no background work" {
+  var bench = beside_contest(100)
+  bench.reconfigure(c => c.languages["sh"] = language("sh1", "300", 400))
+  bench.run_time = 2m
+  _ = bench.submit("sh")
+  bench.run_time = 1s
+  upgrade(edit bench, "5000", memory_mb: 600)
+  for _ in 0..10 {
+    bench.pass(10s)
+    id = bench.rejudge("c")
+    expect bench.await_answer(id) == :ran("c1", 300ms)
+  }
+}
+
+test "a rejudge doesn't keep a trial out of the room that a contest leaves" {
+  var bench = beside_contest(100)
+  for _ in 0..20 { _ = bench.rejudge("py") }
+  upgrade(edit bench, "300", memory_mb: 600)
+  bench.pass(2s)
+  expect bench.pool.trials().is_empty()
 }
 
 test "if the edit leaves the earlier setup too large for the budget, only the trial can run" {
@@ -252,7 +305,9 @@ test "an upgrade that doesn't fit beside a contest's warm runner waits, and hold
   id = bench.rejudge("c")
   bench.ask_every(3s, 37, "java", "final")
   expect bench.answers.count(answer => answer == :ran("1", 0s)) == 60
-  expect bench.answers[id] == :ran("c1", 300ms) and tries(bench) == 0
+
+  // It only waits for the submission that came with it.
+  expect bench.answers[id] == :ran("c1", 1s) and tries(bench) == 0
 
   bench.pass(560s - bench.uptime)
   expect tries(bench) > 0 and bench.pool.trials().is_empty() == (startup == "2000")

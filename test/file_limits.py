@@ -26,11 +26,13 @@ def serves_everyone(open_files, budget_mb, min_ready, students, is_slow_to_stop)
         with frozen(process):
             held = "until [ -e state/contests.json ]; do sleep 0.1; done"
             calls = [submit(f"{held}; echo {n}") for n in range(students)]
-        # If the contest's runners fill the pool, the trial has to be overdue first.
-        configure("2", contests=running_contest("final", other=60), start_timeout_seconds=10)
+        configure("2", contests=running_contest("final", other=60))
         assert [int(output(call)) for call in calls] == list(range(students))
-        assert output(submit("echo $1", "other", contest="final")) == "1\n"
+        # If the contest's warm runners fill the pool, the trial waits until it wants none.
+        if status()["max_runners"] < 10:
+            configure("2", contests=running_contest("final", other=0))
         wait_until(lambda: status()["trials"] == [], 60)
+        assert output(submit("echo $1", "other", contest="final")) == "1\n"
         assert output(submit("echo $1", "other")) == "2\n"
         process.terminate()
         assert process.wait(30) == 0
