@@ -65,6 +65,7 @@ pub data Bench {
   timed_out_starts: Int = 0,
   failing: Set<Setup> = Set(),    // those that have had a start fail since one was last ready
   run_time: Duration = run_time,  // of the submissions that begin from now on
+  stuck: Set<Text> = Set(),       // the languages whose starts hang, whatever their command
   can_save: Bool = true,
   most_background: Int = 0,  // the most runners that it has held at once
 }
@@ -235,7 +236,7 @@ pub fn Bench.ready(self, version: Str) -> Int {
   @processes.count((_, process) => process.setup.version == version and @is_ready(process))
 }
 
-fn Bench.starting(self, setup: Setup) -> Int {
+pub fn Bench.starting(self, setup: Setup) -> Int {
   @processes.count((_, process) => process.setup == setup and @is_starting(process))
 }
 
@@ -281,7 +282,8 @@ pub fn Bench.carry_out(edit self) {
     match order {
       :launch(reservation) => {
         expect @starting(reservation.setup) < @pool.written.max_starting
-        startup = reservation.setup.command[0]
+        is_stuck = @stuck.has(reservation.setup.language)
+        startup = if is_stuck { "hang" } else { reservation.setup.command[0][..] }
         @launched.push(reservation.setup.version)
         @processes[reservation.id] = Process {
           setup: reservation.setup,

@@ -55,3 +55,32 @@ test "lowering the limit stops no runner, and raising it starts more at once" {
   bench.reconfigure(c => c.max_starting = 5)
   expect bench.launched.size == 9
 }
+
+test "a language that's known to hang has one runner starting, and leaves the others warm" {
+  var config = py_and_java(1000, "300")
+  config.languages["py"].min_ready = 2
+  config.languages["java"].memory_mb = 200
+  named: Text? = each(none, some("final"))
+  if named is some(name) {
+    config.contests[name] = contest(0s, 1h, "py", per_minute: 12)
+    config.contests[name].submissions_per_minute["java"] = 60
+  }
+
+  var bench = Bench.new(config)
+  bench.pass(10s)
+  bench.stuck.add("java")
+  for second in 0..300 {
+    _ = bench.ask("java", named)
+    if second % 5 == 0 {
+      id = bench.ask("py", named)
+      if second >= 75 { expect bench.answers[id] == :ran("py1", 0s) }
+    }
+
+    if second >= 75 { expect bench.starting(bench.current["java"]) <= 1 }
+    bench.pass(1s)
+  }
+
+  bench.stuck.clear()
+  bench.pass(100s)
+  expect bench.submit("java", named) is :ran(_, _)
+}
