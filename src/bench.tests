@@ -281,7 +281,8 @@ pub fn Bench.carry_out(edit self) {
   for order in @pool.decide(@now()) {
     match order {
       :launch(reservation) => {
-        expect @starting(reservation.setup) < @pool.written.max_starting
+        limit = if @failing.has(reservation.setup) { 1 } else { @pool.written.max_starting }
+        expect @starting(reservation.setup) < limit
         is_stuck = @stuck.has(reservation.setup.language)
         startup = if is_stuck { "hang" } else { reservation.setup.command[0][..] }
         @launched.push(reservation.setup.version)

@@ -5,6 +5,7 @@
 // runner ready.
 import ./bench { Bench, contest, language, plenty, run_time, stop_time, two_languages }
 import ./config { Config, Percent }
+import ./pool { Class }
 
 table Language | key: Str {
   python       | "python"
@@ -356,5 +357,36 @@ test "whatever is upgraded, a contest's warm runners stay ready, and only its st
       if is_free { expect bench.answers[id] is some(:ran(_, _)) }
       while bench.answers[id] is none { pass_with_ready(edit bench, 1, needed) }
     }
+  }
+}
+
+type Crowds = List<Few> where it.size <= 12
+
+test "whatever is asked of a language that's known to hang, another stays warm beside one runner" (
+  crowds: Crowds,
+  size: Few,
+  max_runners: FewRunners?,
+  class: Class,
+) {
+  // There's room for python's two runners, warm and in use, and for java's as it stops and starts.
+  var config = Config {
+    ..two_languages(),
+    memory_budget_mb: u32(800 + size * 100),
+    start_timeout_seconds: 4s,
+  }
+
+  config.languages["python"].min_ready = 1
+  config.languages["java"].command = ["hang"]
+  config.contests["final"] = contest(0s, 1h, "java")
+  config.contests["final"].submissions_per_minute["python"] = 0
+  var bench = Bench.new(config, max_runners.map(n => n + 3) else plenty)
+  named: Text? = if class is :contest { "final" } else { none }
+  _ = bench.ask("java", named)
+  _ = bench.submit("python", named)
+  bench.pass(5s)
+  for crowd in crowds {
+    for _ in 0..crowd { _ = bench.ask("java", named, class is :background) }
+    bench.pass(1500ms)
+    expect bench.submit("python", named) == :ran("3.12", 0s)
   }
 }
