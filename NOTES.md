@@ -20,7 +20,7 @@ None.
 14. Each call and reply passes between the worker's threads once, unchanged, and under its own caller.
 15. An edit never switches a language to a setup that hasn't had a runner ready.
 16. An upgrade that works takes over with no further step from the operator. Contests can put it off, and so can students once it has failed.
-17. No runner is started while its setup is at its limit of starting runners.
+17. No runner is started while its setup is at its limit of starting runners. That's `max_starting`, or one from a failed start until one of its runners is ready.
 18. A trial never evicts a runner that a contest's target needs.
 
 ## Other rules
@@ -31,7 +31,8 @@ Warm runners
 - If the budget or the open files can't hold them all, contests come before practice, and languages take one runner each in turn. So a contest's runner that's taken is replaced even if an idle practice runner has to go.
 - Runners beyond those numbers stay until their memory or their open files are needed.
 - If the budget is lowered, spare runners are evicted, and nothing starts until it fits. Runners in use finish, even above the new budget.
-- A request that waits for `max_starting` holds no room and no part of background work's share, so other setups pass it. Its wait keeps the reason that it had, such as more requests than forecast.
+- A start has failed if its runner ends or times out before it's ready. One that's evicted, or dies once it's ready, doesn't lower its setup's limit. A restart forgets failures.
+- A request that waits for its setup's limit holds no room and no part of background work's share, so other setups pass it. Its wait keeps the reason that it had, such as more requests than forecast.
 - After a runner fails to start or dies unused, its setup isn't started for 1 s, doubling to 30 s. The pause is back to 1 s as soon as one becomes ready, even if that one dies too.
 - A runner that's stopped gets SIGTERM, and SIGKILL 2 s later, along with all that it started. Killing the worker kills its runners.
 

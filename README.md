@@ -86,6 +86,9 @@ input, runs it and exits. It starts in the pool's folder, with no variable but P
   its own starts. With two CPUs and 1 s each that's 120, and 32 take 16 s. The limit is for each
   setup, so divide it by the number that may be rushed together. Keep it above a setup's requests a
   second × its startup time, or students queue for starts, and background work gets none.
+- **A hang isn't known until its first start times out.** After a failed start, a setup only has one
+  runner starting at a time, until one is ready. Before that, a language that hangs can fill the
+  pool and hold up the others, for `start_timeout_seconds`.
 
 A judge can also call the Unix socket state/socket itself. It sends one line, and keeps the
 connection open both ways until the one-line reply. Input and output are in base64.

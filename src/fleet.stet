@@ -30,6 +30,7 @@ pub type Fleet {
   pub readonly used_mb: Int = 0,
   pub readonly background: Room = Room {},  // what background work holds
   pub readonly runners: Map<RunnerId, Runner> = Map(),
+  failing: Set<Setup> = Set(),  // those that have had a start fail since one was last ready
   next_id: RunnerId = 1,
   handed_out: ProofOnly<List<RunnerId>> = proof_only([]),
 }
@@ -48,11 +49,14 @@ pub type Fleet {
   // No runner is started while its setup is at its limit. It can be above one that was lowered.
   claim every method {
     every setup: Setup {
-      @starting_count(setup) <= max((old self).starting_count(setup), @max_starting)
+      @starting_count(setup) <= max((old self).starting_count(setup), (old self).start_limit(setup))
     }
   }
 
   claim every method except [set_max_starting] { @max_starting == old @max_starting }
+
+  // A setup's limit is one from a failed start until one of its runners is ready.
+  claim every method except [time_out, remove, mark_ready] { identical(@failing, old @failing) }
 
   // A background runner counts from being handed out until its process ends.
   claim @background.mb == @runners.values()
@@ -113,6 +117,10 @@ pub spec fn Fleet.ready_count(self, setup: Setup) -> Int {
   @runners.values().count(runner => runner.phase is :ready and runner.setup == setup)
 }
 
+spec fn Fleet.is_starting(self, id: RunnerId, setup: Setup) -> Bool {
+  @runners.get(id) is some(runner) and runner.phase is :starting and runner.setup == setup
+}
+
 pub fn Fleet.spare_count(self, setup: Setup) -> Int {
   @runners.count((_, runner) => runner.is_spare() and runner.setup == setup)
 }
@@ -121,9 +129,13 @@ fn Fleet.starting_count(self, setup: Setup) -> Int {
   @runners.count((_, runner) => runner.phase is :starting and runner.setup == setup)
 }
 
+fn Fleet.start_limit(self, setup: Setup) -> Limit {
+  if @failing.has(setup) { 1 } else { @max_starting }
+}
+
 // Returns how many more runners of this setup may be started for now.
 pub fn Fleet.starts_left(self, setup: Setup) -> Int {
-  max(@max_starting - @starting_count(setup), 0)
+  max(@start_limit(setup) - @starting_count(setup), 0)
 }
 
 pub fn Fleet.new(
@@ -183,9 +195,13 @@ pub fn Fleet.start(edit self, setup: Setup, launched: Duration) -> Reservation? 
 // Returns false for a runner that isn't starting, such as one that was evicted meanwhile.
 pub fn Fleet.mark_ready(edit self, id: RunnerId) -> Bool {
   claim result == (old @phase(id) == :starting)
+  claim every setup: Setup {
+    @failing.has(setup) == ((old @failing).has(setup) and not (old self).is_starting(id, setup))
+  }
 
   if @phase(id) != :starting { return false }
   @runners[id].phase = :ready
+  _ = @failing.swap_remove(@runners[id].setup)
   true
 }
 
@@ -234,6 +250,18 @@ pub fn Fleet.evict(edit self, id: RunnerId) -> Dismissal? {
   Dismissal { id }
 }
 
+// Begins to stop a runner that has taken too long to start.
+pub fn Fleet.time_out(edit self, id: RunnerId) -> Dismissal? {
+  claim (result is not none) == (old @phase(id) == :starting)
+  claim every setup: Setup {
+    @failing.has(setup) == ((old @failing).has(setup) or (old self).is_starting(id, setup))
+  }
+
+  if @phase(id) != :starting { return none }
+  @failing.add(@runners[id].setup)
+  @evict(id)
+}
+
 // Begins to stop a runner whose caller no longer wants its result.
 pub fn Fleet.abandon(edit self, id: RunnerId) -> Dismissal? {
   claim if result is some(dismissal) { dismissal.id == id and @phase(id) == :stopping }
@@ -253,7 +281,12 @@ pub fn Fleet.remove(edit self, id: RunnerId) -> Runner? {
     other == id or @runners.get(other) == (old @runners).get(other)
   }
 
+  claim every setup: Setup {
+    @failing.has(setup) == ((old @failing).has(setup) or (old self).is_starting(id, setup))
+  }
+
   runner = try @runners.swap_remove(id)
+  if runner.phase is :starting { @failing.add(runner.setup) }
   @used_mb -= runner.setup.memory_mb
   if runner.is_background { @background = @background.minus(Room.of(runner.setup)) }
   runner

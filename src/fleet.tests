@@ -59,3 +59,18 @@ test "a background runner counts against the share until its process ends" {
   expect fleet.hand_out(3, python)?.id == 3
   expect fleet.remove(1) is not none and fleet.hand_out(2, python, is_background: true)?.id == 2
 }
+
+test "a setup starts one runner at a time from a failed start until one is ready" {
+  var fleet = Fleet.new(1000, max_runners: 9, max_starting: 3)
+  for id in 1..=3 { expect fleet.start(python, 0s)?.id == id }
+  expect fleet.start(python, 0s) is none
+  if each(true, false) { expect fleet.time_out(1)?.id == 1 } else { _ = fleet.remove(1) }
+  expect fleet.evict(2)?.id == 2 and fleet.start(python, 0s) is none
+  expect fleet.evict(3)?.id == 3 and not fleet.mark_ready(3) and fleet.starts_left(python) == 1
+  expect fleet.starts_left(Setup { ..python, version: "3.13" }) == 3
+  expect fleet.start(python, 0s)?.id == 4 and fleet.mark_ready(4)
+
+  // One that's evicted, or dies once it's ready, isn't a failed start.
+  for id in 2..=4 { expect fleet.remove(id) is not none }
+  expect fleet.starts_left(python) == 3
+}

@@ -547,7 +547,7 @@ fn Pool.stop_slow_starts(edit self, now: Now, edit orders: List<Order>) {
     runner = @fleet.runners[id]
     if runner.phase is :starting and now.uptime - runner.launched >= @config.start_timeout_seconds {
       @histories.get_or_insert(runner.setup, History.new()).note_failure(now.uptime)
-      dismissal = @fleet.evict(id) else panic("a starting runner is spare")
+      dismissal = @fleet.time_out(id) else panic("it was just found starting")
       orders.push(:give_up_start(dismissal, @fleet.runners[id].setup))
     }
   }

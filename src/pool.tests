@@ -42,7 +42,7 @@ test "a runner that never becomes ready is replaced" {
   var bench = Bench.new(config)
   _ = bench.ask("java")
   bench.pass(62s)
-  expect bench.processes.keys() == [3, 4]  // One is for the request, and one is a spare.
+  expect bench.processes.keys() == [3]
 }
 
 test "a caller who leaves gives up their place, or their runner" {
