@@ -205,3 +205,28 @@ test "waiting or running, background work holds at most half of the callers' pla
   for _ in 0..2 { _ = bench.rejudge("py") }
   expect bench.answers[5..] == [none, :refused(:background_full)]
 }
+
+// Returns a pool with room to spare, 10 s after students began to come steadily.
+fn with_steady_students(startup: Str, period: Duration) -> Bench {
+  var config = py_and_java(10_000)
+  config.languages["py"].command = [startup]
+  config.languages["py"].min_ready = 2
+  var bench = warmed(config)
+  bench.ask_every(period, 10s / period, "py")
+  bench
+}
+
+test "a background request runs beside steady students, who don't wait for it" {
+  var bench = with_steady_students("2000", 1s)
+  id = bench.rejudge("py")
+  bench.ask_every(1s, 15, "py")
+  expect bench.ran_within(6s, first: id) and bench.ran_within(0s, first: id + 1)
+}
+
+test "a rejudge runs to its end beside steady students" {
+  var bench = with_steady_students("3000", 500ms)
+  for _ in 0..100 { _ = bench.rejudge("py") }
+  later = bench.answers.size
+  bench.ask_every(500ms, 120, "py")
+  expect all_ran(bench) and bench.ran_within(0s, first: later)
+}
