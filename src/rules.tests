@@ -390,3 +390,42 @@ test "whatever is asked of a language that's known to hang, another stays warm b
     expect bench.submit("python", named) == :ran("3.12", 0s)
   }
 }
+
+// The tenths of a second between students, beyond the first three. It's repeated.
+type Rhythm = List<Few> where 1 <= it.size <= 4
+
+test "however steady the students are, background work that has room gets done" (
+  rhythm: Rhythm,
+  startup: Hundreds,
+  is_contest: Bool,
+  is_kept_full: Bool,
+  is_short_of_files: Bool,
+  percent: Percent,
+  requests: Hundreds,
+) {
+  // The pool holds 32 runners. A student's own target is at most 11, and 4 are running.
+  var config = Config {
+    memory_budget_mb: if is_short_of_files { 100_000 } else { 3200 },
+    languages: Map(),
+    background_percent: percent,
+  }
+
+  config.languages["py"] = language("1", "{startup}000", 100)
+  config.languages["py"].min_ready = if is_kept_full { 99 } else { 0 }
+  config.contests["final"] = contest(0s, 1h, "py")
+  var bench = Bench.new(config, if is_short_of_files { 32 } else { plenty })
+  named: Text? = if is_contest { "final" } else { none }
+  var rejudges = List<Size>(), turn = 0
+
+  // A small share takes them one at a time.
+  while bench.uptime < 7s + (requests + 2) * (startup * 1s + run_time) {
+    if bench.uptime >= 6s and rejudges.is_empty() {
+      for _ in 0..requests { rejudges.push(bench.rejudge("py")) }
+    }
+
+    bench.ask_every((3 + rhythm[turn % rhythm.size]) * 100ms, 1, "py", named)
+    turn += 1
+  }
+
+  for id in rejudges { expect bench.answers[id] is some(:ran(_, _)) }
+}
