@@ -22,6 +22,7 @@ None.
 16. An upgrade that works takes over with no further step from the operator. Contests can put it off, and so can students once it has failed.
 17. No runner is started while its setup is at its limit of starting runners. That's `max_starting`, or one from a failed start until one of its runners is ready.
 18. A trial never evicts a runner that a contest's target needs.
+19. Background work that has room to spare gets done, however steady the students are.
 
 ## Other rules
 Warm runners
@@ -63,8 +64,8 @@ Background work
 - Requests get their turn in the order that they came. It comes when the runner fits in the share, and in the room that's left by the runners in use, the waiting students and the contests' targets. While one doesn't fit, no later one gets a runner, even a ready one.
 - The warm runners of a contest that has ended keep their place ahead of it. They last for five minutes after the last unmarked request that names the contest.
 - A request whose setup is paused after failures, or at its limit of starting runners, is passed over, unless there's already a runner for it.
-- A runner is only started for a request whose turn has come, and a student may take it.
-- Practice's targets leave out the room that background work holds. While a request whose turn has come waits for its runner, they also leave out its room and that of the students' submissions.
+- A runner is only started for a request whose turn has come, and a student may take it. Its setup also gets a stand-in for each student who came in the last startup time, so that one can be ready beyond the target. Stand-ins aren't part of the target or the share.
+- Practice's targets leave out the room that background work holds. While a request whose turn has come waits for its runner, they also leave out its room, that of the students' submissions, and that of the stand-ins that it takes to run one request at a time.
 - A student who waits because a target shrank for background work waits for memory or open files, as far as the report says.
 - A request gives up its caller's place when its runner ends or the caller hangs up. One that names a wrong language or contest is told that, and not `background_full`.
 

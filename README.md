@@ -158,6 +158,8 @@ This runs each file in submissions/ on the version that the contest began with, 
   that leaves the setup's target ready. Practice's targets shrink while it needs their room, but
   contests' don't. If those fill the pool, it waits, and after `background_wait_timeout_seconds`
   it's refused with `waited_too_long`.
+- **Steady students don't keep it out.** More runners are started meanwhile, to stand in for those
+  that they take. That needs room, and starts to spare under `max_starting`.
 - **Leave room for students.** A crowd that needs more than the rest of the pool waits for
   background runners to end. They all share the same CPUs too.
 - **Keep a contest that has ended on the calendar** until its rejudge is done.

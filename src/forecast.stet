@@ -33,6 +33,11 @@ pub fn Demand.peak(self, now: Duration) -> Size {
   0
 }
 
+// Returns how many requests have arrived within the last startup time.
+pub fn Demand.latest(self, now: Duration, startup: Duration) -> Size {
+  @arrivals.count(at => now - at < startup)
+}
+
 // Returns how many spare runners cover random arrivals at this rate, about 98 times in 100. That's
 // the average number within one startup time, and two standard deviations more.
 pub fn for_rate(per_minute: u32, startup: Duration) -> Size {

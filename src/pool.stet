@@ -374,7 +374,8 @@ pub fn Pool.decide(edit self, now: Now) -> List<Order> {
 
   var orders = List<Order>()
   @stop_slow_starts(now, edit orders)
-  Allotment { targets, for_contests, overdue, for_trials, for_background, shrunk } = @allot(now)
+  Allotment { targets, for_contests, overdue, for_trials, for_background, stand_ins, shrunk } =
+    @allot(now)
   @trial_ahead = overdue.keys().first()
   if @trial_ahead is not none { @last_trial_ahead = now.uptime }
   var turns = copy for_background
@@ -382,7 +383,7 @@ pub fn Pool.decide(edit self, now: Now) -> List<Order> {
 
   contestants = @place_for(:contest)
   in_line = waiting[..contestants] + overdue.keys() + waiting[contestants..@place_for(:practice)]
-  extra = plan.combine(for_trials, turns)
+  extra = plan.combine(for_trials, plan.combine(turns, stand_ins))
   var proposal = plan.make(
     @fleet,
     in_line,

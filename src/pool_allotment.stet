@@ -12,6 +12,8 @@ data Allotment {
   for_trials: Shares = Map(),
   // How many of the background requests for each setup have their turn, counting from the first.
   for_background: Shares = Map(),
+  // More runners for those setups, to stand in for the ones that students keep taking.
+  stand_ins: Shares = Map(),
   // The setups whose targets have shrunk for background work, and what they lack.
   shrunk: Map<Setup, Shortage> = Map(),
 }
@@ -39,13 +41,22 @@ fn Pool.allot(self, now: Now) -> Allotment {
   for_background = @background_turns(ahead, targets, now)
 
   // A background request only gets a runner beyond its setup's target. So until it has, the targets
-  // have to fit beside the students' submissions and the trials too.
+  // have to fit beside the students' submissions, the stand-ins that it needs and the trials too.
+  var stand_ins = Map<Setup, Size>()
   if not for_background.is_empty() {
     left = @room_after_students(now).minus(forecast.room_for(plan.combine(overdue, for_background)))
     beside_contests = left.minus(forecast.room_for(for_contests))
-    for_trials = forecast.divide_rest(beside_contests, before_background, after_background)
-    left = left.minus(forecast.room_for(for_trials))
+    StandIns { needed, optional } = @stand_ins_for(for_background, now)
+    stand_ins = forecast.divide(beside_contests.minus(forecast.room_for(before_background)), needed)
+    for_trials = forecast.divide_rest(
+      beside_contests.minus(forecast.room_for(stand_ins)),
+      before_background,
+      after_background,
+    )
+    left = left.minus(forecast.room_for(plan.combine(stand_ins, for_trials)))
     targets = forecast.divide_rest(left, for_contests, for_practice)
+    stand_ins =
+      plan.combine(stand_ins, forecast.divide(left.minus(forecast.room_for(targets)), optional))
   }
 
   var shrunk = Map<Setup, Shortage>()
@@ -56,7 +67,31 @@ fn Pool.allot(self, now: Now) -> Allotment {
     }
   }
 
-  Allotment { targets, for_contests, overdue, for_trials, for_background, shrunk }
+  Allotment { targets, for_contests, overdue, for_trials, for_background, stand_ins, shrunk }
+}
+
+// The `needed` ones let one request at a time run, and the rest let all that have their turn.
+data StandIns { needed: Shares = Map(), optional: Shares = Map() }
+
+// While students keep coming, as many of a setup's spare runners are still starting as they take in
+// one startup time. It takes that many more to have any ready beyond the target.
+fn Pool.stand_ins_for(self, turns: Shares, now: Now) -> StandIns {
+  var taken = Map<Setup, Size>(), stand_ins = StandIns {}
+  for need, demand in @demands {
+    setup = @due(need) catch _ { continue }
+    if turns.has(setup) {
+      taken.get_or_insert(setup, 0) += demand.latest(now.uptime, @startup(setup))
+    }
+  }
+
+  // The runners for the later turns stand in for the first one's too.
+  for setup, count in taken {
+    optional = min(count, turns[setup] - 1)
+    stand_ins.optional[setup] = optional
+    stand_ins.needed[setup] = count - optional
+  }
+
+  stand_ins
 }
 
 fn Pool.room_not_in_use(self) -> Room {
