@@ -111,7 +111,11 @@ spec fn needs_start(setup: Setup, fleet: Fleet, paused: Set<Setup>) -> Bool {
 }
 
 spec fn is_in_turn(setup: Setup, place: Int, starts: [Setup]) -> Bool {
-  starts.size <= place or any at, started in starts { at <= place and started == setup }
+  starts.size <= place or is_started_by(setup, place, starts)
+}
+
+spec fn is_started_by(setup: Setup, place: Int, starts: [Setup]) -> Bool {
+  any at, started in starts { at <= place and started == setup }
 }
 
 spec fn times_listed(spare: Map<Setup, Deque<RunnerId>>, id: RunnerId) -> Int {
@@ -166,11 +170,8 @@ pub fn make(
 
   with_extra = combine(for_contests, extra)
   all = combine(shares, extra)
-  var planner = Planner.new(fleet, for_contests, with_extra, all), unserved = List<Size>()
-  for setup in Set.of(waiting).union(Set.of(all.keys())) {
-    if not paused.has(setup) { planner.starts_left[setup] = fleet.starts_left(setup) }
-  }
-
+  allowed = starts_left(fleet, waiting, all, paused)
+  var planner = Planner.new(fleet, for_contests, with_extra, all, allowed), unserved = List<Size>()
   for place, setup in waiting {
     invariant every i, later in unserved { i <= later < place }
     invariant every earlier in 0..place {
@@ -188,29 +189,38 @@ pub fn make(
   // could keep a large one out forever.
   var is_blocked = false
   for at, place in unserved {
-    invariant planner.plan.starts.size == at or is_blocked or planner.is_short()
-    invariant every i, started in planner.plan.starts { started == waiting[unserved[i]] }
+    invariant planner.plan.starts.size <= at
+    invariant every setup in waiting {
+      if needs_start(setup, fleet, paused) {
+        planner.may_start(setup) or planner.plan.starts.has(setup) or planner.is_short()
+      }
+    }
+
+    invariant every i in 0..at {
+      if needs_start(waiting[unserved[i]], fleet, paused) {
+        is_started_by(waiting[unserved[i]], i, planner.plan.starts)
+          or (planner.plan.starts.size <= i and (is_blocked or planner.is_short()))
+      }
+    }
+
     invariant if at == 0 {
       not is_blocked
         and planner.free_mb == fleet.budget_mb - fleet.used_mb
         and planner.free_slots == fleet.max_runners - fleet.runners.size
     }
 
-    invariant if at > 0 and has_room(fleet, waiting[unserved[0]]) { planner.plan.starts.size > 0 }
+    invariant if at > 0 and needs_start(waiting[unserved[0]], fleet, paused) {
+      if has_room(fleet, waiting[unserved[0]]) {
+        planner.plan.starts.first() == waiting[unserved[0]]
+      }
+    }
 
     setup = waiting[place]
     if not planner.may_start(setup) { continue }
     if place < contestants and not is_blocked { planner.take_from_practice(setup) }
     kept = if has_trial and place >= contestants { for_contests } else { Map() }
     is_blocked = is_blocked or not planner.start(setup, kept)
-    if is_blocked {
-      planner.hold_back(setup)
-      planner.free_mb -= setup.memory_mb  // The students behind can't have this.
-    }
-
-    if is_blocked or planner.is_short() {
-      planner.plan.delayed.push((place, shortage(planner.free_mb)))
-    }
+    if is_blocked or planner.is_short() { planner.delay(place, setup, is_blocked) }
   }
 
   planner.warm_up(Map(), for_contests, is_blocked)
@@ -219,8 +229,38 @@ pub fn make(
   planner.plan
 }
 
-fn Planner.new(fleet: Fleet, for_contests: Shares, with_extra: Shares, shares: Shares) -> Planner {
-  claim identical(result.fleet, fleet)
+fn starts_left(
+  fleet: Fleet,
+  waiting: [Setup],
+  shares: Shares,
+  paused: Set<Setup>,
+) -> Map<Setup, Int> {
+  claim every setup: Setup { (result.get(setup) else 0) <= fleet.starts_left(setup) }
+  claim every setup in waiting {
+    if needs_start(setup, fleet, paused) { (result.get(setup) else 0) > 0 }
+  }
+
+  var left = Map.of(shares.keys(), setup => (setup, fleet.starts_left(setup)))
+  for at, setup in waiting {
+    invariant every known, count in left { count == fleet.starts_left(known) }
+    invariant every earlier in waiting[..at] { left.has(earlier) }
+
+    if not left.has(setup) { left[setup] = fleet.starts_left(setup) }
+  }
+
+  left.retain((setup, _) => not paused.has(setup))
+  left
+}
+
+fn Planner.new(
+  fleet: Fleet,
+  for_contests: Shares,
+  with_extra: Shares,
+  shares: Shares,
+  take allowed: Map<Setup, Int>,
+) -> Planner {
+  proved require every setup: Setup { (allowed.get(setup) else 0) <= fleet.starts_left(setup) }
+  claim identical(result.fleet, fleet) and identical(result.starts_left, allowed)
 
   var spare = Map<Setup, Deque<RunnerId>>(), stopping_mb = 0, stopping = 0
   ids = fleet.runners.keys().sorted()
@@ -245,7 +285,7 @@ fn Planner.new(fleet: Fleet, for_contests: Shares, with_extra: Shares, shares: S
     with_extra,
     shares,
     spare,
-    starts_left: Map(),
+    starts_left: allowed,
     free_mb,
     free_slots,
     free_soon_mb: free_mb + stopping_mb,
@@ -337,6 +377,15 @@ fn Planner.hold_back(edit self, setup: Setup) {
   @plan.held_back[setup] = shortage(@free_mb - setup.memory_mb)
 }
 
+fn Planner.delay(edit self, place: Size, setup: Setup, is_blocked: Bool) {
+  if is_blocked {
+    @hold_back(setup)
+    @free_mb -= setup.memory_mb  // The students behind can't have this.
+  }
+
+  @plan.delayed.push((place, shortage(@free_mb)))
+}
+
 // Whether a runner would fit once the spare ones beyond `kept` had gone.
 fn Planner.can_make_room(self, setup: Setup, kept: Shares) -> Bool {
   @free_soon_mb + @surplus_mb(kept) >= setup.memory_mb
@@ -353,6 +402,10 @@ fn Planner.start(edit self, setup: Setup, kept: Shares) -> Bool {
 
   claim @free_mb == old @free_mb - if result { Int(setup.memory_mb) } else { 0 }
   claim @free_slots == old @free_slots - Int(result)
+  claim every other: Setup {
+    (result and other == setup) or @may_start(other) == (old self).may_start(other)
+  }
+
   claim @plan.starts
     == if result and not @is_short() { old @plan.starts + [setup] } else { old @plan.starts }
   claim if old @free_mb >= setup.memory_mb and old @free_slots >= 1 { result }

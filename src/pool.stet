@@ -380,6 +380,8 @@ pub fn Pool.decide(edit self, now: Now) -> List<Order> {
   if @trial_ahead is not none { @last_trial_ahead = now.uptime }
   var turns = copy for_background
   waiting = @serve_queue(targets, edit turns, now, edit orders)
+  prove is_each_once(old self, self, answers(orders))
+  spec served = @fleet
 
   contestants = @place_for(:contest)
   in_line = waiting[..contestants] + overdue.keys() + waiting[contestants..@place_for(:practice)]
@@ -401,6 +403,7 @@ pub fn Pool.decide(edit self, now: Now) -> List<Order> {
   @has_more_to_start = proposal.starts.size > max_starts_at_once
   @start_all(proposal.starts.first_items(max_starts_at_once), now, edit orders)
   @forget_old_trouble(proposal, now)
+  prove fleet.keeps_runners(served, @fleet)
   orders
 }
 
@@ -416,6 +419,7 @@ fn Pool.evict_all(edit self, ids: [RunnerId], edit orders: List<Order>) {
   proved require every id: RunnerId { ids.count_of(id) <= plan.max_evictions(@fleet, id) }
   claim Fleet.evict never returned none
   claim @fleet.used_mb == old @fleet.used_mb and @fleet.runners.size == old @fleet.runners.size
+  claim every setup: Setup { @fleet.starts_left(setup) >= (old @fleet).starts_left(setup) }
   claim answers(orders) == answers(old orders)
 
   for at, id in ids {
