@@ -33,7 +33,7 @@ Warm runners
 - Runners beyond those numbers stay until their memory or their open files are needed.
 - If the budget is lowered, spare runners are evicted, and nothing starts until it fits. Runners in use finish, even above the new budget.
 - A start has failed if its runner ends or times out before it's ready. One that's evicted, or dies once it's ready, doesn't lower its setup's limit. A restart forgets failures.
-- A request that waits for its setup's limit holds no room and no part of background work's share, so other setups pass it. Its wait keeps the reason that it had, such as more requests than forecast.
+- A student who waits for their setup's limit holds no room, so other setups pass them. Their wait keeps the reason that it had, such as more requests than forecast.
 - After a runner fails to start or dies unused, its setup isn't started for 1 s, doubling to 30 s. The pause is back to 1 s as soon as one becomes ready, even if that one dies too.
 - A runner that's stopped gets SIGTERM, and SIGKILL 2 s later, along with all that it started. Killing the worker kills its runners.
 
@@ -63,7 +63,7 @@ Requests
 Background work
 - Requests get their turn in the order that they came. It comes when the runner fits in the share, and in the room that's left by the runners in use, the waiting students and the contests' targets. While one doesn't fit, no later one gets a runner, even a ready one.
 - The warm runners of a contest that has ended keep their place ahead of it. They last for five minutes after the last unmarked request that names the contest.
-- A request whose setup is paused after failures, or at its limit of starting runners, is passed over, unless there's already a runner for it.
+- A request is passed over if its setup is paused after failures, or those ahead have used up its limit of starting runners, unless there's already a runner for it. If the limit only reaches as far as the setup's target, the request gets its turn after the others.
 - A runner is only started for a request whose turn has come, and a student may take it. Its setup also gets a stand-in for each student who came in the last startup time, so that one can be ready beyond the target. Stand-ins aren't part of the target or the share.
 - Practice's targets leave out the room that background work holds. While a request whose turn has come waits for its runner, they also leave out its room, that of the students' submissions, and that of the stand-ins that it takes to run one request at a time.
 - A student who waits because a target shrank for background work waits for memory or open files, as far as the report says.

@@ -107,9 +107,7 @@ fn Pool.room_not_in_use(self) -> Room {
 fn Pool.room_after_students(self, now: Now) -> Room {
   var left = @room_not_in_use(), stock = Map<Setup, Int>()
   for request in @queue[..@place_for(:practice)] {
-    if @find_supply(request, Map(), edit stock, now) is some(setup) {
-      left = left.minus(Room.of(setup))
-    }
+    if @find_supply(request, edit stock, now) is some(setup) { left = left.minus(Room.of(setup)) }
   }
 
   left
@@ -117,12 +115,10 @@ fn Pool.room_after_students(self, now: Now) -> Room {
 
 // Turns stop at the first request that doesn't fit, so that small ones can't keep a large one out.
 fn Pool.background_turns(self, ahead: Shares, targets: Shares, now: Now) -> Shares {
-  requests = @queue[@place_for(:practice)..]
-  if requests.is_empty() { return Map() }
+  if @place_for(:practice) == @queue.size { return Map() }
   var left = @room_after_students(now).minus(forecast.room_for(ahead))
-  var turns = Map<Setup, Size>(), held = @fleet.background, stock = Map<Setup, Int>()
-  for request in requests {
-    setup = @find_supply(request, targets, edit stock, now) else continue
+  var turns = Map<Setup, Size>(), held = @fleet.background
+  for setup in @background_line(targets, now) {
     if not @fleet.share_allows(held, setup) or not left.holds(Room.of(setup)) { break }
     held = held.plus(Room.of(setup))
     left = left.minus(Room.of(setup))
@@ -132,21 +128,31 @@ fn Pool.background_turns(self, ahead: Shares, targets: Shares, now: Now) -> Shar
   turns
 }
 
-// Returns the request's setup, unless it can't get a runner for now, from the spare ones beyond
-// `kept` or from those that may be started. It then takes no room from the others. `stock` has what
-// the requests ahead have left of those.
-fn Pool.find_supply(
-  self,
-  request: Request,
-  kept: Shares,
-  edit stock: Map<Setup, Int>,
-  now: Now,
-) -> Setup? {
+// Returns the setup of each background request that can get a runner for now. Those for which the
+// limit on starts leaves none beyond the target go last, so that they hold up no others. They still
+// need a turn, since the target may only be reached once it has shrunk.
+fn Pool.background_line(self, targets: Shares, now: Now) -> List<Setup> {
+  var stock = Map<Setup, Int>(), first = List<Setup>(), last = List<Setup>()
+  for request in @queue {
+    setup = @find_supply(request, edit stock, now) else continue
+    if request.class is not :background { continue }
+    if stock[setup] >= (targets.get(setup) else 0) {
+      first.push(setup)
+    } else if not @is_paused(setup, now) {
+      last.push(setup)
+    }
+  }
+
+  first + last
+}
+
+// Returns the request's setup, unless it can't get a runner for now. It then takes no room from the
+// others. `stock` has what the requests ahead have left of the runners that are spare or may start.
+fn Pool.find_supply(self, request: Request, edit stock: Map<Setup, Int>, now: Now) -> Setup? {
   setup = try request.due(@config)
   if @reason_to_give_up(request, setup, now) is not none { return none }
   edit left = stock.get_or_insert_by(setup, () => {
-    spare = max(@fleet.spare_count(setup) - (kept.get(setup) else 0), 0)
-    if @is_paused(setup, now) { spare } else { spare + @fleet.starts_left(setup) }
+    @fleet.spare_count(setup) + if @is_paused(setup, now) { 0 } else { @fleet.starts_left(setup) }
   })
 
   if left == 0 { return none }

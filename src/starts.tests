@@ -45,6 +45,29 @@ test "background work that waits for the limit leaves the rest of the share to a
   expect bench.await_answer(id) == :ran("java1", 300ms)
 }
 
+test "background work whose target is filled under the limit lets another setup's go first" {
+  var config = Config { ..py_and_java(1000, "500"), max_starting: 2, background_percent: 1 }
+  config.languages["py"].min_ready = 7
+  config.languages["java"] = language("java1", "3000", 300)
+  config.languages["java"].min_ready = 1
+  var bench = Bench.new(config)
+  for name in ["py", "java"] { _ = bench.rejudge(name) }
+  bench.pass(10s)
+  expect bench.served == [1, 0]
+}
+
+test "background work gets its turn at the limit, even if students leave its target no room" {
+  var config = Config { ..py_and_java(1000, "300"), max_starting: 1 }
+  for name in ["py", "java"] { config.languages[name].min_ready = 5 }
+  var bench = Bench.new(config)
+  bench.pass(10s)
+  bench.run_time = 1m
+  for _ in 0..4 { _ = bench.submit("py") }
+  _ = bench.rejudge("py")
+  bench.pass(3s)
+  expect bench.served.size == 5
+}
+
 test "lowering the limit stops no runner, and raising it starts more at once" {
   var config = Config { ..py_and_java(10_000, "2000"), max_starting: 4 }
   config.languages["py"].min_ready = 10
