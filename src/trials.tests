@@ -312,3 +312,14 @@ test "an upgrade that doesn't fit beside a contest's warm runner waits, and hold
   bench.pass(560s - bench.uptime)
   expect tries(bench) > 0 and bench.pool.trials().is_empty() == (startup == "2000")
 }
+
+test "with no contest, a large upgrade takes over from students' long submissions, and refuses none" {
+  var bench = with_languages(["py", "java"], 100)
+  bench.run_time = 4700ms
+  bench.ask_every(1s, 10, "py")
+  bench.reconfigure(c => c.languages["java"] = language("2", "300", 700))
+  bench.ask_every(1s, 70, "py")
+  expect bench.pool.trials().is_empty()
+  bench.pass(10s)
+  expect bench.ran_within(10s)
+}
