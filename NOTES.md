@@ -45,7 +45,7 @@ Trials
 - While a contest has a target, even one that has ended, a trial only gets room if it fits beside that target and the students' runners. Otherwise it holds up nobody.
 - An overdue one then only goes ahead of practice while the targets and the waiting contestants have their runners, and it fits beside those, the runners in use and those that practice students are counting on. The students behind it don't evict a contest's runner either.
 - Only one overdue trial goes ahead of practice at a time, the first in pool.json. The next only does once the practice students who were waiting behind it have left the queue. Until then it keeps the place of a new trial.
-- A trial that has failed is never overdue. Taking the edit back and making it again begins a new trial, which can be.
+- A trial that has failed is never overdue, so background work that fills the pool puts it off too. Taking the edit back and making it again begins a new trial, which can be.
 - A wait for the runners that replace the old ones after a switch is put down to the change of setup.
 
 Requests

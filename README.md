@@ -124,9 +124,11 @@ replaces the trial. Going back, or removing the language, ends it.
   next.
 - **Contests can put off a trial,** even an overdue one. It never evicts the warm runners that a
   contest needs, or goes ahead of them. If it doesn't fit beside those and the students' submissions,
-  it waits, and holds up nobody. That can last until five minutes after a contest's last request.
+  it waits, and holds up nobody. That can outlast the contest by five minutes, as its warm runners
+  do.
 - **Students can put off a trial that has failed.** It's still retried, but never goes ahead of them
-  again. To give it another chance in a busy pool, take the edit back, and then make it again.
+  again, nor of background work. To give it another chance in a busy pool, take the edit back, and
+  then make it again.
 - **Shrink a language before you lower the budget below its old size.** If one edit does both, its
   submissions are refused with `over_budget` until the trial ends.
 
@@ -137,8 +139,8 @@ a contest that hasn't ended, and else practice.
 Ready runners go to contestants, then practice, then background work. Memory and open files go to
 waiting contestants, one overdue trial, waiting practice, contests' warm runners, new trials,
 background work within its share, trials that have failed, and last practice's warm runners. But a
-trial is only overdue while contests have their warm runners. Nothing that's running is stopped to
-make room.
+trial only goes ahead of practice while contests have their warm runners. A setup that's at its limit
+of starting runners is passed over. Nothing that's running is stopped to make room.
 
 ## A large rejudge
 This runs each file in submissions/ on the version that the contest began with, 100 at a time:
@@ -181,10 +183,12 @@ record of its runners, and starting, using or evicting one takes a single-use pe
   the worker waits for that however long it takes.
 - There are never more runners, in all of those phases, than their part of the limit on open files
   holds at six each. The three parts fit in the limit.
+- No runner is started while its setup is at its limit of starting runners. That's `max_starting`, or
+  one from a start that the record notes as failed until one of its runners is ready.
 - A runner in use is never evicted. It's only stopped if its own caller hangs up, or for its time or
   output limit.
-- Every plan fits the budget and the open files, and evicts only spare runners, so the record never
-  refuses one.
+- Every plan fits the budget, the open files and those limits, and evicts only spare runners, so the
+  record never refuses one.
 
 **Versions** (src/pins.stet, src/pool.stet, src/pool_trials.stet).
 
@@ -212,10 +216,12 @@ record of its runners, and starting, using or evicting one takes a single-use pe
   counting those is only tested.
 
 **Room** (src/plan.stet). Each plan is made from a waiting list. It's only tested that the list has
-every waiting student and overdue trial, in order, and no background work.
+every waiting student and at most one overdue trial, in order, and no background work.
 
-- Warming up a runner, or starting one for background work, never evicts one that a contest's target
-  needs. A start for anyone on the list may.
+- Warming up a runner, or starting one for background work or a trial that isn't overdue, never
+  evicts one that a contest's target needs. A start for a student on the list may.
+- While an overdue trial is on the list, no start evicts one either, unless it's of a setup that a
+  contestant is waiting for.
 - The first on the list has a runner started as soon as it fits, and no more runners start before
   anyone else's than there are places ahead of them. This leaves out a setup that already has a
   spare runner, or is paused after failures.
@@ -253,6 +259,10 @@ src/processes.stet, src/input.stet).
 - That a trial gets its one runner, even in a full pool or after failures, so that an upgrade which
   works takes over in the end. [REVIEWS.md](REVIEWS.md) has a case, bug 3, where even an idle contest
   puts that off.
+- That a trial never goes ahead of a contest's target, and holds up nobody if that leaves it no
+  room. That only one goes ahead of students at a time, and none that has failed.
+- That a start which times out is noted as failed, and that a request which waits for the limit on
+  starts holds up no other setup.
 - That a runner is reported ready when it prints `ready`.
 - That a reply comes in the end and reaches its caller: the order within a class, that ready runners
   are handed out, that evictions make room for a large one, the version or the reason that a reply
@@ -261,13 +271,13 @@ src/processes.stet, src/input.stet).
 - That six files are enough for a runner and 32 for the worker, and that callers keep to their part.
 - That the log's lines reach the file once when the disk fails, and read back.
 - Which class a request is given, who gets memory and open files first, that background work gets
-  its turn, and how far practice's targets shrink for it.
+  its turn and gets done beside steady students, and how far practice's targets shrink for it.
 - The forecast, that contests are warmed before practice, which reason a wait is given, and the
   report's text and times.
 
 The tests use generated stories, a simulated machine with faults, and real processes under load. The
 stories have rejudges, good and broken upgrades, restarts, failed saves, and two contests that
-begin, end and come round again.
+begin, end and come round again. slow/crowding.py takes ten minutes, so it's run by hand.
 
 ## What's checked as it runs
 The worker panics, and so ends with its runners, if one of its remaining checks fails: for instance,

@@ -1,4 +1,6 @@
 # Reviews
+Bugs 1, 2, 4, 5 and 7 have since been fixed. In bug 3, background work no longer waits with the
+upgrade.
 
 ## 2027-01-08, at 00f6b40
 I ran the built worker with real processes, and tried:
