@@ -44,7 +44,7 @@ def longest_stall(callers, sent, written):
         "crowd": shell_language(command=["sh", "-c", script], min_ready=callers),
         "probe": shell_language(command=[sys.executable, "-c", PROBE]),
     }
-    write_config(memory_budget_mb=16384, languages=languages, max_output_mb=64)
+    write_config(memory_budget_mb=16384, languages=languages, max_output_mb=64, max_starting=callers)
     open(tally, "w").close()
     with closed_gate("start") as let_start, closed_gate("end") as let_end, worker():
         wait_until(lambda: runners("starting") == callers)
@@ -85,7 +85,7 @@ languages = {
     "sh": shell_language(),
     "reader": shell_language(command=["sh", "-c", "echo ready; head -c1; flock -s go wc -c"]),
 }
-write_config(memory_budget_mb=2000, run_timeout_seconds=1, languages=languages)
+write_config(memory_budget_mb=2000, run_timeout_seconds=1, max_starting=200, languages=languages)
 for source, language, expected in [
     ("x" * 16_000_001, "reader", "x16000000\n"),
     ("flock -s go head -c 16000000 /dev/zero", "sh", "\0" * 16_000_000),
