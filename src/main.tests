@@ -508,3 +508,62 @@ test "however slowly a contest is saved, a submission that's over its time is st
     expect student.wait_for_exit(1m) == 124
   })
 }
+
+const mixed_log = `
+  {"at":"2027-01-04T09:00:00Z","language":"py","wait":{"ms":1000,"reason":"warming_up"}}
+  {"at":"2027-01-04T09:00:00Z","language":"py","wait":{"ms":4000,"reason":"open_files"}}
+  {"at":"2027-01-04T09:00:00Z","language":"c","wait":{"ms":500,"reason":"setup_changed"}}
+  {"at":"2027-01-04T09:00:00Z","language":"py","wait":{"ms":2000,"reason":"open_files"}}
+  {"at":"2027-01-04T09:00:00Z","language":"c"}
+  {"at":"2027-01-04T09:00:00Z","language":"c"}
+  {"at":"2027-01-04T09:00:00Z","language":"py","background":true,"contest":"final","was_served":false,"wait":{"ms":9000,"reason":"background"}}
+  {"at":
+  {"at":"2027-01-04T09:00:00Z","language":"py","background":true,"contest":"final","wait":{"ms":3000,"reason":"start_failed"}}
+  {"at":"2027-01-04T09:00:00Z","language":"py","background":true,"contest":"cup"}
+  `
+
+test "both reports of one log rank their reasons, and say that a torn line is left out" {
+  with_pool(() => {
+    write_file("judge/state/waits.jsonl", mixed_log + "\n")
+    students = """
+      4 of 6 requests had to wait (66.7%).
+
+      language  requests  waited   share  median  longest
+      c                3       1   33.3%   0.50s    0.50s
+      py               3       3  100.0%   2.00s    4.00s
+
+      why                                               waited  median  longest
+      no room in the limit on open files                     2   3.00s    4.00s
+      the language's first runners were still starting       1   1.00s    1.00s
+      the language's runners were being replaced             1   0.50s    0.50s
+
+      Left out: 1 line that couldn't be read.
+
+      """
+    expect warmpool("report") == CommandResult { stdout: students }
+
+    rejudge = """
+      2 of 2 requests had to wait (100.0%), and 1 never got a runner.
+
+      language  requests  waited   share  median  longest
+      py               2       2  100.0%   6.00s    9.00s
+
+      why                                             waited  median  longest
+      background work waits its turn                       1   9.00s    9.00s
+      runners were failing to start, or dying unused       1   3.00s    3.00s
+
+      Left out: 1 line that couldn't be read.
+
+      """
+    expect warmpool("report --background --contest final") == CommandResult { stdout: rejudge }
+  })
+}
+
+test "status and run say so if there's no worker" {
+  with_pool(() => {
+    (command, exit_code) = each(("status", 1), ("run python --background --json", 125))
+    result = warmpool(command, "echo hi\n")
+    expect result.exit_code == exit_code and result.stdout == ""
+    expect result.stderr.contains("no worker is serving")
+  })
+}

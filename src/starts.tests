@@ -107,3 +107,19 @@ test "a language that's known to hang has one runner starting, and leaves the ot
   bench.pass(100s)
   expect bench.submit("java", named) is :ran(_, _)
 }
+
+test "runners that die together cause one pause, and only lower the limit if they were starting" {
+  var config = py_and_java(1000, "2000")
+  config.languages["py"].min_ready = 4
+  var bench = Bench.new(config)
+  py = copy bench.current["py"]
+  were_ready = each(true, false)
+  bench.pass(if were_ready { 2s } else { 1s })
+  for id in 1..=4 { bench.crash(id) }
+  bench.pass(500ms)
+  expect bench.starting(py) == 0
+  bench.pass(1500ms)
+  expect bench.starting(py) == if were_ready { 4 } else { 1 }
+  bench.pass(2s)
+  expect (bench.ready("py1"), bench.starting(py)) == if were_ready { (4, 0) } else { (1, 3) }
+}

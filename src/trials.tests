@@ -323,3 +323,28 @@ test "with no contest, a large upgrade takes over from students' long submission
   bench.pass(10s)
   expect bench.ran_within(10s)
 }
+
+test "an edit that failed and is made again stays behind background work until it's overdue" {
+  var bench = warmed(100, min_ready: 1)
+  bench.reconfigure(c => c.start_timeout_seconds = 10s)
+  had_failed = each(true, false)
+  if had_failed {
+    first_version = copy bench.pool.written
+    upgrade(edit bench, "300")
+    bench.pass(600ms)
+    bench.crash(2)
+    bench.reconfigure(c => c = first_version)
+  }
+
+  bench.pass(5s)
+  for _ in 0..30 { _ = bench.rejudge("py") }
+  bench.pass(2s)
+  upgrade(edit bench, "300")
+  if had_failed {
+    bench.pass(10s)
+    expect bench.current["py"].version == "1"
+  }
+
+  bench.pass(3s)
+  expect bench.current["py"].version == "2"
+}
