@@ -50,8 +50,8 @@ test "a contestant gets the memory of a runner that was starting for practice" {
 }
 
 fn target(bench: Bench, version: Str) -> Int {
-  shares = bench.pool.shares(bench.now())
-  shares.map((setup, count) => if setup.version == version { count } else { 0 }).sum()
+  targets = bench.pool.targets(bench.now())
+  targets.map((setup, count) => if setup.version == version { count } else { 0 }).sum()
 }
 
 fn all_ran(bench: Bench) -> Bool { bench.answers.all(answer => answer is some(:ran(_, _))) }

@@ -1,7 +1,7 @@
 // Works out how many spare runners each setup should have. A runner that's taken is replaced one
 // startup time later, so the spares have to cover the requests that arrive in that time.
 import ./config { Setup }
-import ./plan { Shares }
+import ./plan { Counts }
 import ./room { Room }
 
 // How long a burst of requests is remembered.
@@ -47,29 +47,29 @@ pub fn for_rate(per_minute: u32, startup: Duration) -> Size {
 
 // Divides some room among setups that may want more than it holds. They take one runner each in
 // turn.
-pub fn divide(room: Room, wanted: Shares) -> Shares {
-  var shares = Map<Setup, Size>(), left = room, short = wanted.keys()
+pub fn divide(room: Room, wanted: Counts) -> Counts {
+  var counts = Map<Setup, Size>(), left = room, short = wanted.keys()
   while not short.is_empty() {
     for setup in replace(edit short, []) {
-      edit share = shares.get_or_insert(setup, 0)
-      if share < wanted[setup] and left.holds(Room.of(setup)) {
-        share += 1
+      edit count = counts.get_or_insert(setup, 0)
+      if count < wanted[setup] and left.holds(Room.of(setup)) {
+        count += 1
         left = left.minus(Room.of(setup))
         short.push(setup)
       }
     }
   }
 
-  shares
+  counts
 }
 
 // Adds to `first`, which keeps all that it has, from the room that it leaves.
-pub fn divide_rest(room: Room, first: Shares, wanted: Shares) -> Shares {
+pub fn divide_rest(room: Room, first: Counts, wanted: Counts) -> Counts {
   plan.combine(first, divide(room.minus(room_for(first)), wanted))
 }
 
-pub fn room_for(shares: Shares) -> Room {
+pub fn room_for(counts: Counts) -> Room {
   var room = Room {}
-  for setup, count in shares { room = room.plus(Room.of(setup, count)) }
+  for setup, count in counts { room = room.plus(Room.of(setup, count)) }
   room
 }

@@ -1,7 +1,7 @@
 const small = Setup { language: "python", version: "3", command: ["py"], memory_mb: 100 }
 const large = Setup { language: "java", version: "21", command: ["java"], memory_mb: 300 }
 
-fn both(of_small: Size, of_large: Size) -> Shares {
+fn both(of_small: Size, of_large: Size) -> Counts {
   Map.of_pairs([(small, of_small), (large, of_large)])
 }
 
@@ -31,7 +31,7 @@ test for_rate {
 const many_slots = Room { mb: 1000, slots: 99 }
 const three_slots = Room { mb: 1000, slots: 3 }
 
-fn divide_both(room: Room, first: Shares, second: Shares) -> Shares {
+fn divide_both(room: Room, first: Counts, second: Counts) -> Counts {
   divide_rest(room, divide(room, first), second)
 }
 

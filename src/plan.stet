@@ -1,20 +1,20 @@
 // Proposes which runners to start and which to evict. Students who are waiting come first, in the
-// order of the queue, and the room that's left keeps each setup's share of runners warm.
+// order of the queue, and the room that's left keeps each setup at its target.
 // A runner needs both its memory and a slot, which is its part of the limit on open files.
 // A setup that may have no more starts for now is passed over, and takes no room from the others.
 import ./config { Megabytes, Setup }
 import ./fleet { Fleet, RunnerId }
 
-// How many spare runners each setup should have. A setup that isn't listed is stale.
-pub type Shares = Map<Setup, Size>
+// A number of runners for each setup.
+pub type Counts = Map<Setup, Size>
 
-pub spec fn share_of(shares: Shares, setup: Setup) -> Int { shares.get(setup) else 0 }
+pub spec fn count_for(counts: Counts, setup: Setup) -> Int { counts.get(setup) else 0 }
 
-pub spec fn includes(whole: Shares, part: Shares) -> Bool {
-  every setup: Setup { share_of(whole, setup) >= share_of(part, setup) }
+pub spec fn includes(whole: Counts, part: Counts) -> Bool {
+  every setup: Setup { count_for(whole, setup) >= count_for(part, setup) }
 }
 
-pub fn combine(first: Shares, second: Shares) -> Shares {
+pub fn combine(first: Counts, second: Counts) -> Counts {
   claim includes(result, first)
 
   var both = copy first
@@ -46,9 +46,9 @@ data Promised { id: RunnerId, memory_mb: Megabytes }
 
 type Planner {
   // Each of these three includes the one before.
-  for_contests: Shares,
-  with_extra: Shares,
-  shares: Shares,
+  for_contests: Counts,
+  with_extra: Counts,
+  all: Counts,  // A setup that isn't listed here is stale.
   // The spare runners that no waiting student is counting on, oldest first.
   spare: Map<Setup, Deque<RunnerId>>,
   // Those that practice students are counting on, in the order of the queue.
@@ -125,20 +125,21 @@ spec fn times_listed(spare: Map<Setup, Deque<RunnerId>>, id: RunnerId) -> Int {
 }
 
 // `waiting` has the setup of each student in the queue, of whom the first `contestants` are in a
-// contest. Setups in `paused` mustn't be started now. `for_contests` is the part of `shares` that
-// comes first. `extra`, for trials and background work, is on top of `shares`, and comes before the
-// rest of it. If `has_trial`, an overdue trial is in `waiting` instead, just after the contestants.
+// contest. Setups in `paused` mustn't be started now. `for_contests` is the part of `targets` that
+// comes first. `extra`, for trials and background work, is on top of `targets`, and comes before
+// the rest of it. If `has_trial`, an overdue trial is in `waiting` instead, just after the
+// contestants.
 pub fn make(
   fleet: Fleet,
   waiting: [Setup],
-  shares: Shares,
+  targets: Counts,
   paused: Set<Setup>,
-  for_contests: Shares = Map(),
-  extra: Shares = Map(),
+  for_contests: Counts = Map(),
+  extra: Counts = Map(),
   contestants: Size = 0,
   has_trial: Bool = false,
 ) -> Plan {
-  proved require includes(shares, for_contests) and contestants <= waiting.size
+  proved require includes(targets, for_contests) and contestants <= waiting.size
 
   // A plan fits the budget, the open files and the limits on starts, and only evicts spare runners,
   // each once.
@@ -158,7 +159,7 @@ pub fn make(
 
   // Once the students have their room, nothing evicts a runner that a contest's target needs.
   claim before Planner.evict_newest(evicting, setup) {
-    if Planner.warm_up called { evicting.spare_count(setup) > share_of(for_contests, setup) }
+    if Planner.warm_up called { evicting.spare_count(setup) > count_for(for_contests, setup) }
   }
 
   // Nor does an overdue trial, or a student whose room it may have taken.
@@ -169,7 +170,7 @@ pub fn make(
   claim before Planner.take_from_practice(_, _) { not Planner.warm_up called }
 
   with_extra = combine(for_contests, extra)
-  all = combine(shares, extra)
+  all = combine(targets, extra)
   allowed = starts_left(fleet, waiting, all, paused)
   var planner = Planner.new(fleet, for_contests, with_extra, all, allowed), unserved = List<Size>()
   for place, setup in waiting {
@@ -232,7 +233,7 @@ pub fn make(
 fn starts_left(
   fleet: Fleet,
   waiting: [Setup],
-  shares: Shares,
+  wanted: Counts,
   paused: Set<Setup>,
 ) -> Map<Setup, Int> {
   claim every setup: Setup { (result.get(setup) else 0) <= fleet.starts_left(setup) }
@@ -240,7 +241,7 @@ fn starts_left(
     if needs_start(setup, fleet, paused) { (result.get(setup) else 0) > 0 }
   }
 
-  var left = Map.of(shares.keys(), setup => (setup, fleet.starts_left(setup)))
+  var left = Map.of(wanted.keys(), setup => (setup, fleet.starts_left(setup)))
   for at, setup in waiting {
     invariant every known, count in left { count == fleet.starts_left(known) }
     invariant every earlier in waiting[..at] { left.has(earlier) }
@@ -254,9 +255,9 @@ fn starts_left(
 
 fn Planner.new(
   fleet: Fleet,
-  for_contests: Shares,
-  with_extra: Shares,
-  shares: Shares,
+  for_contests: Counts,
+  with_extra: Counts,
+  all: Counts,
   take allowed: Map<Setup, Int>,
 ) -> Planner {
   proved require every setup: Setup { (allowed.get(setup) else 0) <= fleet.starts_left(setup) }
@@ -283,7 +284,7 @@ fn Planner.new(
   Planner {
     for_contests,
     with_extra,
-    shares,
+    all,
     spare,
     starts_left: allowed,
     free_mb,
@@ -303,21 +304,21 @@ fn Planner.set_aside(edit self, setup: Setup, is_practice: Bool) -> Bool {
 
 fn Planner.spare_count(self, setup: Setup) -> Int { @spare.get(setup)?.size else 0 }
 
-// How many more spare runners a setup has than its share. It's negative if some are missing.
-fn Planner.surplus(self, setup: Setup, shares: Shares) -> Int {
-  @spare_count(setup) - (shares.get(setup) else 0)
+// How many more spare runners a setup has than it should. It's negative if some are missing.
+fn Planner.surplus(self, setup: Setup, wanted: Counts) -> Int {
+  @spare_count(setup) - (wanted.get(setup) else 0)
 }
 
-fn Planner.surplus_slots(self, shares: Shares) -> Int {
+fn Planner.surplus_slots(self, wanted: Counts) -> Int {
   claim result >= 0
 
-  @spare.map((setup, _) => max(@surplus(setup, shares), 0)).sum()
+  @spare.map((setup, _) => max(@surplus(setup, wanted), 0)).sum()
 }
 
-fn Planner.surplus_mb(self, shares: Shares) -> Int {
+fn Planner.surplus_mb(self, wanted: Counts) -> Int {
   claim result >= 0
 
-  @spare.map((setup, _) => max(@surplus(setup, shares), 0) * setup.memory_mb).sum()
+  @spare.map((setup, _) => max(@surplus(setup, wanted), 0) * setup.memory_mb).sum()
 }
 
 fn Planner.evict_newest(edit self, setup: Setup) {
@@ -344,20 +345,20 @@ fn Planner.take_from_practice(edit self, setup: Setup) {
 
 fn Planner.evict_stale(edit self) {
   for setup in @spare.keys() {
-    while not @shares.has(setup) and @spare_count(setup) > 0 { @evict_newest(setup) }
+    while not @all.has(setup) and @spare_count(setup) > 0 { @evict_newest(setup) }
   }
 }
 
 // Takes from the setup with the largest surplus each time. The extra runners go after practice's,
 // and a contest's last.
-fn Planner.evict_until_free(edit self, needed_mb: Int, needed_slots: Int, kept: Shares) {
+fn Planner.evict_until_free(edit self, needed_mb: Int, needed_slots: Int, kept: Counts) {
   while @free_soon_mb < needed_mb or @free_soon_slots < needed_slots {
     candidates = @spare.keys().filter(setup => @surplus(setup, kept) > 0)
     chosen = candidates.max_by(
       setup => (
         @surplus(setup, @for_contests) > 0,
         @surplus(setup, @with_extra) > 0,
-        @surplus(setup, @shares),
+        @surplus(setup, @all),
       )
     )
     @evict_newest(chosen else return)
@@ -387,17 +388,17 @@ fn Planner.delay(edit self, place: Size, setup: Setup, is_blocked: Bool) {
 }
 
 // Whether a runner would fit once the spare ones beyond `kept` had gone.
-fn Planner.can_make_room(self, setup: Setup, kept: Shares) -> Bool {
+fn Planner.can_make_room(self, setup: Setup, kept: Counts) -> Bool {
   @free_soon_mb + @surplus_mb(kept) >= setup.memory_mb
     and @free_soon_slots + @surplus_slots(kept) >= 1
 }
 
 // Starts a runner, or else holds the room for it until the runners in its way have stopped.
 // Returns false, and evicts nothing, if evicting the spare ones beyond `kept` wouldn't be enough.
-fn Planner.start(edit self, setup: Setup, kept: Shares) -> Bool {
+fn Planner.start(edit self, setup: Setup, kept: Counts) -> Bool {
   proved require @may_start(setup)
   claim before Planner.evict_newest(planner, evicted) {
-    planner.spare_count(evicted) > share_of(kept, evicted)
+    planner.spare_count(evicted) > count_for(kept, evicted)
   }
 
   claim @free_mb == old @free_mb - if result { Int(setup.memory_mb) } else { 0 }
@@ -421,26 +422,26 @@ fn Planner.start(edit self, setup: Setup, kept: Shares) -> Bool {
   true
 }
 
-// Setups that are below their share take turns, apart from the runners in `planned`. They only
-// evict those beyond `shares`, since two of them would otherwise keep evicting each other's.
-fn Planner.warm_up(edit self, planned: Shares, shares: Shares, is_blocked: Bool) {
+// Setups that have fewer than `wanted` take turns, apart from the runners in `planned`. They only
+// evict those beyond `wanted`, since two of them would otherwise keep evicting each other's.
+fn Planner.warm_up(edit self, planned: Counts, wanted: Counts, is_blocked: Bool) {
   claim before Planner.evict_newest(planner, setup) {
-    planner.spare_count(setup) > share_of(shares, setup)
+    planner.spare_count(setup) > count_for(wanted, setup)
   }
 
   claim (old @plan.starts).is_prefix_of(@plan.starts) and @free_mb <= old @free_mb
   claim @free_slots <= old @free_slots
   claim if is_blocked or old @is_short() { @plan.starts == old @plan.starts }
 
-  var short = shares.keys().filter(setup => @surplus(setup, shares) < 0)
+  var short = wanted.keys().filter(setup => @surplus(setup, wanted) < 0)
   var turn = 0
   while not short.is_empty() {
     for setup in replace(edit short, []) {
       if not @may_start(setup) { continue }
       is_missing = turn >= max(@spare_count(setup), planned.get(setup) else 0)
-      if is_missing and (is_blocked or not @start(setup, kept: shares)) {
+      if is_missing and (is_blocked or not @start(setup, kept: wanted)) {
         @hold_back(setup)
-      } else if turn + 1 < shares[setup] {
+      } else if turn + 1 < wanted[setup] {
         short.push(setup)
       }
     }

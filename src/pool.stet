@@ -8,7 +8,7 @@ import ./forecast { Demand }
 import ./history { History }
 import ./open_files { Capacity }
 import ./pins { Pins }
-import ./plan { Plan, Shares, Shortage }
+import ./plan { Plan, Counts, Shortage }
 import ./room { Room }
 
 // This stands for the startup time of a language until one has been measured.
@@ -498,14 +498,14 @@ fn Pool.earlier_startup(self, language: Str) -> Duration? {
 
 fn Pool.peak(self, need: Need, now: Now) -> Size { @demands.get(need)?.peak(now.uptime) else 0 }
 
-fn Pool.wanted_for_practice(self, now: Now) -> Shares {
+fn Pool.wanted_for_practice(self, now: Now) -> Counts {
   Map.of(@config.setups(), setup => {
     min_ready = @config.languages[setup.language].min_ready
     (setup, max(@peak(Need { language: setup.language }, now), min_ready))
   })
 }
 
-fn Pool.wanted_for_contests(self, now: Now) -> Shares {
+fn Pool.wanted_for_contests(self, now: Now) -> Counts {
   var wanted = Map<Setup, Size>()
   for name in Set.of(@config.contests.keys() + @pins.by_contest.keys()) {
     for setup, count in @wanted_for_contest(name, now) { wanted.get_or_insert(setup, 0) += count }
@@ -516,7 +516,7 @@ fn Pool.wanted_for_contests(self, now: Now) -> Shares {
 
 // A contest that has begun has students whatever the calendar says. The calendar's rate is a floor,
 // and a contest that turns out busier gets more.
-fn Pool.wanted_for_contest(self, name: Str, now: Now) -> Shares {
+fn Pool.wanted_for_contest(self, name: Str, now: Now) -> Counts {
   var wanted = Map<Setup, Size>()
   pin = @pins.by_contest.get(name)
   if pin is some(begun) {
@@ -541,7 +541,7 @@ fn Pool.wanted_for_contest(self, name: Str, now: Now) -> Shares {
   wanted
 }
 
-fn Pool.wanted(self, now: Now) -> List<Shares> {
+fn Pool.wanted(self, now: Now) -> List<Counts> {
   [@wanted_for_contests(now), @wanted_for_practice(now)]
 }
 
@@ -562,8 +562,8 @@ fn Pool.stop_slow_starts(edit self, now: Now, edit orders: List<Order>) {
 // A background request that gets a runner uses up one of its setup's `turns`.
 fn Pool.serve_queue(
   edit self,
-  targets: Shares,
-  edit turns: Shares,
+  targets: Counts,
+  edit turns: Counts,
   now: Now,
   edit orders: List<Order>,
 ) -> List<Setup> {
@@ -573,7 +573,7 @@ fn Pool.serve_queue(
   }
 
   claim before Fleet.hand_out(fleet, _, setup, is_background) {
-    if is_background { fleet.ready_count(setup) > plan.share_of(targets, setup) }
+    if is_background { fleet.ready_count(setup) > plan.count_for(targets, setup) }
   }
 
   claim every answer in answers(orders) {

@@ -88,8 +88,8 @@ test "the same demand keeps more runners of a language that's slower to start" {
 
   expect bench.answers[20..].all(answer => answer is some(:ran(_, waited)) and waited == 0s)
   bench.pass(6m)
-  shares = bench.pool.shares(bench.now())
-  expect shares.values() == [0, 0]
+  targets = bench.pool.targets(bench.now())
+  expect targets.values() == [0, 0]
   expect bench.ready("21") == 4 and bench.ready("3.12") == 1
 }
 

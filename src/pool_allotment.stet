@@ -4,21 +4,21 @@ part of pool
 
 data Allotment {
   // How many spare runners each setup should have, and how many of those are for contests.
-  targets: Shares = Map(),
-  for_contests: Shares = Map(),
+  targets: Counts = Map(),
+  for_contests: Counts = Map(),
   // The trial that gets its room as a student does, if there is one.
-  overdue: Shares = Map(),
+  overdue: Counts = Map(),
   // One runner for each other trial that has its turn, on top of the targets.
-  for_trials: Shares = Map(),
+  for_trials: Counts = Map(),
   // How many of the background requests for each setup have their turn, counting from the first.
-  for_background: Shares = Map(),
+  for_background: Counts = Map(),
   // More runners for those setups, to stand in for the ones that students keep taking.
-  stand_ins: Shares = Map(),
+  stand_ins: Counts = Map(),
   // The setups whose targets have shrunk for background work, and what they lack.
   shrunk: Map<Setup, Shortage> = Map(),
 }
 
-pub fn Pool.shares(self, now: Now) -> Shares { @allot(now).targets }
+pub fn Pool.targets(self, now: Now) -> Counts { @allot(now).targets }
 
 fn Pool.allot(self, now: Now) -> Allotment {
   // Contests get their part of the whole pool, whatever background work there is.
@@ -71,11 +71,11 @@ fn Pool.allot(self, now: Now) -> Allotment {
 }
 
 // The `needed` ones let one request at a time run, and the rest let all that have their turn.
-data StandIns { needed: Shares = Map(), optional: Shares = Map() }
+data StandIns { needed: Counts = Map(), optional: Counts = Map() }
 
 // While students keep coming, as many of a setup's spare runners are still starting as they take in
 // one startup time. It takes that many more to have any ready beyond the target.
-fn Pool.stand_ins_for(self, turns: Shares, now: Now) -> StandIns {
+fn Pool.stand_ins_for(self, turns: Counts, now: Now) -> StandIns {
   var taken = Map<Setup, Size>(), stand_ins = StandIns {}
   for need, demand in @demands {
     setup = @due(need) catch _ { continue }
@@ -114,7 +114,7 @@ fn Pool.room_after_students(self, now: Now) -> Room {
 }
 
 // Turns stop at the first request that doesn't fit, so that small ones can't keep a large one out.
-fn Pool.background_turns(self, ahead: Shares, targets: Shares, now: Now) -> Shares {
+fn Pool.background_turns(self, ahead: Counts, targets: Counts, now: Now) -> Counts {
   if @place_for(:practice) == @queue.size { return Map() }
   var left = @room_after_students(now).minus(forecast.room_for(ahead))
   var turns = Map<Setup, Size>(), held = @fleet.background
@@ -131,7 +131,7 @@ fn Pool.background_turns(self, ahead: Shares, targets: Shares, now: Now) -> Shar
 // Returns the setup of each background request that can get a runner for now. Those for which the
 // limit on starts leaves none beyond the target go last, so that they hold up no others. They still
 // need a turn, since the target may only be reached once it has shrunk.
-fn Pool.background_line(self, targets: Shares, now: Now) -> List<Setup> {
+fn Pool.background_line(self, targets: Counts, now: Now) -> List<Setup> {
   var stock = Map<Setup, Int>(), first = List<Setup>(), last = List<Setup>()
   for request in @queue {
     setup = @find_supply(request, edit stock, now) else continue

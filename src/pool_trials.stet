@@ -36,20 +36,20 @@ fn Pool.switch_if_on_trial(edit self, setup: Setup, now: Now) {
   @config.set_setup(setup)
 
   // Unless the trial's runner is all that it needs, the old ones have yet to be replaced.
-  if (@shares(now).get(setup) else 0) > 1 { @histories[setup].note_made_current() }
+  if (@targets(now).get(setup) else 0) > 1 { @histories[setup].note_made_current() }
 }
 
-// The trials that aren't paused, by when they get their room. Each has a share of one runner, or of
-// none if the contests leave it no room.
+// The trials that aren't paused, by when they get their room. Each gets one runner, or none if
+// the contests leave it no room.
 data TrialTurns {
-  overdue: Shares = Map(),
-  before_background: Shares = Map(),
-  after_background: Shares = Map(),
+  overdue: Counts = Map(),
+  before_background: Counts = Map(),
+  after_background: Counts = Map(),
 }
 
 // One that's overdue comes before practice, or a busy pool could keep it out for good. One that has
 // failed comes after background work, or a runner that hangs could keep that out.
-fn Pool.trial_turns(self, for_contests: Shares, now: Now) -> TrialTurns {
+fn Pool.trial_turns(self, for_contests: Counts, now: Now) -> TrialTurns {
   trials = @trials().filter(setup => not @is_paused(setup, now))
   var turns = TrialTurns {}
   ahead = @next_trial_ahead(for_contests, now)
@@ -73,11 +73,11 @@ fn Pool.trial_turns(self, for_contests: Shares, now: Now) -> TrialTurns {
   turns
 }
 
-fn has_target(for_contests: Shares) -> Bool { for_contests.any((_, target) => target > 0) }
+fn has_target(for_contests: Counts) -> Bool { for_contests.any((_, target) => target > 0) }
 
 // Returns what trials may count on. That's no part of the contests' targets, nor of what the
 // students hold or those targets can use beside them. Background work will give its room up.
-fn Pool.room_beside_contests(self, for_contests: Shares, now: Now) -> Room {
+fn Pool.room_beside_contests(self, for_contests: Counts, now: Now) -> Room {
   left = @room_after_students(now).plus(@fleet.background)
   at_most = @fleet.total_room().minus(forecast.room_for(for_contests))
   left.minus(forecast.room_for(forecast.divide(left, for_contests))).capped_at(at_most)
@@ -85,7 +85,7 @@ fn Pool.room_beside_contests(self, for_contests: Shares, now: Now) -> Room {
 
 // Only one trial is ahead of practice at a time, and only until it has failed. The students who
 // waited for it are answered before the next, so none waits for two that hang.
-fn Pool.next_trial_ahead(self, for_contests: Shares, now: Now) -> Setup? {
+fn Pool.next_trial_ahead(self, for_contests: Counts, now: Now) -> Setup? {
   overdue = @trials().filter(setup => {
     history = @histories[setup]
     not history.has_failed_trial
@@ -103,7 +103,7 @@ fn Pool.next_trial_ahead(self, for_contests: Shares, now: Now) -> Setup? {
 // An overdue trial goes before all warming up, and holds it up while it waits. So beside a contest,
 // the targets and the contestants must have their runners already, and it must fit without waiting
 // for a submission to end.
-fn Pool.would_hold_up_contests(self, trial: Setup, for_contests: Shares) -> Bool {
+fn Pool.would_hold_up_contests(self, trial: Setup, for_contests: Counts) -> Bool {
   if not has_target(for_contests) { return false }
   var left = @room_not_in_use().minus(forecast.room_for(for_contests))
   var spare = Map.of(for_contests.keys(), setup => (setup, @fleet.spare_count(setup)))

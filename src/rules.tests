@@ -162,8 +162,8 @@ fn contest_spares(
 }
 
 fn contest_target(bench: Bench) -> Int {
-  shares = bench.pool.shares(bench.now())
-  shares.map((setup, count) => if setup.version == "3.12" { count } else { 0 }).sum()
+  targets = bench.pool.targets(bench.now())
+  targets.map((setup, count) => if setup.version == "3.12" { count } else { 0 }).sum()
 }
 
 test "whatever practice wants, a contest gets as many runners as it would alone" (
@@ -202,7 +202,7 @@ test "whatever is rejudged, a contest's warm runners stay ready, and the targets
   })
 
   bench.pass(10s)
-  targets = bench.pool.shares(bench.now())
+  targets = bench.pool.targets(bench.now())
   needed = contest_target(bench)
   for (language, tenths) in rejudges {
     _ = if language is some(it) { bench.rejudge(it.key) } else { bench.rejudge("python", "final") }
@@ -210,7 +210,7 @@ test "whatever is rejudged, a contest's warm runners stay ready, and the targets
   }
 
   while bench.answers.has(none) or not bench.is_idle() { pass_with_ready(edit bench, 1, needed) }
-  expect bench.pool.shares(bench.now()) == targets
+  expect bench.pool.targets(bench.now()) == targets
 
   // Practice's warm runners never keep it out.
   if needed * 100 + 300 <= config.memory_budget_mb and needed < bench.capacity.runners {

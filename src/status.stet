@@ -36,13 +36,13 @@ pub data SetupStatus {
 }
 
 pub fn of(pool: Pool, now: Now, config_problem: Text?) -> Status {
-  shares = pool.shares(now)
-  var setups = Set.of(shares.keys())
+  targets = pool.targets(now)
+  var setups = Set.of(targets.keys())
   for _, runner in pool.fleet.runners { setups.add(runner.setup) }
   rows = setups.map(setup => SetupStatus {
     language: setup.language,
     version: setup.version,
-    target: shares.get(setup) else 0,
+    target: targets.get(setup) else 0,
     ready: count(pool, setup, :ready),
     starting: count(pool, setup, :starting),
     in_use: count(pool, setup, :in_use),
