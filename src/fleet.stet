@@ -155,6 +155,10 @@ pub fn Fleet.set_max_starting(edit self, limit: Limit) { @max_starting = limit }
 
 pub fn Fleet.total_room(self) -> Room { Room { mb: @budget_mb, slots: @max_runners } }
 
+pub fn Fleet.free_room(self) -> Room {
+  @total_room().minus(Room { mb: @used_mb, slots: @runners.size })
+}
+
 pub fn Fleet.background_share(self) -> Room { @total_room().part(@background_percent) }
 
 // Whether background work that has `held` may have a runner of this setup too.

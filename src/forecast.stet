@@ -1,8 +1,5 @@
 // Works out how many spare runners each setup should have. A runner that's taken is replaced one
 // startup time later, so the spares have to cover the requests that arrive in that time.
-import ./config { Setup }
-import ./plan { Counts }
-import ./room { Room }
 
 // How long a burst of requests is remembered.
 const memory = 5m
@@ -43,33 +40,4 @@ pub fn Demand.latest(self, now: Duration, startup: Duration) -> Size {
 pub fn for_rate(per_minute: u32, startup: Duration) -> Size {
   average = F64(per_minute) * startup.float_seconds() / 60.0
   (average + 2.0 * average.sqrt()).ceil().to_int() else panic("a startup time is finite")
-}
-
-// Divides some room among setups that may want more than it holds. They take one runner each in
-// turn.
-pub fn divide(room: Room, wanted: Counts) -> Counts {
-  var counts = Map<Setup, Size>(), left = room, short = wanted.keys()
-  while not short.is_empty() {
-    for setup in replace(edit short, []) {
-      edit count = counts.get_or_insert(setup, 0)
-      if count < wanted[setup] and left.holds(Room.of(setup)) {
-        count += 1
-        left = left.minus(Room.of(setup))
-        short.push(setup)
-      }
-    }
-  }
-
-  counts
-}
-
-// Adds to `first`, which keeps all that it has, from the room that it leaves.
-pub fn divide_rest(room: Room, first: Counts, wanted: Counts) -> Counts {
-  plan.combine(first, divide(room.minus(room_for(first)), wanted))
-}
-
-pub fn room_for(counts: Counts) -> Room {
-  var room = Room {}
-  for setup, count in counts { room = room.plus(Room.of(setup, count)) }
-  room
 }

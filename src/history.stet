@@ -1,5 +1,5 @@
 // How the starts of one setup's runners have gone lately.
-import ./plan { Shortage }
+import ./room { Shortage }
 
 const first_pause = 1s
 const longest_pause = 30s

@@ -1,29 +1,10 @@
 // Proposes which runners to start and which to evict. Students who are waiting come first, in the
 // order of the queue, and the room that's left keeps each setup at its target.
-// A runner needs both its memory and a slot, which is its part of the limit on open files.
 // A setup that may have no more starts for now is passed over, and takes no room from the others.
-import ./config { Megabytes, Setup }
+import ./config { Setup }
+import ./counts { Counts, combine, count_for, includes }
 import ./fleet { Fleet, RunnerId }
-
-// A number of runners for each setup.
-pub type Counts = Map<Setup, Size>
-
-pub spec fn count_for(counts: Counts, setup: Setup) -> Int { counts.get(setup) else 0 }
-
-pub spec fn includes(whole: Counts, part: Counts) -> Bool {
-  every setup: Setup { count_for(whole, setup) >= count_for(part, setup) }
-}
-
-pub fn combine(first: Counts, second: Counts) -> Counts {
-  claim includes(result, first)
-
-  var both = copy first
-  for setup, count in second { both.get_or_insert(setup, 0) += count }
-  both
-}
-
-// What a start has no room in. If both are short, it's memory.
-pub type Shortage = memory | open_files
+import ./room { Room, Shortage }
 
 pub data Plan {
   starts: List<Setup> = [],
@@ -42,7 +23,7 @@ pub fn Plan.remove_places(edit self, first: Size, count: Size) {
   }
 }
 
-data Promised { id: RunnerId, memory_mb: Megabytes }
+data Promised { id: RunnerId, room: Room }
 
 type Planner {
   // Each of these three includes the one before.
@@ -55,12 +36,8 @@ type Planner {
   promised: List<Promised> = [],
   // How many more runners each setup may start. One that room is held for counts as started.
   starts_left: Map<Setup, Int>,
-  // These are negative once more has been asked for than is free.
-  free_mb: Int,
-  free_slots: Int,
-  // These include what the runners that are stopping hold.
-  free_soon_mb: Int,
-  free_soon_slots: Int,
+  free: Room,       // This is negative once more has been asked for than there is.
+  free_soon: Room,  // This includes what the runners that are stopping hold.
   plan: Plan = Plan {},
   fleet: ProofOnly<Fleet>,
 }
@@ -76,9 +53,9 @@ type Planner {
   claim every setup: Setup {
     @plan.starts.count_of(setup) + (@starts_left.get(setup) else 0) <= @fleet.starts_left(setup)
   }
-  claim @free_mb <= @fleet.budget_mb - @fleet.used_mb - total_mb(@plan.starts)
-  claim @free_slots <= @fleet.max_runners - @fleet.runners.size - @plan.starts.size
-  claim @free_mb <= @free_soon_mb and @free_slots <= @free_soon_slots
+  claim @free.mb <= @fleet.budget_mb - @fleet.used_mb - total_mb(@plan.starts)
+  claim @free.slots <= @fleet.max_runners - @fleet.runners.size - @plan.starts.size
+  claim @free_soon.holds(@free)
   claim every setup, _ in @spare { has_spare(@fleet, setup) }
   claim every setup, ids in @spare {
     every id in ids { @fleet.runners.get(id)?.setup == setup }
@@ -184,7 +161,7 @@ pub fn make(
   }
 
   planner.evict_stale()
-  planner.evict_until_free(0, 0, kept: Map())  // The budget may have been lowered.
+  planner.evict_until_free(Room {}, kept: Map())  // The budget may have been lowered.
 
   // Once one student's runner doesn't fit, nothing else starts. Otherwise a stream of small runners
   // could keep a large one out forever.
@@ -204,11 +181,7 @@ pub fn make(
       }
     }
 
-    invariant if at == 0 {
-      not is_blocked
-        and planner.free_mb == fleet.budget_mb - fleet.used_mb
-        and planner.free_slots == fleet.max_runners - fleet.runners.size
-    }
+    invariant if at == 0 { not is_blocked and planner.free == fleet.free_room() }
 
     invariant if at > 0 and needs_start(waiting[unserved[0]], fleet, paused) {
       if has_room(fleet, waiting[unserved[0]]) {
@@ -263,7 +236,7 @@ fn Planner.new(
   proved require every setup: Setup { (allowed.get(setup) else 0) <= fleet.starts_left(setup) }
   claim identical(result.fleet, fleet) and identical(result.starts_left, allowed)
 
-  var spare = Map<Setup, Deque<RunnerId>>(), stopping_mb = 0, stopping = 0
+  var spare = Map<Setup, Deque<RunnerId>>(), stopping = Room {}
   ids = fleet.runners.keys().sorted()
   prove every id: RunnerId { ids.count_of(id) <= 1 }
   for at, id in ids {
@@ -273,24 +246,18 @@ fn Planner.new(
 
     runner = fleet.runners[id]
     if runner.is_spare() { spare.get_or_insert(runner.setup, Deque()).push_back(id) }
-    if runner.phase is :stopping {
-      stopping_mb += runner.setup.memory_mb
-      stopping += 1
-    }
+    if runner.phase is :stopping { stopping = stopping.plus(Room.of(runner.setup)) }
   }
 
-  free_mb = fleet.budget_mb - fleet.used_mb
-  free_slots = fleet.max_runners - fleet.runners.size
+  free = fleet.free_room()
   Planner {
     for_contests,
     with_extra,
     all,
     spare,
     starts_left: allowed,
-    free_mb,
-    free_slots,
-    free_soon_mb: free_mb + stopping_mb,
-    free_soon_slots: free_slots + stopping,
+    free,
+    free_soon: free.plus(stopping),
     fleet: proof_only(fleet),
   }
 }
@@ -298,7 +265,7 @@ fn Planner.new(
 fn Planner.set_aside(edit self, setup: Setup, is_practice: Bool) -> Bool {
   edit ids = @spare.get(setup) else return false
   id = ids.pop_front() else return false
-  if is_practice { @promised.push(Promised { id, memory_mb: setup.memory_mb }) }
+  if is_practice { @promised.push(Promised { id, room: Room.of(setup) }) }
   true
 }
 
@@ -309,16 +276,16 @@ fn Planner.surplus(self, setup: Setup, wanted: Counts) -> Int {
   @spare_count(setup) - (wanted.get(setup) else 0)
 }
 
-fn Planner.surplus_slots(self, wanted: Counts) -> Int {
-  claim result >= 0
+// Returns what will be free once the spare runners beyond `kept` have gone too.
+fn Planner.room_within_reach(self, kept: Counts) -> Room {
+  claim result.holds(@free_soon)
 
-  @spare.map((setup, _) => max(@surplus(setup, wanted), 0)).sum()
-}
+  var room = @free_soon
+  for setup, _ in @spare {
+    room = room.plus(Room.of(setup, max(@surplus(setup, kept), 0)))
+  }
 
-fn Planner.surplus_mb(self, wanted: Counts) -> Int {
-  claim result >= 0
-
-  @spare.map((setup, _) => max(@surplus(setup, wanted), 0) * setup.memory_mb).sum()
+  room
 }
 
 fn Planner.evict_newest(edit self, setup: Setup) {
@@ -326,20 +293,19 @@ fn Planner.evict_newest(edit self, setup: Setup) {
 
   id = @spare[setup].pop_back() else panic("only a setup with a spare runner is chosen")
   @plan.evictions.push(id)
-  @free_soon_mb += setup.memory_mb
-  @free_soon_slots += 1
+  @free_soon = @free_soon.plus(Room.of(setup))
 }
 
 // Evicts runners that are starting for practice students, the latest first, if a contestant's
 // runner can't fit otherwise and then would.
 fn Planner.take_from_practice(edit self, setup: Setup) {
   while not @promised.is_empty() and not @can_make_room(setup, kept: Map()) {
-    promised_mb = @promised.sum(runner => Int(runner.memory_mb))
-    if @free_soon_mb + @surplus_mb(Map()) + promised_mb < setup.memory_mb { return }
+    var at_most = @room_within_reach(kept: Map())
+    for runner in @promised { at_most = at_most.plus(runner.room) }
+    if not at_most.holds(Room.of(setup)) { return }
     latest = @promised.pop() else panic("the list isn't empty")
     @plan.evictions.push(latest.id)
-    @free_soon_mb += latest.memory_mb
-    @free_soon_slots += 1
+    @free_soon = @free_soon.plus(latest.room)
   }
 }
 
@@ -351,8 +317,8 @@ fn Planner.evict_stale(edit self) {
 
 // Takes from the setup with the largest surplus each time. The extra runners go after practice's,
 // and a contest's last.
-fn Planner.evict_until_free(edit self, needed_mb: Int, needed_slots: Int, kept: Counts) {
-  while @free_soon_mb < needed_mb or @free_soon_slots < needed_slots {
+fn Planner.evict_until_free(edit self, needed: Room, kept: Counts) {
+  while not @free_soon.holds(needed) {
     candidates = @spare.keys().filter(setup => @surplus(setup, kept) > 0)
     chosen = candidates.max_by(
       setup => (
@@ -367,30 +333,23 @@ fn Planner.evict_until_free(edit self, needed_mb: Int, needed_slots: Int, kept: 
 
 fn Planner.may_start(self, setup: Setup) -> Bool { (@starts_left.get(setup) else 0) > 0 }
 
-fn Planner.is_short(self) -> Bool { @free_mb < 0 or @free_slots < 0 }
-
-// Says why a start is held back, given the memory that it would leave.
-pub fn shortage(left_mb: Int) -> Shortage {
-  if left_mb < 0 { :memory } else { :open_files }
-}
+fn Planner.is_short(self) -> Bool { not @free.holds(Room {}) }
 
 fn Planner.hold_back(edit self, setup: Setup) {
-  @plan.held_back[setup] = shortage(@free_mb - setup.memory_mb)
+  @plan.held_back[setup] = @free.minus(Room.of(setup)).shortage()
 }
 
 fn Planner.delay(edit self, place: Size, setup: Setup, is_blocked: Bool) {
   if is_blocked {
     @hold_back(setup)
-    @free_mb -= setup.memory_mb  // The students behind can't have this.
+    @free = @free.minus(Room.of(setup))  // The students behind can't have this.
   }
 
-  @plan.delayed.push((place, shortage(@free_mb)))
+  @plan.delayed.push((place, @free.shortage()))
 }
 
-// Whether a runner would fit once the spare ones beyond `kept` had gone.
 fn Planner.can_make_room(self, setup: Setup, kept: Counts) -> Bool {
-  @free_soon_mb + @surplus_mb(kept) >= setup.memory_mb
-    and @free_soon_slots + @surplus_slots(kept) >= 1
+  @room_within_reach(kept).holds(Room.of(setup))
 }
 
 // Starts a runner, or else holds the room for it until the runners in its way have stopped.
@@ -401,24 +360,22 @@ fn Planner.start(edit self, setup: Setup, kept: Counts) -> Bool {
     planner.spare_count(evicted) > count_for(kept, evicted)
   }
 
-  claim @free_mb == old @free_mb - if result { Int(setup.memory_mb) } else { 0 }
-  claim @free_slots == old @free_slots - Int(result)
+  claim @free == if result { (old @free).minus(Room.of(setup)) } else { old @free }
   claim every other: Setup {
     (result and other == setup) or @may_start(other) == (old self).may_start(other)
   }
 
   claim @plan.starts
     == if result and not @is_short() { old @plan.starts + [setup] } else { old @plan.starts }
-  claim if old @free_mb >= setup.memory_mb and old @free_slots >= 1 { result }
+  claim if (old @free).holds(Room.of(setup)) { result }
 
   if not @can_make_room(setup, kept) { return false }
-  @evict_until_free(setup.memory_mb, 1, kept)
-  @free_soon_mb -= setup.memory_mb
-  @free_soon_slots -= 1
-  @free_mb -= setup.memory_mb
-  @free_slots -= 1
+  needed = Room.of(setup)
+  @evict_until_free(needed, kept)
+  @free_soon = @free_soon.minus(needed)
+  @free = @free.minus(needed)
   @starts_left[setup] -= 1
-  if @is_short() { @plan.held_back[setup] = shortage(@free_mb) } else { @plan.starts.push(setup) }
+  if @is_short() { @plan.held_back[setup] = @free.shortage() } else { @plan.starts.push(setup) }
   true
 }
 
@@ -429,8 +386,7 @@ fn Planner.warm_up(edit self, planned: Counts, wanted: Counts, is_blocked: Bool)
     planner.spare_count(setup) > count_for(wanted, setup)
   }
 
-  claim (old @plan.starts).is_prefix_of(@plan.starts) and @free_mb <= old @free_mb
-  claim @free_slots <= old @free_slots
+  claim (old @plan.starts).is_prefix_of(@plan.starts) and (old @free).holds(@free)
   claim if is_blocked or old @is_short() { @plan.starts == old @plan.starts }
 
   var short = wanted.keys().filter(setup => @surplus(setup, wanted) < 0)

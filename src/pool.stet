@@ -3,13 +3,14 @@
 part pool_allotment, pool_specs, pool_trials
 
 import ./config { Config, Setup }
+import ./counts { Counts, combine }
 import ./fleet { Dismissal, Fleet, Lease, Reservation, RunnerId }
 import ./forecast { Demand }
 import ./history { History }
 import ./open_files { Capacity }
 import ./pins { Pins }
-import ./plan { Plan, Counts, Shortage }
-import ./room { Room }
+import ./plan { Plan }
+import ./room { Room, Shortage }
 
 // This stands for the startup time of a language until one has been measured.
 const guessed_startup = 1s
@@ -385,7 +386,7 @@ pub fn Pool.decide(edit self, now: Now) -> List<Order> {
 
   contestants = @place_for(:contest)
   in_line = waiting[..contestants] + overdue.keys() + waiting[contestants..@place_for(:practice)]
-  extra = plan.combine(for_trials, plan.combine(turns, stand_ins))
+  extra = combine(for_trials, combine(turns, stand_ins))
   var proposal = plan.make(
     @fleet,
     in_line,
@@ -573,7 +574,7 @@ fn Pool.serve_queue(
   }
 
   claim before Fleet.hand_out(fleet, _, setup, is_background) {
-    if is_background { fleet.ready_count(setup) > plan.count_for(targets, setup) }
+    if is_background { fleet.ready_count(setup) > counts.count_for(targets, setup) }
   }
 
   claim every answer in answers(orders) {

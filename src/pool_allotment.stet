@@ -22,48 +22,41 @@ pub fn Pool.targets(self, now: Now) -> Counts { @allot(now).targets }
 
 fn Pool.allot(self, now: Now) -> Allotment {
   // Contests get their part of the whole pool, whatever background work there is.
-  claim plan.includes(result.targets, result.for_contests)
+  claim counts.includes(result.targets, result.for_contests)
   claim @is_closing
-    or identical(
-      result.for_contests,
-      forecast.divide(@fleet.total_room(), @wanted_for_contests(now)),
-    )
+    or identical(result.for_contests, @fleet.total_room().divide(@wanted_for_contests(now)))
 
   if @is_closing { return Allotment {} }
   room = @fleet.total_room()
-  for_contests = forecast.divide(room, @wanted_for_contests(now))
+  for_contests = room.divide(@wanted_for_contests(now))
   for_practice = @wanted_for_practice(now)
   var left = room.minus(@fleet.background)
-  var targets = forecast.divide_rest(left, for_contests, for_practice)
+  var targets = left.divide_rest(for_contests, for_practice)
   TrialTurns { overdue, before_background, after_background } = @trial_turns(for_contests, now)
-  var for_trials = plan.combine(before_background, after_background)
-  ahead = plan.combine(for_contests, plan.combine(overdue, before_background))
+  var for_trials = combine(before_background, after_background)
+  ahead = combine(for_contests, combine(overdue, before_background))
   for_background = @background_turns(ahead, targets, now)
 
   // A background request only gets a runner beyond its setup's target. So until it has, the targets
   // have to fit beside the students' submissions, the stand-ins that it needs and the trials too.
   var stand_ins = Map<Setup, Size>()
   if not for_background.is_empty() {
-    left = @room_after_students(now).minus(forecast.room_for(plan.combine(overdue, for_background)))
-    beside_contests = left.minus(forecast.room_for(for_contests))
+    left = @room_after_students(now).minus(Room.of_all(combine(overdue, for_background)))
+    beside_contests = left.minus(Room.of_all(for_contests))
     StandIns { needed, optional } = @stand_ins_for(for_background, now)
-    stand_ins = forecast.divide(beside_contests.minus(forecast.room_for(before_background)), needed)
-    for_trials = forecast.divide_rest(
-      beside_contests.minus(forecast.room_for(stand_ins)),
-      before_background,
-      after_background,
-    )
-    left = left.minus(forecast.room_for(plan.combine(stand_ins, for_trials)))
-    targets = forecast.divide_rest(left, for_contests, for_practice)
-    stand_ins =
-      plan.combine(stand_ins, forecast.divide(left.minus(forecast.room_for(targets)), optional))
+    stand_ins = beside_contests.minus(Room.of_all(before_background)).divide(needed)
+    for_trials =
+      beside_contests.minus(Room.of_all(stand_ins)).divide_rest(before_background, after_background)
+    left = left.minus(Room.of_all(combine(stand_ins, for_trials)))
+    targets = left.divide_rest(for_contests, for_practice)
+    stand_ins = combine(stand_ins, left.minus(Room.of_all(targets)).divide(optional))
   }
 
   var shrunk = Map<Setup, Shortage>()
   if left != room {
-    unused = left.minus(forecast.room_for(targets))
-    for setup, usual in forecast.divide_rest(room, for_contests, for_practice) {
-      if targets[setup] < usual { shrunk[setup] = plan.shortage(unused.mb - setup.memory_mb) }
+    unused = left.minus(Room.of_all(targets))
+    for setup, usual in room.divide_rest(for_contests, for_practice) {
+      if targets[setup] < usual { shrunk[setup] = unused.minus(Room.of(setup)).shortage() }
     }
   }
 
@@ -116,7 +109,7 @@ fn Pool.room_after_students(self, now: Now) -> Room {
 // Turns stop at the first request that doesn't fit, so that small ones can't keep a large one out.
 fn Pool.background_turns(self, ahead: Counts, targets: Counts, now: Now) -> Counts {
   if @place_for(:practice) == @queue.size { return Map() }
-  var left = @room_after_students(now).minus(forecast.room_for(ahead))
+  var left = @room_after_students(now).minus(Room.of_all(ahead))
   var turns = Map<Setup, Size>(), held = @fleet.background
   for setup in @background_line(targets, now) {
     if not @fleet.share_allows(held, setup) or not left.holds(Room.of(setup)) { break }

@@ -64,10 +64,10 @@ fn Pool.trial_turns(self, for_contests: Counts, now: Now) -> TrialTurns {
   }
 
   if not trials.is_empty() and has_target(for_contests) {
-    var left = @room_beside_contests(for_contests, now).minus(forecast.room_for(turns.overdue))
-    turns.before_background = forecast.divide(left, turns.before_background)
-    left = left.minus(forecast.room_for(turns.before_background))
-    turns.after_background = forecast.divide(left, turns.after_background)
+    var left = @room_beside_contests(for_contests, now).minus(Room.of_all(turns.overdue))
+    turns.before_background = left.divide(turns.before_background)
+    left = left.minus(Room.of_all(turns.before_background))
+    turns.after_background = left.divide(turns.after_background)
   }
 
   turns
@@ -79,8 +79,8 @@ fn has_target(for_contests: Counts) -> Bool { for_contests.any((_, target) => ta
 // students hold or those targets can use beside them. Background work will give its room up.
 fn Pool.room_beside_contests(self, for_contests: Counts, now: Now) -> Room {
   left = @room_after_students(now).plus(@fleet.background)
-  at_most = @fleet.total_room().minus(forecast.room_for(for_contests))
-  left.minus(forecast.room_for(forecast.divide(left, for_contests))).capped_at(at_most)
+  at_most = @fleet.total_room().minus(Room.of_all(for_contests))
+  left.minus(Room.of_all(left.divide(for_contests))).capped_at(at_most)
 }
 
 // Only one trial is ahead of practice at a time, and only until it has failed. The students who
@@ -105,7 +105,7 @@ fn Pool.next_trial_ahead(self, for_contests: Counts, now: Now) -> Setup? {
 // for a submission to end.
 fn Pool.would_hold_up_contests(self, trial: Setup, for_contests: Counts) -> Bool {
   if not has_target(for_contests) { return false }
-  var left = @room_not_in_use().minus(forecast.room_for(for_contests))
+  var left = @room_not_in_use().minus(Room.of_all(for_contests))
   var spare = Map.of(for_contests.keys(), setup => (setup, @fleet.spare_count(setup)))
   for request in @queue[..@place_for(:practice)] {
     setup = request.due(@config) else continue

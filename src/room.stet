@@ -1,11 +1,21 @@
 // What runners take up: their memory, and a slot each in the limit on open files.
 import ./config { Percent, Setup }
+import ./counts { Counts, combine }
 
 // These are negative if more has been taken away than there was.
 pub data Room { mb: Int = 0, slots: Int = 0 }
 
+// What a start has no room in.
+pub type Shortage = memory | open_files
+
 pub fn Room.of(setup: Setup, runners: Size = 1) -> Room {
   Room { mb: runners * setup.memory_mb, slots: runners }
+}
+
+pub fn Room.of_all(runners: Counts) -> Room {
+  var room = Room {}
+  for setup, count in runners { room = room.plus(Room.of(setup, count)) }
+  room
 }
 
 pub fn Room.plus(self, other: Room) -> Room {
@@ -27,3 +37,32 @@ pub fn Room.part(self, percent: Percent) -> Room {
 }
 
 expect Room { mb: 999, slots: 79 }.part(50) == Room { mb: 499, slots: 39 }
+
+// Says why a start is held back, given the room that it would leave. If both are short, it's
+// memory.
+pub fn Room.shortage(self) -> Shortage {
+  if @mb < 0 { :memory } else { :open_files }
+}
+
+// Divides this room among setups that may want more than it holds. They take one runner each in
+// turn.
+pub fn Room.divide(self, wanted: Counts) -> Counts {
+  var given = Map<Setup, Size>(), left = self, short = wanted.keys()
+  while not short.is_empty() {
+    for setup in replace(edit short, []) {
+      edit count = given.get_or_insert(setup, 0)
+      if count < wanted[setup] and left.holds(Room.of(setup)) {
+        count += 1
+        left = left.minus(Room.of(setup))
+        short.push(setup)
+      }
+    }
+  }
+
+  given
+}
+
+// Adds to `first`, which keeps all that it has, from the room that it leaves.
+pub fn Room.divide_rest(self, first: Counts, wanted: Counts) -> Counts {
+  combine(first, @minus(Room.of_all(first)).divide(wanted))
+}
