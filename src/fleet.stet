@@ -159,6 +159,15 @@ pub fn Fleet.free_room(self) -> Room {
   @total_room().minus(Room { mb: @used_mb, slots: @runners.size })
 }
 
+pub fn Fleet.room_in_use(self) -> Room {
+  var room = Room {}
+  for _, runner in @runners {
+    if runner.phase is :in_use { room = room.plus(Room.of(runner.setup)) }
+  }
+
+  room
+}
+
 pub fn Fleet.background_share(self) -> Room { @total_room().part(@background_percent) }
 
 // Whether background work that has `held` may have a runner of this setup too.

@@ -1,6 +1,6 @@
 // The worker's state and decisions. It's told what has happened, and `decide` returns what to do
 // about it. It uses no ports.
-part pool_allotment, pool_specs, pool_trials
+part pool_allotment, pool_background, pool_room, pool_specs, pool_trials
 
 import ./config { Config, Setup }
 import ./counts { Counts, combine }

@@ -1,6 +1,6 @@
 // What runners take up: their memory, and a slot each in the limit on open files.
 import ./config { Percent, Setup }
-import ./counts { Counts, combine }
+import ./counts { Counts }
 
 // These are negative if more has been taken away than there was.
 pub data Room { mb: Int = 0, slots: Int = 0 }
@@ -62,7 +62,9 @@ pub fn Room.divide(self, wanted: Counts) -> Counts {
   given
 }
 
-// Adds to `first`, which keeps all that it has, from the room that it leaves.
-pub fn Room.divide_rest(self, first: Counts, wanted: Counts) -> Counts {
-  combine(first, @minus(Room.of_all(first)).divide(wanted))
+// Divides this room, and keeps what's left of it.
+pub fn Room.grant(edit self, wanted: Counts) -> Counts {
+  given = @divide(wanted)
+  self = @minus(Room.of_all(given))
+  given
 }

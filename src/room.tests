@@ -1,3 +1,5 @@
+import ./counts { combine }
+
 const small = Setup { language: "python", version: "3", command: ["py"], memory_mb: 100 }
 const large = Setup { language: "java", version: "21", command: ["java"], memory_mb: 300 }
 
@@ -9,7 +11,9 @@ const many_slots = Room { mb: 1000, slots: 99 }
 const three_slots = Room { mb: 1000, slots: 3 }
 
 fn divide_both(room: Room, first: Counts, second: Counts) -> Counts {
-  room.divide_rest(room.divide(first), second)
+  var left = room
+  for_first = left.grant(first)
+  combine(for_first, left.grant(second))
 }
 
 test "setups get what they want if it fits, and otherwise take turns" {
