@@ -1,10 +1,19 @@
-// Proposes which runners to start and which to evict. Students who are waiting come first, in the
-// order of the queue, and the room that's left keeps each setup at its target.
+// Proposes which runners to start and which to evict. Those who are waiting come first, in the
+// order of their line, and the room that's left keeps each setup at its target.
 // A setup that may have no more starts for now is passed over, and takes no room from the others.
 import ./config { Setup }
 import ./counts { Counts, combine, count_for, includes }
 import ./fleet { Fleet, RunnerId }
 import ./room { Room, Shortage }
+
+// The setups that are waited for, in the order that they get room. The students are as in the
+// queue.
+pub data Line { contestants: [Setup] = [], overdue_trial: Setup? = none, practice: [Setup] = [] }
+
+spec fn Line.setups(self) -> [Setup] {
+  trial = @overdue_trial else return @contestants + @practice
+  @contestants + [trial] + @practice
+}
 
 pub data Plan {
   starts: List<Setup> = [],
@@ -13,14 +22,6 @@ pub data Plan {
   held_back: Map<Setup, Shortage> = Map(),
   // The places in the queue of the students whose own start is held back.
   delayed: List<(Size, Shortage)> = [],
-}
-
-// Leaves out the delays of `count` who were waiting, and moves up those behind them.
-pub fn Plan.remove_places(edit self, first: Size, count: Size) {
-  @delayed.retain(((place, _)) => place < first or place >= first + count)
-  for edit delay in @delayed {
-    if delay.0 >= first { delay.0 -= count }
-  }
 }
 
 data Promised { id: RunnerId, room: Room }
@@ -32,12 +33,15 @@ type Planner {
   all: Counts,  // A setup that isn't listed here is stale.
   // The spare runners that no waiting student is counting on, oldest first.
   spare: Map<Setup, Deque<RunnerId>>,
-  // Those that practice students are counting on, in the order of the queue.
+  // Those that the overdue trial and practice students are counting on, in the order of the line.
   promised: List<Promised> = [],
   // How many more runners each setup may start. One that room is held for counts as started.
   starts_left: Map<Setup, Int>,
   free: Room,       // This is negative once more has been asked for than there is.
   free_soon: Room,  // This includes what the runners that are stopping hold.
+  // Once a runner for the line doesn't fit, nothing else starts. Otherwise a stream of small
+  // runners could keep a large one out forever.
+  is_blocked: Bool = false,
   plan: Plan = Plan {},
   fleet: ProofOnly<Fleet>,
 }
@@ -101,22 +105,44 @@ spec fn times_listed(spare: Map<Setup, Deque<RunnerId>>, id: RunnerId) -> Int {
   spare.values().sum(ids => ids.items().count_of(id))
 }
 
-// `waiting` has the setup of each student in the queue, of whom the first `contestants` are in a
-// contest. Setups in `paused` mustn't be started now. `for_contests` is the part of `targets` that
-// comes first. `extra`, for trials and background work, is on top of `targets`, and comes before
-// the rest of it. If `has_trial`, an overdue trial is in `waiting` instead, just after the
-// contestants.
+// How things stand once the first `count` in the line have had their turn.
+spec fn Planner.has_given_turns(self, line: [Setup], count: Int, paused: Set<Setup>) -> Bool {
+  @plan.starts.size <= count
+    and (every place, setup in line {
+      if needs_start(setup, @fleet, paused) {
+        if place < count { @has_kept_turn(setup, place) } else { @can_keep_turn(setup) }
+      }
+    })
+    and if line.first() is some(setup) and needs_start(setup, @fleet, paused) {
+      if count == 0 {
+        not @is_blocked and @free == @fleet.free_room()
+      } else {
+        not has_room(@fleet, setup) or @plan.starts.first() == setup
+      }
+    }
+}
+
+spec fn Planner.has_kept_turn(self, setup: Setup, place: Int) -> Bool {
+  is_started_by(setup, place, @plan.starts) or (@plan.starts.size <= place and @is_held_up())
+}
+
+spec fn Planner.can_keep_turn(self, setup: Setup) -> Bool {
+  @may_start(setup) or @plan.starts.has(setup) or @is_held_up()
+}
+
+// Setups in `paused` mustn't be started now. `for_contests` is the part of `targets` that comes
+// first. `extra`, for trials and background work, is on top of `targets`, and comes before the rest
+// of it.
 pub fn make(
   fleet: Fleet,
-  waiting: [Setup],
+  line: Line,
   targets: Counts,
   paused: Set<Setup>,
   for_contests: Counts = Map(),
   extra: Counts = Map(),
-  contestants: Size = 0,
-  has_trial: Bool = false,
 ) -> Plan {
-  proved require includes(targets, for_contests) and contestants <= waiting.size
+  proved require includes(targets, for_contests)
+  spec waiting = line.setups()
 
   // A plan fits the budget, the open files and the limits on starts, and only evicts spare runners,
   // each once.
@@ -141,87 +167,61 @@ pub fn make(
 
   // Nor does an overdue trial, or a student whose room it may have taken.
   claim before Planner.start(_, setup, kept) {
-    if has_trial and not waiting[..contestants].has(setup) { includes(kept, for_contests) }
+    if line.overdue_trial is not none and not line.contestants.has(setup) {
+      includes(kept, for_contests)
+    }
   }
 
   claim before Planner.take_from_practice(_, _) { not Planner.warm_up called }
 
   with_extra = combine(for_contests, extra)
   all = combine(targets, extra)
-  allowed = starts_left(fleet, waiting, all, paused)
-  var planner = Planner.new(fleet, for_contests, with_extra, all, allowed), unserved = List<Size>()
-  for place, setup in waiting {
-    invariant every i, later in unserved { i <= later < place }
-    invariant every earlier in 0..place {
-      if needs_start(waiting[earlier], fleet, paused) { unserved.has(earlier) }
-    }
-
-    has_runner = planner.set_aside(setup, is_practice: place >= contestants)
-    if not has_runner { unserved.push(place) }
-  }
-
+  allowed = starts_left(fleet, line, all, paused)
+  var planner = Planner.new(fleet, for_contests, with_extra, all, allowed)
+  contestant_has_runner = planner.set_aside_each(line.contestants, is_for_contestant: true)
+  trial_has_runner =
+    line.overdue_trial is some(trial) and planner.set_aside(trial, is_for_contestant: false)
+  student_has_runner = planner.set_aside_each(line.practice, is_for_contestant: false)
   planner.evict_stale()
   planner.evict_until_free(Room {}, kept: Map())  // The budget may have been lowered.
 
-  // Once one student's runner doesn't fit, nothing else starts. Otherwise a stream of small runners
-  // could keep a large one out forever.
-  var is_blocked = false
-  for at, place in unserved {
-    invariant planner.plan.starts.size <= at
-    invariant every setup in waiting {
-      if needs_start(setup, fleet, paused) {
-        planner.may_start(setup) or planner.plan.starts.has(setup) or planner.is_short()
-      }
-    }
+  for place, setup in line.contestants {
+    invariant planner.has_given_turns(waiting, place, paused)
 
-    invariant every i in 0..at {
-      if needs_start(waiting[unserved[i]], fleet, paused) {
-        is_started_by(waiting[unserved[i]], i, planner.plan.starts)
-          or (planner.plan.starts.size <= i and (is_blocked or planner.is_short()))
-      }
-    }
-
-    invariant if at == 0 { not is_blocked and planner.free == fleet.free_room() }
-
-    invariant if at > 0 and needs_start(waiting[unserved[0]], fleet, paused) {
-      if has_room(fleet, waiting[unserved[0]]) {
-        planner.plan.starts.first() == waiting[unserved[0]]
-      }
-    }
-
-    setup = waiting[place]
-    if not planner.may_start(setup) { continue }
-    if place < contestants and not is_blocked { planner.take_from_practice(setup) }
-    kept = if has_trial and place >= contestants { for_contests } else { Map() }
-    is_blocked = is_blocked or not planner.start(setup, kept)
-    if is_blocked or planner.is_short() { planner.delay(place, setup, is_blocked) }
+    if contestant_has_runner[place] { continue }
+    planner.take_from_practice(setup)
+    planner.start_for_student(place, setup, kept: Map())
   }
 
-  planner.warm_up(Map(), for_contests, is_blocked)
-  planner.warm_up(for_contests, with_extra, is_blocked)
-  planner.warm_up(with_extra, all, is_blocked)
+  if line.overdue_trial is some(trial) and not trial_has_runner {
+    _ = planner.start_in_turn(trial, kept: for_contests)
+  }
+
+  kept = if line.overdue_trial is none { Map() } else { for_contests }
+  for at, setup in line.practice {
+    invariant planner.has_given_turns(waiting, waiting.size - line.practice.size + at, paused)
+
+    if student_has_runner[at] { continue }
+    planner.start_for_student(line.contestants.size + at, setup, kept)
+  }
+
+  planner.warm_up(Map(), for_contests)
+  planner.warm_up(for_contests, with_extra)
+  planner.warm_up(with_extra, all)
   planner.plan
 }
 
-fn starts_left(
-  fleet: Fleet,
-  waiting: [Setup],
-  wanted: Counts,
-  paused: Set<Setup>,
-) -> Map<Setup, Int> {
+fn starts_left(fleet: Fleet, line: Line, wanted: Counts, paused: Set<Setup>) -> Map<Setup, Int> {
   claim every setup: Setup { (result.get(setup) else 0) <= fleet.starts_left(setup) }
-  claim every setup in waiting {
+  claim every setup in line.setups() {
     if needs_start(setup, fleet, paused) { (result.get(setup) else 0) > 0 }
   }
 
-  var left = Map.of(wanted.keys(), setup => (setup, fleet.starts_left(setup)))
-  for at, setup in waiting {
-    invariant every known, count in left { count == fleet.starts_left(known) }
-    invariant every earlier in waiting[..at] { left.has(earlier) }
-
-    if not left.has(setup) { left[setup] = fleet.starts_left(setup) }
-  }
-
+  var setups = Set.of(wanted.keys())
+  setups.extend(line.contestants)
+  if line.overdue_trial is some(trial) { setups.add(trial) }
+  setups.extend(line.practice)
+  var left = Map.of(setups.keys(), setup => (setup, fleet.starts_left(setup)))
   left.retain((setup, _) => not paused.has(setup))
   left
 }
@@ -262,11 +262,23 @@ fn Planner.new(
   }
 }
 
-fn Planner.set_aside(edit self, setup: Setup, is_practice: Bool) -> Bool {
+// Returns false if the setup has no spare runner left.
+fn Planner.set_aside(edit self, setup: Setup, is_for_contestant: Bool) -> Bool {
   edit ids = @spare.get(setup) else return false
   id = ids.pop_front() else return false
-  if is_practice { @promised.push(Promised { id, room: Room.of(setup) }) }
+  if not is_for_contestant { @promised.push(Promised { id, room: Room.of(setup) }) }
   true
+}
+
+fn Planner.set_aside_each(edit self, setups: [Setup], is_for_contestant: Bool) -> List<Bool> {
+  claim result.size == setups.size
+  claim every at, has_runner in result {
+    if has_runner { has_spare(@fleet, setups[at]) }
+  }
+
+  var found = List<Bool>()
+  for setup in setups { found.push(@set_aside(setup, is_for_contestant)) }
+  found
 }
 
 fn Planner.spare_count(self, setup: Setup) -> Int { @spare.get(setup)?.size else 0 }
@@ -296,9 +308,10 @@ fn Planner.evict_newest(edit self, setup: Setup) {
   @free_soon = @free_soon.plus(Room.of(setup))
 }
 
-// Evicts runners that are starting for practice students, the latest first, if a contestant's
-// runner can't fit otherwise and then would.
+// Evicts runners that are starting for those behind the contestants, the latest first, if a
+// contestant's runner can't fit otherwise and then would.
 fn Planner.take_from_practice(edit self, setup: Setup) {
+  if @is_blocked or not @may_start(setup) { return }
   while not @promised.is_empty() and not @can_make_room(setup, kept: Map()) {
     var at_most = @room_within_reach(kept: Map())
     for runner in @promised { at_most = at_most.plus(runner.room) }
@@ -335,17 +348,26 @@ fn Planner.may_start(self, setup: Setup) -> Bool { (@starts_left.get(setup) else
 
 fn Planner.is_short(self) -> Bool { not @free.holds(Room {}) }
 
+fn Planner.is_held_up(self) -> Bool { @is_blocked or @is_short() }
+
 fn Planner.hold_back(edit self, setup: Setup) {
   @plan.held_back[setup] = @free.minus(Room.of(setup)).shortage()
 }
 
-fn Planner.delay(edit self, place: Size, setup: Setup, is_blocked: Bool) {
-  if is_blocked {
+fn Planner.start_for_student(edit self, place: Size, setup: Setup, kept: Counts) {
+  if @start_in_turn(setup, kept) is some(shortage) { @plan.delayed.push((place, shortage)) }
+}
+
+// Starts a runner for the next in line. Returns what it lacks, if it has to wait for room.
+fn Planner.start_in_turn(edit self, setup: Setup, kept: Counts) -> Shortage? {
+  if not @may_start(setup) { return none }
+  @is_blocked = @is_blocked or not @start(setup, kept)
+  if @is_blocked {
     @hold_back(setup)
-    @free = @free.minus(Room.of(setup))  // The students behind can't have this.
+    @free = @free.minus(Room.of(setup))  // Those behind can't have this.
   }
 
-  @plan.delayed.push((place, @free.shortage()))
+  if @is_held_up() { @free.shortage() } else { none }
 }
 
 fn Planner.can_make_room(self, setup: Setup, kept: Counts) -> Bool {
@@ -381,13 +403,13 @@ fn Planner.start(edit self, setup: Setup, kept: Counts) -> Bool {
 
 // Setups that have fewer than `wanted` take turns, apart from the runners in `planned`. They only
 // evict those beyond `wanted`, since two of them would otherwise keep evicting each other's.
-fn Planner.warm_up(edit self, planned: Counts, wanted: Counts, is_blocked: Bool) {
+fn Planner.warm_up(edit self, planned: Counts, wanted: Counts) {
   claim before Planner.evict_newest(planner, setup) {
     planner.spare_count(setup) > count_for(wanted, setup)
   }
 
   claim (old @plan.starts).is_prefix_of(@plan.starts) and (old @free).holds(@free)
-  claim if is_blocked or old @is_short() { @plan.starts == old @plan.starts }
+  claim if old @is_held_up() { @plan.starts == old @plan.starts }
 
   var short = wanted.keys().filter(setup => @surplus(setup, wanted) < 0)
   var turn = 0
@@ -395,7 +417,7 @@ fn Planner.warm_up(edit self, planned: Counts, wanted: Counts, is_blocked: Bool)
     for setup in replace(edit short, []) {
       if not @may_start(setup) { continue }
       is_missing = turn >= max(@spare_count(setup), planned.get(setup) else 0)
-      if is_missing and (is_blocked or not @start(setup, kept: wanted)) {
+      if is_missing and (@is_blocked or not @start(setup, kept: wanted)) {
         @hold_back(setup)
       } else if turn + 1 < wanted[setup] {
         short.push(setup)

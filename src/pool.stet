@@ -9,7 +9,7 @@ import ./forecast { Demand }
 import ./history { History }
 import ./open_files { Capacity }
 import ./pins { Pins }
-import ./plan { Plan }
+import ./plan { Line, Plan }
 import ./room { Room, Shortage }
 
 // This stands for the startup time of a language until one has been measured.
@@ -90,9 +90,9 @@ pub type Pool {
   pub readonly has_more_to_start: Bool = false,
   histories: Map<Setup, History> = Map(),
   demands: Map<Need, Demand> = Map(),
-  // The trial that's ahead of practice, and the uptime when one last was.
-  trial_ahead: Setup? = none,
-  last_trial_ahead: Duration? = none,
+  // The trial that went ahead of practice in the last round, and the uptime when one last did.
+  overdue_trial: Setup? = none,
+  last_overdue_at: Duration? = none,
 }
   claim @fleet.budget_mb == @config.memory_budget_mb
   claim @fleet.background_percent == @config.background_percent
@@ -361,10 +361,10 @@ pub fn Pool.decide(edit self, now: Now) -> List<Order> {
     last Pool.allot returned allotment and identical(kept, allotment.targets)
   }
 
-  claim before plan.make(_, _, _, _, kept, _, _, has_trial) {
+  claim before plan.make(_, line, _, _, kept, _) {
     last Pool.allot returned allotment
       and identical(kept, allotment.for_contests)
-      and has_trial == not allotment.overdue.is_empty()
+      and line.overdue_trial == allotment.overdue_trial
   }
 
   // A request stays as it came, and not past its time.
@@ -375,29 +375,32 @@ pub fn Pool.decide(edit self, now: Now) -> List<Order> {
 
   var orders = List<Order>()
   @stop_slow_starts(now, edit orders)
-  Allotment { targets, for_contests, overdue, for_trials, for_background, stand_ins, shrunk } =
-    @allot(now)
-  @trial_ahead = overdue.keys().first()
-  if @trial_ahead is not none { @last_trial_ahead = now.uptime }
+  Allotment {
+    targets,
+    for_contests,
+    overdue_trial,
+    for_trials,
+    for_background,
+    stand_ins,
+    shrunk,
+  } = @allot(now)
+
+  @overdue_trial = overdue_trial
+  if overdue_trial is not none { @last_overdue_at = now.uptime }
   var turns = copy for_background
   waiting = @serve_queue(targets, edit turns, now, edit orders)
   prove is_each_once(old self, self, answers(orders))
   spec served = @fleet
 
   contestants = @place_for(:contest)
-  in_line = waiting[..contestants] + overdue.keys() + waiting[contestants..@place_for(:practice)]
+  line = Line {
+    contestants: waiting[..contestants],
+    overdue_trial,
+    practice: waiting[contestants..@place_for(:practice)],
+  }
+
   extra = combine(for_trials, combine(turns, stand_ins))
-  var proposal = plan.make(
-    @fleet,
-    in_line,
-    targets,
-    @paused(now),
-    for_contests,
-    extra,
-    contestants,
-    has_trial: not overdue.is_empty(),
-  )
-  proposal.remove_places(contestants, overdue.size)
+  var proposal = plan.make(@fleet, line, targets, @paused(now), for_contests, extra)
   for setup, shortage in shrunk { proposal.held_back[setup] = shortage }
   @note_delays(proposal, waiting, now)
   @evict_all(proposal.evictions, edit orders)

@@ -14,8 +14,7 @@
 part of pool
 
 data Allotment {
-  // The trial that gets its room as a student does, if there is one.
-  overdue: Counts = Map(),
+  overdue_trial: Setup? = none,
   // How many spare runners each setup should have, and how many of those are for contests.
   targets: Counts = Map(),
   for_contests: Counts = Map(),
@@ -48,7 +47,7 @@ fn Pool.allot(self, now: Now) -> Allotment {
   turns = @background_turns(for_contests, trials, usual_targets, now) else {
     has_background = @fleet.background.slots > 0
     return Allotment {
-      overdue: trials.overdue,
+      overdue_trial: trials.overdue,
       targets: usual_targets,
       for_contests,
       for_trials: combine(trials.new, trials.failed),
@@ -68,7 +67,7 @@ fn Pool.allot(self, now: Now) -> Allotment {
   for_failed_trials = left.grant(trials.failed)
   targets = combine(for_contests, left.grant(wanted))
   Allotment {
-    overdue: trials.overdue,
+    overdue_trial: trials.overdue,
     targets,
     for_contests,
     for_trials: combine(trials.new, for_failed_trials),

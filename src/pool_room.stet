@@ -43,7 +43,7 @@ fn Pool.room_for_background(self, for_contests: Counts, trials: TrialTurns, now:
   @room_beside(for_contests)
     .minus(@fleet.room_in_use())
     .minus(@room_of_waiting_students(now))
-    .minus(Room.of_all(trials.overdue))
+    .minus(trials.room_of_overdue())
     .minus(Room.of_all(trials.new))
 }
 

@@ -41,18 +41,20 @@ fn Pool.switch_if_on_trial(edit self, setup: Setup, now: Now) {
 
 // The trials that aren't paused, by when they get their room. Each gets one runner, or none if the
 // contests leave it no room.
-data TrialTurns { overdue: Counts = Map(), new: Counts = Map(), failed: Counts = Map() }
+data TrialTurns { overdue: Setup?, new: Counts = Map(), failed: Counts = Map() }
+
+fn TrialTurns.room_of_overdue(self) -> Room {
+  if @overdue is some(trial) { Room.of(trial) } else { Room {} }
+}
 
 // One that's overdue comes before practice, or a busy pool could keep it out for good. One that has
 // failed comes after background work, or a runner that hangs could keep that out.
 fn Pool.trial_turns(self, for_contests: Counts, now: Now) -> TrialTurns {
   trials = @trials().filter(setup => not @is_paused(setup, now))
-  var turns = TrialTurns {}
-  ahead = @next_trial_ahead(for_contests, now)
+  var turns = TrialTurns { overdue: @choose_overdue_trial(for_contests, now) }
   for setup in trials {
-    if setup == ahead {
-      turns.overdue[setup] = 1
-    } else if @histories[setup].has_failed_since_ready() {
+    if setup == turns.overdue { continue }
+    if @histories[setup].has_failed_since_ready() {
       turns.failed[setup] = 1
     } else {
       turns.new[setup] = 1
@@ -60,7 +62,7 @@ fn Pool.trial_turns(self, for_contests: Counts, now: Now) -> TrialTurns {
   }
 
   if not trials.is_empty() and has_target(for_contests) {
-    var left = @room_for_other_trials(for_contests, now).minus(Room.of_all(turns.overdue))
+    var left = @room_for_other_trials(for_contests, now).minus(turns.room_of_overdue())
     turns.new = left.grant(turns.new)
     turns.failed = left.grant(turns.failed)
   }
@@ -72,7 +74,7 @@ fn has_target(for_contests: Counts) -> Bool { for_contests.any((_, target) => ta
 
 // Only one trial is ahead of practice at a time, and only until it has failed. The students who
 // waited for it are answered before the next, so none waits for two that hang.
-fn Pool.next_trial_ahead(self, for_contests: Counts, now: Now) -> Setup? {
+fn Pool.choose_overdue_trial(self, for_contests: Counts, now: Now) -> Setup? {
   var overdue = @trials().filter(setup => {
     history = @histories[setup]
     not history.has_failed_trial and now.uptime - history.try_due() >= @config.start_timeout_seconds
@@ -83,9 +85,9 @@ fn Pool.next_trial_ahead(self, for_contests: Counts, now: Now) -> Setup? {
     overdue.retain(setup => room.holds(Room.of(setup)))
   }
 
-  if @trial_ahead is some(trial) and overdue.has(trial) { return trial }
+  if @overdue_trial is some(trial) and overdue.has(trial) { return trial }
   first = try overdue.first()
-  have_students_waited = @last_trial_ahead is some(then)
+  have_students_waited = @last_overdue_at is some(then)
     and @queue.any(request => request.class is :practice and request.arrived <= then)
   if have_students_waited { none } else { first }
 }
