@@ -30,7 +30,8 @@ pub type Fleet {
   pub readonly used_mb: Int = 0,
   pub readonly background: Room = Room {},  // what background work holds
   pub readonly runners: Map<RunnerId, Runner> = Map(),
-  failing: Set<Setup> = Set(),  // those that have had a start fail since one was last ready
+  // A ready runner that dies doesn't count here. history.stet compares the records of failures.
+  start_failed_since_ready: Set<Setup> = Set(),
   next_id: RunnerId = 1,
   handed_out: ProofOnly<List<RunnerId>> = proof_only([]),
 }
@@ -56,7 +57,9 @@ pub type Fleet {
   claim every method except [set_max_starting] { @max_starting == old @max_starting }
 
   // A setup's limit is one from a failed start until one of its runners is ready.
-  claim every method except [time_out, remove, mark_ready] { identical(@failing, old @failing) }
+  claim every method except [time_out, remove, mark_ready] {
+    identical(@start_failed_since_ready, old @start_failed_since_ready)
+  }
 
   // A background runner counts from being handed out until its process ends.
   claim @background.mb == @runners.values()
@@ -130,7 +133,7 @@ fn Fleet.starting_count(self, setup: Setup) -> Int {
 }
 
 fn Fleet.start_limit(self, setup: Setup) -> Limit {
-  if @failing.has(setup) { 1 } else { @max_starting }
+  if @start_failed_since_ready.has(setup) { 1 } else { @max_starting }
 }
 
 // Returns how many more runners of this setup may be started for now.
@@ -209,12 +212,13 @@ pub fn Fleet.start(edit self, setup: Setup, launched: Duration) -> Reservation? 
 pub fn Fleet.mark_ready(edit self, id: RunnerId) -> Bool {
   claim result == (old @phase(id) == :starting)
   claim every setup: Setup {
-    @failing.has(setup) == ((old @failing).has(setup) and not (old self).is_starting(id, setup))
+    @start_failed_since_ready.has(setup)
+      == ((old @start_failed_since_ready).has(setup) and not (old self).is_starting(id, setup))
   }
 
   if @phase(id) != :starting { return false }
   @runners[id].phase = :ready
-  _ = @failing.swap_remove(@runners[id].setup)
+  _ = @start_failed_since_ready.swap_remove(@runners[id].setup)
   true
 }
 
@@ -267,11 +271,12 @@ pub fn Fleet.evict(edit self, id: RunnerId) -> Dismissal? {
 pub fn Fleet.time_out(edit self, id: RunnerId) -> Dismissal? {
   claim (result is not none) == (old @phase(id) == :starting)
   claim every setup: Setup {
-    @failing.has(setup) == ((old @failing).has(setup) or (old self).is_starting(id, setup))
+    @start_failed_since_ready.has(setup)
+      == ((old @start_failed_since_ready).has(setup) or (old self).is_starting(id, setup))
   }
 
   if @phase(id) != :starting { return none }
-  @failing.add(@runners[id].setup)
+  @start_failed_since_ready.add(@runners[id].setup)
   @evict(id)
 }
 
@@ -295,11 +300,12 @@ pub fn Fleet.remove(edit self, id: RunnerId) -> Runner? {
   }
 
   claim every setup: Setup {
-    @failing.has(setup) == ((old @failing).has(setup) or (old self).is_starting(id, setup))
+    @start_failed_since_ready.has(setup)
+      == ((old @start_failed_since_ready).has(setup) or (old self).is_starting(id, setup))
   }
 
   runner = try @runners.swap_remove(id)
-  if runner.phase is :starting { @failing.add(runner.setup) }
+  if runner.phase is :starting { @start_failed_since_ready.add(runner.setup) }
   @used_mb -= runner.setup.memory_mb
   if runner.is_background { @background = @background.minus(Room.of(runner.setup)) }
   runner

@@ -1,4 +1,15 @@
 // How the starts of one setup's runners have gone lately.
+//
+// A runner is lost if it fails to start, or dies unused once it's ready. The pool remembers that in
+// four ways, which differ on purpose:
+// - `Fleet.start_failed_since_ready` has the setup start one runner at a time. Only a failed start
+//   sets it, and a ready runner clears it.
+// - `has_paused_since_ready` puts its trial behind background work. Any loss sets it, unless the
+//   setup is paused already, and a ready runner clears it. An edit doesn't.
+// - `has_loss_since_edit` keeps its trial from being overdue. Any loss sets it, and only an edit
+//   that changes the language to this setup again clears it.
+// - `has_loss_since_settled` gives waits their reason. Any loss sets it, and it's cleared when a
+//   runner is ready or the setup needs no more starts.
 import ./room { Shortage }
 
 const first_pause = 1s
@@ -10,13 +21,13 @@ pub type History {
   startups: Deque<Duration> = Deque(),
   paused_until: Duration = 0s,
   next_pause: Duration = first_pause,
-  trial_began: Duration = 0s,
-  // Whether a runner has failed since the setup last went on trial.
-  pub readonly has_failed_trial: Bool = false,
+  edited_at: Duration = 0s,  // when pool.json last changed a language to this setup
   // Whether a runner has become ready since the config last changed to this setup.
   pub readonly has_warmed_up: Bool = false,
-  // Whether these have happened to the starts that are under way or due.
-  pub readonly has_failed: Bool = false,
+  pub readonly has_paused_since_ready: Bool = false,
+  pub readonly has_loss_since_edit: Bool = false,
+  pub readonly has_loss_since_settled: Bool = false,
+  // What a start has last had no room in, since the setup settled.
   pub readonly held_back_by: Shortage? = none,
 }
 
@@ -26,14 +37,16 @@ pub fn History.note_ready(edit self, startup: Duration) {
   @startups.push_back(startup)
   if @startups.size > remembered_starts { _ = @startups.pop_front() }
   @next_pause = first_pause
+  @has_paused_since_ready = false
   @has_warmed_up = true
-  @forget_trouble()
+  @note_settled()
 }
 
 pub fn History.note_made_current(edit self) { @has_warmed_up = false }
 
-pub fn History.forget_trouble(edit self) {
-  @has_failed = false
+// A setup has settled when a runner is ready, or no start is under way or due.
+pub fn History.note_settled(edit self) {
+  @has_loss_since_settled = false
   @held_back_by = none
 }
 
@@ -42,23 +55,22 @@ pub fn History.note_held_back(edit self, shortage: Shortage) { @held_back_by = s
 // Returns the slowest recent start, since guessing too low is what makes students wait.
 pub fn History.startup(self) -> Duration? { @startups.map(time => time).max() }
 
-// Runners that fail together count as one failure.
-pub fn History.note_failure(edit self, now: Duration) {
-  @has_failed = true
-  @has_failed_trial = true
+// Runners that are lost together cause one pause.
+pub fn History.note_loss(edit self, now: Duration) {
+  @has_loss_since_settled = true
+  @has_loss_since_edit = true
   if @is_paused(now) { return }
+  @has_paused_since_ready = true
   @paused_until = now + @next_pause
   @next_pause = min(@next_pause * 2, longest_pause)
 }
 
 pub fn History.is_paused(self, now: Duration) -> Bool { now < @paused_until }
 
-pub fn History.has_failed_since_ready(self) -> Bool { @next_pause > first_pause }
-
-pub fn History.note_on_trial(edit self, now: Duration) {
-  @trial_began = now
-  @has_failed_trial = false
+pub fn History.note_edit(edit self, now: Duration) {
+  @edited_at = now
+  @has_loss_since_edit = false
 }
 
 // Returns when its trial's first try could have begun, if there had been room.
-pub fn History.try_due(self) -> Duration { max(@trial_began, @paused_until) }
+pub fn History.try_due(self) -> Duration { max(@edited_at, @paused_until) }

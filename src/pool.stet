@@ -168,7 +168,7 @@ pub fn Pool.reconfigure(edit self, written: Config, now: Now) {
 
   for setup in written.setups() {
     if @written.setup(setup.language) is some(earlier) and earlier != setup {
-      @histories.get_or_insert(setup, History.new()).note_on_trial(now.uptime)
+      @histories.get_or_insert(setup, History.new()).note_edit(now.uptime)
     }
   }
 
@@ -294,7 +294,7 @@ pub fn Pool.note_ready(edit self, id: RunnerId, now: Now) {
 pub fn Pool.note_ended(edit self, id: RunnerId, now: Now) -> Setup? {
   runner = @fleet.remove(id) else panic("a process ends once")
   if not runner.is_spare() { return none }
-  @histories.get_or_insert(runner.setup, History.new()).note_failure(now.uptime)
+  @histories.get_or_insert(runner.setup, History.new()).note_loss(now.uptime)
   runner.setup
 }
 
@@ -406,7 +406,7 @@ pub fn Pool.decide(edit self, now: Now) -> List<Order> {
   @evict_all(proposal.evictions, edit orders)
   @has_more_to_start = proposal.starts.size > max_starts_at_once
   @start_all(proposal.starts.first_items(max_starts_at_once), now, edit orders)
-  @forget_old_trouble(proposal, now)
+  @note_settled_setups(proposal, now)
   prove fleet.keeps_runners(served, @fleet)
   orders
 }
@@ -470,18 +470,20 @@ fn Pool.note_delays(edit self, proposal: Plan, waiting: [Setup], now: Now) {
   }
 
   for place, setup in waiting {
-    if @histories.get(setup)?.has_failed == true { @queue[place].reason = :start_failed }
+    if @histories.get(setup)?.has_loss_since_settled == true {
+      @queue[place].reason = :start_failed
+    }
   }
 }
 
 // Once a setup needs no more starts, its troubles mustn't be blamed for a later wait.
-fn Pool.forget_old_trouble(edit self, proposal: Plan, now: Now) {
+fn Pool.note_settled_setups(edit self, proposal: Plan, now: Now) {
   for setup in @histories.keys() {
     is_trying = proposal.starts.has(setup)
       or proposal.held_back.has(setup)
       or @histories[setup].is_paused(now.uptime)
       or @fleet.runners.any((_, runner) => runner.phase is :starting and runner.setup == setup)
-    if not is_trying { @histories[setup].forget_trouble() }
+    if not is_trying { @histories[setup].note_settled() }
   }
 }
 
@@ -555,7 +557,7 @@ fn Pool.stop_slow_starts(edit self, now: Now, edit orders: List<Order>) {
   for id in @fleet.runners.keys() {
     runner = @fleet.runners[id]
     if runner.phase is :starting and now.uptime - runner.launched >= @config.start_timeout_seconds {
-      @histories.get_or_insert(runner.setup, History.new()).note_failure(now.uptime)
+      @histories.get_or_insert(runner.setup, History.new()).note_loss(now.uptime)
       dismissal = @fleet.time_out(id) else panic("it was just found starting")
       orders.push(:give_up_start(dismissal, @fleet.runners[id].setup))
     }

@@ -54,7 +54,7 @@ fn Pool.trial_turns(self, for_contests: Counts, now: Now) -> TrialTurns {
   var turns = TrialTurns { overdue: @choose_overdue_trial(for_contests, now) }
   for setup in trials {
     if setup == turns.overdue { continue }
-    if @histories[setup].has_failed_since_ready() {
+    if @histories[setup].has_paused_since_ready {
       turns.failed[setup] = 1
     } else {
       turns.new[setup] = 1
@@ -77,7 +77,8 @@ fn has_target(for_contests: Counts) -> Bool { for_contests.any((_, target) => ta
 fn Pool.choose_overdue_trial(self, for_contests: Counts, now: Now) -> Setup? {
   var overdue = @trials().filter(setup => {
     history = @histories[setup]
-    not history.has_failed_trial and now.uptime - history.try_due() >= @config.start_timeout_seconds
+    not history.has_loss_since_edit
+      and now.uptime - history.try_due() >= @config.start_timeout_seconds
   })
 
   if not overdue.is_empty() and has_target(for_contests) {
