@@ -226,7 +226,7 @@ every waiting student and at most one overdue trial, in order, and no background
   anyone else's than there are places ahead of them. This leaves out a setup that already has a
   spare runner, or is paused after failures.
 
-**Answers** (src/pool.stet, src/worker.stet, src/callers.stet, src/clients.stet,
+**Answers** (src/pool.stet, src/worker.stet, src/callers.stet, src/socket.stet,
 src/processes.stet, src/input.stet).
 
 - No caller is sent two replies. After each round, every caller who awaits one is either in the

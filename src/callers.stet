@@ -1,12 +1,14 @@
 // Keeps the socket on a thread of its own. Reading and writing large calls and replies takes a lot
 // of CPU time, and on the event loop's thread it would stop the running submissions' pipes.
+// That thread owns the `Socket`. The event loop has `Callers`, which is what it has heard from
+// there.
 import cores
 import queue { Queue }
 import system
 import tasks
-import ./clients { Clients, Event, are_others_same }
 import ./pool { RequestId }
 import ./protocol { Reply }
+import ./socket { Event, Socket, are_others_same }
 
 pub type Command = reply(RequestId, Reply) | stop_accepting
 
@@ -45,8 +47,8 @@ fn wait_for_events() -> Bool {
 }
 
 // Runs until the task is canceled. Only main's own task can start a thread, and so call this.
-pub fn listen(socket: Path, max_connections: Size) {
-  cores.each(2, core => if core == 1 { attend(socket, max_connections) })
+pub fn listen(path: Path, max_connections: Size) {
+  cores.each(2, core => if core == 1 { attend(path, max_connections) })
   _ = tasks.sleep(forever)
 }
 
@@ -54,14 +56,14 @@ pub fn listen(socket: Path, max_connections: Size) {
 pub fn wait_until_listening() -> Bool { wait_for_events() }
 
 // Runs until the last caller has gone, after `stop_accepting`.
-fn attend(socket: Path, max_connections: Size) {
-  var clients = Clients.listen(socket, max_connections)
+fn attend(path: Path, max_connections: Size) {
+  var socket = Socket.listen(path, max_connections)
   if not announce_listening() { return }
-  while not clients.is_finished() and not tasks.is_canceled() {
-    _ = tasks.race(() => clients.wait(), () => wait_for_commands())
-    if not pass_on_events(edit clients) { return }
-    obey_commands(edit clients)
-    clients.accept_backlog()
+  while not socket.is_finished() and not tasks.is_canceled() {
+    _ = tasks.race(() => socket.wait(), () => wait_for_commands())
+    if not pass_on_events(edit socket) { return }
+    obey_commands(edit socket)
+    socket.accept_backlog()
   }
 
   announce_finished()
@@ -81,23 +83,23 @@ fn announce_finished() {
 }
 
 // Returns false if the task is canceled.
-fn pass_on_events(edit clients: Clients) -> Bool {
+fn pass_on_events(edit socket: Socket) -> Bool {
   // Each event goes into the queue once, in order and as it is.
   claim queue.put.calls.size <= 1
   claim if queue.put called {
     any queue.put<List<Event>>(_, passed) returned was_put {
-      clients.told == old clients.told + passed and result == was_put
+      socket.told == old socket.told + passed and result == was_put
     }
   } else {
-    clients.told == old clients.told
+    socket.told == old socket.told
   }
 
   var heard = List<Event>()
-  while clients.next() is some(event) { heard.push(event) }
+  while socket.next() is some(event) { heard.push(event) }
   heard.is_empty() or queue.put(events, heard)
 }
 
-fn obey_commands(edit clients: Clients) {
+fn obey_commands(edit socket: Socket) {
   // Each command that's taken from the queue is obeyed once, in order and as it is.
   claim Commands.handle.calls.size == 1
   claim any Commands.handle(request) returned response {
@@ -112,25 +114,25 @@ fn obey_commands(edit clients: Clients) {
   for at, command in take queue.drain(commands) {
     invariant obey.calls.size == at
 
-    obey(edit clients, command)
+    obey(edit socket, command)
   }
 }
 
-fn obey(edit clients: Clients, command: Command) {
+fn obey(edit socket: Socket, command: Command) {
   // A reply goes to its own caller as it is, unless they hung up while it was on its way.
   claim if command is :reply(id, _) {
-    Clients.reply.calls.size == Int((old clients).awaiting_reply.has(id))
+    Socket.reply.calls.size == Int((old socket).awaiting_reply.has(id))
   } else {
-    clients.awaiting_reply == old clients.awaiting_reply
+    socket.awaiting_reply == old socket.awaiting_reply
   }
 
-  claim before Clients.reply(_, to, sent) {
+  claim before Socket.reply(_, to, sent) {
     command is :stop_accepting or command == :reply(to, sent)
   }
 
   match command {
-    :reply(id, reply) => if clients.awaiting_reply.has(id) { clients.reply(id, reply) }
-    :stop_accepting => clients.stop_accepting()
+    :reply(id, reply) => if socket.awaiting_reply.has(id) { socket.reply(id, reply) }
+    :stop_accepting => socket.stop_accepting()
   }
 }
 

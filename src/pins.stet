@@ -58,7 +58,7 @@ pub fn Pins.update(edit self, config: Config, date: Moment) {
 
     if contest.is_running(date) {
       @by_contest.get_or_insert(name, Pin { began: date, ends: contest.ends })
-        .extend(contest, config)
+        .follow_entry(contest, config)
     } else if edit @by_contest.get(name) is some(pin) and contest.starts < pin.ends {
       // It may resume after a break. An earlier end isn't followed here, since dates that were
       // mistyped into the past would then make a new contest of the mended entry.
@@ -120,8 +120,8 @@ fn is_still_needed(pin: Pin, listed: Contest?, date: Moment) -> Bool {
   date < pin.ends or (listed is some(contest) and contest.starts < pin.ends)
 }
 
-// Follows a change to the contest's end, and pins any of its languages that has no setup yet.
-fn Pin.extend(edit self, contest: Contest, config: Config) {
+// Takes the entry's end, even if it's earlier, and pins any of its languages that has no setup yet.
+fn Pin.follow_entry(edit self, contest: Contest, config: Config) {
   claim keeps(old self, self) and @ends == contest.ends
   claim if old @setups.is_empty() { is_current(self, contest, config) }
 

@@ -7,7 +7,6 @@ import exec
 import sockets { SignalQueue }
 import tasks
 import ./callers { Callers, Commands, Events }
-import ./clients { Clients }
 import ./config { Config, Setup }
 import ./config_watch { ConfigWatch }
 import ./fleet { Fleet, RunnerId }
@@ -20,6 +19,7 @@ import ./pool {
 }
 import ./processes { Outcome, Processes }
 import ./protocol { Call, Refused, Run }
+import ./socket { Socket }
 import ./status
 import ./waits { LogFile, WaitLog, Waits }
 
@@ -80,7 +80,7 @@ pub fn serve(folder: Folder, config: Config, capacity: Capacity, signals: Signal
 
   // Runners and callers each get their own part of the open files.
   claim before Pool.new(_, _, given) { given == capacity }
-  claim before Clients.listen(_, max_connections) { max_connections == capacity.callers }
+  claim before Socket.listen(_, max_connections) { max_connections == capacity.callers }
 
   // There's one record of the runners. It frees a runner's memory only when its process has ended,
   // and stops one that's in use only when its caller has hung up.
@@ -98,11 +98,11 @@ pub fn serve(folder: Folder, config: Config, capacity: Capacity, signals: Signal
   claim never uses Worker.answer except [Worker.hear_callers]
 
   // `reply` is only for a caller who hasn't had one.
-  claim never uses Conns.send except [Clients.reply]
+  claim never uses Conns.send except [Socket.reply]
 
   // Calls and replies only pass between the threads by the steps whose claims say how.
-  claim never uses Clients.find_event except [Clients.next]
-  claim never uses Clients.next except [callers.pass_on_events]
+  claim never uses Socket.find_event except [Socket.next]
+  claim never uses Socket.next except [callers.pass_on_events]
   claim never uses Events except [
     callers.announce_listening,
     callers.pass_on_events,
@@ -114,7 +114,7 @@ pub fn serve(folder: Folder, config: Config, capacity: Capacity, signals: Signal
   claim never uses callers.send except [Callers.reply, Callers.stop_accepting]
   claim never uses Commands except [callers.send, callers.obey_commands, callers.wait_for_commands]
   claim never uses callers.obey except [callers.obey_commands]
-  claim never uses Clients.reply except [callers.obey, Clients.turn_away, Clients.read_call]
+  claim never uses Socket.reply except [callers.obey, Socket.turn_away, Socket.read_call]
 
   // A request is logged as it leaves the queue, and at no other time.
   claim never uses Pool.withdraw except [Worker.cancel]
@@ -151,12 +151,12 @@ pub fn serve(folder: Folder, config: Config, capacity: Capacity, signals: Signal
 fn Worker.run_beside(edit self, edit log: LogFile, max_callers: Size, signals: SignalQueue) {
   proved require @is_in_step([])
 
-  socket = copy @folder.socket()
+  path = copy @folder.socket()
   tasks.cancel_when_with(
     edit log,
     () => tasks.cancel_when_with(
       edit self,
-      () => callers.listen(socket, max_callers),
+      () => callers.listen(path, max_callers),
       (edit worker) => worker.run(signals),
     ),
     (edit file) => file.keep_writing(),
@@ -170,9 +170,9 @@ fn Worker.run(edit self, signals: SignalQueue) {
   claim never uses files except [files.read, exec.start, Worker.save_pins]
 
   // So would reading a call, or writing a reply.
-  claim never uses Clients.wait
-  claim never uses Clients.next
-  claim never uses Clients.reply
+  claim never uses Socket.wait
+  claim never uses Socket.next
+  claim never uses Socket.reply
 
   if not callers.wait_until_listening() { return }
   Log.line("ready for submissions")
@@ -196,8 +196,8 @@ fn Worker.wait(edit self) {
   proved require @is_in_step([])
   claim @is_in_step([])
 
-  edit socket = @callers
-  tasks.cancel_when_with(edit @processes, () => socket.wait(), (edit all) => all.wait())
+  edit news = @callers
+  tasks.cancel_when_with(edit @processes, () => news.wait(), (edit all) => all.wait())
 }
 
 // All the news is taken in before anything is decided, so that a runner that's known to have died

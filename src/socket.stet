@@ -1,4 +1,5 @@
-// The worker's side of the socket. Each connection makes one call, and gets one reply.
+// The worker's socket and its connections, which only the socket's own thread uses. Each connection
+// makes one call, and gets one reply.
 import conns { Conns }
 import json
 import net
@@ -10,7 +11,7 @@ import ./protocol { BadCall, Call, Refused, Reply }
 // `left` comes for a caller who hangs up after their call and before its reply.
 pub type Event = called(RequestId, Call) | left(RequestId)
 
-pub type Clients {
+pub type Socket {
   listener: net.Conn,
   connections: Conns<RequestId>,
   max_connections: Size,
@@ -31,7 +32,7 @@ pub spec fn are_others_same(was: Set<RequestId>, now: Set<RequestId>, id: Reques
   every other: RequestId { other == id or now.has(other) == was.has(other) }
 }
 
-pub fn Clients.listen(socket: Path, max_connections: Size) -> Clients {
+pub fn Socket.listen(path: Path, max_connections: Size) -> Socket {
   claim if succeeds { result.awaiting_reply.is_empty() }
 
   // A reply is sent in one piece, which needs no room in the queue. A caller may wait a long time
@@ -43,28 +44,28 @@ pub fn Clients.listen(socket: Path, max_connections: Size) -> Clients {
     write_timeout: 30s,
   }
 
-  Clients {
-    listener: net.listen_at(socket),
+  Socket {
+    listener: net.listen_at(path),
     connections: Conns<RequestId>.new(limits),
     max_connections,
   }
 }
 
 // Waits until `next` may have something, or the task is canceled.
-pub fn Clients.wait(edit self) {
+pub fn Socket.wait(edit self) {
   if @is_accepting { @connections.wait_and_accept([@listener.id()]) } else { @connections.wait() }
 }
 
 // `wait` takes about one new caller each time. In a rush, the rest would stand in the system's
 // backlog, where their waits would be missing from the report and their demand from the forecast.
-pub fn Clients.accept_backlog(edit self) {
+pub fn Socket.accept_backlog(edit self) {
   while @is_accepting and @open_count < @max_connections {
     :ok(connection) = tasks.limit_waits(100us, () => Net.accept(@listener)) else return
     @add(connection)
   }
 }
 
-fn Clients.add(edit self, take connection: net.Conn) {
+fn Socket.add(edit self, take connection: net.Conn) {
   @last_id += 1
   if not @connections.add(@last_id, connection) {
     panic("a caller is only accepted if there's room")
@@ -75,19 +76,19 @@ fn Clients.add(edit self, take connection: net.Conn) {
   if not @is_accepting { @turn_away(@last_id) }  // It came in the same wait as the signal.
 }
 
-fn Clients.turn_away(edit self, id: RequestId) {
+fn Socket.turn_away(edit self, id: RequestId) {
   proved require @calling.has(id)
 
   @reply(id, :refused(Refused { reason: :shutting_down }))
 }
 
 // Returns true if the caller was waiting for a reply.
-fn Clients.forget(edit self, id: RequestId) -> Bool {
+fn Socket.forget(edit self, id: RequestId) -> Bool {
   _ = @calling.swap_remove(id)
   @awaiting_reply.swap_remove(id)
 }
 
-pub fn Clients.next(edit self) -> Event? {
+pub fn Socket.next(edit self) -> Event? {
   claim match result {
     some(:called(id, _)) => not (old @awaiting_reply).has(id)
       and @awaiting_reply.has(id)
@@ -99,8 +100,8 @@ pub fn Clients.next(edit self) -> Event? {
   }
 
   claim @told == if result is some(event) { old @told + [event] } else { old @told }
-  claim Clients.find_event.calls.size == 1
-    and last Clients.find_event returned found
+  claim Socket.find_event.calls.size == 1
+    and last Socket.find_event returned found
     and found == result
 
   event = try @find_event()
@@ -108,10 +109,10 @@ pub fn Clients.next(edit self) -> Event? {
   event
 }
 
-fn Clients.find_event(edit self) -> Event? {
+fn Socket.find_event(edit self) -> Event? {
   // A call is under the id of the connection that it was read from.
   claim if result is some(:called(id, call)) {
-    last Clients.read_call(_, from, _) returned some(read) and from == id and read == call
+    last Socket.read_call(_, from, _) returned some(read) and from == id and read == call
   }
 
   loop {
@@ -134,7 +135,7 @@ fn Clients.find_event(edit self) -> Event? {
 }
 
 // Returns the call once all of it has come, so that a cut-off submission is never run.
-fn Clients.read_call(edit self, id: RequestId, take bytes: List<u8>) -> Call? {
+fn Socket.read_call(edit self, id: RequestId, take bytes: List<u8>) -> Call? {
   edit lines = try @calling.get(id)
   call = {
     if not lines.next_from_buffer(edit bytes, false) { return none }
@@ -149,7 +150,7 @@ fn Clients.read_call(edit self, id: RequestId, take bytes: List<u8>) -> Call? {
   call
 }
 
-pub fn Clients.reply(edit self, id: RequestId, reply: Reply) {
+pub fn Socket.reply(edit self, id: RequestId, reply: Reply) {
   proved require @calling.has(id) or @awaiting_reply.has(id)
   claim not @awaiting_reply.has(id) and are_others_same(old @awaiting_reply, @awaiting_reply, id)
   claim every other: RequestId {
@@ -165,7 +166,7 @@ pub fn Clients.reply(edit self, id: RequestId, reply: Reply) {
 }
 
 // Turns away new callers, and those who haven't finished their call.
-pub fn Clients.stop_accepting(edit self) {
+pub fn Socket.stop_accepting(edit self) {
   if not @is_accepting { return }
   @is_accepting = false
   Net.close(@listener)
@@ -178,4 +179,4 @@ pub fn Clients.stop_accepting(edit self) {
   }
 }
 
-pub fn Clients.is_finished(self) -> Bool { not @is_accepting and @connections.is_empty() }
+pub fn Socket.is_finished(self) -> Bool { not @is_accepting and @connections.is_empty() }
