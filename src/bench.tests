@@ -1,6 +1,6 @@
 // A Pool with imaginary runners, for tests. It keeps its own account of them from the pool's
 // orders, and checks the rules against that at every step.
-import ./config { Config, Contest, Language, Setup }
+import ./config { Config, Contest, Language, Megabytes, Setup }
 import ./fleet { RunnerId }
 import ./open_files { Capacity }
 import ./pins { Pins }
@@ -15,7 +15,7 @@ pub const plenty = 100_000
 
 // A runner's command says how it warms up: in that many milliseconds, or "crash" or "hang". One
 // that's "busy" needs a second on one of the machine's two CPUs.
-pub fn language(version: Str, startup: Str, memory_mb: config.Megabytes) -> Language {
+pub fn language(version: Str, startup: Str, memory_mb: Megabytes) -> Language {
   Language { version, command: [startup], memory_mb }
 }
 
@@ -27,6 +27,18 @@ pub fn two_languages() -> Config {
       ("java", language("21", "3000", 300)),
     ]),
   }
+}
+
+// The version of py is "py1", and that of java is "java1".
+pub fn py_and_java(
+  memory_budget_mb: Megabytes,
+  py_startup: Str = "300",
+  java_mb: Megabytes = 100,
+) -> Config {
+  var config = Config { memory_budget_mb, languages: Map() }
+  config.languages["py"] = language("py1", py_startup, 100)
+  config.languages["java"] = language("java1", "300", java_mb)
+  config
 }
 
 // Returns the date at that uptime.
@@ -79,6 +91,13 @@ pub fn Bench.new(config: Config, max_runners: Size = plenty, max_callers: Size =
   }
 
   bench.carry_out()
+  bench
+}
+
+// Returns a pool that has had 10 s to warm up.
+pub fn Bench.warmed(config: Config, max_runners: Size = plenty) -> Bench {
+  var bench = Bench.new(config, max_runners)
+  bench.pass(10s)
   bench
 }
 
@@ -195,7 +214,11 @@ pub fn Bench.restart(edit self, downtime: Duration) {
   @carry_out()
 }
 
-pub fn Bench.crash(edit self, id: RunnerId) {
+// Kills a runner, whatever it's doing.
+pub fn Bench.crash(edit self, id: RunnerId) { @end_process(id) }
+
+// Every runner ends here, healthy or not. It's only a failed start if it wasn't ready yet.
+fn Bench.end_process(edit self, id: RunnerId) {
   process = @processes.swap_remove(id) else panic("it's running")
   if @is_starting(process) { @failing.add(process.setup) }
   _ = @pool.note_ended(id, @now())
@@ -212,7 +235,7 @@ pub fn Bench.pass(edit self, time: Duration) {
         @switch_to_ready()
       }
 
-      if @processes[id].ends_at == @uptime { @crash(id) }
+      if @processes[id].ends_at == @uptime { @end_process(id) }
     }
 
     @carry_out()
@@ -234,6 +257,13 @@ fn Bench.share_cpus(edit self) {
 // Counts the runners of that version that are warm and unused.
 pub fn Bench.ready(self, version: Str) -> Int {
   @processes.count((_, process) => process.setup.version == version and @is_ready(process))
+}
+
+// Adds up the pool's targets for the setups that have that version.
+pub fn Bench.target(self, version: Str) -> Int {
+  @pool.targets(@now())
+    .map((setup, count) => if setup.version == version { count } else { 0 })
+    .sum()
 }
 
 pub fn Bench.starting(self, setup: Setup) -> Int {

@@ -1,30 +1,16 @@
 // Who goes first, among contestants, practice and background work.
-import ./bench { Bench, contest, language, plenty }
+import ./bench { Bench, contest, py_and_java }
 import ./config { Config, Megabytes }
 
-// The version of py is "py1", and that of java is "java1".
-fn py_and_java(memory_budget_mb: Megabytes) -> Config {
-  languages: Map<Text, config.Language> =
-    Map.of_pairs([("py", language("py1", "300", 100)), ("java", language("java1", "300", 200))])
-  Config { memory_budget_mb, languages }
-}
-
-fn with_final(memory_budget_mb: Megabytes, per_minute: u32, ends: Duration = 10h) -> Config {
-  var config = py_and_java(memory_budget_mb)
+fn during_final(memory_budget_mb: Megabytes, per_minute: u32, ends: Duration = 10h) -> Config {
+  var config = py_and_java(memory_budget_mb, java_mb: 200)
   config.contests["final"] = contest(0s, ends, "py", per_minute)
   config
 }
 
-// Returns a pool that has had 10 s to warm up.
-fn warmed(config: Config, max_runners: Size = plenty) -> Bench {
-  var bench = Bench.new(config, max_runners)
-  bench.pass(10s)
-  bench
-}
-
 // Returns the order in which P1, C1, P2 and C2 run. They arrive from 10.1 s to 10.4 s.
 fn order_if_final_ends(ends: Duration) -> Text {
-  var bench = warmed(with_final(100, 60, ends))
+  var bench = Bench.warmed(during_final(100, 60, ends))
   _ = bench.submit("py")
   for turn in 0..4 {
     bench.pass(100ms)
@@ -43,22 +29,17 @@ test "contestants go before practice, if their contest hadn't ended when they ar
 }
 
 test "a contestant gets the memory of a runner that was starting for practice" {
-  var bench = warmed(with_final(200, 0))
+  var bench = Bench.warmed(during_final(200, 0))
   practice = bench.ask("java")
   expect bench.submit("py", "final") == :ran("py1", 800ms)
   expect bench.await_answer(practice) is :ran(_, _) and bench.served == [1, 0]
 }
 
-fn target(bench: Bench, version: Str) -> Int {
-  targets = bench.pool.targets(bench.now())
-  targets.map((setup, count) => if setup.version == version { count } else { 0 }).sum()
-}
-
 fn all_ran(bench: Bench) -> Bool { bench.answers.all(answer => answer is some(:ran(_, _))) }
 
 test "a rejudge fills its share, keeps no contestant waiting, and leaves the target alone" {
-  var bench = warmed(with_final(2000, 60))
-  before = target(bench, "py1")
+  var bench = Bench.warmed(during_final(2000, 60))
+  before = bench.target("py1")
   named: Text? = if each(false, true) { "final" } else { none }
   for _ in 0..40 { _ = bench.rejudge("py", named) }
   for _ in 0..5 {
@@ -67,7 +48,7 @@ test "a rejudge fills its share, keeps no contestant waiting, and leaves the tar
   }
 
   bench.pass(1s)
-  expect all_ran(bench) and bench.most_background == 10 and target(bench, "py1") == before
+  expect all_ran(bench) and bench.most_background == 10 and bench.target("py1") == before
 
   // One found a runner beyond the target, left from when the startup time was only a guess.
   expect bench.reasons.size == 39 and bench.reasons.all(reason => reason == :background)
@@ -75,9 +56,9 @@ test "a rejudge fills its share, keeps no contestant waiting, and leaves the tar
 
 // Practice wants the whole budget of 1,000 MB for py.
 fn full_of_practice(background_percent: config.Percent) -> Bench {
-  var config = Config { ..py_and_java(1000), background_percent }
+  var config = Config { ..py_and_java(1000, java_mb: 200), background_percent }
   config.languages["py"].min_ready = 10
-  warmed(config)
+  Bench.warmed(config)
 }
 
 test "one runner alone may exceed the share, and practice makes room only while that's needed" {
@@ -85,7 +66,7 @@ test "one runner alone may exceed the share, and practice makes room only while 
   for _ in 0..2 { _ = bench.rejudge("java") }
   bench.pass(3s)
   expect bench.answers == [:ran("java1", 800ms), :ran("java1", 2100ms)]
-  expect target(bench, "py1") == 8 and bench.ready("py1") == 8
+  expect bench.target("py1") == 8 and bench.ready("py1") == 8
   bench.pass(400ms)
   expect bench.most_background == 1 and bench.ready("py1") == 10
 }
@@ -101,7 +82,7 @@ test "a wait for a warm runner that gave way to background work isn't blamed on 
   is_memory_short = each(true, false)
   var config = py_and_java(if is_memory_short { 1000 } else { 9000 })
   config.languages["py"].min_ready = 10
-  var bench = warmed(config, max_runners: 10)
+  var bench = Bench.warmed(config, max_runners: 10)
   for _ in 0..each(5, 20) { _ = bench.rejudge("py") }
   bench.pass(1100ms)  // The first five have ended, and their replacements are starting.
   for _ in 0..5 { _ = bench.submit("py") }
@@ -112,15 +93,15 @@ test "a wait for a warm runner that gave way to background work isn't blamed on 
 test "background work leaves practice's target ready if there's room for both" {
   var config = py_and_java(1000)
   config.languages["py"].min_ready = 2
-  var bench = warmed(config)
+  var bench = Bench.warmed(config)
   id = bench.rejudge("py")
   expect bench.ready("py1") == 2 and bench.await_answer(id) == :ran("py1", 300ms)
   expect bench.ready("py1") == 2
 }
 
 test "background work waits, for its own time, while a contest's warm runners fill the pool" {
-  var bench = warmed(Config {
-    ..with_final(200, 600),
+  var bench = Bench.warmed(Config {
+    ..during_final(200, 600),
     wait_timeout_seconds: 1s,
     background_wait_timeout_seconds: 2s,
   })
@@ -131,7 +112,7 @@ test "background work waits, for its own time, while a contest's warm runners fi
 }
 
 test "if the share is lowered, those running finish, and the rest keep to the new one" {
-  var bench = warmed(py_and_java(1000))
+  var bench = Bench.warmed(py_and_java(1000))
   for _ in 0..7 { _ = bench.rejudge("py") }
   bench.pass(300ms)
   bench.reconfigure(c => c.background_percent = 10)
@@ -141,7 +122,7 @@ test "if the share is lowered, those running finish, and the rest keep to the ne
 }
 
 test "background work gets the setup that it would without the mark" {
-  var bench = warmed(with_final(1000, 60, ends: 5s))
+  var bench = Bench.warmed(during_final(1000, 60, ends: 5s))
   bench.reinstall("py", "py2")
   _ = bench.rejudge("py", "final")
   _ = bench.rejudge("py")
@@ -151,7 +132,7 @@ test "background work gets the setup that it would without the mark" {
 }
 
 test "small background work doesn't keep out a large runner, whoever it's for" {
-  var bench = warmed(Config { ..py_and_java(200), background_percent: 100 })
+  var bench = Bench.warmed(Config { ..py_and_java(200, java_mb: 200), background_percent: 100 })
   for _ in 0..2 {
     _ = bench.rejudge("py")
     bench.pass(600ms)
@@ -170,9 +151,9 @@ test "small background work doesn't keep out a large runner, whoever it's for" {
 }
 
 test "background work whose setup crashes holds up no other, and its wait is put down to that" {
-  var config = py_and_java(400)
+  var config = py_and_java(400, java_mb: 200)
   config.languages["java"].command = ["crash"]
-  var bench = warmed(config)
+  var bench = Bench.warmed(config)
   _ = bench.rejudge("java")
   id = bench.rejudge("py")
   expect bench.await_answer(id) == :ran("py1", 400ms) and bench.reasons == [:background]
@@ -180,7 +161,7 @@ test "background work whose setup crashes holds up no other, and its wait is put
 }
 
 test "one failed start doesn't cost a rejudge of an old version its other runners" {
-  var bench = warmed(with_final(1000, 0, ends: 5s))
+  var bench = Bench.warmed(during_final(1000, 0, ends: 5s))
   bench.reinstall("py", "py2")
   for _ in 0..3 { _ = bench.rejudge("py", "final") }
   bench.crash(1)
@@ -208,10 +189,9 @@ test "waiting or running, background work holds at most half of the callers' pla
 
 // Returns a pool with room to spare, 10 s after students began to come steadily.
 fn with_steady_students(startup: Str, period: Duration) -> Bench {
-  var config = py_and_java(10_000)
-  config.languages["py"].command = [startup]
+  var config = py_and_java(10_000, startup)
   config.languages["py"].min_ready = 2
-  var bench = warmed(config)
+  var bench = Bench.warmed(config)
   bench.ask_every(period, 10s / period, "py")
   bench
 }

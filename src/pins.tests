@@ -1,12 +1,12 @@
 import ./bench { at, contest, language, two_languages }
 
-fn with_final() -> Config {
+fn ahead_of_final() -> Config {
   Config { ..two_languages(), contests: Map.of_pairs([("final", contest(1h, 2h, "python"))]) }
 }
 
 // The final began on 3.12, and the config has since moved on to 3.13.
 fn after_upgrade() -> (Pins, Config) {
-  var pins = Pins.new(), config = with_final()
+  var pins = Pins.new(), config = ahead_of_final()
   pins.update(config, at(1h))
   config.languages["python"] = language("3.13", "500", 100)
   (pins, config)
@@ -16,15 +16,15 @@ fn Pins.version(self) -> Text? { @setup("final", "python")?.version }
 
 test "a contest is pinned from its start, and only for its own languages" {
   var pins = Pins.new()
-  pins.update(with_final(), at(1h - 1us))
+  pins.update(ahead_of_final(), at(1h - 1us))
   expect pins.version() is none
-  pins.update(with_final(), at(1h))
+  pins.update(ahead_of_final(), at(1h))
   expect pins.version() == "3.12" and pins.setup("final", "java") is none
 }
 
 test "a contest that was never seen running has no version to keep" {
   var pins = Pins.new()
-  pins.update(with_final(), at(2h))
+  pins.update(ahead_of_final(), at(2h))
   expect pins.version() is none
 }
 
@@ -40,7 +40,7 @@ test "no edit to the calendar, and no jump of the clock, changes a running conte
   }
 
   pins.update(config, at(each(0s, 90m)))
-  config.contests = with_final().contests
+  config.contests = ahead_of_final().contests
   pins.update(config, at(91m))
   expect pins.version() == "3.12"
 }
@@ -92,7 +92,7 @@ test "dates that are mistyped into the past don't end a running contest" {
   var (pins, config) = after_upgrade()
   config.contests["final"] = contest(1m, 2m, "python")
   pins.update(config, at(90m))
-  config.contests = with_final().contests
+  config.contests = ahead_of_final().contests
   pins.update(config, at(91m))
   expect pins.version() == "3.12"
 }

@@ -200,8 +200,7 @@ test "a contest's runners that are taken are replaced at the cost of practice" {
   var config = Config { ..two_languages(), memory_budget_mb: 800 }
   config.languages["java"].min_ready = 10
   config.contests["final"] = contest(0s, 1h, "python", per_minute: 60)
-  var bench = Bench.new(config)
-  bench.pass(10s)
+  var bench = Bench.warmed(config)
   expect bench.ready("3.12") == 2 and bench.ready("21") == 2
   for _ in 0..2 { expect bench.submit("python", "final") == :ran("3.12", 0s) }
   bench.pass(1s)  // That's long enough to stop one runner and start another.
@@ -212,8 +211,7 @@ test "a contest's old version is kept warm beside the new one, until the contest
   var config = two_languages()
   config.languages["python"].min_ready = 1
   config.contests["final"] = contest(0s, 1m, "python", per_minute: 60)
-  var bench = Bench.new(config)
-  bench.pass(10s)
+  var bench = Bench.warmed(config)
   bench.reconfigure(c => c.languages["python"].version = "3.13")
   bench.pass(10s)
   expect bench.ready("3.12") >= 2 and bench.ready("3.13") == 1
@@ -224,8 +222,7 @@ test "a contest's old version is kept warm beside the new one, until the contest
 test "a running contest stays warm when the calendar no longer lists it" {
   var config = two_languages()
   config.contests["final"] = contest(0s, 1h, "java", per_minute: 20)
-  var bench = Bench.new(config)
-  bench.pass(10s)
+  var bench = Bench.warmed(config)
   expect bench.submit("java", "final") == :ran("21", 0s)
   bench.reconfigure(c => {
     c.languages["java"].version = "22"

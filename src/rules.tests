@@ -106,7 +106,7 @@ test "whatever happens, each caller who stays is served on the right version" (
 
   // The contest puts off a trial that doesn't fit beside its warm runners.
   bench.pass(5s)
-  kept = contest_target(bench)
+  kept = bench.target("3.12")
   spare_mb = bench.pool.config.memory_budget_mb - kept * 100
   if bench.pool.trials()
       .any(trial => trial.memory_mb > spare_mb or kept >= bench.capacity.runners) {
@@ -149,7 +149,7 @@ fn contest_spares(
   })
 
   bench.pass(10s)
-  for _ in 0..min(students, contest_target(bench)) {
+  for _ in 0..min(students, bench.target("3.12")) {
     expect bench.submit("python", "final") == :ran("3.12", 0s)
   }
 
@@ -158,12 +158,7 @@ fn contest_spares(
     process.setup.version == "3.12" and process.serves is none and not process.is_stopping
   })
 
-  min(spare, contest_target(bench))
-}
-
-fn contest_target(bench: Bench) -> Int {
-  targets = bench.pool.targets(bench.now())
-  targets.map((setup, count) => if setup.version == "3.12" { count } else { 0 }).sum()
+  min(spare, bench.target("3.12"))
 }
 
 test "whatever practice wants, a contest gets as many runners as it would alone" (
@@ -203,7 +198,7 @@ test "whatever is rejudged, a contest's warm runners stay ready, and the targets
 
   bench.pass(10s)
   targets = bench.pool.targets(bench.now())
-  needed = contest_target(bench)
+  needed = bench.target("3.12")
   for (language, tenths) in rejudges {
     _ = if language is some(it) { bench.rejudge(it.key) } else { bench.rejudge("python", "final") }
     pass_with_ready(edit bench, tenths, needed)
@@ -334,7 +329,7 @@ test "whatever is upgraded, a contest's warm runners stay ready, and only its st
   var bench = Bench.new(config, max_runners else plenty)
   bench.reinstall("python", "3.13")
   bench.pass(2s)
-  needed = contest_target(bench)
+  needed = bench.target("3.12")
   spare_mb = config.memory_budget_mb - needed * 100
   has_room = spare_mb > 0 and needed < bench.capacity.runners
   bench.reconfigure(c => {

@@ -1,20 +1,11 @@
 // How many runners of one setup start at once.
-import ./bench { Bench, contest, language, plenty }
-import ./config { Config, Megabytes }
-
-// Each takes 100 MB. The version of py is "py1", and that of java is "java1".
-fn py_and_java(memory_budget_mb: Megabytes, py_startup: Str) -> Config {
-  var config = Config { memory_budget_mb, languages: Map() }
-  config.languages["py"] = language("py1", py_startup, 100)
-  config.languages["java"] = language("java1", "300", 100)
-  config
-}
+import ./bench { Bench, contest, language, plenty, py_and_java }
+import ./config { Config }
 
 test "a rush whose runners compete for the CPUs is served, however large the pool is" {
   var config = py_and_java(each(1000, 16_000), "busy")
   config.languages["py"].min_ready = 2
-  var bench = Bench.new(config)
-  bench.pass(10s)
+  var bench = Bench.warmed(config)
   for _ in 0..150 { _ = bench.ask("py") }
   bench.pass(2m)
   expect bench.served.size == 150 and bench.timed_out_starts == 0
@@ -59,8 +50,7 @@ test "background work whose target is filled under the limit lets another setup'
 test "background work gets its turn at the limit, even if students leave its target no room" {
   var config = Config { ..py_and_java(1000, "300"), max_starting: 1 }
   for name in ["py", "java"] { config.languages[name].min_ready = 5 }
-  var bench = Bench.new(config)
-  bench.pass(10s)
+  var bench = Bench.warmed(config)
   bench.run_time = 1m
   for _ in 0..4 { _ = bench.submit("py") }
   _ = bench.rejudge("py")
@@ -80,17 +70,15 @@ test "lowering the limit stops no runner, and raising it starts more at once" {
 }
 
 test "a language that's known to hang has one runner starting, and leaves the others warm" {
-  var config = py_and_java(1000, "300")
+  var config = py_and_java(1000, java_mb: 200)
   config.languages["py"].min_ready = 2
-  config.languages["java"].memory_mb = 200
   named: Text? = each(none, some("final"))
   if named is some(name) {
     config.contests[name] = contest(0s, 1h, "py", per_minute: 12)
     config.contests[name].submissions_per_minute["java"] = 60
   }
 
-  var bench = Bench.new(config)
-  bench.pass(10s)
+  var bench = Bench.warmed(config)
   bench.stuck.add("java")
   for second in 0..300 {
     _ = bench.ask("java", named)

@@ -3,14 +3,17 @@
 import ./bench { Bench, contest, language, plenty }
 import ./config { Config, Megabytes }
 
-// Returns a pool in which version 1 of py has warmed up.
-fn warmed(memory_budget_mb: Megabytes, min_ready: u32, max_runners: Size = plenty) -> Bench {
+// Only py keeps runners without demand.
+fn on_version_1(
+  memory_budget_mb: Megabytes,
+  min_ready: u32 = 1,
+  names: [Str] = ["py"],
+  each_mb: Megabytes = 100,
+) -> Config {
   var config = Config { memory_budget_mb, languages: Map() }
-  config.languages["py"] = language("1", "300", 100)
+  for name in names { config.languages[name] = language("1", "300", each_mb) }
   config.languages["py"].min_ready = min_ready
-  var bench = Bench.new(config, max_runners)
-  bench.pass(10s)
-  bench
+  config
 }
 
 fn upgrade(edit bench: Bench, startup: Str, memory_mb: Megabytes = 100) {
@@ -27,7 +30,7 @@ fn upgrade(edit bench: Bench, startup: Str, memory_mb: Megabytes = 100) {
 fn tries(bench: Bench) -> Int { bench.launched.count(version => version == "2") }
 
 test "a broken upgrade is tried after the usual pauses, and the good runners stay" {
-  var bench = warmed(1000, min_ready: 2)
+  var bench = Bench.warmed(on_version_1(1000, min_ready: 2))
   startup = each("crash", "hang")
   upgrade(edit bench, startup)
   bench.pass(2m)
@@ -38,7 +41,7 @@ test "a broken upgrade is tried after the usual pauses, and the good runners sta
 }
 
 test "other settings take effect during a trial, and don't disturb it" {
-  var bench = warmed(1000, min_ready: 2)
+  var bench = Bench.warmed(on_version_1(1000, min_ready: 2))
   upgrade(edit bench, "3000")
   bench.pass(1s)
   bench.reconfigure(c => c.languages["py"].min_ready = 4)
@@ -50,7 +53,13 @@ test "other settings take effect during a trial, and don't disturb it" {
 
 test "a trial evicts one warm runner if they fill the memory or the open files" {
   runners: u16 = each(1, 10)
-  var bench = if each(true, false) { warmed(runners * 100, 10) } else { warmed(9000, 10, runners) }
+  (budget_mb, max_runners) = if each(true, false) {
+    (runners * 100, plenty)
+  } else {
+    (9000, runners)
+  }
+
+  var bench = Bench.warmed(on_version_1(u32(budget_mb), min_ready: 10), max_runners)
   upgrade(edit bench, "300")
   bench.pass(700ms)
   expect bench.ready("1") == runners - 1
@@ -60,7 +69,7 @@ test "a trial evicts one warm runner if they fill the memory or the open files" 
 
 test "a student evicts a trial's runner, but only if no other will do" {
   has_other = each(false, true)
-  var bench = warmed(if has_other { 200 } else { 100 }, min_ready: 1)
+  var bench = Bench.warmed(on_version_1(if has_other { 200 } else { 100 }, min_ready: 1))
   bench.reconfigure(c => c.languages["java"] = language("21", "300", 100))
   upgrade(edit bench, "hang")
   bench.pass(1s)
@@ -70,7 +79,7 @@ test "a student evicts a trial's runner, but only if no other will do" {
 }
 
 test "a rejudge that fills the pool doesn't keep a trial out, and goes on beside it" {
-  var bench = warmed(300, min_ready: 3)
+  var bench = Bench.warmed(on_version_1(300, min_ready: 3))
   bench.reconfigure(c => c.background_percent = 100)
   for _ in 0..20 { _ = bench.rejudge("py") }
   upgrade(edit bench, "3000")
@@ -79,7 +88,7 @@ test "a rejudge that fills the pool doesn't keep a trial out, and goes on beside
 }
 
 test "a broken upgrade leaves its room to background work between tries" {
-  var bench = warmed(100, min_ready: 1)
+  var bench = Bench.warmed(on_version_1(100, min_ready: 1))
   upgrade(edit bench, "crash")
   bench.pass(10s)
   id = bench.rejudge("py")
@@ -87,7 +96,7 @@ test "a broken upgrade leaves its room to background work between tries" {
 }
 
 test "an upgrade that hangs only keeps background work out for its first try" {
-  var bench = warmed(100, min_ready: 1)
+  var bench = Bench.warmed(on_version_1(100, min_ready: 1))
   upgrade(edit bench, "hang")
   for _ in 0..10 { _ = bench.rejudge("py") }
   bench.pass(80s)
@@ -98,7 +107,7 @@ test "an upgrade that hangs only keeps background work out for its first try" {
 
 test "students who keep the pool full only put off a trial until it's overdue" {
   budget_mb: u16 = each(100, 300)
-  var bench = warmed(budget_mb, min_ready: 1)
+  var bench = Bench.warmed(on_version_1(budget_mb, min_ready: 1))
   upgrade(edit bench, "5000", memory_mb: budget_mb)
   while bench.uptime < 77s {
     expect bench.uptime >= 75s or bench.pool.trials().size == 1
@@ -112,7 +121,7 @@ test "students who keep the pool full only put off a trial until it's overdue" {
 
 // The final's three warm runners fill the pool.
 fn full_of_contest() -> Bench {
-  var bench = warmed(300, min_ready: 3)
+  var bench = Bench.warmed(on_version_1(300, min_ready: 3))
   bench.reconfigure(c => c.contests["final"] = contest(0s, 1h, "py", per_minute: 600))
   bench
 }
@@ -129,7 +138,7 @@ test "a trial waits for as long as a contest's warm runners fill the pool" {
 }
 
 test "contestants go before a trial that's overdue" {
-  var bench = warmed(300, min_ready: 3)
+  var bench = Bench.warmed(on_version_1(300, min_ready: 3))
   bench.reconfigure(c => c.contests["final"] = contest(0s, 1h, "py"))
   upgrade(edit bench, "hang", memory_mb: 300)
   bench.pass(30s)
@@ -146,7 +155,7 @@ test "contestants go before a trial that's overdue" {
 
 // A contest keeps one runner of c warm, and py's students have room for one runner beside it.
 fn beside_contest(c_mb: Megabytes) -> Bench {
-  var bench = with_languages(["py"], 600)
+  var bench = Bench.warmed(on_version_1(1000, each_mb: 600))
   bench.reconfigure(c => {
     c.languages["c"] = language("c1", "300", c_mb)
     c.contests["final"] = contest(0s, 1h, "c", per_minute: 1)
@@ -195,7 +204,7 @@ test "a rejudge doesn't keep a trial out of the room that a contest leaves" {
 }
 
 test "if the edit leaves the earlier setup too large for the budget, only the trial can run" {
-  var bench = warmed(100, min_ready: 1)
+  var bench = Bench.warmed(on_version_1(100, min_ready: 1))
   bench.reconfigure(c => {
     c.memory_budget_mb = 50
     c.languages["py"] = language("2", "300", 50)
@@ -207,7 +216,7 @@ test "if the edit leaves the earlier setup too large for the budget, only the tr
 }
 
 test "a contest that begins during a trial keeps the earlier setup, which is ready to go back to" {
-  var bench = warmed(1000, min_ready: 0)
+  var bench = Bench.warmed(on_version_1(1000, min_ready: 0))
   upgrade(edit bench, "3000")
   bench.reconfigure(c => c.contests["final"] = contest(11s, 1h, "py", per_minute: 60))
   bench.pass(10s)
@@ -217,7 +226,7 @@ test "a contest that begins during a trial keeps the earlier setup, which is rea
 }
 
 test "failures after the switch don't switch it back" {
-  var bench = warmed(1000, min_ready: 0)
+  var bench = Bench.warmed(on_version_1(1000, min_ready: 0))
   upgrade(edit bench, "300")
   bench.pass(300ms)
   bench.crash(1)
@@ -225,26 +234,16 @@ test "failures after the switch don't switch it back" {
 }
 
 test "closing stops a trial's runner, and starts no other" {
-  var bench = warmed(1000, min_ready: 2)
+  var bench = Bench.warmed(on_version_1(1000, min_ready: 2))
   upgrade(edit bench, "hang")
   bench.pool.close()
   bench.pass(2m)
   expect bench.processes.is_empty() and tries(bench) == 1
 }
 
-// Each is on version 1, and py has one runner warm.
-fn with_languages(names: [Str], memory_mb: Megabytes) -> Bench {
-  var config = Config { memory_budget_mb: 1000, languages: Map() }
-  for name in names { config.languages[name] = language("1", "300", memory_mb) }
-  config.languages["py"].min_ready = 1
-  var bench = Bench.new(config)
-  bench.pass(10s)
-  bench
-}
-
 test "five upgrades that hang leave room for another language's students" {
   names: [Str] = ["py", "java", "go", "rust", "c", "cs"]
-  var bench = with_languages(names, 400)
+  var bench = Bench.warmed(on_version_1(1000, names: names, each_mb: 400))
   bench.reconfigure(c => {
     for name in names[1..] { c.languages[name] = language("2", "hang", 400) }
   })
@@ -254,7 +253,7 @@ test "five upgrades that hang leave room for another language's students" {
 }
 
 test "an upgrade that hangs only goes ahead of students until it has failed, and its mend takes over" {
-  var bench = with_languages(["py"], 600)
+  var bench = Bench.warmed(on_version_1(1000, each_mb: 600))
   upgrade(edit bench, "hang", memory_mb: 600)
   bench.ask_every(10s, 30, "py")
   expect bench.answers.all(answer => answer is some(:ran("1", _)))
@@ -266,7 +265,7 @@ test "an upgrade that hangs only goes ahead of students until it has failed, and
 }
 
 test "students who waited for an overdue trial go before the next, which still gets its turn" {
-  var bench = with_languages(["py", "java", "go"], 600)
+  var bench = Bench.warmed(on_version_1(1000, names: ["py", "java", "go"], each_mb: 600))
   bench.reconfigure(c => {
     c.languages["java"] = language("2", "hang", 600)
     c.languages["go"] = language("3", "20000", 600)
@@ -278,7 +277,7 @@ test "students who waited for an overdue trial go before the next, which still g
 }
 
 test "students put off a trial that has failed, but not if it's taken back and made again" {
-  var bench = with_languages(["py"], 600)
+  var bench = Bench.warmed(on_version_1(1000, each_mb: 600))
   upgrade(edit bench, "20000", memory_mb: 600)
   bench.pass(1s)
   bench.crash(2)
@@ -296,8 +295,7 @@ test "an upgrade that doesn't fit beside a contest's warm runner waits, and hold
   config.languages["java"] = language("1", "2000", 600)
   config.languages["c"] = language("c1", "300", 10)
   config.contests["final"] = contest(0s, 200s, "java", per_minute: 20)
-  var bench = Bench.new(config)
-  bench.pass(10s)
+  var bench = Bench.warmed(config)
   startup = each("2000", "hang")
   bench.reconfigure(c => c.languages["java"] = language("2", startup, 600))
   bench.pass(1s)
@@ -314,7 +312,7 @@ test "an upgrade that doesn't fit beside a contest's warm runner waits, and hold
 }
 
 test "with no contest, a large upgrade takes over from students' long submissions, and refuses none" {
-  var bench = with_languages(["py", "java"], 100)
+  var bench = Bench.warmed(on_version_1(1000, names: ["py", "java"], each_mb: 100))
   bench.run_time = 4700ms
   bench.ask_every(1s, 10, "py")
   bench.reconfigure(c => c.languages["java"] = language("2", "300", 700))
@@ -325,7 +323,7 @@ test "with no contest, a large upgrade takes over from students' long submission
 }
 
 test "an edit that failed and is made again stays behind background work until it's overdue" {
-  var bench = warmed(100, min_ready: 1)
+  var bench = Bench.warmed(on_version_1(100, min_ready: 1))
   bench.reconfigure(c => c.start_timeout_seconds = 10s)
   had_failed = each(true, false)
   if had_failed {
