@@ -22,20 +22,14 @@ def language(memory_mb, startup=0.3, version="1", **more):
 def pool(languages, memory_budget_mb=1000, **more):
     """Yields a function that changes some languages, and returns once that's taken up."""
 
-    def edit(**changed):
-        edits = log().count("using the new")
+    def upgrade(**changed):
         languages.update(changed)
-        write_config(memory_budget_mb=memory_budget_mb, languages=languages, **more)
-        wait_until(lambda: log().count("using the new") > edits)
+        edit_config(languages=languages)
 
     write_config(memory_budget_mb=memory_budget_mb, languages=languages, **more)
     with worker():
         wait_until(lambda: runners("ready") >= runners("target"))
-        yield edit
-
-
-def log():
-    return open("worker.log").read()
+        yield upgrade
 
 
 def every(period, times):
@@ -72,27 +66,29 @@ def rush_on_two_cpus():
             assert now["setups"][0]["starting"] <= 32, now
             time.sleep(0.5)
         waits(calls)
-        assert "in time" not in log()
+        assert not logged("in time")
 
 
 def five_upgrades_hang():
     others = ["java", "go", "rust", "c", "cs"]
-    with pool({"py": language(400, min_ready=1), **{name: language(400) for name in others}}) as edit:
-        edit(**{name: language(400, HANG, "2") for name in others})
+    languages = {"py": language(400, min_ready=1), **{name: language(400) for name in others}}
+    with pool(languages) as upgrade:
+        upgrade(**{name: language(400, HANG, "2") for name in others})
         assert max(waits([ask("py") for _ in every(10, 30)])) <= 5
 
 
 def upgrade_hangs_in_tight_pool():
-    with pool({"py": language(600, min_ready=1)}) as edit:
-        edit(py=language(600, HANG, "2", min_ready=1))
+    with pool({"py": language(600, min_ready=1)}) as upgrade:
+        upgrade(py=language(600, HANG, "2", min_ready=1))
         assert max(waits([ask("py") for _ in every(10, 30)])[13:]) <= 5
-        edit(py=language(600, version="3", min_ready=1))
+        upgrade(py=language(600, version="3", min_ready=1))
         wait_until(lambda: status()["trials"] == [], 5)
 
 
 def upgrade_in_contest(startup=2):
-    with pool({"java": language(600, 2), "c": language(10)}, contests=final(193, java=20)) as edit:
-        edit(java=language(600, startup, "2"))
+    languages = {"java": language(600, 2), "c": language(10)}
+    with pool(languages, contests=final(193, java=20)) as upgrade:
+        upgrade(java=language(600, startup, "2"))
         time.sleep(1)
         calls = []
         for second in every(3, 60):
@@ -146,9 +142,9 @@ def rejudge_beside_students():
 
 
 def large_upgrade_beside_students():
-    with pool({"py": language(100), "java": language(700)}) as edit:
+    with pool({"py": language(100), "java": language(700)}) as upgrade:
         calls = [submit("sleep 4.7", "py") for _ in every(1, 10)]
-        edit(java=language(700, version="2"))
+        upgrade(java=language(700, version="2"))
         calls += [submit("sleep 4.7", "py") for _ in every(1, 70)]
         assert status()["trials"] == []
         waits(calls)

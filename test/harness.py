@@ -5,6 +5,7 @@ import fcntl
 import json
 import os
 import resource
+import shutil
 import signal
 import socket
 import subprocess
@@ -39,6 +40,18 @@ def write_config(**config):
         json.dump(config, file)
 
 
+def edit_config(**changes):
+    """Changes some settings, and returns once the running worker has taken that up."""
+    edits = logged("using the new pool.json")
+    write_config(**{**json.load(open("pool.json")), **changes})
+    wait_until(lambda: logged("using the new pool.json") > edits)
+
+
+def logged(words):
+    """Counts the times that the latest worker has logged this."""
+    return open("worker.log").read().count(words)
+
+
 def raise_own_limit():
     """Lets this script open as many connections as the machine allows."""
     hard_limit = resource.getrlimit(resource.RLIMIT_NOFILE)[1]
@@ -67,12 +80,26 @@ def worker(open_files=None):
             preexec_fn=lambda: limit_files(open_files),
         )
     try:
-        wait_until(lambda: "ready for submissions" in open("worker.log").read())
+        wait_until(lambda: logged("ready for submissions"))
         yield process
     finally:
         process.kill()
         process.wait()
         print(open("worker.log").read(), end="")
+
+
+def stop(process):
+    """Shuts the worker down cleanly, so that the report has every request."""
+    process.terminate()
+    assert process.wait(30) == 0
+
+
+def report(*options):
+    return subprocess.check_output(WARMPOOL + ["report", *options], text=True)
+
+
+def clear_state():
+    shutil.rmtree("state", ignore_errors=True)
 
 
 @contextlib.contextmanager

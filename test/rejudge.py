@@ -1,20 +1,9 @@
 #!/usr/bin/env python3
 """Floods of background work, with real processes and sockets."""
 import select
-import shutil
 from harness import *
 
 languages = {"sh": shell_language(memory_mb=100, warm_up="sleep 0.3")}
-
-
-def final_reports(process):
-    """Stops the worker, and returns the students' report and the background's."""
-    process.terminate()
-    assert process.wait(30) == 0
-    commands = [WARMPOOL + ["report"], WARMPOOL + ["report", "--background"]]
-    reports = [subprocess.check_output(command, text=True) for command in commands]
-    shutil.rmtree("state")
-    return reports
 
 
 def most_at_once():
@@ -40,11 +29,13 @@ with worker() as process:
         time.sleep(1)
     assert [output(call) for call in calls] == [""] * 40
     assert most_at_once() == 10 and runners("target") == target
-    students, background = final_reports(process)
+    stop(process)
+    students, background = report(), report("--background")
     assert students.startswith("0 of 5 requests had to wait (0.0%)."), students
     assert " of 40 requests" in background, background
 
 # It only gets half of the 512 callers' places, so a student can still connect.
+clear_state()
 write_config(memory_budget_mb=1000, languages=languages)
 with worker(1024) as process:
     calls = [submit("sleep 20", background=True) for _ in range(300)]
@@ -67,5 +58,6 @@ with worker(1024) as process:
     for call in calls:
         call.close()
     wait_until(lambda: status()["background_mb"] == 0)
-    students, background = final_reports(process)
+    stop(process)
+    students, background = report(), report("--background")
     assert " of 1 request " in students and " of 256 requests" in background, students + background

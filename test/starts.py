@@ -20,8 +20,7 @@ with worker() as process:
     assert reply(submit("echo hi", "java"))["waited_ms"] < 1000
     turns = sorted(reply(call)["waited_ms"] // 2000 for call in calls)
     assert turns == [1] * 4 + [2] * 4 + [3] * 2, turns
-    process.terminate()
-    assert process.wait(30) == 0
+    stop(process)
 
-report = subprocess.check_output(WARMPOOL + ["report"], text=True)
-assert report.startswith("11 of 11 requests") and "no room" not in report, report
+printed = report()
+assert printed.startswith("11 of 11 requests") and "no room" not in printed, printed

@@ -1,6 +1,5 @@
 #!/usr/bin/env python3
 """Upgrades of a running worker, with real processes."""
-import shutil
 from harness import *
 
 TYPO = {"command": ["pyhton"]}
@@ -12,24 +11,13 @@ def py(version, warm_up="sleep 0.3", **more):
     return {"py": {**shell_language(version, 100, noting, min_ready=2), **more}}
 
 
-def edit(languages, **more):
-    """Returns once the worker has taken it up."""
-    edits = logged("using the new pool.json")
-    write_config(memory_budget_mb=1000, languages=languages, **more)
-    wait_until(lambda: logged("using the new pool.json") > edits)
-
-
 @contextlib.contextmanager
 def on_version_1(min_ready=2, **more):
-    shutil.rmtree("state", ignore_errors=True)
+    clear_state()
     write_config(memory_budget_mb=1000, languages=py("1", min_ready=min_ready), **more)
     with worker() as process:
         wait_until(lambda: runners("ready") == min_ready)
         yield process
-
-
-def logged(words):
-    return open("worker.log").read().count(words)
 
 
 def alive(version):
@@ -50,7 +38,7 @@ def run(**more):
 
 # The earlier setup serves for as long as the new one takes to start.
 with on_version_1():
-    edit(py("2", "until [ -e go ]; do sleep 0.05; done"))
+    edit_config(languages=py("2", "until [ -e go ]; do sleep 0.05; done"))
     assert run() == ("1", 0) and run(background=True)[0] == "1"
     assert trial_lines() == ["py 2 is on trial, and py 1 still serves."]
     assert status()["trials"] == [{"language": "py", "version": "2", "current_version": "1"}]
@@ -61,27 +49,27 @@ with on_version_1():
 
 # A typo keeps nobody waiting, and its mend takes over.
 with on_version_1():
-    edit(py("2", **TYPO))
+    edit_config(languages=py("2", **TYPO))
     for _ in range(5):
         wait_until(lambda: runners("ready") >= 2)
         assert run() == ("1", 0)
     wait_until(lambda: logged("an unused py 2 runner ended") >= 2)
     wait_until(lambda: open("state/waits.jsonl").read().count("\n") == 5)
-    report = subprocess.check_output(WARMPOOL + ["report"], text=True)
-    assert report.startswith("0 of 5 requests had to wait (0.0%)."), report
-    edit(py("2"))
+    printed = report()
+    assert printed.startswith("0 of 5 requests had to wait (0.0%)."), printed
+    edit_config(languages=py("2"))
     wait_until(lambda: trial_lines() == [])
     assert run() == ("2", 0)
 
 # A language that nobody asks for is tried too, and keeps that runner.
 with on_version_1(min_ready=0):
-    edit(py("2", min_ready=0))
+    edit_config(languages=py("2", min_ready=0))
     wait_until(lambda: trial_lines() == [])
     assert [(row["version"], row["ready"]) for row in status()["setups"]] == [("2", 1)]
 
 # One that's installed late takes over with no further edit.
 with on_version_1():
-    edit(py("2", "test -e installed || exit 1"))
+    edit_config(languages=py("2", "test -e installed || exit 1"))
     wait_until(lambda: logged("an unused py 2 runner ended") >= 2)
     assert run() == ("1", 0)
     open("installed", "w").close()
@@ -91,17 +79,17 @@ with on_version_1():
 # Going back ends the trial, and keeps the same runners.
 with on_version_1():
     before = alive("1")
-    edit(py("2", "sleep 100"))
+    edit_config(languages=py("2", "sleep 100"))
     assert len(alive("2")) == 1
-    edit(py("1"))
+    edit_config(languages=py("1"))
     wait_until(lambda: alive("2") == [])
     assert trial_lines() == [] and alive("1") == before and runners("ready") == 2
 
 # A further change replaces the trial.
 with on_version_1():
-    edit(py("2", "sleep 100"))
+    edit_config(languages=py("2", "sleep 100"))
     assert len(alive("2")) == 1
-    edit(py("3", "until [ -e go3 ]; do sleep 0.05; done"))
+    edit_config(languages=py("3", "until [ -e go3 ]; do sleep 0.05; done"))
     assert trial_lines() == ["py 3 is on trial, and py 1 still serves."]
     open("go3", "w").close()
     wait_until(lambda: trial_lines() == [] and alive("2") == [])
@@ -109,15 +97,15 @@ with on_version_1():
 
 # Removing the language ends its trial, and a new language has none.
 with on_version_1():
-    edit(py("2", **TYPO))
-    edit({"java": shell_language("1", 100, "sleep 0.3")})
+    edit_config(languages=py("2", **TYPO))
+    edit_config(languages={"java": shell_language("1", 100, "sleep 0.3")})
     assert trial_lines() == []
     assert reply(submit("", "py")) == {"type": "refused", "reason": "unknown_language"}
     assert output(submit("echo hi", "java")) == "hi\n"
 
 # A restart takes the settings as they stand.
 with on_version_1(wait_timeout_seconds=1):
-    edit(py("2", **TYPO), wait_timeout_seconds=1)
+    edit_config(languages=py("2", **TYPO))
 with worker():
     assert trial_lines() == []
     assert reply(submit("", "py")) == {"type": "refused", "reason": "waited_too_long"}

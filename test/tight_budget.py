@@ -47,12 +47,11 @@ with worker() as process:
     assert run((64 << 20) + 1).returncode == 125
     assert len(output(submit(f"head -c {16 << 20} /dev/zero", "small"))) == 16 << 20
 
-    process.terminate()
-    assert process.wait(30) == 0
+    stop(process)
 
-report = subprocess.check_output(WARMPOOL + ["report"], text=True)
-print(report)
-assert f" of {STUDENTS + 2:,} requests had to wait" in report
+printed = report()
+print(printed)
+assert f" of {STUDENTS + 2:,} requests had to wait" in printed
 
 # Callers who pile up while the worker is busy all join the queue at once, where their wait is
 # measured, and not one by one between its starts.

@@ -2,7 +2,6 @@
 """Whatever its limit on open files and whatever is asked of it, the worker either won't start or
 never runs out of them."""
 import random
-import shutil
 from harness import *
 
 raise_own_limit()
@@ -34,13 +33,13 @@ def serves_everyone(open_files, budget_mb, min_ready, students, is_slow_to_stop)
         wait_until(lambda: status()["trials"] == [], 60)
         assert output(submit("echo $1", "other", contest="final")) == "1\n"
         assert output(submit("echo $1", "other")) == "2\n"
-        process.terminate()
-        assert process.wait(30) == 0
+        stop(process)
 
-    assert "files" not in open("worker.log").read()
-    report = subprocess.check_output(WARMPOOL + ["report"], text=True)
-    assert f" of {students + 2:,} requests" in report and "failing to start" not in report, report
-    shutil.rmtree("state")
+    assert not logged("files")
+    printed = report()
+    assert f" of {students + 2:,} requests" in printed, printed
+    assert "failing to start" not in printed, printed
+    clear_state()
 
 
 for open_files in [draw.randrange(low, 2 * low) for low in [50, 50, 100, 200, 400]]:

@@ -1,7 +1,6 @@
 #!/usr/bin/env python3
 """However many students come, and whatever the limit on open files, they're all served."""
 import itertools
-import subprocess
 from harness import *
 
 raise_own_limit()
@@ -13,11 +12,9 @@ for open_files, share in itertools.product([100, 256, 1024], [0.5, 0.9, 1.2]):
         with frozen(process):
             calls = [submit(f"echo {n}") for n in range(students)]
         assert [int(output(call)) for call in calls] == list(range(students))
-        process.terminate()
-        assert process.wait(30) == 0
+        stop(process)
 
-    assert "too many files" not in open("worker.log").read(), (open_files, students)
+    assert not logged("too many files"), (open_files, students)
     served += students
 
-report = subprocess.check_output(WARMPOOL + ["report"], text=True)
-assert f" of {served:,} requests had to wait" in report
+assert f" of {served:,} requests had to wait" in report()

@@ -1,6 +1,5 @@
 #!/usr/bin/env python3
 """The budget holds more runners than a limit of 1,024 open files does."""
-import shutil
 from harness import *
 
 
@@ -12,15 +11,14 @@ def configure(min_ready=0, java_version="1", **more):
     write_config(memory_budget_mb=16384, languages=languages, **more)
 
 
-def final_report(process):
+def checked_report(process):
     """Stops the worker, in which no start may have failed, and clears its state."""
-    process.terminate()
-    assert process.wait(30) == 0
-    assert "runner ended" not in open("worker.log").read()
-    report = subprocess.check_output(WARMPOOL + ["report"], text=True)
-    assert "failing to start" not in report, report
-    shutil.rmtree("state")
-    return report
+    stop(process)
+    assert not logged("runner ended")
+    printed = report()
+    assert "failing to start" not in printed, printed
+    clear_state()
+    return printed
 
 
 # After a rush, the worker still answers, runs other languages and follows pool.json.
@@ -33,7 +31,7 @@ with worker(1024) as process:
     assert output(submit("echo $1", "java")) == "1\n"
     configure(java_version="2")
     wait_until(lambda: any(row["version"] == "2" for row in status()["setups"]))
-    assert " of 301 requests" in final_report(process)
+    assert " of 301 requests" in checked_report(process)
 
 # A contest is saved and warmed although practice wants all the room.
 configure(min_ready=400)
@@ -46,7 +44,7 @@ with worker(1024) as process:
     time.sleep(5)
     ran = reply(submit("", "java", contest="final"))
     assert (ran["ending"], ran["waited_ms"]) == ({"exited": 0}, 0), ran
-    final_report(process)
+    checked_report(process)
 
 # With every runner in use, one more student waits, and the report says why.
 configure(min_ready=400)
@@ -56,6 +54,6 @@ with worker(1024) as process:
     wait_until(lambda: runners("in_use") == allowed)
     calls.append(submit("", "py"))
     assert [output(call) for call in calls] == [""] * (allowed + 1)
-    report = final_report(process)
-    assert report.startswith(f"1 of {allowed + 1} requests"), report
-    assert "no room in the limit on open files" in report, report
+    printed = checked_report(process)
+    assert printed.startswith(f"1 of {allowed + 1} requests"), printed
+    assert "no room in the limit on open files" in printed, printed
