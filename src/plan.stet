@@ -1,6 +1,8 @@
 // Proposes which runners to start and which to evict. Those who are waiting come first, in the
 // order of their line, and the room that's left keeps each setup at its target.
 // A setup that may have no more starts for now is passed over, and takes no room from the others.
+part plan_specs
+
 import ./config { Setup }
 import ./counts { Counts, combine, count_for, includes }
 import ./fleet { Fleet, RunnerId }
@@ -9,11 +11,6 @@ import ./room { Room, Shortage }
 // The setups that are waited for, in the order that they get room. The students are as in the
 // queue.
 pub data Line { contestants: [Setup] = [], overdue_trial: Setup? = none, practice: [Setup] = [] }
-
-spec fn Line.setups(self) -> [Setup] {
-  trial = @overdue_trial else return @contestants + @practice
-  @contestants + [trial] + @practice
-}
 
 pub data Plan {
   starts: List<Setup> = [],
@@ -60,75 +57,15 @@ type Planner {
   claim @free.mb <= @fleet.budget_mb - @fleet.used_mb - total_mb(@plan.starts)
   claim @free.slots <= @fleet.max_runners - @fleet.runners.size - @plan.starts.size
   claim @free_soon.holds(@free)
+  claim every runner in @promised { runner.room.holds(Room {}) }
   claim every setup, _ in @spare { has_spare(@fleet, setup) }
   claim every setup, ids in @spare {
     every id in ids { @fleet.runners.get(id)?.setup == setup }
   }
   claim every method { identical(@fleet, old @fleet) }
-
-pub spec fn total_mb(setups: [Setup]) -> Int { setups.sum(setup => Int(setup.memory_mb)) }
-
-// The room of the runners that the plan evicts isn't free yet.
-pub spec fn fits(starts: [Setup], fleet: Fleet) -> Bool {
-  fleet.runners.size + starts.size <= fleet.max_runners
-    and (starts.is_empty() or fleet.used_mb + total_mb(starts) <= fleet.budget_mb)
-    and every setup: Setup { starts.count_of(setup) <= fleet.starts_left(setup) }
-}
-
-spec fn has_room(fleet: Fleet, setup: Setup) -> Bool {
-  fleet.used_mb + setup.memory_mb <= fleet.budget_mb and fleet.runners.size < fleet.max_runners
-}
-
-pub spec fn max_evictions(fleet: Fleet, id: RunnerId) -> Int {
-  if fleet.phase(id) is some(:starting | :ready) { 1 } else { 0 }
-}
-
-spec fn has_spare(fleet: Fleet, setup: Setup) -> Bool {
-  any _, runner in fleet.runners { runner.setup == setup and runner.phase is :starting | :ready }
-}
-
-spec fn needs_start(setup: Setup, fleet: Fleet, paused: Set<Setup>) -> Bool {
-  not has_spare(fleet, setup) and not paused.has(setup)
-}
-
-spec fn is_in_turn(setup: Setup, place: Int, starts: [Setup]) -> Bool {
-  starts.size <= place or is_started_by(setup, place, starts)
-}
-
-spec fn is_started_by(setup: Setup, place: Int, starts: [Setup]) -> Bool {
-  any at, started in starts { at <= place and started == setup }
-}
-
-spec fn times_listed(spare: Map<Setup, Deque<RunnerId>>, id: RunnerId) -> Int {
-  claim result >= 0
-
-  spare.values().sum(ids => ids.items().count_of(id))
-}
-
-// How things stand once the first `count` in the line have had their turn.
-spec fn Planner.has_given_turns(self, line: [Setup], count: Int, paused: Set<Setup>) -> Bool {
-  @plan.starts.size <= count
-    and (every place, setup in line {
-      if needs_start(setup, @fleet, paused) {
-        if place < count { @has_kept_turn(setup, place) } else { @can_keep_turn(setup) }
-      }
-    })
-    and if line.first() is some(setup) and needs_start(setup, @fleet, paused) {
-      if count == 0 {
-        not @is_blocked and @free == @fleet.free_room()
-      } else {
-        not has_room(@fleet, setup) or @plan.starts.first() == setup
-      }
-    }
-}
-
-spec fn Planner.has_kept_turn(self, setup: Setup, place: Int) -> Bool {
-  is_started_by(setup, place, @plan.starts) or (@plan.starts.size <= place and @is_held_up())
-}
-
-spec fn Planner.can_keep_turn(self, setup: Setup) -> Bool {
-  @may_start(setup) or @plan.starts.has(setup) or @is_held_up()
-}
+  claim every method except [start, start_in_turn, start_for_student, warm_up] {
+    @has_starts_of(old self)
+  }
 
 // Setups in `paused` mustn't be started now. `for_contests` is the part of `targets` that comes
 // first. `extra`, for trials and background work, is on top of `targets`, and comes before the rest
@@ -188,21 +125,32 @@ pub fn make(
   for place, setup in line.contestants {
     invariant planner.has_given_turns(waiting, place, paused)
 
-    if contestant_has_runner[place] { continue }
-    planner.take_from_practice(setup)
-    planner.start_for_student(place, setup, kept: Map())
+    spec was = planner
+    if not contestant_has_runner[place] {
+      planner.take_from_practice(setup)
+      planner.start_for_student(place, setup, kept: Map())
+    }
+
+    proof turn_is_given(was, planner, waiting, place, paused)
   }
 
-  if line.overdue_trial is some(trial) and not trial_has_runner {
-    _ = planner.start_in_turn(trial, kept: for_contests)
+  if line.overdue_trial is some(trial) {
+    spec was = planner
+    if not trial_has_runner { _ = planner.start_in_turn(trial, kept: for_contests) }
+    proof turn_is_given(was, planner, waiting, line.contestants.size, paused)
   }
 
   kept = if line.overdue_trial is none { Map() } else { for_contests }
+  spec ahead = waiting.size - line.practice.size
   for at, setup in line.practice {
-    invariant planner.has_given_turns(waiting, waiting.size - line.practice.size + at, paused)
+    invariant planner.has_given_turns(waiting, ahead + at, paused)
 
-    if student_has_runner[at] { continue }
-    planner.start_for_student(line.contestants.size + at, setup, kept)
+    spec was = planner
+    if not student_has_runner[at] {
+      planner.start_for_student(line.contestants.size + at, setup, kept)
+    }
+
+    proof turn_is_given(was, planner, waiting, ahead + at, paused)
   }
 
   planner.warm_up(Map(), for_contests)
@@ -221,6 +169,7 @@ fn starts_left(fleet: Fleet, line: Line, wanted: Counts, paused: Set<Setup>) -> 
   setups.extend(line.contestants)
   if line.overdue_trial is some(trial) { setups.add(trial) }
   setups.extend(line.practice)
+  prove every setup in line.setups() { setups.has(setup) }
   var left = Map.of(setups.keys(), setup => (setup, fleet.starts_left(setup)))
   left.retain((setup, _) => not paused.has(setup))
   left
@@ -355,11 +304,15 @@ fn Planner.hold_back(edit self, setup: Setup) {
 }
 
 fn Planner.start_for_student(edit self, place: Size, setup: Setup, kept: Counts) {
+  claim (old self).is_followed_by(self, setup)
+
   if @start_in_turn(setup, kept) is some(shortage) { @plan.delayed.push((place, shortage)) }
 }
 
 // Starts a runner for the next in line. Returns what it lacks, if it has to wait for room.
 fn Planner.start_in_turn(edit self, setup: Setup, kept: Counts) -> Shortage? {
+  claim (old self).is_followed_by(self, setup)
+
   if not @may_start(setup) { return none }
   @is_blocked = @is_blocked or not @start(setup, kept)
   if @is_blocked {
