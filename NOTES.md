@@ -28,19 +28,21 @@ Warm runners
 - If the budget or the open files can't hold all the targets, languages take one runner each in turn. A contest's runner that's taken is replaced even if an idle practice runner has to go.
 - Runners beyond the targets stay until their memory or their open files are needed.
 - If the budget is lowered, spare runners are evicted, and nothing starts until it fits. Runners in use finish, even above the new budget.
-- A start has failed if its runner ends or times out before it's ready. One that's evicted, or dies once it's ready, doesn't lower its setup's limit. A restart forgets failures.
+- A start has failed if its runner ends or times out before it's ready. One that's evicted, or dies once it's ready, doesn't lower its setup's limit. Lowering `max_starting` stops none. A restart forgets failures.
 - After a runner fails to start or dies unused, its setup isn't started for 1 s, doubling to 30 s. The pause is back to 1 s as soon as one becomes ready, even if that one dies too.
 - A runner that's stopped gets SIGTERM, and SIGKILL 2 s later, along with all that it started. Killing the worker kills its runners.
 
 Trials
 - The rest of an edit that begins a trial, including `min_ready` and the budget, takes effect at once. An edit that leaves a trial's setup alone doesn't disturb it.
-- Any ready runner of the new setup ends its trial. So going back to a setup that a contest has ready switches at once.
+- Any ready runner of the new setup ends its trial. So going back to a setup that a contest has ready switches at once. Later failures don't switch a language back.
 - Waiting students and contests' targets may evict a trial's runner, and that isn't a failure. A trial holds no room during a pause.
 - A trial that hasn't failed is overdue `start_timeout_seconds` after the edit, or after the end of a pause that it began in. The first overdue one in pool.json goes ahead of practice. The others keep the place that they had, until the students who waited behind it have left the queue.
 - While a contest has a target, an overdue trial only goes ahead if the targets and the waiting contestants have their runners, and it fits beside those, the runners in use and those that practice students are counting on. The students behind it don't evict a contest's runner either.
-- Taking a failed edit back and making it again begins a new trial, which can become overdue. Until it does, the setup's earlier failure keeps it behind background work, unless one of that setup's runners has been ready since.
+- If a failed edit is taken back and made again, the setup's earlier failure keeps the new trial behind background work until it's overdue, unless one of that setup's runners has been ready since.
 
 Requests
+- The worker divides the limit on open files as it starts. It keeps 32 for itself, callers get half of the limit, up to 10,000, and each runner takes six of the rest. Under 75, callers get fewer, to leave room for one runner. Under 39, `serve` exits with 1.
+- A submission is never retried. If its runner dies just as it's handed out, the reply has that runner's ending.
 - The time limit runs from handing a runner out until the worker sees it end. Running submissions take equal turns to have their pipes read and written.
 - While submissions are reading or writing a lot, requests are taken and answered up to 25 ms later, and runners start more slowly.
 - Within a class, waiting students get memory and open files in the order that they came. Unless an overdue trial is ahead of them, they may evict any spare runner that no other student is waiting for. While one's runner doesn't fit, no later runner starts.
@@ -50,11 +52,12 @@ Requests
 - Callers beyond their part of the open files wait to connect. While a contest's setups are being saved, no request is taken or served, though running submissions go on. The time before a request is taken isn't in the report.
 
 Background work
+- Its share is rounded down, and its half of the callers' places is rounded up. A runner counts against the share from being handed out until it has ended. If the share is lowered, those running finish.
 - Requests get their turn in the order that they came. It comes when the runner fits in the share, and in the room that's left by the runners in use, the waiting students and the contests' targets. While one doesn't fit, no later one gets a runner, even a ready one.
 - A request is passed over if its setup is paused after failures, or those ahead have used up its limit of starting runners, unless there's already a runner for it. If the limit only reaches as far as the setup's target, the request gets its turn after the others.
 - A runner is only started for a request whose turn has come, and a student may take it. Its setup also gets a stand-in for each student who came in the last startup time, so that one can be ready beyond the target. Stand-ins aren't part of the target or the share.
 - Practice's targets leave out the room that background work holds. While a request whose turn has come waits for its runner, they also leave out its room, that of the students' submissions, and that of the stand-ins that it takes to run one request at a time.
-- A request gives up its caller's place when its runner ends or the caller hangs up. One that names a wrong language or contest is told that, and not `background_full`.
+- A request holds its caller's place while it waits or runs, and gives it up when its runner ends or the caller hangs up. One that names a wrong language or contest is told that, and not `background_full`.
 
 Contests
 - A contest is known by its name. Its submissions are refused before it starts, and for languages that it has never listed. A language that's added partway keeps the setup that it has then, and one that's dropped partway is still accepted.
@@ -65,7 +68,7 @@ Contests
 
 Config and report
 - A pool.json that's missing or wrong stops the worker from starting. A running worker logs it, shows it in `status`, and keeps the last good one.
-- The number waiting in the first line of `status`, which is `queued` in its reply, is of all three classes.
+- The number waiting in the first line of `status`, which is `queued` in its reply, is of all three classes. The reply lists each trial in `trials`, with its `language`, `version` and `current_version`.
 - A request that's refused at once isn't in the report. One that's refused later, or whose caller leaves the queue, counts as a wait that never got a runner.
 - A wait for room is put down to memory if, at any time during it, the free memory couldn't hold the student's runner after those of the students ahead. Otherwise it's put down to the open files. A wait because a target shrank for background work is a wait for room too.
 - A wait for the limit on starts isn't one for room, and keeps its reason, such as more requests than forecast. A wait for the runners that replace the old ones after a switch is put down to the change of setup.
