@@ -60,8 +60,8 @@ A runner can be any program that warms up, prints the line `ready`, reads a subm
 input, runs it and exits. It starts in the pool's folder, with no variable but PATH.
 
 The rest of this page uses these words:
-- A *setup* is a language's version, command and memory. Its *current* one is what new submissions
-  get, outside contests.
+- A *setup* is a language's version, command and memory. Outside contests, submissions run on their
+  language's *current* setup.
 - A *spare* runner is one that's starting or ready. To *evict* it is to stop it for its room, which
   is its memory and its open files.
 - A setup's *target* is how many spare runners it should have.
@@ -201,8 +201,9 @@ runners, callers and the worker are enough.
 It's proved that:
 - A submission runs on the setup that its contest had when it arrived, or else on its language's
   current one.
-- A contest begins with the current setups, and no edit changes them before its end, even an
-  extended one. Its submissions are only taken once those setups have been saved.
+- A contest takes the setups that are current when the worker first sees it running, and no edit
+  changes them before its end, even an extended one. Its submissions are only taken once those
+  setups have been saved.
 - An edit never switches a language to a setup that has no runner ready. The language switches as
   soon as its trial's runner is noted as ready.
 
